@@ -1,0 +1,44 @@
+// Points and vectors with whole-number coordinates of any size. Nothing here divides, so nothing
+// is rounded, and a vertical line needs no special case.
+import big { Integer }
+
+pub data Point { x: Integer, y: Integer }
+pub data Vector { x: Integer, y: Integer }
+
+pub fn Point.new(x: Int, y: Int) -> Point {
+  Point { x: Integer.from_int(x), y: Integer.from_int(y) }
+}
+
+pub Point is Shown {
+  fn text(self) -> Text { "({@x}, {@y})" }
+}
+
+pub fn Point.to(self, end: Point) -> Vector { Vector { x: end.x.sub(@x), y: end.y.sub(@y) } }
+
+pub fn Vector.cross(self, other: Vector) -> Integer { @x.mul(other.y).sub(@y.mul(other.x)) }
+
+pub fn Vector.dot(self, other: Vector) -> Integer { @x.mul(other.x).add(@y.mul(other.y)) }
+
+pub fn Vector.squared_length(self) -> Integer { @dot(self) }
+
+pub fn Vector.is_parallel_to(self, other: Vector) -> Bool { @cross(other).is_zero() }
+
+pub fn Vector.is_perpendicular_to(self, other: Vector) -> Bool { @dot(other).is_zero() }
+
+pub fn Vector.is_as_long_as(self, other: Vector) -> Bool {
+  @squared_length().compare(other.squared_length()) == 0
+}
+
+// Returns 1 if the path from a through b to c turns left, -1 if it turns right, and 0 if the three
+// are in a row.
+pub fn turn(a: Point, b: Point, c: Point) -> Int { a.to(b).cross(b.to(c)).sign() }
+
+// Whether the segments ab and cd pass through each other. Touching at an end doesn't count.
+pub fn segments_cross(a: Point, b: Point, c: Point, d: Point) -> Bool {
+  turn(a, b, c) * turn(a, b, d) < 0 and turn(c, d, a) * turn(c, d, b) < 0
+}
+
+expect turn(Point(0, 0), Point(1, 0), Point(1, 1)) == 1
+expect turn(Point(2, 0), Point(2, 9), Point(2, 4)) == 0
+expect segments_cross(Point(0, 0), Point(2, 2), Point(0, 2), Point(2, 0))
+expect not segments_cross(Point(0, 0), Point(2, 2), Point(1, 1), Point(2, 0))
