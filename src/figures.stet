@@ -1,0 +1,55 @@
+// A figure is three or four named points, joined in the order that they were given.
+import ./naming
+import ./plane { Point, Vector }
+import ./shapes { Shape }
+
+// A place in the outline. The letters that a user sees are the figure's own.
+pub type Vertex = a | b | c | d
+
+pub table Segment | from: Vertex | to: Vertex {
+  ab              | :a           | :b
+  bc              | :b           | :c
+  cd              | :c           | :d
+  da              | :d           | :a
+  ac              | :a           | :c
+  bd              | :b           | :d
+}
+
+// What a figure's points make, if they make anything.
+pub table Family | shape: Shape   | vertices: List<Vertex> | sides: List<Segment> {
+  triangles      | :triangle      | [:a, :b, :c]           | [:ab, :bc, :ac]
+  quadrilaterals | :quadrilateral | [:a, :b, :c, :d]       | [:ab, :bc, :cd, :da]
+}
+
+pub data Figure { letters: Text, points: List<Point> }
+  where 3 <= points.size <= 4,
+    letters.size == points.size,
+    every i in 0..points.size {
+      every j in 0..i { points[i] != points[j] }
+    }
+
+pub fn Figure.family(self) -> Family {
+  if @points.size == 3 { :triangles } else { :quadrilaterals }
+}
+
+pub fn Figure.point(self, vertex: Vertex) -> read Point { @points[Int(vertex)] }
+
+pub fn Figure.vector(self, segment: Segment) -> Vector {
+  @point(segment.from).to(@point(segment.to))
+}
+
+// Returns the most specific kind, or none if sides cross or three points are in a row.
+pub fn Figure.kind(self) -> Shape? {
+  match @family() {
+    :triangles => naming.triangle_kind(@point(:a), @point(:b), @point(:c))
+    :quadrilaterals => naming.quadrilateral_kind(@point(:a), @point(:b), @point(:c), @point(:d))
+  }
+}
+
+pub fn Figure.letter(self, vertex: Vertex) -> Char { Char(@letters[Int(vertex)]) }
+
+pub Figure is Shown {
+  fn text(self) -> Text {
+    @family().vertices.map(vertex => "{@letter(vertex)}{@point(vertex)}").join(" ")
+  }
+}
