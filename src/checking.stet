@@ -1,0 +1,54 @@
+// Measures a figure, and decides whether a statement about it is true.
+import ./figures { Figure, Segment }
+import ./fractions { Position, midpoint_of, slope_of }
+import ./plane { segments_cross }
+import ./statements { Fact, Relation, Statement, order_of }
+
+pub fn is_true(statement: Statement, figure: Figure) -> Bool {
+  is_fact(statement.fact, figure) == statement.is_so
+}
+
+fn is_fact(fact: Fact, figure: Figure) -> Bool {
+  match fact {
+    :slope(segment, slope) => figure.vector(segment).is_parallel_to(slope.direction())
+    :squared_length(segment, value) => figure.vector(segment).squared_length().compare(value) == 0
+    :midpoint(segment, position) => is_midpoint(position, segment, figure)
+    :related(relation, first, second) => are_related(relation, first, second, figure)
+    :sum(first, second, order, third) => {
+      sum = figure.vector(first).squared_length().add(figure.vector(second).squared_length())
+      order_of(sum, figure.vector(third).squared_length()) == order
+    }
+    :shape(shape) => figure.kind() is some(kind) and kind.is_kind_of(shape)
+  }
+}
+
+fn is_midpoint(position: Position, segment: Segment, figure: Figure) -> Bool {
+  position.equals(midpoint_of(figure.point(segment.from), figure.point(segment.to)))
+}
+
+fn are_related(relation: Relation, first: Segment, second: Segment, figure: Figure) -> Bool {
+  (p, q) = (figure.point(first.from), figure.point(first.to))
+  (r, s) = (figure.point(second.from), figure.point(second.to))
+  match relation {
+    :parallel => p.to(q).is_parallel_to(r.to(s))
+    :perpendicular => p.to(q).is_perpendicular_to(r.to(s))
+    :same_length => p.to(q).is_as_long_as(r.to(s))
+    :same_midpoint => midpoint_of(p, q).equals(midpoint_of(r, s))
+    :crossing => segments_cross(p, q, r, s)
+  }
+}
+
+// The three things that a student works out about a segment.
+pub type Quantity = slope | squared_length | midpoint
+
+// Returns the true statement of a quantity's value.
+pub fn measure(quantity: Quantity, segment: Segment, figure: Figure) -> Statement {
+  fact: Fact = match quantity {
+    :slope => :slope(segment, slope_of(figure.vector(segment)))
+    :squared_length => :squared_length(segment, figure.vector(segment).squared_length())
+    :midpoint =>
+      :midpoint(segment, midpoint_of(figure.point(segment.from), figure.point(segment.to)))
+  }
+
+  Statement { fact }
+}

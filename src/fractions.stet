@@ -1,0 +1,77 @@
+// Exact fractions, and the slopes and midpoints that are made of them.
+import big { Integer }
+import ./plane { Point, Vector }
+
+pub data Fraction { numerator: Integer, denominator: Integer } where denominator.sign() == 1
+
+// Returns the fraction in lowest terms, or none if the divisor is zero.
+pub fn divide(dividend: Integer, divisor: Integer) -> Fraction? {
+  if divisor.is_zero() { return none }
+  common =
+    Integer.from_sign_and_magnitude(divisor.negative, dividend.magnitude.gcd(divisor.magnitude))
+  Fraction {
+    numerator: exact_quotient(dividend, common),
+    denominator: exact_quotient(divisor, common),
+  }
+}
+
+fn exact_quotient(multiple: Integer, factor: Integer) -> Integer {
+  (multiple.div_rem_floor(factor) else panic("a common factor isn't zero")).quotient
+}
+
+pub fn Fraction.equals(self, other: Fraction) -> Bool {
+  @numerator.mul(other.denominator).compare(other.numerator.mul(@denominator)) == 0
+}
+
+pub fn Fraction.to_integer(self) -> Integer? {
+  if @denominator == Integer.from_int(1) { @numerator } else { none }
+}
+
+pub Fraction is Shown {
+  fn text(self) -> Text {
+    if @to_integer() is some(whole) { "{whole}" } else { "{@numerator}/{@denominator}" }
+  }
+}
+
+// A vertical line's slope is undefined.
+pub type Slope = undefined | defined(Fraction)
+
+pub fn slope_of(direction: Vector) -> Slope {
+  if divide(direction.y, direction.x) is some(ratio) { :defined(ratio) } else { :undefined }
+}
+
+// Returns a vector that has this slope.
+pub fn Slope.direction(self) -> Vector {
+  match self {
+    :undefined => Vector { x: Integer.from_int(0), y: Integer.from_int(1) }
+    :defined(ratio) => Vector { x: ratio.denominator, y: ratio.numerator }
+  }
+}
+
+pub Slope is Shown {
+  fn text(self) -> Text {
+    if self is :defined(ratio) { "{ratio}" } else { "undefined" }
+  }
+}
+
+// A place that may lie between the lines of the graph paper.
+pub data Position { x: Fraction, y: Fraction }
+
+pub fn midpoint_of(from: Point, to: Point) -> Position {
+  Position { x: mean(from.x, to.x), y: mean(from.y, to.y) }
+}
+
+fn mean(first: Integer, second: Integer) -> Fraction {
+  divide(first.add(second), Integer.from_int(2)) else panic("two isn't zero")
+}
+
+pub fn Position.equals(self, other: Position) -> Bool { @x.equals(other.x) and @y.equals(other.y) }
+
+pub Position is Shown {
+  fn text(self) -> Text { "({@x}, {@y})" }
+}
+
+expect "{slope_of(Point(1, 1).to(Point(-5, 5)))}" == "-2/3"
+expect "{slope_of(Point(1, 1).to(Point(-5, 1)))}" == "0"
+expect "{slope_of(Point(1, 1).to(Point(1, -5)))}" == "undefined"
+expect "{midpoint_of(Point(-4, -4), Point(1, 0))}" == "(-3/2, -2)"
