@@ -39,7 +39,11 @@ fn are_related(relation: Relation, first: Segment, second: Segment, figure: Figu
 }
 
 // The three things that a student works out about a segment.
-pub type Quantity = slope | squared_length | midpoint
+pub table Quantity | when_equal: Relation {
+  slope            | :parallel
+  squared_length   | :same_length
+  midpoint         | :same_midpoint
+}
 
 // Returns the true statement of a quantity's value.
 pub fn measure(quantity: Quantity, segment: Segment, figure: Figure) -> Statement {

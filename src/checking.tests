@@ -23,12 +23,7 @@ test "a rectangle's diagonals, and the shapes that it is" {
 
 test "one segment's value is true of another only if they're related" (sketch: Sketch) {
   figure = figure_of(sketch.points()) else return
-  pairs: List<(Quantity, Relation)> = [
-    (:slope, :parallel),
-    (:squared_length, :same_length),
-    (:midpoint, :same_midpoint),
-  ]
-  for (quantity, relation) in pairs {
+  for quantity in Quantity.all {
     for first in segments_of(figure) {
       for second in segments_of(figure) {
         borrowed: Fact = match measure(quantity, first, figure).fact {
@@ -38,7 +33,7 @@ test "one segment's value is true of another only if they're related" (sketch: S
           else => panic("a measurement gives a value")
         }
 
-        expect is_fact(borrowed, figure) == are_related(relation, first, second, figure)
+        expect is_fact(borrowed, figure) == are_related(quantity.when_equal, first, second, figure)
       }
     }
   }

@@ -53,3 +53,12 @@ pub Figure is Shown {
     @family().vertices.map(vertex => "{@letter(vertex)}{@point(vertex)}").join(" ")
   }
 }
+
+pub fn Figure.vertex_named(self, letter: u8) -> Vertex? { Vertex.all[try @letters.find(letter)] }
+
+// Returns none if the two ends are the same.
+pub fn segment_between(one: Vertex, other: Vertex) -> Segment? {
+  Segment.all.first_where(segment => {
+    (segment.from, segment.to) == (one, other) or (segment.to, segment.from) == (one, other)
+  })
+}

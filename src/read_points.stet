@@ -7,7 +7,7 @@ import ./plane { Point }
 import ./scanning { Unreadable, capitals, digits }
 
 pub fn read_figure(line: Str) -> Figure {
-  plain = scanning.plain_symbols(line)
+  plain = scanning.normalized(line)
   var scanner = scan.new(plain), letters = "", points = List<Point>()
   while scanner.skip_to_token() is not none {
     if points.size == 4 {

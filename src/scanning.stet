@@ -1,6 +1,7 @@
 // What the readers of points, steps and conclusions have in common.
 
 pub const capitals = ascii_set_where(c => c is 'A'..='Z')
+pub const small_letters = ascii_set_where(c => c is 'a'..='z')
 pub const digits = ascii_set_where(c => c is '0'..='9')
 
 // Why a line couldn't be read, in words for the person who wrote it.
@@ -8,16 +9,27 @@ pub data Unreadable { why: Text }
 
 pub fn Unreadable.new(take why: Text) -> Unreadable { Unreadable { why } }
 
-// Replaces what a word processor types with what a keyboard does.
-pub fn plain_symbols(line: Str) -> Text {
+// Replaces what a word processor types with what a keyboard does, and takes the capital off a word
+// such as "Slope", so that the only capitals left are the names of points.
+pub fn normalized(line: Str) -> Text {
   var plain = ""
-  for char in line.chars {
+  chars = line.char_list()
+  for at, char in chars {
     match char {
       '−' | '–' => plain.push('-')
-      '\u{a0}' => plain.push(' ')
+      '\u{a0}' | '\t' => plain.push(' ')
+      '×' | '·' => plain.push('*')
+      '²' => plain.add("^2")
+      '≠' => plain.add("!=")
+      '∥' => plain.add("||")
+      '⊥' => plain.add(" perpendicular ")
+      '∴' => plain.add("therefore ")
+      'A'..='Z' if chars.get(at + 1) is some('a'..='z') => plain.push_char(char.lower_ascii())
       else => plain.push_char(char)
     }
   }
 
   plain
 }
+
+expect normalized("Slope AB × slope BC ≠ −1") == "slope AB * slope BC != -1"

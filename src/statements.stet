@@ -10,6 +10,12 @@ pub table Order | symbol: Str {
   greater       | ">"
 }
 
+pub table Order.reversed(self) -> Order {
+  :less    => :greater
+  :equal   => :equal
+  :greater => :less
+}
+
 pub fn order_of(left: Integer, right: Integer) -> Order {
   match left.compare(right) {
     -1 => :less

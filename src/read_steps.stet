@@ -1,0 +1,212 @@
+// Reads one of a student's steps, such as "slope AB = slope CD = 3/4", as what it states.
+import big { Integer }
+import scan { Scanner }
+import system
+import ./checking { Quantity }
+import ./figures { Figure, Segment, segment_between }
+import ./fractions { Fraction, Position, divide }
+import ./scanning { Unreadable, capitals, digits, small_letters }
+import ./statements { Fact, Order, Relation, Statement, related }
+
+// One side of a comparison.
+type Term =
+  | measure(Quantity, Segment)
+  | sum_of_squares(Segment, Segment)
+  | product_of_slopes(Segment, Segment)
+  | number(Fraction)
+  | undefined
+  | position(Position)
+
+data Comparison { order: Order, is_so: Bool = true }
+
+const equals = Comparison { order: :equal }
+
+// The step is true if all of these statements are. The line must already be normalized.
+pub fn read_step(line: Str, figure: Figure) -> List<Statement> {
+  var scanner = scan.new(line)
+  if read_relation(edit scanner, figure) is some(statement) {
+    if scanner.skip_to_token() is not none { fail Unreadable("write one claim on each line") }
+    return [statement]
+  }
+
+  scanner = scan.new(line)
+  var terms: List<Term> = [read_term(edit scanner, figure)], comparisons = List<Comparison>()
+  while comparisons.is_empty() or scanner.skip_to_token() is not none {
+    comparisons.push(read_comparison(edit scanner))
+    terms.push(read_term(edit scanner, figure))
+  }
+
+  if comparisons.size > 1 and comparisons.any(comparison => comparison != equals) {
+    fail Unreadable("only = can be chained, so give !=, < or > a line of its own")
+  }
+
+  link_terms(terms, comparisons[0])
+}
+
+// Reads a step such as "AB is not parallel to CD", or returns none if it's of another form.
+fn read_relation(edit scanner: Scanner, figure: Figure) -> Statement? {
+  if scanner.skip_to_token() is not some('A'..='Z') { return none }
+  first = read_segment(edit scanner, figure)
+  _ = eat(edit scanner, "is") or eat(edit scanner, "does")
+  is_denied = eat(edit scanner, "not")
+  relation: Relation = if scanner.eat_token("||") or eat(edit scanner, "parallel") {
+    :parallel
+  } else if eat(edit scanner, "perpendicular") {
+    :perpendicular
+  } else if eat(edit scanner, "crosses") or eat(edit scanner, "cross") {
+    :crossing
+  } else {
+    return none
+  }
+
+  _ = eat(edit scanner, "to")
+  statement = related(relation, first, read_segment(edit scanner, figure))
+  if is_denied { statement.denied() } else { statement }
+}
+
+fn read_comparison(edit scanner: Scanner) -> Comparison {
+  if eat(edit scanner, "is") {
+    return Comparison { order: :equal, is_so: not eat(edit scanner, "not") }
+  }
+
+  if scanner.eat_token("!=") { return Comparison { order: :equal, is_so: false } }
+  for order in Order.all {
+    if scanner.eat_token(order.symbol) { return Comparison { order } }
+  }
+
+  fail Unreadable("expected one claim that compares with =, !=, < or >")
+}
+
+fn read_term(edit scanner: Scanner, figure: Figure) -> Term {
+  if eat(edit scanner, "undefined") { return :undefined }
+  if eat(edit scanner, "midpoint") {
+    return :measure(:midpoint, read_operand(edit scanner, figure))
+  }
+
+  if eat(edit scanner, "slope") {
+    first = read_operand(edit scanner, figure)
+    if not scanner.eat_token("*") { return :measure(:slope, first) }
+    if not eat(edit scanner, "slope") { fail Unreadable("expected another slope after *") }
+    return :product_of_slopes(first, read_operand(edit scanner, figure))
+  }
+
+  if scanner.skip_to_token() is some('A'..='Z') {
+    first = read_square(edit scanner, figure)
+    if not scanner.eat_token("+") { return :measure(:squared_length, first) }
+    return :sum_of_squares(first, read_square(edit scanner, figure))
+  }
+
+  if scanner.eat_token("(") { return :position(read_position(edit scanner)) }
+  :number(read_number(edit scanner))
+}
+
+// Reads what follows "slope" or "midpoint": AB, of AB or (AB).
+fn read_operand(edit scanner: Scanner, figure: Figure) -> Segment {
+  _ = eat(edit scanner, "of")
+  is_bracketed = scanner.eat_token("(")
+  segment = read_segment(edit scanner, figure)
+  if is_bracketed and not scanner.eat_token(")") { fail Unreadable("a bracket isn't closed") }
+  segment
+}
+
+fn read_square(edit scanner: Scanner, figure: Figure) -> Segment {
+  segment = read_segment(edit scanner, figure)
+  if not scanner.eat_token("^") or scanner.eat_word(digits) != "2" {
+    fail Unreadable("write lengths squared, as in {figure.letters[..2]}^2 = 25")
+  }
+
+  segment
+}
+
+fn read_segment(edit scanner: Scanner, figure: Figure) -> Segment {
+  [one, other] = scanner.eat_word(capitals).bytes
+    else fail Unreadable("expected a segment such as {figure.letters[..2]}")
+
+  from = figure.vertex_named(one) else fail Unreadable("there's no point {Char(one)}")
+  to = figure.vertex_named(other) else fail Unreadable("there's no point {Char(other)}")
+  segment_between(from, to) else fail Unreadable("a segment joins two different points")
+}
+
+// The opening bracket has been read.
+fn read_position(edit scanner: Scanner) -> Position {
+  x = read_number(edit scanner)
+  if scanner.eat_token(",") {
+    y = read_number(edit scanner)
+    if scanner.eat_token(")") { return Position { x, y } }
+  }
+
+  fail Unreadable("only a midpoint goes in brackets, as in (3, -1/2)")
+}
+
+fn read_number(edit scanner: Scanner) -> Fraction {
+  above = read_decimal(edit scanner)
+  if not scanner.eat_token("/") { return above }
+  below = read_decimal(edit scanner)
+  divide(above.numerator.mul(below.denominator), above.denominator.mul(below.numerator))
+    else fail Unreadable("nothing can be divided by 0: a vertical slope is written \"undefined\"")
+}
+
+// A decimal means exactly what it says, so 0.333 isn't 1/3.
+fn read_decimal(edit scanner: Scanner) -> Fraction {
+  sign = if scanner.eat_token("-") { "-" } else { "" }
+  whole = scanner.eat_word(digits)
+  places = if scanner.eat(".") { scanner.eat_while(digits) } else { "" }
+  scaled = Integer.parse_decimal("{sign}{whole}{places}", system.no_limit)
+    else fail Unreadable("expected a slope, a midpoint, a squared length or a number")
+
+  divide(scaled, Integer.from_int(10).pow(places.size)) else panic("a power of ten isn't zero")
+}
+
+fn eat(edit scanner: Scanner, word: Str) -> Bool { scanner.eat_keyword(word, small_letters) }
+
+// Compares each term with the first that's about the figure. In a chain of equals signs, that says
+// the same as comparing each with the next.
+fn link_terms(terms: [Term], comparison: Comparison) -> List<Statement> {
+  subject = terms.find_where(term => term is :measure(_, _))
+    else terms.find_where(term => term is :product_of_slopes(_, _))
+    else fail Unreadable("compare with a slope, a midpoint or one squared length")
+  var stated = List<Statement>()
+  for at, term in terms {
+    if at == subject { continue }
+    order = if at < subject { comparison.order } else { comparison.order.reversed() }
+    stated.push(Statement { fact: compared(term, order, terms[subject]), is_so: comparison.is_so })
+  }
+
+  // A vertical segment has no slope to multiply, even if it's perpendicular to the other.
+  if terms[subject] is :product_of_slopes(first, second) {
+    return [first, second].map(each => Statement { fact: :slope(each, :undefined), is_so: false })
+      + stated
+  }
+
+  stated
+}
+
+fn compared(term: Term, order: Order, subject: Term) -> Fact {
+  if (term, subject) is (:sum_of_squares(first, second), :measure(:squared_length, third)) {
+    return :sum(first, second, order, third)
+  }
+
+  if order != :equal {
+    fail Unreadable("< and > compare a sum of two squared lengths with a third")
+  }
+
+  match (subject, term) {
+    (:measure(:slope, segment), :number(ratio)) => :slope(segment, :defined(ratio))
+    (:measure(:slope, segment), :undefined) => :slope(segment, :undefined)
+    (:measure(:midpoint, segment), :position(position)) => :midpoint(segment, position)
+    (:measure(:squared_length, segment), :number(value)) => {
+      whole =
+        value.to_integer() else fail Unreadable("a squared length here is always a whole number")
+      :squared_length(segment, whole)
+    }
+    (:measure(quantity, first), :measure(other, second)) if quantity == other => {
+      :related(quantity.when_equal, first, second)
+    }
+    (:product_of_slopes(first, second), :number(value))
+        if value.to_integer() == Integer.from_int(-1) => {
+      :related(:perpendicular, first, second)
+    }
+    (:product_of_slopes(_, _), _) => fail Unreadable("a product of slopes is compared with -1")
+    else => fail Unreadable("those are different kinds of thing, so they can't be compared")
+  }
+}
