@@ -1,0 +1,68 @@
+// Reads a conclusion or a task, such as "ABCD is a parallelogram but not a rectangle".
+import ./figures { Figure, segment_between }
+import ./scanning { Unreadable }
+import ./shapes { Shape }
+import ./statements { Statement, is_a, related }
+
+// The line must already be normalized, with any "therefore" or "show" taken off.
+pub fn read_conclusion(line: Str, figure: Figure) -> List<Statement> {
+  if line.strip_suffix("collinear") is some(points) { return [read_collinear(points, figure)] }
+
+  var kinds = line
+  if line.cut_text(" is ") is (subject, some(rest)) {
+    check_subject(subject, figure)
+    kinds = rest
+  }
+
+  var stated = List<Statement>()
+  for part in kinds.replace(" but ", ",").replace(" and ", ",").split(',') {
+    if not part.is_blank() { stated.push(read_kind(part.trim(), figure)) }
+  }
+
+  if stated.is_empty() { fail Unreadable("expected the name of a shape") }
+  stated
+}
+
+fn read_kind(part: Str, figure: Figure) -> Statement {
+  name = part.trim_prefix("not ").trim()
+  shape = shapes.named(name) else fail Unreadable("\"{name}\" isn't a shape or a claim that I know")
+  family = figure.family().shape
+  if not shape.is_kind_of(family) {
+    fail Unreadable(
+      "{figure.letters} has {figure.points.size} points, so name a kind of {family.title}"
+    )
+  }
+
+  Statement { ..is_a(shape), is_so: not part.starts_with("not ") }
+}
+
+// Another order of the same letters may be another outline, about which nothing is known.
+fn check_subject(subject: Str, figure: Figure) {
+  name = subject.trim_prefix(figure.family().shape.title).trim()
+  if name == "it" { return }
+  twice = figure.letters.repeat(2).bytes
+  goes_round = twice.contains(name) or twice.reversed().contains(name)
+  if name.size != figure.letters.size or not goes_round {
+    fail Unreadable("the figure is {figure.letters}, not {name}")
+  }
+}
+
+// Reads the start of "A, B and C are collinear".
+fn read_collinear(points: Str, figure: Figure) -> Statement {
+  words = points.replace(",", " ")
+    .words()
+    .filter(word => word != "and" and word != "are" and word != "points")
+  letters = words.join("")
+  is_denied = letters.ends_with("not")
+  if letters.trim_suffix("not").bytes is [one, middle, other]
+      and figure.vertex_named(middle) is some(corner)
+      and figure.vertex_named(one) is some(start)
+      and segment_between(start, corner) is some(first)
+      and figure.vertex_named(other) is some(end)
+      and segment_between(corner, end) is some(second)
+      and first != second {
+    return Statement { ..related(:parallel, first, second), is_so: not is_denied }
+  }
+
+  fail Unreadable("name three of the points, as in \"A, B and C are collinear\"")
+}
