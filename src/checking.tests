@@ -1,5 +1,5 @@
 import ./read_points { read_figure }
-import ./samples { Sketch, figure_of, segments_of }
+import ./samples { Sketch, figure_of }
 import ./statements { is_a, related }
 
 test "vertical and horizontal sides are compared like any others" {
@@ -24,8 +24,8 @@ test "a rectangle's diagonals, and the shapes that it is" {
 test "one segment's value is true of another only if they're related" (sketch: Sketch) {
   figure = figure_of(sketch.points()) else return
   for quantity in Quantity.all {
-    for first in segments_of(figure) {
-      for second in segments_of(figure) {
+    for first in figure.family().segments() {
+      for second in figure.family().segments() {
         borrowed: Fact = match measure(quantity, first, figure).fact {
           :slope(_, value) => :slope(second, value)
           :squared_length(_, value) => :squared_length(second, value)

@@ -21,6 +21,10 @@ pub table Family | shape: Shape   | vertices: List<Vertex> | sides: List<Segment
   quadrilaterals | :quadrilateral | [:a, :b, :c, :d]       | [:ab, :bc, :cd, :da]
 }
 
+pub fn Family.segments(self) -> List<Segment> {
+  if self is :triangles { @sides } else { @sides + [:ac, :bd] }
+}
+
 pub data Figure { letters: Text, points: List<Point> }
   where 3 <= points.size <= 4,
     letters.size == points.size,

@@ -6,7 +6,7 @@ import ./checking { Quantity }
 import ./figures { Figure, Segment, segment_between }
 import ./fractions { Fraction, Position, divide }
 import ./scanning { Unreadable, capitals, digits, small_letters }
-import ./statements { Fact, Order, Relation, Statement, related }
+import ./statements { Fact, Order, Relation, Statement, related, sum }
 
 // One side of a comparison.
 type Term =
@@ -183,7 +183,7 @@ fn link_terms(terms: [Term], comparison: Comparison) -> List<Statement> {
 
 fn compared(term: Term, order: Order, subject: Term) -> Fact {
   if (term, subject) is (:sum_of_squares(first, second), :measure(:squared_length, third)) {
-    return :sum(first, second, order, third)
+    return sum(first, second, order, third).fact
   }
 
   if order != :equal {
@@ -200,11 +200,11 @@ fn compared(term: Term, order: Order, subject: Term) -> Fact {
       :squared_length(segment, whole)
     }
     (:measure(quantity, first), :measure(other, second)) if quantity == other => {
-      :related(quantity.when_equal, first, second)
+      related(quantity.when_equal, first, second).fact
     }
     (:product_of_slopes(first, second), :number(value))
         if value.to_integer() == Integer.from_int(-1) => {
-      :related(:perpendicular, first, second)
+      related(:perpendicular, first, second).fact
     }
     (:product_of_slopes(_, _), _) => fail Unreadable("a product of slopes is compared with -1")
     else => fail Unreadable("those are different kinds of thing, so they can't be compared")

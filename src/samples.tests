@@ -1,5 +1,5 @@
 // Figures for the other tests to use.
-import ./figures { Figure, Segment }
+import ./figures { Figure }
 import ./plane { Point }
 
 type Coordinate = Int where -3 <= it <= 3
@@ -17,6 +17,22 @@ pub fn figure_of(corners: [(Int, Int)]) -> Figure? {
   Figure { letters: "ABCD"[..corners.size], points: corners.map(((x, y)) => Point(x, y)) }
 }
 
-pub fn segments_of(figure: Figure) -> List<Segment> {
-  if figure.points.size == 3 { [:ab, :bc, :ac] } else { copy Segment.all }
+// Visits every figure whose points are on a square of paper with this many lines each way, and that
+// touches its left and bottom edges. Any other is one of those, moved over.
+pub fn each_small_figure(lines: Size, visit: fn(Figure)) {
+  var grid = List<(Int, Int)>()
+  for at in 0..lines * lines { grid.push((at / lines, at % lines)) }
+  for a in grid {
+    for b in grid {
+      for c in grid {
+        visit_if_new([a, b, c], visit)
+        for d in grid { visit_if_new([a, b, c, d], visit) }
+      }
+    }
+  }
+}
+
+fn visit_if_new(corners: [(Int, Int)], visit: fn(Figure)) {
+  touches_edges = corners.any(((x, _)) => x == 0) and corners.any(((_, y)) => y == 0)
+  if touches_edges and figure_of(corners) is some(figure) { visit(figure) }
 }

@@ -45,8 +45,42 @@ pub data Statement { fact: Fact, is_so: Bool = true }
 
 pub fn Statement.denied(self) -> Statement { Statement { fact: @fact, is_so: not @is_so } }
 
+// The two segments are put in a fixed order, so that one statement has one form.
 pub fn related(relation: Relation, first: Segment, second: Segment) -> Statement {
+  if Int(second) < Int(first) { return Statement { fact: :related(relation, second, first) } }
   Statement { fact: :related(relation, first, second) }
 }
 
+// The two that are added are put in a fixed order too.
+pub fn sum(first: Segment, second: Segment, order: Order, third: Segment) -> Statement {
+  if Int(second) < Int(first) { return Statement { fact: :sum(second, first, order, third) } }
+  Statement { fact: :sum(first, second, order, third) }
+}
+
+pub fn parallel(first: Segment, second: Segment) -> Statement { related(:parallel, first, second) }
+
+pub fn perpendicular(first: Segment, second: Segment) -> Statement {
+  related(:perpendicular, first, second)
+}
+
+pub fn same_length(first: Segment, second: Segment) -> Statement {
+  related(:same_length, first, second)
+}
+
 pub fn is_a(shape: Shape) -> Statement { Statement { fact: :shape(shape) } }
+
+// Returns the same statement about other segments.
+pub fn Statement.moved(self, move: fn(Segment) -> Segment) -> Statement {
+  fact: Fact = match @fact {
+    :slope(segment, value) => :slope(move(segment), value)
+    :squared_length(segment, value) => :squared_length(move(segment), value)
+    :midpoint(segment, value) => :midpoint(move(segment), value)
+    :related(relation, first, second) => related(relation, move(first), move(second)).fact
+    :sum(first, second, order, third) => sum(move(first), move(second), order, move(third)).fact
+    :shape(shape) => :shape(shape)
+  }
+
+  Statement { fact, is_so: @is_so }
+}
+
+expect parallel(:cd, :ab) == parallel(:ab, :cd)

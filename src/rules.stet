@@ -1,0 +1,73 @@
+// A rule is one step of reasoning, such as a theorem that's applied to particular sides.
+import ./figures { Family, Segment }
+import ./statements { Statement }
+
+// In any figure of this family where all that's `given` is true, `then` is true too.
+pub type Rule {
+  pub readonly family: Family,
+  pub readonly reason: Text,
+  pub readonly given: List<Statement>,
+  pub readonly then: Statement,
+}
+
+pub fn Rule.new(
+  family: Family,
+  reason: Str,
+  take given: List<Statement>,
+  take then: Statement,
+) -> Rule {
+  Rule { family, reason, given, then }
+}
+
+// Returns the rule and its contrapositives. If what it concludes is false, and all but one of the
+// things that it needs are true, then that one is false.
+pub fn Rule.with_contrapositives(self) -> List<Rule> {
+  var rules: List<Rule> = [self]
+  for at in 0..@given.size { rules.push(@contrapositive(at)) }
+  rules
+}
+
+fn Rule.contrapositive(self, at: Size) -> Rule {
+  require at < @given.size
+
+  var given = @given
+  given[at] = @then.denied()
+  Rule(@family, @reason, given, @given[at].denied())
+}
+
+// Returns the rule as it reads from each corner, going round either way.
+pub fn Rule.from_each_corner(self) -> List<Rule> {
+  var rules = List<Rule>(), turned = self
+  for _ in @family.vertices {
+    rules.push(turned)
+    rules.push(turned.relabeled(:flip))
+    turned = turned.relabeled(:turn)
+  }
+
+  rules
+}
+
+// Ways to letter the same outline. A turn moves each letter on to the next corner, and a flip
+// exchanges A and C.
+type Relabeling = turn | flip
+
+fn Rule.relabeled(self, relabeling: Relabeling) -> Rule {
+  given = @given.map(statement => relabeled(statement, @family, relabeling))
+  Rule(@family, @reason, given, relabeled(@then, @family, relabeling))
+}
+
+fn relabeled(statement: Statement, family: Family, relabeling: Relabeling) -> Statement {
+  statement.moved(segment => image(family, relabeling, segment))
+}
+
+// Where each segment goes. Turning a triangle leaves D, which it doesn't have, in its place.
+fn image(family: Family, relabeling: Relabeling, segment: Segment) -> Segment {
+  images: [Segment; 6] = match (family, relabeling) {
+    // These are the images of ab, bc, cd, da, ac and bd.
+    (_, :flip) => [:bc, :ab, :da, :cd, :ac, :bd]
+    (:triangles, :turn) => [:bc, :ac, :da, :bd, :ab, :cd]
+    (:quadrilaterals, :turn) => [:bc, :cd, :da, :ab, :bd, :ac]
+  }
+
+  images[Int(segment)]
+}
