@@ -40,10 +40,19 @@ pub type Fact =
   | sum(Segment, Segment, Order, Segment)
   | shape(Shape)
 
+pub fn Fact.gives_value(self) -> Bool {
+  self is :slope(_, _) | :squared_length(_, _) | :midpoint(_, _)
+}
+
 // A fact, or its denial.
 pub data Statement { fact: Fact, is_so: Bool = true }
 
 pub fn Statement.denied(self) -> Statement { Statement { fact: @fact, is_so: not @is_so } }
+
+// Returns the statement if the condition is true, and otherwise its denial.
+pub fn Statement.only_if(self, condition: Bool) -> Statement {
+  if condition { self } else { @denied() }
+}
 
 // The two segments are put in a fixed order, so that one statement has one form.
 pub fn related(relation: Relation, first: Segment, second: Segment) -> Statement {

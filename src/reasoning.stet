@@ -1,0 +1,43 @@
+// Works out all that follows from some statements. It's never shown the points, so nothing can
+// follow merely because it happens to be true of them.
+import ./arithmetic
+import ./figures { Family }
+import ./rules { Rule }
+import ./statements { Statement }
+import ./theorems { all_rules }
+
+// The statements that are known, each with the rule that gave it. A premise has no rule.
+pub type Knowledge { family: Family, sources: Map<Statement, Rule?> }
+
+pub fn deduce(family: Family, premises: [Statement]) -> Knowledge {
+  var knowledge = Knowledge { family, sources: Map() }
+  for premise in premises { knowledge.sources[premise] = none }
+
+  // Each round uses only what earlier rounds found, so a statement gets its most direct proof.
+  loop {
+    ready = knowledge.ready_rules()
+    if ready.is_empty() { return knowledge }
+    for rule in ready {
+      if not knowledge.has(rule.then) { knowledge.sources[rule.then] = rule }
+    }
+  }
+}
+
+pub fn Knowledge.has(self, statement: Statement) -> Bool { @sources.has(statement) }
+
+pub fn Knowledge.has_all(self, wanted: [Statement]) -> Bool {
+  wanted.all(statement => @has(statement))
+}
+
+fn Knowledge.ready_rules(self) -> List<Rule> {
+  values = @sources.filter_map((statement, _) => {
+    if statement.is_so and statement.fact.gives_value() { statement.fact } else { none }
+  })
+
+  arithmetic.rules_about(@family, values).filter(rule => @can_use(rule))
+    + all_rules.filter(rule => @can_use(rule))
+}
+
+fn Knowledge.can_use(self, rule: Rule) -> Bool {
+  rule.family == @family and @has_all(rule.given) and not @has(rule.then)
+}
