@@ -39,6 +39,51 @@ test "arguments that aren't enough for a triangle" {
   expect not proves_triangle("not right", "slope AB = 1; slope BC = 2")
 }
 
+fn proves(conclusion: Str, steps: Str) -> Bool { follows("0,0 1,0 1,1 0,1", steps, conclusion) }
+
+test "arguments that are enough for a quadrilateral" {
+  expect proves("parallelogram", "AB || CD; slope BC = undefined; slope AD = undefined")
+  expect proves("parallelogram", "AB^2 = CD^2; BC^2 = AD^2")
+  expect proves("parallelogram", "BC || AD; BC^2 = AD^2")
+  expect proves("parallelogram", "midpoint AC = (1/2, 2); midpoint BD = (0.5, 2)")
+  expect proves("rectangle", "AB perpendicular BC; BC perpendicular CD; CD perpendicular DA")
+  expect proves("rectangle", "midpoint AC = midpoint BD; AC^2 = BD^2")
+  expect proves("rectangle", "AB^2 = CD^2 = 9; BC^2 = AD^2 = 16; BD^2 = 25")
+  expect proves("rhombus", "AB^2 = CD^2; BC^2 = AD^2; AB^2 = AD^2")
+  expect proves("rhombus", "midpoint AC = midpoint BD; slope AC * slope BD = -1")
+  expect proves("square", "AB^2 = BC^2 = CD^2 = DA^2; AC^2 = BD^2")
+  expect proves(
+    "square",
+    "slope AB = slope CD = 0; slope BC = slope AD = undefined; AC perpendicular BD",
+  )
+  expect proves("rhombus, not square", "AB^2 = BC^2 = CD^2 = DA^2; AC^2 != BD^2")
+  expect proves("trapezoid", "slope BC = slope AD; slope AB = 0; slope CD != 0")
+  expect proves("trapezoid", "AB || CD; AB^2 = 4; CD^2 = 9")
+  expect proves("isosceles trapezoid", "AB || CD; slope BC != slope AD; AC^2 = BD^2")
+  expect proves("right trapezoid", "slope AB = slope CD = 2; slope BC = 1; slope AD = -1/2")
+  expect proves("kite", "AB^2 = AD^2 = 5; CB^2 = CD^2 = 20")
+  expect proves("kite", "AB^2 = BC^2; AC perpendicular BD; midpoint AC != midpoint BD")
+  expect proves("not a square", "midpoint AC != midpoint BD")
+}
+
+test "well-known arguments that aren't enough for a quadrilateral" {
+  expect not proves("parallelogram", "AB || CD")
+  expect not proves("parallelogram", "AB || CD; BC^2 = AD^2")
+  expect not proves("parallelogram", "AB^2 = BC^2; CD^2 = AD^2")
+  expect not proves("parallelogram", "midpoint AC = (1, 2)")
+  expect not proves("rectangle", "AC^2 = BD^2")
+  expect not proves("rectangle", "AB perpendicular BC; CD perpendicular DA")
+  expect not proves("rectangle", "AB perpendicular BC; BC perpendicular CD")
+  expect not proves("rhombus", "AC perpendicular BD")
+  expect not proves("rhombus", "AB^2 = BC^2 = CD^2")
+  expect not proves("square", "AB^2 = BC^2 = CD^2 = DA^2")
+  expect not proves("square", "AC perpendicular BD; AC^2 = BD^2")
+  expect not proves("trapezoid", "AB || CD")
+  expect not proves("isosceles trapezoid", "AB || CD; BC^2 = AD^2")
+  expect not proves("kite", "AB^2 = BC^2; CD^2 = AD^2")
+  expect not proves("kite", "AC perpendicular BD; midpoint AC != midpoint BD")
+}
+
 test "all that follows from true measurements is true" (sketch: Sketch, chosen: u32) {
   figure = figure_of(sketch.points()) else return
   var premises = List<Statement>(), choices = chosen

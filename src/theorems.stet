@@ -1,96 +1,21 @@
 // The textbook's theorems, which are the only reasons that an argument may rest on. Each is written
 // once, for one lettering, and `all_rules` has it from every corner and in the contrapositive.
+part theorems/triangles, theorems/quadrilaterals
+
 import ./figures { Family, Segment }
 import ./rules { Rule }
 import ./shapes { Shape }
-import ./statements { Statement, is_a, parallel, perpendicular, same_length, sum }
+import ./statements { Statement, is_a, parallel, perpendicular, related, same_length, sum }
 
 // Where two rules reach the same statement as quickly, a proof cites the earlier one.
 pub const all_rules: List<Rule> = gather_rules()
 
 fn gather_rules() -> List<Rule> {
-  lettered = about_triangle_sides()
-    + about_triangle_angles()
-    + Family.all.flat_map(family => about_corners(family))
+  corners = Family.all.flat_map(family => about_corners(family))
+  lettered = about_triangles() + about_quadrilaterals() + corners
   unlettered = Family.all.flat_map(family => about_special_cases(family) + about_segments(family))
-  (lettered.flat_map(rule => rule.from_each_corner()) + unlettered).flat_map(
-    rule => rule.with_contrapositives()
-  )
-}
-
-fn about_triangle_sides() -> List<Rule> {
-  triangle = is_a(:triangle)
-  [
-    of_triangles(
-      "a triangle with two equal sides is isosceles",
-      [triangle, same_length(:ab, :bc)],
-      is_a(:isosceles),
-    ),
-    of_triangles(
-      "a triangle with no two sides equal is scalene",
-      [
-        triangle,
-        same_length(:ab, :bc).denied(),
-        same_length(:bc, :ac).denied(),
-        same_length(:ac, :ab).denied(),
-      ],
-      is_a(:scalene),
-    ),
-    of_triangles(
-      "a scalene triangle has no two sides equal",
-      [is_a(:scalene)],
-      same_length(:ab, :bc).denied(),
-    ),
-    of_triangles(
-      "no triangle is both scalene and isosceles",
-      [is_a(:scalene)],
-      is_a(:isosceles).denied(),
-    ),
-    of_triangles(
-      "a triangle is scalene or isosceles",
-      [triangle, is_a(:scalene).denied()],
-      is_a(:isosceles),
-    ),
-    of_triangles(
-      "an equilateral triangle has all sides equal",
-      [is_a(:equilateral)],
-      same_length(:ab, :bc),
-    ),
-  ]
-}
-
-fn about_triangle_angles() -> List<Rule> {
-  triangle = is_a(:triangle)
-  [
-    of_triangles(
-      "a triangle with two perpendicular sides is right",
-      [triangle, perpendicular(:ab, :bc)],
-      is_a(:right),
-    ),
-    of_triangles(
-      "a right triangle has two perpendicular sides",
-      [is_a(:right), perpendicular(:ab, :bc).denied(), perpendicular(:bc, :ac).denied()],
-      perpendicular(:ac, :ab),
-    ),
-    of_triangles(
-      "an angle is obtuse if the square opposite it is more than the other two",
-      [triangle, sum(:ab, :bc, :less, :ac)],
-      is_a(:obtuse),
-    ),
-    of_triangles(
-      "a triangle is acute if each side's square is less than the other two",
-      [
-        triangle,
-        sum(:ab, :bc, :greater, :ac),
-        sum(:bc, :ac, :greater, :ab),
-        sum(:ac, :ab, :greater, :bc),
-      ],
-      is_a(:acute),
-    ),
-    of_triangles("an acute triangle has no right angle", [is_a(:acute)], is_a(:right).denied()),
-    of_triangles("an acute triangle has no obtuse angle", [is_a(:acute)], is_a(:obtuse).denied()),
-    of_triangles("a right triangle has no obtuse angle", [is_a(:right)], is_a(:obtuse).denied()),
-  ]
+  forward = lettered.flat_map(rule => rule.from_each_corner()) + unlettered
+  forward.flat_map(rule => rule.with_contrapositives())
 }
 
 // What holds where two sides meet, in either family.
@@ -199,8 +124,4 @@ fn about_three_segments(
       same_length(first, last),
     ),
   ]
-}
-
-fn of_triangles(reason: Str, take given: List<Statement>, take then: Statement) -> Rule {
-  Rule(:triangles, reason, given, then)
 }
