@@ -15,6 +15,10 @@ pub table Segment | from: Vertex | to: Vertex {
   bd              | :b           | :d
 }
 
+pub fn Segment.shares_an_end_with(self, other: Segment) -> Bool {
+  [@from, @to].any(end => end == other.from or end == other.to)
+}
+
 // What a figure's points make, if they make anything.
 pub table Family | shape: Shape   | vertices: List<Vertex> | sides: List<Segment> {
   triangles      | :triangle      | [:a, :b, :c]           | [:ab, :bc, :ac]
@@ -51,6 +55,10 @@ pub fn Figure.kind(self) -> Shape? {
 }
 
 pub fn Figure.letter(self, vertex: Vertex) -> Char { Char(@letters[Int(vertex)]) }
+
+pub fn Figure.name_of(self, segment: Segment) -> Text {
+  "{@letter(segment.from)}{@letter(segment.to)}"
+}
 
 pub Figure is Shown {
   fn text(self) -> Text {

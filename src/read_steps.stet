@@ -69,7 +69,10 @@ fn read_comparison(edit scanner: Scanner) -> Comparison {
     return Comparison { order: :equal, is_so: not eat(edit scanner, "not") }
   }
 
-  if scanner.eat_token("!=") { return Comparison { order: :equal, is_so: false } }
+  for order in Order.all {
+    if scanner.eat_token(order.denial) { return Comparison { order, is_so: false } }
+  }
+
   for order in Order.all {
     if scanner.eat_token(order.symbol) { return Comparison { order } }
   }

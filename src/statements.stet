@@ -4,10 +4,10 @@ import ./figures { Segment }
 import ./fractions { Position, Slope }
 import ./shapes { Shape }
 
-pub table Order | symbol: Str {
-  less          | "<"
-  equal         | "="
-  greater       | ">"
+pub table Order | symbol: Str | denial: Str {
+  less          | "<"         | ">="
+  equal         | "="         | "!="
+  greater       | ">"         | "<="
 }
 
 pub table Order.reversed(self) -> Order {
