@@ -2,7 +2,7 @@
 import ./figures { Figure, Segment }
 import ./fractions { Position, midpoint_of, slope_of }
 import ./plane { segments_cross }
-import ./statements { Fact, Relation, Statement, order_of }
+import ./statements { Fact, Relation, Statement, is_a, order_of }
 
 pub fn is_true(statement: Statement, figure: Figure) -> Bool {
   is_fact(statement.fact, figure) == statement.is_so
@@ -55,4 +55,9 @@ pub fn measure(quantity: Quantity, segment: Segment, figure: Figure) -> Statemen
   }
 
   Statement { fact }
+}
+
+// What anyone may assume: that the outline is a triangle or a quadrilateral, if it is one.
+pub fn givens(figure: Figure) -> List<Statement> {
+  if figure.kind() is none { [] } else { [is_a(figure.family().shape)] }
 }

@@ -2,9 +2,10 @@
 import cli
 import io
 import system
+import ./proof_text
 import ./read_points
 
-// Names the triangle or quadrilateral that points make.
+// Names the triangle or quadrilateral that points make, and proves it.
 type Command =
   | prove(points: List<Text>)  // name the figure that three or four points make, as in 0,0 4,0 0,3
 
@@ -12,13 +13,12 @@ Command is cli.Cli
 
 fn prove_points(points: [Text]) -> Text {
   figure = read_points.read_figure(points.join(" "))
-  if figure.kind() is some(kind) { return "{figure.letters} is {kind.with_article()}." }
-  "{figure.letters} is not {figure.family().shape.with_article()}."
+  proof_text.named_and_proved(figure)
 }
 
 fn run(command: Command) -> u8 {
   match command {
-    :prove(points) => Console.print(prove_points(points))
+    :prove(points) => Console.print(prove_points(points).trim_end())
   }
 
   0

@@ -29,6 +29,9 @@ pub fn Knowledge.has_all(self, wanted: [Statement]) -> Bool {
   wanted.all(statement => @has(statement))
 }
 
+// Returns the rule that gave a statement, or none if it's a premise or isn't known.
+pub fn Knowledge.source(self, statement: Statement) -> Rule? { try @sources.get(statement) }
+
 fn Knowledge.ready_rules(self) -> List<Rule> {
   values = @sources.filter_map((statement, _) => {
     if statement.is_so and statement.fact.gives_value() { statement.fact } else { none }

@@ -1,4 +1,4 @@
-import ./checking { Quantity, is_true, measure }
+import ./checking { Quantity, givens, is_true, measure }
 import ./read_conclusions { read_conclusion }
 import ./read_points { read_figure }
 import ./read_steps { read_step }
@@ -86,8 +86,7 @@ test "well-known arguments that aren't enough for a quadrilateral" {
 
 test "all that follows from true measurements is true" (sketch: Sketch, chosen: u32) {
   figure = figure_of(sketch.points()) else return
-  var premises = List<Statement>(), choices = chosen
-  if figure.kind() is not none { premises.push(is_a(figure.family().shape)) }
+  var premises = givens(figure), choices = chosen
   for quantity in Quantity.all {
     for segment in figure.family().segments() {
       if choices % 2 == 0 { premises.push(measure(quantity, segment, figure)) }

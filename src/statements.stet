@@ -81,9 +81,9 @@ pub fn is_a(shape: Shape) -> Statement { Statement { fact: :shape(shape) } }
 // Returns the same statement about other segments.
 pub fn Statement.moved(self, move: fn(Segment) -> Segment) -> Statement {
   fact: Fact = match @fact {
-    :slope(segment, value) => :slope(move(segment), value)
-    :squared_length(segment, value) => :squared_length(move(segment), value)
-    :midpoint(segment, value) => :midpoint(move(segment), value)
+    :slope(segment, value) => :slope(move(segment), copy value)
+    :squared_length(segment, value) => :squared_length(move(segment), copy value)
+    :midpoint(segment, value) => :midpoint(move(segment), copy value)
     :related(relation, first, second) => related(relation, move(first), move(second)).fact
     :sum(first, second, order, third) => sum(move(first), move(second), order, move(third)).fact
     :shape(shape) => :shape(shape)

@@ -63,7 +63,7 @@ fn about_special_cases(family: Family) -> List<Rule> {
     }
 
     if shape.parents is [one, other] {
-      reason = "{one.with_article()} that's also {other.with_article()} is {shape.with_article()}"
+      reason = "that is, both {one.with_article()} and {other.with_article()}"
       rules.push(Rule(family, reason, [is_a(one), is_a(other)], is_a(shape)))
     }
   }

@@ -58,12 +58,12 @@ fn about_triangle_angles() -> List<Rule> {
       perpendicular(:ac, :ab),
     ),
     of_triangles(
-      "an angle is obtuse if the square opposite it is more than the other two",
+      "a triangle is obtuse if two sides' squares add up to less than the third's",
       [triangle, sum(:ab, :bc, :less, :ac)],
       is_a(:obtuse),
     ),
     of_triangles(
-      "a triangle is acute if each side's square is less than the other two",
+      "a triangle is acute if any two sides' squares add up to more than the third's",
       [
         triangle,
         sum(:ab, :bc, :greater, :ac),

@@ -1,0 +1,82 @@
+// Finds a short argument for something that's true of a figure.
+import ./checking { Quantity, givens, is_true, measure }
+import ./figures { Figure, Segment }
+import ./reasoning { Knowledge, deduce }
+import ./shapes { Shape }
+import ./statements { Statement, is_a, related }
+
+// A line with no reason is worked out from the coordinates.
+pub data Line { statement: Statement, reason: Text? }
+
+// The figure's most specific kind, or else that it's no triangle or quadrilateral at all.
+pub fn naming_of(figure: Figure) -> Statement {
+  if figure.kind() is some(kind) { is_a(kind) } else { is_a(figure.family().shape).denied() }
+}
+
+// That, and that it's none of the kinds that are one step more special.
+pub fn full_naming_of(figure: Figure) -> List<Statement> {
+  var stated: List<Statement> = [naming_of(figure)]
+  kind = figure.kind() else return stated
+  for shape in Shape.all {
+    if shape.parents.has(kind) { stated.push(is_a(shape).denied()) }
+  }
+
+  stated
+}
+
+// Every goal must be true of the figure.
+pub fn model_proof(figure: Figure, goals: [Statement]) -> List<Line> {
+  var lines = List<Line>()
+  for goal in goals {
+    known = givens(figure) + lines.map(line => line.statement)
+    knowledge =
+      first_sufficient(figure, known, goal) else panic("the sides' measurements settle every shape")
+    add_proof(edit lines, goal, knowledge, givens(figure))
+  }
+
+  lines
+}
+
+fn first_sufficient(figure: Figure, known: [Statement], goal: Statement) -> Knowledge? {
+  for measurements in approaches(figure) {
+    knowledge = deduce(figure.family(), measurements + known)
+    if knowledge.has(goal) { return knowledge }
+  }
+
+  none
+}
+
+// The sets of measurements that a proof may use, from the simplest to one that's always enough.
+fn approaches(figure: Figure) -> List<List<Statement>> {
+  sides = figure.family().sides
+  slopes = measure_all(:slope, sides, figure)
+  lengths = measure_all(:squared_length, sides, figure)
+  [[], crossings(figure), slopes, lengths, slopes + lengths]
+}
+
+fn measure_all(quantity: Quantity, segments: [Segment], figure: Figure) -> List<Statement> {
+  segments.map(segment => measure(quantity, segment, figure))
+}
+
+fn crossings(figure: Figure) -> List<Statement> {
+  if figure.family() is :triangles { return [] }
+  [related(:crossing, :ab, :cd), related(:crossing, :bc, :da)].filter(
+    crossing => is_true(crossing, figure)
+  )
+}
+
+// Adds a statement after all that it rests on, leaving out what's given or has been said.
+fn add_proof(
+  edit lines: List<Line>,
+  statement: Statement,
+  knowledge: Knowledge,
+  given: [Statement],
+) {
+  if given.has(statement) or lines.any(line => line.statement == statement) { return }
+  source = knowledge.source(statement)
+  if source is some(rule) {
+    for needed in rule.given { add_proof(edit lines, needed, knowledge, given) }
+  }
+
+  lines.push(Line { statement, reason: source?.reason })
+}

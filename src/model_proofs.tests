@@ -1,0 +1,32 @@
+import ./read_points { read_figure }
+import ./samples { Sketch, each_small_figure, figure_of }
+
+// For each shape of the figure's family, the statement that it has it, or that it hasn't.
+fn truths(figure: Figure) -> List<Statement> {
+  Shape.all
+    .filter(shape => shape.is_kind_of(figure.family().shape))
+    .map(shape => is_a(shape).only_if(is_true(is_a(shape), figure)))
+}
+
+test "measuring the sides settles every shape, for every figure on tiny paper" {
+  each_small_figure(3, figure => {
+    premises = givens(figure) + approaches(figure).flat_map(approach => approach)
+    expect deduce(figure.family(), premises).has_all(truths(figure))
+  })
+}
+
+test "a proof ends at its goal, and each line is true" (sketch: Sketch) {
+  figure = figure_of(sketch.points()) else return
+  for goal in truths(figure) {
+    if givens(figure).has(goal) { continue }
+    lines = model_proof(figure, [goal])
+    expect lines.last()?.statement == goal
+    expect lines.all(line => is_true(line.statement, figure))
+  }
+}
+
+test "a name is followed by the more special kinds that it isn't" {
+  expect full_naming_of(read_figure("0,0 4,0 5,2 1,2"))
+    == [is_a(:parallelogram), is_a(:rectangle).denied(), is_a(:rhombus).denied()]
+  expect full_naming_of(read_figure("0,0 1,0 1,1 0,1")) == [is_a(:square)]
+}

@@ -1,0 +1,81 @@
+// Lays out a model proof in two columns. The reasons follow a #, so it can be handed in as it is.
+import big { Integer }
+import ./figures { Figure, Segment }
+import ./fractions { Position, divide }
+import ./model_proofs { Line, full_naming_of, model_proof, naming_of }
+import ./statements { Fact, Statement }
+import ./wording { worded }
+
+// Names the figure, and shows that the name is right and that no more special one is.
+pub fn named_and_proved(figure: Figure) -> Text {
+  "{worded(naming_of(figure), figure)}.\n\n{proof_text(figure, full_naming_of(figure))}"
+}
+
+pub fn proof_text(figure: Figure, goals: [Statement]) -> Text {
+  rows = model_proof(figure, goals)
+    .map(line => (claim_text(line.statement, figure), reason_text(line, figure)))
+  width = rows.map(((said, _)) => said.size).max() else 0
+  var text = "# Model proof for {figure}\n"
+  if figure.kind() is not none { text.add("# {given_text(figure)}\n") }
+  for (said, reason) in rows { text.add("{said.pad_end(width)}  # {reason}\n") }
+  text
+}
+
+pub fn given_text(figure: Figure) -> Text {
+  match figure.family() {
+    :triangles => "Given: {figure.letters} is a triangle, as its points aren't in a row."
+    :quadrilaterals => "Given: {figure.letters} is a quadrilateral, as no sides cross and no three points are in a row."
+  }
+}
+
+fn claim_text(statement: Statement, figure: Figure) -> Text {
+  if statement.fact is :shape(_) {
+    "So {worded(statement, figure)}"
+  } else {
+    worded(statement, figure)
+  }
+}
+
+fn reason_text(line: Line, figure: Figure) -> Text {
+  line.reason else working(line.statement.fact, figure)
+}
+
+// Shows how a measurement comes from the coordinates.
+fn working(fact: Fact, figure: Figure) -> Text {
+  match fact {
+    :slope(segment, :undefined) =>
+      "it's vertical: both ends have x = {figure.point(segment.from).x}"
+    :slope(segment, _) => {
+      (run, rise) = differences(segment, figure)
+      "{rise}/{run}"
+    }
+    :squared_length(segment, _) => {
+      (run, rise) = differences(segment, figure)
+      "{run}^2 + {rise}^2"
+    }
+    :related(:crossing, first, second) => "they meet at {meeting_point(first, second, figure)}"
+    else => panic("a model proof measures only slopes, lengths and crossings")
+  }
+}
+
+fn differences(segment: Segment, figure: Figure) -> (Text, Text) {
+  (from, to) = (figure.point(segment.from), figure.point(segment.to))
+  (difference(to.x, from.x), difference(to.y, from.y))
+}
+
+fn difference(end: Integer, start: Integer) -> Text {
+  if start.negative { "({end} - ({start}))" } else { "({end} - {start})" }
+}
+
+fn meeting_point(first: Segment, second: Segment, figure: Figure) -> Position {
+  start = figure.point(first.from)
+  (along, across) = (figure.vector(first), figure.vector(second))
+
+  // They meet `part / whole` of the way along the first.
+  part = start.to(figure.point(second.from)).cross(across)
+  whole = along.cross(across)
+  x = divide(start.x.mul(whole).add(along.x.mul(part)), whole)
+  y = divide(start.y.mul(whole).add(along.y.mul(part)), whole)
+  if (x, y) is (some(met_x), some(met_y)) { return Position { x: met_x, y: met_y } }
+  panic("segments that cross aren't parallel")
+}
