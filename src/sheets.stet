@@ -1,0 +1,115 @@
+// A sheet is a line of points, perhaps a line that says what to show, and then a student's work.
+import ./checking { givens, is_true }
+import ./figures { Figure }
+import ./model_proofs { naming_of }
+import ./read_conclusions { read_conclusion }
+import ./read_points { read_figure }
+import ./read_steps { read_step }
+import ./reasoning { deduce }
+import ./scanning { Unreadable, digits, normalized, small_letters }
+import ./statements { Statement }
+import ./wording { all_worded, worded }
+
+// If nothing is `asked`, the task is to name the figure's most specific kind.
+pub data Exercise { figure: Figure, asked: List<Statement>? }
+
+// What an answer has to establish.
+pub fn Exercise.goals(self) -> List<Statement> { @asked else [naming_of(@figure)] }
+
+pub type Entry =
+  | step(List<Statement>)        // It only has to be true.
+  | conclusion(List<Statement>)  // It also has to follow from the steps.
+  | unreadable(why: Text)
+
+pub data Written { line_number: Int, text: Text, entry: Entry }
+pub data Sheet { exercise: Exercise, work: List<Written> }
+
+data Line { number: Int, text: Str }
+
+// Fails if the exercise is at fault. A fault in the student's work is for the marker to point out.
+pub fn read_sheet(text: Str) -> Sheet {
+  lines = content_lines(text)
+  first = lines.first() else fail Unreadable("the sheet is empty, and should begin with the points")
+  figure = read_figure(first.text) catch e { fail Unreadable("line {first.number}: {e.why}") }
+  var asked: List<Statement>? = none, work = List<Written>()
+  for at, line in lines[1..] {
+    plain = normalized(line.text)
+    if at == 0 and after_word(plain, ["show", "prove"]) is some(task) {
+      asked = read_task(task, figure) catch e { fail Unreadable("line {line.number}: {e.why}") }
+    } else {
+      work.push(Written {
+        line_number: line.number,
+        text: line.text,
+        entry: read_entry(plain, figure),
+      })
+    }
+  }
+
+  Sheet { exercise: Exercise { figure, asked }, work }
+}
+
+// Leaves out comments, which start with #, and blank lines.
+fn content_lines(text: Str) -> List<Line> {
+  var lines = List<Line>()
+  for at, line in text.trim_prefix("\u{feff}").lines() {
+    content = line.cut('#').0.trim()
+    if not normalized(content).is_blank() { lines.push(Line { number: at + 1, text: content }) }
+  }
+
+  lines
+}
+
+fn read_task(task: Str, figure: Figure) -> List<Statement> {
+  asked = read_conclusion(task.trim_prefix("that ").trim().trim_suffix("."), figure)
+  if asked.first_where(statement => not is_true(statement, figure)) is some(untrue) {
+    fail Unreadable(
+      "nobody can show that {worded(untrue, figure)}, since {worded(naming_of(figure), figure)}"
+    )
+  }
+
+  if deduce(figure.family(), givens(figure)).has_all(asked) {
+    fail Unreadable("it's given that {all_worded(asked, figure)}, so ask for something more")
+  }
+
+  asked
+}
+
+fn read_entry(plain: Str, figure: Figure) -> Entry {
+  unnumbered = without_number(plain.trim()).trim_suffix(".")
+  said = after_word(unnumbered, ["so", "therefore", "hence", "thus"]) else unnumbered
+  {
+    if looks_like_step(said) {
+      :step(read_step(said, figure))
+    } else {
+      :conclusion(read_conclusion(said, figure))
+    }
+  } catch e {
+    :unreadable(e.why)
+  }
+}
+
+// Takes off a label such as "3. " or "3) ".
+fn without_number(line: Str) -> Str {
+  end = line.skip(0, digits)
+  if end == 0 { return line }
+  (line[end..].strip_prefix(". ") else line[end..].strip_prefix(") ") else line).trim()
+}
+
+// If the line starts with one of these words, returns the rest.
+fn after_word(line: Str, words: [Str]) -> Str? {
+  trimmed = line.trim()
+  end = trimmed.skip(0, small_letters)
+  if not words.has(trimmed[..end]) { return none }
+  trimmed[end..].trim_chars(separators)
+}
+
+const separators = ascii_set(" ,:")
+const step_symbols = ascii_set("=<>|^")
+
+const step_words: List<Text> = [
+  "slope", "midpoint", "parallel", "perpendicular", "cross", "crosses",
+]
+
+fn looks_like_step(line: Str) -> Bool {
+  line.find_in(step_symbols) is not none or line.words().any(word => step_words.has(word))
+}

@@ -1,0 +1,50 @@
+import ./statements { is_a, parallel }
+
+fn refusal(text: Str) -> Text {
+  _ = read_sheet(text) catch e { return e.why }
+  "read"
+}
+
+test "a sheet has points, a task, and work that keeps its line numbers" {
+  sheet = read_sheet(
+    "\u{feff}# Ann\r\n0,0 4,0 5,2 1,2\r\nShow that ABCD is a parallelogram.\r\n\r\n"
+      + "1. So AB || CD  # by eye\r\n2) Therefore, ABCD is a rhombus.\r\nshow square"
+  )
+  expect sheet.exercise.goals() == [is_a(:parallelogram)]
+  expect sheet.work == [
+    Written { line_number: 5, text: "1. So AB || CD", entry: :step([parallel(:ab, :cd)]) },
+    Written {
+      line_number: 6,
+      text: "2) Therefore, ABCD is a rhombus.",
+      entry: :conclusion([is_a(:rhombus)]),
+    },
+    Written {
+      line_number: 7,
+      text: "show square",
+      entry: :unreadable("\"show square\" isn't a shape or a claim that I know"),
+    },
+  ]
+}
+
+test "with no task, the goal is the most specific name" {
+  expect read_sheet("0,0 1,0 1,1 0,1").exercise.goals() == [is_a(:square)]
+  expect read_sheet("0,0 1,0 0,1 1,1").exercise.goals() == [is_a(:quadrilateral).denied()]
+}
+
+test "a number at the start of a step isn't taken for a label" {
+  expect read_sheet("0,0 2,3 0,1\n1.5 = slope AB").work[0].entry
+    == read_sheet("0,0 2,3 0,1\n1. slope AB = 3/2.").work[0].entry
+}
+
+test "an exercise that can't be done is refused" {
+  expect refusal("# nothing\n") == "the sheet is empty, and should begin with the points"
+  expect refusal("\n0,0 1,1") == "line 2: expected three or four points on one line, but found 2"
+  expect refusal("0,0 4,0 0,3 4,3\nshow rectangle")
+    == "line 2: nobody can show that ABCD is a rectangle, since ABCD is not a quadrilateral"
+  expect refusal("0,0 4,0 0,3\nshow triangle")
+    == "line 2: it's given that ABC is a triangle, so ask for something more"
+}
+
+test "any text at all is read as work, or marked as unreadable" (pieces: List<Text>) {
+  _ = read_sheet("0,0 4,0 5,2 1,2\nshow parallelogram\n{pieces.join(" ")}")
+}
