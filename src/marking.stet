@@ -1,0 +1,98 @@
+// Marks each line of a student's work, and grades the whole.
+import ./checking { givens, is_true }
+import ./figures { Figure }
+import ./reasoning { Knowledge, deduce }
+import ./sheets { Entry, Sheet }
+import ./statements { Statement }
+
+// A line that isn't right holds the first of its statements that's at fault.
+pub type Verdict =
+  | right
+  | untrue(Statement)
+  | unsupported(Statement)  // a true conclusion that the true steps aren't enough for
+  | unreadable(why: Text)
+
+// How far the true steps go toward what the exercise asks.
+pub type Reasons = no_steps | too_few | enough
+
+pub const full_marks = 4
+
+pub table Grade   | marks: Int | comment: Str {
+  full            | 4          | "The conclusion is right, and the steps prove it."
+  with_slips      | 3          | "The true steps prove the conclusion, but another line needs mending."
+  unconcluded     | 2          | "The true steps are enough, but the conclusion is missing, wrong or too general."
+  unproved        | 2          | "The conclusion is right, but the true steps aren't enough to prove it."
+  bare_conclusion | 1          | "The conclusion is right, but no true step supports it."
+  started         | 1          | "There's a true step, but not enough for a proof, and the conclusion is missing, wrong or too general."
+  nothing         | 0          | "There's no true step, and the conclusion is missing, wrong or too general."
+}
+
+table grade_for(is_concluded: Bool, reasons: Reasons, is_all_right: Bool) -> Grade {
+  true  | :enough   | true  => :full
+  true  | :enough   | false => :with_slips
+  true  | :too_few  | _     => :unproved
+  true  | :no_steps | _     => :bare_conclusion
+  false | :enough   | _     => :unconcluded
+  false | :too_few  | _     => :started
+  false | :no_steps | _     => :nothing
+}
+
+// There's a verdict for each line of the work.
+pub data Marking { verdicts: List<Verdict>, reasons: Reasons, grade: Grade }
+
+pub fn mark(sheet: Sheet) -> Marking {
+  figure = sheet.exercise.figure
+  steps = true_steps(sheet)
+  knowledge = deduce(figure.family(), givens(figure) + steps)
+  reasons: Reasons = if knowledge.has_all(sheet.exercise.goals()) {
+    :enough
+  } else if steps.is_empty() {
+    :no_steps
+  } else {
+    :too_few
+  }
+
+  verdicts = sheet.work.map(written => verdict_on(written.entry, figure, knowledge))
+  is_all_right = verdicts.all(verdict => verdict is :right)
+  Marking { verdicts, reasons, grade: grade_for(is_concluded(sheet), reasons, is_all_right) }
+}
+
+// All that the true steps state. A step that's partly false counts for nothing.
+pub fn true_steps(sheet: Sheet) -> List<Statement> {
+  var steps = List<Statement>()
+  for written in sheet.work {
+    if written.entry is :step(stated) and first_untrue(stated, sheet.exercise.figure) is none {
+      steps.extend(stated)
+    }
+  }
+
+  steps
+}
+
+fn first_untrue(stated: [Statement], figure: Figure) -> Statement? {
+  stated.first_where(statement => not is_true(statement, figure))
+}
+
+fn verdict_on(entry: Entry, figure: Figure, knowledge: Knowledge) -> Verdict {
+  match entry {
+    :unreadable(why) => :unreadable(why)
+    :step(stated) | :conclusion(stated) if first_untrue(stated, figure) is some(untrue) =>
+      :untrue(untrue)
+    :conclusion(stated) if stated.first_where(each => not knowledge.has(each)) is some(leap) =>
+      :unsupported(leap)
+    :step(_) | :conclusion(_) => :right
+  }
+}
+
+// Whether the conclusions answer the question, as "square" does "show rhombus". One false
+// conclusion spoils the rest, so that it doesn't pay to list every shape.
+fn is_concluded(sheet: Sheet) -> Bool {
+  figure = sheet.exercise.figure
+  var concluded = List<Statement>()
+  for written in sheet.work {
+    if written.entry is :conclusion(stated) { concluded.extend(stated) }
+  }
+
+  first_untrue(concluded, figure) is none
+    and deduce(figure.family(), givens(figure) + concluded).has_all(sheet.exercise.goals())
+}

@@ -1,0 +1,86 @@
+import ./model_proofs { full_naming_of }
+import ./proof_text { proof_text }
+import ./samples { Sketch, figure_of }
+import ./sheets { read_sheet }
+import ./statements { is_a }
+
+// The lines are separated by semicolons.
+fn marking_of(lines: Str) -> Marking { mark(read_sheet(lines.replace(";", "\n"))) }
+
+fn grade_of(lines: Str) -> Grade { marking_of(lines).grade }
+
+const rhombus = "0,0 4,3 4,8 0,5; show rhombus"
+const square = "0,0 2,1 1,3 -1,2"
+const equal_sides = "AB^2 = BC^2 = CD^2 = DA^2"
+
+test "each grade" {
+  expect grade_of("{rhombus}; {equal_sides}; so rhombus") == :full
+  expect grade_of("{rhombus}; {equal_sides}; slope BC = 0; so rhombus") == :with_slips
+  expect grade_of("{rhombus}; {equal_sides}; obviously; so rhombus") == :with_slips
+  expect grade_of("{rhombus}; {equal_sides}") == :unconcluded
+  expect grade_of("{rhombus}; AC perpendicular BD; so rhombus") == :unproved
+  expect grade_of("{rhombus}; so rhombus") == :bare_conclusion
+  expect grade_of("{rhombus}; AB^2 = 25") == :started
+  expect grade_of("{rhombus}; AB^2 = 5; so square") == :nothing
+  expect grade_of(rhombus) == :nothing
+}
+
+test "a false step isn't a reason, even if what it implies is true" {
+  marking = marking_of("{rhombus}; {equal_sides} = 5; so rhombus")
+  expect marking.verdicts is [:untrue(_), :unsupported(_)]
+  expect marking.grade == :bare_conclusion
+}
+
+test "a conclusion isn't a reason for another" {
+  marking = marking_of("{rhombus}; so parallelogram; AB^2 = BC^2; so rhombus")
+  expect marking.verdicts
+    == [:unsupported(is_a(:parallelogram)), :right, :unsupported(is_a(:rhombus))]
+  expect marking.grade == :unproved
+}
+
+test "the conclusion may come first" {
+  expect grade_of("{rhombus}; ABCD is a rhombus; {equal_sides}") == :full
+}
+
+test "listing every shape isn't a conclusion" {
+  expect grade_of("{rhombus}; {equal_sides}; so rhombus; so square") == :unconcluded
+}
+
+test "a more special conclusion answers the question, but has to be proved too" {
+  expect grade_of("{square}; show rhombus; {equal_sides}; AC^2 = BD^2; so square") == :full
+  expect grade_of("{square}; show rhombus; {equal_sides}; so square") == :with_slips
+}
+
+test "with no task, only the most specific name will do" {
+  expect grade_of("{square}; {equal_sides}; so rhombus") == :started
+  expect grade_of("{square}; {equal_sides}; so square") == :unproved
+  expect grade_of("{square}; {equal_sides}; AB perpendicular BC; so rhombus; so rectangle") == :full
+  expect grade_of("0,0 5,1 4,4 1,2; so quadrilateral") == :nothing
+}
+
+test "a task may ask what the figure isn't" {
+  task = "0,0 4,3 4,8 0,5; show rhombus but not square"
+  expect grade_of("{task}; {equal_sides}; so rhombus, not square") == :unproved
+  expect grade_of("{task}; {equal_sides}; AC^2 != BD^2; so rhombus, not square") == :full
+}
+
+test "the usual reasons prove nothing about a crossed outline" {
+  crossed = "0,0 4,0 0,3 4,3"
+  marking = marking_of("{crossed}; AB || CD; AB^2 = CD^2; BC^2 = DA^2; so parallelogram")
+  expect marking.verdicts == [:right, :right, :right, :untrue(is_a(:parallelogram))]
+  expect marking.grade == :started
+  expect grade_of("{crossed}; so not a quadrilateral") == :bare_conclusion
+  expect grade_of("{crossed}; BC crosses AD; so not a quadrilateral") == :full
+}
+
+test "nor about points in a row" {
+  row = "0,0 0,2 0,4"
+  expect grade_of("{row}; AB^2 = BC^2; so isosceles") == :started
+  expect grade_of("{row}; so A, B and C are collinear") == :bare_conclusion
+  expect grade_of("{row}; slope AB = slope AC = undefined; so A, B and C are collinear") == :full
+}
+
+test "the model proof earns full marks" (sketch: Sketch) {
+  figure = figure_of(sketch.points()) else return
+  expect mark(read_sheet("{figure}\n{proof_text(figure, full_naming_of(figure))}")).grade == :full
+}
