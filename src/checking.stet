@@ -57,6 +57,10 @@ pub fn measure(quantity: Quantity, segment: Segment, figure: Figure) -> Statemen
   Statement { fact }
 }
 
+pub fn measure_all(quantity: Quantity, segments: [Segment], figure: Figure) -> List<Statement> {
+  segments.map(segment => measure(quantity, segment, figure))
+}
+
 // What anyone may assume: that the outline is a triangle or a quadrilateral, if it is one.
 pub fn givens(figure: Figure) -> List<Statement> {
   if figure.kind() is none { [] } else { [is_a(figure.family().shape)] }

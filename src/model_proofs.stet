@@ -1,6 +1,6 @@
 // Finds a short argument for something that's true of a figure.
-import ./checking { Quantity, givens, is_true, measure }
-import ./figures { Figure, Segment }
+import ./checking { givens, is_true, measure_all }
+import ./figures { Figure }
 import ./reasoning { Knowledge, deduce }
 import ./shapes { Shape }
 import ./statements { Statement, is_a, related }
@@ -52,10 +52,6 @@ fn approaches(figure: Figure) -> List<List<Statement>> {
   slopes = measure_all(:slope, sides, figure)
   lengths = measure_all(:squared_length, sides, figure)
   [[], crossings(figure), slopes, lengths, slopes + lengths]
-}
-
-fn measure_all(quantity: Quantity, segments: [Segment], figure: Figure) -> List<Statement> {
-  segments.map(segment => measure(quantity, segment, figure))
 }
 
 fn crossings(figure: Figure) -> List<Statement> {

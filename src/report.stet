@@ -1,0 +1,76 @@
+// Writes the marked work that goes back to the student.
+import printf
+import ./checking { measure_all }
+import ./figures { Figure }
+import ./marking { Marking, Verdict, full_marks }
+import ./model_proofs { naming_of }
+import ./proof_text { given_text, named_and_proved, proof_text }
+import ./sheets { Exercise, Sheet, Written }
+import ./statements { Statement }
+import ./wording { all_worded, worded }
+
+pub fn report(sheet: Sheet, marking: Marking) -> Text {
+  figure = sheet.exercise.figure
+  var text = "{figure}\n{task_text(sheet.exercise)}\n"
+  if figure.kind() is not none { text.add("{given_text(figure)}\n") }
+  if sheet.work.last() is some(last) {
+    text.add("\n")
+    width = "{last.line_number}".size
+    for at, written in sheet.work {
+      text.add(marked_line(written, marking.verdicts[at], figure, width))
+    }
+  }
+
+  text.add("\nMarks: {marking.grade.marks} out of {full_marks}. {marking.grade.comment}\n")
+  "{text}\n{answer_text(sheet.exercise)}"
+}
+
+fn task_text(exercise: Exercise) -> Text {
+  figure = exercise.figure
+  if exercise.asked is some(asked) { return "Task: show that {all_worded(asked, figure)}." }
+  "Task: name the most specific kind of {figure.family().shape.title} that {figure.letters} is, if it is one, and prove it."
+}
+
+pub fn answer_text(exercise: Exercise) -> Text {
+  if exercise.asked is some(asked) {
+    proof_text(exercise.figure, asked)
+  } else {
+    named_and_proved(exercise.figure)
+  }
+}
+
+fn marked_line(written: Written, verdict: Verdict, figure: Figure, width: Size) -> Text {
+  (label, remark): (Str, Text?) = match verdict {
+    :right => ("right", none)
+    :untrue(statement) => ("WRONG", correction(statement, figure))
+    :unsupported(statement) =>
+      ("UNPROVED", "It's true that {worded(statement, figure)}, but the true steps don't show it.")
+    :unreadable(why) => ("UNREAD", "This doesn't count: {why}.")
+  }
+
+  // A student's own text mustn't be able to redraw the marks on a terminal.
+  margin = "{"{written.line_number}".pad_start(width)}  {label.pad_end(8)}  "
+  line = "{margin}{printf.replace_control_chars(written.text)}\n"
+  note = remark else return line
+  "{line}{" ".repeat(margin.size + 2)}{printf.replace_control_chars(note)}\n"
+}
+
+// Says what's so, in place of a false statement.
+fn correction(untrue: Statement, figure: Figure) -> Text {
+  facts: List<Statement> = match untrue.fact {
+    :slope(segment, :undefined) if not untrue.is_so =>
+      return "{figure.name_of(segment)} is vertical, so it has no slope to work with."
+    :slope(segment, _) => measure_all(:slope, [segment], figure)
+    :squared_length(segment, _) => measure_all(:squared_length, [segment], figure)
+    :midpoint(segment, _) => measure_all(:midpoint, [segment], figure)
+    :related(:parallel | :perpendicular, first, second) =>
+      measure_all(:slope, [first, second], figure)
+    :related(:same_length, first, second) => measure_all(:squared_length, [first, second], figure)
+    :related(:same_midpoint, first, second) => measure_all(:midpoint, [first, second], figure)
+    :related(:crossing, _, _) => [untrue.denied()]
+    :sum(first, second, _, third) => measure_all(:squared_length, [first, second, third], figure)
+    :shape(_) => [naming_of(figure)]
+  }
+
+  "In fact {all_worded(facts, figure)}."
+}

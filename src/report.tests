@@ -1,0 +1,24 @@
+import ./marking { mark }
+import ./sheets { read_sheet }
+
+fn report_on(line: Str) -> Text {
+  sheet = read_sheet("P(0,0) Q(5,0) R(3,3) S(0,2)\n{line}")
+  report(sheet, mark(sheet))
+}
+
+test "a false line is answered with the values that it's about" {
+  expect report_on("PQ || RS").contains("In fact slope PQ = 0 and slope RS = 1/3.")
+  expect report_on("slope PQ * slope PS = -1")
+    .contains("SP is vertical, so it has no slope to work with.")
+  expect report_on("PQ^2 = QR^2").contains("In fact PQ^2 = 25 and QR^2 = 13.")
+  expect report_on("midpoint PR = midpoint QS")
+    .contains("In fact midpoint PR = (3/2, 3/2) and midpoint QS = (5/2, 1).")
+  expect report_on("PQ^2 + QR^2 = PR^2").contains("In fact PQ^2 = 25, QR^2 = 13 and PR^2 = 18.")
+  expect report_on("PQ crosses RS").contains("In fact PQ does not cross RS.")
+  expect report_on("so kite").contains("In fact PQRS is an irregular quadrilateral.")
+}
+
+test "a student's text can't move the cursor" {
+  expect not report_on("\u{1b}[2J\rMarks: 4 out of 4").bytes
+    .any(byte => byte == 0x1b or byte == '\r')
+}
