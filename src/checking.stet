@@ -2,7 +2,7 @@
 import ./figures { Figure, Segment }
 import ./fractions { Position, midpoint_of, slope_of }
 import ./plane { segments_cross }
-import ./statements { Fact, Relation, Statement, is_a, order_of }
+import ./statements { Fact, Relation, Statement, is_a, order_of, related }
 
 pub fn is_true(statement: Statement, figure: Figure) -> Bool {
   is_fact(statement.fact, figure) == statement.is_so
@@ -59,6 +59,14 @@ pub fn measure(quantity: Quantity, segment: Segment, figure: Figure) -> Statemen
 
 pub fn measure_all(quantity: Quantity, segments: [Segment], figure: Figure) -> List<Statement> {
   segments.map(segment => measure(quantity, segment, figure))
+}
+
+// Returns a statement for each pair of sides that cross.
+pub fn crossings(figure: Figure) -> List<Statement> {
+  if figure.family() is :triangles { return [] }
+  [related(:crossing, :ab, :cd), related(:crossing, :bc, :da)].filter(
+    crossing => is_true(crossing, figure)
+  )
 }
 
 // What anyone may assume: that the outline is a triangle or a quadrilateral, if it is one.

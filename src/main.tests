@@ -85,6 +85,7 @@ test "mark returns the marked work and a model proof" with scenarios {
                        It's true that ABCD is a parallelogram, but the true steps don't show it.
 
         Marks: 2 out of 4. The conclusion is right, but the true steps aren't enough to prove it.
+        The steps would be enough with slope BC = 2 and slope DA = 2.
 
         # Model proof for A(0, 0) B(4, 0) C(5, 2) D(1, 2)
         # Given: ABCD is a quadrilateral, as no sides cross and no three points are in a row.

@@ -1,9 +1,9 @@
 // Finds a short argument for something that's true of a figure.
-import ./checking { givens, is_true, measure_all }
+import ./checking { crossings, givens, measure_all }
 import ./figures { Figure }
 import ./reasoning { Knowledge, deduce }
 import ./shapes { Shape }
-import ./statements { Statement, is_a, related }
+import ./statements { Statement, is_a }
 
 // A line with no reason is worked out from the coordinates.
 pub data Line { statement: Statement, reason: Text? }
@@ -52,13 +52,6 @@ fn approaches(figure: Figure) -> List<List<Statement>> {
   slopes = measure_all(:slope, sides, figure)
   lengths = measure_all(:squared_length, sides, figure)
   [[], crossings(figure), slopes, lengths, slopes + lengths]
-}
-
-fn crossings(figure: Figure) -> List<Statement> {
-  if figure.family() is :triangles { return [] }
-  [related(:crossing, :ab, :cd), related(:crossing, :bc, :da)].filter(
-    crossing => is_true(crossing, figure)
-  )
 }
 
 // Adds a statement after all that it rests on, leaving out what's given or has been said.

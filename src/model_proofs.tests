@@ -1,3 +1,4 @@
+import ./checking { is_true }
 import ./read_points { read_figure }
 import ./samples { Sketch, each_small_figure, figure_of }
 

@@ -2,7 +2,8 @@
 import printf
 import ./checking { measure_all }
 import ./figures { Figure }
-import ./marking { Marking, Verdict, full_marks }
+import ./hints { still_needed }
+import ./marking { Marking, Verdict, full_marks, true_steps }
 import ./model_proofs { naming_of }
 import ./proof_text { given_text, named_and_proved, proof_text }
 import ./sheets { Exercise, Sheet, Written }
@@ -22,6 +23,11 @@ pub fn report(sheet: Sheet, marking: Marking) -> Text {
   }
 
   text.add("\nMarks: {marking.grade.marks} out of {full_marks}. {marking.grade.comment}\n")
+  if marking.reasons is not :enough {
+    needed = still_needed(figure, true_steps(sheet), sheet.exercise.goals())
+    text.add("The steps would be enough with {all_worded(needed, figure)}.\n")
+  }
+
   "{text}\n{answer_text(sheet.exercise)}"
 }
 
