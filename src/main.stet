@@ -2,11 +2,13 @@
 import cli
 import io
 import system
+import ./generating
 import ./marking
 import ./proof_text
 import ./read_points
 import ./report
 import ./scanning { Unreadable }
+import ./shapes { Shape }
 import ./sheets
 
 // Names the triangle or quadrilateral that points make, proves it, and marks a student's proof.
@@ -14,9 +16,16 @@ type Command =
   // name and prove the figure of three or four points, as in 0,0 4,0 0,3
   | prove(points: List<Text>)
   | mark(sheet: cli.File?)  // mark the points, task and steps in a file or on standard input
+  | new(shape: List<Text>, NewOptions)  // make an exercise on a shape, such as right trapezoid
+
+data NewOptions {
+  seed: u64?,    // make the same exercise again
+  answer: Bool,  // fill in the model proof
+}
 
 Command is cli.Cli
 
+const fresh_seeds = 1_000_000_000  // A seed is short enough to type again.
 const less_than_full_marks: u8 = 1
 const bad_input: u8 = 2
 
@@ -34,12 +43,26 @@ fn mark_sheet(file: cli.File?) -> u8 {
   if marked.grade is :full { 0 } else { less_than_full_marks }
 }
 
+fn new_exercise(name: Str, options: NewOptions) -> u8 {
+  shape = shapes.named(name) else {
+    titles = Shape.all.filter(shape => shape != :equilateral).map(shape => "{shape.title}")
+    fail Unreadable("choose one of these shapes: {titles.join(", ")}")
+  }
+
+  seed = options.seed else u64(Random.below(fresh_seeds))
+  sheet = generating.sheet_for(shape, seed, options.answer)
+    else fail Unreadable("no three whole-number points make an equilateral triangle")
+  print(sheet)
+  0
+}
+
 fn print(lines: Str) { Console.print(lines.trim_suffix("\n")) }
 
 fn run(command: Command) -> u8 {
   match command {
     :prove(points) => prove_points(points)
     :mark(sheet) => mark_sheet(sheet)
+    :new(shape, options) => new_exercise(shape.join(" "), options)
   }
 }
 

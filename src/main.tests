@@ -112,3 +112,24 @@ test "mark's exit codes" with scenarios {
     expect run_command("mark absent") == refused("\"absent\": no such file or folder")
   })
 }
+
+test "new makes a sheet that can be marked, and says how to make it again" with scenarios {
+  with_tool(() => {
+    blank = run_command("new right trapezoid").stdout
+    expect blank.contains("\nShow that ABCD is a right trapezoid.\n")
+    expect run_command("mark", input: blank).stdout.contains("Marks: 0 out of 4.")
+
+    again = blank.lines()[0].trim_prefix("# Made by: graphproof ")
+    expect run_command(again).stdout == blank
+    expect run_command("mark", input: run_command("{again} --answer").stdout).exit_code == 0
+  })
+}
+
+test "new refuses what it can't make" with scenarios {
+  with_tool(() => {
+    expect run_command("new equilateral")
+      == refused("no three whole-number points make an equilateral triangle")
+    expect run_command("new circle").stderr
+      .starts_with("graphproof: choose one of these shapes: triangle, ")
+  })
+}

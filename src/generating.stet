@@ -1,0 +1,52 @@
+// Makes fresh exercises.
+import random
+import ./drafts { draft }
+import ./figures { Figure }
+import ./report { answer_text }
+import ./shapes { Shape }
+import ./sheets { Exercise }
+import ./statements { is_a }
+import ./wording { worded }
+
+// The most specific kinds that an exercise on a shape may have: those with no other special
+// feature.
+table plain_kinds(shape: Shape) -> List<Shape> {
+  :triangle or :scalene => [:acute_scalene, :obtuse_scalene]
+  :isosceles            => [:acute_isosceles, :obtuse_isosceles]
+  :acute                => [:acute_scalene]
+  :right                => [:right_scalene]
+  :obtuse               => [:obtuse_scalene]
+  :quadrilateral        => [:irregular]
+  else                  => [shape]
+}
+
+// Returns none for an equilateral triangle, which no whole-number points make.
+pub fn figure_for(shape: Shape, seed: u64) -> Figure? {
+  if shape is :equilateral { return none }
+  var rng = random.new(seed)
+  loop {
+    points = draft(shape, edit rng) else continue
+    figure = Figure { letters: "ABCD"[..points.size], points }
+    if figure.kind() is some(kind) and plain_kinds(shape).has(kind) { return figure }
+  }
+}
+
+// It's given that a figure is a triangle or a quadrilateral, so those can't be what's to be shown.
+table to_show(shape: Shape) -> Shape {
+  :triangle      => :scalene
+  :quadrilateral => :irregular
+  else           => shape
+}
+
+// Returns a sheet for a student to fill in, or one that's been filled in with the model proof.
+pub fn sheet_for(shape: Shape, seed: u64, with_answer: Bool) -> Text? {
+  figure = try figure_for(shape, seed)
+  task = is_a(to_show(shape))
+  work = if with_answer {
+    answer_text(Exercise { figure, asked: [task] })
+  } else {
+    "# Write one step on each line below, and end with your conclusion.\n"
+  }
+
+  "# Made by: graphproof new {shape.title} --seed {seed}\n{figure}\nShow that {worded(task, figure)}.\n\n{work}"
+}
