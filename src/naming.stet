@@ -1,10 +1,19 @@
 // Finds the most specific kind of triangle or quadrilateral that some points make.
-import ./plane { Point, segments_cross, turn }
+import ./geometry { quadrilateral_is, triangle_is }
+import ./plane { Point, angle_sign, segments_cross, turn }
+import ./proofs/euclid
 import ./shapes { Shape }
 
 // Returns none if the points are in a row.
 pub fn triangle_kind(a: Point, b: Point, c: Point) -> Shape? {
+  // The triangle is this kind and what this is a special case of, and it's nothing else.
+  claim every shape: Shape {
+    triangle_is(shape, a.exact(), b.exact(), c.exact())
+      == (result is some(kind) and kind.is_kind_of(shape))
+  }
+
   if turn(a, b, c) == 0 { return none }
+  proof euclid.angles_of_triangle(a.exact(), b.exact(), c.exact())
   ab = a.to(b)
   bc = b.to(c)
   ca = c.to(a)
@@ -12,9 +21,8 @@ pub fn triangle_kind(a: Point, b: Point, c: Point) -> Shape? {
 
   is_isosceles = ab.is_as_long_as(bc) or bc.is_as_long_as(ca) or ca.is_as_long_as(ab)
 
-  // Two sides that follow each other point the same way only if they meet at an obtuse angle.
-  match max(ab.dot(bc).sign(), max(bc.dot(ca).sign(), ca.dot(ab).sign())) {
-    1 => if is_isosceles { :obtuse_isosceles } else { :obtuse_scalene }
+  match min(angle_sign(c, a, b), min(angle_sign(a, b, c), angle_sign(b, c, a))) {
+    -1 => if is_isosceles { :obtuse_isosceles } else { :obtuse_scalene }
     0 => if is_isosceles { :right_isosceles } else { :right_scalene }
     else => if is_isosceles { :acute_isosceles } else { :acute_scalene }
   }
@@ -22,12 +30,18 @@ pub fn triangle_kind(a: Point, b: Point, c: Point) -> Shape? {
 
 // Joins the points in the order given. Returns none if three are in a row or two sides cross.
 pub fn quadrilateral_kind(a: Point, b: Point, c: Point, d: Point) -> Shape? {
+  claim every shape: Shape {
+    quadrilateral_is(shape, a.exact(), b.exact(), c.exact(), d.exact())
+      == (result is some(kind) and kind.is_kind_of(shape))
+  }
+
   if turn(a, b, c) == 0 or turn(b, c, d) == 0 or turn(c, d, a) == 0 or turn(d, a, b) == 0 {
     return none
   }
 
   if segments_cross(a, b, c, d) or segments_cross(b, c, d, a) { return none }
 
+  proof euclid.kinds_of_quadrilateral(a.exact(), b.exact(), c.exact(), d.exact())
   ab = a.to(b)
   bc = b.to(c)
   cd = c.to(d)

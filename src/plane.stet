@@ -1,9 +1,14 @@
 // Points and vectors with whole-number coordinates of any size. Nothing here divides, so nothing
 // is rounded, and a vertical line needs no special case.
 import big { Integer }
+import ./geometry { Pair, area, cross, crosses, dot, sharpness }
 
 pub data Point { x: Integer, y: Integer }
 pub data Vector { x: Integer, y: Integer }
+
+pub spec fn Point.exact(self) -> Pair { Pair { x: @x.value(), y: @y.value() } }
+
+pub spec fn Vector.exact(self) -> Pair { Pair { x: @x.value(), y: @y.value() } }
 
 pub fn Point.new(x: Int, y: Int) -> Point {
   Point { x: Integer.from_int(x), y: Integer.from_int(y) }
@@ -13,28 +18,63 @@ pub Point is Shown {
   fn text(self) -> Text { "({@x}, {@y})" }
 }
 
-pub fn Point.to(self, end: Point) -> Vector { Vector { x: end.x.sub(@x), y: end.y.sub(@y) } }
+pub fn Point.to(self, end: Point) -> Vector {
+  claim result.exact() == @exact().to(end.exact())
 
-pub fn Vector.cross(self, other: Vector) -> Integer { @x.mul(other.y).sub(@y.mul(other.x)) }
+  Vector { x: end.x.sub(@x), y: end.y.sub(@y) }
+}
 
-pub fn Vector.dot(self, other: Vector) -> Integer { @x.mul(other.x).add(@y.mul(other.y)) }
+pub fn Vector.cross(self, other: Vector) -> Integer {
+  claim result.value() == cross(@exact(), other.exact())
+
+  @x.mul(other.y).sub(@y.mul(other.x))
+}
+
+pub fn Vector.dot(self, other: Vector) -> Integer {
+  claim result.value() == dot(@exact(), other.exact())
+
+  @x.mul(other.x).add(@y.mul(other.y))
+}
 
 pub fn Vector.squared_length(self) -> Integer { @dot(self) }
 
-pub fn Vector.is_parallel_to(self, other: Vector) -> Bool { @cross(other).is_zero() }
+pub fn Vector.is_parallel_to(self, other: Vector) -> Bool {
+  claim result == (cross(@exact(), other.exact()) == 0)
 
-pub fn Vector.is_perpendicular_to(self, other: Vector) -> Bool { @dot(other).is_zero() }
+  @cross(other).is_zero()
+}
+
+pub fn Vector.is_perpendicular_to(self, other: Vector) -> Bool {
+  claim result == (dot(@exact(), other.exact()) == 0)
+
+  @dot(other).is_zero()
+}
 
 pub fn Vector.is_as_long_as(self, other: Vector) -> Bool {
+  claim result == (dot(@exact(), @exact()) == dot(other.exact(), other.exact()))
+
   @squared_length().compare(other.squared_length()) == 0
 }
 
 // Returns 1 if the path from a through b to c turns left, -1 if it turns right, and 0 if the three
 // are in a row.
-pub fn turn(a: Point, b: Point, c: Point) -> Int { a.to(b).cross(b.to(c)).sign() }
+pub fn turn(a: Point, b: Point, c: Point) -> Int {
+  claim result == area(a.exact(), b.exact(), c.exact()).sign()
+
+  a.to(b).cross(b.to(c)).sign()
+}
+
+// Returns 1 if the angle at b is acute, 0 if it's right, and -1 if it's obtuse.
+pub fn angle_sign(a: Point, b: Point, c: Point) -> Int {
+  claim result == sharpness(a.exact(), b.exact(), c.exact()).sign()
+
+  b.to(a).dot(b.to(c)).sign()
+}
 
 // Whether the segments ab and cd pass through each other. Touching at an end doesn't count.
 pub fn segments_cross(a: Point, b: Point, c: Point, d: Point) -> Bool {
+  claim result == crosses(a.exact(), b.exact(), c.exact(), d.exact())
+
   turn(a, b, c) * turn(a, b, d) < 0 and turn(c, d, a) * turn(c, d, b) < 0
 }
 

@@ -28,10 +28,12 @@ pub table Shape       | title: Str                  | parents: List<Shape> {
   square              | "square"                    | [:rectangle, :rhombus]
 }
 
+const lineages: List<List<Shape>> = Shape.all.map(shape => shape.lineage())
+
+fn Shape.lineage(self) -> List<Shape> { [self] + @parents.flat_map(parent => parent.lineage()) }
+
 // Whether this is `other` or a special case of it.
-pub fn Shape.is_kind_of(self, other: Shape) -> Bool {
-  self == other or @parents.any(parent => parent.is_kind_of(other))
-}
+pub fn Shape.is_kind_of(self, other: Shape) -> Bool { lineages[Int(self)].has(other) }
 
 pub fn Shape.with_article(self) -> Text {
   if @title[0] is 'a' | 'e' | 'i' | 'o' { "an {@title}" } else { "a {@title}" }
