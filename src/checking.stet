@@ -1,18 +1,24 @@
 // Measures a figure, and decides whether a statement about it is true.
 import ./figures { Figure, Segment }
-import ./fractions { Position, midpoint_of, slope_of }
-import ./plane { segments_cross }
+import ./fractions { midpoint_of, slope_of }
+import ./meaning { all_hold, drawing_of, fact_holds, holds, relation_holds }
+import ./plane { midpoints_match, segments_cross }
 import ./statements { Fact, Relation, Statement, is_a, order_of, related }
 
 pub fn is_true(statement: Statement, figure: Figure) -> Bool {
+  claim result == holds(statement, drawing_of(figure))
+
   is_fact(statement.fact, figure) == statement.is_so
 }
 
 fn is_fact(fact: Fact, figure: Figure) -> Bool {
+  claim result == fact_holds(fact, drawing_of(figure))
+
   match fact {
-    :slope(segment, slope) => figure.vector(segment).is_parallel_to(slope.direction())
+    :slope(segment, slope) => slope.is_slope_of(figure.vector(segment))
     :squared_length(segment, value) => figure.vector(segment).squared_length().compare(value) == 0
-    :midpoint(segment, position) => is_midpoint(position, segment, figure)
+    :midpoint(segment, position) =>
+      position.is_midpoint_of(figure.point(segment.from), figure.point(segment.to))
     :related(relation, first, second) => are_related(relation, first, second, figure)
     :sum(first, second, order, third) => {
       sum = figure.vector(first).squared_length().add(figure.vector(second).squared_length())
@@ -22,18 +28,17 @@ fn is_fact(fact: Fact, figure: Figure) -> Bool {
   }
 }
 
-fn is_midpoint(position: Position, segment: Segment, figure: Figure) -> Bool {
-  position.equals(midpoint_of(figure.point(segment.from), figure.point(segment.to)))
-}
-
 fn are_related(relation: Relation, first: Segment, second: Segment, figure: Figure) -> Bool {
+  claim result == relation_holds(relation, first, second, drawing_of(figure))
+
+  (u, v) = (figure.vector(first), figure.vector(second))
   (p, q) = (figure.point(first.from), figure.point(first.to))
   (r, s) = (figure.point(second.from), figure.point(second.to))
   match relation {
-    :parallel => p.to(q).is_parallel_to(r.to(s))
-    :perpendicular => p.to(q).is_perpendicular_to(r.to(s))
-    :same_length => p.to(q).is_as_long_as(r.to(s))
-    :same_midpoint => midpoint_of(p, q).equals(midpoint_of(r, s))
+    :parallel => u.is_parallel_to(v)
+    :perpendicular => u.is_perpendicular_to(v)
+    :same_length => u.is_as_long_as(v)
+    :same_midpoint => midpoints_match(p, q, r, s)
     :crossing => segments_cross(p, q, r, s)
   }
 }
@@ -71,5 +76,7 @@ pub fn crossings(figure: Figure) -> List<Statement> {
 
 // What anyone may assume: that the outline is a triangle or a quadrilateral, if it is one.
 pub fn givens(figure: Figure) -> List<Statement> {
+  claim all_hold(result, drawing_of(figure))
+
   if figure.kind() is none { [] } else { [is_a(figure.family().shape)] }
 }

@@ -1,4 +1,5 @@
 // A figure is three or four named points, joined in the order that they were given.
+import ./meaning { drawing_of, fact_holds }
 import ./naming
 import ./plane { Point, Vector }
 import ./shapes { Shape }
@@ -40,14 +41,28 @@ pub fn Figure.family(self) -> Family {
   if @points.size == 3 { :triangles } else { :quadrilaterals }
 }
 
-pub fn Figure.point(self, vertex: Vertex) -> read Point { @points[Int(vertex)] }
+pub fn Figure.point(self, vertex: Vertex) -> read Point {
+  claim result.exact() == drawing_of(self).at(vertex)
+
+  @points[Int(vertex)]
+}
 
 pub fn Figure.vector(self, segment: Segment) -> Vector {
-  @point(segment.from).to(@point(segment.to))
+  claim result.exact() == drawing_of(self).along(segment)
+  claim not result.exact().is_zero()
+
+  (from, to) = (@point(segment.from), @point(segment.to))
+  proof from.x.equals_by_value(to.x)
+  proof from.y.equals_by_value(to.y)
+  from.to(to)
 }
 
 // Returns the most specific kind, or none if sides cross or three points are in a row.
 pub fn Figure.kind(self) -> Shape? {
+  claim every shape: Shape {
+    fact_holds(:shape(shape), drawing_of(self)) == (result is some(kind) and kind.is_kind_of(shape))
+  }
+
   match @family() {
     :triangles => naming.triangle_kind(@point(:a), @point(:b), @point(:c))
     :quadrilaterals => naming.quadrilateral_kind(@point(:a), @point(:b), @point(:c), @point(:d))

@@ -1,5 +1,6 @@
 // Exact fractions, and the slopes and midpoints that are made of them.
 import big { Integer }
+import ./meaning { has_slope, is_halfway }
 import ./plane { Point, Vector }
 
 pub data Fraction { numerator: Integer, denominator: Integer } where denominator.sign() == 1
@@ -21,6 +22,10 @@ fn exact_quotient(multiple: Integer, factor: Integer) -> Integer {
 
 pub fn Fraction.equals(self, other: Fraction) -> Bool {
   @numerator.mul(other.denominator).compare(other.numerator.mul(@denominator)) == 0
+}
+
+fn Fraction.is_half_of(self, whole: Integer) -> Bool {
+  @equals(Fraction { numerator: whole, denominator: Integer.from_int(2) })
 }
 
 pub fn Fraction.to_integer(self) -> Integer? {
@@ -48,6 +53,12 @@ pub fn Slope.direction(self) -> Vector {
   }
 }
 
+pub fn Slope.is_slope_of(self, along: Vector) -> Bool {
+  claim if not along.exact().is_zero() { result == has_slope(along.exact(), self) }
+
+  along.is_parallel_to(@direction())
+}
+
 pub Slope is Shown {
   fn text(self) -> Text {
     if self is :defined(ratio) { "{ratio}" } else { "undefined" }
@@ -63,6 +74,12 @@ pub fn midpoint_of(from: Point, to: Point) -> Position {
 
 fn mean(first: Integer, second: Integer) -> Fraction {
   divide(first.add(second), Integer.from_int(2)) else panic("two isn't zero")
+}
+
+pub fn Position.is_midpoint_of(self, from: Point, to: Point) -> Bool {
+  claim result == is_halfway(self, from.exact(), to.exact())
+
+  @x.is_half_of(from.x.add(to.x)) and @y.is_half_of(from.y.add(to.y))
 }
 
 pub fn Position.equals(self, other: Position) -> Bool { @x.equals(other.x) and @y.equals(other.y) }

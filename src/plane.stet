@@ -1,7 +1,7 @@
 // Points and vectors with whole-number coordinates of any size. Nothing here divides, so nothing
 // is rounded, and a vertical line needs no special case.
 import big { Integer }
-import ./geometry { Pair, area, cross, crosses, dot, sharpness }
+import ./geometry { Pair, area, cross, crosses, dot, share_midpoint, sharpness }
 
 pub data Point { x: Integer, y: Integer }
 pub data Vector { x: Integer, y: Integer }
@@ -76,6 +76,13 @@ pub fn segments_cross(a: Point, b: Point, c: Point, d: Point) -> Bool {
   claim result == crosses(a.exact(), b.exact(), c.exact(), d.exact())
 
   turn(a, b, c) * turn(a, b, d) < 0 and turn(c, d, a) * turn(c, d, b) < 0
+}
+
+// Whether the segments ab and cd have the same midpoint.
+pub fn midpoints_match(a: Point, b: Point, c: Point, d: Point) -> Bool {
+  claim result == share_midpoint(a.exact(), b.exact(), c.exact(), d.exact())
+
+  a.x.add(b.x).compare(c.x.add(d.x)) == 0 and a.y.add(b.y).compare(c.y.add(d.y)) == 0
 }
 
 expect turn(Point(0, 0), Point(1, 0), Point(1, 1)) == 1
