@@ -1,16 +1,17 @@
 // Finds a few measurements that would finish a student's argument.
 import ./checking { Quantity, crossings, givens, measure_all }
 import ./figures { Figure }
-import ./reasoning { deduce }
+import ./reasoning { Textbook }
 import ./statements { Statement }
 
 // With these the steps reach the goals, which must be true, and none of them could be left out.
 pub fn still_needed(figure: Figure, steps: [Statement], goals: [Statement]) -> List<Statement> {
+  textbook = Textbook(figure.family())
   known = Set.of(givens(figure) + steps).keys()
 
   // Favoring each quantity in turn finds a hint that carries on the way the student began.
   hints =
-    Quantity.all.map(favorite => pared_down(candidates(figure, favorite), figure, known, goals))
+    Quantity.all.map(favorite => pared_down(candidates(figure, favorite), textbook, known, goals))
   hints.min_by(hint => hint.size) else panic("there's a hint for each quantity")
 }
 
@@ -23,14 +24,14 @@ fn candidates(figure: Figure, favorite: Quantity) -> List<Statement> {
 
 fn pared_down(
   take all: List<Statement>,
-  figure: Figure,
+  textbook: Textbook,
   known: [Statement],
   goals: [Statement],
 ) -> List<Statement> {
   var kept = all
   for at in reverse 0..kept.size {
     spared = kept.remove(at)
-    if not deduce(figure.family(), copy kept + known).has_all(goals) { kept.insert(at, spared) }
+    if not textbook.deduce(copy kept + known).has_all(goals) { kept.insert(at, spared) }
   }
 
   kept

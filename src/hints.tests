@@ -27,12 +27,13 @@ test "a hint is true and enough, with nothing to spare" (
   segments = figure.family().segments()
   steps =
     taken.map(((quantity, at)) => measure(quantity, segments[Int(at) % segments.size], figure))
+  textbook = Textbook(figure.family())
   goals = full_naming_of(figure)
   hint = still_needed(figure, steps, goals)
   expect hint.all(statement => is_true(statement, figure))
-  expect deduce(figure.family(), givens(figure) + steps + hint).has_all(goals)
+  expect textbook.deduce(givens(figure) + steps + hint).has_all(goals)
   for spared in hint {
     rest = hint.filter(statement => statement != spared)
-    expect not deduce(figure.family(), givens(figure) + steps + rest).has_all(goals)
+    expect not textbook.deduce(givens(figure) + steps + rest).has_all(goals)
   }
 }

@@ -1,7 +1,7 @@
 // Marks each line of a student's work, and grades the whole.
 import ./checking { givens, is_true }
 import ./figures { Figure }
-import ./reasoning { Knowledge, deduce }
+import ./reasoning { Knowledge, Textbook }
 import ./sheets { Entry, Sheet }
 import ./statements { Statement }
 
@@ -43,7 +43,8 @@ pub data Marking { verdicts: List<Verdict>, reasons: Reasons, grade: Grade }
 pub fn mark(sheet: Sheet) -> Marking {
   figure = sheet.exercise.figure
   steps = true_steps(sheet)
-  knowledge = deduce(figure.family(), givens(figure) + steps)
+  textbook = Textbook(figure.family())
+  knowledge = textbook.deduce(givens(figure) + steps)
   reasons: Reasons = if knowledge.has_all(sheet.exercise.goals()) {
     :enough
   } else if steps.is_empty() {
@@ -54,7 +55,11 @@ pub fn mark(sheet: Sheet) -> Marking {
 
   verdicts = sheet.work.map(written => verdict_on(written.entry, figure, knowledge))
   is_all_right = verdicts.all(verdict => verdict is :right)
-  Marking { verdicts, reasons, grade: grade_for(is_concluded(sheet), reasons, is_all_right) }
+  Marking {
+    verdicts,
+    reasons,
+    grade: grade_for(is_concluded(sheet, textbook), reasons, is_all_right),
+  }
 }
 
 // All that the true steps state. A step that's partly false counts for nothing.
@@ -86,7 +91,7 @@ fn verdict_on(entry: Entry, figure: Figure, knowledge: Knowledge) -> Verdict {
 
 // Whether the conclusions answer the question, as "square" does "show rhombus". One false
 // conclusion spoils the rest, so that it doesn't pay to list every shape.
-fn is_concluded(sheet: Sheet) -> Bool {
+fn is_concluded(sheet: Sheet, textbook: Textbook) -> Bool {
   figure = sheet.exercise.figure
   var concluded = List<Statement>()
   for written in sheet.work {
@@ -94,5 +99,5 @@ fn is_concluded(sheet: Sheet) -> Bool {
   }
 
   first_untrue(concluded, figure) is none
-    and deduce(figure.family(), givens(figure) + concluded).has_all(sheet.exercise.goals())
+    and textbook.deduce(givens(figure) + concluded).has_all(sheet.exercise.goals())
 }

@@ -1,7 +1,7 @@
 // Finds a short argument for something that's true of a figure.
 import ./checking { crossings, givens, measure_all }
 import ./figures { Figure }
-import ./reasoning { Knowledge, deduce }
+import ./reasoning { Knowledge, Textbook }
 import ./shapes { Shape }
 import ./statements { Statement, is_a }
 
@@ -26,20 +26,26 @@ pub fn full_naming_of(figure: Figure) -> List<Statement> {
 
 // Every goal must be true of the figure.
 pub fn model_proof(figure: Figure, goals: [Statement]) -> List<Line> {
+  textbook = Textbook(figure.family())
   var lines = List<Line>()
   for goal in goals {
     known = givens(figure) + lines.map(line => line.statement)
-    knowledge =
-      first_sufficient(figure, known, goal) else panic("the sides' measurements settle every shape")
+    knowledge = first_sufficient(figure, textbook, known, goal)
+      else panic("the sides' measurements settle every shape")
     add_proof(edit lines, goal, knowledge, givens(figure))
   }
 
   lines
 }
 
-fn first_sufficient(figure: Figure, known: [Statement], goal: Statement) -> Knowledge? {
+fn first_sufficient(
+  figure: Figure,
+  textbook: Textbook,
+  known: [Statement],
+  goal: Statement,
+) -> Knowledge? {
   for measurements in approaches(figure) {
-    knowledge = deduce(figure.family(), measurements + known)
+    knowledge = textbook.deduce(measurements + known)
     if knowledge.has(goal) { return knowledge }
   }
 

@@ -1,4 +1,5 @@
 import ./checking { is_true }
+import ./figures { Family }
 import ./read_points { read_figure }
 import ./samples { Sketch, each_small_figure, figure_of }
 
@@ -10,9 +11,10 @@ fn truths(figure: Figure) -> List<Statement> {
 }
 
 test "measuring the sides settles every shape, for every figure on tiny paper" {
+  textbooks = Family.all.map(family => Textbook(family))
   each_small_figure(3, figure => {
     premises = givens(figure) + approaches(figure).flat_map(approach => approach)
-    expect deduce(figure.family(), premises).has_all(truths(figure))
+    expect textbooks[Int(figure.family())].deduce(premises).has_all(truths(figure))
   })
 }
 

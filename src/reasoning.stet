@@ -4,18 +4,25 @@ import ./arithmetic
 import ./figures { Family }
 import ./rules { Rule }
 import ./statements { Statement }
-import ./theorems { all_rules }
+import ./theorems { rules_of }
+
+// The rules for one family. Gathering them takes longer than a deduction, so reuse a Textbook.
+// They aren't a constant, because the prover would then go through the thousands of them one by
+// one.
+pub type Textbook { pub readonly family: Family, rules: List<Rule> }
+
+pub fn Textbook.new(family: Family) -> Textbook { Textbook { family, rules: rules_of(family) } }
 
 // The statements that are known, each with the rule that gave it. A premise has no rule.
 pub type Knowledge { family: Family, sources: Map<Statement, Rule?> }
 
-pub fn deduce(family: Family, premises: [Statement]) -> Knowledge {
-  var knowledge = Knowledge { family, sources: Map() }
+pub fn Textbook.deduce(self, premises: [Statement]) -> Knowledge {
+  var knowledge = Knowledge { family: @family, sources: Map() }
   for premise in premises { knowledge.sources[premise] = none }
 
   // Each round uses only what earlier rounds found, so a statement gets its most direct proof.
   loop {
-    ready = knowledge.ready_rules()
+    ready = knowledge.ready_rules(@rules)
     if ready.is_empty() { return knowledge }
     for rule in ready {
       if not knowledge.has(rule.then) { knowledge.sources[rule.then] = rule }
@@ -32,13 +39,13 @@ pub fn Knowledge.has_all(self, wanted: [Statement]) -> Bool {
 // Returns the rule that gave a statement, or none if it's a premise or isn't known.
 pub fn Knowledge.source(self, statement: Statement) -> Rule? { try @sources.get(statement) }
 
-fn Knowledge.ready_rules(self) -> List<Rule> {
+fn Knowledge.ready_rules(self, theorems: [Rule]) -> List<Rule> {
   values = @sources.filter_map((statement, _) => {
     if statement.is_so and statement.fact.gives_value() { statement.fact } else { none }
   })
 
   arithmetic.rules_about(@family, values).filter(rule => @can_use(rule))
-    + all_rules.filter(rule => @can_use(rule))
+    + theorems.filter(rule => @can_use(rule))
 }
 
 fn Knowledge.can_use(self, rule: Rule) -> Bool {

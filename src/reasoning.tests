@@ -10,7 +10,7 @@ fn follows(points: Str, steps: Str, conclusion: Str) -> Bool {
   figure = read_figure(points)
   var premises: List<Statement> = [is_a(figure.family().shape)]
   for step in steps.split(';') { premises.append(read_step(step, figure)) }
-  deduce(figure.family(), premises).has_all(read_conclusion(conclusion, figure))
+  Textbook(figure.family()).deduce(premises).has_all(read_conclusion(conclusion, figure))
 }
 
 fn proves_triangle(conclusion: Str, steps: Str) -> Bool {
@@ -94,7 +94,7 @@ test "all that follows from true measurements is true" (sketch: Sketch, chosen: 
     }
   }
 
-  for statement, _ in deduce(figure.family(), premises).sources {
+  for statement, _ in Textbook(figure.family()).deduce(premises).sources {
     expect is_true(statement, figure)
   }
 }

@@ -5,7 +5,7 @@ import ./model_proofs { naming_of }
 import ./read_conclusions { read_conclusion }
 import ./read_points { read_figure }
 import ./read_steps { read_step }
-import ./reasoning { deduce }
+import ./reasoning { Textbook }
 import ./scanning { Unreadable, digits, normalized, small_letters }
 import ./statements { Statement }
 import ./wording { all_worded, worded }
@@ -67,7 +67,7 @@ fn read_task(task: Str, figure: Figure) -> List<Statement> {
     )
   }
 
-  if deduce(figure.family(), givens(figure)).has_all(asked) {
+  if Textbook(figure.family()).deduce(givens(figure)).has_all(asked) {
     fail Unreadable("it's given that {all_worded(asked, figure)}, so ask for something more")
   }
 

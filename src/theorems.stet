@@ -1,5 +1,5 @@
 // The textbook's theorems, which are the only reasons that an argument may rest on. Each is written
-// once, for one lettering, and `all_rules` has it from every corner and in the contrapositive.
+// once, for one lettering, and `rules_of` has it from every corner and in the contrapositive.
 part theorems/triangles, theorems/quadrilaterals
 
 import ./figures { Family, Segment }
@@ -8,13 +8,14 @@ import ./shapes { Shape }
 import ./statements { Statement, is_a, parallel, perpendicular, related, same_length, sum }
 
 // Where two rules reach the same statement as quickly, a proof cites the earlier one.
-pub const all_rules: List<Rule> = gather_rules()
+pub fn rules_of(family: Family) -> List<Rule> {
+  particular = match family {
+    :triangles => about_triangles()
+    :quadrilaterals => about_quadrilaterals()
+  }
 
-fn gather_rules() -> List<Rule> {
-  corners = Family.all.flat_map(family => about_corners(family))
-  lettered = about_triangles() + about_quadrilaterals() + corners
-  unlettered = Family.all.flat_map(family => about_special_cases(family) + about_segments(family))
-  forward = lettered.flat_map(rule => rule.from_each_corner()) + unlettered
+  lettered = (particular + about_corners(family)).flat_map(rule => rule.from_each_corner())
+  forward = lettered + about_special_cases(family) + about_segments(family)
   forward.flat_map(rule => rule.with_contrapositives())
 }
 

@@ -3,6 +3,7 @@ import ./samples { each_small_figure }
 
 test "no figure on small paper breaks a rule, and each rule has a figure to try it on" {
   set_time_limit(120s)
+  all_rules = Family.all.flat_map(family => rules_of(family))
   var used = Set<Text>()
   each_small_figure(4, figure => {
     var verdicts = Map<Statement, Bool>()
