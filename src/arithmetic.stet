@@ -1,5 +1,6 @@
 // The rules that compare worked-out values, as when two slopes of 3/4 make two lines parallel.
 import ./figures { Family, Segment }
+import ./proofs/drawings
 import ./rules { Rule }
 import ./statements { Fact, Statement, order_of, related, sum }
 
@@ -28,6 +29,7 @@ fn passing_on(family: Family, value: Fact, other: Segment) -> List<Rule> {
     else => return []
   }
 
+  proof if value is :slope(segment, slope) { drawings.shared_slope(segment, other, slope) }
   known = Statement { fact: value }
   Rule(family, "equal things have the same value", [known, link], known.moved(_ => other))
     .with_contrapositives()
@@ -37,6 +39,7 @@ fn comparing(family: Family, one: Fact, other: Fact) -> List<Rule> {
   given: List<Statement> = [Statement { fact: one }, Statement { fact: other }]
   match (one, other) {
     (:slope(first, m), :slope(second, n)) => {
+      proof drawings.two_slopes(first, m, second, n)
       are_parallel = m.direction().is_parallel_to(n.direction())
       are_perpendicular = m.direction().is_perpendicular_to(n.direction())
       has_vertical = m is :undefined or n is :undefined
@@ -61,6 +64,7 @@ fn comparing(family: Family, one: Fact, other: Fact) -> List<Rule> {
       [Rule(family, reason, given, related(:same_length, first, second).only_if(are_equal))]
     }
     (:midpoint(first, p), :midpoint(second, q)) => {
+      proof drawings.two_midpoints(first, p, second, q)
       are_equal = p.equals(q)
       reason = if are_equal { "both are {p}" } else { "{p} isn't {q}" }
       [Rule(family, reason, given, related(:same_midpoint, first, second).only_if(are_equal))]

@@ -1,5 +1,6 @@
 // Exact fractions, and the slopes and midpoints that are made of them.
 import big { Integer }
+import ./geometry { Pair }
 import ./meaning { has_slope, is_halfway }
 import ./plane { Point, Vector }
 
@@ -45,8 +46,17 @@ pub fn slope_of(direction: Vector) -> Slope {
   if divide(direction.y, direction.x) is some(ratio) { :defined(ratio) } else { :undefined }
 }
 
+pub spec fn Slope.exact(self) -> Pair {
+  match self {
+    :undefined => Pair { x: 0, y: 1 }
+    :defined(ratio) => Pair { x: ratio.denominator.value(), y: ratio.numerator.value() }
+  }
+}
+
 // Returns a vector that has this slope.
 pub fn Slope.direction(self) -> Vector {
+  claim result.exact() == @exact()
+
   match self {
     :undefined => Vector { x: Integer.from_int(0), y: Integer.from_int(1) }
     :defined(ratio) => Vector { x: ratio.denominator, y: ratio.numerator }

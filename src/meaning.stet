@@ -17,6 +17,15 @@ pub spec fn drawing_of(figure: Figure) -> Drawing {
   }
 }
 
+// Whether this could be a figure of the family. Its sides may cross, but no point is repeated.
+pub spec fn Drawing.is_of(self, family: Family) -> Bool {
+  @family == family
+    and @a != @b
+    and @b != @c
+    and @c != @a
+    and (family is :triangles or (@d != @a and @d != @b and @d != @c))
+}
+
 pub spec fn Drawing.at(self, vertex: Vertex) -> Pair {
   match vertex {
     :a => @a
@@ -43,7 +52,7 @@ pub spec fn all_hold(stated: [Statement], drawing: Drawing) -> Bool {
 // No figure of this family makes all of the premises true and the conclusion false.
 pub spec fn entails(family: Family, premises: [Statement], conclusion: Statement) -> Bool {
   every drawing: Drawing {
-    if drawing.family == family and all_hold(premises, drawing) { holds(conclusion, drawing) }
+    if drawing.is_of(family) and all_hold(premises, drawing) { holds(conclusion, drawing) }
   }
 }
 

@@ -2,13 +2,13 @@
 // follow merely because it happens to be true of them.
 import ./arithmetic
 import ./figures { Family }
+import ./meaning { entails }
 import ./rules { Rule }
 import ./statements { Statement }
 import ./theorems { rules_of }
 
 // The rules for one family. Gathering them takes longer than a deduction, so reuse a Textbook.
-// They aren't a constant, because the prover would then go through the thousands of them one by
-// one.
+// They aren't a constant, since the prover would go through a constant's items one by one.
 pub type Textbook { pub readonly family: Family, rules: List<Rule> }
 
 pub fn Textbook.new(family: Family) -> Textbook { Textbook { family, rules: rules_of(family) } }
@@ -17,17 +17,42 @@ pub fn Textbook.new(family: Family) -> Textbook { Textbook { family, rules: rule
 pub type Knowledge { family: Family, sources: Map<Statement, Rule?> }
 
 pub fn Textbook.deduce(self, premises: [Statement]) -> Knowledge {
+  claim every statement: Statement {
+    if result.has(statement) { entails(@family, premises, statement) }
+  }
+
   var knowledge = Knowledge { family: @family, sources: Map() }
-  for premise in premises { knowledge.sources[premise] = none }
+  for premise in premises {
+    invariant knowledge.family == @family and knowledge.follows_from(premises)
+
+    knowledge.sources[premise] = none
+  }
 
   // Each round uses only what earlier rounds found, so a statement gets its most direct proof.
   loop {
+    invariant knowledge.family == @family and knowledge.follows_from(premises)
+
     ready = knowledge.ready_rules(@rules)
     if ready.is_empty() { return knowledge }
     for rule in ready {
-      if not knowledge.has(rule.then) { knowledge.sources[rule.then] = rule }
+      invariant knowledge.family == @family and knowledge.follows_from(premises)
+
+      if not knowledge.can_use(rule) { continue }
+      prove every needed in rule.given { entails(@family, premises, needed) }
+      proof chain(@family, premises, rule.given, rule.then)
+      knowledge.sources[rule.then] = rule
     }
   }
+}
+
+spec fn Knowledge.follows_from(self, premises: [Statement]) -> Bool {
+  every statement, _ in @sources { entails(@family, premises, statement) }
+}
+
+proof fn chain(family: Family, premises: [Statement], given: [Statement], then: Statement) {
+  require every needed in given { entails(family, premises, needed) }
+  require entails(family, given, then)
+  claim entails(family, premises, then)
 }
 
 pub fn Knowledge.has(self, statement: Statement) -> Bool { @sources.has(statement) }

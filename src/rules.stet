@@ -1,6 +1,12 @@
 // A rule is one step of reasoning, such as a theorem that's applied to particular sides.
+part proofs/relabeling
+
 import ./figures { Family, Segment }
-import ./statements { Statement }
+import ./fractions { Position, Slope }
+import ./geometry { Pair, area, cross, dot, quadrilateral_is, triangle_is }
+import ./meaning { Drawing, all_hold, entails, fact_holds, holds, relation_holds }
+import ./shapes { Shape }
+import ./statements { Relation, Statement }
 
 // In any figure of this family where all that's `given` is true, `then` is true too.
 pub type Rule {
@@ -9,6 +15,7 @@ pub type Rule {
   pub readonly given: List<Statement>,
   pub readonly then: Statement,
 }
+  claim entails(@family, @given, @then)
 
 pub fn Rule.new(
   family: Family,
@@ -16,6 +23,8 @@ pub fn Rule.new(
   take given: List<Statement>,
   take then: Statement,
 ) -> Rule {
+  proved require entails(family, given, then)
+
   Rule { family, reason, given, then }
 }
 
@@ -53,7 +62,21 @@ type Relabeling = turn | flip
 
 fn Rule.relabeled(self, relabeling: Relabeling) -> Rule {
   given = @given.map(statement => relabeled(statement, @family, relabeling))
-  Rule(@family, @reason, given, relabeled(@then, @family, relabeling))
+  then = relabeled(@then, @family, relabeling)
+  prove every drawing: Drawing {
+    if drawing.is_of(@family) and all_hold(given, drawing) { holds(then, drawing) }
+  } by {
+    spec other = redrawn(drawing, relabeling)
+    prove every at in 0..@given.size { holds(@given[at], other) } by {
+      same_meaning(@given[at], drawing, relabeling)
+      prove holds(given[at], drawing)
+    }
+
+    prove other.is_of(@family) and all_hold(@given, other)
+    same_meaning(@then, drawing, relabeling)
+  }
+
+  Rule(@family, @reason, given, then)
 }
 
 fn relabeled(statement: Statement, family: Family, relabeling: Relabeling) -> Statement {

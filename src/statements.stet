@@ -2,6 +2,7 @@
 import big { Integer }
 import ./figures { Segment }
 import ./fractions { Position, Slope }
+import ./meaning { Drawing, fact_holds, holds }
 import ./shapes { Shape }
 
 pub table Order | symbol: Str | denial: Str {
@@ -56,12 +57,22 @@ pub fn Statement.only_if(self, condition: Bool) -> Statement {
 
 // The two segments are put in a fixed order, so that one statement has one form.
 pub fn related(relation: Relation, first: Segment, second: Segment) -> Statement {
+  claim result.is_so
+  claim every drawing: Drawing {
+    holds(result, drawing) == fact_holds(:related(relation, first, second), drawing)
+  }
+
   if Int(second) < Int(first) { return Statement { fact: :related(relation, second, first) } }
   Statement { fact: :related(relation, first, second) }
 }
 
 // The two that are added are put in a fixed order too.
 pub fn sum(first: Segment, second: Segment, order: Order, third: Segment) -> Statement {
+  claim result.is_so
+  claim every drawing: Drawing {
+    holds(result, drawing) == fact_holds(:sum(first, second, order, third), drawing)
+  }
+
   if Int(second) < Int(first) { return Statement { fact: :sum(second, first, order, third) } }
   Statement { fact: :sum(first, second, order, third) }
 }

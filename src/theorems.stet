@@ -3,6 +3,8 @@
 part theorems/triangles, theorems/quadrilaterals
 
 import ./figures { Family, Segment }
+import ./meaning { entails }
+import ./proofs/drawings
 import ./rules { Rule }
 import ./shapes { Shape }
 import ./statements { Statement, is_a, parallel, perpendicular, related, same_length, sum }
@@ -21,6 +23,8 @@ pub fn rules_of(family: Family) -> List<Rule> {
 
 // What holds where two sides meet, in either family.
 fn about_corners(family: Family) -> List<Rule> {
+  proof drawings.corners()
+
   outline = is_a(family.shape)
   right_sum = sum(:ab, :bc, :equal, :ac)
   [
@@ -58,6 +62,7 @@ fn about_special_cases(family: Family) -> List<Rule> {
   var rules = List<Rule>()
   for shape in Shape.all.filter(shape => shape.is_kind_of(family.shape)) {
     for parent in shape.parents {
+      proof drawings.special_case(shape, parent)
       rules.push(
         Rule(family, "every {shape.title} is {parent.with_article()}", [is_a(shape)], is_a(parent))
       )
@@ -76,6 +81,7 @@ fn about_segments(family: Family) -> List<Rule> {
   var rules = List<Rule>()
   for first in family.segments() {
     for second in family.segments().filter(second => second != first) {
+      proof drawings.two_lines(first, second)
       rules.push(
         Rule(
           family,
@@ -99,6 +105,8 @@ fn about_three_segments(
   middle: Segment,
   last: Segment,
 ) -> List<Rule> {
+  proof drawings.three_lines(first, middle, last)
+
   [
     Rule(
       family,

@@ -9,7 +9,7 @@ pub proof fn length_is_positive(u: Pair) {
   claim (dot(u, u) == 0) == u.is_zero()
 }
 
-proof fn zero_together(k: Int, m: Int, l: Int, n: Int) {
+pub proof fn zero_together(k: Int, m: Int, l: Int, n: Int) {
   require k != 0, l != 0, k * m == l * n
   claim (m == 0) == (n == 0)
 }

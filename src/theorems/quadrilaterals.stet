@@ -10,6 +10,8 @@ fn about_quadrilaterals() -> List<Rule> {
 }
 
 fn about_parallelograms() -> List<Rule> {
+  proof drawings.parallelograms()
+
   quadrilateral = is_a(:quadrilateral)
   parallelogram = is_a(:parallelogram)
   [
@@ -52,6 +54,8 @@ fn about_parallelograms() -> List<Rule> {
 }
 
 fn about_special_parallelograms() -> List<Rule> {
+  proof drawings.parallelograms()
+
   parallelogram = is_a(:parallelogram)
   rectangle = is_a(:rectangle)
   rhombus = is_a(:rhombus)
@@ -98,6 +102,8 @@ fn about_special_parallelograms() -> List<Rule> {
 }
 
 fn about_trapezoids() -> List<Rule> {
+  proof drawings.trapezoids()
+
   trapezoid = is_a(:trapezoid)
   isosceles = is_a(:isosceles_trapezoid)
   right = is_a(:right_trapezoid)
@@ -153,6 +159,8 @@ fn about_trapezoids() -> List<Rule> {
 }
 
 fn about_kites() -> List<Rule> {
+  proof drawings.kites()
+
   quadrilateral = is_a(:quadrilateral)
   kite = is_a(:kite)
   one_pair = same_length(:ab, :bc)
@@ -218,5 +226,7 @@ fn about_other_outlines() -> List<Rule> {
 }
 
 fn of_quadrilaterals(reason: Str, take given: List<Statement>, take then: Statement) -> Rule {
+  proved require entails(:quadrilaterals, given, then)
+
   Rule(:quadrilaterals, reason, given, then)
 }

@@ -4,6 +4,8 @@ part of theorems
 fn about_triangles() -> List<Rule> { about_triangle_sides() + about_triangle_angles() }
 
 fn about_triangle_sides() -> List<Rule> {
+  proof drawings.corners()
+
   triangle = is_a(:triangle)
   [
     of_triangles(
@@ -45,6 +47,8 @@ fn about_triangle_sides() -> List<Rule> {
 }
 
 fn about_triangle_angles() -> List<Rule> {
+  proof drawings.corners()
+
   triangle = is_a(:triangle)
   [
     of_triangles(
@@ -79,5 +83,7 @@ fn about_triangle_angles() -> List<Rule> {
 }
 
 fn of_triangles(reason: Str, take given: List<Statement>, take then: Statement) -> Rule {
+  proved require entails(:triangles, given, then)
+
   Rule(:triangles, reason, given, then)
 }
