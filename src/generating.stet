@@ -2,6 +2,7 @@
 import random
 import ./drafts { draft }
 import ./figures { Figure }
+import ./meaning { drawing_of, fact_holds }
 import ./report { answer_text }
 import ./shapes { Shape }
 import ./sheets { Exercise }
@@ -20,8 +21,29 @@ table plain_kinds(shape: Shape) -> List<Shape> {
   else                  => [shape]
 }
 
+// The shapes that take equal, parallel or perpendicular sides.
+spec fn is_special(shape: Shape) -> Bool {
+  shape is :isosceles | :equilateral | :right | :kite
+    or shape.is_kind_of(:trapezoid)
+    or shape.is_kind_of(:parallelogram)
+}
+
 // Returns none for an equilateral triangle, which no whole-number points make.
 pub fn figure_for(shape: Shape, seed: u64) -> Figure? {
+  claim (result is none) == (shape is :equilateral)
+  claim if result is some(figure) {
+    fact_holds(:shape(shape), drawing_of(figure)) and every other: Shape {
+      if is_special(other) and not shape.is_kind_of(other) {
+        not fact_holds(:shape(other), drawing_of(figure))
+      }
+    }
+  }
+
+  claim if shape is :parallelogram and result is some(figure) {
+    not fact_holds(:shape(:rectangle), drawing_of(figure))
+      and not fact_holds(:shape(:rhombus), drawing_of(figure))
+  }
+
   if shape is :equilateral { return none }
   var rng = random.new(seed)
   loop {

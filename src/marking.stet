@@ -1,6 +1,7 @@
 // Marks each line of a student's work, and grades the whole.
 import ./checking { givens, is_true }
 import ./figures { Figure }
+import ./meaning { Drawing, all_hold, drawing_of, fact_holds, holds }
 import ./reasoning { Knowledge, Textbook }
 import ./sheets { Entry, Sheet }
 import ./statements { Statement }
@@ -40,11 +41,52 @@ table grade_for(is_concluded: Bool, reasons: Reasons, is_all_right: Bool) -> Gra
 // There's a verdict for each line of the work.
 pub data Marking { verdicts: List<Verdict>, reasons: Reasons, grade: Grade }
 
+// Whether other points bear out every step of the work that's true, and make a real triangle or
+// quadrilateral if the exercise's points do.
+spec fn bears_out(drawing: Drawing, sheet: Sheet) -> Bool {
+  actual = drawing_of(sheet.exercise.figure)
+  outline = actual.family.shape
+  drawing.is_of(actual.family)
+    and (not fact_holds(:shape(outline), actual) or fact_holds(:shape(outline), drawing))
+    and every written in sheet.work {
+      if written.entry is :step(stated) and all_hold(stated, actual) { all_hold(stated, drawing) }
+    }
+}
+
+// Reasons are sufficient if they leave no counterexample anywhere on the graph paper.
+spec fn has_sufficient_reasons(sheet: Sheet, conclusions: [Statement]) -> Bool {
+  every drawing: Drawing {
+    if bears_out(drawing, sheet) { all_hold(conclusions, drawing) }
+  }
+}
+
 pub fn mark(sheet: Sheet) -> Marking {
+  spec actual = drawing_of(sheet.exercise.figure)
+
+  // A correct conclusion with insufficient reasons never earns full credit, or even three marks.
+  claim if result.grade.marks >= 3 { has_sufficient_reasons(sheet, sheet.exercise.goals()) }
+  claim if result.grade.marks == full_marks {
+    every verdict in result.verdicts { verdict is :right }
+  }
+
+  claim result.verdicts.size == sheet.work.size
+  claim every at, written in sheet.work {
+    match written.entry {
+      :step(stated) => (result.verdicts[at] is :right) == all_hold(stated, actual)
+      :conclusion(stated) => result.verdicts[at] is not :right
+        or (all_hold(stated, actual) and has_sufficient_reasons(sheet, stated))
+      :unreadable(_) => result.verdicts[at] is not :right
+    }
+  }
+
   figure = sheet.exercise.figure
   steps = true_steps(sheet)
   textbook = Textbook(figure.family())
   knowledge = textbook.deduce(givens(figure) + steps)
+  prove every statement: Statement, drawing: Drawing {
+    if knowledge.has(statement) and bears_out(drawing, sheet) { holds(statement, drawing) }
+  }
+
   reasons: Reasons = if knowledge.has_all(sheet.exercise.goals()) {
     :enough
   } else if steps.is_empty() {
@@ -64,6 +106,10 @@ pub fn mark(sheet: Sheet) -> Marking {
 
 // All that the true steps state. A step that's partly false counts for nothing.
 pub fn true_steps(sheet: Sheet) -> List<Statement> {
+  claim every drawing: Drawing {
+    if bears_out(drawing, sheet) { all_hold(result, drawing) }
+  }
+
   var steps = List<Statement>()
   for written in sheet.work {
     if written.entry is :step(stated) and first_untrue(stated, sheet.exercise.figure) is none {
@@ -75,10 +121,18 @@ pub fn true_steps(sheet: Sheet) -> List<Statement> {
 }
 
 fn first_untrue(stated: [Statement], figure: Figure) -> Statement? {
+  claim (result is none) == all_hold(stated, drawing_of(figure))
+
   stated.first_where(statement => not is_true(statement, figure))
 }
 
 fn verdict_on(entry: Entry, figure: Figure, knowledge: Knowledge) -> Verdict {
+  claim (result is :right) == match entry {
+    :step(stated) => all_hold(stated, drawing_of(figure))
+    :conclusion(stated) => all_hold(stated, drawing_of(figure)) and knowledge.has_all(stated)
+    :unreadable(_) => false
+  }
+
   match entry {
     :unreadable(why) => :unreadable(why)
     :step(stated) | :conclusion(stated) if first_untrue(stated, figure) is some(untrue) =>

@@ -26,6 +26,18 @@ pub spec fn Drawing.is_of(self, family: Family) -> Bool {
     and (family is :triangles or (@d != @a and @d != @b and @d != @c))
 }
 
+// So what's true of every drawing of a family is true of every figure that a user can give.
+pub proof fn every_figure_is_a_drawing(figure: Figure) {
+  claim drawing_of(figure).is_of(figure.family())
+
+  prove every i in 0..figure.points.size, j in 0..i {
+    figure.points[i].exact() != figure.points[j].exact()
+  } by {
+    figure.points[i].x.equals_by_value(figure.points[j].x)
+    figure.points[i].y.equals_by_value(figure.points[j].y)
+  }
+}
+
 pub spec fn Drawing.at(self, vertex: Vertex) -> Pair {
   match vertex {
     :a => @a
