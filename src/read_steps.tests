@@ -1,4 +1,5 @@
 import ./read_points { read_figure }
+import ./samples { Sketch, figure_of }
 
 // PS is vertical and PQ is horizontal. The other sides' slopes are -3/2 and 1/3.
 const trial_points = "P(0,0) Q(5,0) R(3,3) S(0,2)"
@@ -73,4 +74,37 @@ test "a step that can't be read is explained" {
   expect verdict("slope PQ < 1").starts_with("< and > compare")
   expect verdict("slope PQ * slope QR = 0") == "a product of slopes is compared with -1"
   expect verdict("25 = 25").starts_with("compare with a slope")
+}
+
+type Small = Int where -6 <= it <= 6
+
+// The model uses plain Ints and the formulas from school, and goes from text to verdict.
+test "written values are judged as the school formulas would" (
+  sketch: Sketch,
+  ends: (u8, u8),
+  top: Small,
+  bottom: Small,
+) {
+  points = sketch.points()
+  figure = figure_of(points) else return
+  (from, to) = (Int(ends.0) % points.size, Int(ends.1) % points.size)
+  if from == to { return }
+  name = "{Char(figure.letters[from])}{Char(figure.letters[to])}"
+  ((x1, y1), (x2, y2)) = (points[from], points[to])
+  (run, rise) = (x2 - x1, y2 - y1)
+
+  expect is_ticked("slope {name} = undefined", figure) == (run == 0)
+  if run != 0 { expect is_ticked("slope {name} = {rise}/{run}", figure) }
+  if bottom != 0 {
+    expect is_ticked("slope {name} = {top}/{bottom}", figure)
+      == (run != 0 and rise * bottom == top * run)
+  }
+
+  expect is_ticked("{name}^2 = {run * run + rise * rise + top}", figure) == (top == 0)
+  x = F64(x1 + x2) / 2.0
+  expect is_ticked("midpoint {name} = ({x}, {y1 + y2 + top}/2)", figure) == (top == 0)
+}
+
+fn is_ticked(line: Str, figure: Figure) -> Bool {
+  read_step(line, figure).all(statement => checking.is_true(statement, figure))
 }

@@ -22,5 +22,35 @@ expect_text() {
 expect_exit 0 "$PROGRAM" prove "A(0, 0) B(4, 3) C(4, 8) D(0, 5)"
 expect_text out 'ABCD is a rhombus.'
 
+expect_exit 0 "$PROGRAM" new isosceles trapezoid --answer
+mv out answered
+cat answered  # If this fails, the first line says how to make the same exercise.
+expect_exit 0 "$PROGRAM" mark answered
+expect_text out 'Marks: 4 out of 4.'
+
+# The same conclusion, with its reasons taken away.
+grep -v '^slope' answered | grep -v 'parallel to' > unproved
+expect_exit 1 "$PROGRAM" mark < unproved
+expect_text out 'UNPROVED'
+
+expect_exit 2 "$PROGRAM" mark missing
+expect_text err 'no such file or folder'
+
+# Coordinates of a thousand digits, one unit away from a square.
+far=1$(printf '%01000d' 0)
+expect_exit 0 "$PROGRAM" prove "0,0 $far,0 $far,$far 0,$far"
+expect_text out 'ABCD is a square.'
+expect_exit 0 "$PROGRAM" prove "0,0 $far,0 $far,$far 1,$far"
+expect_text out 'ABCD is a right trapezoid.'
+
+# No number of true steps makes up for the one that's missing.
+{
+  printf '0,0 4,3 4,8 0,5\nshow rhombus\nAB^2 = BC^2 = CD^2\n'
+  seq 50000 | sed 's/^/slope AB != /'
+  echo 'so rhombus'
+} > long
+expect_exit 1 "$PROGRAM" mark long
+expect_text out 'Marks: 2 out of 4.'
+
 expect_exit 0 "$PROGRAM" --help
 expect_text out usage
