@@ -9,6 +9,7 @@ pub fn rules_about(family: Family, values: [Fact]) -> List<Rule> {
   var rules = List<Rule>()
   for at, first in values {
     for segment in family.segments() { rules.append(passing_on(family, first, segment)) }
+    rules.append(values.filter_map(length => weighing_total(family, first, length)))
     for second in values[at + 1..] {
       rules.append(comparing(family, first, second))
       for third in values {
@@ -94,4 +95,12 @@ fn adding(family: Family, one: Fact, other: Fact, total: Fact) -> Rule? {
   order = order_of(a.add(b), c)
   given = [one, other, total].map(fact => Statement { fact })
   Rule(family, "{a} + {b} {order.symbol} {c}", given, sum(first, second, order, third))
+}
+
+fn weighing_total(family: Family, total: Fact, length: Fact) -> Rule? {
+  :total(first, second, a) = total else return none
+  :squared_length(third, c) = length else return none
+  order = order_of(a, c)
+  given = [total, length].map(fact => Statement { fact })
+  Rule(family, "{a} {order.symbol} {c}", given, sum(first, second, order, third))
 }

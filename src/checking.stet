@@ -1,4 +1,5 @@
 // Measures a figure, and decides whether a statement about it is true.
+import big { Integer }
 import ./figures { Figure, Segment }
 import ./fractions { midpoint_of, slope_of }
 import ./meaning { all_hold, drawing_of, fact_holds, holds, relation_holds }
@@ -19,13 +20,16 @@ fn is_fact(fact: Fact, figure: Figure) -> Bool {
     :squared_length(segment, value) => figure.vector(segment).squared_length().compare(value) == 0
     :midpoint(segment, position) =>
       position.is_midpoint_of(figure.point(segment.from), figure.point(segment.to))
+    :total(first, second, value) => total_of(first, second, figure).compare(value) == 0
     :related(relation, first, second) => are_related(relation, first, second, figure)
-    :sum(first, second, order, third) => {
-      sum = figure.vector(first).squared_length().add(figure.vector(second).squared_length())
-      order_of(sum, figure.vector(third).squared_length()) == order
-    }
+    :sum(first, second, order, third) =>
+      order_of(total_of(first, second, figure), figure.vector(third).squared_length()) == order
     :shape(shape) => figure.kind() is some(kind) and kind.is_kind_of(shape)
   }
+}
+
+fn total_of(first: Segment, second: Segment, figure: Figure) -> Integer {
+  figure.vector(first).squared_length().add(figure.vector(second).squared_length())
 }
 
 fn are_related(relation: Relation, first: Segment, second: Segment, figure: Figure) -> Bool {

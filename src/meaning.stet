@@ -74,6 +74,8 @@ pub spec fn fact_holds(fact: Fact, drawing: Drawing) -> Bool {
     :squared_length(segment, value) => drawing.squared_length(segment) == value.value()
     :midpoint(segment, position) =>
       is_halfway(position, drawing.at(segment.from), drawing.at(segment.to))
+    :total(first, second, value) =>
+      drawing.squared_length(first) + drawing.squared_length(second) == value.value()
     :related(relation, first, second) => relation_holds(relation, first, second, drawing)
     :sum(first, second, order, third) => is_in_order(
       drawing.squared_length(first) + drawing.squared_length(second),

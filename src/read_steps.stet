@@ -166,8 +166,8 @@ fn eat(edit scanner: Scanner, word: Str) -> Bool { scanner.eat_keyword(word, sma
 // the same as comparing each with the next.
 fn link_terms(terms: [Term], comparison: Comparison) -> List<Statement> {
   subject = terms.find_where(term => term is :measure(_, _))
-    else terms.find_where(term => term is :product_of_slopes(_, _))
-    else fail Unreadable("compare with a slope, a midpoint or one squared length")
+    else terms.find_where(term => term is :product_of_slopes(_, _) | :sum_of_squares(_, _))
+    else fail Unreadable("compare with a slope, a midpoint or a squared length")
   var stated = List<Statement>()
   for at, term in terms {
     if at == subject { continue }
@@ -197,11 +197,10 @@ fn compared(term: Term, order: Order, subject: Term) -> Fact {
     (:measure(:slope, segment), :number(ratio)) => :slope(segment, :defined(ratio))
     (:measure(:slope, segment), :undefined) => :slope(segment, :undefined)
     (:measure(:midpoint, segment), :position(position)) => :midpoint(segment, position)
-    (:measure(:squared_length, segment), :number(value)) => {
-      whole =
-        value.to_integer() else fail Unreadable("a squared length here is always a whole number")
-      :squared_length(segment, whole)
-    }
+    (:measure(:squared_length, segment), :number(value)) => :squared_length(segment, whole(value))
+    (:sum_of_squares(first, second), :number(value)) => :total(first, second, whole(value))
+    (:sum_of_squares(_, _), _) =>
+      fail Unreadable("a sum is compared with a number or with one squared length")
     (:measure(quantity, first), :measure(other, second)) if quantity == other => {
       related(quantity.when_equal, first, second).fact
     }
@@ -212,4 +211,8 @@ fn compared(term: Term, order: Order, subject: Term) -> Fact {
     (:product_of_slopes(_, _), _) => fail Unreadable("a product of slopes is compared with -1")
     else => fail Unreadable("those are different kinds of thing, so they can't be compared")
   }
+}
+
+fn whole(squared_length: Fraction) -> Integer {
+  squared_length.to_integer() else fail Unreadable("a squared length here is always a whole number")
 }

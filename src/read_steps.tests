@@ -32,6 +32,7 @@ test "true steps, in each form" {
     "PQ² = 25",
     "PQ^2 != RS^2",
     "PQ^2 + PS^2 = QS^2 = 29",
+    "PQ^2 + QR^2 = 38",
     "QS^2 > QR^2 + RS^2",
     "QR^2 + RS^2 < QS^2",
   )
@@ -51,6 +52,7 @@ test "false steps, including near misses" {
     "PQ^2 = 5",
     "PQ^2 = 25 = QR^2",
     "midpoint PR = (1, 1)",
+    "PQ^2 + QR^2 = 18",
     "QS^2 < QR^2 + RS^2",
     "PQ crosses QR",
   )

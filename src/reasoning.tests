@@ -24,6 +24,7 @@ test "arguments that are enough for a triangle" {
   expect proves_triangle("right scalene", "AB^2 = 9; BC^2 = 25; AC^2 = 16")
   expect proves_triangle("right isosceles", "AB^2 = BC^2; BC^2 = 5; AC^2 = 10")
   expect proves_triangle("right", "BC^2 = AB^2 + AC^2")
+  expect proves_triangle("right", "AC^2 + AB^2 = 25; BC^2 = 25")
   expect proves_triangle("obtuse, not right", "AB^2 > BC^2 + AC^2")
   expect proves_triangle("acute isosceles, not equilateral", "AB^2 = AC^2 = 5; BC^2 = 2")
   expect proves_triangle("not right", "slope AB = 1; slope BC = 2; slope AC = 0")
@@ -35,6 +36,7 @@ test "arguments that aren't enough for a triangle" {
   expect not proves_triangle("right", "slope AB = 2/3; slope AC = 3/2")
   expect not proves_triangle("right", "slope AB = undefined; slope AC = 1")
   expect not proves_triangle("right isosceles", "AB perpendicular BC")
+  expect not proves_triangle("right", "AC^2 + AB^2 = 25; AB^2 = 9")
   expect not proves_triangle("acute", "AB^2 + BC^2 > AC^2")
   expect not proves_triangle("not right", "slope AB = 1; slope BC = 2")
 }

@@ -71,7 +71,8 @@ fn correction(untrue: Statement, figure: Figure) -> Text {
     :midpoint(segment, _) => measure_all(:midpoint, [segment], figure)
     :related(:parallel | :perpendicular, first, second) =>
       measure_all(:slope, [first, second], figure)
-    :related(:same_length, first, second) => measure_all(:squared_length, [first, second], figure)
+    :related(:same_length, first, second) | :total(first, second, _) =>
+      measure_all(:squared_length, [first, second], figure)
     :related(:same_midpoint, first, second) => measure_all(:midpoint, [first, second], figure)
     :related(:crossing, _, _) => [untrue.denied()]
     :sum(first, second, _, third) => measure_all(:squared_length, [first, second, third], figure)

@@ -36,13 +36,15 @@ pub type Fact =
   | slope(Segment, Slope)
   | squared_length(Segment, Integer)
   | midpoint(Segment, Position)
+  // What two squared lengths add up to.
+  | total(Segment, Segment, Integer)
   | related(Relation, Segment, Segment)
   // How the sum of two squared lengths compares with a third, as in Pythagoras' theorem.
   | sum(Segment, Segment, Order, Segment)
   | shape(Shape)
 
 pub fn Fact.gives_value(self) -> Bool {
-  self is :slope(_, _) | :squared_length(_, _) | :midpoint(_, _)
+  self is :slope(_, _) | :squared_length(_, _) | :midpoint(_, _) | :total(_, _, _)
 }
 
 // A fact, or its denial.
@@ -95,6 +97,7 @@ pub fn Statement.moved(self, move: fn(Segment) -> Segment) -> Statement {
     :slope(segment, value) => :slope(move(segment), copy value)
     :squared_length(segment, value) => :squared_length(move(segment), copy value)
     :midpoint(segment, value) => :midpoint(move(segment), copy value)
+    :total(first, second, value) => :total(move(first), move(second), copy value)
     :related(relation, first, second) => related(relation, move(first), move(second)).fact
     :sum(first, second, order, third) => sum(move(first), move(second), order, move(third)).fact
     :shape(shape) => :shape(shape)

@@ -102,6 +102,10 @@ proof fn same_meaning(statement: Statement, drawing: Drawing, relabeling: Relabe
       second,
       other,
     )
+    :total(first, second, _) => {
+      same_values(image(drawing.family, relabeling, first), drawing, first, other)
+      same_values(image(drawing.family, relabeling, second), drawing, second, other)
+    }
     :sum(first, second, _, third) => {
       same_values(image(drawing.family, relabeling, first), drawing, first, other)
       same_values(image(drawing.family, relabeling, second), drawing, second, other)
