@@ -15,3 +15,14 @@ The spec leaves these open. Each says what the program does until the owner deci
 4. A crossed outline, or one with three points in a row, is never called a triangle or a quadrilateral of any kind.
 5. An exercise has the shape that was asked for and nothing more special: a plain parallelogram is never a rectangle or a rhombus.
 6. The model proof would itself earn full credit.
+
+## Other rules
+- A step that's partly false, such as a chain with one wrong link, counts for nothing.
+- A decimal means exactly what it says, so 0.333 isn't 1/3.
+- Two vertical segments have equal slopes. A product of slopes is wrong if either segment is vertical, and a fraction over 0 isn't read.
+- The order of the lines doesn't matter, and a conclusion is never a reason for another.
+- Conclusions answer the task if together they imply it, as "square" does "show rhombus". One false conclusion spoils the rest.
+- A triangle's most specific name gives both its angles and its sides, as in "acute isosceles". A quadrilateral of no special kind is "irregular", whether or not it's concave.
+- If the points make no figure, the answer to a naming task is "not a triangle" or "not a quadrilateral", and it needs a reason too.
+- An exercise is refused if a point is repeated, or if it asks to show something false or only what's given.
+- A new exercise is convex, lies within 10 of both axes, and has a slanted side and no very sharp or flat corner. A triangle is right or isosceles only if that's asked for. "Triangle" asks for a scalene one, and "quadrilateral" for an irregular one.
