@@ -59,6 +59,7 @@ pub fn Figure.vector(self, segment: Segment) -> Vector {
 
 // Returns the most specific kind, or none if sides cross or three points are in a row.
 pub fn Figure.kind(self) -> Shape? {
+  claim if result is some(kind) { fact_holds(:shape(kind), drawing_of(self)) }
   claim every shape: Shape {
     fact_holds(:shape(shape), drawing_of(self)) == (result is some(kind) and kind.is_kind_of(shape))
   }

@@ -1,12 +1,14 @@
 // A sheet is a line of points, perhaps a line that says what to show, and then a student's work.
 import ./checking { givens, is_true }
 import ./figures { Figure }
+import ./meaning { drawing_of, fact_holds, holds }
 import ./model_proofs { naming_of }
 import ./read_conclusions { read_conclusion }
 import ./read_points { read_figure }
 import ./read_steps { read_step }
 import ./reasoning { Textbook }
 import ./scanning { Unreadable, digits, normalized, small_letters }
+import ./shapes { Shape }
 import ./statements { Statement }
 import ./wording { all_worded, worded }
 
@@ -14,7 +16,20 @@ import ./wording { all_worded, worded }
 pub data Exercise { figure: Figure, asked: List<Statement>? }
 
 // What an answer has to establish.
-pub fn Exercise.goals(self) -> List<Statement> { @asked else [naming_of(@figure)] }
+pub fn Exercise.goals(self) -> List<Statement> {
+  claim if @asked is some(asked) {
+    result == asked
+  } else {
+    // The one goal is true, and names a kind of every shape that the figure has.
+    result is [goal] and holds(goal, drawing_of(@figure)) and every shape: Shape {
+      if fact_holds(:shape(shape), drawing_of(@figure)) {
+        goal.is_so and goal.fact is :shape(kind) and kind.is_kind_of(shape)
+      }
+    }
+  }
+
+  @asked else [naming_of(@figure)]
+}
 
 pub type Entry =
   | step(List<Statement>)        // It only has to be true.
