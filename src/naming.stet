@@ -48,7 +48,7 @@ pub fn quadrilateral_kind(a: Point, b: Point, c: Point, d: Point) -> Shape? {
   da = d.to(a)
 
   // Beside parallel sides, right angles come in neighboring pairs, so one would be at b or d.
-  has_right_angle = ab.is_perpendicular_to(bc) or cd.is_perpendicular_to(da)
+  has_right_angle = angle_sign(a, b, c) == 0 or angle_sign(c, d, a) == 0
   if ab.is_parallel_to(cd) and bc.is_parallel_to(da) {
     parallelogram_kind(has_right_angle, has_equal_sides: ab.is_as_long_as(bc))
   } else if ab.is_parallel_to(cd) {
