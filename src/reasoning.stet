@@ -22,11 +22,7 @@ pub fn Textbook.deduce(self, premises: [Statement]) -> Knowledge {
   }
 
   var knowledge = Knowledge { family: @family, sources: Map() }
-  for premise in premises {
-    invariant knowledge.family == @family and knowledge.follows_from(premises)
-
-    knowledge.sources[premise] = none
-  }
+  for premise in premises { knowledge.sources[premise] = none }
 
   // Each round uses only what earlier rounds found, so a statement gets its most direct proof.
   loop {
@@ -35,11 +31,8 @@ pub fn Textbook.deduce(self, premises: [Statement]) -> Knowledge {
     ready = knowledge.ready_rules(@rules)
     if ready.is_empty() { return knowledge }
     for rule in ready {
-      invariant knowledge.family == @family and knowledge.follows_from(premises)
-
       if not knowledge.can_use(rule) { continue }
       prove every needed in rule.given { entails(@family, premises, needed) }
-      proof chain(@family, premises, rule.given, rule.then)
       knowledge.sources[rule.then] = rule
     }
   }
@@ -47,12 +40,6 @@ pub fn Textbook.deduce(self, premises: [Statement]) -> Knowledge {
 
 spec fn Knowledge.follows_from(self, premises: [Statement]) -> Bool {
   every statement, _ in @sources { entails(@family, premises, statement) }
-}
-
-proof fn chain(family: Family, premises: [Statement], given: [Statement], then: Statement) {
-  require every needed in given { entails(family, premises, needed) }
-  require entails(family, given, then)
-  claim entails(family, premises, then)
 }
 
 pub fn Knowledge.has(self, statement: Statement) -> Bool { @sources.has(statement) }

@@ -67,10 +67,6 @@ fn Rule.relabeled(self, relabeling: Relabeling) -> Rule {
     if drawing.is_of(@family) and all_hold(given, drawing) { holds(then, drawing) }
   } by {
     spec other = redrawn(drawing, relabeling)
-    prove every at in 0..@given.size { holds(@given[at], other) } by {
-      same_meaning(@given[at], drawing, relabeling)
-      prove holds(given[at], drawing)
-    }
 
     prove other.is_of(@family) and all_hold(@given, other)
     same_meaning(@then, drawing, relabeling)

@@ -62,8 +62,6 @@ proof fn one_parallelogram(a: Pair, b: Pair, c: Pair, d: Pair) {
   if not is_quadrilateral(a, b, c, d) { return }
   euclid.bisecting_diagonals(a, b, c, d)
   euclid.special_parallelograms(a, b, c, d)
-  prove sharpness(a, b, c) == -dot(a.to(b), b.to(c))
-  if share_midpoint(a, c, b, d) { euclid.parallelogram_facts(a, b, c, d) }
   if squared_distance(a, b) == squared_distance(c, d) {
     if squared_distance(b, c) == squared_distance(d, a) { euclid.opposite_sides_equal(a, b, c, d) }
     if are_sides_parallel(a, b, c, d) { euclid.parallel_and_equal(a, b, c, d) }
@@ -92,12 +90,7 @@ pub spec fn trapezoid_facts(a: Pair, b: Pair, c: Pair, d: Pair) -> Bool {
 proof fn one_trapezoid(a: Pair, b: Pair, c: Pair, d: Pair) {
   claim trapezoid_facts(a, b, c, d)
 
-  prove sharpness(a, b, c) == -dot(a.to(b), b.to(c))
-
   if not quadrilateral_is(:trapezoid, a, b, c, d) { return }
-  prove sharpness(d, a, b) == -dot(a.to(b), d.to(a))
-  prove squared_distance(c, a) == squared_distance(a, c)
-  euclid.starts_anywhere(a, b, c, d)
   euclid.kinds_of_quadrilateral(a, b, c, d)
   if are_sides_parallel(a, b, c, d) {
     euclid.trapezoid_legs(a, b, c, d)
@@ -137,8 +130,6 @@ pub proof fn special_case(shape: Shape, parent: Shape) {
     if area(drawing.a, drawing.b, drawing.c) != 0 {
       euclid.angles_of_triangle(drawing.a, drawing.b, drawing.c)
     }
-
-    cases shape
   }
 }
 
@@ -161,8 +152,6 @@ proof fn one_set_of_lines(u: Pair, v: Pair, w: Pair) {
   claim if not u.is_zero() and not v.is_zero() and not w.is_zero() { line_facts(u, v, w) }
 
   if u.is_zero() or v.is_zero() or w.is_zero() { return }
-  prove dot(u, v) == dot(v, u), dot(u, w) == dot(w, u)
-  if cross(u, v) == 0 { euclid.parallels_agree(u, v, w) }
   if dot(u, v) == 0 { euclid.perpendiculars_swap(v, u, w) }
   if cross(v, w) == 0 { euclid.parallels_agree(v, w, u) }
 }
@@ -178,13 +167,8 @@ pub proof fn two_slopes(first: Segment, m: Slope, second: Segment, n: Slope) {
   } by {
     (u, v) = (drawing.along(first), drawing.along(second))
     slope_gives_direction(u, m)
-    slope_gives_direction(v, n)
     euclid.parallels_agree(u, m.exact(), v)
     euclid.parallels_agree(v, n.exact(), m.exact())
-    prove cross(m.exact(), v) == -cross(v, m.exact()),
-      cross(m.exact(), n.exact()) == -cross(n.exact(), m.exact())
-    prove dot(m.exact(), v) == dot(v, m.exact()),
-      dot(m.exact(), n.exact()) == dot(n.exact(), m.exact())
   }
 }
 
@@ -199,10 +183,6 @@ pub proof fn shared_slope(first: Segment, second: Segment, slope: Slope) {
         and relation_holds(:parallel, first, second, drawing) {
       has_slope(drawing.along(second), slope)
     }
-  } by {
-    slope_gives_direction(drawing.along(first), slope)
-    slope_gives_direction(drawing.along(second), slope)
-    euclid.parallels_agree(drawing.along(first), drawing.along(second), slope.exact())
   }
 }
 
@@ -237,7 +217,5 @@ pub proof fn two_lines(first: Segment, second: Segment) {
   claim every drawing: Drawing {
     not (relation_holds(:parallel, first, second, drawing)
       and relation_holds(:perpendicular, first, second, drawing))
-  } by {
-    euclid.never_both(drawing.along(first), drawing.along(second))
   }
 }

@@ -31,21 +31,16 @@ pub proof fn parallels_agree(u: Pair, v: Pair, w: Pair) {
   claim (cross(u, w) == 0) == (cross(v, w) == 0)
   claim (dot(u, w) == 0) == (dot(v, w) == 0)
 
-  length_is_positive(u)
   never_both(u, v)
   angle_between(u, v, w)
-  zero_together(dot(u, u), cross(v, w), dot(u, v), cross(u, w))
-  zero_together(dot(u, u), dot(v, w), dot(u, v), dot(u, w))
 }
 
 pub proof fn perpendiculars_swap(u: Pair, v: Pair, w: Pair) {
   require not u.is_zero(), not v.is_zero(), dot(u, v) == 0
   claim (dot(u, w) == 0) == (cross(v, w) == 0)
 
-  length_is_positive(u)
   never_both(u, v)
   angle_between(u, v, w)
-  zero_together(dot(u, u), cross(v, w), -cross(u, v), dot(u, w))
 }
 
 pub proof fn equal_squares(m: Int, n: Int) {
@@ -63,8 +58,9 @@ proof fn congruent_areas(a: Pair, b: Pair, c: Pair, p: Pair, q: Pair, r: Pair) {
   prove sharpness(a, b, c) == sharpness(p, q, r)
 
   heron(a, b, c)
+
+  // So the two areas have the same square.
   heron(p, q, r)
-  equal_squares(area(a, b, c), area(p, q, r))
 }
 
 proof fn heron(a: Pair, b: Pair, c: Pair) {
@@ -81,7 +77,6 @@ pub proof fn angles_of_triangle(a: Pair, b: Pair, c: Pair) {
   claim squared_distance(a, b) > 0, squared_distance(b, c) > 0, squared_distance(c, a) > 0
 
   length_is_positive(a.to(b))
-  length_is_positive(b.to(c))
   length_is_positive(c.to(a))
 }
 
@@ -128,8 +123,6 @@ proof fn same_or_opposite(u: Pair, v: Pair) {
   prove dot(u, v) * dot(u, v) + cross(u, v) * cross(u, v) == dot(u, u) * dot(v, v)
 
   equal_squares(dot(u, v), dot(u, u))
-  length_is_positive(u.to(v))
-  length_is_positive(Pair { x: u.x + v.x, y: u.y + v.y })
 }
 
 // Opposite sides that ran the same way, for the same length, would make the other two cross.
@@ -138,8 +131,8 @@ proof fn opposite_sides_differ(a: Pair, b: Pair, c: Pair, d: Pair) {
   claim a.to(b) != c.to(d)
 
   corner_areas(a, b, c, d)
-  prove area(b, c, d) == cross(b.to(c), c.to(d))
-  prove if a.to(b) == c.to(d) { are_sides_parallel(a, b, c, d) }
+
+  // The outline would turn one way at b and the other way at c.
   prove if a.to(b) == c.to(d) { area(b, c, d) == -area(a, b, c) }
 }
 
@@ -170,6 +163,8 @@ pub proof fn trapezoid_legs(a: Pair, b: Pair, c: Pair, d: Pair) {
   parallels_agree(a.to(b), base_sum, legs)
   parallels_agree(a.to(b), base_gap, legs)
   prove squared_distance(b, c) - squared_distance(d, a) == dot(base_gap, legs)
+
+  // The same, for the diagonals.
   prove squared_distance(a, c) - squared_distance(b, d) == dot(base_sum, legs)
   if sharpness(a, b, c) == 0 { perpendiculars_swap(a.to(b), b.to(c), d.to(a)) }
 }
@@ -192,7 +187,6 @@ pub proof fn kite_sides(a: Pair, b: Pair, c: Pair, d: Pair) {
   claim are_sides_parallel(a, b, c, d) == are_sides_parallel(b, c, d, a)
 
   congruent_areas(d, a, b, d, c, b)
-  prove area(d, c, b) == -area(b, c, d)
   corner_areas(a, b, c, d)
 }
 
@@ -217,13 +211,7 @@ pub proof fn special_parallelograms(a: Pair, b: Pair, c: Pair, d: Pair) {
     == (parallelogram and squared_distance(a, b) == squared_distance(b, c))
 
   if not is_quadrilateral(a, b, c, d) { return }
-  starts_anywhere(a, b, c, d)
   bisecting_diagonals(a, b, c, d)
-  if parallelogram {
-    parallelogram_facts(a, b, c, d)
-    angles_between_parallels(a, b, c, d)
-    angles_between_parallels(b, c, d, a)
-  }
 
   if quadrilateral_is(:rhombus, a, b, c, d) { opposite_sides_equal(a, b, c, d) }
   if quadrilateral_is(:rectangle, a, b, c, d) {
@@ -237,13 +225,13 @@ pub proof fn kite_has_no_parallel_sides(a: Pair, b: Pair, c: Pair, d: Pair) {
   claim not are_sides_parallel(a, b, c, d), not are_sides_parallel(b, c, d, a)
 
   starts_anywhere(a, b, c, d)
-  special_parallelograms(a, b, c, d)
   bisecting_diagonals(a, b, c, d)
   if share_midpoint(a, c, b, d) { parallelogram_facts(a, b, c, d) }
   if squared_distance(a, b) == squared_distance(b, c)
       and squared_distance(c, d) == squared_distance(d, a) {
     kite_sides(a, b, c, d)
   } else {
+    // The kite's axis is the other diagonal.
     kite_sides(b, c, d, a)
   }
 }
@@ -262,7 +250,6 @@ pub proof fn kinds_of_quadrilateral(a: Pair, b: Pair, c: Pair, d: Pair) {
   claim not (quadrilateral_is(:kite, a, b, c, d) and (parallelogram or trapezoid))
 
   if not is_quadrilateral(a, b, c, d) { return }
-  starts_anywhere(a, b, c, d)
   special_parallelograms(a, b, c, d)
   if are_sides_parallel(a, b, c, d) { angles_between_parallels(a, b, c, d) }
   if are_sides_parallel(b, c, d, a) { angles_between_parallels(b, c, d, a) }

@@ -18,15 +18,6 @@ spec fn coincide(segment: Segment, drawing: Drawing, twin: Segment, other: Drawi
   (p == r and q == s) or (p == s and q == r)
 }
 
-proof fn images_coincide(drawing: Drawing, relabeling: Relabeling, segment: Segment) {
-  claim coincide(
-    image(drawing.family, relabeling, segment),
-    drawing,
-    segment,
-    redrawn(drawing, relabeling),
-  )
-}
-
 proof fn reversal_changes_nothing(p: Pair, q: Pair, r: Pair, s: Pair) {
   claim dot(q.to(p), q.to(p)) == dot(p.to(q), p.to(q))
   claim cross(q.to(p), r.to(s)) == -cross(p.to(q), r.to(s))
@@ -65,7 +56,6 @@ proof fn same_relations(
   (p, q) = (drawing.at(first.from), drawing.at(first.to))
   (r, s) = (drawing.at(second.from), drawing.at(second.to))
   reversal_changes_nothing(p, q, r, s)
-  reversal_changes_nothing(p, q, s, r)
   reversal_changes_nothing(r, s, p, q)
 }
 
@@ -86,8 +76,6 @@ proof fn same_meaning(statement: Statement, drawing: Drawing, relabeling: Relabe
   other = redrawn(drawing, relabeling)
   prove every segment: Segment {
     coincide(image(drawing.family, relabeling, segment), drawing, segment, other)
-  } by {
-    images_coincide(drawing, relabeling, segment)
   }
 
   match statement.fact {
@@ -104,7 +92,6 @@ proof fn same_meaning(statement: Statement, drawing: Drawing, relabeling: Relabe
     )
     :total(first, second, _) => {
       same_values(image(drawing.family, relabeling, first), drawing, first, other)
-      same_values(image(drawing.family, relabeling, second), drawing, second, other)
     }
     :sum(first, second, _, third) => {
       same_values(image(drawing.family, relabeling, first), drawing, first, other)
