@@ -12,6 +12,13 @@ pub fn is_true(statement: Statement, figure: Figure) -> Bool {
   is_fact(statement.fact, figure) == statement.is_so
 }
 
+// Returns the statement if it's true, and otherwise its denial.
+pub fn as_it_is(statement: Statement, figure: Figure) -> Statement {
+  claim holds(result, drawing_of(figure)) and result.fact == statement.fact
+
+  statement.only_if(is_true(statement, figure))
+}
+
 fn is_fact(fact: Fact, figure: Figure) -> Bool {
   claim result == fact_holds(fact, drawing_of(figure))
 
@@ -54,8 +61,21 @@ pub table Quantity | when_equal: Relation {
   midpoint         | :same_midpoint
 }
 
+// Whether the statement says what this quantity is, for this segment.
+pub spec fn gives(statement: Statement, quantity: Quantity, segment: Segment) -> Bool {
+  statement.is_so and match statement.fact {
+    :slope(measured, _) => quantity is :slope and measured == segment
+    :squared_length(measured, _) => quantity is :squared_length and measured == segment
+    :midpoint(measured, _) => quantity is :midpoint and measured == segment
+    else => false
+  }
+}
+
 // Returns the true statement of a quantity's value.
 pub fn measure(quantity: Quantity, segment: Segment, figure: Figure) -> Statement {
+  claim gives(result, quantity, segment)
+  claim holds(result, drawing_of(figure))
+
   fact: Fact = match quantity {
     :slope => :slope(segment, slope_of(figure.vector(segment)))
     :squared_length => :squared_length(segment, figure.vector(segment).squared_length())
@@ -67,11 +87,17 @@ pub fn measure(quantity: Quantity, segment: Segment, figure: Figure) -> Statemen
 }
 
 pub fn measure_all(quantity: Quantity, segments: [Segment], figure: Figure) -> List<Statement> {
+  claim all_hold(result, drawing_of(figure))
+  claim result.size == segments.size
+  claim every at, segment in segments { gives(result[at], quantity, segment) }
+
   segments.map(segment => measure(quantity, segment, figure))
 }
 
 // Returns a statement for each pair of sides that cross.
 pub fn crossings(figure: Figure) -> List<Statement> {
+  claim all_hold(result, drawing_of(figure))
+
   if figure.family() is :triangles { return [] }
   [related(:crossing, :ab, :cd), related(:crossing, :bc, :da)].filter(
     crossing => is_true(crossing, figure)

@@ -1,13 +1,16 @@
 // Exact fractions, and the slopes and midpoints that are made of them.
 import big { Integer }
 import ./geometry { Pair }
-import ./meaning { has_slope, is_halfway }
+import ./meaning { has_slope, is_halfway, is_quotient }
 import ./plane { Point, Vector }
 
 pub data Fraction { numerator: Integer, denominator: Integer } where denominator.sign() == 1
 
 // Returns the fraction in lowest terms, or none if the divisor is zero.
 pub fn divide(dividend: Integer, divisor: Integer) -> Fraction? {
+  claim (result is none) == (divisor.value() == 0)
+  claim if result is some(fraction) { is_quotient(fraction, dividend.value(), divisor.value()) }
+
   if divisor.is_zero() { return none }
   common =
     Integer.from_sign_and_magnitude(divisor.negative, dividend.magnitude.gcd(divisor.magnitude))
@@ -17,8 +20,13 @@ pub fn divide(dividend: Integer, divisor: Integer) -> Fraction? {
   }
 }
 
+// The library doesn't prove its gcd, so this checks that nothing is left over.
 fn exact_quotient(multiple: Integer, factor: Integer) -> Integer {
-  (multiple.div_rem_floor(factor) else panic("a common factor isn't zero")).quotient
+  claim result.value() * factor.value() == multiple.value()
+
+  division = multiple.div_rem_floor(factor) else panic("a common factor isn't zero")
+  if not division.remainder.is_zero() { panic("a common factor leaves no remainder") }
+  division.quotient
 }
 
 pub fn Fraction.equals(self, other: Fraction) -> Bool {
@@ -43,6 +51,8 @@ pub Fraction is Shown {
 pub type Slope = undefined | defined(Fraction)
 
 pub fn slope_of(direction: Vector) -> Slope {
+  claim if not direction.exact().is_zero() { has_slope(direction.exact(), result) }
+
   if divide(direction.y, direction.x) is some(ratio) { :defined(ratio) } else { :undefined }
 }
 
@@ -79,6 +89,8 @@ pub Slope is Shown {
 pub data Position { x: Fraction, y: Fraction }
 
 pub fn midpoint_of(from: Point, to: Point) -> Position {
+  claim is_halfway(result, from.exact(), to.exact())
+
   Position { x: mean(from.x, to.x), y: mean(from.y, to.y) }
 }
 

@@ -1,6 +1,7 @@
 // Finds a short argument for something that's true of a figure.
 import ./checking { crossings, givens, measure_all }
 import ./figures { Figure }
+import ./meaning { all_hold, drawing_of, holds }
 import ./reasoning { Knowledge, Textbook }
 import ./shapes { Shape }
 import ./statements { Statement, is_a }
@@ -10,11 +11,15 @@ pub data Line { statement: Statement, reason: Text? }
 
 // The figure's most specific kind, or else that it's no triangle or quadrilateral at all.
 pub fn naming_of(figure: Figure) -> Statement {
+  claim holds(result, drawing_of(figure))
+
   if figure.kind() is some(kind) { is_a(kind) } else { is_a(figure.family().shape).denied() }
 }
 
 // That, and that it's none of the kinds that are one step more special.
 pub fn full_naming_of(figure: Figure) -> List<Statement> {
+  claim all_hold(result, drawing_of(figure))
+
   var stated: List<Statement> = [naming_of(figure)]
   kind = figure.kind() else return stated
   for shape in Shape.all {

@@ -1,13 +1,14 @@
 // Writes the marked work that goes back to the student.
 import printf
-import ./checking { measure_all }
+import ./checking { as_it_is, measure_all }
 import ./figures { Figure }
 import ./hints { still_needed }
 import ./marking { Marking, Verdict, full_marks, true_steps }
+import ./meaning { all_hold, drawing_of }
 import ./model_proofs { naming_of }
 import ./proof_text { given_text, named_and_proved, proof_text }
 import ./sheets { Exercise, Sheet, Written }
-import ./statements { Statement }
+import ./statements { Fact, Statement }
 import ./wording { all_worded, worded }
 
 pub fn report(sheet: Sheet, marking: Marking) -> Text {
@@ -63,9 +64,19 @@ fn marked_line(written: Written, verdict: Verdict, figure: Figure, width: Size) 
 
 // Says what's so, in place of a false statement.
 fn correction(untrue: Statement, figure: Figure) -> Text {
-  facts: List<Statement> = match untrue.fact {
-    :slope(segment, :undefined) if not untrue.is_so =>
-      return "{figure.name_of(segment)} is vertical, so it has no slope to work with."
+  if untrue.fact is :slope(segment, :undefined) and not untrue.is_so {
+    return "{figure.name_of(segment)} is vertical, so it has no slope to work with."
+  }
+
+  "In fact {all_worded(truth_about(untrue.fact, figure), figure)}."
+}
+
+// Returns the values that a fact is about, or else the truth of the matter.
+fn truth_about(fact: Fact, figure: Figure) -> List<Statement> {
+  claim all_hold(result, drawing_of(figure))
+  claim result.size > 0
+
+  match fact {
     :slope(segment, _) => measure_all(:slope, [segment], figure)
     :squared_length(segment, _) => measure_all(:squared_length, [segment], figure)
     :midpoint(segment, _) => measure_all(:midpoint, [segment], figure)
@@ -74,10 +85,8 @@ fn correction(untrue: Statement, figure: Figure) -> Text {
     :related(:same_length, first, second) | :total(first, second, _) =>
       measure_all(:squared_length, [first, second], figure)
     :related(:same_midpoint, first, second) => measure_all(:midpoint, [first, second], figure)
-    :related(:crossing, _, _) => [untrue.denied()]
+    :related(:crossing, _, _) => [as_it_is(Statement { fact }, figure)]
     :sum(first, second, _, third) => measure_all(:squared_length, [first, second, third], figure)
     :shape(_) => [naming_of(figure)]
   }
-
-  "In fact {all_worded(facts, figure)}."
 }
