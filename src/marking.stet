@@ -3,7 +3,7 @@ import ./checking { givens, is_true }
 import ./figures { Figure }
 import ./meaning { Drawing, all_hold, drawing_of, fact_holds, holds }
 import ./reasoning { Knowledge, Textbook }
-import ./sheets { Entry, Sheet }
+import ./sheets { Entry, Sheet, Written }
 import ./statements { Statement }
 
 // A line that isn't right holds the first of its statements that's at fault.
@@ -41,22 +41,54 @@ table grade_for(is_concluded: Bool, reasons: Reasons, is_all_right: Bool) -> Gra
 // There's a verdict for each line of the work.
 pub data Marking { verdicts: List<Verdict>, reasons: Reasons, grade: Grade }
 
-// Whether other points bear out every step of the work that's true, and make a real triangle or
-// quadrilateral if the exercise's points do.
-spec fn bears_out(drawing: Drawing, sheet: Sheet) -> Bool {
-  actual = drawing_of(sheet.exercise.figure)
+// Whether other points make a real triangle or quadrilateral if the exercise's points do.
+spec fn could_be(drawing: Drawing, figure: Figure) -> Bool {
+  actual = drawing_of(figure)
   outline = actual.family.shape
   drawing.is_of(actual.family)
     and (not fact_holds(:shape(outline), actual) or fact_holds(:shape(outline), drawing))
-    and every written in sheet.work {
-      if written.entry is :step(stated) and all_hold(stated, actual) { all_hold(stated, drawing) }
-    }
+}
+
+// Whether they also bear out every step of the work that's true.
+spec fn bears_out(drawing: Drawing, sheet: Sheet) -> Bool {
+  actual = drawing_of(sheet.exercise.figure)
+  could_be(drawing, sheet.exercise.figure) and every written in sheet.work {
+    if written.entry is :step(stated) and all_hold(stated, actual) { all_hold(stated, drawing) }
+  }
 }
 
 // Reasons are sufficient if they leave no counterexample anywhere on the graph paper.
-spec fn has_sufficient_reasons(sheet: Sheet, conclusions: [Statement]) -> Bool {
+spec fn has_sufficient_reasons(sheet: Sheet, goals: [Statement]) -> Bool {
   every drawing: Drawing {
-    if bears_out(drawing, sheet) { all_hold(conclusions, drawing) }
+    if bears_out(drawing, sheet) { all_hold(goals, drawing) }
+  }
+}
+
+spec fn conclusions_hold(work: [Written], drawing: Drawing) -> Bool {
+  every written in work {
+    if written.entry is :conclusion(stated) { all_hold(stated, drawing) }
+  }
+}
+
+// The work has a conclusion, none is false, and any figure that they describe is as was asked.
+spec fn answers_the_task(sheet: Sheet, goals: [Statement]) -> Bool {
+  figure = sheet.exercise.figure
+  sheet.work.any(written => written.entry is :conclusion(_))
+    and conclusions_hold(sheet.work, drawing_of(figure))
+    and every drawing: Drawing {
+      if could_be(drawing, figure) and conclusions_hold(sheet.work, drawing) {
+        all_hold(goals, drawing)
+      }
+    }
+}
+
+// Whether a verdict that picks out a statement is right about it.
+spec fn is_fair(verdict: Verdict, stated: [Statement], actual: Drawing) -> Bool {
+  match verdict {
+    :right => all_hold(stated, actual)
+    :untrue(statement) => stated.has(statement) and not holds(statement, actual)
+    :unsupported(statement) => stated.has(statement) and all_hold(stated, actual)
+    :unreadable(_) => false
   }
 }
 
@@ -65,9 +97,18 @@ pub fn mark(sheet: Sheet) -> Marking {
 
   // A correct conclusion with insufficient reasons never earns full credit, or even three marks.
   claim if result.grade.marks >= 3 { has_sufficient_reasons(sheet, sheet.exercise.goals()) }
-  claim if result.grade.marks == full_marks {
-    every verdict in result.verdicts { verdict is :right }
+
+  // Nor do sufficient reasons with a conclusion that's missing, false or beside the point.
+  claim if result.grade.marks >= 3 { answers_the_task(sheet, sheet.exercise.goals()) }
+
+  // Two marks take one or the other.
+  claim if result.grade.marks >= 2 {
+    has_sufficient_reasons(sheet, sheet.exercise.goals())
+      or answers_the_task(sheet, sheet.exercise.goals())
   }
+
+  claim (result.grade.marks == full_marks)
+    == (result.grade.marks >= 3 and result.verdicts.all(verdict => verdict is :right))
 
   claim result.verdicts.size == sheet.work.size
   claim every at, written in sheet.work {
@@ -76,6 +117,12 @@ pub fn mark(sheet: Sheet) -> Marking {
       :conclusion(stated) => result.verdicts[at] is not :right
         or (all_hold(stated, actual) and has_sufficient_reasons(sheet, stated))
       :unreadable(_) => result.verdicts[at] is not :right
+    }
+  }
+
+  claim every at, written in sheet.work {
+    if written.entry is :step(stated) | :conclusion(stated) {
+      is_fair(result.verdicts[at], stated, actual)
     }
   }
 
@@ -122,6 +169,7 @@ pub fn true_steps(sheet: Sheet) -> List<Statement> {
 
 fn first_untrue(stated: [Statement], figure: Figure) -> Statement? {
   claim (result is none) == all_hold(stated, drawing_of(figure))
+  claim if result is some(untrue) { stated.has(untrue) and not holds(untrue, drawing_of(figure)) }
 
   stated.first_where(statement => not is_true(statement, figure))
 }
@@ -131,6 +179,10 @@ fn verdict_on(entry: Entry, figure: Figure, knowledge: Knowledge) -> Verdict {
     :step(stated) => all_hold(stated, drawing_of(figure))
     :conclusion(stated) => all_hold(stated, drawing_of(figure)) and knowledge.has_all(stated)
     :unreadable(_) => false
+  }
+
+  claim if entry is :step(stated) | :conclusion(stated) {
+    is_fair(result, stated, drawing_of(figure))
   }
 
   match entry {
@@ -146,12 +198,24 @@ fn verdict_on(entry: Entry, figure: Figure, knowledge: Knowledge) -> Verdict {
 // Whether the conclusions answer the question, as "square" does "show rhombus". One false
 // conclusion spoils the rest, so that it doesn't pay to list every shape.
 fn is_concluded(sheet: Sheet, textbook: Textbook) -> Bool {
+  proved require textbook.family == sheet.exercise.figure.family()
+  claim if result { answers_the_task(sheet, sheet.exercise.goals()) }
+
   figure = sheet.exercise.figure
+  concluded = conclusions(sheet.work)
+  not concluded.is_empty()
+    and first_untrue(concluded, figure) is none
+    and textbook.deduce(givens(figure) + concluded).has_all(sheet.exercise.goals())
+}
+
+fn conclusions(work: [Written]) -> List<Statement> {
+  claim result.is_empty() or work.any(written => written.entry is :conclusion(_))
+  claim every drawing: Drawing { all_hold(result, drawing) == conclusions_hold(work, drawing) }
+
   var concluded = List<Statement>()
-  for written in sheet.work {
+  for written in work {
     if written.entry is :conclusion(stated) { concluded.extend(stated) }
   }
 
-  first_untrue(concluded, figure) is none
-    and textbook.deduce(givens(figure) + concluded).has_all(sheet.exercise.goals())
+  concluded
 }

@@ -46,6 +46,11 @@ test "listing every shape isn't a conclusion" {
   expect grade_of("{rhombus}; {equal_sides}; so rhombus; so square") == :unconcluded
 }
 
+test "a conclusion that's true but beside the point isn't an answer" {
+  beside = each("parallelogram", "not a square", "not a kite", "A, B and C are not collinear")
+  expect grade_of("{rhombus}; {equal_sides}; AC^2 != BD^2; so {beside}") == :unconcluded
+}
+
 test "a more special conclusion answers the question, but has to be proved too" {
   expect grade_of("{square}; show rhombus; {equal_sides}; AC^2 = BD^2; so square") == :full
   expect grade_of("{square}; show rhombus; {equal_sides}; so square") == :with_slips
