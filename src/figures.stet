@@ -90,3 +90,14 @@ pub fn segment_between(one: Vertex, other: Vertex) -> Segment? {
     (segment.from, segment.to) == (one, other) or (segment.to, segment.from) == (one, other)
   })
 }
+
+// If two segments meet at just one end, returns their three ends, with that one in the middle.
+pub fn corner_between(first: Segment, second: Segment) -> List<Vertex>? {
+  if first == second { return none }
+  for (start, middle) in [(first.from, first.to), (first.to, first.from)] {
+    if second.from == middle { return [start, middle, second.to] }
+    if second.to == middle { return [start, middle, second.from] }
+  }
+
+  none
+}

@@ -102,6 +102,14 @@ test "mark returns the marked work and a model proof" with scenarios {
   })
 }
 
+test "a task about points in a row is stated and concluded in those words" with scenarios {
+  with_tool(() => {
+    marked = run_command("mark", input: "0,0 0,2 0,4\nshow that A, B and C are collinear").stdout
+    expect marked.contains("\nTask: show that A, B and C are collinear.\n")
+    expect marked.contains("\nSo A, B and C are collinear  # points are in a row exactly when")
+  })
+}
+
 test "mark's exit codes" with scenarios {
   with_tool(() => {
     expect run_command("mark", input: "0,0 4,0 0,3\nshow right\nAB ⊥ AC\n∴ right").exit_code == 0

@@ -1,6 +1,9 @@
 import ./model_proofs { full_naming_of }
 import ./proof_text { proof_text }
-import ./samples { Sketch, figure_of }
+import ./read_points { read_figure }
+import ./report { answer_text }
+import ./samples { Sketch, assorted, figure_of }
+import ./shapes { Shape }
 import ./sheets { read_sheet }
 import ./statements { is_a }
 
@@ -88,4 +91,38 @@ test "nor about points in a row" {
 test "the model proof earns full marks" (sketch: Sketch) {
   figure = figure_of(sketch.points()) else return
   expect mark(read_sheet("{figure}\n{proof_text(figure, full_naming_of(figure))}")).grade == :full
+}
+
+// All that a teacher could try to ask about a figure with these letters, whether or not it's so.
+fn tasks_about(figure: Figure) -> List<Text> {
+  var tasks = List<Text>()
+  for shape in Shape.all.filter(shape => shape.is_kind_of(figure.family().shape)) {
+    tasks += [shape.with_article(), "not {shape.with_article()}"]
+  }
+
+  letters = figure.letters.char_list()
+  for one in letters {
+    for middle in letters.filter(letter => letter != one) {
+      for other in letters.filter(letter => letter != middle and letter > one) {
+        tasks += ["{one}{middle}{other} are collinear", "{one}{middle}{other} are not collinear"]
+      }
+    }
+  }
+
+  tasks
+}
+
+test "the printed model proof earns full marks for every task that can be set" {
+  set_time_limit(120s)
+  figure = read_figure(each(assorted))
+  var set_count = 0
+  for task in tasks_about(figure) {
+    blank = "{figure}\nshow {task}\n"
+    exercise = read_sheet(blank).exercise catch _ { continue }
+    expect mark(read_sheet(blank + answer_text(exercise))).grade == :full
+    set_count += 1
+  }
+
+  // Each shape is either so or not, and only the outline itself may be given.
+  expect set_count >= Shape.all.count(shape => shape.is_kind_of(figure.family().shape)) - 1
 }

@@ -7,7 +7,7 @@ import ./shapes { Shape }
 import ./statements { Statement, is_a }
 
 // A line with no reason is worked out from the coordinates.
-pub data Line { statement: Statement, reason: Text? }
+pub data Line { statement: Statement, reason: Text?, is_conclusion: Bool }
 
 // The figure's most specific kind, or else that it's no triangle or quadrilateral at all.
 pub fn naming_of(figure: Figure) -> Statement {
@@ -38,6 +38,12 @@ pub fn model_proof(figure: Figure, goals: [Statement]) -> List<Line> {
     knowledge = first_sufficient(figure, textbook, known, goal)
       else panic("the sides' measurements settle every shape")
     add_proof(edit lines, goal, knowledge, givens(figure))
+
+    // Whether points are in a row has so far only been said of two slopes, which is a step.
+    if goal.fact is not :shape(_) {
+      reason = "points are in a row exactly when the segments that join them have one slope"
+      lines.push(Line { statement: goal, reason, is_conclusion: true })
+    }
   }
 
   lines
@@ -78,5 +84,5 @@ fn add_proof(
     for needed in rule.given { add_proof(edit lines, needed, knowledge, given) }
   }
 
-  lines.push(Line { statement, reason: source?.reason })
+  lines.push(Line { statement, reason: source?.reason, is_conclusion: statement.fact is :shape(_) })
 }

@@ -4,7 +4,7 @@ import ./figures { Figure, Segment }
 import ./fractions { Position, divide }
 import ./model_proofs { Line, full_naming_of, model_proof, naming_of }
 import ./statements { Fact, Statement }
-import ./wording { worded }
+import ./wording { worded, worded_as_conclusion }
 
 // Names the figure, and shows that the name is right and that no more special one is.
 pub fn named_and_proved(figure: Figure) -> Text {
@@ -12,8 +12,8 @@ pub fn named_and_proved(figure: Figure) -> Text {
 }
 
 pub fn proof_text(figure: Figure, goals: [Statement]) -> Text {
-  rows = model_proof(figure, goals)
-    .map(line => (claim_text(line.statement, figure), reason_text(line, figure)))
+  rows =
+    model_proof(figure, goals).map(line => (claim_text(line, figure), reason_text(line, figure)))
   width = rows.map(((said, _)) => said.size).max() else 0
   var text = "# Model proof for {figure}\n"
   if figure.kind() is not none { text.add("# {given_text(figure)}\n") }
@@ -28,11 +28,11 @@ pub fn given_text(figure: Figure) -> Text {
   }
 }
 
-fn claim_text(statement: Statement, figure: Figure) -> Text {
-  if statement.fact is :shape(_) {
-    "So {worded(statement, figure)}"
+fn claim_text(line: Line, figure: Figure) -> Text {
+  if line.is_conclusion {
+    "So {worded_as_conclusion(line.statement, figure)}"
   } else {
-    worded(statement, figure)
+    worded(line.statement, figure)
   }
 }
 

@@ -9,7 +9,7 @@ import ./model_proofs { naming_of }
 import ./proof_text { given_text, named_and_proved, proof_text }
 import ./sheets { Exercise, Sheet, Written }
 import ./statements { Fact, Statement }
-import ./wording { all_worded, worded }
+import ./wording { all_worded, all_worded_as_conclusions, worded_as_conclusion }
 
 pub fn report(sheet: Sheet, marking: Marking) -> Text {
   figure = sheet.exercise.figure
@@ -34,7 +34,10 @@ pub fn report(sheet: Sheet, marking: Marking) -> Text {
 
 fn task_text(exercise: Exercise) -> Text {
   figure = exercise.figure
-  if exercise.asked is some(asked) { return "Task: show that {all_worded(asked, figure)}." }
+  if exercise.asked is some(asked) {
+    return "Task: show that {all_worded_as_conclusions(asked, figure)}."
+  }
+
   "Task: name the most specific kind of {figure.family().shape.title} that {figure.letters} is, if it is one, and prove it."
 }
 
@@ -50,8 +53,10 @@ fn marked_line(written: Written, verdict: Verdict, figure: Figure, width: Size) 
   (label, remark): (Str, Text?) = match verdict {
     :right => ("right", none)
     :untrue(statement) => ("WRONG", correction(statement, figure))
-    :unsupported(statement) =>
-      ("UNPROVED", "It's true that {worded(statement, figure)}, but the true steps don't show it.")
+    :unsupported(statement) => (
+      "UNPROVED",
+      "It's true that {worded_as_conclusion(statement, figure)}, but the true steps don't show it.",
+    )
     :unreadable(why) => ("UNREAD", "This doesn't count: {why}.")
   }
 

@@ -36,3 +36,12 @@ fn visit_if_new(corners: [(Int, Int)], visit: fn(Figure)) {
   touches_edges = corners.any(((x, _)) => x == 0) and corners.any(((_, y)) => y == 0)
   if touches_edges and figure_of(corners) is some(figure) { visit(figure) }
 }
+
+// One figure of each kind, and of each way to be no figure.
+pub const assorted: List<Text> = [
+  "0,0 4,0 1,3", "0,0 4,0 0,3", "0,0 4,0 -1,2", "0,0 4,0 2,5", "0,0 2,1 -1,2", "0,0 6,0 3,1",
+  "2,0 2,9 2,4", "1,1 3,2 7,4", "0,0 2,1 1,3 -1,2", "0,0 5,0 5,2 0,2", "0,0 4,3 4,8 0,5",
+  "0,0 4,0 5,2 1,2", "0,0 6,0 4,2 2,2", "0,0 6,0 4,2 0,2", "0,0 7,0 4,2 1,2", "0,0 2,1 0,5 -2,1",
+  "0,2 2,1 0,5 -2,1", "0,0 5,1 4,4 1,2", "0,0 6,0 2,1 1,5", "0,0 4,0 0,3 4,3", "0,0 4,3 4,0 0,3",
+  "0,0 2,0 4,0 1,3", "0,0 4,0 1,3 2,0", "0,0 1,1 3,3 2,2",
+]

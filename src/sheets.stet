@@ -10,7 +10,7 @@ import ./reasoning { Textbook }
 import ./scanning { Unreadable, digits, normalized, small_letters }
 import ./shapes { Shape }
 import ./statements { Statement }
-import ./wording { all_worded, worded }
+import ./wording { all_worded_as_conclusions, worded, worded_as_conclusion }
 
 // If nothing is `asked`, the task is to name the figure's most specific kind.
 pub data Exercise { figure: Figure, asked: List<Statement>? }
@@ -78,12 +78,14 @@ fn read_task(task: Str, figure: Figure) -> List<Statement> {
   asked = read_conclusion(task.trim_prefix("that ").trim().trim_suffix("."), figure)
   if asked.first_where(statement => not is_true(statement, figure)) is some(untrue) {
     fail Unreadable(
-      "nobody can show that {worded(untrue, figure)}, since {worded(naming_of(figure), figure)}"
+      "nobody can show that {worded_as_conclusion(untrue, figure)}, since {worded(naming_of(figure), figure)}"
     )
   }
 
   if Textbook(figure.family()).deduce(givens(figure)).has_all(asked) {
-    fail Unreadable("it's given that {all_worded(asked, figure)}, so ask for something more")
+    fail Unreadable(
+      "it's given that {all_worded_as_conclusions(asked, figure)}, so ask for something more"
+    )
   }
 
   asked

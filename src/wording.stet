@@ -1,5 +1,5 @@
 // Writes statements with a figure's own letters, in the forms that a student may write them.
-import ./figures { Figure }
+import ./figures { Figure, corner_between }
 import ./statements { Statement }
 
 pub fn worded(statement: Statement, figure: Figure) -> Text {
@@ -31,6 +31,21 @@ pub fn worded(statement: Statement, figure: Figure) -> Text {
     }
     :shape(shape) => "{figure.letters} {verb} {shape.with_article()}"
   }
+}
+
+// The same, for a task or a conclusion, where two equal slopes at a point put three in a row.
+pub fn worded_as_conclusion(statement: Statement, figure: Figure) -> Text {
+  if statement.fact is :related(:parallel, first, second)
+      and corner_between(first, second) is some(corner) {
+    letters = corner.map(vertex => "{figure.letter(vertex)}")
+    return "{listed(letters)} {if statement.is_so { "are" } else { "are not" }} collinear"
+  }
+
+  worded(statement, figure)
+}
+
+pub fn all_worded_as_conclusions(stated: [Statement], figure: Figure) -> Text {
+  listed(stated.map(statement => worded_as_conclusion(statement, figure)))
 }
 
 pub fn all_worded(stated: [Statement], figure: Figure) -> Text {
