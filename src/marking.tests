@@ -41,6 +41,11 @@ test "a conclusion isn't a reason for another" {
   expect marking.grade == :unproved
 }
 
+test "an isosceles triangle's base angles needn't be shown to be acute" {
+  expect grade_of("0,0 4,0 2,5; show acute; AC^2 = BC^2; AC^2 + BC^2 > AB^2; so acute") == :full
+  expect grade_of("0,0 4,0 2,5; show acute; AC^2 = BC^2; AB^2 + BC^2 > AC^2; so acute") == :unproved
+}
+
 test "the conclusion may come first" {
   expect grade_of("{rhombus}; ABCD is a rhombus; {equal_sides}") == :full
 }

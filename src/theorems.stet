@@ -55,6 +55,12 @@ fn about_corners(family: Family) -> List<Rule> {
     Rule(family, "Pythagoras' theorem", [perpendicular(:ab, :bc)], right_sum),
     Rule(family, "what is less isn't equal", [sum(:ab, :bc, :less, :ac)], right_sum.denied()),
     Rule(family, "what is greater isn't equal", [sum(:ab, :bc, :greater, :ac)], right_sum.denied()),
+    Rule(
+      family,
+      "an isosceles triangle's base angles are acute",
+      [same_length(:ab, :ac)],
+      sum(:ab, :bc, :greater, :ac),
+    ),
   ]
 }
 

@@ -1,7 +1,9 @@
 // The theorems about triangles.
 part of theorems
 
-fn about_triangles() -> List<Rule> { about_triangle_sides() + about_triangle_angles() }
+fn about_triangles() -> List<Rule> {
+  about_triangle_sides() + about_triangle_angles() + about_one_angle() + about_apexes()
+}
 
 fn about_triangle_sides() -> List<Rule> {
   proof drawings.corners()
@@ -79,6 +81,62 @@ fn about_triangle_angles() -> List<Rule> {
     of_triangles("an acute triangle has no right angle", [is_a(:acute)], is_a(:right).denied()),
     of_triangles("an acute triangle has no obtuse angle", [is_a(:acute)], is_a(:obtuse).denied()),
     of_triangles("a right triangle has no obtuse angle", [is_a(:right)], is_a(:obtuse).denied()),
+    of_triangles(
+      "a triangle is acute, right or obtuse",
+      [triangle, is_a(:right).denied(), is_a(:obtuse).denied()],
+      is_a(:acute),
+    ),
+  ]
+}
+
+// An angle is acute if its sides' squares add up to more than the third's, and obtuse if less.
+fn about_one_angle() -> List<Rule> {
+  proof drawings.corners()
+
+  acute = sum(:ab, :bc, :greater, :ac)
+  obtuse = sum(:ab, :bc, :less, :ac)
+  [
+    of_triangles("what is greater isn't less", [acute], obtuse.denied()),
+    of_triangles(
+      "what is neither less nor equal is greater",
+      [obtuse.denied(), sum(:ab, :bc, :equal, :ac).denied()],
+      acute,
+    ),
+    of_triangles(
+      "a triangle has at most one angle that isn't acute",
+      [acute.denied()],
+      sum(:bc, :ac, :greater, :ab),
+    ),
+    of_triangles(
+      "in an obtuse triangle, two sides' squares add up to less than the third's",
+      [is_a(:obtuse), sum(:bc, :ac, :less, :ab).denied(), sum(:ac, :ab, :less, :bc).denied()],
+      obtuse,
+    ),
+    of_triangles("an acute triangle's angles are all acute", [is_a(:acute)], acute),
+  ]
+}
+
+// Here the apex is B, either since the equal sides aren't elsewhere or since the large angle isn't.
+fn about_apexes() -> List<Rule> {
+  proof drawings.corners()
+
+  right = "a right isosceles triangle's right angle is between its equal sides"
+  obtuse = "an obtuse isosceles triangle's obtuse angle is between its equal sides"
+  (right_isosceles, obtuse_isosceles) = (is_a(:right_isosceles), is_a(:obtuse_isosceles))
+  (unequal_at_a, unequal_at_c) = (same_length(:ab, :ac).denied(), same_length(:bc, :ac).denied())
+  [
+    of_triangles(right, [right_isosceles, unequal_at_a, unequal_at_c], perpendicular(:ab, :bc)),
+    of_triangles(
+      right,
+      [right_isosceles, perpendicular(:ab, :ac).denied(), perpendicular(:bc, :ac).denied()],
+      same_length(:ab, :bc),
+    ),
+    of_triangles(obtuse, [obtuse_isosceles, unequal_at_a, unequal_at_c], sum(:ab, :bc, :less, :ac)),
+    of_triangles(
+      obtuse,
+      [obtuse_isosceles, sum(:ab, :ac, :less, :bc).denied(), sum(:bc, :ac, :less, :ab).denied()],
+      same_length(:ab, :bc),
+    ),
   ]
 }
 
