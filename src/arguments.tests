@@ -7,7 +7,7 @@ import ./figures { Family, Segment }
 import ./read_points { read_figure }
 import ./reasoning { Textbook }
 import ./shapes { Shape }
-import ./statements { Order, Statement, is_a, perpendicular, same_length, sum }
+import ./statements { Order, Statement, is_a, parallel, perpendicular, related, same_length, sum }
 import ./wording { all_worded }
 
 data Spot { x: F64, y: F64 }
@@ -24,6 +24,19 @@ fn dot(first: Segment, second: Segment, corners: [Spot]) -> F64 {
   u.x * v.x + u.y * v.y
 }
 
+fn cross(first: Segment, second: Segment, corners: [Spot]) -> F64 {
+  (u, v) = (along(first, corners), along(second, corners))
+  u.x * v.y - u.y * v.x
+}
+
+// Returns how many corners of a quadrilateral turn left, or none if one doesn't turn. It's 0 or 4
+// if the outline is convex, and 2 if it's crossed.
+fn left_turns(corners: [Spot]) -> Int? {
+  sides = Family.quadrilaterals.sides
+  turns = List.filled_by(4, at => cross(sides[at], sides[(at + 1) % 4], corners))
+  if turns.any(turn => is_zero(turn)) { none } else { turns.count(turn => turn > 0.0) }
+}
+
 fn squared(segment: Segment, corners: [Spot]) -> F64 { dot(segment, segment, corners) }
 
 fn order_of(gap: F64) -> Order {
@@ -38,7 +51,11 @@ fn is_so_of(statement: Statement, corners: [Spot]) -> Bool {
     :sum(first, second, order, third) => order_of(
       squared(first, corners) + squared(second, corners) - squared(third, corners)
     ) == order
-    :shape(shape) => triangle_kind(corners).is_kind_of(shape)
+    :related(:parallel, first, second) => is_zero(cross(first, second, corners))
+    :related(:same_midpoint, :ac, :bd) => quadrilateral_kind(corners).is_kind_of(:parallelogram)
+    :related(:crossing, :ac, :bd) => left_turns(corners) is some(0 | 4)
+    :shape(shape) if corners.size == 3 => triangle_kind(corners).is_kind_of(shape)
+    :shape(shape) => quadrilateral_kind(corners).is_kind_of(shape)
     else => panic("the search has no such step")
   }
 }
@@ -54,6 +71,23 @@ fn triangle_kind(corners: [Spot]) -> Shape {
     :less => if is_isosceles { :obtuse_isosceles } else { :obtuse_scalene }
     :equal => if is_isosceles { :right_isosceles } else { :right_scalene }
     :greater => if is_isosceles { :acute_isosceles } else { :acute_scalene }
+  }
+}
+
+fn quadrilateral_kind(corners: [Spot]) -> Shape {
+  (ab, bc) = (squared(:ab, corners), squared(:bc, corners))
+  (cd, da) = (squared(:cd, corners), squared(:da, corners))
+  has_equal_diagonals = is_zero(squared(:ac, corners) - squared(:bd, corners))
+  has_right_angle = is_zero(dot(:ab, :bc, corners)) or is_zero(dot(:cd, :da, corners))
+  match (is_zero(cross(:ab, :cd, corners)), is_zero(cross(:bc, :da, corners))) {
+    (true, true) if is_zero(ab - bc) => if has_right_angle { :square } else { :rhombus }
+    (true, true) => if has_right_angle { :rectangle } else { :parallelogram }
+    (false, false) if is_zero(ab - bc) and is_zero(cd - da) => :kite
+    (false, false) if is_zero(bc - cd) and is_zero(da - ab) => :kite
+    (false, false) => :irregular
+    _ if has_right_angle => :right_trapezoid
+    _ if has_equal_diagonals => :isosceles_trapezoid
+    else => :trapezoid
   }
 }
 
@@ -80,6 +114,47 @@ fn triangles() -> List<List<Spot>> {
   for base in 1..=8 {
     for apex in apexes(base, 8) {
       found.push([origin, Spot { x: F64(base).sqrt(), y: 0.0 }, apex])
+    }
+  }
+
+  found
+}
+
+// Two small triangles on one base, or any four points on small paper, joined up in every order.
+fn quadrilaterals() -> List<List<Spot>> {
+  var found = List<List<Spot>>()
+  for base in 1..=4 {
+    end = Spot { x: F64(base).sqrt(), y: 0.0 }
+    tops = apexes(base, 4)
+    for one in tops {
+      for other in tops + tops.map(top => Spot { x: top.x, y: -top.y }) {
+        found.append(outlines_through(origin, end, one, other))
+      }
+    }
+  }
+
+  // The first point is the leftmost, and may as well be on the left edge.
+  paper = List.filled_by(25, at => Spot { x: F64(at / 5), y: F64(at % 5) })
+  for a in 0..3 {
+    for b in a + 1..25 {
+      for c in b + 1..25 {
+        for d in c + 1..25 {
+          found.append(outlines_through(paper[a], paper[b], paper[c], paper[d]))
+        }
+      }
+    }
+  }
+
+  found
+}
+
+fn outlines_through(a: Spot, b: Spot, c: Spot, d: Spot) -> List<List<Spot>> {
+  var found = List<List<Spot>>()
+  for outline in [[a, b, c, d], [a, c, b, d], [a, b, d, c]] {
+    if left_turns(outline) is none | some(2) { continue }
+    for start in 0..4 {
+      turned = copy outline[start..] + outline[..start]
+      found += [turned, turned.reversed()]
     }
   }
 
@@ -178,4 +253,29 @@ test "every sound argument that compares a triangle's sides is accepted" {
 
   // The count shows that the search itself hasn't gone blind.
   expect search.expect_accepted(facts.size, with_denials(shapes_of(:triangles))) == 479
+}
+
+// The comparisons that the usual theorems about quadrilaterals start from.
+fn usual_comparisons() -> List<Statement> {
+  var facts: List<Statement> = [parallel(:ab, :cd), parallel(:bc, :da)]
+  sides = Family.quadrilaterals.sides
+  for at, side in sides {
+    facts.push(perpendicular(side, sides[(at + 1) % 4]))
+    facts += sides[at + 1..].map(other => same_length(side, other))
+  }
+
+  facts + [perpendicular(:ac, :bd), same_length(:ac, :bd), related(:same_midpoint, :ac, :bd)]
+}
+
+test "every sound argument of three usual steps for a kind of quadrilateral is accepted" {
+  set_time_limit(120s)
+  search = Search(:quadrilaterals, usual_comparisons(), quadrilaterals())
+  expect search.expect_accepted(3, shapes_of(:quadrilaterals)) == 621
+}
+
+test "so is every one of two steps, for or against a kind, even if one says that it's concave" {
+  set_time_limit(120s)
+  facts = usual_comparisons() + [related(:crossing, :ac, :bd)]
+  search = Search(:quadrilaterals, facts, quadrilaterals())
+  expect search.expect_accepted(2, with_denials(shapes_of(:quadrilaterals))) == 267
 }

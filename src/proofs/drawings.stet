@@ -2,7 +2,7 @@
 import /src/figures { Segment }
 import /src/fractions { Fraction, Position, Slope }
 import /src/geometry {
-  Pair, area, cross, dot, is_quadrilateral, quadrilateral_is, share_midpoint, sharpness,
+  Pair, area, cross, crosses, dot, is_quadrilateral, quadrilateral_is, share_midpoint, sharpness,
   squared_distance,
 }
 import /src/meaning { Drawing, fact_holds, has_slope, is_quotient, relation_holds }
@@ -103,6 +103,97 @@ proof fn one_trapezoid(a: Pair, b: Pair, c: Pair, d: Pair) {
 pub proof fn trapezoids() {
   claim every drawing: Drawing { trapezoid_facts(drawing.a, drawing.b, drawing.c, drawing.d) } by {
     one_trapezoid(drawing.a, drawing.b, drawing.c, drawing.d)
+  }
+}
+
+pub spec fn unknown_base_facts(a: Pair, b: Pair, c: Pair, d: Pair) -> Bool {
+  trapezoid = quadrilateral_is(:trapezoid, a, b, c, d)
+  (ab, bc) = (squared_distance(a, b), squared_distance(b, c))
+  (cd, da) = (squared_distance(c, d), squared_distance(d, a))
+  (right_b, right_d) = (dot(a.to(b), b.to(c)) == 0, dot(c.to(d), d.to(a)) == 0)
+  not trapezoid
+    or (not (ab == cd and are_sides_parallel(a, b, c, d))
+      and not (bc == da and are_sides_parallel(b, c, d, a))
+      and not (ab == bc and cd == da)
+      and not (right_b and right_d)
+      and quadrilateral_is(:right_trapezoid, a, b, c, d) == (right_b or right_d))
+}
+
+proof fn one_with_unknown_bases(a: Pair, b: Pair, c: Pair, d: Pair) {
+  claim unknown_base_facts(a, b, c, d)
+
+  if not quadrilateral_is(:trapezoid, a, b, c, d) { return }
+  euclid.kinds_of_quadrilateral(a, b, c, d)
+  euclid.starts_anywhere(a, b, c, d)
+  one_parallelogram(a, b, c, d)
+  one_parallelogram(b, c, d, a)
+  prove dot(a.to(b), b.to(c)) == -sharpness(a, b, c)
+  prove dot(c.to(d), d.to(a)) == -sharpness(c, d, a)
+  if squared_distance(a, b) == squared_distance(b, c)
+      and squared_distance(c, d) == squared_distance(d, a) {
+    euclid.kite_sides(a, b, c, d)
+  }
+
+  if sharpness(a, b, c) == 0 and sharpness(c, d, a) == 0 {
+    euclid.opposite_right_angles(a, b, c, d)
+  }
+}
+
+pub proof fn unknown_bases() {
+  claim every drawing: Drawing {
+    unknown_base_facts(drawing.a, drawing.b, drawing.c, drawing.d)
+  } by {
+    one_with_unknown_bases(drawing.a, drawing.b, drawing.c, drawing.d)
+  }
+}
+
+pub spec fn congruence_facts(a: Pair, b: Pair, c: Pair, d: Pair) -> Bool {
+  (ab, bc) = (squared_distance(a, b), squared_distance(b, c))
+  (cd, da) = (squared_distance(c, d), squared_distance(d, a))
+  both_right = dot(a.to(b), b.to(c)) == 0 and dot(c.to(d), d.to(a)) == 0
+  equal_diagonals =
+    is_quadrilateral(a, b, c, d) and squared_distance(a, c) == squared_distance(b, d)
+  (not both_right or ab + bc == cd + da)
+    and (not (equal_diagonals and ab == cd) or are_sides_parallel(b, c, d, a))
+    and (not (equal_diagonals and both_right) or share_midpoint(a, c, b, d))
+}
+
+proof fn one_pair_of_halves(a: Pair, b: Pair, c: Pair, d: Pair) {
+  claim congruence_facts(a, b, c, d)
+
+  both_right = dot(a.to(b), b.to(c)) == 0 and dot(c.to(d), d.to(a)) == 0
+  prove if both_right {
+    squared_distance(a, b) + squared_distance(b, c)
+      == squared_distance(c, d) + squared_distance(d, a)
+  }
+
+  if not is_quadrilateral(a, b, c, d) or squared_distance(a, c) != squared_distance(b, d) { return }
+  if squared_distance(a, b) == squared_distance(c, d) {
+    euclid.equal_legs_and_diagonals(a, b, c, d)
+  }
+
+  if both_right { euclid.two_diameters(a, b, c, d) }
+}
+
+pub proof fn congruent_halves() {
+  claim every drawing: Drawing { congruence_facts(drawing.a, drawing.b, drawing.c, drawing.d) } by {
+    one_pair_of_halves(drawing.a, drawing.b, drawing.c, drawing.d)
+  }
+}
+
+pub proof fn convex_outlines() {
+  claim every drawing: Drawing {
+    Drawing { a, b, c, d, .. } = drawing
+    if is_quadrilateral(a, b, c, d) and are_sides_parallel(a, b, c, d) { crosses(a, c, b, d) }
+  } by {
+    euclid.diagonals_cross(drawing.a, drawing.b, drawing.c, drawing.d)
+  }
+
+  claim every drawing: Drawing {
+    Drawing { a, b, c, d, .. } = drawing
+    if quadrilateral_is(:rhombus, a, b, c, d) { are_sides_parallel(a, b, c, d) }
+  } by {
+    euclid.special_parallelograms(drawing.a, drawing.b, drawing.c, drawing.d)
   }
 }
 

@@ -1,6 +1,6 @@
 // The geometry that the proofs rest on, worked out from the definitions.
 import /src/geometry {
-  Pair, area, cross, dot, is_quadrilateral, quadrilateral_is, share_midpoint, sharpness,
+  Pair, area, cross, crosses, dot, is_quadrilateral, quadrilateral_is, share_midpoint, sharpness,
   squared_distance,
 }
 
@@ -188,6 +188,52 @@ pub proof fn kite_sides(a: Pair, b: Pair, c: Pair, d: Pair) {
 
   congruent_areas(d, a, b, d, c, b)
   corner_areas(a, b, c, d)
+}
+
+// With right angles at b and d, one pair of sides is parallel only if the other is.
+pub proof fn opposite_right_angles(a: Pair, b: Pair, c: Pair, d: Pair) {
+  require is_quadrilateral(a, b, c, d), sharpness(a, b, c) == 0, sharpness(c, d, a) == 0
+  claim are_sides_parallel(a, b, c, d) == are_sides_parallel(b, c, d, a)
+
+  perpendiculars_swap(b.to(c), a.to(b), c.to(d))
+  perpendiculars_swap(c.to(d), d.to(a), b.to(c))
+}
+
+// The triangles on each of the other two sides are congruent, and so are equally tall.
+pub proof fn equal_legs_and_diagonals(a: Pair, b: Pair, c: Pair, d: Pair) {
+  require is_quadrilateral(a, b, c, d)
+  require squared_distance(a, b) == squared_distance(c, d),
+    squared_distance(a, c) == squared_distance(b, d)
+  claim are_sides_parallel(b, c, d, a)
+
+  congruent_areas(a, b, c, d, c, b)
+  congruent_areas(d, a, b, a, d, c)
+  corner_areas(a, b, c, d)
+  prove area(d, c, b) == -area(b, c, d) and area(a, d, c) == -area(c, d, a)
+}
+
+// Right angles at b and d put both on the circle whose diameter is ac. A chord that's as long as
+// that passes through the center.
+pub proof fn two_diameters(a: Pair, b: Pair, c: Pair, d: Pair) {
+  require dot(a.to(b), b.to(c)) == 0, dot(c.to(d), d.to(a)) == 0
+  require squared_distance(a, c) == squared_distance(b, d)
+  claim share_midpoint(a, c, b, d)
+
+  gap = Pair { x: a.x + c.x - b.x - d.x, y: a.y + c.y - b.y - d.y }
+  prove dot(gap, gap)
+    == squared_distance(a, c)
+      - squared_distance(b, d)
+      - 2 * dot(a.to(b), b.to(c))
+      - 2 * dot(c.to(d), d.to(a))
+  length_is_positive(gap)
+}
+
+pub proof fn diagonals_cross(a: Pair, b: Pair, c: Pair, d: Pair) {
+  claim if is_quadrilateral(a, b, c, d) and are_sides_parallel(a, b, c, d) { crosses(a, c, b, d) }
+
+  corner_areas(a, b, c, d)
+  prove area(a, c, b) == -area(a, b, c) and area(a, c, d) == area(c, d, a)
+  prove area(b, d, a) == area(d, a, b) and area(b, d, c) == -area(b, c, d)
 }
 
 pub proof fn starts_anywhere(a: Pair, b: Pair, c: Pair, d: Pair) {

@@ -5,7 +5,9 @@ fn about_quadrilaterals() -> List<Rule> {
   about_parallelograms()
     + about_special_parallelograms()
     + about_trapezoids()
+    + about_special_trapezoids()
     + about_kites()
+    + about_congruent_halves()
     + about_other_outlines()
 }
 
@@ -158,6 +160,57 @@ fn about_trapezoids() -> List<Rule> {
   ]
 }
 
+// These let one step rule a trapezoid out, with no need to know which sides would be its bases.
+fn about_special_trapezoids() -> List<Rule> {
+  proof drawings.trapezoids()
+  proof drawings.unknown_bases()
+
+  isosceles = is_a(:isosceles_trapezoid)
+  right = is_a(:right_trapezoid)
+  (right_at_b, right_at_d) = (perpendicular(:ab, :bc), perpendicular(:cd, :da))
+  equal_pair = same_length(:ab, :cd)
+  one_of_two = "just one of a right trapezoid's opposite angles is right"
+  [
+    of_quadrilaterals(
+      "a trapezoid with two opposite sides equal is isosceles",
+      [is_a(:trapezoid), equal_pair],
+      isosceles,
+    ),
+    of_quadrilaterals(
+      "a trapezoid hasn't two pairs of equal adjacent sides",
+      [is_a(:trapezoid), same_length(:ab, :bc)],
+      same_length(:cd, :da).denied(),
+    ),
+    of_quadrilaterals(
+      "an isosceles trapezoid has two opposite sides equal",
+      [isosceles, equal_pair.denied()],
+      same_length(:bc, :da),
+    ),
+    of_quadrilaterals(
+      "an isosceles trapezoid's unequal opposite sides are its bases",
+      [isosceles, equal_pair.denied()],
+      parallel(:ab, :cd),
+    ),
+    of_quadrilaterals(
+      "an isosceles trapezoid has no right angle",
+      [isosceles],
+      right_at_b.denied(),
+    ),
+    of_quadrilaterals(
+      "a right trapezoid's opposite sides aren't equal",
+      [right],
+      equal_pair.denied(),
+    ),
+    of_quadrilaterals(
+      "a right trapezoid's diagonals aren't equal",
+      [right],
+      same_length(:ac, :bd).denied(),
+    ),
+    of_quadrilaterals(one_of_two, [right, right_at_b], right_at_d.denied()),
+    of_quadrilaterals(one_of_two, [right, right_at_b.denied()], right_at_d),
+  ]
+}
+
 fn about_kites() -> List<Rule> {
   proof drawings.kites()
 
@@ -197,7 +250,40 @@ fn about_kites() -> List<Rule> {
   ]
 }
 
+fn about_congruent_halves() -> List<Rule> {
+  proof drawings.congruent_halves()
+
+  quadrilateral = is_a(:quadrilateral)
+  (right_at_b, right_at_d) = (perpendicular(:ab, :bc), perpendicular(:cd, :da))
+  equal_diagonals = same_length(:ac, :bd)
+  hypotenuse_leg = "right triangles with one hypotenuse and an equal leg are congruent"
+  [
+    of_quadrilaterals(
+      "if the diagonals are equal and so are two opposite sides, the other two are parallel",
+      [quadrilateral, same_length(:ab, :cd), equal_diagonals],
+      parallel(:bc, :da),
+    ),
+    of_quadrilaterals(
+      hypotenuse_leg,
+      [right_at_b, right_at_d, same_length(:ab, :cd)],
+      same_length(:bc, :da),
+    ),
+    of_quadrilaterals(
+      hypotenuse_leg,
+      [right_at_b, right_at_d, same_length(:ab, :da)],
+      same_length(:bc, :cd),
+    ),
+    of_quadrilaterals(
+      "two opposite right angles and equal diagonals make both diagonals diameters of one circle",
+      [quadrilateral, right_at_b, right_at_d, equal_diagonals],
+      related(:same_midpoint, :ac, :bd),
+    ),
+  ]
+}
+
 fn about_other_outlines() -> List<Rule> {
+  proof drawings.convex_outlines()
+
   quadrilateral = is_a(:quadrilateral)
   irregular = is_a(:irregular)
   [
@@ -217,6 +303,16 @@ fn about_other_outlines() -> List<Rule> {
       parallel(:ab, :cd).denied(),
     ),
     of_quadrilaterals("an irregular quadrilateral isn't a kite", [irregular], is_a(:kite).denied()),
+    of_quadrilaterals(
+      "an irregular quadrilateral hasn't two pairs of equal adjacent sides",
+      [irregular, same_length(:ab, :bc)],
+      same_length(:cd, :da).denied(),
+    ),
+    of_quadrilaterals(
+      "a quadrilateral with two parallel sides is convex, so its diagonals cross",
+      [quadrilateral, parallel(:ab, :cd)],
+      related(:crossing, :ac, :bd),
+    ),
     of_quadrilaterals(
       "a quadrilateral's sides don't cross",
       [quadrilateral],
