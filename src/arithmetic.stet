@@ -4,8 +4,14 @@ import ./proofs/drawings
 import ./rules { Rule }
 import ./statements { Fact, Statement, order_of, related, sum }
 
+pub spec fn name_no_shape(rules: [Rule]) -> Bool {
+  every rule in rules { rule.then.fact is not :shape(_) }
+}
+
 // Returns the rules that can be applied to these facts, each of which gives a value.
 pub fn rules_about(family: Family, values: [Fact]) -> List<Rule> {
+  claim name_no_shape(result)
+
   var rules = List<Rule>()
   for at, first in values {
     for segment in family.segments() { rules.append(passing_on(family, first, segment)) }
@@ -23,6 +29,8 @@ pub fn rules_about(family: Family, values: [Fact]) -> List<Rule> {
 
 // A segment's value is also the value of another that's known to match it.
 fn passing_on(family: Family, value: Fact, other: Segment) -> List<Rule> {
+  claim name_no_shape(result)
+
   link = match value {
     :slope(segment, _) => related(:parallel, segment, other)
     :squared_length(segment, _) => related(:same_length, segment, other)
@@ -37,6 +45,8 @@ fn passing_on(family: Family, value: Fact, other: Segment) -> List<Rule> {
 }
 
 fn comparing(family: Family, one: Fact, other: Fact) -> List<Rule> {
+  claim name_no_shape(result)
+
   given: List<Statement> = [Statement { fact: one }, Statement { fact: other }]
   match (one, other) {
     (:slope(first, m), :slope(second, n)) => {

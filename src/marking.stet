@@ -3,6 +3,7 @@ import ./checking { givens, is_true }
 import ./figures { Figure }
 import ./meaning { Drawing, all_hold, drawing_of, fact_holds, holds }
 import ./reasoning { Knowledge, Textbook }
+import ./rules { Rule }
 import ./sheets { Entry, Sheet, Written }
 import ./statements { Statement }
 
@@ -92,6 +93,52 @@ spec fn is_fair(verdict: Verdict, stated: [Statement], actual: Drawing) -> Bool 
   }
 }
 
+spec fn knows_the_steps(knowledge: Knowledge, work: [Written]) -> Bool {
+  every written in work {
+    if written.entry is :step(stated) { knowledge.has_all(stated) }
+  }
+}
+
+spec fn knows_the_conclusions(knowledge: Knowledge, work: [Written]) -> Bool {
+  every written in work {
+    if written.entry is :conclusion(stated) { knowledge.has_all(stated) }
+  }
+}
+
+pub spec fn concludes(work: [Written], goal: Statement) -> Bool {
+  any written in work { written.entry is :conclusion(stated) and stated.has(goal) }
+}
+
+// Every line is true, and whoever knew the theorems and the steps would know the conclusions.
+pub spec fn is_textbook_work(work: [Written], figure: Figure, theorems: [Rule]) -> Bool {
+  opaque
+  every written in work {
+    written.entry is :step(stated) | :conclusion(stated) and all_hold(stated, drawing_of(figure))
+  }
+    and every knowledge: Knowledge {
+      if knowledge.obeys(figure.family(), theorems)
+          and knowledge.has_all(givens(figure))
+          and knows_the_steps(knowledge, work) {
+        knows_the_conclusions(knowledge, work)
+      }
+    }
+}
+
+spec fn is_all_borne_out(work: [Written], actual: Drawing, knowledge: Knowledge) -> Bool {
+  every written in work {
+    written.entry is :step(stated) | :conclusion(stated)
+      and all_hold(stated, actual)
+      and knowledge.has_all(stated)
+  }
+}
+
+// Something is concluded, and so is each goal that isn't given.
+pub spec fn concludes_all(work: [Written], figure: Figure, goals: [Statement]) -> Bool {
+  opaque
+  any goal in goals { concludes(work, goal) }
+    and every goal in goals { givens(figure).has(goal) or concludes(work, goal) }
+}
+
 pub fn mark(sheet: Sheet) -> Marking {
   spec actual = drawing_of(sheet.exercise.figure)
 
@@ -109,6 +156,11 @@ pub fn mark(sheet: Sheet) -> Marking {
 
   claim (result.grade.marks == full_marks)
     == (result.grade.marks >= 3 and result.verdicts.all(verdict => verdict is :right))
+
+  // Good work does get them.
+  spec is_good = is_textbook_work(sheet.work, sheet.exercise.figure, Textbook(actual.family).rules)
+    and concludes_all(sheet.work, sheet.exercise.figure, sheet.exercise.goals())
+  claim if is_good { result.grade.marks == full_marks }
 
   claim result.verdicts.size == sheet.work.size
   claim every at, written in sheet.work {
@@ -134,6 +186,16 @@ pub fn mark(sheet: Sheet) -> Marking {
     if knowledge.has(statement) and bears_out(drawing, sheet) { holds(statement, drawing) }
   }
 
+  prove if is_good { is_all_borne_out(sheet.work, actual, knowledge) } by {
+    prove textbook.rules == Textbook(actual.family).rules
+    prove knowledge.has_all(givens(figure)) and knowledge.has_all(steps)
+    prove knows_the_steps(knowledge, sheet.work)
+    prove knows_the_conclusions(knowledge, sheet.work)
+  }
+
+  prove if is_good { knowledge.has_all(sheet.exercise.goals()) }
+  prove if is_good { conclusions_hold(sheet.work, actual) }
+
   reasons: Reasons = if knowledge.has_all(sheet.exercise.goals()) {
     :enough
   } else if steps.is_empty() {
@@ -144,6 +206,7 @@ pub fn mark(sheet: Sheet) -> Marking {
 
   verdicts = sheet.work.map(written => verdict_on(written.entry, figure, knowledge))
   is_all_right = verdicts.all(verdict => verdict is :right)
+  prove if is_good { is_all_right }
   Marking {
     verdicts,
     reasons,
@@ -155,6 +218,12 @@ pub fn mark(sheet: Sheet) -> Marking {
 pub fn true_steps(sheet: Sheet) -> List<Statement> {
   claim every drawing: Drawing {
     if bears_out(drawing, sheet) { all_hold(result, drawing) }
+  }
+
+  claim every written in sheet.work {
+    if written.entry is :step(stated) and all_hold(stated, drawing_of(sheet.exercise.figure)) {
+      every statement in stated { result.has(statement) }
+    }
   }
 
   var steps = List<Statement>()
@@ -200,6 +269,10 @@ fn verdict_on(entry: Entry, figure: Figure, knowledge: Knowledge) -> Verdict {
 fn is_concluded(sheet: Sheet, textbook: Textbook) -> Bool {
   proved require textbook.family == sheet.exercise.figure.family()
   claim if result { answers_the_task(sheet, sheet.exercise.goals()) }
+  claim if conclusions_hold(sheet.work, drawing_of(sheet.exercise.figure))
+      and concludes_all(sheet.work, sheet.exercise.figure, sheet.exercise.goals()) {
+    result
+  }
 
   figure = sheet.exercise.figure
   concluded = conclusions(sheet.work)
@@ -211,6 +284,9 @@ fn is_concluded(sheet: Sheet, textbook: Textbook) -> Bool {
 fn conclusions(work: [Written]) -> List<Statement> {
   claim result.is_empty() or work.any(written => written.entry is :conclusion(_))
   claim every drawing: Drawing { all_hold(result, drawing) == conclusions_hold(work, drawing) }
+  claim every goal: Statement {
+    if concludes(work, goal) { result.has(goal) }
+  }
 
   var concluded = List<Statement>()
   for written in work {

@@ -9,17 +9,21 @@ import ./theorems { rules_of }
 
 // The rules for one family. Gathering them takes longer than a deduction, so reuse a Textbook.
 // They aren't a constant, since the prover would go through a constant's items one by one.
-pub type Textbook { pub readonly family: Family, rules: List<Rule> }
+pub type Textbook { pub readonly family: Family, pub readonly rules: List<Rule> }
 
 pub fn Textbook.new(family: Family) -> Textbook { Textbook { family, rules: rules_of(family) } }
 
 // The statements that are known, each with the rule that gave it. A premise has no rule.
-pub type Knowledge { family: Family, sources: Map<Statement, Rule?> }
+pub type Knowledge { pub readonly family: Family, sources: Map<Statement, Rule?> }
 
 pub fn Textbook.deduce(self, premises: [Statement]) -> Knowledge {
   claim every statement: Statement {
     if result.has(statement) { entails(@family, premises, statement) }
   }
+
+  // Nothing is left out: it has the premises, and all that a theorem leads to from what it has.
+  claim result.has_all(premises) and result.obeys(@family, @rules)
+  claim result.family == @family and result.has_sources(premises, @rules)
 
   var knowledge = Knowledge { family: @family, sources: Map() }
   for premise in premises { knowledge.sources[premise] = none }
@@ -27,6 +31,7 @@ pub fn Textbook.deduce(self, premises: [Statement]) -> Knowledge {
   // Each round uses only what earlier rounds found, so a statement gets its most direct proof.
   loop {
     invariant knowledge.family == @family and knowledge.follows_from(premises)
+    invariant knowledge.has_all(premises) and knowledge.has_sources(premises, @rules)
 
     ready = knowledge.ready_rules(@rules)
     if ready.is_empty() { return knowledge }
@@ -42,6 +47,28 @@ spec fn Knowledge.follows_from(self, premises: [Statement]) -> Bool {
   every statement, _ in @sources { entails(@family, premises, statement) }
 }
 
+// Whether the rules have nothing to add.
+pub spec fn Knowledge.obeys(self, family: Family, rules: [Rule]) -> Bool {
+  every rule in rules {
+    if rule.family == family and @has_all(rule.given) { @has(rule.then) }
+  }
+}
+
+// Whether each statement is a premise, or comes by its rule from others that are known. Only a
+// theorem can say what shape a figure is.
+pub spec fn Knowledge.has_sources(self, premises: [Statement], theorems: [Rule]) -> Bool {
+  every statement, source in @sources {
+    if source is some(rule) {
+      rule.then == statement
+        and rule.family == @family
+        and @has_all(rule.given)
+        and (statement.fact is not :shape(_) or theorems.has(rule))
+    } else {
+      premises.has(statement)
+    }
+  }
+}
+
 pub fn Knowledge.has(self, statement: Statement) -> Bool { @sources.has(statement) }
 
 pub fn Knowledge.has_all(self, wanted: [Statement]) -> Bool {
@@ -52,6 +79,9 @@ pub fn Knowledge.has_all(self, wanted: [Statement]) -> Bool {
 pub fn Knowledge.source(self, statement: Statement) -> Rule? { try @sources.get(statement) }
 
 fn Knowledge.ready_rules(self, theorems: [Rule]) -> List<Rule> {
+  claim if result.is_empty() { @obeys(@family, theorems) }
+  claim every rule in result { rule.then.fact is not :shape(_) or theorems.has(rule) }
+
   values = @sources.filter_map((statement, _) => {
     if statement.is_so and statement.fact.gives_value() { statement.fact } else { none }
   })

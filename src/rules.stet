@@ -31,6 +31,8 @@ pub fn Rule.new(
 // Returns the rule and its contrapositives. If what it concludes is false, and all but one of the
 // things that it needs are true, then that one is false.
 pub fn Rule.with_contrapositives(self) -> List<Rule> {
+  claim every rule in result { rule.then == @then or @given.has(rule.then.denied()) }
+
   var rules: List<Rule> = [self]
   for at in 0..@given.size { rules.push(@contrapositive(at)) }
   rules
