@@ -105,8 +105,13 @@ pub fn crossings(figure: Figure) -> List<Statement> {
 }
 
 // What anyone may assume: that the outline is a triangle or a quadrilateral, if it is one.
+pub spec fn is_given(statement: Statement, figure: Figure) -> Bool {
+  statement == is_a(figure.family().shape) and holds(statement, drawing_of(figure))
+}
+
 pub fn givens(figure: Figure) -> List<Statement> {
   claim all_hold(result, drawing_of(figure))
+  claim every statement: Statement { result.has(statement) == is_given(statement, figure) }
 
   if figure.kind() is none { [] } else { [is_a(figure.family().shape)] }
 }

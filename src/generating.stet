@@ -3,7 +3,7 @@ import random
 import ./drafts { draft }
 import ./figures { Figure }
 import ./meaning { drawing_of, fact_holds }
-import ./report { answer_text }
+import ./proof_text { answer_text }
 import ./shapes { Shape }
 import ./sheets { Exercise }
 import ./statements { is_a }
@@ -39,6 +39,7 @@ pub fn figure_for(shape: Shape, seed: u64) -> Figure? {
     }
   }
 
+  claim if result is some(figure) { fact_holds(:shape(to_show(shape)), drawing_of(figure)) }
   claim if shape is :parallelogram and result is some(figure) {
     not fact_holds(:shape(:rectangle), drawing_of(figure))
       and not fact_holds(:shape(:rhombus), drawing_of(figure))
@@ -65,7 +66,7 @@ pub fn sheet_for(shape: Shape, seed: u64, with_answer: Bool) -> Text? {
   figure = try figure_for(shape, seed)
   task = is_a(to_show(shape))
   work = if with_answer {
-    answer_text(Exercise { figure, asked: [task] })
+    answer_text(Exercise(figure, [task]))
   } else {
     "# Write one step on each line below, and end with your conclusion.\n"
   }

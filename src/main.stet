@@ -31,7 +31,7 @@ const bad_input: u8 = 2
 
 fn prove_points(points: [Text]) -> u8 {
   figure = read_points.read_figure(points.join(" "))
-  print(proof_text.named_and_proved(figure))
+  print(proof_text.answer_text(sheets.Exercise(figure, none)))
   0
 }
 

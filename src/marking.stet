@@ -1,10 +1,13 @@
 // Marks each line of a student's work, and grades the whole.
-import ./checking { givens, is_true }
+part proofs/model_marks
+
+import ./checking { givens, is_given, is_true }
 import ./figures { Figure }
 import ./meaning { Drawing, all_hold, drawing_of, fact_holds, holds }
+import ./model_proofs { Line, ground_of, is_argument, model_proof }
 import ./reasoning { Knowledge, Textbook }
 import ./rules { Rule }
-import ./sheets { Entry, Sheet, Written }
+import ./sheets { Entry, Sheet, Written, can_be_set }
 import ./statements { Statement }
 
 // A line that isn't right holds the first of its statements that's at fault.
@@ -105,19 +108,19 @@ spec fn knows_the_conclusions(knowledge: Knowledge, work: [Written]) -> Bool {
   }
 }
 
-pub spec fn concludes(work: [Written], goal: Statement) -> Bool {
+spec fn concludes(work: [Written], goal: Statement) -> Bool {
   any written in work { written.entry is :conclusion(stated) and stated.has(goal) }
 }
 
 // Every line is true, and whoever knew the theorems and the steps would know the conclusions.
-pub spec fn is_textbook_work(work: [Written], figure: Figure, theorems: [Rule]) -> Bool {
+spec fn is_textbook_work(work: [Written], figure: Figure, theorems: [Rule]) -> Bool {
   opaque
   every written in work {
     written.entry is :step(stated) | :conclusion(stated) and all_hold(stated, drawing_of(figure))
   }
     and every knowledge: Knowledge {
       if knowledge.obeys(figure.family(), theorems)
-          and knowledge.has_all(givens(figure))
+          and every given: Statement { not is_given(given, figure) or knowledge.has(given) }
           and knows_the_steps(knowledge, work) {
         knows_the_conclusions(knowledge, work)
       }
@@ -133,10 +136,10 @@ spec fn is_all_borne_out(work: [Written], actual: Drawing, knowledge: Knowledge)
 }
 
 // Something is concluded, and so is each goal that isn't given.
-pub spec fn concludes_all(work: [Written], figure: Figure, goals: [Statement]) -> Bool {
+spec fn concludes_all(work: [Written], figure: Figure, goals: [Statement]) -> Bool {
   opaque
   any goal in goals { concludes(work, goal) }
-    and every goal in goals { givens(figure).has(goal) or concludes(work, goal) }
+    and every goal in goals { is_given(goal, figure) or concludes(work, goal) }
 }
 
 pub fn mark(sheet: Sheet) -> Marking {

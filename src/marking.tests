@@ -1,10 +1,8 @@
-import ./model_proofs { full_naming_of }
-import ./proof_text { proof_text }
+import ./proof_text { answer_text }
 import ./read_points { read_figure }
-import ./report { answer_text }
 import ./samples { Sketch, assorted, figure_of }
 import ./shapes { Shape }
-import ./sheets { read_sheet }
+import ./sheets { Exercise, read_sheet }
 import ./statements { is_a }
 
 // The lines are separated by semicolons.
@@ -95,7 +93,7 @@ test "nor about points in a row" {
 
 test "the model proof earns full marks" (sketch: Sketch) {
   figure = figure_of(sketch.points()) else return
-  expect mark(read_sheet("{figure}\n{proof_text(figure, full_naming_of(figure))}")).grade == :full
+  expect mark(read_sheet("{figure}\n{answer_text(Exercise(figure, none))}")).grade == :full
 }
 
 // All that a teacher could try to ask about a figure with these letters, whether or not it's so.

@@ -1,8 +1,9 @@
 // Finds a short argument for something that's true of a figure.
-import ./checking { crossings, givens, measure_all }
+import ./checking { crossings, givens, is_given, measure_all }
 import ./figures { Figure }
-import ./meaning { all_hold, drawing_of, holds }
+import ./meaning { Drawing, all_hold, drawing_of, every_figure_is_a_drawing, holds }
 import ./reasoning { Knowledge, Textbook }
+import ./rules { Rule }
 import ./shapes { Shape }
 import ./statements { Statement, is_a }
 
@@ -29,15 +30,53 @@ pub fn full_naming_of(figure: Figure) -> List<Statement> {
   stated
 }
 
-// Every goal must be true of the figure.
+// The figure that an argument is about, and the theorems that it may use.
+pub spec data Ground { actual: Drawing, theorems: [Rule] }
+
+pub spec fn ground_of(figure: Figure, textbook: Textbook) -> Ground {
+  Ground { actual: drawing_of(figure), theorems: textbook.rules }
+}
+
+pub spec fn says(lines: [Line], statement: Statement) -> Bool {
+  any line in lines { line.statement == statement }
+}
+
+pub spec fn concludes(lines: [Line], statement: Statement) -> Bool {
+  any line in lines { line.statement == statement and line.is_conclusion }
+}
+
+// Every line is true, and whoever knew the theorems and the steps would know the conclusions.
+pub spec fn is_argument(lines: [Line], given: [Statement], ground: Ground) -> Bool {
+  every line in lines {
+    holds(line.statement, ground.actual)
+      and (line.is_conclusion or line.statement.fact is not :shape(_))
+  }
+    and every knowledge: Knowledge {
+      if knowledge.obeys(ground.actual.family, ground.theorems)
+          and knowledge.has_all(given)
+          and every line in lines { line.is_conclusion or knowledge.has(line.statement) } {
+        every line in lines { knowledge.has(line.statement) }
+      }
+    }
+}
+
 pub fn model_proof(figure: Figure, goals: [Statement]) -> List<Line> {
+  proved require all_hold(goals, drawing_of(figure))
+  claim is_argument(result, givens(figure), ground_of(figure, Textbook(figure.family())))
+  claim every goal in goals { is_given(goal, figure) or concludes(result, goal) }
+
   textbook = Textbook(figure.family())
+  given = givens(figure)
+  spec ground = ground_of(figure, textbook)
   var lines = List<Line>()
-  for goal in goals {
-    known = givens(figure) + lines.map(line => line.statement)
+  for at, goal in goals {
+    invariant is_argument(lines, given, ground)
+    invariant every done in goals[..at] { given.has(done) or concludes(lines, done) }
+
+    known = copy given + lines.map(line => line.statement)
     knowledge = first_sufficient(figure, textbook, known, goal)
       else panic("the sides' measurements settle every shape")
-    add_proof(edit lines, goal, knowledge, givens(figure))
+    add_proof(edit lines, goal, knowledge, given, proof_only(known), proof_only(ground))
 
     // Whether points are in a row has so far only been said of two slopes, which is a step.
     if goal.fact is not :shape(_) {
@@ -49,12 +88,35 @@ pub fn model_proof(figure: Figure, goals: [Statement]) -> List<Line> {
   lines
 }
 
+// All that's known is true, and any shape comes by a theorem unless it was known already.
+spec fn rests_on(knowledge: Knowledge, known: [Statement], ground: Ground) -> Bool {
+  every statement: Statement {
+    if knowledge.has(statement) {
+      holds(statement, ground.actual)
+        and if knowledge.source(statement) is some(rule) {
+          rule.then == statement
+            and rule.family == ground.actual.family
+            and knowledge.has_all(rule.given)
+            and (statement.fact is not :shape(_) or ground.theorems.has(rule))
+        } else {
+          statement.fact is not :shape(_) or known.has(statement)
+        }
+    }
+  }
+}
+
 fn first_sufficient(
   figure: Figure,
   textbook: Textbook,
   known: [Statement],
   goal: Statement,
 ) -> Knowledge? {
+  proved require textbook.family == figure.family() and all_hold(known, drawing_of(figure))
+  claim if result is some(knowledge) {
+    knowledge.has(goal) and rests_on(knowledge, known, ground_of(figure, textbook))
+  }
+
+  proof every_figure_is_a_drawing(figure)
   for measurements in approaches(figure) {
     knowledge = textbook.deduce(measurements + known)
     if knowledge.has(goal) { return knowledge }
@@ -65,6 +127,10 @@ fn first_sufficient(
 
 // The sets of measurements that a proof may use, from the simplest to one that's always enough.
 fn approaches(figure: Figure) -> List<List<Statement>> {
+  claim every approach in result {
+    all_hold(approach, drawing_of(figure)) and every each in approach { each.fact is not :shape(_) }
+  }
+
   sides = figure.family().sides
   slopes = measure_all(:slope, sides, figure)
   lengths = measure_all(:squared_length, sides, figure)
@@ -77,11 +143,26 @@ fn add_proof(
   statement: Statement,
   knowledge: Knowledge,
   given: [Statement],
+  known: ProofOnly<List<Statement>>,
+  ground: ProofOnly<Ground>,
 ) {
+  proved require is_argument(lines, given, ground)
+  proved require knowledge.has(statement) and rests_on(knowledge, known, ground)
+  proved require every each in known { given.has(each) or says(lines, each) }
+  claim is_argument(lines, given, ground)
+  claim given.has(statement) or says(lines, statement)
+  claim every line in old lines { lines.has(line) }
+
   if given.has(statement) or lines.any(line => line.statement == statement) { return }
   source = knowledge.source(statement)
   if source is some(rule) {
-    for needed in rule.given { add_proof(edit lines, needed, knowledge, given) }
+    for at, needed in rule.given {
+      invariant is_argument(lines, given, ground)
+      invariant every line in old lines { lines.has(line) }
+      invariant every done in rule.given[..at] { given.has(done) or says(lines, done) }
+
+      add_proof(edit lines, needed, knowledge, given, known, ground)
+    }
   }
 
   lines.push(Line { statement, reason: source?.reason, is_conclusion: statement.fact is :shape(_) })

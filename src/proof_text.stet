@@ -2,18 +2,20 @@
 import big { Integer }
 import ./figures { Figure, Segment }
 import ./fractions { Position, divide }
-import ./model_proofs { Line, full_naming_of, model_proof, naming_of }
+import ./model_proofs { Line, model_proof, naming_of }
+import ./sheets { Exercise }
 import ./statements { Fact, Statement }
 import ./wording { worded, worded_as_conclusion }
 
-// Names the figure, and shows that the name is right and that no more special one is.
-pub fn named_and_proved(figure: Figure) -> Text {
-  "{worded(naming_of(figure), figure)}.\n\n{proof_text(figure, full_naming_of(figure))}"
+// If nothing is asked, this names the figure, and shows that no more special name is right.
+pub fn answer_text(exercise: Exercise) -> Text {
+  figure = exercise.figure
+  name = if exercise.asked is none { "{worded(naming_of(figure), figure)}.\n\n" } else { "" }
+  name + proof_text(figure, model_proof(figure, exercise.model_goals()))
 }
 
-pub fn proof_text(figure: Figure, goals: [Statement]) -> Text {
-  rows =
-    model_proof(figure, goals).map(line => (claim_text(line, figure), reason_text(line, figure)))
+fn proof_text(figure: Figure, lines: [Line]) -> Text {
+  rows = lines.map(line => (claim_text(line, figure), reason_text(line, figure)))
   width = rows.map(((said, _)) => said.size).max() else 0
   var text = "# Model proof for {figure}\n"
   if figure.kind() is not none { text.add("# {given_text(figure)}\n") }

@@ -6,7 +6,7 @@ import ./hints { still_needed }
 import ./marking { Marking, Verdict, full_marks, true_steps }
 import ./meaning { all_hold, drawing_of }
 import ./model_proofs { naming_of }
-import ./proof_text { given_text, named_and_proved, proof_text }
+import ./proof_text { answer_text, given_text }
 import ./sheets { Exercise, Sheet, Written }
 import ./statements { Fact, Statement }
 import ./wording { all_worded, all_worded_as_conclusions, worded_as_conclusion }
@@ -39,14 +39,6 @@ fn task_text(exercise: Exercise) -> Text {
   }
 
   "Task: name the most specific kind of {figure.family().shape.title} that {figure.letters} is, if it is one, and prove it."
-}
-
-pub fn answer_text(exercise: Exercise) -> Text {
-  if exercise.asked is some(asked) {
-    proof_text(exercise.figure, asked)
-  } else {
-    named_and_proved(exercise.figure)
-  }
 }
 
 fn marked_line(written: Written, verdict: Verdict, figure: Figure, width: Size) -> Text {

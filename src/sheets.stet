@@ -1,8 +1,8 @@
 // A sheet is a line of points, perhaps a line that says what to show, and then a student's work.
-import ./checking { givens, is_true }
+import ./checking { givens, is_given, is_true }
 import ./figures { Figure }
-import ./meaning { drawing_of, fact_holds, holds }
-import ./model_proofs { naming_of }
+import ./meaning { all_hold, drawing_of, fact_holds, holds }
+import ./model_proofs { full_naming_of, naming_of }
 import ./read_conclusions { read_conclusion }
 import ./read_points { read_figure }
 import ./read_steps { read_step }
@@ -13,7 +13,19 @@ import ./statements { Statement }
 import ./wording { all_worded_as_conclusions, worded, worded_as_conclusion }
 
 // If nothing is `asked`, the task is to name the figure's most specific kind.
-pub data Exercise { figure: Figure, asked: List<Statement>? }
+pub type Exercise { pub readonly figure: Figure, pub readonly asked: List<Statement>? }
+  claim if @asked is some(asked) { can_be_set(asked, @figure) }
+
+// A task is true, and asks for more than what's given.
+pub spec fn can_be_set(asked: [Statement], figure: Figure) -> Bool {
+  all_hold(asked, drawing_of(figure)) and any goal in asked { not is_given(goal, figure) }
+}
+
+pub fn Exercise.new(take figure: Figure, take asked: List<Statement>?) -> Exercise {
+  proved require if asked is some(task) { can_be_set(task, figure) }
+
+  Exercise { figure, asked }
+}
 
 // What an answer has to establish.
 pub fn Exercise.goals(self) -> List<Statement> {
@@ -29,6 +41,14 @@ pub fn Exercise.goals(self) -> List<Statement> {
   }
 
   @asked else [naming_of(@figure)]
+}
+
+// What the model proof establishes. For a name, it also rules out the more special kinds.
+pub fn Exercise.model_goals(self) -> List<Statement> {
+  claim can_be_set(@goals(), @figure) and all_hold(result, drawing_of(@figure))
+  claim every goal in @goals() { result.has(goal) }
+
+  @asked else full_naming_of(@figure)
 }
 
 pub type Entry =
@@ -48,6 +68,8 @@ pub fn read_sheet(text: Str) -> Sheet {
   figure = read_figure(first.text) catch e { fail Unreadable("line {first.number}: {e.why}") }
   var asked: List<Statement>? = none, work = List<Written>()
   for at, line in lines[1..] {
+    invariant if asked is some(task) { can_be_set(task, figure) }
+
     plain = normalized(line.text)
     if at == 0 and after_word(plain, ["show", "prove"]) is some(task) {
       asked = read_task(task, figure) catch e { fail Unreadable("line {line.number}: {e.why}") }
@@ -75,6 +97,8 @@ fn content_lines(text: Str) -> List<Line> {
 }
 
 fn read_task(task: Str, figure: Figure) -> List<Statement> {
+  claim if succeeds { can_be_set(result, figure) }
+
   asked = read_conclusion(task.trim_prefix("that ").trim().trim_suffix("."), figure)
   if asked.first_where(statement => not is_true(statement, figure)) is some(untrue) {
     fail Unreadable(
