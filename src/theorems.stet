@@ -18,7 +18,21 @@ pub fn rules_of(family: Family) -> List<Rule> {
 
   lettered = (particular + about_corners(family)).flat_map(rule => rule.from_each_corner())
   forward = lettered + about_special_cases(family) + about_segments(family)
-  forward.flat_map(rule => rule.with_contrapositives())
+  without_repeats(without_repeats(forward).flat_map(rule => rule.with_contrapositives()))
+}
+
+// Leaves out a rule if an earlier one reaches its conclusion from no more. A symmetrical theorem
+// reads the same from several corners, and a deduction would try every copy.
+fn without_repeats(take rules: List<Rule>) -> List<Rule> {
+  var kept = List<Rule>(), places = Map<Statement, List<Size>>()
+  for rule in take rules {
+    edit rivals = places.get_or_insert(rule.then, [])
+    if rivals.any(at => kept[at].given.all(needed => rule.given.has(needed))) { continue }
+    rivals.push(kept.size)
+    kept.push(rule)
+  }
+
+  kept
 }
 
 // What holds where two sides meet, in either family.
