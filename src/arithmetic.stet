@@ -1,6 +1,7 @@
 // The rules that compare worked-out values, as when two slopes of 3/4 make two lines parallel.
 import ./figures { Family, Segment }
 import ./proofs/drawings
+import ./reasoning { Knowledge }
 import ./rules { Rule }
 import ./statements { Fact, Statement, order_of, related, sum }
 
@@ -8,20 +9,108 @@ pub spec fn name_no_shape(rules: [Rule]) -> Bool {
   every rule in rules { rule.then.fact is not :shape(_) }
 }
 
+// Whether it's known how two slopes compare, or two squared lengths.
+pub spec fn has_compared(knowledge: Knowledge, one: Fact, other: Fact) -> Bool {
+  match (one, other) {
+    (:slope(first, _), :slope(second, _)) => knowledge.decides(
+      related(:parallel, first, second).fact
+    ) and knowledge.decides(related(:perpendicular, first, second).fact)
+    (:squared_length(first, _), :squared_length(second, _)) =>
+      knowledge.decides(related(:same_length, first, second).fact)
+    else => true
+  }
+}
+
+// Whether it's known how the sum of two squared lengths compares with a third.
+pub spec fn has_added(knowledge: Knowledge, one: Fact, other: Fact, total: Fact) -> Bool {
+  match (one, other, total) {
+    (:squared_length(first, _), :squared_length(second, _), :squared_length(third, _)) =>
+      knowledge.has(sum(first, second, :less, third))
+        or knowledge.has(sum(first, second, :equal, third))
+        or knowledge.has(sum(first, second, :greater, third))
+    else => true
+  }
+}
+
+pub spec fn has_weighed(knowledge: Knowledge, one: Fact, other: Fact, values: [Fact]) -> Bool {
+  has_compared(knowledge, one, other)
+    and every total in values { has_added(knowledge, one, other, total) }
+}
+
+pub spec fn applies(knowledge: Knowledge, family: Family, rules: [Rule], values: [Fact]) -> Bool {
+  knowledge.obeys(family, rules) and every fact in values { knowledge.has(Statement { fact }) }
+}
+
 // Returns the rules that can be applied to these facts, each of which gives a value.
 pub fn rules_about(family: Family, values: [Fact]) -> List<Rule> {
   claim name_no_shape(result)
-
-  var rules = List<Rule>()
-  for at, first in values {
-    for segment in family.segments() { rules.append(passing_on(family, first, segment)) }
-    rules.append(values.filter_map(length => weighing_total(family, first, length)))
-    for second in values[at + 1..] {
-      rules.append(comparing(family, first, second))
-      for third in values {
-        if adding(family, first, second, third) is some(rule) { rules.push(rule) }
+  claim every knowledge: Knowledge {
+    if applies(knowledge, family, result, values) {
+      every i in 0..values.size, j in i + 1..values.size {
+        has_weighed(knowledge, values[i], values[j], values)
       }
     }
+  }
+
+  var rules = List<Rule>()
+  for at in 0..values.size {
+    invariant every knowledge: Knowledge {
+      if applies(knowledge, family, rules, values) {
+        every i in 0..at, j in i + 1..values.size {
+          has_weighed(knowledge, values[i], values[j], values)
+        }
+      }
+    }
+
+    rules.append(rules_from(family, values, at))
+  }
+
+  rules
+}
+
+// The rules that start from one of the values, and compare it with those after it.
+fn rules_from(family: Family, values: [Fact], at: Size) -> List<Rule> {
+  require at < values.size
+  claim name_no_shape(result)
+  claim every knowledge: Knowledge {
+    if applies(knowledge, family, result, values) {
+      every j in at + 1..values.size { has_weighed(knowledge, values[at], values[j], values) }
+    }
+  }
+
+  first = values[at]
+  var rules = family.segments().flat_map(segment => passing_on(family, first, segment))
+  rules.append(values.filter_map(length => weighing_total(family, first, length)))
+  for later in at + 1..values.size {
+    invariant every knowledge: Knowledge {
+      if applies(knowledge, family, rules, values) {
+        every j in at + 1..later { has_weighed(knowledge, first, values[j], values) }
+      }
+    }
+
+    rules.append(weighing(family, first, values[later], values))
+  }
+
+  rules
+}
+
+fn weighing(family: Family, one: Fact, other: Fact, values: [Fact]) -> List<Rule> {
+  claim name_no_shape(result)
+  claim every knowledge: Knowledge {
+    if applies(knowledge, family, result, values) and values.has(one) and values.has(other) {
+      has_weighed(knowledge, one, other, values)
+    }
+  }
+
+  var rules = comparing(family, one, other)
+  for at, total in values {
+    invariant every knowledge: Knowledge {
+      if applies(knowledge, family, rules, values) and values.has(one) and values.has(other) {
+        has_weighed(knowledge, one, other, values[..at])
+      }
+    }
+
+    if adding(family, one, other, total) is some(rule) { rules.push(rule) }
   }
 
   rules
@@ -46,6 +135,9 @@ fn passing_on(family: Family, value: Fact, other: Segment) -> List<Rule> {
 
 fn comparing(family: Family, one: Fact, other: Fact) -> List<Rule> {
   claim name_no_shape(result)
+  claim every knowledge: Knowledge {
+    if applies(knowledge, family, result, [one, other]) { has_compared(knowledge, one, other) }
+  }
 
   given: List<Statement> = [Statement { fact: one }, Statement { fact: other }]
   match (one, other) {
@@ -99,6 +191,16 @@ table why_perpendicular(are_perpendicular: Bool, has_vertical: Bool) -> Str {
 }
 
 fn adding(family: Family, one: Fact, other: Fact, total: Fact) -> Rule? {
+  claim if result is some(rule) { rule.then.fact is not :shape(_) }
+  claim every knowledge: Knowledge {
+    if result is some(rule) {
+      not applies(knowledge, family, [rule], [one, other, total])
+        or has_added(knowledge, one, other, total)
+    } else {
+      has_added(knowledge, one, other, total)
+    }
+  }
+
   :squared_length(first, a) = one else return none
   :squared_length(second, b) = other else return none
   :squared_length(third, c) = total else return none

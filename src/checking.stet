@@ -94,8 +94,15 @@ pub fn measure_all(quantity: Quantity, segments: [Segment], figure: Figure) -> L
   segments.map(segment => measure(quantity, segment, figure))
 }
 
+pub spec fn is_crossing(statement: Statement, figure: Figure) -> Bool {
+  figure.family() is :quadrilaterals
+    and (statement == related(:crossing, :ab, :cd) or statement == related(:crossing, :bc, :da))
+    and holds(statement, drawing_of(figure))
+}
+
 // Returns a statement for each pair of sides that cross.
 pub fn crossings(figure: Figure) -> List<Statement> {
+  claim every statement: Statement { result.has(statement) == is_crossing(statement, figure) }
   claim all_hold(result, drawing_of(figure))
 
   if figure.family() is :triangles { return [] }

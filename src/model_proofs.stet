@@ -2,24 +2,25 @@
 import ./checking { crossings, givens, is_given, measure_all }
 import ./figures { Figure }
 import ./meaning { Drawing, all_hold, drawing_of, every_figure_is_a_drawing, holds }
+import ./proofs/measured_sides { has_value, sides_settle }
 import ./reasoning { Knowledge, Textbook }
 import ./rules { Rule }
 import ./shapes { Shape }
-import ./statements { Statement, is_a }
+import ./statements { Statement, can_be_asked, is_a }
 
 // A line with no reason is worked out from the coordinates.
 pub data Line { statement: Statement, reason: Text?, is_conclusion: Bool }
 
 // The figure's most specific kind, or else that it's no triangle or quadrilateral at all.
 pub fn naming_of(figure: Figure) -> Statement {
-  claim holds(result, drawing_of(figure))
+  claim can_be_shown([result], figure)
 
   if figure.kind() is some(kind) { is_a(kind) } else { is_a(figure.family().shape).denied() }
 }
 
 // That, and that it's none of the kinds that are one step more special.
 pub fn full_naming_of(figure: Figure) -> List<Statement> {
-  claim all_hold(result, drawing_of(figure))
+  claim can_be_shown(result, figure)
 
   var stated: List<Statement> = [naming_of(figure)]
   kind = figure.kind() else return stated
@@ -28,6 +29,11 @@ pub fn full_naming_of(figure: Figure) -> List<Statement> {
   }
 
   stated
+}
+
+pub spec fn can_be_shown(goals: [Statement], figure: Figure) -> Bool {
+  all_hold(goals, drawing_of(figure))
+    and every goal in goals { can_be_asked(goal.fact, figure.family()) }
 }
 
 // The figure that an argument is about, and the theorems that it may use.
@@ -61,7 +67,7 @@ pub spec fn is_argument(lines: [Line], given: [Statement], ground: Ground) -> Bo
 }
 
 pub fn model_proof(figure: Figure, goals: [Statement]) -> List<Line> {
-  proved require all_hold(goals, drawing_of(figure))
+  proved require can_be_shown(goals, figure)
   claim is_argument(result, givens(figure), ground_of(figure, Textbook(figure.family())))
   claim every goal in goals { is_given(goal, figure) or concludes(result, goal) }
 
@@ -75,7 +81,6 @@ pub fn model_proof(figure: Figure, goals: [Statement]) -> List<Line> {
 
     known = copy given + lines.map(line => line.statement)
     knowledge = first_sufficient(figure, textbook, known, goal)
-      else panic("the sides' measurements settle every shape")
     add_proof(edit lines, goal, knowledge, given, proof_only(known), proof_only(ground))
 
     // Whether points are in a row has so far only been said of two slopes, which is a step.
@@ -105,36 +110,60 @@ spec fn rests_on(knowledge: Knowledge, known: [Statement], ground: Ground) -> Bo
   }
 }
 
+// Tries the simpler sets of measurements, and then all of them together, which is always enough.
 fn first_sufficient(
   figure: Figure,
   textbook: Textbook,
   known: [Statement],
   goal: Statement,
-) -> Knowledge? {
-  proved require textbook.family == figure.family() and all_hold(known, drawing_of(figure))
-  claim if result is some(knowledge) {
-    knowledge.has(goal) and rests_on(knowledge, known, ground_of(figure, textbook))
+) -> Knowledge {
+  proved require textbook.family == figure.family() and can_be_shown([goal], figure)
+  proved require all_hold(known, drawing_of(figure))
+  proved require every given: Statement {
+    if is_given(given, figure) { known.has(given) }
   }
 
-  proof every_figure_is_a_drawing(figure)
-  for measurements in approaches(figure) {
-    knowledge = textbook.deduce(measurements + known)
+  claim result.has(goal) and rests_on(result, known, ground_of(figure, textbook))
+
+  sides = figure.family().sides
+  crossed = crossings(figure)
+  slopes = measure_all(:slope, sides, figure)
+  lengths = measure_all(:squared_length, sides, figure)
+  for measurements in [[], crossed, slopes, lengths] {
+    knowledge = deduce_from(measurements, known, figure, textbook)
     if knowledge.has(goal) { return knowledge }
   }
 
-  none
-}
+  everything = deduce_from(copy crossed + copy slopes + copy lengths, known, figure, textbook)
+  proof {
+    prove every at, side in sides {
+      everything.has(slopes[at])
+        and everything.has(lengths[at])
+        and has_value(everything, :slope, side)
+        and has_value(everything, :squared_length, side)
+    }
 
-// The sets of measurements that a proof may use, from the simplest to one that's always enough.
-fn approaches(figure: Figure) -> List<List<Statement>> {
-  claim every approach in result {
-    all_hold(approach, drawing_of(figure)) and every each in approach { each.fact is not :shape(_) }
+    sides_settle(everything, figure, textbook.rules, goal)
   }
 
-  sides = figure.family().sides
-  slopes = measure_all(:slope, sides, figure)
-  lengths = measure_all(:squared_length, sides, figure)
-  [[], crossings(figure), slopes, lengths, slopes + lengths]
+  everything
+}
+
+fn deduce_from(
+  measurements: [Statement],
+  known: [Statement],
+  figure: Figure,
+  textbook: Textbook,
+) -> Knowledge {
+  proved require textbook.family == figure.family()
+  proved require all_hold(measurements, drawing_of(figure)) and all_hold(known, drawing_of(figure))
+  proved require every measured in measurements { measured.fact is not :shape(_) }
+  claim rests_on(result, known, ground_of(figure, textbook))
+  claim result.has_all(measurements) and result.has_all(known)
+  claim result.obeys(figure.family(), textbook.rules) and result.has_weighed_values()
+
+  proof every_figure_is_a_drawing(figure)
+  textbook.deduce(copy measurements + known)
 }
 
 // Adds a statement after all that it rests on, leaving out what's given or has been said.

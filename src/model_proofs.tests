@@ -13,7 +13,11 @@ fn truths(figure: Figure) -> List<Statement> {
 test "measuring the sides settles every shape, for every figure on tiny paper" {
   textbooks = Family.all.map(family => Textbook(family))
   each_small_figure(3, figure => {
-    premises = givens(figure) + approaches(figure).flat_map(approach => approach)
+    sides = figure.family().sides
+    premises = givens(figure)
+      + crossings(figure)
+      + measure_all(:slope, sides, figure)
+      + measure_all(:squared_length, sides, figure)
     expect textbooks[Int(figure.family())].deduce(premises).has_all(truths(figure))
   })
 }

@@ -2,10 +2,14 @@
 import ./figures { Figure, segment_between }
 import ./scanning { Unreadable }
 import ./shapes { Shape }
-import ./statements { Statement, is_a, related }
+import ./statements { Statement, can_be_asked, is_a, related }
 
 // The line must already be normalized, with any "therefore" or "show" taken off.
 pub fn read_conclusion(line: Str, figure: Figure) -> List<Statement> {
+  claim if succeeds {
+    every statement in result { can_be_asked(statement.fact, figure.family()) }
+  }
+
   if line.strip_suffix("collinear") is some(points) { return [read_collinear(points, figure)] }
 
   var kinds = line
@@ -24,6 +28,8 @@ pub fn read_conclusion(line: Str, figure: Figure) -> List<Statement> {
 }
 
 fn read_kind(part: Str, figure: Figure) -> Statement {
+  claim if succeeds { can_be_asked(result.fact, figure.family()) }
+
   name = part.trim_prefix("not ").trim()
   shape = shapes.named(name) else fail Unreadable("\"{name}\" isn't a shape or a claim that I know")
   family = figure.family().shape
@@ -49,6 +55,8 @@ fn check_subject(subject: Str, figure: Figure) {
 
 // Reads the start of "A, B and C are collinear".
 fn read_collinear(points: Str, figure: Figure) -> Statement {
+  claim if succeeds { can_be_asked(result.fact, figure.family()) }
+
   words = points.replace(",", " ")
     .words()
     .filter(word => word != "and" and word != "are" and word != "points")

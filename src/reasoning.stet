@@ -1,15 +1,17 @@
 // Works out all that follows from some statements. It's never shown the points, so nothing can
 // follow merely because it happens to be true of them.
-import ./arithmetic
+import ./arithmetic { has_added, has_compared, has_weighed }
 import ./figures { Family }
 import ./meaning { entails }
+import ./proofs/measured_sides { suffice }
 import ./rules { Rule }
-import ./statements { Statement }
+import ./statements { Fact, Statement }
 import ./theorems { rules_of }
 
 // The rules for one family. Gathering them takes longer than a deduction, so reuse a Textbook.
 // They aren't a constant, since the prover would go through a constant's items one by one.
 pub type Textbook { pub readonly family: Family, pub readonly rules: List<Rule> }
+  claim suffice(@family, @rules)
 
 pub fn Textbook.new(family: Family) -> Textbook { Textbook { family, rules: rules_of(family) } }
 
@@ -23,6 +25,7 @@ pub fn Textbook.deduce(self, premises: [Statement]) -> Knowledge {
 
   // Nothing is left out: it has the premises, and all that a theorem leads to from what it has.
   claim result.has_all(premises) and result.obeys(@family, @rules)
+  claim result.has_weighed_values()
   claim result.family == @family and result.has_sources(premises, @rules)
 
   var knowledge = Knowledge { family: @family, sources: Map() }
@@ -54,6 +57,17 @@ pub spec fn Knowledge.obeys(self, family: Family, rules: [Rule]) -> Bool {
   }
 }
 
+// Whether every two values that are known have been compared, and their sum with each third.
+pub spec fn Knowledge.has_weighed_values(self) -> Bool {
+  every one: Fact, other: Fact {
+    if one != other and @has(Statement { fact: one }) and @has(Statement { fact: other }) {
+      has_compared(self, one, other) and every total: Fact {
+        if @has(Statement { fact: total }) { has_added(self, one, other, total) }
+      }
+    }
+  }
+}
+
 // Whether each statement is a premise, or comes by its rule from others that are known. Only a
 // theorem can say what shape a figure is.
 pub spec fn Knowledge.has_sources(self, premises: [Statement], theorems: [Rule]) -> Bool {
@@ -69,6 +83,10 @@ pub spec fn Knowledge.has_sources(self, premises: [Statement], theorems: [Rule])
   }
 }
 
+pub spec fn Knowledge.decides(self, fact: Fact) -> Bool {
+  @has(Statement { fact }) or @has(Statement { fact, is_so: false })
+}
+
 pub fn Knowledge.has(self, statement: Statement) -> Bool { @sources.has(statement) }
 
 pub fn Knowledge.has_all(self, wanted: [Statement]) -> Bool {
@@ -79,15 +97,45 @@ pub fn Knowledge.has_all(self, wanted: [Statement]) -> Bool {
 pub fn Knowledge.source(self, statement: Statement) -> Rule? { try @sources.get(statement) }
 
 fn Knowledge.ready_rules(self, theorems: [Rule]) -> List<Rule> {
-  claim if result.is_empty() { @obeys(@family, theorems) }
+  claim if result.is_empty() { @obeys(@family, theorems) and @has_weighed_values() }
   claim every rule in result { rule.then.fact is not :shape(_) or theorems.has(rule) }
 
   values = @sources.filter_map((statement, _) => {
     if statement.is_so and statement.fact.gives_value() { statement.fact } else { none }
   })
 
-  arithmetic.rules_about(@family, values).filter(rule => @can_use(rule))
-    + theorems.filter(rule => @can_use(rule))
+  worked = arithmetic.rules_about(@family, values)
+  prove every fact: Fact {
+    values.has(fact) == (fact.gives_value() and @has(Statement { fact }))
+  }
+
+  prove if @obeys(@family, worked) { @has_weighed_values() } by { all_weighed(self, values) }
+  worked.filter(rule => @can_use(rule)) + theorems.filter(rule => @can_use(rule))
+}
+
+// The order in which two values were found makes no difference.
+proof fn all_weighed(knowledge: Knowledge, values: [Fact]) {
+  require every fact: Fact {
+    values.has(fact) == (fact.gives_value() and knowledge.has(Statement { fact }))
+  }
+
+  require every i in 0..values.size, j in i + 1..values.size {
+    has_weighed(knowledge, values[i], values[j], values)
+  }
+
+  claim knowledge.has_weighed_values()
+
+  prove every one: Fact, other: Fact {
+    has_compared(knowledge, one, other) == has_compared(knowledge, other, one)
+  }
+
+  prove every one: Fact, other: Fact, total: Fact {
+    has_added(knowledge, one, other, total) == has_added(knowledge, other, one, total)
+  }
+
+  prove every i in 0..values.size, j in 0..values.size {
+    i == j or has_weighed(knowledge, values[i], values[j], values)
+  }
 }
 
 fn Knowledge.can_use(self, rule: Rule) -> Bool {

@@ -2,7 +2,7 @@
 import ./checking { givens, is_given, is_true }
 import ./figures { Figure }
 import ./meaning { all_hold, drawing_of, fact_holds, holds }
-import ./model_proofs { full_naming_of, naming_of }
+import ./model_proofs { can_be_shown, full_naming_of, naming_of }
 import ./read_conclusions { read_conclusion }
 import ./read_points { read_figure }
 import ./read_steps { read_step }
@@ -18,7 +18,7 @@ pub type Exercise { pub readonly figure: Figure, pub readonly asked: List<Statem
 
 // A task is true, and asks for more than what's given.
 pub spec fn can_be_set(asked: [Statement], figure: Figure) -> Bool {
-  all_hold(asked, drawing_of(figure)) and any goal in asked { not is_given(goal, figure) }
+  can_be_shown(asked, figure) and any goal in asked { not is_given(goal, figure) }
 }
 
 pub fn Exercise.new(take figure: Figure, take asked: List<Statement>?) -> Exercise {
@@ -45,7 +45,7 @@ pub fn Exercise.goals(self) -> List<Statement> {
 
 // What the model proof establishes. For a name, it also rules out the more special kinds.
 pub fn Exercise.model_goals(self) -> List<Statement> {
-  claim can_be_set(@goals(), @figure) and all_hold(result, drawing_of(@figure))
+  claim can_be_set(@goals(), @figure) and can_be_shown(result, @figure)
   claim every goal in @goals() { result.has(goal) }
 
   @asked else full_naming_of(@figure)

@@ -1,6 +1,6 @@
 // What can be said about a figure, whether by a student, a theorem or the model proof.
 import big { Integer }
-import ./figures { Segment }
+import ./figures { Family, Segment }
 import ./fractions { Position, Slope }
 import ./meaning { Drawing, fact_holds, holds }
 import ./shapes { Shape }
@@ -45,6 +45,18 @@ pub type Fact =
 
 pub fn Fact.gives_value(self) -> Bool {
   self is :slope(_, _) | :squared_length(_, _) | :midpoint(_, _) | :total(_, _, _)
+}
+
+// A task is about a shape of the figure's family, or about whether three of its points are in a
+// row.
+pub spec fn can_be_asked(fact: Fact, family: Family) -> Bool {
+  match fact {
+    :shape(shape) => shape.is_kind_of(family.shape)
+    :related(:parallel, first, second) => Int(first) < Int(second)
+      and first.shares_an_end_with(second)
+      and (family is :quadrilaterals or (family.sides.has(first) and family.sides.has(second)))
+    else => false
+  }
 }
 
 // A fact, or its denial.

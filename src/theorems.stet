@@ -5,12 +5,22 @@ part theorems/triangles, theorems/quadrilaterals
 import ./figures { Family, Segment }
 import ./meaning { entails }
 import ./proofs/drawings
+import ./proofs/measured_sides { suffice }
+import ./proofs/settling
+import ./reasoning { Knowledge }
 import ./rules { Rule }
 import ./shapes { Shape }
 import ./statements { Statement, is_a, parallel, perpendicular, related, same_length, sum }
 
 // Where two rules reach the same statement as quickly, a proof cites the earlier one.
 pub fn rules_of(family: Family) -> List<Rule> {
+  claim suffice(family, result)
+
+  proof settling.theorems_suffice(family)
+  without_repeats(family, every_reading(family))
+}
+
+pub fn every_reading(family: Family) -> List<Rule> {
   particular = match family {
     :triangles => about_triangles()
     :quadrilaterals => about_quadrilaterals()
@@ -18,21 +28,35 @@ pub fn rules_of(family: Family) -> List<Rule> {
 
   lettered = (particular + about_corners(family)).flat_map(rule => rule.from_each_corner())
   forward = lettered + about_special_cases(family) + about_segments(family)
-  without_repeats(without_repeats(forward).flat_map(rule => rule.with_contrapositives()))
+  forward.flat_map(rule => rule.with_contrapositives())
 }
 
 // Leaves out a rule if an earlier one reaches its conclusion from no more. A symmetrical theorem
 // reads the same from several corners, and a deduction would try every copy.
-fn without_repeats(take rules: List<Rule>) -> List<Rule> {
+fn without_repeats(family: Family, rules: [Rule]) -> List<Rule> {
+  claim every knowledge: Knowledge {
+    if knowledge.obeys(family, result) { knowledge.obeys(family, rules) }
+  }
+
   var kept = List<Rule>(), places = Map<Statement, List<Size>>()
-  for rule in take rules {
+  for done, rule in rules {
+    invariant every knowledge: Knowledge {
+      if knowledge.obeys(family, kept) { knowledge.obeys(family, rules[..done]) }
+    }
+
     edit rivals = places.get_or_insert(rule.then, [])
-    if rivals.any(at => kept[at].given.all(needed => rule.given.has(needed))) { continue }
+    if rivals.any(at => covers(kept[at], rule)) { continue }
     rivals.push(kept.size)
     kept.push(rule)
   }
 
   kept
+}
+
+fn covers(earlier: Rule, rule: Rule) -> Bool {
+  earlier.given.all(needed => rule.given.has(needed))
+    and earlier.family == rule.family
+    and earlier.then == rule.then
 }
 
 // What holds where two sides meet, in either family.

@@ -41,6 +41,11 @@ fn about_triangle_sides() -> List<Rule> {
       is_a(:isosceles),
     ),
     of_triangles(
+      "a triangle with all sides equal is equilateral",
+      [triangle, same_length(:ab, :bc), same_length(:bc, :ac)],
+      is_a(:equilateral),
+    ),
+    of_triangles(
       "an equilateral triangle has all sides equal",
       [is_a(:equilateral)],
       same_length(:ab, :bc),
