@@ -20,6 +20,7 @@ The spec leaves these open. Each says what the program does until the owner deci
 - A step that's partly false, such as a chain with one wrong link, counts for nothing.
 - A decimal means exactly what it says, so 0.333 isn't 1/3.
 - Two vertical segments have equal slopes. A product of slopes is wrong if either segment is vertical, and a fraction over 0 isn't read.
+- A conclusion such as "not an acute, isosceles triangle" isn't read, since the "not" may cover both. It needs a second "not", or a "but".
 - The order of the lines doesn't matter, and a conclusion is never a reason for another.
 - Conclusions answer the task if together they imply it, as "square" does "show rhombus". One false conclusion spoils the rest.
 - A triangle's most specific name gives both its angles and its sides, as in "acute isosceles". A quadrilateral of no special kind is "irregular", whether or not it's concave.

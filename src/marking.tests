@@ -69,6 +69,12 @@ test "with no task, only the most specific name will do" {
   expect grade_of("0,0 5,1 4,4 1,2; so quadrilateral") == :nothing
 }
 
+test "saying what a figure isn't doesn't count as saying what it is" {
+  work = "0,0 6,0 3,1; show isosceles; AC^2 = BC^2; AC^2 + BC^2 < AB^2"
+  expect grade_of("{work}; ABC is not an acute, isosceles triangle") == :unconcluded
+  expect grade_of("{work}; ABC is not acute, but isosceles") == :full
+}
+
 test "a task may ask what the figure isn't" {
   task = "0,0 4,3 4,8 0,5; show rhombus but not square"
   expect grade_of("{task}; {equal_sides}; so rhombus, not square") == :unproved

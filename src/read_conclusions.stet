@@ -19,11 +19,29 @@ pub fn read_conclusion(line: Str, figure: Figure) -> List<Statement> {
   }
 
   var stated = List<Statement>()
-  for part in kinds.replace(" but ", ",").replace(" and ", ",").split(',') {
-    if not part.is_blank() { stated.push(read_kind(part.trim(), figure)) }
-  }
+  for clause in kinds.split_text(" but ") { stated.append(read_kinds(clause, figure)) }
 
   if stated.is_empty() { fail Unreadable("expected the name of a shape") }
+  stated
+}
+
+// In "not an acute, isosceles triangle", nobody can tell whether it's said to be isosceles.
+fn read_kinds(clause: Str, figure: Figure) -> List<Statement> {
+  claim if succeeds {
+    every statement in result { can_be_asked(statement.fact, figure.family()) }
+  }
+
+  var stated = List<Statement>()
+  for part in clause.replace(" and ", ",").split(',') {
+    if part.is_blank() { continue }
+    statement = read_kind(part.trim(), figure)
+    if statement.is_so and stated.any(earlier => not earlier.is_so) {
+      fail Unreadable("it isn't clear how far the \"not\" reaches, so repeat it or write \"but\"")
+    }
+
+    stated.push(statement)
+  }
+
   stated
 }
 

@@ -20,6 +20,13 @@ test "a conclusion may have several parts, and deny some" {
   expect stated_by("PQRS is not a quadrilateral") == [is_a(:quadrilateral).denied()]
 }
 
+test "a shape after a denial isn't taken as asserted, unless a but comes between" {
+  expect refusal(each("not a rhombus, kite", "PQRS is not a rhombus and a rectangle"))
+    .starts_with("it isn't clear how far the \"not\" reaches")
+  expect stated_by(each("not a rhombus but a kite", "not a rhombus, but a kite"))
+    == [is_a(:rhombus).denied(), is_a(:kite)]
+}
+
 test "points in a row" {
   expect stated_by("P, Q and R are collinear") == [related(:parallel, :ab, :bc)]
   expect stated_by("points SPQ are not collinear") == [related(:parallel, :da, :ab).denied()]
