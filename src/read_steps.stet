@@ -1,10 +1,13 @@
 // Reads one of a student's steps, such as "slope AB = slope CD = 3/4", as what it states.
+part proofs/terms
+
 import big { Integer }
 import scan { Scanner }
 import system
 import ./checking { Quantity }
 import ./figures { Figure, Segment, segment_between }
 import ./fractions { Fraction, Position, divide }
+import ./meaning { Drawing, all_hold, fact_holds, holds, is_in_order }
 import ./scanning { Unreadable, capitals, digits, small_letters }
 import ./statements { Fact, Order, Relation, Statement, related, sum }
 
@@ -165,14 +168,42 @@ fn eat(edit scanner: Scanner, word: Str) -> Bool { scanner.eat_keyword(word, sma
 // Compares each term with the first that's about the figure. In a chain of equals signs, that says
 // the same as comparing each with the next.
 fn link_terms(terms: [Term], comparison: Comparison) -> List<Statement> {
+  proved require terms.size == 2 or (terms.size > 2 and comparison == equals)
+
+  // The statements say no more than the line does, and no less, of any points at all.
+  claim every drawing: Drawing {
+    if succeeds and every term in terms { has_directions(term, drawing) } {
+      all_hold(result, drawing) == chain_holds(terms, comparison, drawing)
+    }
+  }
+
   subject = terms.find_where(term => term is :measure(_, _))
     else terms.find_where(term => term is :product_of_slopes(_, _) | :sum_of_squares(_, _))
     else fail Unreadable("compare with a slope, a midpoint or a squared length")
   var stated = List<Statement>()
-  for at, term in terms {
-    if at == subject { continue }
-    order = if at < subject { comparison.order } else { comparison.order.reversed() }
-    stated.push(Statement { fact: compared(term, order, terms[subject]), is_so: comparison.is_so })
+  for at in 0..terms.size {
+    invariant every drawing: Drawing {
+      if every term in terms { has_directions(term, drawing) }
+          and value_of(terms[subject], drawing) is not :nonsense {
+        all_hold(stated, drawing) == every done in 0..at {
+          done == subject or link_holds(terms, done, subject, comparison, drawing)
+        }
+      }
+    }
+
+    if at != subject { stated.push(linked(terms, at, subject, comparison)) }
+  }
+
+  prove every drawing: Drawing {
+    star_holds(terms, subject, comparison, drawing) == chain_holds(terms, comparison, drawing)
+  } by {
+    star_is_chain(terms, subject, comparison, drawing)
+  }
+
+  prove every drawing: Drawing {
+    if value_of(terms[subject], drawing) is :nonsense {
+      not chain_holds(terms, comparison, drawing)
+    }
   }
 
   // A vertical segment has no slope to multiply, even if it's perpendicular to the other.
@@ -184,7 +215,32 @@ fn link_terms(terms: [Term], comparison: Comparison) -> List<Statement> {
   stated
 }
 
+fn linked(terms: [Term], at: Size, subject: Size, comparison: Comparison) -> Statement {
+  require at < terms.size, subject < terms.size, at != subject
+  claim every drawing: Drawing {
+    if succeeds
+        and has_directions(terms[at], drawing)
+        and has_directions(terms[subject], drawing)
+        and value_of(terms[subject], drawing) is not :nonsense {
+      holds(result, drawing) == link_holds(terms, at, subject, comparison, drawing)
+    }
+  }
+
+  order = if at < subject { comparison.order } else { comparison.order.reversed() }
+  Statement { fact: compared(terms[at], order, terms[subject]), is_so: comparison.is_so }
+}
+
 fn compared(term: Term, order: Order, subject: Term) -> Fact {
+  claim every drawing: Drawing {
+    (left, right) = (value_of(term, drawing), value_of(subject, drawing))
+    if succeeds
+        and has_directions(term, drawing)
+        and has_directions(subject, drawing)
+        and right is not :nonsense {
+      left is not :nonsense and fact_holds(result, drawing) == are_in_order(left, order, right)
+    }
+  }
+
   if (term, subject) is (:sum_of_squares(first, second), :measure(:squared_length, third)) {
     return sum(first, second, order, third).fact
   }
