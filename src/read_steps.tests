@@ -110,3 +110,127 @@ test "written values are judged as the school formulas would" (
 fn is_ticked(line: Str, figure: Figure) -> Bool {
   read_step(line, figure).all(statement => checking.is_true(statement, figure))
 }
+
+// The letters are out of order, so that a reader which went by the alphabet would be caught.
+fn scrambled() -> Figure {
+  read_figure("D(0,0) X(5,0) A(3,3) C(0,2)") catch _ { panic("these points are readable") }
+}
+
+const names: [Str; 6] = ["DX", "XA", "AC", "CD", "DA", "XC"]  // ab, bc, cd, da, ac and bd
+
+data Name { segment: Segment, is_backward: Bool }
+
+fn Name.text(self) -> Text {
+  name = names[Int(@segment)]
+  if @is_backward { "{name[1..]}{name[..1]}" } else { "{name}" }
+}
+
+type Style = Int where 0 <= it <= 5
+type Hundredths = Int where -1200 <= it <= 1200
+
+fn fraction(top: Int, bottom: Int) -> Fraction {
+  divide(Integer.from_int(top), Integer.from_int(bottom)) else panic("it isn't over zero")
+}
+
+// Writes hundredths in one of the ways that a student might.
+fn number_text(value: Hundredths, style: Style) -> Text {
+  (whole_part, places) = (value.abs() / 100, (value.abs() % 100).zero_pad(2))
+  match style {
+    0 => "{if value < 0 { "-" } else { "" }}{whole_part}.{places}"
+    1 => "{if value < 0 { "−" } else { "" }}{if whole_part == 0 { "" } else { "{whole_part}" }}.{places}0"
+    2 => "{-value * 3}/-300"
+    3 => "{value} / 100.0"
+    else => if value % 100 == 0 { "{value / 100}" } else { "{value}/100" }
+  }
+}
+
+// A term as it's written, with the term that's meant.
+type Spelled = (Text, Term)
+
+type Kind = slopes | lengths | midpoints | products
+
+data Pick { first: Name, second: Name, x: Hundredths, y: Hundredths, style: Style, form: Style }
+
+fn spelled(kind: Kind, pick: Pick) -> Spelled {
+  (one, other) = (pick.first.text(), pick.second.text())
+  (first, second) = (pick.first.segment, pick.second.segment)
+  operand = ["{one}", "of {one}", "({one})"][pick.style % 3]
+  power = if pick.style < 3 { "^2" } else { "²" }
+  match (kind, pick.form) {
+    (:slopes, 0..=2) =>
+      ("{if pick.style < 3 { "slope" } else { "Slope" }} {operand}", :measure(:slope, first))
+    (:slopes, 3) => ("undefined", :undefined)
+    (:slopes, _) => (number_text(pick.x, pick.style), :number(fraction(pick.x, 100)))
+    (:lengths, 0..=2) => ("{one}{power}", :measure(:squared_length, first))
+    (:lengths, 3..=4) => ("{one}{power} + {other}{power}", :sum_of_squares(first, second))
+    (:lengths, _) =>
+      (number_text(pick.x / 100 * 100, pick.style), :number(fraction(pick.x / 100, 1)))
+    (:midpoints, 0..=2) => ("midpoint {operand}", :measure(:midpoint, first))
+    (:midpoints, _) => (
+      "({number_text(pick.x, pick.style)}, {number_text(pick.y, pick.form)})",
+      :position(Position { x: fraction(pick.x, 100), y: fraction(pick.y, 100) }),
+    )
+    (:products, 0..=2) => (
+      "slope {operand} {if pick.style < 3 { "*" } else { "×" }} slope {other}",
+      :product_of_slopes(first, second),
+    )
+    (:products, _) => (number_text(-100, pick.style), :number(fraction(-1, 1)))
+  }
+}
+
+table Sign    | symbol: Str | order: Order | is_so: Bool {
+  equal       | "="         | :equal       | true
+  verb        | "is"        | :equal       | true
+  unequal     | "!="        | :equal       | false
+  struck      | "≠"         | :equal       | false
+  denied_verb | "is not"    | :equal       | false
+  less        | "<"         | :less        | true
+  at_least    | ">="        | :less        | false
+  greater     | ">"         | :greater     | true
+  at_most     | "<="        | :greater     | false
+}
+
+// `link_terms` is proved, so this leaves only the spelling of the terms and signs to go wrong.
+fn expect_read_as(parts: [Spelled], sign: Sign) {
+  line = scanning.normalized(parts.map(((text, _)) => copy text).join(" {sign.symbol} "))
+  comparison = Comparison { order: sign.order, is_so: sign.is_so }
+  meant: List<Statement>? = link_terms(parts.map(((_, term)) => copy term), comparison) catch _ {
+    none
+  }
+
+  read: List<Statement>? = read_step(line, scrambled()) catch _ { none }
+  expect read == meant
+}
+
+test "terms and signs are read as they were meant, however they're spelled" (picks: [Pick; 3]) {
+  for kind in Kind.all {
+    parts = picks.map(pick => spelled(kind, pick))
+    for sign in Sign.all { expect_read_as(parts[..2], sign) }
+    expect_read_as(parts, :equal)
+  }
+}
+
+test "each way to relate two segments is read as it was meant" {
+  wordings: List<(Str, Relation, Bool)> = [
+    ("||", :parallel, true),
+    ("∥", :parallel, true),
+    ("is parallel to", :parallel, true),
+    ("is not parallel to", :parallel, false),
+    ("not ||", :parallel, false),
+    ("⊥", :perpendicular, true),
+    ("is perpendicular to", :perpendicular, true),
+    ("is not perpendicular to", :perpendicular, false),
+    ("crosses", :crossing, true),
+    ("does not cross", :crossing, false),
+  ]
+  for first in Segment.all {
+    for second in Segment.all {
+      (one, other) =
+        (Name { segment: first, is_backward: false }, Name { segment: second, is_backward: true })
+      for (words, relation, is_so) in wordings {
+        expect read_step(scanning.normalized("{one.text()} {words} {other.text()}"), scrambled())
+          == [related(relation, first, second).only_if(is_so)]
+      }
+    }
+  }
+}

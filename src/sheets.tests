@@ -48,3 +48,56 @@ test "an exercise that can't be done is refused" {
 test "any text at all is read as work, or marked as unreadable" (pieces: List<Text>) {
   _ = read_sheet("0,0 4,0 5,2 1,2\nshow parallelogram\n{pieces.join(" ")}")
 }
+
+// Each form of line, with a space between every two tokens.
+const forms: List<Text> = [
+  "slope AB = - 3 / 4",
+  "slope of BC is undefined",
+  "slope AB = slope CD = 0.75",
+  "slope AB != slope BC",
+  "slope AC * slope BD = -1",
+  "AB is parallel to CD",
+  "AB || CD",
+  "AB is not perpendicular to BC",
+  "AC does not cross BD",
+  "midpoint AB = ( 2 , 3 / 2 )",
+  "midpoint AC = midpoint BD",
+  "AB ^ 2 = 25",
+  "AB^2 = BC^2 = CD^2",
+  "AB^2 + BC^2 = 50",
+  "AB^2 + BC^2 < AC^2",
+  "so ABCD is a rhombus but not a square",
+  "ABCD is not a right trapezoid",
+  "therefore kite",
+  "A , B and C are not collinear",
+]
+
+fn entry_for(tokens: [Str]) -> Entry {
+  read_sheet("0,0 4,0 5,2 1,2\n{tokens.join(" ")}").work[0].entry
+}
+
+test "a word that would change what a line says is never skipped" {
+  tokens = each(forms).words().list()
+  original = entry_for(tokens)
+  expect original is not :unreadable(_)
+  for at in 0..=tokens.size {
+    for extra in ["if", "or", "maybe", "never", "?", "!", "~", "\u{338}", "x", "E"] {
+      expect entry_for(copy tokens[..at] + [extra] + tokens[at..]) is :unreadable(_)
+    }
+
+    for extra in ["not", "7", "BD", "square"] {
+      changed = copy tokens[..at] + [extra] + tokens[at..]
+      is_repeat = extra == "square" and tokens.has("square")
+      expect is_repeat or entry_for(changed) != original
+    }
+  }
+}
+
+test "a word that's missing is never supplied" {
+  tokens = each(forms).words().list()
+  fillers = ["is", "does", "are", "to", "of", "a", "and", "so", "therefore"]
+  for at, token in tokens {
+    if fillers.has(token) or (token == "," and tokens.has("collinear")) { continue }
+    expect entry_for(copy tokens[..at] + tokens[at + 1..]) != entry_for(tokens)
+  }
+}
