@@ -163,17 +163,32 @@ fn comparing(family: Family, one: Fact, other: Fact) -> List<Rule> {
     }
     (:squared_length(first, m), :squared_length(second, n)) => {
       are_equal = m.compare(n) == 0
-      reason = if are_equal { "both are {m}" } else { "{m} isn't {n}" }
+      reason = if are_equal {
+        "both are {m}"
+      } else {
+        in_order(first, "{m}", "isn't", second, "{n}")
+      }
+
       [Rule(family, reason, given, related(:same_length, first, second).only_if(are_equal))]
     }
     (:midpoint(first, p), :midpoint(second, q)) => {
       proof drawings.two_midpoints(first, p, second, q)
       are_equal = p.equals(q)
-      reason = if are_equal { "both are {p}" } else { "{p} isn't {q}" }
+      reason = if are_equal {
+        "both are {p}"
+      } else {
+        in_order(first, "{p}", "isn't", second, "{q}")
+      }
+
       [Rule(family, reason, given, related(:same_midpoint, first, second).only_if(are_equal))]
     }
     else => []
   }
+}
+
+// Writes two segments' values in the order that a statement names the segments.
+fn in_order(first: Segment, one: Str, link: Str, second: Segment, other: Str) -> Text {
+  if Int(second) < Int(first) { "{other} {link} {one}" } else { "{one} {link} {other}" }
 }
 
 table why_parallel(are_parallel: Bool, has_vertical: Bool) -> Str {
@@ -206,7 +221,8 @@ fn adding(family: Family, one: Fact, other: Fact, total: Fact) -> Rule? {
   :squared_length(third, c) = total else return none
   order = order_of(a.add(b), c)
   given = [one, other, total].map(fact => Statement { fact })
-  Rule(family, "{a} + {b} {order.symbol} {c}", given, sum(first, second, order, third))
+  added = in_order(first, "{a}", "+", second, "{b}")
+  Rule(family, "{added} {order.symbol} {c}", given, sum(first, second, order, third))
 }
 
 fn weighing_total(family: Family, total: Fact, length: Fact) -> Rule? {

@@ -113,7 +113,8 @@ fn about_special_cases(family: Family) -> List<Rule> {
     }
 
     if shape.parents is [one, other] {
-      reason = "that is, both {one.with_article()} and {other.with_article()}"
+      reason =
+        "what is both {one.with_article()} and {other.with_article()} is {shape.with_article()}"
       rules.push(Rule(family, reason, [is_a(one), is_a(other)], is_a(shape)))
     }
   }

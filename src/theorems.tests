@@ -1,5 +1,7 @@
 import ./checking { is_true }
+import ./read_points { read_figure }
 import ./samples { each_small_figure }
+import ./wording { worded }
 
 test "no figure on small paper breaks a rule, and each rule has a figure to try it on" {
   set_time_limit(120s)
@@ -19,4 +21,33 @@ test "no figure on small paper breaks a rule, and each rule has a figure to try 
   })
 
   expect all_rules.all(rule => used.has(rule.reason))
+}
+
+// Each theorem's words, above what it's proved to say in the first place where they're used.
+fn listing() -> Text {
+  var text = ""
+  for family in Family.all {
+    figure = read_figure(if family is :triangles { "0,0 1,0 0,1" } else { "0,0 1,0 1,1 0,1" })
+    particular = if family is :triangles { about_triangles() } else { about_quadrilaterals() }
+    var general = about_segments(family)
+    general.sort_by(rule => rule.reason[..])
+    general.dedup_by(rule => rule.reason[..])
+    text.add("# {family.name}\n")
+    for rule in particular + about_corners(family) + about_special_cases(family) + general {
+      given = rule.given.map(needed => worded(needed, figure)).join("; ")
+      text.add("{rule.reason}\n    {given} => {worded(rule.then, figure)}\n")
+    }
+  }
+
+  text
+}
+
+const reviewed: Str = embed "theorems/reviewed.txt"
+
+// No proof can tell whether the English is right. If this fails, read the new words against what
+// the rule says, and only then copy them into the file.
+test "each theorem is printed in words that have been checked against it" {
+  text = listing()
+  (now, before) = (text.lines(), reviewed.lines())
+  for at in 0..max(now.size, before.size) { expect now.get(at) == before.get(at) }
 }

@@ -1,7 +1,12 @@
+import big { Integer }
 import ./checking { Quantity, measure }
+import ./figures { Segment }
+import ./fractions { Position, divide }
 import ./read_conclusions { read_conclusion }
 import ./read_points { read_figure }
 import ./read_steps { read_step }
+import ./shapes { Shape }
+import ./statements { Fact, Order, Relation, is_a, related, sum }
 import ./theorems { rules_of }
 
 test "whatever a proof can say reads back as the same statement" {
@@ -20,6 +25,55 @@ test "whatever a proof can say reads back as the same statement" {
     }
 
     expect read == [statement]
+  }
+}
+
+test "so does every statement that has no value in it, whether or not a proof could say it" {
+  figure = read_figure("D(0,0) X(5,0) A(3,3) C(0,2)")
+  for first in Segment.all {
+    for second in Segment.all {
+      var stated = Relation.all.map(relation => related(relation, first, second))
+      for third in Segment.all {
+        stated += Order.all.map(order => sum(first, second, order, third))
+      }
+
+      for statement in stated + stated.map(statement => statement.denied()) {
+        expect read_step(worded(statement, figure), figure) == [statement]
+      }
+    }
+  }
+}
+
+test "and every value" (first: Segment, second: Segment, top: Int, bottom: Int, is_so: Bool) {
+  figure = read_figure("D(0,0) X(5,0) A(3,3) C(0,2)")
+  (above, below) = (Integer.from_int(top), Integer.from_int(bottom))
+  ratio = divide(above, below) else return
+  other = divide(below.add_int(1), below) else return
+  facts: List<Fact> = [
+    :slope(first, :defined(ratio)),
+    :squared_length(first, above),
+    :total(first, second, above),
+    :midpoint(first, Position { x: ratio, y: other }),
+  ]
+  for statement in facts.map(fact => Statement { fact, is_so }) {
+    expect read_step(worded(statement, figure), figure) == [statement]
+  }
+}
+
+test "and every conclusion" {
+  figure = read_figure(each("D(0,0) X(5,0) A(3,3) C(0,2)", "X(0,0) Y(0,-1) Z(3,5)"))
+  family = figure.family()
+  var stated = Shape.all.filter(shape => shape.is_kind_of(family.shape)).map(shape => is_a(shape))
+  for first in family.segments() {
+    for second in family.segments() {
+      if first != second and first.shares_an_end_with(second) {
+        stated.push(related(:parallel, first, second))
+      }
+    }
+  }
+
+  for statement in stated + stated.map(statement => statement.denied()) {
+    expect read_conclusion(worded_as_conclusion(statement, figure), figure) == [statement]
   }
 }
 
