@@ -39,19 +39,22 @@ pub fn Shape.with_article(self) -> Text {
   if @title[0] is 'a' | 'e' | 'i' | 'o' { "an {@title}" } else { "a {@title}" }
 }
 
-// Finds a shape by its title, whose words may be in any order. "Triangle" may be left out.
+// Finds a shape by its title, whose words may be in any order. "Triangle" or "quadrilateral"
+// may be left out.
 pub fn named(name: Str) -> Shape? {
   spaced = name.lower_ascii().replace("-", " ").replace("trapezium", "trapezoid")
   words = Set.of(spaced.words().filter(word => word != "a" and word != "an" and word != "angled"))
   if words.is_empty() { return none }
   Shape.all.first_where(shape => {
     title = shape.title.words().list()
-    words.all(word => title.has(word)) and title.all(word => word == "triangle" or words.has(word))
+    words.all(word => title.has(word))
+      and title.all(word => word is "triangle" | "quadrilateral" or words.has(word))
   })
 }
 
 expect Shape.all.all(shape => named(shape.with_article()) == shape)
 expect named("isosceles right-angled") == :right_isosceles
+expect named("irregular") == :irregular
 expect named("right-trapezium") == :right_trapezoid
 expect named("isosceles square") is none
 expect Shape.square.is_kind_of(:parallelogram)
