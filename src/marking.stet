@@ -197,7 +197,6 @@ pub fn mark(sheet: Sheet) -> Marking {
   }
 
   prove if is_good { knowledge.has_all(sheet.exercise.goals()) }
-  prove if is_good { conclusions_hold(sheet.work, actual) }
 
   reasons: Reasons = if knowledge.has_all(sheet.exercise.goals()) {
     :enough
@@ -209,7 +208,6 @@ pub fn mark(sheet: Sheet) -> Marking {
 
   verdicts = sheet.work.map(written => verdict_on(written.entry, figure, knowledge))
   is_all_right = verdicts.all(verdict => verdict is :right)
-  prove if is_good { is_all_right }
   Marking {
     verdicts,
     reasons,

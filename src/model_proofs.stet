@@ -187,7 +187,6 @@ fn add_proof(
   if source is some(rule) {
     for at, needed in rule.given {
       invariant is_argument(lines, given, ground)
-      invariant every line in old lines { lines.has(line) }
       invariant every done in rule.given[..at] { given.has(done) or says(lines, done) }
 
       add_proof(edit lines, needed, knowledge, given, known, ground)

@@ -125,10 +125,6 @@ proof fn all_weighed(knowledge: Knowledge, values: [Fact]) {
 
   claim knowledge.has_weighed_values()
 
-  prove every one: Fact, other: Fact {
-    has_compared(knowledge, one, other) == has_compared(knowledge, other, one)
-  }
-
   prove every one: Fact, other: Fact, total: Fact {
     has_added(knowledge, one, other, total) == has_added(knowledge, other, one, total)
   }

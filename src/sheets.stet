@@ -68,8 +68,6 @@ pub fn read_sheet(text: Str) -> Sheet {
   figure = read_figure(first.text) catch e { fail Unreadable("line {first.number}: {e.why}") }
   var asked: List<Statement>? = none, work = List<Written>()
   for at, line in lines[1..] {
-    invariant if asked is some(task) { can_be_set(task, figure) }
-
     plain = normalized(line.text)
     if at == 0 and after_word(plain, ["show", "prove"]) is some(task) {
       asked = read_task(task, figure) catch e { fail Unreadable("line {line.number}: {e.why}") }

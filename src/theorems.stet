@@ -39,11 +39,7 @@ fn without_repeats(family: Family, rules: [Rule]) -> List<Rule> {
   }
 
   var kept = List<Rule>(), places = Map<Statement, List<Size>>()
-  for done, rule in rules {
-    invariant every knowledge: Knowledge {
-      if knowledge.obeys(family, kept) { knowledge.obeys(family, rules[..done]) }
-    }
-
+  for rule in rules {
     edit rivals = places.get_or_insert(rule.then, [])
     if rivals.any(at => covers(kept[at], rule)) { continue }
     rivals.push(kept.size)

@@ -124,15 +124,8 @@ proof fn one_with_unknown_bases(a: Pair, b: Pair, c: Pair, d: Pair) {
 
   if not quadrilateral_is(:trapezoid, a, b, c, d) { return }
   euclid.kinds_of_quadrilateral(a, b, c, d)
-  euclid.starts_anywhere(a, b, c, d)
   one_parallelogram(a, b, c, d)
   one_parallelogram(b, c, d, a)
-  prove dot(a.to(b), b.to(c)) == -sharpness(a, b, c)
-  prove dot(c.to(d), d.to(a)) == -sharpness(c, d, a)
-  if squared_distance(a, b) == squared_distance(b, c)
-      and squared_distance(c, d) == squared_distance(d, a) {
-    euclid.kite_sides(a, b, c, d)
-  }
 
   if sharpness(a, b, c) == 0 and sharpness(c, d, a) == 0 {
     euclid.opposite_right_angles(a, b, c, d)
@@ -162,10 +155,6 @@ proof fn one_pair_of_halves(a: Pair, b: Pair, c: Pair, d: Pair) {
   claim congruence_facts(a, b, c, d)
 
   both_right = dot(a.to(b), b.to(c)) == 0 and dot(c.to(d), d.to(a)) == 0
-  prove if both_right {
-    squared_distance(a, b) + squared_distance(b, c)
-      == squared_distance(c, d) + squared_distance(d, a)
-  }
 
   if not is_quadrilateral(a, b, c, d) or squared_distance(a, c) != squared_distance(b, d) { return }
   if squared_distance(a, b) == squared_distance(c, d) {

@@ -162,6 +162,8 @@ pub proof fn trapezoid_legs(a: Pair, b: Pair, c: Pair, d: Pair) {
   opposite_sides_differ(a, b, c, d)
   parallels_agree(a.to(b), base_sum, legs)
   parallels_agree(a.to(b), base_gap, legs)
+
+  // What the legs differ by.
   prove squared_distance(b, c) - squared_distance(d, a) == dot(base_gap, legs)
 
   // The same, for the diagonals.
@@ -220,6 +222,8 @@ pub proof fn two_diameters(a: Pair, b: Pair, c: Pair, d: Pair) {
   claim share_midpoint(a, c, b, d)
 
   gap = Pair { x: a.x + c.x - b.x - d.x, y: a.y + c.y - b.y - d.y }
+
+  // The gap between the two midpoints has no length.
   prove dot(gap, gap)
     == squared_distance(a, c)
       - squared_distance(b, d)
@@ -270,9 +274,7 @@ pub proof fn kite_has_no_parallel_sides(a: Pair, b: Pair, c: Pair, d: Pair) {
   require quadrilateral_is(:kite, a, b, c, d)
   claim not are_sides_parallel(a, b, c, d), not are_sides_parallel(b, c, d, a)
 
-  starts_anywhere(a, b, c, d)
   bisecting_diagonals(a, b, c, d)
-  if share_midpoint(a, c, b, d) { parallelogram_facts(a, b, c, d) }
   if squared_distance(a, b) == squared_distance(b, c)
       and squared_distance(c, d) == squared_distance(d, a) {
     kite_sides(a, b, c, d)

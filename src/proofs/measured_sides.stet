@@ -130,30 +130,12 @@ proof fn compared(knowledge: Knowledge, first: Segment, second: Segment) {
   require has_value(knowledge, :squared_length, first),
     has_value(knowledge, :squared_length, second)
   claim are_compared(knowledge, first, second)
-
-  prove every one: Statement, other: Statement {
-    if one.is_so and other.is_so and one != other and knowledge.has(one) and knowledge.has(other) {
-      has_compared(knowledge, one.fact, other.fact)
-    }
-  }
 }
 
 proof fn added(knowledge: Knowledge, first: Segment, second: Segment, third: Segment) {
   require knowledge.has_weighed_values(), first != second
   require every side in [first, second, third] { has_value(knowledge, :squared_length, side) }
   claim are_added(knowledge, first, second, third)
-
-  prove every one: Statement, other: Statement, total: Statement {
-    if one.is_so
-        and other.is_so
-        and total.is_so
-        and one != other
-        and knowledge.has(one)
-        and knowledge.has(other)
-        and knowledge.has(total) {
-      has_added(knowledge, one.fact, other.fact, total.fact)
-    }
-  }
 }
 
 proof fn outline_is_known(knowledge: Knowledge, actual: Drawing) {

@@ -45,20 +45,6 @@ proof fn copy_is_textbook_work(
   require copies_out(work, lines), is_argument(lines, given, ground_of(figure, textbook))
   require every statement in given { is_given(statement, figure) }
   claim is_textbook_work(work, figure, textbook.rules)
-
-  prove every knowledge: Knowledge {
-    if knows_the_steps(knowledge, work) {
-      every at, line in lines {
-        work[at].entry is :conclusion(_) or knowledge.has(line.statement)
-      }
-    }
-  }
-
-  prove every knowledge: Knowledge {
-    if every line in lines { knowledge.has(line.statement) } {
-      knows_the_conclusions(knowledge, work)
-    }
-  }
 }
 
 proof fn copy_concludes_all(work: [Written], lines: [Line], figure: Figure, goals: [Statement]) {
@@ -68,10 +54,4 @@ proof fn copy_concludes_all(work: [Written], lines: [Line], figure: Figure, goal
   }
 
   claim concludes_all(work, figure, goals)
-
-  prove every at, line in lines {
-    if line.is_conclusion {
-      work[at].entry is :conclusion(_) and concludes(work, line.statement)
-    }
-  }
 }

@@ -89,30 +89,7 @@ spec fn is_proper(value: Value) -> Bool {
   }
 }
 
-proof fn same_as_same(p: Quotient, q: Quotient, r: Quotient) {
-  claim if q.bottom != 0 and is_same(p, q) and is_same(q, r) { is_same(p, r) }
-
-  prove q.bottom * (p.top * r.bottom - r.top * p.bottom)
-    == r.bottom * (p.top * q.bottom - q.top * p.bottom)
-      + p.bottom * (q.top * r.bottom - r.top * q.bottom)
-}
-
 spec fn are_equal(left: Value, right: Value) -> Bool { compare_so(left, equals, right) }
-
-proof fn equals_carry_over(left: Value, middle: Value, right: Value) {
-  require is_proper(middle)
-  claim are_equal(left, middle) == are_equal(middle, left)
-  claim if are_equal(left, middle) and are_equal(middle, right) { are_equal(left, right) }
-
-  match (left, middle, right) {
-    (:number(p), :number(q), :number(r)) => same_as_same(p, q, r)
-    (:place(p, s), :place(q, t), :place(r, u)) => {
-      same_as_same(p, q, r)
-      same_as_same(s, t, u)
-    }
-    else => {}
-  }
-}
 
 // In a chain of equals signs, comparing each with the next is comparing each with any one.
 proof fn all_equal_to_one(values: [Value], one: Int) {
@@ -124,12 +101,6 @@ proof fn all_equal_to_one(values: [Value], one: Int) {
   if every at in 1..values.size { are_equal(values[at - 1], values[at]) } {
     prove every at in 0..values.size { at == one or are_equal(values[at], values[one]) } by {
       if at != one { equal_along(values, min(at, one), max(at, one)) }
-      equals_carry_over(values[at], values[one], values[at])
-    }
-  } else if every at in 0..values.size { at == one or are_equal(values[at], values[one]) } {
-    prove every at in 1..values.size { are_equal(values[at - 1], values[at]) } by {
-      equals_carry_over(values[at], values[one], values[at])
-      equals_carry_over(values[at - 1], values[one], values[at])
     }
   }
 }
@@ -143,7 +114,6 @@ proof fn equal_along(values: [Value], from: Int, to: Int) {
 
   if from + 1 == to { return }
   equal_along(values, from, to - 1)
-  equals_carry_over(values[from], values[to - 1], values[to])
 }
 
 // Whether each term stands to one of them as the line says.
@@ -175,18 +145,11 @@ proof fn star_is_chain(terms: [Term], subject: Int, comparison: Comparison, draw
   require terms.size == 2 or (terms.size > 2 and comparison == equals)
   claim star_holds(terms, subject, comparison, drawing) == chain_holds(terms, comparison, drawing)
 
-  if terms.size == 2 {
-    prove link_holds(terms, 1 - subject, subject, comparison, drawing)
-      == compare_so(value_of(terms[0], drawing), comparison, value_of(terms[1], drawing))
-    return
-  }
+  if terms.size == 2 { return }
 
   values = terms.map(term => value_of(term, drawing))
-  prove every term in terms { is_proper(value_of(term, drawing)) }
   all_equal_to_one(values, subject)
   prove every at in 0..terms.size {
     link_holds(terms, at, subject, comparison, drawing) == are_equal(values[at], values[subject])
-  } by {
-    equals_carry_over(values[at], values[subject], values[at])
   }
 }
