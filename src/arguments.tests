@@ -273,7 +273,7 @@ test "every sound argument of three usual steps for a kind of quadrilateral is a
   expect search.expect_accepted(3, shapes_of(:quadrilaterals)) == 621
 }
 
-test "so is every one of two steps, for or against a kind, even if one says that it's concave" {
+test "every sound argument of two steps for or against a kind is accepted, concave ones too" {
   set_time_limit(120s)
   facts = usual_comparisons() + [related(:crossing, :ac, :bd)]
   search = Search(:quadrilaterals, facts, quadrilaterals())

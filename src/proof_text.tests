@@ -128,7 +128,7 @@ test "the right reason or working stands beside each line, for a figure of each 
   expect_each_proof_printed_rightly(read_figure(each(assorted)))
 }
 
-test "and for any small figure" (sketch: Sketch) {
+test "the right reason or working stands beside each line of any naming" (sketch: Sketch) {
   set_time_limit(120s)
   figure = figure_of(sketch.points()) else return
   expect_printed_rightly(

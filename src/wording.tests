@@ -28,7 +28,7 @@ test "whatever a proof can say reads back as the same statement" {
   }
 }
 
-test "so does every statement that has no value in it, whether or not a proof could say it" {
+test "every statement with no value in it reads back, whether or not a proof could say it" {
   figure = read_figure("D(0,0) X(5,0) A(3,3) C(0,2)")
   for first in Segment.all {
     for second in Segment.all {
@@ -44,7 +44,13 @@ test "so does every statement that has no value in it, whether or not a proof co
   }
 }
 
-test "and every value" (first: Segment, second: Segment, top: Int, bottom: Int, is_so: Bool) {
+test "every value reads back" (
+  first: Segment,
+  second: Segment,
+  top: Int,
+  bottom: Int,
+  is_so: Bool,
+) {
   figure = read_figure("D(0,0) X(5,0) A(3,3) C(0,2)")
   (above, below) = (Integer.from_int(top), Integer.from_int(bottom))
   ratio = divide(above, below) else return
@@ -60,7 +66,7 @@ test "and every value" (first: Segment, second: Segment, top: Int, bottom: Int, 
   }
 }
 
-test "and every conclusion" {
+test "every conclusion reads back" {
   figure = read_figure(each("D(0,0) X(5,0) A(3,3) C(0,2)", "X(0,0) Y(0,-1) Z(3,5)"))
   family = figure.family()
   var stated = Shape.all.filter(shape => shape.is_kind_of(family.shape)).map(shape => is_a(shape))
