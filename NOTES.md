@@ -6,6 +6,7 @@ The spec leaves these open. Each says what the program does until the owner deci
 - **Is a parallelogram a trapezoid, and is a rhombus a kite?** No to both. So a trapezoid's proof has to show that one pair of sides isn't parallel, and a kite's that its sides aren't all equal. A kite may be concave.
 - **May a student assume that the outline is a triangle or a quadrilateral?** Yes, as textbooks do, but only once the program has checked that no sides cross and no three points are in a row.
 - **Does a true comparison count without its values,** as in `slope AB = slope CD`? Yes. It's a true claim about slopes.
+- **How unusual may a sound argument be?** The spec doesn't say which theorems a student may use unstated. Any that's in src/theorems/reviewed.txt, even one that a class may not have met, such as that opposite right angles and equal diagonals make a rectangle. An argument that needs another is marked as unproved.
 - **Must a student who names a figure also rule out the more special kinds?** No, unless the exercise asks, as in `show parallelogram, not rectangle`. The model proof does rule them out.
 
 ## Rules that always hold
@@ -14,7 +15,10 @@ The spec leaves these open. Each says what the program does until the owner deci
 3. The name given to a figure is right, and no more specific name fits it.
 4. A crossed outline, or one with three points in a row, is never called a triangle or a quadrilateral of any kind.
 5. An exercise has the shape that was asked for and nothing more special: a plain parallelogram is never a rectangle or a rhombus.
-6. The model proof would itself earn full credit.
+6. Every exercise has a model proof, which would itself earn full credit.
+7. Work never gets 3 or 4 marks if its conclusion is missing, false or beside the point.
+8. Every value, reason and working that's printed is right.
+9. A line is never read as saying more than it does.
 
 ## Other rules
 - A step that's partly false, such as a chain with one wrong link, counts for nothing.

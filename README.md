@@ -54,16 +54,35 @@ Lines may be numbered, and ², ≠, ×, ∥, ⊥ and ∴ work too.
 | 2 | enough true steps without the conclusion, or the conclusion with too few |
 | 1 | the conclusion alone, or only some true step |
 
-Steps are enough when the usual textbook theorems lead from them to the conclusion. The student needn't cite those, which are in src/theorems.stet and src/theorems/. A valid argument that needs some other theorem is marked as unproved.
+Steps are enough when the usual textbook theorems lead from them to the conclusion. The student needn't cite those, which are listed in src/theorems/reviewed.txt. A valid argument that needs some other theorem is marked as unproved.
 
 ## What's proved
-These are proved for all points, against the definitions in src/geometry.stet and src/meaning.stet.
+These are proved for all points, against the definitions in src/geometry.stet and src/meaning.stet. They're about what a line says once it's been read, and before it's printed. They cover the runs that finish: that every run does is only tested.
 
-- Work gets 3 or 4 marks only if its reasons leave no counterexample. Any points that bear out the true steps have the shape that was asked for, provided that they make a real triangle or quadrilateral when the exercise's own do. The same goes for any conclusion that's marked right, and 4 marks need every line right.
-- Every theorem that marking or a model proof uses is true.
-- A step that could be read is marked right exactly when it's true.
+**Marks**
+- Work gets 3 or 4 marks only if its reasons leave no counterexample. Any points that bear out the true steps have the shape that was asked for, provided that they make a real triangle or quadrilateral when the exercise's own do. The same goes for any conclusion that's marked right.
+- It gets 3 or 4 only if it also has a conclusion, none of its conclusions is false, and together they imply what was asked. It gets 2 only with such reasons or such conclusions, and 4 exactly when it has at least 3 and every line is right.
+- It does get 4 if every line is true, the program's theorems lead from the steps to each conclusion, and the conclusions state what was asked.
+- A step that could be read is marked right exactly when it's true. A line is marked wrong only if something in it is false, and unproved only if it's true.
+- Once a comparison's terms and signs have been picked out, as in `AB^2 + BC^2 = AC^2 = 25`, it's taken to say no more and no less than they do.
+
+**Names and model proofs**
 - The kind that's found for a figure is right, and no more specific one fits. A crossed outline, or one with three points in a row, has no kind.
+- Every theorem that marking or a model proof uses is true.
+- Every figure, and every task that's accepted, has a model proof, which earns 4 marks if its lines are handed in. Part of this proof is a search that the build runs, over every way that the sides could compare.
+- Every line of a model proof is true, and so is every measurement and fact in a hint or after "In fact".
 
-**Checked on every call:** `new` draws at random until the figure has the requested shape and no other special one, so a plain parallelogram is never a rectangle or a rhombus. That check is proved. That the drawing ends is only tested.
+**Checked on every call**
+- `new` draws at random until the figure has the requested shape and no other special one, so a plain parallelogram is never a rectangle or a rhombus. That check is proved.
+- Reducing a fraction leaves no remainder. The true values above rest on this check, since the library's gcd isn't proved.
 
-**Only tested:** reading and printing text, including the wording of each reason; that good arguments do get their marks; whether a conclusion answers the question; the hints; and that a model proof is always found, has the right values and earns full marks.
+**Only tested**
+- Reading text: points, numbers, terms and signs, lines such as `AB is parallel to CD`, and conclusions. Generated spellings are read as they were meant, and in a sample of each form of line, no added word is skipped.
+- Printing text. Each statement reads back as itself, so a printed model proof earns full marks too. The working or reason beside each line is compared with plain arithmetic, and each theorem's English with a list that was read against it.
+- That sound arguments other than the model's get their marks. A search finds none refused among:
+  - all that compare a triangle's sides with one another, by right angles, equal lengths or sums of squares;
+  - those of up to three usual steps for a kind of quadrilateral, or up to two against one. The usual steps say whether opposite sides are parallel, neighboring sides are perpendicular or any two sides are equal, and whether the diagonals are perpendicular, are equal or bisect each other.
+
+  Beyond those, some sound arguments are marked as unproved. One is that `AB ⊥ BC`, `AB^2 != BC^2` and `AC^2 = BD^2` rule out a kite.
+- That a more special conclusion answers the task, and that work which falls short gets its 1 or 2 marks.
+- That a hint is enough and has nothing to spare, and that fractions are in lowest terms.
