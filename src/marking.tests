@@ -44,6 +44,11 @@ test "an isosceles triangle's base angles needn't be shown to be acute" {
   expect grade_of("0,0 4,0 2,5; show acute; AC^2 = BC^2; AB^2 + BC^2 > AC^2; so acute") == :unproved
 }
 
+test "a step counts when its bracket touches the word before it" {
+  steps = "midpoint(AC) is (2, 4); midpoint(BD) is (2, 4); slope(AC) is 2; slope(BD) is -1/2"
+  expect grade_of("{rhombus}; {steps}; so rhombus") == :full
+}
+
 test "the conclusion may come first" {
   expect grade_of("{rhombus}; ABCD is a rhombus; {equal_sides}") == :full
 }
