@@ -1,5 +1,6 @@
 import ./read_points { read_figure }
 import ./samples { Sketch, figure_of }
+import ./sheets { read_sheet }
 
 // PS is vertical and PQ is horizontal. The other sides' slopes are -3/2 and 1/3.
 const trial_points = "P(0,0) Q(5,0) R(3,3) S(0,2)"
@@ -190,16 +191,38 @@ table Sign    | symbol: Str | order: Order | is_so: Bool {
   at_most     | "<="        | :greater     | false
 }
 
+// Takes out every space but those between a letter and a word.
+fn cramped(line: Str) -> Text {
+  var text = ""
+  for word in line.words() {
+    follows_letter = text.bytes.last() is some(last) and last.is_letter()
+    if follows_letter and (word[0] is 'a'..='z' or word == "Slope") { text.push(' ') }
+    text.add(word)
+  }
+
+  text
+}
+
+// The line goes through a sheet, as a student's does. If nothing is `meant`, it must be unread.
+fn expect_on_sheet(line: Str, meant: List<Statement>?) {
+  for written in read_sheet("{scrambled()}\n{line}\n{cramped(line)}\n1. So {line}.").work {
+    if meant is some(stated) {
+      expect written.entry == :step(stated)
+    } else {
+      expect written.entry is :unreadable(_)
+    }
+  }
+}
+
 // `link_terms` is proved, so this leaves only the spelling of the terms and signs to go wrong.
 fn expect_read_as(parts: [Spelled], sign: Sign) {
-  line = scanning.normalized(parts.map(((text, _)) => copy text).join(" {sign.symbol} "))
+  line = parts.map(((text, _)) => copy text).join(" {sign.symbol} ")
   comparison = Comparison { order: sign.order, is_so: sign.is_so }
   meant: List<Statement>? = link_terms(parts.map(((_, term)) => copy term), comparison) catch _ {
     none
   }
 
-  read: List<Statement>? = read_step(line, scrambled()) catch _ { none }
-  expect read == meant
+  expect_on_sheet(line, meant)
 }
 
 test "terms and signs are read as they were meant, however they're spelled" (picks: [Pick; 3]) {
@@ -228,8 +251,8 @@ test "each way to relate two segments is read as it was meant" {
       (one, other) =
         (Name { segment: first, is_backward: false }, Name { segment: second, is_backward: true })
       for (words, relation, is_so) in wordings {
-        expect read_step(scanning.normalized("{one.text()} {words} {other.text()}"), scrambled())
-          == [related(relation, first, second).only_if(is_so)]
+        meant = related(relation, first, second).only_if(is_so)
+        expect_on_sheet("{one.text()} {words} {other.text()}", [meant])
       }
     }
   }
