@@ -144,11 +144,14 @@ fn after_word(line: Str, words: [Str]) -> Str? {
 
 const separators = ascii_set(" ,:")
 const step_symbols = ascii_set("=<>|^")
+const word_breaks = ascii_set_where(c => c is not 'a'..='z')
 
 const step_words: List<Text> = [
   "slope", "midpoint", "parallel", "perpendicular", "cross", "crosses",
 ]
 
+// A word ends where the step reader would end it, as at the bracket in "slope(AB)".
 fn looks_like_step(line: Str) -> Bool {
-  line.find_in(step_symbols) is not none or line.words().any(word => step_words.has(word))
+  line.find_in(step_symbols) is not none
+    or line.split_in(word_breaks).any(word => step_words.has(word))
 }
