@@ -49,6 +49,10 @@ test "a step counts when its bracket touches the word before it" {
   expect grade_of("{rhombus}; {steps}; so rhombus") == :full
 }
 
+test "a numbered task is still the task" {
+  expect grade_of("{square}; 1. Show that ABCD is a rhombus.; {equal_sides}; so rhombus") == :full
+}
+
 test "the conclusion may come first" {
   expect grade_of("{rhombus}; ABCD is a rhombus; {equal_sides}") == :full
 }
