@@ -72,6 +72,18 @@ const forms: List<Text> = [
   "A , B and C are not collinear",
 ]
 
+test "numbering every line changes nothing that a sheet says" {
+  points = each("0,0 4,0 5,2 1,2", "A(0, 0) B(4, 0) C(5, 2) D(1, 2)")
+  task = each("Show that ABCD is a parallelogram.", "prove not a kite", "so kite")
+  lines: List<Text> = ["{points}", "{task}"] + forms
+  ending = each(". ", ") ", ".\t")
+  labeled = List.filled_by(lines.size, at => "{at + 1}{ending}{lines[at]}")
+  (plain, numbered) = (read_sheet(lines.join("\n")), read_sheet(labeled.join("\n")))
+  expect numbered.exercise.figure == plain.exercise.figure
+  expect numbered.exercise.asked == plain.exercise.asked
+  expect numbered.work.map(written => written.entry) == plain.work.map(written => written.entry)
+}
+
 fn entry_for(tokens: [Str]) -> Entry {
   read_sheet("0,0 4,0 5,2 1,2\n{tokens.join(" ")}").work[0].entry
 }
