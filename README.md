@@ -43,7 +43,7 @@ The first line has the points, in order round the outline. The next may say what
 | squared lengths | `AB^2 = 25`, `AB^2 = BC^2 = CD^2`, `AC^2 != BD^2`, `AB^2 + BC^2 = 50`, `AB^2 + BC^2 < AC^2` |
 | conclusions | `So ABCD is a rhombus but not a square`, `therefore right isosceles`, `ABCD is not a quadrilateral`, `A, B and C are collinear` |
 
-Lines may be numbered, and ², ≠, ×, ∥, ⊥ and ∴ work too.
+Any line may begin with a number such as `1. ` or `1) `, and ², ≠, ×, ∥, ⊥ and ∴ work too.
 
 **Triangles** are acute, right or obtuse, and scalene or isosceles. No whole-number points make an equilateral one. **Quadrilaterals** are a square, rectangle, rhombus, parallelogram, isosceles trapezoid, right trapezoid, trapezoid, kite or irregular quadrilateral.
 

@@ -59,23 +59,23 @@ pub type Entry =
 pub data Written { line_number: Int, text: Text, entry: Entry }
 pub data Sheet { exercise: Exercise, work: List<Written> }
 
-data Line { number: Int, text: Str }
+// `text` is as it was written, and `plain` is normalized and has no label.
+data Line { number: Int, text: Str, plain: Text }
 
 // Fails if the exercise is at fault. A fault in the student's work is for the marker to point out.
 pub fn read_sheet(text: Str) -> Sheet {
   lines = content_lines(text)
   first = lines.first() else fail Unreadable("the sheet is empty, and should begin with the points")
-  figure = read_figure(first.text) catch e { fail Unreadable("line {first.number}: {e.why}") }
+  figure = read_figure(first.plain) catch e { fail Unreadable("line {first.number}: {e.why}") }
   var asked: List<Statement>? = none, work = List<Written>()
   for at, line in lines[1..] {
-    plain = normalized(line.text)
-    if at == 0 and after_word(plain, ["show", "prove"]) is some(task) {
+    if at == 0 and after_word(line.plain, ["show", "prove"]) is some(task) {
       asked = read_task(task, figure) catch e { fail Unreadable("line {line.number}: {e.why}") }
     } else {
       work.push(Written {
         line_number: line.number,
         text: line.text,
-        entry: read_entry(plain, figure),
+        entry: read_entry(line.plain, figure),
       })
     }
   }
@@ -88,7 +88,9 @@ fn content_lines(text: Str) -> List<Line> {
   var lines = List<Line>()
   for at, line in text.trim_prefix("\u{feff}").lines() {
     content = line.cut('#').0.trim()
-    if not normalized(content).is_blank() { lines.push(Line { number: at + 1, text: content }) }
+    plain = normalized(content)
+    if plain.is_blank() { continue }
+    lines.push(Line { number: at + 1, text: content, plain: without_number(plain.trim()) })
   }
 
   lines
@@ -114,8 +116,8 @@ fn read_task(task: Str, figure: Figure) -> List<Statement> {
 }
 
 fn read_entry(plain: Str, figure: Figure) -> Entry {
-  unnumbered = without_number(plain.trim()).trim_suffix(".")
-  said = after_word(unnumbered, ["so", "therefore", "hence", "thus"]) else unnumbered
+  sentence = plain.trim_suffix(".")
+  said = after_word(sentence, ["so", "therefore", "hence", "thus"]) else sentence
   {
     if looks_like_step(said) {
       :step(read_step(said, figure))
