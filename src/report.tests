@@ -1,10 +1,12 @@
 import ./marking { mark }
 import ./sheets { read_sheet }
 
-fn report_on(line: Str) -> Text {
-  sheet = read_sheet("P(0,0) Q(5,0) R(3,3) S(0,2)\n{line}")
+fn report_for(text: Str) -> Text {
+  sheet = read_sheet(text)
   report(sheet, mark(sheet))
 }
+
+fn report_on(line: Str) -> Text { report_for("P(0,0) Q(5,0) R(3,3) S(0,2)\n{line}") }
 
 test "a false line is answered with the values that it's about" {
   expect report_on("PQ || RS").contains("In fact slope PQ = 0 and slope RS = 1/3.")
@@ -21,4 +23,16 @@ test "a false line is answered with the values that it's about" {
 test "a student's text can't move the cursor" {
   expect not report_on("\u{1b}[2J\rMarks: 4 out of 4").bytes
     .any(byte => byte == 0x1b or byte == '\r')
+}
+
+const more_than_asked = "0,0 4,0 2,5\nshow isosceles\nso acute isosceles"
+
+test "the hint is enough for a conclusion that says more than was asked" {
+  expect report_for(more_than_asked)
+    .contains("The steps would be enough with AB^2 = 16, BC^2 = 29 and AC^2 = 29.")
+}
+
+test "a conclusion that's marked as unproved isn't then said to be proved" {
+  marked = report_for("{more_than_asked}\nAC^2 = BC^2 = 29")
+  expect marked.contains("UNPROVED") and not marked.contains("prove the conclusion")
 }
