@@ -1,5 +1,10 @@
+import ./checking { Quantity, measure }
 import ./marking { mark }
+import ./samples { Sketch, figure_of }
+import ./shapes { Shape }
 import ./sheets { read_sheet }
+import ./statements { is_a }
+import ./wording { worded }
 
 fn report_for(text: Str) -> Text {
   sheet = read_sheet(text)
@@ -35,4 +40,35 @@ test "the hint is enough for a conclusion that says more than was asked" {
 test "a conclusion that's marked as unproved isn't then said to be proved" {
   marked = report_for("{more_than_asked}\nAC^2 = BC^2 = 29")
   expect marked.contains("UNPROVED") and not marked.contains("prove the conclusion")
+}
+
+// The steps that a report says would be enough, one to a line.
+fn advice_in(marked: Str) -> Text {
+  rest = marked.cut_text("The steps would be enough with ").1 else return ""
+  var steps = rest.cut('\n').0.replace(" and ", "\n")
+
+  // A midpoint has a comma of its own, which a number follows.
+  for start in ["slope", "midpoint", "A", "B", "C", "D"] {
+    steps = steps.replace(", {start}", "\n{start}")
+  }
+
+  steps
+}
+
+test "true work that follows the report's advice gets full marks" (
+  sketch: Sketch,
+  picks: [u8; 2],
+  taken: (Quantity, u8),
+) {
+  set_time_limit(120s)
+  figure = figure_of(sketch.points()) else return
+  family = figure.family()
+  shapes = Shape.all.filter(shape => shape.is_kind_of(family.shape) and shape != family.shape)
+  [task, other] = picks.map(
+    pick => worded(as_it_is(is_a(shapes[Int(pick) % shapes.size]), figure), figure)
+  ) else panic("there are two picks")
+  segments = family.segments()
+  step = worded(measure(taken.0, segments[Int(taken.1) % segments.size], figure), figure)
+  work = "{figure}\nshow {task}\n{step}\nso {task}\nso {other}"
+  expect report_for("{work}\n{advice_in(report_for(work))}").contains("Marks: 4 out of 4.")
 }
