@@ -27,6 +27,7 @@ The spec leaves these open. Each says what the program does until the owner deci
 - A conclusion such as "not an acute, isosceles triangle" isn't read, since the "not" may cover both. It needs a second "not", or a "but".
 - The order of the lines doesn't matter, and a conclusion is never a reason for another.
 - Conclusions answer the task if together they imply it, as "square" does "show rhombus". One false conclusion spoils the rest.
+- A hint is enough for the task and for every true conclusion that the student drew, even one that says more than was asked.
 - A triangle's most specific name gives both its angles and its sides, as in "acute isosceles". A quadrilateral of no special kind is "irregular", whether or not it's concave.
 - If the points make no figure, the answer to a naming task is "not a triangle" or "not a quadrilateral", and it needs a reason too.
 - An exercise is refused if a point is repeated, or if it asks to show something false or only what's given.

@@ -24,7 +24,7 @@ pub const full_marks = 4
 
 pub table Grade   | marks: Int | comment: Str {
   full            | 4          | "The conclusion is right, and the steps prove it."
-  with_slips      | 3          | "The true steps prove the conclusion, but another line needs mending."
+  with_slips      | 3          | "The conclusion is right, and the true steps prove what was asked, but a line needs mending."
   unconcluded     | 2          | "The true steps are enough, but the conclusion is missing, wrong or too general."
   unproved        | 2          | "The conclusion is right, but the true steps aren't enough to prove it."
   bare_conclusion | 1          | "The conclusion is right, but no true step supports it."

@@ -24,12 +24,25 @@ pub fn report(sheet: Sheet, marking: Marking) -> Text {
   }
 
   text.add("\nMarks: {marking.grade.marks} out of {full_marks}. {marking.grade.comment}\n")
-  if marking.reasons is not :enough {
-    needed = still_needed(figure, true_steps(sheet), sheet.exercise.goals())
+  unproved = unproved_conclusions(sheet.work, marking.verdicts)
+  if marking.reasons is not :enough or not unproved.is_empty() {
+    needed = still_needed(figure, true_steps(sheet), sheet.exercise.goals() + unproved)
     text.add("The steps would be enough with {all_worded(needed, figure)}.\n")
   }
 
   "{text}\n{answer_text(sheet.exercise)}"
+}
+
+// These are all true, and may say more than was asked.
+fn unproved_conclusions(work: [Written], verdicts: [Verdict]) -> List<Statement> {
+  var unproved = Set<Statement>()
+  for at, written in work {
+    if verdicts[at] is :unsupported(_) and written.entry is :conclusion(stated) {
+      unproved.extend(stated)
+    }
+  }
+
+  unproved.keys()
 }
 
 fn task_text(exercise: Exercise) -> Text {
