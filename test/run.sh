@@ -52,5 +52,19 @@ expect_text out 'ABCD is a right trapezoid.'
 expect_exit 1 "$PROGRAM" mark long
 expect_text out 'Marks: 2 out of 4.'
 
+# Marks one line made of a start, 400,000 copies of a piece and an end. That takes about a second,
+# so the limit is only reached if the time grows faster than the line.
+expect_quick() {
+  {
+    printf '0,0 4,3 4,8 0,5\nshow rhombus\n%s' "$1"
+    yes "$2" | head -n 400000 | tr -d '\n'
+    echo "$3"
+  } > wide
+  expect_exit 1 timeout 30 "$PROGRAM" mark wide
+  expect_text out "Marks: $4 out of 4."
+}
+
+expect_quick 'so ' 'rhombus, ' 'rhombus' 1
+
 expect_exit 0 "$PROGRAM" --help
 expect_text out usage
