@@ -64,6 +64,14 @@ expect_quick() {
   expect_text out "Marks: $4 out of 4."
 }
 
+# Each part of a line that can be repeated.
+expect_quick 'AB^2' ' = 25' '' 1
+expect_quick 'AB^2 = ' '0' '25' 1
+expect_quick 'AB^2 =' ' ' '25' 1
+expect_quick 'so ' 'a ' 'rhombus' 1
+expect_quick 'so ' 'not kite but ' 'rhombus' 1
+expect_quick 'so rhombus' ' and not kite' '' 1
+expect_quick 'so A' ', B' ' are collinear' 0
 expect_quick 'so ' 'rhombus, ' 'rhombus' 1
 
 expect_exit 0 "$PROGRAM" --help
