@@ -35,7 +35,7 @@ fn read_kinds(clause: Str, figure: Figure) -> List<Statement> {
   for part in clause.replace(" and ", ",").split(',') {
     if part.is_blank() { continue }
     statement = read_kind(part.trim(), figure)
-    if statement.is_so and stated.any(earlier => not earlier.is_so) {
+    if statement.is_so and stated.last() is some(previous) and not previous.is_so {
       fail Unreadable("it isn't clear how far the \"not\" reaches, so repeat it or write \"but\"")
     }
 
