@@ -106,6 +106,11 @@ test "nor about points in a row" {
   expect grade_of("{row}; slope AB = slope AC = undefined; so A, B and C are collinear") == :full
 }
 
+test "midpoints or slopes can show that an outline is crossed" {
+  step = each("midpoint BC = midpoint AD = (2, 3/2)", "slope AC = slope BD = undefined")
+  expect grade_of("0,0 4,0 0,3 4,3; {step}; so not a quadrilateral") == :full
+}
+
 test "the model proof earns full marks" (sketch: Sketch) {
   figure = figure_of(sketch.points()) else return
   expect mark(read_sheet("{figure}\n{answer_text(Exercise(figure, none))}")).grade == :full
