@@ -7,7 +7,9 @@ import ./figures { Family, Segment }
 import ./read_points { read_figure }
 import ./reasoning { Textbook }
 import ./shapes { Shape }
-import ./statements { Order, Statement, is_a, parallel, perpendicular, related, same_length, sum }
+import ./statements {
+  Order, Relation, Statement, is_a, parallel, perpendicular, related, same_length, sum,
+}
 import ./wording { all_worded }
 
 data Spot { x: F64, y: F64 }
@@ -43,6 +45,28 @@ fn order_of(gap: F64) -> Order {
   if is_zero(gap) { :equal } else if gap < 0.0 { :less } else { :greater }
 }
 
+fn have_one_middle(first: Segment, second: Segment, corners: [Spot]) -> Bool {
+  (p, q) = (corners[Int(first.from)], corners[Int(first.to)])
+  (r, s) = (corners[Int(second.from)], corners[Int(second.to)])
+  is_zero(p.x + q.x - r.x - s.x) and is_zero(p.y + q.y - r.y - s.y)
+}
+
+// Whether the line through one segment has an end of the other on each side.
+fn parts_ends(line: Segment, other: Segment, corners: [Spot]) -> Bool {
+  (start, u) = (corners[Int(line.from)], along(line, corners))
+  sides = [other.from, other.to].map(end => {
+    spot = corners[Int(end)]
+    order_of(u.x * (spot.y - start.y) - u.y * (spot.x - start.x))
+  })
+
+  sides.has(:less) and sides.has(:greater)
+}
+
+fn is_figure(corners: [Spot]) -> Bool {
+  if corners.size == 3 { return not is_zero(cross(:ab, :bc, corners)) }
+  left_turns(corners) is some(turns) and turns != 2
+}
+
 fn is_so_of(statement: Statement, corners: [Spot]) -> Bool {
   statement.is_so == match statement.fact {
     :related(:perpendicular, first, second) => is_zero(dot(first, second, corners))
@@ -52,8 +76,10 @@ fn is_so_of(statement: Statement, corners: [Spot]) -> Bool {
       squared(first, corners) + squared(second, corners) - squared(third, corners)
     ) == order
     :related(:parallel, first, second) => is_zero(cross(first, second, corners))
-    :related(:same_midpoint, :ac, :bd) => quadrilateral_kind(corners).is_kind_of(:parallelogram)
-    :related(:crossing, :ac, :bd) => left_turns(corners) is some(0 | 4)
+    :related(:same_midpoint, first, second) => have_one_middle(first, second, corners)
+    :related(:crossing, first, second) =>
+      parts_ends(first, second, corners) and parts_ends(second, first, corners)
+    :shape(_) if not is_figure(corners) => false
     :shape(shape) if corners.size == 3 => triangle_kind(corners).is_kind_of(shape)
     :shape(shape) => quadrilateral_kind(corners).is_kind_of(shape)
     else => panic("the search has no such step")
@@ -151,11 +177,24 @@ fn quadrilaterals() -> List<List<Spot>> {
 fn outlines_through(a: Spot, b: Spot, c: Spot, d: Spot) -> List<List<Spot>> {
   var found = List<List<Spot>>()
   for outline in [[a, b, c, d], [a, c, b, d], [a, b, d, c]] {
-    if left_turns(outline) is none | some(2) { continue }
+    if not is_figure(outline) { continue }
     for start in 0..4 {
       turned = copy outline[start..] + outline[..start]
       found += [turned, turned.reversed()]
     }
+  }
+
+  found
+}
+
+// Different points on tiny paper, which needn't make a figure.
+fn any_points(family: Family) -> List<List<Spot>> {
+  paper = List.filled_by(16, at => Spot { x: F64(at / 4), y: F64(at % 4) })
+  var found: List<List<Spot>> = [[]]
+  for _ in family.vertices {
+    found = found.flat_map(
+      placed => paper.filter(spot => not placed.has(spot)).map(spot => copy placed + [spot])
+    )
   }
 
   found
@@ -225,10 +264,13 @@ fn Search.expect_accepted(self, longest: Int, goals: [Statement]) -> Int {
   textbook = Textbook(@family)
   outline = is_a(@family.shape)
   var found = List<(List<Statement>, Statement)>(), refused = List<Text>()
-  open = goals.filter(goal => goal.fact != outline.fact)
+  open = goals.filter(goal => 0 < @cases.count(case => case.has(goal)) < @cases.size)
   @extend([], 0, longest, List.filled_by(@cases.size, at => at), open, edit found)
   for (steps, goal) in found {
-    if not textbook.deduce([outline] + steps).has(goal) {
+    // The outline isn't given to a student whose points make none.
+    is_given = @is_sound(steps, outline)
+    premises = if is_given { [outline] + steps } else { copy steps }
+    if not textbook.deduce(premises).has(goal) {
       refused.push("{all_worded(steps, figure)}, so {all_worded([goal], figure)}")
     }
   }
@@ -278,4 +320,24 @@ test "every sound argument of two steps for or against a kind is accepted, conca
   facts = usual_comparisons() + [related(:crossing, :ac, :bd)]
   search = Search(:quadrilaterals, facts, quadrilaterals())
   expect search.expect_accepted(2, with_denials(shapes_of(:quadrilaterals))) == 267
+}
+
+// Every way to compare two different segments.
+fn all_comparisons(family: Family) -> List<Statement> {
+  var facts = List<Statement>()
+  segments = family.segments()
+  for at, first in segments {
+    for second in segments[at + 1..] {
+      facts += Relation.all.map(relation => related(relation, first, second))
+    }
+  }
+
+  facts
+}
+
+test "every one step that shows that the points make no figure is accepted" {
+  set_time_limit(120s)
+  (family, count) = each((Family.triangles, 3), (Family.quadrilaterals, 17))
+  search = Search(family, all_comparisons(family), any_points(family))
+  expect search.expect_accepted(1, [is_a(family.shape).denied()]) == count
 }
