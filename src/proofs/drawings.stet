@@ -186,6 +186,17 @@ pub proof fn convex_outlines() {
   }
 }
 
+pub proof fn crossed_outlines() {
+  claim every drawing: Drawing {
+    Drawing { a, b, c, d, .. } = drawing
+    if is_quadrilateral(a, b, c, d) {
+      cross(a.to(c), b.to(d)) != 0 and not share_midpoint(a, b, c, d)
+    }
+  } by {
+    euclid.parallel_diagonals(drawing.a, drawing.b, drawing.c, drawing.d)
+  }
+}
+
 pub spec fn kite_facts(a: Pair, b: Pair, c: Pair, d: Pair) -> Bool {
   2 * dot(a.to(c), b.to(d))
       == squared_distance(b, c)

@@ -240,6 +240,16 @@ pub proof fn diagonals_cross(a: Pair, b: Pair, c: Pair, d: Pair) {
   prove area(b, d, a) == area(d, a, b) and area(b, d, c) == -area(b, c, d)
 }
 
+// If the diagonals are parallel, the outline turns opposite ways at opposite corners, and so
+// crosses itself. They are parallel if two opposite sides share a midpoint.
+pub proof fn parallel_diagonals(a: Pair, b: Pair, c: Pair, d: Pair) {
+  claim if cross(a.to(c), b.to(d)) == 0 { not is_quadrilateral(a, b, c, d) }
+  claim if share_midpoint(a, b, c, d) { cross(a.to(c), b.to(d)) == 0 }
+
+  corner_areas(a, b, c, d)
+  prove cross(a.to(c), b.to(d)) == area(a, b, c) + area(c, d, a)
+}
+
 pub proof fn starts_anywhere(a: Pair, b: Pair, c: Pair, d: Pair) {
   claim is_quadrilateral(a, b, c, d) == is_quadrilateral(b, c, d, a)
   claim are_sides_parallel(a, b, c, d) == are_sides_parallel(c, d, a, b)

@@ -283,6 +283,7 @@ fn about_congruent_halves() -> List<Rule> {
 
 fn about_other_outlines() -> List<Rule> {
   proof drawings.convex_outlines()
+  proof drawings.crossed_outlines()
 
   quadrilateral = is_a(:quadrilateral)
   irregular = is_a(:irregular)
@@ -317,6 +318,16 @@ fn about_other_outlines() -> List<Rule> {
       "a quadrilateral's sides don't cross",
       [quadrilateral],
       related(:crossing, :ab, :cd).denied(),
+    ),
+    of_quadrilaterals(
+      "a quadrilateral's opposite sides don't meet, so they have different midpoints",
+      [quadrilateral],
+      related(:same_midpoint, :ab, :cd).denied(),
+    ),
+    of_quadrilaterals(
+      "a quadrilateral's diagonals aren't parallel",
+      [quadrilateral],
+      parallel(:ac, :bd).denied(),
     ),
   ]
 }

@@ -230,6 +230,10 @@ a quadrilateral with two parallel sides is convex, so its diagonals cross
     ABCD is a quadrilateral; AB is parallel to CD => AC crosses BD
 a quadrilateral's sides don't cross
     ABCD is a quadrilateral => AB does not cross CD
+a quadrilateral's opposite sides don't meet, so they have different midpoints
+    ABCD is a quadrilateral => midpoint AB != midpoint CD
+a quadrilateral's diagonals aren't parallel
+    ABCD is a quadrilateral => AC is not parallel to BD
 no three corners of a quadrilateral are in a row
     ABCD is a quadrilateral => slope AB != slope BC
 lines through one point with one slope are one line
