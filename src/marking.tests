@@ -71,6 +71,14 @@ test "a more special conclusion answers the question, but has to be proved too" 
   expect grade_of("{square}; show rhombus; {equal_sides}; so square") == :with_slips
 }
 
+test "a conclusion answers the task if it implies it" {
+  work = each(
+    "0,0 0,2 0,4; show A, B and C are collinear; slope AB = slope BC; so ABC is not a triangle",
+    "0,0 7,0 4,2 1,2; show not a kite; AB || CD; slope BC != slope DA; so ABCD is a trapezoid",
+  )
+  expect grade_of(work) == :full
+}
+
 test "with no task, only the most specific name will do" {
   expect grade_of("{square}; {equal_sides}; so rhombus") == :started
   expect grade_of("{square}; {equal_sides}; so square") == :unproved
