@@ -341,3 +341,16 @@ test "every one step that shows that the points make no figure is accepted" {
   search = Search(family, all_comparisons(family), any_points(family))
   expect search.expect_accepted(1, [is_a(family.shape).denied()]) == count
 }
+
+// Marking asks whether the conclusions lead to the task, as it asks whether the steps do.
+test "conclusions lead to all that they imply" {
+  set_time_limit(120s)
+  (family, count) = each((Family.triangles, 814), (Family.quadrilaterals, 1400))
+  rows = all_comparisons(family).filter(
+    row => row.fact is :related(:parallel, first, second) and first.shares_an_end_with(second)
+  )
+  figures = if family is :triangles { triangles() } else { quadrilaterals() }
+  conclusions = shapes_of(family) + rows
+  search = Search(family, conclusions, figures + any_points(family))
+  expect search.expect_accepted(5, with_denials(conclusions)) == count
+}
