@@ -32,6 +32,15 @@ test "a proof ends at its goal, and each line is true" (sketch: Sketch) {
   }
 }
 
+test "a triangle is named from its angles and its sides, and not by ruling out other names" (
+  sketch: Sketch,
+) {
+  figure = figure_of(sketch.points()[..3]) else return
+  kind = figure.kind() else return
+  said = model_proof(figure, [is_a(kind)]).map(line => line.statement)
+  expect kind.parents.all(parent => said.has(is_a(parent)))
+}
+
 test "a name is followed by the more special kinds that it isn't" {
   expect full_naming_of(read_figure("0,0 4,0 5,2 1,2"))
     == [is_a(:parallelogram), is_a(:rectangle).denied(), is_a(:rhombus).denied()]

@@ -27,8 +27,17 @@ pub fn every_reading(family: Family) -> List<Rule> {
   }
 
   lettered = (particular + about_corners(family)).flat_map(rule => rule.from_each_corner())
-  forward = lettered + about_special_cases(family) + about_segments(family)
+  forward =
+    lettered + about_special_cases(family) + about_segments(family) + about_what_is_left(family)
   forward.flat_map(rule => rule.with_contrapositives())
+}
+
+// These go from what a figure isn't to what it is. They come last, since a direct proof is clearer.
+fn about_what_is_left(family: Family) -> List<Rule> {
+  match family {
+    :triangles => about_triangles_left()
+    :quadrilaterals => about_quadrilaterals_left()
+  }
 }
 
 // Leaves out a rule if an earlier one reaches its conclusion from no more. A symmetrical theorem

@@ -33,6 +33,7 @@ fn listing() -> Text {
     general.sort_by(rule => rule.reason[..])
     general.dedup_by(rule => rule.reason[..])
     text.add("# {family.name}\n")
+    general.append(about_what_is_left(family))
     for rule in particular + about_corners(family) + about_special_cases(family) + general {
       given = rule.given.map(needed => worded(needed, figure)).join("; ")
       text.add("{rule.reason}\n    {given} => {worded(rule.then, figure)}\n")

@@ -204,6 +204,7 @@ pub spec fn kite_facts(a: Pair, b: Pair, c: Pair, d: Pair) -> Bool {
         + squared_distance(d, a)
         - squared_distance(c, d)
     and not (quadrilateral_is(:kite, a, b, c, d) and are_sides_parallel(a, b, c, d))
+    and not (quadrilateral_is(:kite, a, b, c, d) and quadrilateral_is(:trapezoid, a, b, c, d))
 }
 
 pub proof fn kites() {

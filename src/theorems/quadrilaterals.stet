@@ -332,6 +332,26 @@ fn about_other_outlines() -> List<Rule> {
   ]
 }
 
+// Every quadrilateral is just one of a parallelogram, a trapezoid, a kite and an irregular one.
+fn about_quadrilaterals_left() -> List<Rule> {
+  proof drawings.kites()
+
+  (trapezoid, kite, irregular) = (is_a(:trapezoid), is_a(:kite), is_a(:irregular))
+  [
+    of_quadrilaterals("a kite has no parallel sides", [kite], trapezoid.denied()),
+    of_quadrilaterals(
+      "an irregular quadrilateral has no parallel sides",
+      [irregular],
+      trapezoid.denied(),
+    ),
+    of_quadrilaterals(
+      "a quadrilateral that's no parallelogram, trapezoid or kite is irregular",
+      [is_a(:quadrilateral), is_a(:parallelogram).denied(), trapezoid.denied(), kite.denied()],
+      irregular,
+    ),
+  ]
+}
+
 fn of_quadrilaterals(reason: Str, take given: List<Statement>, take then: Statement) -> Rule {
   proved require entails(:quadrilaterals, given, then)
 

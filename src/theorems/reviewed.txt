@@ -121,6 +121,18 @@ lines perpendicular to the same line are parallel
     AB is perpendicular to BC; BC is perpendicular to AC => slope AB = slope AC
 parallel lines aren't perpendicular
     slope AB = slope BC => AB is not perpendicular to BC
+three points that aren't in a row make a triangle
+    slope AB != slope BC => ABC is a triangle
+a triangle is scalene or isosceles
+    ABC is an acute triangle; ABC is not an acute scalene triangle => ABC is an acute isosceles triangle
+a triangle is scalene or isosceles
+    ABC is a right triangle; ABC is not a right scalene triangle => ABC is a right isosceles triangle
+a triangle is scalene or isosceles
+    ABC is an obtuse triangle; ABC is not an obtuse scalene triangle => ABC is an obtuse isosceles triangle
+a triangle is acute, right or obtuse
+    ABC is a scalene triangle; ABC is not a right scalene triangle; ABC is not an obtuse scalene triangle => ABC is an acute scalene triangle
+a triangle is acute, right or obtuse
+    ABC is an isosceles triangle; ABC is not a right isosceles triangle; ABC is not an obtuse isosceles triangle => ABC is an acute isosceles triangle
 # quadrilaterals
 a quadrilateral with both pairs of opposite sides parallel is a parallelogram
     ABCD is a quadrilateral; AB is parallel to CD; BC is parallel to DA => ABCD is a parallelogram
@@ -282,3 +294,9 @@ lines perpendicular to the same line are parallel
     AB is perpendicular to BC; BC is perpendicular to CD => AB is parallel to CD
 parallel lines aren't perpendicular
     slope AB = slope BC => AB is not perpendicular to BC
+a kite has no parallel sides
+    ABCD is a kite => ABCD is not a trapezoid
+an irregular quadrilateral has no parallel sides
+    ABCD is an irregular quadrilateral => ABCD is not a trapezoid
+a quadrilateral that's no parallelogram, trapezoid or kite is irregular
+    ABCD is a quadrilateral; ABCD is not a parallelogram; ABCD is not a trapezoid; ABCD is not a kite => ABCD is an irregular quadrilateral

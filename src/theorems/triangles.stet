@@ -145,6 +145,38 @@ fn about_apexes() -> List<Rule> {
   ]
 }
 
+// These name a triangle by ruling out the alternatives.
+fn about_triangles_left() -> List<Rule> {
+  proof drawings.corners()
+
+  by_sides = "a triangle is scalene or isosceles"
+  by_angles = "a triangle is acute, right or obtuse"
+  [
+    of_triangles(
+      "three points that aren't in a row make a triangle",
+      [parallel(:ab, :bc).denied()],
+      is_a(:triangle),
+    ),
+    of_triangles(by_sides, [is_a(:acute), is_a(:acute_scalene).denied()], is_a(:acute_isosceles)),
+    of_triangles(by_sides, [is_a(:right), is_a(:right_scalene).denied()], is_a(:right_isosceles)),
+    of_triangles(
+      by_sides,
+      [is_a(:obtuse), is_a(:obtuse_scalene).denied()],
+      is_a(:obtuse_isosceles),
+    ),
+    of_triangles(
+      by_angles,
+      [is_a(:scalene), is_a(:right_scalene).denied(), is_a(:obtuse_scalene).denied()],
+      is_a(:acute_scalene),
+    ),
+    of_triangles(
+      by_angles,
+      [is_a(:isosceles), is_a(:right_isosceles).denied(), is_a(:obtuse_isosceles).denied()],
+      is_a(:acute_isosceles),
+    ),
+  ]
+}
+
 fn of_triangles(reason: Str, take given: List<Statement>, take then: Statement) -> Rule {
   proved require entails(:triangles, given, then)
 
