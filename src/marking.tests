@@ -53,6 +53,11 @@ test "a numbered task is still the task" {
   expect grade_of("{square}; 1. Show that ABCD is a rhombus.; {equal_sides}; so rhombus") == :full
 }
 
+test "Pythagoras' theorem may be checked with a side that's been shown to be as long" {
+  expect grade_of("{square}; {equal_sides}; AB^2 + BC^2 = BD^2; so square") == :full
+  expect grade_of("0,0 2,1 -1,2; AB^2 = AC^2; AB^2 + AB^2 = BC^2; so right isosceles") == :full
+}
+
 test "the conclusion may come first" {
   expect grade_of("{rhombus}; ABCD is a rhombus; {equal_sides}") == :full
 }
