@@ -1,9 +1,11 @@
-import ./checking { Quantity, givens, is_true, measure }
+import ./checking { Quantity, as_it_is, givens, is_true, measure }
+import ./figures { Figure, Segment }
 import ./read_conclusions { read_conclusion }
 import ./read_points { read_figure }
 import ./read_steps { read_step }
-import ./samples { Sketch, figure_of }
-import ./statements { is_a }
+import ./samples { Sketch, assorted, figure_of }
+import ./statements { Order, is_a, perpendicular, related, sum }
+import ./wording { all_worded }
 
 // The steps are separated by semicolons. The points only supply the letters.
 fn follows(points: Str, steps: Str, conclusion: Str) -> Bool {
@@ -99,4 +101,53 @@ test "all that follows from true measurements is true" (sketch: Sketch, chosen: 
   for statement, _ in Textbook(figure.family()).deduce(premises).sources {
     expect is_true(statement, figure)
   }
+}
+
+// All that can truly be said of a quantity, short of denying a value, that names this segment.
+fn said_of(quantity: Quantity, segment: Segment, figure: Figure) -> List<Statement> {
+  segments = figure.family().segments()
+  var stated: List<Statement> = [measure(quantity, segment, figure)]
+  for other in segments.filter(other => other != segment) {
+    stated.push(related(quantity.when_equal, segment, other))
+    if quantity is :slope { stated.push(perpendicular(segment, other)) }
+    if quantity is not :squared_length { continue }
+    total = figure.vector(segment).squared_length().add(figure.vector(other).squared_length())
+    stated.push(Statement { fact: :total(segment, other, total) })
+    for third in segments.filter(third => third != segment and third != other) {
+      for order in Order.all {
+        stated += [sum(segment, other, order, third), sum(other, third, order, segment)]
+      }
+    }
+  }
+
+  stated.map(statement => as_it_is(statement, figure))
+}
+
+test "a step proves the same shapes when it names another segment that's been shown to match" {
+  set_time_limit(120s)
+  figure = read_figure(each(assorted))
+  textbook = Textbook(figure.family())
+  segments = figure.family().segments()
+  var refused = List<Text>()
+  for quantity in [Quantity.slope, :squared_length] {
+    for one in segments {
+      for other in segments.filter(other => other != one) {
+        link = related(quantity.when_equal, one, other)
+        if not is_true(link, figure) { continue }
+        for step in said_of(quantity, one, figure) {
+          renamed = step.moved(segment => if segment == one { other } else { segment })
+          proved = textbook.deduce(givens(figure) + [link, step]).shapes()
+          if not textbook.deduce(givens(figure) + [link, renamed]).has_all(proved) {
+            refused.push(all_worded([link, renamed], figure))
+          }
+        }
+      }
+    }
+  }
+
+  expect refused == []
+}
+
+fn Knowledge.shapes(self) -> List<Statement> {
+  @sources.keys().filter(statement => statement.fact is :shape(_))
 }
