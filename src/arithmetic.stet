@@ -232,3 +232,32 @@ fn weighing_total(family: Family, total: Fact, length: Fact) -> Rule? {
   given = [total, length].map(fact => Statement { fact })
   Rule(family, "{a} {order.symbol} {c}", given, sum(first, second, order, third))
 }
+
+// Returns the rules that put one length of a sum for another, given a fact that they're equal.
+pub fn substituting(family: Family, known: Statement, link: Fact) -> List<Rule> {
+  claim name_no_shape(result)
+
+  :sum(first, second, order, third) = known.fact else return []
+  :related(:same_length, one, other) = link else return []
+  reason = "equal lengths have equal squares"
+  given: List<Statement> = [known, Statement { fact: link }]
+  var rules = List<Rule>()
+  if partner(first, one, other) is some(equal) {
+    rules.push(Rule(family, reason, given, sum(equal, second, order, third).only_if(known.is_so)))
+  }
+
+  if partner(second, one, other) is some(equal) {
+    rules.push(Rule(family, reason, given, sum(first, equal, order, third).only_if(known.is_so)))
+  }
+
+  if partner(third, one, other) is some(equal) {
+    rules.push(Rule(family, reason, given, sum(first, second, order, equal).only_if(known.is_so)))
+  }
+
+  rules
+}
+
+// If the segment is one of the two, returns the other.
+fn partner(segment: Segment, one: Segment, other: Segment) -> Segment? {
+  if segment == one { other } else if segment == other { one } else { none }
+}

@@ -1,6 +1,6 @@
 // Works out all that follows from some statements. It's never shown the points, so nothing can
 // follow merely because it happens to be true of them.
-import ./arithmetic { has_added, has_compared, has_weighed }
+import ./arithmetic { has_added, has_compared, has_weighed, name_no_shape }
 import ./figures { Family }
 import ./meaning { entails }
 import ./proofs/measured_sides { suffice }
@@ -110,7 +110,31 @@ fn Knowledge.ready_rules(self, theorems: [Rule]) -> List<Rule> {
   }
 
   prove if @obeys(@family, worked) { @has_weighed_values() } by { all_weighed(self, values) }
-  worked.filter(rule => @can_use(rule)) + theorems.filter(rule => @can_use(rule))
+  worked.filter(rule => @can_use(rule))
+    + theorems.filter(rule => @can_use(rule))
+    + @ready_substitutions()
+}
+
+fn Knowledge.ready_substitutions(self) -> List<Rule> {
+  claim name_no_shape(result)
+
+  links = @sources.filter_map((statement, _) => {
+    if statement.is_so and statement.fact is :related(:same_length, _, _) {
+      statement.fact
+    } else {
+      none
+    }
+  })
+
+  var ready = List<Rule>()
+  for known, _ in @sources {
+    if known.fact is not :sum(_, _, _, _) { continue }
+    for link in links {
+      ready.append(arithmetic.substituting(@family, known, link).filter(rule => @can_use(rule)))
+    }
+  }
+
+  ready
 }
 
 // The order in which two values were found makes no difference.
