@@ -103,6 +103,16 @@ test "a task may ask what the figure isn't" {
   expect grade_of("{task}; {equal_sides}; AC^2 != BD^2; so rhombus, not square") == :full
 }
 
+test "a right angle can be ruled out by denying the value that it would take" {
+  steps = each(
+    "slope AB = 0; slope BC is not undefined",
+    "slope BC = 2; slope AB != -1/2",
+    "AB^2 + BC^2 = 21; AC^2 != 21",
+    "AB^2 = 16; BC^2 = 5; AC^2 != 21",
+  )
+  expect grade_of("0,0 4,0 5,2 1,2; show not a rectangle; {steps}; so not a rectangle") == :full
+}
+
 test "the usual reasons prove nothing about a crossed outline" {
   crossed = "0,0 4,0 0,3 4,3"
   marking = marking_of("{crossed}; AB || CD; AB^2 = CD^2; BC^2 = DA^2; so parallelogram")
