@@ -3,8 +3,10 @@
 // An argument counts as sound if none of many figures is a counterexample. They needn't be on
 // graph paper, since no student is expected to argue that whole numbers rule one out. So if a test
 // here fails, either a theorem is missing or a counterexample is.
+import big { Integer }
 import ./figures { Family, Segment }
 import ./read_points { read_figure }
+import ./read_steps { read_step }
 import ./reasoning { Textbook }
 import ./shapes { Shape }
 import ./statements {
@@ -67,6 +69,10 @@ fn is_figure(corners: [Spot]) -> Bool {
   left_turns(corners) is some(turns) and turns != 2
 }
 
+fn float(value: Integer) -> F64 {
+  F64(value.to_int() else panic("the search's values are small"))
+}
+
 fn is_so_of(statement: Statement, corners: [Spot]) -> Bool {
   statement.is_so == match statement.fact {
     :related(:perpendicular, first, second) => is_zero(dot(first, second, corners))
@@ -79,6 +85,13 @@ fn is_so_of(statement: Statement, corners: [Spot]) -> Bool {
     :related(:same_midpoint, first, second) => have_one_middle(first, second, corners)
     :related(:crossing, first, second) =>
       parts_ends(first, second, corners) and parts_ends(second, first, corners)
+    :squared_length(segment, value) => is_zero(squared(segment, corners) - float(value))
+    :total(first, second, value) =>
+      is_zero(squared(first, corners) + squared(second, corners) - float(value))
+    :slope(segment, slope) => {
+      (u, v) = (along(segment, corners), slope.direction())
+      is_zero(u.x * float(v.y) - u.y * float(v.x))
+    }
     :shape(_) if not is_figure(corners) => false
     :shape(shape) if corners.size == 3 => triangle_kind(corners).is_kind_of(shape)
     :shape(shape) => quadrilateral_kind(corners).is_kind_of(shape)
@@ -353,4 +366,29 @@ test "conclusions lead to all that they imply" {
   conclusions = shapes_of(family) + rows
   search = Search(family, conclusions, figures + any_points(family))
   expect search.expect_accepted(5, with_denials(conclusions)) == count
+}
+
+// That each of these terms has each of these values.
+fn values_of(terms: [Str], values: [Str]) -> List<Statement> {
+  figure = read_figure("0,0 1,0 0,1")
+  terms.flat_map(term => values.flat_map(value => read_step("{term} = {value}", figure)))
+}
+
+// Searches the arguments from these steps for or against a right angle at B.
+fn expect_angle_settled(steps: [Statement], figures: [List<Spot>]) -> Int {
+  right = perpendicular(:ab, :bc)
+  search = Search(:triangles, copy steps + [right], figures)
+  Search { ..search, steps }.expect_accepted(3, with_denials([right]))
+}
+
+test "every sound argument about a right angle from slopes, given or denied, is accepted" {
+  slopes = values_of(["slope AB", "slope BC"], ["undefined", "0", "1", "-1", "2", "-1/2"])
+  expect expect_angle_settled(with_denials(slopes), any_points(:triangles)) == 46
+}
+
+// The legs' values aren't denied, since only a subtraction could make use of that.
+test "every sound argument about a right angle from squared lengths and their total is accepted" {
+  legs = values_of(["AB^2", "BC^2"], ["2", "3"])
+  sums = values_of(["AC^2", "AB^2 + BC^2"], ["4", "5", "6"])
+  expect expect_angle_settled(legs + with_denials(sums), triangles()) == 31
 }
