@@ -261,3 +261,57 @@ pub fn substituting(family: Family, known: Statement, link: Fact) -> List<Rule> 
 fn partner(segment: Segment, one: Segment, other: Segment) -> Segment? {
   if segment == one { other } else if segment == other { one } else { none }
 }
+
+// Returns the rules by which a value that's denied, with these, rules out a right angle.
+pub fn ruling_out(family: Family, values: [Fact]) -> List<Rule> {
+  claim name_no_shape(result)
+
+  var rules = List<Rule>()
+  for value in values {
+    for other in family.segments() { rules.append(needing(family, value, other, values)) }
+  }
+
+  rules
+}
+
+// The rules for one value and another segment. Each has the value that would be needed, denied.
+fn needing(family: Family, value: Fact, other: Segment, values: [Fact]) -> List<Rule> {
+  claim name_no_shape(result)
+
+  known = Statement { fact: value }
+  reason = "the value that would be needed has been ruled out"
+  var rules = List<Rule>()
+  match value {
+    :slope(segment, slope) => {
+      needed = slope.turned()
+      proof drawings.turned_slope(segment, slope, other, needed)
+      given: List<Statement> = [known, denial(:slope(other, needed))]
+      rules.push(Rule(family, reason, given, related(:perpendicular, segment, other).denied()))
+    }
+    :total(first, second, total) => {
+      given: List<Statement> = [known, denial(:squared_length(other, total))]
+      rules.push(Rule(family, reason, given, sum(first, second, :equal, other).denied()))
+    }
+    :squared_length(segment, length) => {
+      for second in family.segments() {
+        given: List<Statement> = [known, denial(:total(other, second, length))]
+        rules.push(Rule(family, reason, given, sum(other, second, :equal, segment).denied()))
+      }
+
+      for addend in values {
+        :squared_length(second, more) = addend else continue
+        given: List<Statement> = [
+          known,
+          Statement { fact: addend },
+          denial(:squared_length(other, length.add(more))),
+        ]
+        rules.push(Rule(family, reason, given, sum(segment, second, :equal, other).denied()))
+      }
+    }
+    else => {}
+  }
+
+  rules
+}
+
+fn denial(take fact: Fact) -> Statement { Statement { fact, is_so: false } }

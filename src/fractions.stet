@@ -73,6 +73,14 @@ pub fn Slope.direction(self) -> Vector {
   }
 }
 
+// Returns the slope of a line at right angles to this one.
+pub fn Slope.turned(self) -> Slope {
+  claim has_slope(Pair { x: -@exact().y, y: @exact().x }, result)
+
+  along = @direction()
+  slope_of(Vector { x: along.y.neg(), y: along.x })
+}
+
 pub fn Slope.is_slope_of(self, along: Vector) -> Bool {
   claim if not along.exact().is_zero() { result == has_slope(along.exact(), self) }
 

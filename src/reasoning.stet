@@ -113,6 +113,7 @@ fn Knowledge.ready_rules(self, theorems: [Rule]) -> List<Rule> {
   worked.filter(rule => @can_use(rule))
     + theorems.filter(rule => @can_use(rule))
     + @ready_substitutions()
+    + arithmetic.ruling_out(@family, values).filter(rule => @can_use(rule))
 }
 
 fn Knowledge.ready_substitutions(self) -> List<Rule> {

@@ -278,6 +278,23 @@ pub proof fn shared_slope(first: Segment, second: Segment, slope: Slope) {
   }
 }
 
+pub proof fn turned_slope(first: Segment, m: Slope, second: Segment, n: Slope) {
+  require has_slope(Pair { x: -m.exact().y, y: m.exact().x }, n)
+  claim every drawing: Drawing {
+    if has_slope(drawing.along(first), m)
+        and relation_holds(:perpendicular, first, second, drawing) {
+      has_slope(drawing.along(second), n)
+    }
+  } by {
+    (u, v) = (drawing.along(first), drawing.along(second))
+    slope_gives_direction(u, m)
+    slope_gives_direction(v, n)
+    prove dot(m.exact(), n.exact()) == 0
+    euclid.parallels_agree(u, m.exact(), v)
+    euclid.perpendiculars_swap(m.exact(), v, n.exact())
+  }
+}
+
 pub proof fn two_midpoints(first: Segment, p: Position, second: Segment, q: Position) {
   claim every drawing: Drawing {
     if fact_holds(:midpoint(first, p), drawing) and fact_holds(:midpoint(second, q), drawing) {
