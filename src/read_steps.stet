@@ -9,7 +9,7 @@ import ./figures { Figure, Segment, segment_between }
 import ./fractions { Fraction, Position, divide }
 import ./meaning { Drawing, all_hold, fact_holds, holds, is_in_order }
 import ./scanning { Unreadable, capitals, digits, small_letters }
-import ./statements { Fact, Order, Relation, Statement, related, sum }
+import ./statements { Fact, Order, Relation, Statement, are_measurements, related, sum }
 
 // One side of a comparison.
 type Term =
@@ -26,6 +26,8 @@ const equals = Comparison { order: :equal }
 
 // The step is true if all of these statements are. The line must already be normalized.
 pub fn read_step(line: Str, figure: Figure) -> List<Statement> {
+  claim if succeeds { are_measurements(result) }
+
   var scanner = scan.new(line)
   if read_relation(edit scanner, figure) is some(statement) {
     if scanner.skip_to_token() is not none { fail Unreadable("write one claim on each line") }
@@ -170,6 +172,8 @@ fn eat(edit scanner: Scanner, word: Str) -> Bool { scanner.eat_keyword(word, sma
 fn link_terms(terms: [Term], comparison: Comparison) -> List<Statement> {
   proved require terms.size == 2 or (terms.size > 2 and comparison == equals)
 
+  claim if succeeds { are_measurements(result) }
+
   // The statements say no more than the line does, and no less, of any points at all.
   claim every drawing: Drawing {
     if succeeds and every term in terms { has_directions(term, drawing) } {
@@ -217,6 +221,7 @@ fn link_terms(terms: [Term], comparison: Comparison) -> List<Statement> {
 
 fn linked(terms: [Term], at: Size, subject: Size, comparison: Comparison) -> Statement {
   require at < terms.size, subject < terms.size, at != subject
+  claim if succeeds { result.fact is not :shape(_) }
   claim every drawing: Drawing {
     if succeeds
         and has_directions(terms[at], drawing)

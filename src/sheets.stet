@@ -9,7 +9,7 @@ import ./read_steps { read_step }
 import ./reasoning { Textbook }
 import ./scanning { Unreadable, digits, normalized, small_letters }
 import ./shapes { Shape }
-import ./statements { Statement }
+import ./statements { Statement, are_measurements }
 import ./wording { all_worded_as_conclusions, worded, worded_as_conclusion }
 
 // If nothing is `asked`, the task is to name the figure's most specific kind.
@@ -56,7 +56,14 @@ pub type Entry =
   | conclusion(List<Statement>)  // It also has to follow from the steps.
   | unreadable(why: Text)
 
-pub data Written { line_number: Int, text: Text, entry: Entry }
+pub type Written {
+  pub readonly line_number: Int,
+  pub readonly text: Text,
+  pub readonly entry: Entry,
+}
+  // A step that named a shape would let a conclusion be its own reason.
+  claim if @entry is :step(stated) { are_measurements(stated) }
+
 pub data Sheet { exercise: Exercise, work: List<Written> }
 
 // `text` is as it was written, and `plain` is normalized and has no label.
@@ -116,6 +123,8 @@ fn read_task(task: Str, figure: Figure) -> List<Statement> {
 }
 
 fn read_entry(plain: Str, figure: Figure) -> Entry {
+  claim if result is :step(stated) { are_measurements(stated) }
+
   sentence = plain.trim_suffix(".")
   said = after_word(sentence, ["so", "therefore", "hence", "thus"]) else sentence
   {

@@ -62,6 +62,11 @@ pub spec fn can_be_asked(fact: Fact, family: Family) -> Bool {
 // A fact, or its denial.
 pub data Statement { fact: Fact, is_so: Bool = true }
 
+// Whether they're all about segments, and none says what shape the figure is or isn't.
+pub spec fn are_measurements(stated: [Statement]) -> Bool {
+  every statement in stated { statement.fact is not :shape(_) }
+}
+
 pub fn Statement.denied(self) -> Statement { Statement { fact: @fact, is_so: not @is_so } }
 
 // Returns the statement if the condition is true, and otherwise its denial.
