@@ -1,4 +1,4 @@
-// Looks for sound arguments that the textbook doesn't accept, and so would lose marks.
+// Looks for sound arguments that the textbook doesn't accept, and for unsound ones that it does.
 //
 // An argument counts as sound if none of many figures is a counterexample. They needn't be on
 // graph paper, since no student is expected to argue that whole numbers rule one out. So if a test
@@ -213,6 +213,11 @@ fn any_points(family: Family) -> List<List<Spot>> {
   found
 }
 
+fn all_samples(family: Family) -> List<List<Spot>> {
+  figures = if family is :triangles { triangles() } else { quadrilaterals() }
+  figures + any_points(family)
+}
+
 // A figure is kept as the set of statements that are true of it, so that those alike count once.
 data Search { family: Family, steps: List<Statement>, cases: List<Set<Statement>> }
 
@@ -362,9 +367,8 @@ test "conclusions lead to all that they imply" {
   rows = all_comparisons(family).filter(
     row => row.fact is :related(:parallel, first, second) and first.shares_an_end_with(second)
   )
-  figures = if family is :triangles { triangles() } else { quadrilaterals() }
   conclusions = shapes_of(family) + rows
-  search = Search(family, conclusions, figures + any_points(family))
+  search = Search(family, conclusions, all_samples(family))
   expect search.expect_accepted(5, with_denials(conclusions)) == count
 }
 
@@ -391,4 +395,18 @@ test "every sound argument about a right angle from squared lengths and their to
   legs = values_of(["AB^2", "BC^2"], ["2", "3"])
   sums = values_of(["AC^2", "AB^2 + BC^2"], ["4", "5", "6"])
   expect expect_angle_settled(legs + with_denials(sums), triangles()) == 31
+}
+
+// The theorems are only proved of whole-number points. One such as "no triangle is equilateral"
+// could be proved of those, and would give full marks for no reasons.
+test "every theorem holds off the graph paper too" {
+  set_time_limit(120s)
+  family = each(Family.all)
+  rules = Textbook(family).rules
+  facts = Set.of(rules.flat_map(rule => (copy rule.given + [rule.then]).map(used => used.fact)))
+  search = Search(family, facts.keys().map(fact => Statement { fact }), all_samples(family))
+  expect rules
+      .filter(rule => not search.is_sound(rule.given, rule.then))
+      .map(rule => copy rule.reason)
+    == []
 }
