@@ -6,7 +6,10 @@ The spec leaves these open. Each says what the program does until the owner deci
 - **Is a parallelogram a trapezoid, and is a rhombus a kite?** No to both. So a trapezoid's proof has to show that one pair of sides isn't parallel, and a kite's that its sides aren't all equal. A kite may be concave.
 - **May a student assume that the outline is a triangle or a quadrilateral?** Yes, as textbooks do, but only once the program has checked that no sides cross and no three points are in a row.
 - **Does a true comparison count without its values,** as in `slope AB = slope CD`? Yes. It's a true claim about slopes.
-- **How unusual may a sound argument be?** The spec doesn't say which theorems a student may use unstated. Any that's in src/theorems/reviewed.txt, even one that a class may not have met, such as that opposite right angles and equal diagonals make a rectangle. An argument that needs another is marked as unproved.
+- **How unusual may a sound argument be?** The spec doesn't say which theorems a student may use unstated. Any that's in src/theorems/reviewed.txt, even one that a class may not have met, such as that opposite right angles and equal diagonals make a rectangle. An argument that needs another is marked as unproved, as are some about kites with a right angle. Accepting every sound argument would also accept leaps that a teacher wouldn't.
+- **Should the marker work out a length that the student didn't?** No. `AB ⊥ AC`, `AB^2 = 16` and `BC^2 = 25` don't show "scalene" until the student adds `AC^2 = 9`. The alternative is to solve such equations for them.
+- **May a step show its working,** as in `AB^2 = 4^2 + 3^2 = 25` or `slope AB = (3 - 0)/(4 - 0)`? Only after a `#`. Otherwise the line is unread, which costs a mark and isn't a reason. The alternative is to read and check the arithmetic.
+- **Does a true step earn its mark if it's no help,** even `AB || BA`? Yes, so with the conclusion it gets 2 of 4. The alternative is to count only steps that some proof would use.
 - **Must a student who names a figure also rule out the more special kinds?** No, unless the exercise asks, as in `show parallelogram, not rectangle`. The model proof does rule them out.
 
 ## Rules that always hold
@@ -25,7 +28,8 @@ The spec leaves these open. Each says what the program does until the owner deci
 - A decimal means exactly what it says, so 0.333 isn't 1/3.
 - Two vertical segments have equal slopes. A product of slopes is wrong if either segment is vertical, and a fraction over 0 isn't read.
 - A conclusion such as "not an acute, isosceles triangle" isn't read, since the "not" may cover both. It needs a second "not", or a "but".
-- The order of the lines doesn't matter, and a conclusion is never a reason for another.
+- Only the line after the points can be the task, and only if it begins with "show" or "prove". Any other line is the student's work.
+- The order of the lines of work doesn't matter, and a conclusion is never a reason for another.
 - Conclusions answer the task if together they imply it, as "square" does "show rhombus". One false conclusion spoils the rest.
 - A hint is enough for the task and for every true conclusion that the student drew, even one that says more than was asked.
 - A triangle's most specific name gives both its angles and its sides, as in "acute isosceles". A quadrilateral of no special kind is "irregular", whether or not it's concave.

@@ -54,15 +54,16 @@ Any line may begin with a number such as `1. ` or `1) `, and ², ≠, ×, ∥, �
 | 2 | enough true steps without the conclusion, or the conclusion with too few |
 | 1 | the conclusion alone, or only some true step |
 
-Steps are enough when the usual textbook theorems lead from them to the conclusion. The student needn't cite those, which are listed in src/theorems/reviewed.txt. A valid argument that needs some other theorem is marked as unproved.
+Steps are enough when the usual textbook theorems lead from them to the conclusion. The student needn't cite those, which are listed in src/theorems/reviewed.txt. Values are compared, and equal lengths or slopes may stand in for each other. A valid argument that needs some other theorem, or an equation to be solved, is marked as unproved.
 
 ## What's proved
-These are proved for all points, against the definitions in src/geometry.stet and src/meaning.stet. They're about what a line says once it's been read, and before it's printed. They cover the runs that finish: that every run does is only tested.
+These are proved for all whole-number points, against the definitions in src/geometry.stet and src/meaning.stet. They're about what a line says once it's been read, and before it's printed. They cover the runs that finish: that every run does is only tested.
 
 **Marks**
 - Work gets 3 or 4 marks only if its reasons leave no counterexample. Any points that bear out the true steps have the shape that was asked for, provided that they make a real triangle or quadrilateral when the exercise's own do. The same goes for any conclusion that's marked right.
+- A step never names a shape, so naming one is never a reason.
 - It gets 3 or 4 only if it also has a conclusion, none of its conclusions is false, and together they imply what was asked. It gets 2 only with such reasons or such conclusions, and 4 exactly when it has at least 3 and every line is right.
-- It does get 4 if every line is true, the program's theorems lead from the steps to each conclusion, and the conclusions state what was asked.
+- It does get 4 if every line is true, the program's theorems lead from the steps to each conclusion, and the conclusions state what was asked. Work that gives values and leaves them to be compared is only tested.
 - A step that could be read is marked right exactly when it's true. A line is marked wrong only if something in it is false, and unproved only if it's true.
 - Once a comparison's terms and signs have been picked out, as in `AB^2 + BC^2 = AC^2 = 25`, it's taken to say no more and no less than they do.
 
@@ -77,12 +78,16 @@ These are proved for all points, against the definitions in src/geometry.stet an
 - Reducing a fraction leaves no remainder. The true values above rest on this check, since the library's gcd isn't proved.
 
 **Only tested**
-- Reading text: points, numbers, terms and signs, lines such as `AB is parallel to CD`, and conclusions. Generated spellings are read as they were meant, and in a sample of each form of line, no added word is skipped.
+- Reading text: points, numbers, terms and signs, lines such as `AB is parallel to CD`, and conclusions. Generated spellings of steps are read from a sheet as they were meant, and in a sample of each form of line, no added word is skipped.
 - Printing text. Each statement reads back as itself, so a printed model proof earns full marks too. The working or reason beside each line is compared with plain arithmetic, and each theorem's English with a list that was read against it.
 - That sound arguments other than the model's get their marks. A search finds none refused among:
   - all that compare a triangle's sides with one another, by right angles, equal lengths or sums of squares;
-  - those of up to three usual steps for a kind of quadrilateral, or up to two against one. The usual steps say whether opposite sides are parallel, neighboring sides are perpendicular or any two sides are equal, and whether the diagonals are perpendicular, are equal or bisect each other.
+  - those of up to three usual steps for a kind of quadrilateral, or up to two against one. The usual steps say whether opposite sides are parallel, neighboring sides are perpendicular or any two sides are equal, and whether the diagonals are perpendicular, are equal or bisect each other;
+  - those of one comparison, that the points make no figure;
+  - those for or against one right angle, from a few values of its sides' slopes or squared lengths.
 
-  Beyond those, some sound arguments are marked as unproved. One is that `AB ⊥ BC`, `AB^2 != BC^2` and `AC^2 = BD^2` rule out a kite.
-- That a more special conclusion answers the task, and that work which falls short gets its 1 or 2 marks.
-- That a hint is enough and has nothing to spare, and that fractions are in lowest terms.
+  Beyond those, some sound arguments are marked as unproved. One is that `AB ⊥ BC`, `AB^2 != BC^2` and `AC^2 = BD^2` rule out a kite. Another is that `AB ⊥ AC`, `AB^2 = 16` and `BC^2 = 25` make a triangle scalene.
+- That conclusions which imply the task answer it, for any five or fewer, and that work which falls short gets its 1 or 2 marks.
+- That the theorems also hold of points that aren't whole numbers.
+- That a hint has nothing to spare, and that true work which follows it gets full marks.
+- That fractions are in lowest terms.

@@ -1,4 +1,5 @@
-// The rules that compare worked-out values, as when two slopes of 3/4 make two lines parallel.
+// The rules that compare worked-out values, as when two slopes of 3/4 make two lines parallel, and
+// that put equals for equals. None of them solves an equation for a value that nobody wrote.
 import ./figures { Family, Segment }
 import ./proofs/drawings
 import ./reasoning { Knowledge }
