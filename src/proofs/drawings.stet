@@ -291,7 +291,6 @@ pub proof fn turned_slope(first: Segment, m: Slope, second: Segment, n: Slope) {
     slope_gives_direction(v, n)
     prove dot(m.exact(), n.exact()) == 0
     euclid.parallels_agree(u, m.exact(), v)
-    euclid.perpendiculars_swap(m.exact(), v, n.exact())
   }
 }
 

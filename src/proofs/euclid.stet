@@ -247,6 +247,8 @@ pub proof fn parallel_diagonals(a: Pair, b: Pair, c: Pair, d: Pair) {
   claim if share_midpoint(a, b, c, d) { cross(a.to(c), b.to(d)) == 0 }
 
   corner_areas(a, b, c, d)
+
+  // The diagonals' cross product is twice the area that the outline goes round.
   prove cross(a.to(c), b.to(d)) == area(a, b, c) + area(c, d, a)
 }
 

@@ -147,8 +147,6 @@ fn about_apexes() -> List<Rule> {
 
 // These name a triangle by ruling out the alternatives.
 fn about_triangles_left() -> List<Rule> {
-  proof drawings.corners()
-
   by_sides = "a triangle is scalene or isosceles"
   by_angles = "a triangle is acute, right or obtuse"
   [
