@@ -141,3 +141,37 @@ test "new refuses what it can't make" with scenarios {
       .starts_with("graphproof: choose one of these shapes: triangle, ")
   })
 }
+
+// Marks the work, and leaves the model proof out of what's printed.
+fn before_model_proof(work: Str) -> CommandResult {
+  marked = run_command("mark", input: work)
+  CommandResult { ..marked, stdout: marked.stdout.cut_text("\n\n# Model proof").0 }
+}
+
+test "squared lengths may show their working" with scenarios {
+  with_tool(() => {
+    work = """
+      A(0, 0) B(4, 3) C(4, 8) D(0, 5)
+      Show that ABCD is a rhombus.
+      AB^2 = (4 - 0)^2 + (3 - 0)^2 = 16 + 9 = 25
+      BC² = 0² + 5² = 25
+      CD^2 = (-4)^2 + (-3)^2
+      DA^2 = 30 - 10/2*3 + 10 = 25
+      So ABCD is a rhombus.
+      """
+    marked = """
+      A(0, 0) B(4, 3) C(4, 8) D(0, 5)
+      Task: show that ABCD is a rhombus.
+      Given: ABCD is a quadrilateral, as no sides cross and no three points are in a row.
+
+      3  right     AB^2 = (4 - 0)^2 + (3 - 0)^2 = 16 + 9 = 25
+      4  right     BC² = 0² + 5² = 25
+      5  right     CD^2 = (-4)^2 + (-3)^2
+      6  right     DA^2 = 30 - 10/2*3 + 10 = 25
+      7  right     So ABCD is a rhombus.
+
+      Marks: 4 out of 4. The conclusion is right, and the steps prove it.
+      """
+    expect before_model_proof(work) == CommandResult { exit_code: 0, stdout: marked }
+  })
+}
