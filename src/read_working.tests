@@ -1,0 +1,101 @@
+import ./marking { mark }
+import ./sheets { Entry, read_sheet }
+
+// AB has slope 3/4 and BC is vertical. Each side's square is 25, and AC's midpoint is (2, 4).
+const rhombus = "0,0 4,3 4,8 0,5"
+
+fn entry_for(line: Str) -> Entry { read_sheet("{rhombus}\n{line}").work[0].entry }
+
+// Working as a student writes it, with its value by the school rules for fractions. The bottom is
+// 0 if anything in it is divided by 0. The higher the rank, the more tightly it holds together.
+data Calculation { text: Text, top: Int, bottom: Int, rank: Int, has_square: Bool = false }
+
+fn Calculation.at_rank(self, rank: Int) -> Text {
+  if @rank < rank { "({@text})" } else { @text }
+}
+
+type Halves = Int where 0 <= it <= 9
+type Join = plus | minus | times | over | left_alone
+
+data Draw { halves: Halves, join: Join, is_squared: Bool, is_negated: Bool, is_bracketed: Bool }
+
+// Makes a tree of the draws, with only the brackets that it needs or that were drawn.
+fn calculation(draws: [Draw]) -> Calculation {
+  middle = draws.size / 2
+  draw = draws[middle]
+  var made = if draws.size == 1 {
+    Calculation { text: "{F64(draw.halves) / 2.0}", top: draw.halves, bottom: 2, rank: 5 }
+  } else {
+    joined(calculation(draws[..middle]), draw.join, calculation(draws[middle + 1..]))
+  }
+
+  if draw.is_squared and not made.has_square {
+    (top, bottom) = (made.top * made.top, made.bottom * made.bottom)
+    made = Calculation { text: "{made.at_rank(5)}^2", top, bottom, rank: 4, has_square: true }
+  }
+
+  if draw.is_negated {
+    made = Calculation { ..made, text: "-{made.at_rank(3)}", top: -made.top, rank: 3 }
+  }
+
+  if draw.is_bracketed { Calculation { ..made, text: "({made.text})", rank: 5 } } else { made }
+}
+
+fn joined(left: Calculation, join: Join, right: Calculation) -> Calculation {
+  (a, b, c, d) = (left.top, left.bottom, right.top, right.bottom)
+  (sign, rank, top, bottom) = match join {
+    :plus => (" + ", 1, a * d + c * b, b * d)
+    :minus => (" - ", 1, a * d - c * b, b * d)
+    :times => ("*", 2, a * c, b * d)
+    :over => ("/", 2, a * d, if d == 0 { 0 } else { b * c })
+    :left_alone => return left
+  }
+
+  text = "{left.at_rank(rank)}{sign}{right.at_rank(rank + 1)}"
+  Calculation { text, top, bottom, rank, has_square: left.has_square or right.has_square }
+}
+
+// Each place where a step has a number.
+const places: List<Text> = [
+  "slope AB = _",
+  "_ = slope AB = slope CD",
+  "slope AB is not _",
+  "slope AC * slope BD = _",
+  "AB^2 = _ = 25",
+  "AB^2 != _",
+  "AB^2 + BC^2 = _",
+  "AB^2 + BC^2 = _ = AC^2",
+  "AB^2 + BC^2 < _",
+  "midpoint AC = (_, 4)",
+  "(2, _) != midpoint AC",
+  "_ = 25",
+]
+
+test "working is read as the number that it comes to, wherever it stands" (draws: [Draw; 15]) {
+  for size in [1, 3, 7, 15] {
+    made = calculation(draws[..size])
+    for place in places {
+      expect entry_for(place.replace("_", made.text))
+        == entry_for(place.replace("_", "{made.top}/{made.bottom}"))
+    }
+  }
+}
+
+test "a chain of working is ticked exactly when every link is true" (
+  links: [([Draw; 7], Bool); 3],
+) {
+  var line = "slope AB"
+  for (draws, is_off) in links {
+    made = calculation(draws)
+    difference = if made.bottom == 0 { "0" } else { "{made.text} - {made.top}/{made.bottom}" }
+    line.add(" = {difference} + 3/4")
+    if is_off { line.add(" + 0.{"0".repeat(40)}1") }
+  }
+
+  verdicts = mark(read_sheet("{rhombus}\n{line}")).verdicts
+  if links.any(((_, is_off)) => is_off) {
+    expect verdicts is [:untrue(_)]
+  } else {
+    expect verdicts is [:right]
+  }
+}
