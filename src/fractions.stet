@@ -29,6 +29,54 @@ fn exact_quotient(multiple: Integer, factor: Integer) -> Integer {
   division.quotient
 }
 
+pub fn Fraction.reduced(self) -> Fraction {
+  claim is_quotient(result, @numerator.value(), @denominator.value())
+
+  divide(@numerator, @denominator) else panic("a denominator isn't zero")
+}
+
+// This and the next three don't reduce their results.
+pub fn Fraction.plus(self, other: Fraction) -> Fraction {
+  // Over any common denominator, the numerators add.
+  claim every a: Int, b: Int, below: Int {
+    if is_quotient(self, a, below) and is_quotient(other, b, below) {
+      is_quotient(result, a + b, below)
+    }
+  }
+
+  Fraction {
+    numerator: @numerator.mul(other.denominator).add(other.numerator.mul(@denominator)),
+    denominator: @denominator.mul(other.denominator),
+  }
+}
+
+pub fn Fraction.times(self, other: Fraction) -> Fraction {
+  claim every a: Int, b: Int, c: Int, d: Int {
+    if is_quotient(self, a, b) and is_quotient(other, c, d) { is_quotient(result, a * c, b * d) }
+  }
+
+  Fraction {
+    numerator: @numerator.mul(other.numerator),
+    denominator: @denominator.mul(other.denominator),
+  }
+}
+
+pub fn Fraction.negated(self) -> Fraction {
+  claim is_quotient(result, -@numerator.value(), @denominator.value())
+
+  Fraction { numerator: @numerator.neg(), denominator: @denominator }
+}
+
+pub fn Fraction.inverted(self) -> Fraction? {
+  claim (result is none) == (@numerator.value() == 0)
+  claim if result is some(inverse) {
+    is_quotient(inverse, @denominator.value(), @numerator.value())
+  }
+
+  if @numerator.is_zero() { return none }
+  Fraction { numerator: @denominator.mul_int(@numerator.sign()), denominator: @numerator.abs() }
+}
+
 pub fn Fraction.equals(self, other: Fraction) -> Bool {
   @numerator.mul(other.denominator).compare(other.numerator.mul(@denominator)) == 0
 }

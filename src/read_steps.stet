@@ -3,12 +3,12 @@ part proofs/terms
 
 import big { Integer }
 import scan { Scanner }
-import system
 import ./checking { Quantity }
 import ./figures { Figure, Segment, segment_between }
-import ./fractions { Fraction, Position, divide }
+import ./fractions { Fraction, Position }
 import ./meaning { Drawing, all_hold, fact_holds, holds, is_in_order }
-import ./scanning { Unreadable, capitals, digits, small_letters }
+import ./read_working { eat_square, read_working }
+import ./scanning { Unreadable, capitals, small_letters }
 import ./statements { Fact, Order, Relation, Statement, are_measurements, related, sum }
 
 // One side of a comparison.
@@ -104,7 +104,7 @@ fn read_term(edit scanner: Scanner, figure: Figure) -> Term {
     return :sum_of_squares(first, read_square(edit scanner, figure))
   }
 
-  if scanner.eat_token("(") { return :position(read_position(edit scanner)) }
+  if eat_position_start(edit scanner) { return :position(read_position(edit scanner)) }
   :number(read_number(edit scanner))
 }
 
@@ -119,7 +119,7 @@ fn read_operand(edit scanner: Scanner, figure: Figure) -> Segment {
 
 fn read_square(edit scanner: Scanner, figure: Figure) -> Segment {
   segment = read_segment(edit scanner, figure)
-  if not scanner.eat_token("^") or scanner.eat_word(digits) != "2" {
+  if not eat_square(edit scanner) {
     fail Unreadable("write lengths squared, as in {figure.letters[..2]}^2 = 25")
   }
 
@@ -135,6 +135,15 @@ fn read_segment(edit scanner: Scanner, figure: Figure) -> Segment {
   segment_between(from, to) else fail Unreadable("a segment joins two different points")
 }
 
+// Eats the bracket that opens "(1 + 1, 4)", or a slip such as "(2 4)", but not that of "(1 + 1)/2".
+fn eat_position_start(edit scanner: Scanner) -> Bool {
+  var ahead = copy scanner
+  if not ahead.eat_token("(") { return false }
+  first = read_working(edit ahead)
+  is_position = ahead.eat_token(",") or (first.is_plain() and not ahead.eat_token(")"))
+  is_position and scanner.eat_token("(")
+}
+
 // The opening bracket has been read.
 fn read_position(edit scanner: Scanner) -> Position {
   x = read_number(edit scanner)
@@ -147,22 +156,8 @@ fn read_position(edit scanner: Scanner) -> Position {
 }
 
 fn read_number(edit scanner: Scanner) -> Fraction {
-  above = read_decimal(edit scanner)
-  if not scanner.eat_token("/") { return above }
-  below = read_decimal(edit scanner)
-  divide(above.numerator.mul(below.denominator), above.denominator.mul(below.numerator))
+  read_working(edit scanner).value()
     else fail Unreadable("nothing can be divided by 0: a vertical slope is written \"undefined\"")
-}
-
-// A decimal means exactly what it says, so 0.333 isn't 1/3.
-fn read_decimal(edit scanner: Scanner) -> Fraction {
-  sign = if scanner.eat_token("-") { "-" } else { "" }
-  whole = scanner.eat_word(digits)
-  places = if scanner.eat(".") { scanner.eat_while(digits) } else { "" }
-  scaled = Integer.parse_decimal("{sign}{whole}{places}", system.no_limit)
-    else fail Unreadable("expected a slope, a midpoint, a squared length or a number")
-
-  divide(scaled, Integer.from_int(10).pow(places.size)) else panic("a power of ten isn't zero")
 }
 
 fn eat(edit scanner: Scanner, word: Str) -> Bool { scanner.eat_keyword(word, small_letters) }

@@ -1,3 +1,4 @@
+import ./fractions { divide }
 import ./read_points { read_figure }
 import ./samples { Sketch, figure_of }
 import ./sheets { read_sheet }

@@ -99,3 +99,66 @@ test "a chain of working is ticked exactly when every link is true" (
     expect verdicts is [:right]
   }
 }
+
+fn slope_as(working: Str) -> Entry { entry_for("slope AB = {working}") }
+
+test "working goes in the usual order" {
+  (working, number) = each(
+    ("-3^2", "-9"),
+    ("(-3)^2", "9"),
+    ("3/4^2", "3/16"),
+    ("8 - 3 - 2", "3"),
+    ("8/4/2", "1"),
+    ("6/-2*3", "-9"),
+    ("1 + 2 × 3²", "19"),
+    ("2 − −3", "5"),
+    ("0.1 + 0.2", "0.3"),
+  )
+  expect slope_as(working) is :step(_)
+  expect slope_as(working) == slope_as(number)
+}
+
+test "nothing is guessed about working that's incomplete or uses other signs" {
+  working = each(
+    "2(3)",
+    "(2)(3)",
+    "(2)3",
+    "2 x 3",
+    "2^3",
+    "2^22",
+    "2^2.5",
+    "2^",
+    "2 +",
+    "* 2",
+    "2 ** 2",
+    "()",
+    "(1 + 2",
+    "1 + 2)",
+    "((1, 2))",
+    "2 * (1, 2)",
+    "2 * slope CD",
+    "1 + undefined",
+  )
+  expect slope_as(working) is :unreadable(_)
+}
+
+const involved: Entry = :unreadable("that working is too involved to check")
+
+test "a square inside a square is too involved" {
+  expect slope_as(each("(2^2)^2", "2^2^2", "2²²", "(1 + 3 * (-(2^2)))^2")) == involved
+  expect slope_as("(2^2 + 1) * (1 + 1)^2") == slope_as("20")
+}
+
+test "one piece of working may have 100 signs and brackets, and no more" {
+  most = each(
+    "1{" + 1".repeat(100)}",
+    "1{" * 2/2".repeat(50)}",
+    "{"-".repeat(100)}1",
+    "{"(".repeat(50)}1{")".repeat(50)}",
+    "1{" - 1^2".repeat(50)}",
+  )
+  expect slope_as("{most} = {most}") is :step(_)
+  expect entry_for("midpoint AC = ({most}, {most})") is :step(_)
+  expect slope_as("-{most}") == involved
+  expect entry_for("midpoint AC = ({most} + 0, 4)") == involved
+}

@@ -73,6 +73,22 @@ expect_quick 'so ' 'not kite but ' 'rhombus' 1
 expect_quick 'so rhombus' ' and not kite' '' 1
 expect_quick 'so A' ', B' ' are collinear' 0
 expect_quick 'so ' 'rhombus, ' 'rhombus' 1
+expect_quick 'AB^2' ' = 4^2 + 3^2' '' 1
+expect_quick 'AB^2 = 25' ' + 0' '' 0
+expect_quick 'AB^2 = 5' '^2' '' 0
+expect_quick 'AB^2 = ' '(' '25' 0
+expect_quick 'AB^2 = ' '-' '25' 0
+expect_quick 'AB^2 != (' '9' ' + 1)^2' 1
+
+# As much working as is allowed, on fractions of 7,000 digits that don't cancel.
+{
+  printf '0,0 4,3 4,8 0,5\nshow rhombus\nslope AB != 0'
+  for at in $(seq 100 149); do
+    printf ' + %s/%s' "$(seq -s '' "${at}0000" "${at}0999")" "$(seq -s '' "${at}1000" 7 "${at}7999")"
+  done
+} > involved
+expect_exit 1 timeout 30 "$PROGRAM" mark involved
+expect_text out 'Marks: 1 out of 4.'
 
 expect_exit 0 "$PROGRAM" --help
 expect_text out usage

@@ -1,0 +1,157 @@
+// Reads a number that may show its working, such as "(8 - 3)/(4 - 2)", and works it out exactly.
+import big { Integer }
+import scan { Scanner }
+import system
+import ./fractions { Fraction }
+import ./scanning { Unreadable, digits }
+
+// Brackets count too. With no square inside a square, this limits both how deep the working goes
+// and how much longer its value can be than its text.
+const max_signs = 100
+
+const number_starts = ascii_set("0123456789.-(")
+
+pub table Operator | symbol: Str {
+  plus             | "+"
+  minus            | "-"
+  times            | "*"
+  over             | "/"
+}
+
+pub type Working =
+  | decimal(Fraction)
+  | negated(Working)
+  | squared(Working)
+  | bracketed(Working)
+  | joined(Working, Operator, Working)
+
+// Stops before the first thing that can't be more working. The text must already be normalized.
+pub fn read_working(edit scanner: Scanner) -> Working {
+  var signs = 0
+  read_sum(edit scanner, edit signs)
+}
+
+fn read_sum(edit scanner: Scanner, edit signs: Int) -> Working {
+  var sum = read_product(edit scanner, edit signs)
+  while read_operator(edit scanner, [:plus, :minus], edit signs) is some(operator) {
+    sum = :joined(sum, operator, read_product(edit scanner, edit signs))
+  }
+
+  sum
+}
+
+fn read_product(edit scanner: Scanner, edit signs: Int) -> Working {
+  var product = read_factor(edit scanner, edit signs)
+  while read_operator(edit scanner, [:times, :over], edit signs) is some(operator) {
+    product = :joined(product, operator, read_factor(edit scanner, edit signs))
+  }
+
+  product
+}
+
+fn read_factor(edit scanner: Scanner, edit signs: Int) -> Working {
+  if scanner.eat_token("-") {
+    count_sign(edit signs)
+    return :negated(read_factor(edit scanner, edit signs))
+  }
+
+  var factor = read_base(edit scanner, edit signs)
+  while eat_square(edit scanner) {
+    count_sign(edit signs)
+    if factor.has_square() { fail too_involved() }
+    factor = :squared(factor)
+  }
+
+  factor
+}
+
+fn read_base(edit scanner: Scanner, edit signs: Int) -> Working {
+  if not scanner.eat_token("(") { return :decimal(read_decimal(edit scanner)) }
+  count_sign(edit signs)
+  inner = read_sum(edit scanner, edit signs)
+  if not scanner.eat_token(")") {
+    fail Unreadable("a bracket isn't closed, or what's in it can't be read")
+  }
+
+  count_sign(edit signs)
+  :bracketed(inner)
+}
+
+// A decimal means exactly what it says, so 0.333 isn't 1/3.
+fn read_decimal(edit scanner: Scanner) -> Fraction {
+  whole = scanner.eat_word(digits)
+  places = if scanner.eat(".") { scanner.eat_while(digits) } else { "" }
+  scaled = Integer.parse_decimal("{whole}{places}", system.no_limit)
+    else fail Unreadable("expected a slope, a midpoint, a squared length or a number")
+
+  Fraction { numerator: scaled, denominator: Integer.from_int(10).pow(places.size) }
+}
+
+// The working in "2 * AB^2" ends before its sign, but a fraction has to have a bottom.
+fn read_operator(edit scanner: Scanner, choices: [Operator], edit signs: Int) -> Operator? {
+  var ahead = scanner
+  operator = try choices.first_where(choice => ahead.eat_token(choice.symbol))
+  has_number = ahead.skip_to_token() is some(next) and number_starts.has(next)
+  if not has_number and operator is not :over { return none }
+  scanner = ahead
+  count_sign(edit signs)
+  operator
+}
+
+// Any other power is left unread.
+pub fn eat_square(edit scanner: Scanner) -> Bool {
+  var ahead = scanner
+  if not ahead.eat_token("^") or ahead.eat_word(digits) != "2" { return false }
+  scanner = ahead
+  true
+}
+
+fn count_sign(edit signs: Int) {
+  if signs >= max_signs { fail too_involved() }
+  signs += 1
+}
+
+fn too_involved() -> Unreadable { Unreadable("that working is too involved to check") }
+
+fn Working.has_square(self) -> Bool {
+  match self {
+    :decimal(_) => false
+    :squared(_) => true
+    :negated(inner) | :bracketed(inner) => inner.has_square()
+    :joined(left, _, right) => left.has_square() or right.has_square()
+  }
+}
+
+// Whether it's only a number or a fraction, such as -1.5 or 6/-4.
+pub fn Working.is_plain(self) -> Bool {
+  if self is :joined(above, :over, below) {
+    above.is_decimal() and below.is_decimal()
+  } else {
+    @is_decimal()
+  }
+}
+
+fn Working.is_decimal(self) -> Bool { self is :decimal(_) | :negated(:decimal(_)) }
+
+// Returns what it comes to, in lowest terms, or none if anything in it is divided by 0. Reducing a
+// long fraction is slow, so that's only done once.
+pub fn Working.value(self) -> Fraction? { (try @unreduced()).reduced() }
+
+fn Working.unreduced(self) -> Fraction? {
+  match self {
+    :decimal(number) => number
+    :negated(inner) => (try inner.unreduced()).negated()
+    :squared(inner) => inner.unreduced().map(base => base.times(base))
+    :bracketed(inner) => inner.unreduced()
+    :joined(left, operator, right) => operator.applied(try left.unreduced(), try right.unreduced())
+  }
+}
+
+fn Operator.applied(self, left: Fraction, right: Fraction) -> Fraction? {
+  match self {
+    :plus => left.plus(right)
+    :minus => left.plus(right.negated())
+    :times => left.times(right)
+    :over => left.times(try right.inverted())
+  }
+}
