@@ -20,6 +20,9 @@ type Term =
   | undefined
   | position(Position)
 
+// A term, with how it was written.
+data Part { term: Term, is_over_zero: Bool = false }
+
 data Comparison { order: Order, is_so: Bool = true }
 
 const equals = Comparison { order: :equal }
@@ -34,18 +37,44 @@ pub fn read_step(line: Str, figure: Figure) -> List<Statement> {
     return [statement]
   }
 
-  scanner = scan.new(line)
-  var terms: List<Term> = [read_term(edit scanner, figure)], comparisons = List<Comparison>()
-  while comparisons.is_empty() or scanner.skip_to_token() is not none {
-    comparisons.push(read_comparison(edit scanner))
-    terms.push(read_term(edit scanner, figure))
+  (parts, comparison) = read_chain(line, figure)
+  link_terms(parts.map(part => copy part.term), comparison)
+}
+
+fn read_chain(line: Str, figure: Figure) -> (List<Part>, Comparison) {
+  claim if succeeds {
+    result.0.size == 2 or (result.0.size > 2 and result.1 == equals)
   }
 
+  var scanner = scan.new(line)
+  var parts: List<Part> = [read_part(edit scanner, figure)], comparisons = List<Comparison>()
+  {
+    while comparisons.is_empty() or scanner.skip_to_token() is not none {
+      comparisons.push(read_comparison(edit scanner))
+      parts.push(read_part(edit scanner, figure))
+    }
+  } catch e {
+    check_over_zero(parts)  // That's the first fault in "slope BC = 5/0 = infinity".
+    fail e
+  }
+
+  check_over_zero(parts)
   if comparisons.size > 1 and comparisons.any(comparison => comparison != equals) {
     fail Unreadable("only = can be chained, so give !=, < or > a line of its own")
   }
 
-  link_terms(terms, comparisons[0])
+  (parts, comparisons[0])
+}
+
+// An amount over 0 stands for undefined only in a slope's chain that also says "undefined".
+fn check_over_zero(parts: [Part]) {
+  is_allowed = parts.any(part => part.term is :measure(:slope, _))
+    and parts.any(part => part.term is :undefined and not part.is_over_zero)
+  if not is_allowed and parts.any(part => part.is_over_zero) { fail divided_by_zero() }
+}
+
+fn divided_by_zero() -> Unreadable {
+  Unreadable("nothing can be divided by 0: a vertical slope is written \"undefined\"")
 }
 
 // Reads a step such as "AB is not parallel to CD", or returns none if it's of another form.
@@ -85,7 +114,20 @@ fn read_comparison(edit scanner: Scanner) -> Comparison {
   fail Unreadable("expected one claim that compares with =, !=, < or >")
 }
 
-fn read_term(edit scanner: Scanner, figure: Figure) -> Term {
+fn read_part(edit scanner: Scanner, figure: Figure) -> Part {
+  if read_named_term(edit scanner, figure) is some(term) { return Part { term } }
+  if eat_position_start(edit scanner) {
+    return Part { term: :position(read_position(edit scanner)) }
+  }
+
+  working = read_working(edit scanner)
+  if working.value() is some(number) { return Part { term: :number(number) } }
+  if not working.is_over_zero() { fail divided_by_zero() }
+  Part { term: :undefined, is_over_zero: true }
+}
+
+// Reads a term that begins with a word or a segment, or returns none if it's of another form.
+fn read_named_term(edit scanner: Scanner, figure: Figure) -> Term? {
   if eat(edit scanner, "undefined") { return :undefined }
   if eat(edit scanner, "midpoint") {
     return :measure(:midpoint, read_operand(edit scanner, figure))
@@ -104,8 +146,7 @@ fn read_term(edit scanner: Scanner, figure: Figure) -> Term {
     return :sum_of_squares(first, read_square(edit scanner, figure))
   }
 
-  if eat_position_start(edit scanner) { return :position(read_position(edit scanner)) }
-  :number(read_number(edit scanner))
+  none
 }
 
 // Reads what follows "slope" or "midpoint": AB, of AB or (AB).
@@ -156,8 +197,7 @@ fn read_position(edit scanner: Scanner) -> Position {
 }
 
 fn read_number(edit scanner: Scanner) -> Fraction {
-  read_working(edit scanner).value()
-    else fail Unreadable("nothing can be divided by 0: a vertical slope is written \"undefined\"")
+  read_working(edit scanner).value() else fail divided_by_zero()
 }
 
 fn eat(edit scanner: Scanner, word: Str) -> Bool { scanner.eat_keyword(word, small_letters) }

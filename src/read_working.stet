@@ -133,6 +133,18 @@ pub fn Working.is_plain(self) -> Bool {
 
 fn Working.is_decimal(self) -> Bool { self is :decimal(_) | :negated(:decimal(_)) }
 
+// Whether the whole of it is an amount that isn't 0, divided by 0.
+pub fn Working.is_over_zero(self) -> Bool {
+  match self {
+    :bracketed(inner) => inner.is_over_zero()
+    :joined(above, :over, below) => (above.unreduced(), below.unreduced())
+        is (some(top), some(bottom))
+      and not top.numerator.is_zero()
+      and bottom.numerator.is_zero()
+    else => false
+  }
+}
+
 // Returns what it comes to, in lowest terms, or none if anything in it is divided by 0. Reducing a
 // long fraction is slow, so that's only done once.
 pub fn Working.value(self) -> Fraction? { (try @unreduced()).reduced() }

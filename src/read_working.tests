@@ -162,3 +162,40 @@ test "one piece of working may have 100 signs and brackets, and no more" {
   expect slope_as("-{most}") == involved
   expect entry_for("midpoint AC = ({most} + 0, 4)") == involved
 }
+
+test "an amount over 0 stands for undefined in a slope's chain that says so" {
+  amount = each("5/0", "-5/0.0", "(8 - 3)/(4 - 4)", "(5/0)", "2 * 3/0", "1/2/0^2")
+  line = each(
+    "slope BC = _ = undefined",
+    "slope BC is undefined = _",
+    "_ = undefined = slope BC = slope DA",
+    "slope AB = _ = undefined",
+    "slope BC = _ = 0 = undefined",
+  )
+  expect entry_for(line.replace("_", amount)) is :step(_)
+  expect entry_for(line.replace("_", amount)) == entry_for(line.replace("_", "undefined"))
+}
+
+test "any other division by 0 is unread" {
+  line = each(
+    "slope BC = (8 - 3)/(4 - 4)",
+    "slope BC = 5/0 = 1/0",
+    "slope AB != 5/0",
+    "slope BC = 5/0 = infinity",
+    "slope BC = 5/0, so undefined",
+    "5/0 = undefined",
+    "slope BC = 0/0 = undefined",
+    "slope BC = (1 - 1)/0 = undefined",
+    "slope BC = 1 + 5/0 = undefined",
+    "slope BC = 5/0 * 2 = undefined",
+    "slope BC = 5/0/0 = undefined",
+    "slope BC = -(5/0) = undefined",
+    "slope BC = (5/0)^2 = undefined",
+    "slope BC = 1/(1/0) = undefined",
+    "AB^2 = 5/0 = undefined",
+    "slope AB * slope BC = 5/0 = undefined",
+    "midpoint AC = (2, 4/0) = undefined",
+  )
+  expect entry_for(line)
+    == :unreadable("nothing can be divided by 0: a vertical slope is written \"undefined\"")
+}
