@@ -175,3 +175,32 @@ test "squared lengths may show their working" with scenarios {
     expect before_model_proof(work) == CommandResult { exit_code: 0, stdout: marked }
   })
 }
+
+test "a sound but unusual argument is only told that the usual theorems don't reach it"
+    with scenarios {
+  with_tool(() => {
+    work = """
+      A(0, 0) B(4, 0) C(0, 3)
+      Show that ABC is scalene.
+      AB ⊥ AC
+      AB^2 = 16
+      BC^2 = 25
+      So ABC is scalene.
+      """
+    marked = """
+      A(0, 0) B(4, 0) C(0, 3)
+      Task: show that ABC is a scalene triangle.
+      Given: ABC is a triangle, as its points aren't in a row.
+
+      3  right     AB ⊥ AC
+      4  right     AB^2 = 16
+      5  right     BC^2 = 25
+      6  UNPROVED  So ABC is scalene.
+                     It's true that ABC is a scalene triangle, but the usual theorems don't lead to it from the true steps.
+
+      Marks: 2 out of 4. The conclusion is right, but the true steps aren't enough to prove it.
+      The steps would be enough with AC^2 = 9.
+      """
+    expect before_model_proof(work) == CommandResult { exit_code: 1, stdout: marked }
+  })
+}
