@@ -1,5 +1,7 @@
-import ./checking { Quantity, measure }
+import ./checking { Quantity, givens, is_true, measure }
 import ./marking { mark }
+import ./read_conclusions { read_conclusion }
+import ./reasoning { Textbook }
 import ./samples { Sketch, figure_of }
 import ./shapes { Shape }
 import ./sheets { read_sheet }
@@ -71,4 +73,29 @@ test "true work that follows the report's advice gets full marks" (
   step = worded(measure(taken.0, segments[Int(taken.1) % segments.size], figure), figure)
   work = "{figure}\nshow {task}\n{step}\nso {task}\nso {other}"
   expect report_for("{work}\n{advice_in(report_for(work))}").contains("Marks: 4 out of 4.")
+}
+
+// The marker never finds a counterexample, so it mustn't say that there is one.
+test "an unproved line's remark says only what the marker has checked" (
+  sketch: Sketch,
+  quantity: Quantity,
+  picks: [u8; 3],
+) {
+  set_time_limit(120s)
+  figure = figure_of(sketch.points()) else return
+  family = figure.family()
+  segments = family.segments()
+  steps = picks.map(pick => measure(quantity, segments[Int(pick) % segments.size], figure))
+  shapes = Shape.all.filter(shape => shape.is_kind_of(family.shape))
+  stated = copy steps + shapes.map(shape => as_it_is(is_a(shape), figure))
+  marked = report_for("{figure}\n{stated.map(statement => worded(statement, figure)).join("\n")}")
+  reached = Textbook(family).deduce(givens(figure) + steps)
+  lines = marked.lines()
+  for at, line in lines {
+    if not line.contains("UNPROVED") { continue }
+    (granted, withheld) = lines[at + 1].trim().trim_prefix("It's true that ").cut_text(", but ")
+    expect withheld == "the usual theorems don't lead to it from the true steps."
+    expect read_conclusion(granted, figure)
+      .all(said => is_true(said, figure) and not reached.has(said))
+  }
 }
