@@ -30,7 +30,7 @@ The first line has the points, in order round the outline. The next may say what
     6  WRONG     midpoint BD = (2, 5)
                    In fact midpoint BD = (2, 4).
     7  UNPROVED  So ABCD is a rhombus.
-                   It's true that ABCD is a rhombus, but the true steps don't show it.
+                   It's true that ABCD is a rhombus, but the usual theorems don't lead to it from the true steps.
 
     Marks: 2 out of 4. The conclusion is right, but the true steps aren't enough to prove it.
     The steps would be enough with midpoint BD = (2, 4).

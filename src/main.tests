@@ -82,7 +82,7 @@ test "mark returns the marked work and a model proof" with scenarios {
         6  UNREAD    AB = 4
                        This doesn't count: write lengths squared, as in AB^2 = 25.
         7  UNPROVED  so ABCD is a parallelogram
-                       It's true that ABCD is a parallelogram, but the true steps don't show it.
+                       It's true that ABCD is a parallelogram, but the usual theorems don't lead to it from the true steps.
 
         Marks: 2 out of 4. The conclusion is right, but the true steps aren't enough to prove it.
         The steps would be enough with slope BC = 2 and slope DA = 2.

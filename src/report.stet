@@ -60,7 +60,7 @@ fn marked_line(written: Written, verdict: Verdict, figure: Figure, width: Size) 
     :untrue(statement) => ("WRONG", correction(statement, figure))
     :unsupported(statement) => (
       "UNPROVED",
-      "It's true that {worded_as_conclusion(statement, figure)}, but the true steps don't show it.",
+      "It's true that {worded_as_conclusion(statement, figure)}, but the usual theorems don't lead to it from the true steps.",
     )
     :unreadable(why) => ("UNREAD", "This doesn't count: {why}.")
   }
