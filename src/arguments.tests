@@ -375,7 +375,7 @@ test "conclusions lead to all that they imply" {
 // That each of these terms has each of these values.
 fn values_of(terms: [Str], values: [Str]) -> List<Statement> {
   figure = read_figure("0,0 1,0 0,1")
-  terms.flat_map(term => values.flat_map(value => read_step("{term} = {value}", figure)))
+  terms.flat_map(term => values.flat_map(value => read_step("{term} = {value}", figure).stated))
 }
 
 // Searches the arguments from these steps for or against a right angle at B.

@@ -204,3 +204,73 @@ test "a sound but unusual argument is only told that the usual theorems don't re
     expect before_model_proof(work) == CommandResult { exit_code: 1, stdout: marked }
   })
 }
+
+test "wrong working is told what it comes to" with scenarios {
+  with_tool(() => {
+    work = """
+      A(0, 0) B(4, 3) C(4, 8) D(0, 5)
+      Show that ABCD is a rhombus.
+      AB^2 = 4^2 + 2^2 = 25
+      BC^2 = 0^2 + 5^2 = 10
+      CD^2 = -4^2 + 3^2 = 25
+      slope AB = (4 - 0)/(3 - 0)
+      midpoint BD = ((4 + 0)/2, (3 - 5)/2)
+      DA^2 = 0^2 + 5^2 = 25
+      So ABCD is a rhombus.
+      """
+    marked = """
+      A(0, 0) B(4, 3) C(4, 8) D(0, 5)
+      Task: show that ABCD is a rhombus.
+      Given: ABCD is a quadrilateral, as no sides cross and no three points are in a row.
+
+      3  WRONG     AB^2 = 4^2 + 2^2 = 25
+                     In fact AB^2 = 25. Your working comes to 20.
+      4  WRONG     BC^2 = 0^2 + 5^2 = 10
+                     In fact BC^2 = 25.
+      5  WRONG     CD^2 = -4^2 + 3^2 = 25
+                     In fact CD^2 = 25. Your working comes to -7.
+      6  WRONG     slope AB = (4 - 0)/(3 - 0)
+                     In fact slope AB = 3/4. Your working comes to 4/3.
+      7  WRONG     midpoint BD = ((4 + 0)/2, (3 - 5)/2)
+                     In fact midpoint BD = (2, 4). Your working comes to (2, -1).
+      8  right     DA^2 = 0^2 + 5^2 = 25
+      9  UNPROVED  So ABCD is a rhombus.
+                     It's true that ABCD is a rhombus, but the usual theorems don't lead to it from the true steps.
+
+      Marks: 2 out of 4. The conclusion is right, but the true steps aren't enough to prove it.
+      The steps would be enough with AB^2 = 25, BC^2 = 25 and CD^2 = 25.
+      """
+    expect before_model_proof(work) == CommandResult { exit_code: 1, stdout: marked }
+  })
+}
+
+test "working that can't be checked is unread" with scenarios {
+  with_tool(() => {
+    work = """
+      A(0, 0) B(4, 3) C(4, 8) D(0, 5)
+      Show that ABCD is a rhombus.
+      AB^2 = BC^2 = CD^2 = DA^2
+      slope BC = (8 - 3)/(4 - 4)
+      slope DA = (0 - 0)/(0 - 0) = undefined
+      AB^2 = (2^2)^2 + 9
+      So ABCD is a rhombus.
+      """
+    marked = """
+      A(0, 0) B(4, 3) C(4, 8) D(0, 5)
+      Task: show that ABCD is a rhombus.
+      Given: ABCD is a quadrilateral, as no sides cross and no three points are in a row.
+
+      3  right     AB^2 = BC^2 = CD^2 = DA^2
+      4  UNREAD    slope BC = (8 - 3)/(4 - 4)
+                     This doesn't count: nothing can be divided by 0: a vertical slope is written "undefined".
+      5  UNREAD    slope DA = (0 - 0)/(0 - 0) = undefined
+                     This doesn't count: nothing can be divided by 0: a vertical slope is written "undefined".
+      6  UNREAD    AB^2 = (2^2)^2 + 9
+                     This doesn't count: that working is too involved to check.
+      7  right     So ABCD is a rhombus.
+
+      Marks: 3 out of 4. The conclusion is right, and the true steps prove what was asked, but a line needs mending.
+      """
+    expect before_model_proof(work) == CommandResult { exit_code: 1, stdout: marked }
+  })
+}

@@ -5,9 +5,9 @@ import big { Integer }
 import scan { Scanner }
 import ./checking { Quantity }
 import ./figures { Figure, Segment, segment_between }
-import ./fractions { Fraction, Position }
+import ./fractions { Fraction, Position, Slope }
 import ./meaning { Drawing, all_hold, fact_holds, holds, is_in_order }
-import ./read_working { eat_square, read_working }
+import ./read_working { Working, eat_square, read_working }
 import ./scanning { Unreadable, capitals, small_letters }
 import ./statements { Fact, Order, Relation, Statement, are_measurements, related, sum }
 
@@ -20,25 +20,46 @@ type Term =
   | undefined
   | position(Position)
 
-// A term, with how it was written.
-data Part { term: Term, is_over_zero: Bool = false }
+// A term, with how it was written. Only working `comes_to` something, and not a plain number.
+data Part { term: Term, comes_to: Text? = none, is_over_zero: Bool = false }
 
 data Comparison { order: Order, is_so: Bool = true }
 
 const equals = Comparison { order: :equal }
 
-// The step is true if all of these statements are. The line must already be normalized.
-pub fn read_step(line: Str, figure: Figure) -> List<Statement> {
-  claim if succeeds { are_measurements(result) }
+// For each statement that a step first makes by working, what that working comes to.
+pub type Workings = Map<Statement, Text>
+
+// The step is true if all that's stated is.
+pub data Step { stated: List<Statement>, workings: Workings = Map() }
+
+// The line must already be normalized.
+pub fn read_step(line: Str, figure: Figure) -> Step {
+  claim if succeeds { are_measurements(result.stated) }
 
   var scanner = scan.new(line)
   if read_relation(edit scanner, figure) is some(statement) {
     if scanner.skip_to_token() is not none { fail Unreadable("write one claim on each line") }
-    return [statement]
+    return Step { stated: [statement] }
   }
 
   (parts, comparison) = read_chain(line, figure)
-  link_terms(parts.map(part => copy part.term), comparison)
+  terms = parts.map(part => copy part.term)
+  Step { stated: link_terms(terms, comparison), workings: workings_in(parts, terms, comparison) }
+}
+
+fn workings_in(parts: [Part], terms: [Term], comparison: Comparison) -> Workings {
+  var workings = Workings(), made = Set<Statement>()
+  if parts.all(part => part.comes_to is none) { return workings }
+  subject = subject_of(terms)
+  for at, part in parts {
+    if at == subject { continue }
+    statement = linked(terms, at, subject, comparison)
+    if part.comes_to is some(value) and not made.has(statement) { workings[statement] = value }
+    made.add(statement)
+  }
+
+  workings
 }
 
 fn read_chain(line: Str, figure: Figure) -> (List<Part>, Comparison) {
@@ -116,14 +137,22 @@ fn read_comparison(edit scanner: Scanner) -> Comparison {
 
 fn read_part(edit scanner: Scanner, figure: Figure) -> Part {
   if read_named_term(edit scanner, figure) is some(term) { return Part { term } }
-  if eat_position_start(edit scanner) {
-    return Part { term: :position(read_position(edit scanner)) }
+  if eat_position_start(edit scanner) { return read_position(edit scanner) }
+  working = read_working(edit scanner)
+  if working.value() is some(number) {
+    return Part { term: :number(number), comes_to: shown_if_worked([working], number) }
   }
 
-  working = read_working(edit scanner)
-  if working.value() is some(number) { return Part { term: :number(number) } }
   if not working.is_over_zero() { fail divided_by_zero() }
-  Part { term: :undefined, is_over_zero: true }
+  Part {
+    term: :undefined,
+    comes_to: shown_if_worked([working], Slope.undefined),
+    is_over_zero: true,
+  }
+}
+
+fn shown_if_worked<T: Shown>(pieces: [Working], value: T) -> Text? {
+  if pieces.all(piece => piece.is_plain()) { none } else { "{value}" }
 }
 
 // Reads a term that begins with a word or a segment, or returns none if it's of another form.
@@ -186,18 +215,19 @@ fn eat_position_start(edit scanner: Scanner) -> Bool {
 }
 
 // The opening bracket has been read.
-fn read_position(edit scanner: Scanner) -> Position {
-  x = read_number(edit scanner)
+fn read_position(edit scanner: Scanner) -> Part {
+  across = read_working(edit scanner)
+  x = across.value() else fail divided_by_zero()
   if scanner.eat_token(",") {
-    y = read_number(edit scanner)
-    if scanner.eat_token(")") { return Position { x, y } }
+    up = read_working(edit scanner)
+    y = up.value() else fail divided_by_zero()
+    if scanner.eat_token(")") {
+      position = Position { x, y }
+      return Part { term: :position(position), comes_to: shown_if_worked([across, up], position) }
+    }
   }
 
   fail Unreadable("only a midpoint goes in brackets, as in (3, -1/2)")
-}
-
-fn read_number(edit scanner: Scanner) -> Fraction {
-  read_working(edit scanner).value() else fail divided_by_zero()
 }
 
 fn eat(edit scanner: Scanner, word: Str) -> Bool { scanner.eat_keyword(word, small_letters) }
@@ -216,9 +246,7 @@ fn link_terms(terms: [Term], comparison: Comparison) -> List<Statement> {
     }
   }
 
-  subject = terms.find_where(term => term is :measure(_, _))
-    else terms.find_where(term => term is :product_of_slopes(_, _) | :sum_of_squares(_, _))
-    else fail Unreadable("compare with a slope, a midpoint or a squared length")
+  subject = subject_of(terms)
   var stated = List<Statement>()
   for at in 0..terms.size {
     invariant every drawing: Drawing {
@@ -252,6 +280,12 @@ fn link_terms(terms: [Term], comparison: Comparison) -> List<Statement> {
   }
 
   stated
+}
+
+fn subject_of(terms: [Term]) -> Size {
+  terms.find_where(term => term is :measure(_, _))
+    else terms.find_where(term => term is :product_of_slopes(_, _) | :sum_of_squares(_, _))
+    else fail Unreadable("compare with a slope, a midpoint or a squared length")
 }
 
 fn linked(terms: [Term], at: Size, subject: Size, comparison: Comparison) -> Statement {

@@ -57,7 +57,8 @@ fn task_text(exercise: Exercise) -> Text {
 fn marked_line(written: Written, verdict: Verdict, figure: Figure, width: Size) -> Text {
   (label, remark): (Str, Text?) = match verdict {
     :right => ("right", none)
-    :untrue(statement) => ("WRONG", correction(statement, figure))
+    :untrue(statement) =>
+      ("WRONG", correction(statement, figure) + working_note(written, statement))
     :unsupported(statement) => (
       "UNPROVED",
       "It's true that {worded_as_conclusion(statement, figure)}, but the usual theorems don't lead to it from the true steps.",
@@ -79,6 +80,10 @@ fn correction(untrue: Statement, figure: Figure) -> Text {
   }
 
   "In fact {all_worded(truth_about(untrue.fact, figure), figure)}."
+}
+
+fn working_note(written: Written, untrue: Statement) -> Text {
+  if written.workings.get(untrue) is some(value) { " Your working comes to {value}." } else { "" }
 }
 
 // Returns the values that a fact is about, or else the truth of the matter.

@@ -99,3 +99,27 @@ test "an unproved line's remark says only what the marker has checked" (
       .all(said => is_true(said, figure) and not reached.has(said))
   }
 }
+
+test "the value of working is given only if that's the first false part of the line" {
+  (line, remark) = each(
+    ("PQ^2 = 5^2 = 4 * 5 = 3 * 5", "In fact PQ^2 = 25. Your working comes to 20."),
+    ("4 * 5 = 20 = PQ^2", "In fact PQ^2 = 25. Your working comes to 20."),
+    ("PQ^2 = 20 = 4 * 5", "In fact PQ^2 = 25."),
+    ("PQ^2 = QR^2 = 4 * 5", "In fact PQ^2 = 25 and QR^2 = 13."),
+    ("PQ^2 != 5^2", "In fact PQ^2 = 25. Your working comes to 25."),
+    ("PQ^2 + QR^2 = 25 + 12", "In fact PQ^2 = 25 and QR^2 = 13. Your working comes to 37."),
+    ("slope PQ = -1.5/-2", "In fact slope PQ = 0."),
+    ("slope PQ = 0.5 + 1", "In fact slope PQ = 0. Your working comes to 3/2."),
+    ("slope PQ = 5/0 = undefined", "In fact slope PQ = 0."),
+    ("slope PQ = (5 - 0)/0 = undefined", "In fact slope PQ = 0. Your working comes to undefined."),
+    ("slope PQ = undefined = (5 - 0)/0", "In fact slope PQ = 0."),
+    ("midpoint PS = (-2/2, 1)", "In fact midpoint SP = (0, 1)."),
+    ("midpoint PS = (1, (0 + 2)/2)", "In fact midpoint SP = (0, 1). Your working comes to (1, 1)."),
+    (
+      "slope PQ * slope RS = -3 * 1/3",
+      "In fact slope PQ = 0 and slope RS = 1/3. Your working comes to -1.",
+    ),
+    ("slope PQ * slope PS = -3 * 1/3", "SP is vertical, so it has no slope to work with."),
+  )
+  expect report_on(line).contains("  {remark}\n")
+}

@@ -5,7 +5,7 @@ import ./meaning { all_hold, drawing_of, fact_holds, holds }
 import ./model_proofs { can_be_shown, full_naming_of, naming_of }
 import ./read_conclusions { read_conclusion }
 import ./read_points { read_figure }
-import ./read_steps { read_step }
+import ./read_steps { Workings, read_step }
 import ./reasoning { Textbook }
 import ./scanning { Unreadable, digits, normalized, small_letters }
 import ./shapes { Shape }
@@ -60,6 +60,8 @@ pub type Written {
   pub readonly line_number: Int,
   pub readonly text: Text,
   pub readonly entry: Entry,
+  // These are for the remarks, and don't affect the marks.
+  pub readonly workings: Workings = Map(),
 }
   // A step that named a shape would let a conclusion be its own reason.
   claim if @entry is :step(stated) { are_measurements(stated) }
@@ -79,11 +81,7 @@ pub fn read_sheet(text: Str) -> Sheet {
     if at == 0 and after_word(line.plain, ["show", "prove"]) is some(task) {
       asked = read_task(task, figure) catch e { fail Unreadable("line {line.number}: {e.why}") }
     } else {
-      work.push(Written {
-        line_number: line.number,
-        text: line.text,
-        entry: read_entry(line.plain, figure),
-      })
+      work.push(read_work(line, figure))
     }
   }
 
@@ -122,19 +120,19 @@ fn read_task(task: Str, figure: Figure) -> List<Statement> {
   asked
 }
 
-fn read_entry(plain: Str, figure: Figure) -> Entry {
-  claim if result is :step(stated) { are_measurements(stated) }
-
-  sentence = plain.trim_suffix(".")
+fn read_work(line: Line, figure: Figure) -> Written {
+  (line_number, text) = (line.number, line.text)
+  sentence = line.plain.trim_suffix(".")
   said = after_word(sentence, ["so", "therefore", "hence", "thus"]) else sentence
   {
     if looks_like_step(said) {
-      :step(read_step(said, figure))
+      step = read_step(said, figure)
+      Written { line_number, text, entry: :step(step.stated), workings: step.workings }
     } else {
-      :conclusion(read_conclusion(said, figure))
+      Written { line_number, text, entry: :conclusion(read_conclusion(said, figure)) }
     }
   } catch e {
-    :unreadable(e.why)
+    Written { line_number, text, entry: :unreadable(e.why) }
   }
 }
 

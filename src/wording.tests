@@ -21,7 +21,7 @@ test "whatever a proof can say reads back as the same statement" {
     read = if statement.fact is :shape(_) {
       read_conclusion(line, figure)
     } else {
-      read_step(line, figure)
+      read_step(line, figure).stated
     }
 
     expect read == [statement]
@@ -38,7 +38,7 @@ test "every statement with no value in it reads back, whether or not a proof cou
       }
 
       for statement in stated + stated.map(statement => statement.denied()) {
-        expect read_step(worded(statement, figure), figure) == [statement]
+        expect read_step(worded(statement, figure), figure).stated == [statement]
       }
     }
   }
@@ -62,7 +62,7 @@ test "every value reads back" (
     :midpoint(first, Position { x: ratio, y: other }),
   ]
   for statement in facts.map(fact => Statement { fact, is_so }) {
-    expect read_step(worded(statement, figure), figure) == [statement]
+    expect read_step(worded(statement, figure), figure).stated == [statement]
   }
 }
 
