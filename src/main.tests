@@ -274,3 +274,32 @@ test "working that can't be checked is unread" with scenarios {
     expect before_model_proof(work) == CommandResult { exit_code: 1, stdout: marked }
   })
 }
+
+test "isn't, ≤ and ≥ are read" with scenarios {
+  with_tool(() => {
+    work = """
+      A(0, 0) B(4, 0) C(0, 3)
+      Show that ABC is a right triangle.
+      AB^2 + AC^2 ≥ BC^2
+      AB^2 + BC^2 ≤ AC^2
+      AB^2 + AC^2 = 4^2 + 3^2 = 25 = BC^2
+      So ABC isn't obtuse.
+      So ABC is a right triangle.
+      """
+    marked = """
+      A(0, 0) B(4, 0) C(0, 3)
+      Task: show that ABC is a right triangle.
+      Given: ABC is a triangle, as its points aren't in a row.
+
+      3  right     AB^2 + AC^2 ≥ BC^2
+      4  WRONG     AB^2 + BC^2 ≤ AC^2
+                     In fact AB^2 = 16, BC^2 = 25 and AC^2 = 9.
+      5  right     AB^2 + AC^2 = 4^2 + 3^2 = 25 = BC^2
+      6  right     So ABC isn't obtuse.
+      7  right     So ABC is a right triangle.
+
+      Marks: 3 out of 4. The conclusion is right, and the true steps prove what was asked, but a line needs mending.
+      """
+    expect before_model_proof(work) == CommandResult { exit_code: 1, stdout: marked }
+  })
+}

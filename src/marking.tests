@@ -49,6 +49,16 @@ test "a step counts when its bracket touches the word before it" {
   expect grade_of("{rhombus}; {steps}; so rhombus") == :full
 }
 
+test "everyday wording costs no marks" {
+  line = each(
+    "The slope of AB is 3/4",
+    "AB doesn’t cross CD",
+    "so neither a kite nor a square",
+    "ABCD is not a kite or a square",
+  )
+  expect grade_of("{rhombus}; {equal_sides}; AC^2 != BD^2; {line}; so rhombus") == :full
+}
+
 test "a numbered task is still the task" {
   expect grade_of("{square}; 1. Show that ABCD is a rhombus.; {equal_sides}; so rhombus") == :full
 }
