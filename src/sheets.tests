@@ -113,3 +113,97 @@ test "a word that's missing is never supplied" {
     expect entry_for(copy tokens[..at] + tokens[at + 1..]) != entry_for(tokens)
   }
 }
+
+// Each plain wording, with an everyday one that means the same.
+const rewordings: List<(Text, Text)> = [
+  ("slope", "the slope"),
+  ("slope", "The  slope"),
+  ("midpoint", "the midpoint"),
+  ("midpoint", "The Midpoint"),
+  ("is not", "isn't"),
+  ("is not", "isn’t"),
+  ("does not", "doesn't"),
+  ("does not", "doesn’t"),
+  ("<=", "≤"),
+  (">=", "≥"),
+]
+
+test "a line says the same in any mix of everyday wordings" {
+  (plain, everyday) = each(rewordings)
+  more: List<Text> = [
+    "slope of AB is not slope of BC",
+    "midpoint AB is not (1 + 1, 0)",
+    "AB^2 is not 4",
+    "AB^2 + BC^2 <= AC^2",
+    "AC^2>=AB^2+BC^2",
+  ]
+  lines = (forms + more).filter(line => line.contains(plain))
+  expect not lines.is_empty()
+  for line in lines {
+    expect entry_for([line]) is not :unreadable(_)
+    for (other, other_everyday) in rewordings {
+      var reworded = line.replace(plain, everyday)
+      if other != plain { reworded = reworded.replace(other, other_everyday) }
+      expect entry_for([reworded]) == entry_for([line])
+    }
+  }
+}
+
+// Returns what the task asks, or why it's refused.
+fn task_for(line: Str) -> Text {
+  sheet = read_sheet("0,0 4,0 5,2 1,2\n{line}") catch e { return e.why }
+  asked = sheet.exercise.asked else return "no task"
+  all_worded_as_conclusions(asked, sheet.exercise.figure)
+}
+
+test "one denial of several shapes says what a denial of each does, in a conclusion or a task" {
+  (start, link) = each(("not", "or"), ("neither", "nor"))
+  (before, after) =
+    each(("", ""), ("ABCD is a parallelogram, ", ""), ("it is ", " but a parallelogram"))
+  for first in Shape.all {
+    for second in Shape.all {
+      for shapes in [[first, second][..], [first, second, :kite][..]] {
+        names = shapes.map(shape => shape.with_article())
+        everyday = "{before}{start} {names.join(" {link} ")}{after}"
+        plain = "{before}not {names.join(" and not ")}{after}"
+        expect entry_for([everyday]) == entry_for([plain])
+        expect task_for("show {everyday}") == task_for("show {plain}")
+      }
+    }
+  }
+}
+
+test "an or that no not covers is unread, and so is half of a neither and nor" {
+  line = each(
+    "a kite or a square",
+    "a kite or not a square",
+    "not a kite or not a square",
+    "not a kite or a rhombus or not a square",
+    "not a kite, or a square",
+    "not a kite but a rhombus or a square",
+    "not a kite and a rhombus or a square",
+    "not a kite or a square and a rhombus",
+    "not a kite or",
+    "not or a kite",
+    "either a kite or a square",
+    "neither a kite",
+    "neither a kite or a square",
+    "neither a kite nor a square or a rhombus",
+    "a kite nor a square",
+    "neither a kite nor not a square",
+    "not neither a kite nor a square",
+  )
+  expect entry_for(["ABCD is", line]) is :unreadable(_)
+  expect task_for("show that ABCD is {line}").starts_with("line 2: ")
+}
+
+test "the is only skipped before slope or midpoint" {
+  line = each(
+    "the AB^2 = 16",
+    "slope AB = the 0",
+    "slope AB is the undefined",
+    "the the slope AB = 0",
+    "slope the AB = 0",
+  )
+  expect entry_for([line]) is :unreadable(_)
+}
