@@ -34,6 +34,11 @@ fn read_kinds(clause: Str, figure: Figure) -> List<Statement> {
   var stated = List<Statement>()
   for part in clause.replace(" and ", ",").split(',') {
     if part.is_blank() { continue }
+    if denied_names(part.trim()) is some(names) {
+      for name in names { stated.push(read_kind(name, figure).denied()) }
+      continue
+    }
+
     statement = read_kind(part.trim(), figure)
     if statement.is_so and stated.last() is some(previous) and not previous.is_so {
       fail Unreadable("it isn't clear how far the \"not\" reaches, so repeat it or write \"but\"")
@@ -43,6 +48,20 @@ fn read_kinds(clause: Str, figure: Figure) -> List<Statement> {
   }
 
   stated
+}
+
+// Returns the names in "not a kite or a square" or "neither a kite nor a square". A second "not"
+// would end the reach of the first, since "not a kite or not a square" denies only one of them.
+fn denied_names(part: Str) -> List<Str>? {
+  for (start, link) in [("not ", " or "), ("neither ", " nor ")] {
+    if part.strip_prefix(start) is some(names)
+        and names.contains(link)
+        and not names.contains("not ") {
+      return names.split_text(link).list()
+    }
+  }
+
+  none
 }
 
 fn read_kind(part: Str, figure: Figure) -> Statement {

@@ -158,14 +158,14 @@ fn shown_if_worked<T: Shown>(pieces: [Working], value: T) -> Text? {
 // Reads a term that begins with a word or a segment, or returns none if it's of another form.
 fn read_named_term(edit scanner: Scanner, figure: Figure) -> Term? {
   if eat(edit scanner, "undefined") { return :undefined }
-  if eat(edit scanner, "midpoint") {
+  if eat_noun(edit scanner, "midpoint") {
     return :measure(:midpoint, read_operand(edit scanner, figure))
   }
 
-  if eat(edit scanner, "slope") {
+  if eat_noun(edit scanner, "slope") {
     first = read_operand(edit scanner, figure)
     if not scanner.eat_token("*") { return :measure(:slope, first) }
-    if not eat(edit scanner, "slope") { fail Unreadable("expected another slope after *") }
+    if not eat_noun(edit scanner, "slope") { fail Unreadable("expected another slope after *") }
     return :product_of_slopes(first, read_operand(edit scanner, figure))
   }
 
@@ -231,6 +231,15 @@ fn read_position(edit scanner: Scanner) -> Part {
 }
 
 fn eat(edit scanner: Scanner, word: Str) -> Bool { scanner.eat_keyword(word, small_letters) }
+
+// Eats the word, and any "the" before it.
+fn eat_noun(edit scanner: Scanner, word: Str) -> Bool {
+  var ahead = scanner
+  _ = eat(edit ahead, "the")
+  if not eat(edit ahead, word) { return false }
+  scanner = ahead
+  true
+}
 
 // Compares each term with the first that's about the figure. In a chain of equals signs, that says
 // the same as comparing each with the next.

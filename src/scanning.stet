@@ -9,8 +9,8 @@ pub data Unreadable { why: Text }
 
 pub fn Unreadable.new(take why: Text) -> Unreadable { Unreadable { why } }
 
-// Replaces what a word processor types with what a keyboard does, and takes the capital off a word
-// such as "Slope", so that the only capitals left are the names of points.
+// Replaces what a word processor types with what a keyboard does, spells out "isn't" and "doesn't",
+// and takes the capital off a word such as "Slope", so that the only capitals left name points.
 pub fn normalized(line: Str) -> Text {
   var plain = ""
   chars = line.char_list()
@@ -21,6 +21,8 @@ pub fn normalized(line: Str) -> Text {
       '×' | '·' => plain.push('*')
       '²' => plain.add("^2")
       '≠' => plain.add("!=")
+      '≤' => plain.add("<=")
+      '≥' => plain.add(">=")
       '∥' => plain.add("||")
       '⊥' => plain.add(" perpendicular ")
       '∴' => plain.add("therefore ")
@@ -29,7 +31,15 @@ pub fn normalized(line: Str) -> Text {
     }
   }
 
+  for (short, long) in contractions { plain = plain.replace(short, long) }
   plain
 }
+
+const contractions: List<(Text, Text)> = [
+  ("isn't", "is not"),
+  ("isn’t", "is not"),
+  ("doesn't", "does not"),
+  ("doesn’t", "does not"),
+]
 
 expect normalized("Slope AB × slope BC ≠ −1") == "slope AB * slope BC != -1"
