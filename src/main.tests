@@ -303,3 +303,89 @@ test "isn't, ≤ and ≥ are read" with scenarios {
     expect before_model_proof(work) == CommandResult { exit_code: 1, stdout: marked }
   })
 }
+
+test "a task may begin with Explain why" with scenarios {
+  with_tool(() => {
+    work = """
+      A(0, 0) B(4, 3) C(4, 8) D(0, 5)
+      Explain why ABCD is a rhombus.
+      The midpoint of AC is ((0 + 4)/2, (0 + 8)/2) = (2, 4)
+      midpoint BD = ((4 + 0)/2, 4)
+      The slope of BD is (5 - 3)/(0 - 4) = 2/-4 = -0.5
+      slope AC × slope BD = 2 × (-1/2) = -1
+      slope BC = (8 - 3)/(4 - 4) = 5/0 = undefined
+      So ABCD is a rhombus.
+      """
+    marked = """
+      A(0, 0) B(4, 3) C(4, 8) D(0, 5)
+      Task: show that ABCD is a rhombus.
+      Given: ABCD is a quadrilateral, as no sides cross and no three points are in a row.
+
+      3  right     The midpoint of AC is ((0 + 4)/2, (0 + 8)/2) = (2, 4)
+      4  right     midpoint BD = ((4 + 0)/2, 4)
+      5  right     The slope of BD is (5 - 3)/(0 - 4) = 2/-4 = -0.5
+      6  right     slope AC × slope BD = 2 × (-1/2) = -1
+      7  right     slope BC = (8 - 3)/(4 - 4) = 5/0 = undefined
+      8  right     So ABCD is a rhombus.
+
+      Marks: 4 out of 4. The conclusion is right, and the steps prove it.
+      """
+    expect before_model_proof(work) == CommandResult { exit_code: 0, stdout: marked }
+  })
+}
+
+test "a task may begin with Verify" with scenarios {
+  with_tool(() => {
+    work = """
+      A(0, 0) B(4, 1) C(5, 3) D(1, 2)
+      Verify that ABCD is a parallelogram but neither a rectangle nor a rhombus.
+      the midpoint of AC = the midpoint of BD
+      AB isn't perpendicular to BC
+      AC isn’t perpendicular to BD
+      AB doesn't cross CD
+      So ABCD is a parallelogram.
+      So ABCD is not a rectangle or a rhombus.
+      """
+    marked = """
+      A(0, 0) B(4, 1) C(5, 3) D(1, 2)
+      Task: show that ABCD is a parallelogram, ABCD is not a rectangle and ABCD is not a rhombus.
+      Given: ABCD is a quadrilateral, as no sides cross and no three points are in a row.
+
+      3  right     the midpoint of AC = the midpoint of BD
+      4  right     AB isn't perpendicular to BC
+      5  right     AC isn’t perpendicular to BD
+      6  right     AB doesn't cross CD
+      7  right     So ABCD is a parallelogram.
+      8  right     So ABCD is not a rectangle or a rhombus.
+
+      Marks: 4 out of 4. The conclusion is right, and the steps prove it.
+      """
+    expect before_model_proof(work) == CommandResult { exit_code: 0, stdout: marked }
+  })
+}
+
+test "a task in other words is unread, with advice on how to set it" with scenarios {
+  with_tool(() => {
+    work = """
+      A(0, 0) B(4, 3) C(4, 8) D(0, 5)
+      Classify ABCD.
+      AB^2 = BC^2 = CD^2 = DA^2
+      So ABCD is a rhombus.
+      """
+    marked = """
+      A(0, 0) B(4, 3) C(4, 8) D(0, 5)
+      Task: name the most specific kind of quadrilateral that ABCD is, if it is one, and prove it.
+      Given: ABCD is a quadrilateral, as no sides cross and no three points are in a row.
+
+      2  UNREAD    Classify ABCD.
+                     This doesn't count: "classify ABCD" isn't a shape or a claim that I know. If it's the task, begin it with "Show that", or put # before it.
+      3  right     AB^2 = BC^2 = CD^2 = DA^2
+      4  right     So ABCD is a rhombus.
+
+      Marks: 3 out of 4. The conclusion is right, and the true steps prove what was asked, but a line needs mending.
+
+      ABCD is a rhombus.
+      """
+    expect before_model_proof(work) == CommandResult { exit_code: 1, stdout: marked }
+  })
+}
