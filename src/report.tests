@@ -2,7 +2,7 @@ import ./checking { Quantity, givens, is_true, measure }
 import ./marking { mark }
 import ./read_conclusions { read_conclusion }
 import ./reasoning { Textbook }
-import ./samples { Sketch, figure_of }
+import ./samples { Sketch, assorted, figure_of }
 import ./shapes { Shape }
 import ./sheets { read_sheet }
 import ./statements { is_a }
@@ -122,4 +122,34 @@ test "the value of working is given only if that's the first false part of the l
     ("slope PQ * slope PS = -3 * 1/3", "SP is vertical, so it has no slope to work with."),
   )
   expect report_on(line).contains("  {remark}\n")
+}
+
+test "work is marked the same however its task is worded" {
+  points = each(assorted)
+  exercise = read_sheet(points).exercise
+  task = worded(naming_of(exercise.figure), exercise.figure)
+  work = answer_text(exercise)
+  expected = report_for("{points}\nShow that {task}.\n{work}")
+  expect expected.contains("Marks: 4 out of 4.")
+  for start in ["Prove", "Verify that", "verify:", "Explain why", "1) explain  why"] {
+    expect report_for("{points}\n{start} {task}.\n{work}") == expected
+  }
+}
+
+test "a line gets advice on setting a task exactly when it's unread and next after the points" {
+  before = each("", "# Classify it.\n\n", "show kite\n", "AB^2 = 5\n", "Name it.\n")
+  (line, is_unread) = each(
+    ("Explain ABCD is a kite", true),
+    ("Explain how ABCD is a kite", true),
+    ("Why is ABCD a kite?", true),
+    ("Verifying that ABCD is a kite", true),
+    ("Find the slope of AB", true),
+    ("AB^2 = 5", false),
+    ("AB^2 = 6", false),
+    ("ABCD is a kite", false),
+  )
+  marked = report_for("0,0 2,1 0,5 -2,1\n{before}{line}")
+  below = marked.cut_text("  {line}\n").1 else panic("the line is marked")
+  advice = ". If it's the task, begin it with \"Show that\", or put # before it.\n"
+  expect below.contains(advice) == (is_unread and (before.is_empty() or before.starts_with("#")))
 }
