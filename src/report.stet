@@ -11,6 +11,8 @@ import ./sheets { Exercise, Sheet, Written }
 import ./statements { Fact, Statement }
 import ./wording { all_worded, all_worded_as_conclusions, worded_as_conclusion }
 
+const task_advice = "If it's the task, begin it with \"Show that\", or put # before it."
+
 pub fn report(sheet: Sheet, marking: Marking) -> Text {
   figure = sheet.exercise.figure
   var text = "{figure}\n{task_text(sheet.exercise)}\n"
@@ -19,7 +21,8 @@ pub fn report(sheet: Sheet, marking: Marking) -> Text {
     text.add("\n")
     width = "{last.line_number}".size
     for at, written in sheet.work {
-      text.add(marked_line(written, marking.verdicts[at], figure, width))
+      could_be_task = at == 0 and sheet.exercise.asked is none
+      text.add(marked_line(written, marking.verdicts[at], could_be_task, figure, width))
     }
   }
 
@@ -54,7 +57,13 @@ fn task_text(exercise: Exercise) -> Text {
   "Task: name the most specific kind of {figure.family().shape.title} that {figure.letters} is, if it is one, and prove it."
 }
 
-fn marked_line(written: Written, verdict: Verdict, figure: Figure, width: Size) -> Text {
+fn marked_line(
+  written: Written,
+  verdict: Verdict,
+  could_be_task: Bool,
+  figure: Figure,
+  width: Size,
+) -> Text {
   (label, remark): (Str, Text?) = match verdict {
     :right => ("right", none)
     :untrue(statement) =>
@@ -63,6 +72,7 @@ fn marked_line(written: Written, verdict: Verdict, figure: Figure, width: Size) 
       "UNPROVED",
       "It's true that {worded_as_conclusion(statement, figure)}, but the usual theorems don't lead to it from the true steps.",
     )
+    :unreadable(why) if could_be_task => ("UNREAD", "This doesn't count: {why}. {task_advice}")
     :unreadable(why) => ("UNREAD", "This doesn't count: {why}.")
   }
 

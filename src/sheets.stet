@@ -78,7 +78,7 @@ pub fn read_sheet(text: Str) -> Sheet {
   figure = read_figure(first.plain) catch e { fail Unreadable("line {first.number}: {e.why}") }
   var asked: List<Statement>? = none, work = List<Written>()
   for at, line in lines[1..] {
-    if at == 0 and after_word(line.plain, ["show", "prove"]) is some(task) {
+    if at == 0 and task_in(line.plain) is some(task) {
       asked = read_task(task, figure) catch e { fail Unreadable("line {line.number}: {e.why}") }
     } else {
       work.push(read_work(line, figure))
@@ -99,6 +99,12 @@ fn content_lines(text: Str) -> List<Line> {
   }
 
   lines
+}
+
+// If the line begins as a task does, returns the rest.
+fn task_in(line: Str) -> Str? {
+  if after_word(line, ["explain"]) is some(rest) { return after_word(rest, ["why"]) }
+  after_word(line, ["show", "prove", "verify"])
 }
 
 fn read_task(task: Str, figure: Figure) -> List<Statement> {
