@@ -36,6 +36,10 @@ expect_text out 'UNPROVED'
 expect_exit 2 "$PROGRAM" mark missing
 expect_text err 'no such file or folder'
 
+# Marked work that's lost isn't mistaken for work that fell short.
+to_full_disk() { "$PROGRAM" "$@" > /dev/full; }
+expect_exit 101 to_full_disk mark unproved
+
 # Coordinates of a thousand digits, one unit away from a square.
 far=1$(printf '%01000d' 0)
 expect_exit 0 "$PROGRAM" prove "0,0 $far,0 $far,$far 0,$far"
