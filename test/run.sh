@@ -36,9 +36,12 @@ expect_text out 'UNPROVED'
 expect_exit 2 "$PROGRAM" mark missing
 expect_text err 'no such file or folder'
 
-# Marked work that's lost isn't mistaken for work that fell short.
+# Lost output has one exit code, whatever the command would have exited with.
 to_full_disk() { "$PROGRAM" "$@" > /dev/full; }
-expect_exit 101 to_full_disk mark unproved
+for command in 'prove 0,0 4,0 0,3' 'new kite' --help 'mark answered' 'mark unproved'; do
+  expect_exit 101 to_full_disk $command
+  expect_text err "couldn't write its standard output"
+done
 
 # Coordinates of a thousand digits, one unit away from a square.
 far=1$(printf '%01000d' 0)
