@@ -10,7 +10,7 @@ Build it with `stet release -o out/graphproof`, and put out/ on your PATH.
     graphproof new right trapezoid --seed 7 --answer     # a repeatable one, filled in
     graphproof mark sheet.txt                            # or from standard input
 
-It exits with 1 if marked work gets less than full marks, and with 2 if the points, the task or the command line is at fault.
+It exits with 1 if marked work gets less than full marks, with 2 if the points, the task or the command line is at fault, and with 101 when it can't write its output. A pipe that's closed early, as by `| head`, ends it quietly with 141.
 
 ## A sheet
 The first line has the points, in order round the outline. The next may say what to show. Without that, the task is to name the most specific kind and prove it. Then comes the work, one claim to a line. Anything after a `#` is a remark.

@@ -28,6 +28,7 @@ Command is cli.Cli
 const fresh_seeds = 1_000_000_000  // A seed is short enough to type again.
 const less_than_full_marks: u8 = 1
 const bad_input: u8 = 2
+const lost_output: u8 = 101  // The runtime only exits with this by itself if main returns 0.
 
 fn prove_points(points: [Text]) -> u8 {
   figure = read_points.read_figure(points.join(" "))
@@ -40,6 +41,10 @@ fn mark_sheet(file: cli.File?) -> u8 {
   sheet = sheets.read_sheet(reader.read_all().utf8_lossy())
   marked = marking.mark(sheet)
   print(report.report(sheet, marked))
+  if Stdout.flush() is :failed(_) {
+    return io.report(lost_output, "The program couldn't write its standard output.")
+  }
+
   if marked.grade is :full { 0 } else { less_than_full_marks }
 }
 
