@@ -1,20 +1,11 @@
 # Notes
 
 ## Open questions
-The spec leaves these open. Each says what the program does until the owner decides.
-
-- **Is a parallelogram a trapezoid, and is a rhombus a kite?** No to both. So a trapezoid's proof has to show that one pair of sides isn't parallel, and a kite's that its sides aren't all equal. A kite may be concave.
-- **May a student assume that the outline is a triangle or a quadrilateral?** Yes, as textbooks do, but only once the program has checked that no sides cross and no three points are in a row.
-- **Does a true comparison count without its values,** as in `slope AB = slope CD`? Yes. It's a true claim about slopes.
-- **How unusual may a sound argument be?** The spec doesn't say which theorems a student may use unstated. Any that's in src/theorems/reviewed.txt, even one that a class may not have met, such as that opposite right angles and equal diagonals make a rectangle. An argument that needs another is marked as unproved, as are some about kites with a right angle. Accepting every sound argument would also accept leaps that a teacher wouldn't.
-- **Should the marker work out a length that the student didn't?** No. `AB ⊥ AC`, `AB^2 = 16` and `BC^2 = 25` don't show "scalene" until the student adds `AC^2 = 9`. The alternative is to solve such equations for them.
-- **May a step show its working,** as in `AB^2 = 4^2 + 3^2 = 25` or `slope AB = (3 - 0)/(4 - 0)`? Only after a `#`. Otherwise the line is unread, which costs a mark and isn't a reason. The alternative is to read and check the arithmetic.
-- **Does a true step earn its mark if it's no help,** even `AB || BA`? Yes, so with the conclusion it gets 2 of 4. The alternative is to count only steps that some proof would use.
-- **Must a student who names a figure also rule out the more special kinds?** No, unless the exercise asks, as in `show parallelogram, not rectangle`. The model proof does rule them out.
+None.
 
 ## Rules that always hold
 1. A correct conclusion with insufficient reasons never earns full credit.
-2. A step is ticked exactly when it's true, with no rounding, and a false step is never used as a reason.
+2. A step, with or without working, is ticked exactly when every link in it is true, with no rounding, and a false step is never used as a reason.
 3. The name given to a figure is right, and no more specific name fits it.
 4. A crossed outline, or one with three points in a row, is never called a triangle or a quadrilateral of any kind.
 5. An exercise has the shape that was asked for and nothing more special: a plain parallelogram is never a rectangle or a rhombus.
@@ -22,13 +13,26 @@ The spec leaves these open. Each says what the program does until the owner deci
 7. Work never gets 3 or 4 marks if its conclusion is missing, false or beside the point.
 8. Every value, reason and working that's printed is right.
 9. A line is never read as saying more than it does.
+10. A line with working, or in an everyday wording, earns just what its plain form earns.
+11. No working, however long or deeply bracketed, crashes the marker or makes it hang.
 
 ## Other rules
+- A parallelogram isn't a trapezoid, and a rhombus isn't a kite. So a trapezoid's proof has to show that one pair of sides isn't parallel, and a kite's that its sides aren't all equal. A kite may be concave.
+- A student may assume that the outline is a triangle or a quadrilateral, once the program has checked that no sides cross and no three points are in a row.
+- A true comparison counts without its values, as in `slope AB = slope CD`.
+- A student may use any theorem in src/theorems/reviewed.txt unstated, even one that a class may not have met. A sound argument that needs another is marked as unproved.
+- The marker doesn't work out a length that the student didn't. `AB ⊥ AC`, `AB^2 = 16` and `BC^2 = 25` aren't enough for "scalene" without `AC^2 = 9`.
+- A true step earns its mark even if it's no help, so `AB || BA` with the conclusion gets 2 of 4.
+- A student who names a figure needn't rule out the more special kinds, unless the exercise asks, as in `show parallelogram, not rectangle`. The model proof does rule them out.
 - A step that's partly false, such as a chain with one wrong link, counts for nothing.
 - A decimal means exactly what it says, so 0.333 isn't 1/3.
-- Two vertical segments have equal slopes. A product of slopes is wrong if either segment is vertical, and a fraction over 0 isn't read.
-- A conclusion such as "not an acute, isosceles triangle" isn't read, since the "not" may cover both. It needs a second "not", or a "but".
-- Only the line after the points can be the task, and only if it begins with "show" or "prove". Any other line is the student's work.
+- Two vertical segments have equal slopes. A product of slopes is wrong if either segment is vertical.
+- An amount over 0 only stands for undefined if that's the whole piece of working, so `1 + 5/0` and `-(5/0)` aren't read. If such working is wrong, its remark says that it "comes to undefined".
+- Toward the limit on working, each `+`, `-`, `*`, `/`, `^2`, `(` and `)` counts as one. Each coordinate of a midpoint is a piece of its own.
+- In working, a `-` may lead a number, but a `+` may not. A number in brackets counts as working, and `6/-1.5` as a plain fraction.
+- A conclusion such as "not an acute, isosceles triangle" isn't read, since the "not" may cover both. It needs a second "not", or a "but". So does a list with a comma, such as "not a kite, a rhombus or a square".
+- "Not … or" and "neither … nor" may deny more than two shapes, and each name is read by itself. "Not a kite or not a square" isn't read.
+- Only the line after the points can be the task, and only if it begins with "show", "prove", "verify" or "explain why". Any other line is the student's work.
 - The order of the lines of work doesn't matter, and a conclusion is never a reason for another.
 - Conclusions answer the task if together they imply it, as "square" does "show rhombus". One false conclusion spoils the rest.
 - A hint is enough for the task and for every true conclusion that the student drew, even one that says more than was asked.

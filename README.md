@@ -13,7 +13,7 @@ Build it with `stet release -o out/graphproof`, and put out/ on your PATH.
 It exits with 1 if marked work gets less than full marks, with 2 if the points, the task or the command line is at fault, and with 101 when it can't write its output. A pipe that's closed early, as by `| head`, ends it quietly with 141.
 
 ## A sheet
-The first line has the points, in order round the outline. The next may say what to show. Without that, the task is to name the most specific kind and prove it. Then comes the work, one claim to a line. Anything after a `#` is a remark.
+The first line has the points, in order round the outline. The next may say what to show, if it begins with `show`, `prove`, `verify` or `explain why`. No other wording is guessed at: a line such as `Classify ABCD.` is taken as the student's and costs a mark, so put a `#` before it. If nothing is asked, the task is to name the most specific kind and prove it. Then comes the work, one claim to a line. Anything after a `#` is a remark.
 
     A(0, 0) B(4, 3) C(4, 8) D(0, 5)
     Show that ABCD is a rhombus.
@@ -41,9 +41,14 @@ The first line has the points, in order round the outline. The next may say what
 | lines | `AB is parallel to CD`, `AB is not perpendicular to BC`, `AC crosses BD` |
 | midpoints | `midpoint AB = (2, 3/2)`, `midpoint AC = midpoint BD` |
 | squared lengths | `AB^2 = 25`, `AB^2 = BC^2 = CD^2`, `AC^2 != BD^2`, `AB^2 + BC^2 = 50`, `AB^2 + BC^2 < AC^2` |
-| conclusions | `So ABCD is a rhombus but not a square`, `therefore right isosceles`, `ABCD is not a quadrilateral`, `A, B and C are collinear` |
+| conclusions | `So ABCD is a rhombus but not a square`, `therefore right isosceles`, `not a rectangle or a rhombus`, `neither a rectangle nor a rhombus`, `ABCD is not a quadrilateral`, `A, B and C are collinear` |
 
-Any line may begin with a number such as `1. ` or `1) `, and ², ≠, ×, ∥, ⊥ and ∴ work too.
+Any line may begin with a number such as `1. ` or `1) `, and ², ≠, ≤, ≥, ×, ∥, ⊥ and ∴ work too. So do `isn't`, `doesn't`, and `the` before `slope` or `midpoint`.
+
+**Working** may stand for any number in a step, as in `AB^2 = 4^2 + 3^2 = 25` or `midpoint AC = ((0 + 4)/2, 4)`. It has numbers with `+`, `-`, `*`, `/`, `^2` and brackets, in the usual order, so `-3^2` is -9. A product needs its sign.
+- The line is marked as if the exact number had been written. If its first false part is working, the remark says what that comes to.
+- A non-zero amount over 0 stands for undefined in a slope's chain that says so, as in `slope BC = (8 - 3)/(4 - 4) = undefined`. Any other division by 0 is unread.
+- A piece of working is unread if it has a square inside a square, or over 100 signs and brackets.
 
 **Triangles** are acute, right or obtuse, and scalene or isosceles. No whole-number points make an equilateral one. **Quadrilaterals** are a square, rectangle, rhombus, parallelogram, isosceles trapezoid, right trapezoid, trapezoid, kite or irregular quadrilateral.
 
@@ -66,6 +71,7 @@ These are proved for all whole-number points, against the definitions in src/geo
 - It does get 4 if every line is true, the program's theorems lead from the steps to each conclusion, and the conclusions state what was asked. Work that gives values and leaves them to be compared is only tested.
 - A step that could be read is marked right exactly when it's true. A line is marked wrong only if something in it is false, and unproved only if it's true.
 - Once a comparison's terms and signs have been picked out, as in `AB^2 + BC^2 = AC^2 = 25`, it's taken to say no more and no less than they do.
+- Adding, negating, multiplying and inverting fractions are exact. Putting them together in the order that a student's working gives is only tested.
 
 **Names and model proofs**
 - The kind that's found for a figure is right, and no more specific one fits. A crossed outline, or one with three points in a row, has no kind.
@@ -79,6 +85,8 @@ These are proved for all whole-number points, against the definitions in src/geo
 
 **Only tested**
 - Reading text: points, numbers, terms and signs, lines such as `AB is parallel to CD`, and conclusions. Generated spellings of steps are read from a sheet as they were meant, and in a sample of each form of line, no added word is skipped.
+- That a line with working, or in an everyday wording, is read just as its plain form is. Generated working is compared with plain arithmetic in each place where a step has a number. The value after "Your working comes to" is tested on examples.
+- That very long or deeply bracketed working doesn't crash the marker or make it hang. A fraction's time does grow with the square of its digits, to several seconds for a million of them, or four times that if it's squared.
 - Printing text. Each statement reads back as itself, so a printed model proof earns full marks too. The working or reason beside each line is compared with plain arithmetic, and each theorem's English with a list that was read against it.
 - That sound arguments other than the model's get their marks. A search finds none refused among:
   - all that compare a triangle's sides with one another, by right angles, equal lengths or sums of squares;
