@@ -127,6 +127,8 @@ fn read_task(task: Str, figure: Figure) -> List<Statement> {
 }
 
 fn read_work(line: Line, figure: Figure) -> Written {
+  claim if result.entry is :step(stated) { are_measurements(stated) }
+
   (line_number, text) = (line.number, line.text)
   sentence = line.plain.trim_suffix(".")
   said = after_word(sentence, ["so", "therefore", "hence", "thus"]) else sentence
