@@ -1,11 +1,13 @@
 # Notes
 
 ## Open questions
-None.
+- Does "in a triangle", for `<` and `>`, cover three corners of a quadrilateral? It's taken to, as it does for Pythagoras' theorem, so `AC < AB` shows that ABCD's angle at B is acute, and that it isn't a rectangle.
+- Should `AB < BC` and `BC < AC` show that AB and AC differ? The ticket gives no such theorem, so "scalene" needs a third comparison.
+- Should `|AB|^2` be read? The ticket doesn't list it, so it's unread, and the remark says to write `AB^2`.
 
 ## Rules that always hold
 1. A correct conclusion with insufficient reasons never earns full credit.
-2. A step, with or without working, is ticked exactly when every link in it is true, with no rounding, and a false step is never used as a reason.
+2. A step, with or without working, is ticked exactly when every link in it is true, however large the points or near the miss. Only a link with `≈` is rounded, and a false step is never used as a reason.
 3. The name given to a figure is right, and no more specific name fits it.
 4. A crossed outline, or one with three points in a row, is never called a triangle or a quadrilateral of any kind.
 5. An exercise has the shape that was asked for and nothing more special: a plain parallelogram is never a rectangle or a rhombus.
@@ -15,6 +17,8 @@ None.
 9. A line is never read as saying more than it does.
 10. A line with working, or in an everyday wording, earns just what its plain form earns.
 11. No working, however long or deeply bracketed, crashes the marker or makes it hang.
+12. A true line about lengths proves what its squared form does. One that denies a negative length proves nothing.
+13. Rounded values never prove anything, even when they agree.
 
 ## Other rules
 - A parallelogram isn't a trapezoid, and a rhombus isn't a kite. So a trapezoid's proof has to show that one pair of sides isn't parallel, and a kite's that its sides aren't all equal. A kite may be concave.
@@ -28,8 +32,15 @@ None.
 - A decimal means exactly what it says, so 0.333 isn't 1/3.
 - Two vertical segments have equal slopes. A product of slopes is wrong if either segment is vertical.
 - An amount over 0 only stands for undefined if that's the whole piece of working, so `1 + 5/0` and `-(5/0)` aren't read. If such working is wrong, its remark says that it "comes to undefined".
-- Toward the limit on working, each `+`, `-`, `*`, `/`, `^2`, `(` and `)` counts as one. Each coordinate of a midpoint is a piece of its own.
+- Toward the limit on working, each `+`, `-`, `*`, `/`, `^2`, `√`, `sqrt`, `(` and `)` counts as one, so `4√5` has one and `4 * sqrt(5)` has four. Each coordinate of a midpoint is a piece of its own.
 - In working, a `-` may lead a number, but a `+` may not. A number in brackets counts as working, and `6/-1.5` as a plain fraction.
+- `≅` and `is congruent to` need a length on each side, in any spelling, and may share a chain with `=`. `is` means `=` for a length too, as in `AB is 5`.
+- `≤` and `≥` don't compare two lengths, or two squared lengths. `<` and `>` don't compare a length with a value.
+- `AB + BC = AC` is a whole line, and can't be chained or denied.
+- `√` covers only the whole number or decimal after it, so `√9/4` is unread. So are `-√5`, `√5 * 2`, `(√5)`, `sqrt(5)^2` and `((√5))^2`. `(√(3^2 + 4^2))^2` has a square inside a square.
+- `AB ≈ -5` is wrong, and `AB ≈ 9/2` is unread.
+- "Write ≈ before a rounded value" is for a whole number or decimal after `=` or `is`, anywhere in a length's chain.
+- A correction names two compared or added lengths in the order AB, BC, CD, DA, AC, BD, however they were written. A wrong `AB^2 < BC^2` is corrected in squared lengths.
 - A conclusion such as "not an acute, isosceles triangle" isn't read, since the "not" may cover both. It needs a second "not", or a "but". So does a list with a comma, such as "not a kite, a rhombus or a square".
 - "Not … or" and "neither … nor" may deny more than two shapes, and each name is read by itself. "Not a kite or not a square" isn't read.
 - Only the line after the points can be the task, and only if it begins with "show", "prove", "verify" or "explain why". Any other line is the student's work.
