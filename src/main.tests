@@ -62,7 +62,7 @@ const sheet = """
 
   slope AB = slope CD = 0
   slope BC = 1/2
-  AB = 4
+  AB^3 = 64
   so ABCD is a parallelogram
   """
 
@@ -79,7 +79,7 @@ test "mark returns the marked work and a model proof" with scenarios {
         4  right     slope AB = slope CD = 0
         5  WRONG     slope BC = 1/2
                        In fact slope BC = 2.
-        6  UNREAD    AB = 4
+        6  UNREAD    AB^3 = 64
                        This doesn't count: write lengths squared, as in AB^2 = 25.
         7  UNPROVED  so ABCD is a parallelogram
                        It's true that ABCD is a parallelogram, but the usual theorems don't lead to it from the true steps.

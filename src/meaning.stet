@@ -72,6 +72,7 @@ pub spec fn fact_holds(fact: Fact, drawing: Drawing) -> Bool {
   match fact {
     :slope(segment, slope) => has_slope(drawing.along(segment), slope)
     :squared_length(segment, value) => drawing.squared_length(segment) == value.value()
+    :length(segment, value) => is_quotient(value.signed_square, drawing.squared_length(segment), 1)
     :midpoint(segment, position) =>
       is_halfway(position, drawing.at(segment.from), drawing.at(segment.to))
     :total(first, second, value) =>

@@ -6,6 +6,7 @@ import scan { Scanner }
 import ./checking { Quantity }
 import ./figures { Figure, Segment, segment_between }
 import ./fractions { Fraction, Position, Slope }
+import ./lengths { Surd }
 import ./meaning { Drawing, all_hold, fact_holds, holds, is_in_order }
 import ./read_working { Working, eat_square, read_working }
 import ./scanning { Unreadable, capitals, small_letters }
@@ -19,6 +20,8 @@ type Term =
   | number(Fraction)
   | undefined
   | position(Position)
+  | length(Segment)
+  | surd(Surd)
 
 // A term, with how it was written. Only working `comes_to` something, and not a plain number.
 data Part { term: Term, comes_to: Text? = none, is_over_zero: Bool = false }
@@ -31,7 +34,11 @@ const equals = Comparison { order: :equal }
 pub type Workings = Map<Statement, Text>
 
 // The step is true if all that's stated is.
-pub data Step { stated: List<Statement>, workings: Workings = Map() }
+pub data Step {
+  stated: List<Statement>,
+  workings: Workings = Map(),
+  is_about_lengths: Bool = false,
+}
 
 // The line must already be normalized.
 pub fn read_step(line: Str, figure: Figure) -> Step {
@@ -44,8 +51,28 @@ pub fn read_step(line: Str, figure: Figure) -> Step {
   }
 
   (parts, comparison) = read_chain(line, figure)
-  terms = parts.map(part => copy part.term)
-  Step { stated: link_terms(terms, comparison), workings: workings_in(parts, terms, comparison) }
+  is_about_lengths = parts.any(part => part.term is :length(_))
+  terms = parts.map(part => if is_about_lengths { as_length(part.term) } else { copy part.term })
+  Step {
+    stated: link_terms(terms, comparison),
+    workings: workings_in(parts, terms, comparison),
+    is_about_lengths,
+  }
+}
+
+// Returns the term in a form that can be compared with a length.
+fn as_length(term: Term) -> Term {
+  match term {
+    :length(_) | :surd(_) => term
+    :number(number) => :surd(Surd.equal_to(number))
+    :measure(:squared_length, _) | :sum_of_squares(_, _) =>
+      fail Unreadable("a length can't be compared with a squared length, so square both or neither")
+    else => fail different_kinds()
+  }
+}
+
+fn different_kinds() -> Unreadable {
+  Unreadable("those are different kinds of thing, so they can't be compared")
 }
 
 fn workings_in(parts: [Part], terms: [Term], comparison: Comparison) -> Workings {
@@ -71,8 +98,12 @@ fn read_chain(line: Str, figure: Figure) -> (List<Part>, Comparison) {
   var parts: List<Part> = [read_part(edit scanner, figure)], comparisons = List<Comparison>()
   {
     while comparisons.is_empty() or scanner.skip_to_token() is not none {
-      comparisons.push(read_comparison(edit scanner))
+      congruence = read_congruence(edit scanner)
+      comparisons.push(congruence else read_comparison(edit scanner))
       parts.push(read_part(edit scanner, figure))
+      if congruence is not none and parts.last_items(2).any(part => part.term is not :length(_)) {
+        fail Unreadable("only two segments can be congruent, so write = or != here")
+      }
     }
   } catch e {
     check_over_zero(parts)  // That's the first fault in "slope BC = 5/0 = infinity".
@@ -117,6 +148,17 @@ fn read_relation(edit scanner: Scanner, figure: Figure) -> Statement? {
   _ = eat(edit scanner, "to")
   statement = related(relation, first, read_segment(edit scanner, figure))
   if is_denied { statement.denied() } else { statement }
+}
+
+// Reads ≅, "is congruent to" or "is not congruent to", or returns none if something else is next.
+fn read_congruence(edit scanner: Scanner) -> Comparison? {
+  if scanner.eat_token("≅") { return equals }
+  var ahead = scanner
+  if not eat(edit ahead, "is") { return none }
+  is_denied = eat(edit ahead, "not")
+  if not eat(edit ahead, "congruent") or not eat(edit ahead, "to") { return none }
+  scanner = ahead
+  Comparison { order: :equal, is_so: not is_denied }
 }
 
 fn read_comparison(edit scanner: Scanner) -> Comparison {
@@ -169,6 +211,7 @@ fn read_named_term(edit scanner: Scanner, figure: Figure) -> Term? {
     return :product_of_slopes(first, read_operand(edit scanner, figure))
   }
 
+  if read_length(edit scanner, figure) is some(segment) { return :length(segment) }
   if scanner.skip_to_token() is some('A'..='Z') {
     first = read_square(edit scanner, figure)
     if not scanner.eat_token("+") { return :measure(:squared_length, first) }
@@ -178,7 +221,33 @@ fn read_named_term(edit scanner: Scanner, figure: Figure) -> Term? {
   none
 }
 
-// Reads what follows "slope" or "midpoint": AB, of AB or (AB).
+// Reads AB, |AB| or "the length of AB", or returns none if something else is next, such as AB^2.
+fn read_length(edit scanner: Scanner, figure: Figure) -> Segment? {
+  if scanner.skip_to_token() is some('A'..='Z') {
+    var ahead = scanner
+    bare = read_segment(edit ahead, figure)
+    if ahead.eat_token("^") { return none }
+    scanner = ahead
+    return bare
+  }
+
+  has_bars = scanner.eat_token("|")
+  if not has_bars and not eat_noun(edit scanner, "length") { return none }
+  segment = if has_bars {
+    read_segment(edit scanner, figure)
+  } else {
+    read_operand(edit scanner, figure)
+  }
+
+  if has_bars and not scanner.eat_token("|") {
+    fail Unreadable("a length needs a bar on each side, as in |{figure.letters[..2]}|")
+  }
+
+  if scanner.eat_token("^") { fail not_a_square(figure) }
+  segment
+}
+
+// Reads what follows "slope", "midpoint" or "length": AB, of AB or (AB).
 fn read_operand(edit scanner: Scanner, figure: Figure) -> Segment {
   _ = eat(edit scanner, "of")
   is_bracketed = scanner.eat_token("(")
@@ -189,11 +258,12 @@ fn read_operand(edit scanner: Scanner, figure: Figure) -> Segment {
 
 fn read_square(edit scanner: Scanner, figure: Figure) -> Segment {
   segment = read_segment(edit scanner, figure)
-  if not eat_square(edit scanner) {
-    fail Unreadable("write lengths squared, as in {figure.letters[..2]}^2 = 25")
-  }
-
+  if not eat_square(edit scanner) { fail not_a_square(figure) }
   segment
+}
+
+fn not_a_square(figure: Figure) -> Unreadable {
+  Unreadable("write lengths squared, as in {figure.letters[..2]}^2 = 25")
 }
 
 fn read_segment(edit scanner: Scanner, figure: Figure) -> Segment {
@@ -292,7 +362,7 @@ fn link_terms(terms: [Term], comparison: Comparison) -> List<Statement> {
 }
 
 fn subject_of(terms: [Term]) -> Size {
-  terms.find_where(term => term is :measure(_, _))
+  terms.find_where(term => term is :measure(_, _) | :length(_))
     else terms.find_where(term => term is :product_of_slopes(_, _) | :sum_of_squares(_, _))
     else fail Unreadable("compare with a slope, a midpoint or a squared length")
 }
@@ -348,7 +418,11 @@ fn compared(term: Term, order: Order, subject: Term) -> Fact {
       related(:perpendicular, first, second).fact
     }
     (:product_of_slopes(_, _), _) => fail Unreadable("a product of slopes is compared with -1")
-    else => fail Unreadable("those are different kinds of thing, so they can't be compared")
+    (:length(first), :length(second)) => related(:same_length, first, second).fact
+    (:length(segment), :surd(value)) if value.whole_square() is some(square) =>
+      :squared_length(segment, square)
+    (:length(segment), :surd(value)) => :length(segment, value)
+    else => fail different_kinds()
   }
 }
 

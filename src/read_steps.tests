@@ -32,6 +32,7 @@ test "true steps, in each form" {
     "midpoint PR = (1.5, 3/2)",
     "midpoint of PR != midpoint of QS",
     "PQ² = 25",
+    "PQ = 5",
     "PQ^2 != RS^2",
     "PQ^2 + PS^2 = QS^2 = 29",
     "PQ^2 + QR^2 = 38",
@@ -65,7 +66,6 @@ test "a step that can't be read is explained" {
   expect verdict("slope PA = 1") == "there's no point A"
   expect verdict("slope PP = 1") == "a segment joins two different points"
   expect verdict("slope pq = 0") == "expected a segment such as PQ"
-  expect verdict("PQ = 5") == "write lengths squared, as in PQ^2 = 25"
   expect verdict("PQ^22 = 5") == "write lengths squared, as in PQ^2 = 25"
   expect verdict("QR^2 = 3.6") == "a squared length here is always a whole number"
   expect verdict("slope PS = 2/0").starts_with("nothing can be divided by 0")

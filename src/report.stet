@@ -3,8 +3,9 @@ import printf
 import ./checking { as_it_is, measure_all }
 import ./figures { Figure }
 import ./hints { still_needed }
+import ./lengths { Surd }
 import ./marking { Marking, Verdict, full_marks, true_steps }
-import ./meaning { all_hold, drawing_of }
+import ./meaning { Drawing, all_hold, drawing_of, holds }
 import ./model_proofs { naming_of }
 import ./proof_text { answer_text, given_text }
 import ./sheets { Exercise, Sheet, Written }
@@ -66,8 +67,10 @@ fn marked_line(
 ) -> Text {
   (label, remark): (Str, Text?) = match verdict {
     :right => ("right", none)
-    :untrue(statement) =>
-      ("WRONG", correction(statement, figure) + working_note(written, statement))
+    :untrue(statement) => (
+      "WRONG",
+      correction(statement, written.is_about_lengths, figure) + working_note(written, statement),
+    )
     :unsupported(statement) => (
       "UNPROVED",
       "It's true that {worded_as_conclusion(statement, figure)}, but the usual theorems don't lead to it from the true steps.",
@@ -84,12 +87,22 @@ fn marked_line(
 }
 
 // Says what's so, in place of a false statement.
-fn correction(untrue: Statement, figure: Figure) -> Text {
+fn correction(untrue: Statement, is_about_lengths: Bool, figure: Figure) -> Text {
   if untrue.fact is :slope(segment, :undefined) and not untrue.is_so {
     return "{figure.name_of(segment)} is vertical, so it has no slope to work with."
   }
 
-  "In fact {all_worded(truth_about(untrue.fact, figure), figure)}."
+  truth = truth_about(untrue.fact, figure)
+  said = if is_about_lengths { truth.map(statement => unsquared(statement)) } else { truth }
+  "In fact {all_worded(said, figure)}."
+}
+
+// Turns AB^2 = 80 into AB = √80.
+fn unsquared(statement: Statement) -> Statement {
+  claim every drawing: Drawing { holds(result, drawing) == holds(statement, drawing) }
+
+  :squared_length(segment, square) = statement.fact else return statement
+  Statement { fact: :length(segment, Surd.root_of(square)), is_so: statement.is_so }
 }
 
 fn working_note(written: Written, untrue: Statement) -> Text {
@@ -103,7 +116,8 @@ fn truth_about(fact: Fact, figure: Figure) -> List<Statement> {
 
   match fact {
     :slope(segment, _) => measure_all(:slope, [segment], figure)
-    :squared_length(segment, _) => measure_all(:squared_length, [segment], figure)
+    :squared_length(segment, _) | :length(segment, _) =>
+      measure_all(:squared_length, [segment], figure)
     :midpoint(segment, _) => measure_all(:midpoint, [segment], figure)
     :related(:parallel | :perpendicular, first, second) =>
       measure_all(:slope, [first, second], figure)

@@ -7,7 +7,7 @@ import ./read_conclusions { read_conclusion }
 import ./read_points { read_figure }
 import ./read_steps { Workings, read_step }
 import ./reasoning { Textbook }
-import ./scanning { Unreadable, digits, normalized, small_letters }
+import ./scanning { Unreadable, capitals, digits, normalized, small_letters }
 import ./shapes { Shape }
 import ./statements { Statement, are_measurements }
 import ./wording { all_worded_as_conclusions, worded, worded_as_conclusion }
@@ -62,6 +62,7 @@ pub type Written {
   pub readonly entry: Entry,
   // These are for the remarks, and don't affect the marks.
   pub readonly workings: Workings = Map(),
+  pub readonly is_about_lengths: Bool = false,
 }
   // A step that named a shape would let a conclusion be its own reason.
   claim if @entry is :step(stated) { are_measurements(stated) }
@@ -135,7 +136,13 @@ fn read_work(line: Line, figure: Figure) -> Written {
   {
     if looks_like_step(said) {
       step = read_step(said, figure)
-      Written { line_number, text, entry: :step(step.stated), workings: step.workings }
+      Written {
+        line_number,
+        text,
+        entry: :step(step.stated),
+        workings: step.workings,
+        is_about_lengths: step.is_about_lengths,
+      }
     } else {
       Written { line_number, text, entry: :conclusion(read_conclusion(said, figure)) }
     }
@@ -161,14 +168,25 @@ fn after_word(line: Str, words: [Str]) -> Str? {
 
 const separators = ascii_set(" ,:")
 const step_symbols = ascii_set("=<>|^")
+const length_symbols: List<Text> = ["≅"]
 const word_breaks = ascii_set_where(c => c is not 'a'..='z')
 
 const step_words: List<Text> = [
-  "slope", "midpoint", "parallel", "perpendicular", "cross", "crosses",
+  "slope", "midpoint", "parallel", "perpendicular", "cross", "crosses", "length", "congruent",
 ]
 
 // A word ends where the step reader would end it, as at the bracket in "slope(AB)".
 fn looks_like_step(line: Str) -> Bool {
   line.find_in(step_symbols) is not none
     or line.split_in(word_breaks).any(word => step_words.has(word))
+    or length_symbols.any(symbol => line.contains(symbol))
+    or says_what_a_segment_is(line)
+}
+
+// Whether it's a line such as "AB is 5" or "5 is not AB", which has no symbol or word of a step.
+fn says_what_a_segment_is(line: Str) -> Bool {
+  (before, some(after)) = line.cut_text(" is ") else return false
+  sides = [before.trim(), after.trim().trim_prefix("not").trim()]
+  sides.all(side => side.find_in(small_letters) is none)
+    and sides.any(side => side.skip(0, capitals) == 2)
 }

@@ -2,6 +2,7 @@
 import big { Integer }
 import ./figures { Family, Segment }
 import ./fractions { Position, Slope }
+import ./lengths { Surd }
 import ./meaning { Drawing, fact_holds, holds }
 import ./shapes { Shape }
 
@@ -35,6 +36,8 @@ pub type Relation =
 pub type Fact =
   | slope(Segment, Slope)
   | squared_length(Segment, Integer)
+  // No rule uses this, so a step states the squared length instead if the value could be right.
+  | length(Segment, Surd)
   | midpoint(Segment, Position)
   // What two squared lengths add up to.
   | total(Segment, Segment, Integer)
@@ -113,6 +116,7 @@ pub fn Statement.moved(self, move: fn(Segment) -> Segment) -> Statement {
   fact: Fact = match @fact {
     :slope(segment, value) => :slope(move(segment), copy value)
     :squared_length(segment, value) => :squared_length(move(segment), copy value)
+    :length(segment, value) => :length(move(segment), copy value)
     :midpoint(segment, value) => :midpoint(move(segment), copy value)
     :total(first, second, value) => :total(move(first), move(second), copy value)
     :related(relation, first, second) => related(relation, move(first), move(second)).fact

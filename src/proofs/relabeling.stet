@@ -79,8 +79,11 @@ proof fn same_meaning(statement: Statement, drawing: Drawing, relabeling: Relabe
   }
 
   match statement.fact {
-    :slope(segment, _) | :squared_length(segment, _) | :midpoint(segment, _) =>
-      same_values(image(drawing.family, relabeling, segment), drawing, segment, other)
+    :slope(segment, _)
+      | :squared_length(segment, _)
+      | :length(segment, _)
+      | :midpoint(segment, _) =>
+        same_values(image(drawing.family, relabeling, segment), drawing, segment, other)
     :related(relation, first, second) => same_relations(
       relation,
       image(drawing.family, relabeling, first),

@@ -6,6 +6,7 @@ spec data Quotient { top: Int, bottom: Int }
 
 spec type Value =
   | number(Quotient)
+  | surd(signed_square: Quotient)  // Two of these are in the same order as their signed squares.
   | place(Quotient, Quotient)
   | no_slope
   | nonsense  // a product with a vertical segment's slope in it
@@ -41,6 +42,8 @@ spec fn value_of(term: Term, drawing: Drawing) -> Value {
     :number(fraction) => :number(quotient_of(fraction))
     :undefined => :no_slope
     :position(position) => :place(quotient_of(position.x), quotient_of(position.y))
+    :length(segment) => :surd(Quotient { top: drawing.squared_length(segment), bottom: 1 })
+    :surd(value) => :surd(quotient_of(value.signed_square))
   }
 }
 
@@ -48,8 +51,8 @@ spec fn is_same(p: Quotient, q: Quotient) -> Bool { p.top * q.bottom == q.top * 
 
 spec fn are_in_order(left: Value, order: Order, right: Value) -> Bool {
   match (left, right) {
-    (:number(p), :number(q)) if order is :equal => is_same(p, q)
-    (:number(p), :number(q)) =>
+    (:number(p), :number(q)) | (:surd(p), :surd(q)) if order is :equal => is_same(p, q)
+    (:number(p), :number(q)) | (:surd(p), :surd(q)) =>
       p.bottom > 0 and q.bottom > 0 and is_in_order(p.top * q.bottom, order, q.top * p.bottom)
     (:place(x, y), :place(other_x, other_y)) =>
       order is :equal and is_same(x, other_x) and is_same(y, other_y)
@@ -83,7 +86,7 @@ spec fn has_directions(term: Term, drawing: Drawing) -> Bool {
 
 spec fn is_proper(value: Value) -> Bool {
   match value {
-    :number(p) => p.bottom != 0
+    :number(p) | :surd(p) => p.bottom != 0
     :place(x, y) => x.bottom != 0 and y.bottom != 0
     else => true
   }

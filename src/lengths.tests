@@ -1,0 +1,119 @@
+// Lines about lengths, from their text to their marks and remarks.
+import ./marking { mark }
+import ./report { report }
+import ./samples { Sketch, figure_of }
+import ./sheets { Entry, read_sheet }
+
+// Each side is 5, AC is √80 and BD is √20.
+const rhombus = "0,0 4,3 4,8 0,5\nshow rhombus"
+
+fn entry_for(line: Str) -> Entry { read_sheet("{rhombus}\n{line}").work[0].entry }
+
+fn remark_on(line: Str) -> Text {
+  sheet = read_sheet("{rhombus}\n{line}")
+  report(sheet, mark(sheet)).lines()[5].trim()
+}
+
+// The lines are separated by semicolons.
+fn marks_for(lines: Str) -> Int { mark(read_sheet(lines.replace(";", "\n"))).grade.marks }
+
+// Each line must be read, and be marked right if it's true and wrong if it isn't.
+fn expect_judged(points: Str, lines: [(Text, Bool)]) {
+  sheet = read_sheet("{points}\n{lines.map(((line, _)) => copy line).join("\n")}")
+  for at, verdict in mark(sheet).verdicts {
+    (line, is_true) = lines[at]
+    expect (line, verdict is :right, verdict is :untrue(_)) == (line, is_true, not is_true)
+  }
+}
+
+// Each segment's name, both ways round, with its squared length by the school formula.
+fn squares_in(sketch: Sketch) -> List<(Text, Int)> {
+  var squares = List<(Text, Int)>()
+  for from, (x1, y1) in sketch.points() {
+    for to, (x2, y2) in sketch.points() {
+      name = "{Char("ABCD"[from])}{Char("ABCD"[to])}"
+      if from != to { squares.push((name, (x2 - x1).pow(2) + (y2 - y1).pow(2))) }
+    }
+  }
+
+  squares
+}
+
+test "a length is read as its squared form is, however it's named" {
+  name = each("AB", "BA", "|AB|", "| AB |", "length AB", "The length of AB", "length(AB)")
+  (line, squared) = each(
+    ("_ = 5", "AB^2 = 25"),
+    ("_ is 8 - 3", "AB^2 = 25"),
+    ("10/2 is _", "AB^2 = 25"),
+    ("_ ≠ 4", "AB^2 != 16"),
+    ("_ isn't 4", "AB^2 != 16"),
+    ("_ is CD", "AB^2 = CD^2"),
+    ("_ != AC", "AB^2 != AC^2"),
+    ("5.0 = CD = _", "25 = CD^2 = AB^2"),
+    ("_≅BC", "AB^2 = BC^2"),
+    ("CD ≅ _ ≅ BC = 5", "CD^2 = AB^2 = BC^2 = 25"),
+    ("1. So _ is congruent to BC.", "AB^2 = BC^2"),
+    ("AC is not congruent to _", "AB^2 != AC^2"),
+    ("_ isn’t congruent to AC", "AB^2 != AC^2"),
+  )
+  expect entry_for(squared) is :step(_)
+  expect entry_for(line.replace("_", name)) == entry_for(squared)
+}
+
+test "a length equals just the numbers and lengths that the school formula gives" (sketch: Sketch) {
+  figure = figure_of(sketch.points()) else return
+  (name, square) = squares_in(sketch)[0]
+  var lines = List<(Text, Bool)>()
+  for halves in -14..=14 {
+    is_equal = halves > 0 and halves * halves == 4 * square
+    lines += [("{name} = {halves}/2", is_equal), ("{halves}/2 != {name}", not is_equal)]
+  }
+
+  for (other, other_square) in squares_in(sketch) {
+    is_equal = square == other_square
+    lines += [("{name} = {other}", is_equal), ("{name} != {other}", not is_equal)]
+  }
+
+  expect_judged("{figure}", lines)
+}
+
+test "denying a negative length doesn't deny its square" {
+  work = "0,0 4,0 4,3 0,3; show not a rhombus; AB = 4; so not a rhombus"
+  expect marks_for("{work}; BC != 4") == 4
+  expect marks_for("{work}; BC != -4") == 2
+  expect marks_for("{rhombus}; AB != -5") == 1
+}
+
+test "a wrong line about lengths is corrected in lengths" {
+  (line, remark) = each(
+    ("AC = 80", "In fact AC = √80."),
+    ("AB != 5", "In fact AB = 5."),
+    ("AB = 0", "In fact AB = 5."),
+    ("AC ≅ AB", "In fact AB = 5 and AC = √80."),
+    ("AB = 3 - 8", "In fact AB = 5. Your working comes to -5."),
+    ("AB = 5 = 2 + 0.5", "In fact AB = 5. Your working comes to 5/2."),
+    ("AB = 4 = 2 + 2", "In fact AB = 5."),
+  )
+  expect remark_on(line) == remark
+}
+
+test "any other line about lengths is unread, and is told why" {
+  mixed = "a length can't be compared with a squared length, so square both or neither"
+  congruent = "only two segments can be congruent, so write = or != here"
+  (line, why): (Str, Str) = each(
+    ("AB = BC^2", mixed),
+    ("AB^2 = 25 = BC", mixed),
+    ("AB^2 + BC^2 = AC", mixed),
+    ("AB ≅ 5", congruent),
+    ("AB = 5 ≅ BC", congruent),
+    ("AB^2 ≅ BC^2", congruent),
+    ("slope AB is not congruent to slope BC", congruent),
+    ("AB = slope BC", "those are different kinds of thing, so they can't be compared"),
+    ("AB = (4, 3)", "those are different kinds of thing, so they can't be compared"),
+    ("|AB = 5", "a length needs a bar on each side, as in |AB|"),
+    ("|AB|^2 = 25", "write lengths squared, as in AB^2 = 25"),
+    ("AB != BC != AC", "only = can be chained, so give !=, < or > a line of its own"),
+    ("AC = 2 * BD", "expected one claim that compares with =, !=, < or >"),
+  )
+  expect entry_for(line) == :unreadable(why)
+}
