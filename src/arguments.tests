@@ -78,6 +78,7 @@ fn is_so_of(statement: Statement, corners: [Spot]) -> Bool {
     :related(:perpendicular, first, second) => is_zero(dot(first, second, corners))
     :related(:same_length, first, second) =>
       is_zero(squared(first, corners) - squared(second, corners))
+    :shorter(first, second) => order_of(squared(first, corners) - squared(second, corners)) == :less
     :sum(first, second, order, third) => order_of(
       squared(first, corners) + squared(second, corners) - squared(third, corners)
     ) == order

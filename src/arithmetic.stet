@@ -4,7 +4,7 @@ import ./figures { Family, Segment }
 import ./proofs/drawings
 import ./reasoning { Knowledge }
 import ./rules { Rule }
-import ./statements { Fact, Statement, order_of, related, sum }
+import ./statements { Fact, Statement, order_of, related, shorter, sum }
 
 pub spec fn name_no_shape(rules: [Rule]) -> Bool {
   every rule in rules { rule.then.fact is not :shape(_) }
@@ -234,15 +234,26 @@ fn weighing_total(family: Family, total: Fact, length: Fact) -> Rule? {
   Rule(family, "{a} {order.symbol} {c}", given, sum(first, second, order, third))
 }
 
-// Returns the rules that put one length of a sum for another, given a fact that they're equal.
+// Returns the rules that put one length of a comparison for another, given a fact that they're
+// equal.
 pub fn substituting(family: Family, known: Statement, link: Fact) -> List<Rule> {
   claim name_no_shape(result)
 
-  :sum(first, second, order, third) = known.fact else return []
   :related(:same_length, one, other) = link else return []
   reason = "equal lengths have equal squares"
   given: List<Statement> = [known, Statement { fact: link }]
   var rules = List<Rule>()
+  if known.fact is :shorter(short, long) {
+    if partner(short, one, other) is some(equal) {
+      rules.push(Rule(family, reason, given, shorter(equal, long).only_if(known.is_so)))
+    }
+
+    if partner(long, one, other) is some(equal) {
+      rules.push(Rule(family, reason, given, shorter(short, equal).only_if(known.is_so)))
+    }
+  }
+
+  :sum(first, second, order, third) = known.fact else return rules
   if partner(first, one, other) is some(equal) {
     rules.push(Rule(family, reason, given, sum(equal, second, order, third).only_if(known.is_so)))
   }

@@ -30,6 +30,7 @@ fn is_fact(fact: Fact, figure: Figure) -> Bool {
       position.is_midpoint_of(figure.point(segment.from), figure.point(segment.to))
     :total(first, second, value) => total_of(first, second, figure).compare(value) == 0
     :related(relation, first, second) => are_related(relation, first, second, figure)
+    :shorter(first, second) => figure.vector(first).is_shorter_than(figure.vector(second))
     :sum(first, second, order, third) =>
       order_of(total_of(first, second, figure), figure.vector(third).squared_length()) == order
     :shape(shape) => figure.kind() is some(kind) and kind.is_kind_of(shape)

@@ -49,6 +49,8 @@ test "a length is read as its squared form is, however it's named" {
     ("_ isn't 4", "AB^2 != 16"),
     ("_ is CD", "AB^2 = CD^2"),
     ("_ != AC", "AB^2 != AC^2"),
+    ("_ < AC", "AB^2 < AC^2"),
+    ("AC > _", "AB^2 < AC^2"),
     ("5.0 = CD = _", "25 = CD^2 = AB^2"),
     ("_≅BC", "AB^2 = BC^2"),
     ("CD ≅ _ ≅ BC = 5", "CD^2 = AB^2 = BC^2 = 25"),
@@ -60,7 +62,7 @@ test "a length is read as its squared form is, however it's named" {
   expect entry_for(line.replace("_", name)) == entry_for(squared)
 }
 
-test "a length equals just the numbers and lengths that the school formula gives" (sketch: Sketch) {
+test "a length compares with numbers and lengths as the school formula says" (sketch: Sketch) {
   figure = figure_of(sketch.points()) else return
   (name, square) = squares_in(sketch)[0]
   var lines = List<(Text, Bool)>()
@@ -72,6 +74,10 @@ test "a length equals just the numbers and lengths that the school formula gives
   for (other, other_square) in squares_in(sketch) {
     is_equal = square == other_square
     lines += [("{name} = {other}", is_equal), ("{name} != {other}", not is_equal)]
+    for power in ["", "^2"] {
+      lines.push(("{name}{power} < {other}{power}", square < other_square))
+      lines.push(("{name}{power} > {other}{power}", square > other_square))
+    }
   }
 
   expect_judged("{figure}", lines)
@@ -90,6 +96,8 @@ test "a wrong line about lengths is corrected in lengths" {
     ("AB != 5", "In fact AB = 5."),
     ("AB = 0", "In fact AB = 5."),
     ("AC ≅ AB", "In fact AB = 5 and AC = √80."),
+    ("AC < AB", "In fact AB = 5 and AC = √80."),
+    ("AC^2 < AB^2", "In fact AB^2 = 25 and AC^2 = 80."),
     ("AB = 3 - 8", "In fact AB = 5. Your working comes to -5."),
     ("AB = 5 = 2 + 0.5", "In fact AB = 5. Your working comes to 5/2."),
     ("AB = 4 = 2 + 2", "In fact AB = 5."),
@@ -104,6 +112,11 @@ test "any other line about lengths is unread, and is told why" {
     ("AB = BC^2", mixed),
     ("AB^2 = 25 = BC", mixed),
     ("AB^2 + BC^2 = AC", mixed),
+    ("AB < AC^2", mixed),
+    ("AB < 6", "a length is compared with a value by = or !="),
+    ("AB ≤ AC", "two lengths, or two squared lengths, are compared with =, !=, < or >"),
+    ("AC^2 >= AB^2", "two lengths, or two squared lengths, are compared with =, !=, < or >"),
+    ("BD < AB < AC", "only = can be chained, so give !=, < or > a line of its own"),
     ("AB ≅ 5", congruent),
     ("AB = 5 ≅ BC", congruent),
     ("AB^2 ≅ BC^2", congruent),

@@ -389,3 +389,57 @@ test "a task in other words is unread, with advice on how to set it" with scenar
     expect before_model_proof(work) == CommandResult { exit_code: 1, stdout: marked }
   })
 }
+
+test "the angle opposite a shorter side needn't be shown to be acute" with scenarios {
+  with_tool(() => {
+    work = """
+      A(0, 0) B(4, 1) C(1, 5)
+      Show that ABC is acute.
+      AC > AB
+      BC^2 < AC^2
+      AB^2 + BC^2 > AC^2
+      So ABC is acute.
+      """
+    marked = """
+      A(0, 0) B(4, 1) C(1, 5)
+      Task: show that ABC is an acute triangle.
+      Given: ABC is a triangle, as its points aren't in a row.
+
+      3  right     AC > AB
+      4  right     BC^2 < AC^2
+      5  right     AB^2 + BC^2 > AC^2
+      6  right     So ABC is acute.
+
+      Marks: 4 out of 4. The conclusion is right, and the steps prove it.
+      """
+    expect before_model_proof(work) == CommandResult { exit_code: 0, stdout: marked }
+  })
+}
+
+test "a proof may compare lengths without squaring them" with scenarios {
+  with_tool(() => {
+    work = """
+      A(0, 0) B(4, 2) C(3, 4) D(-1, 2)
+      Show that ABCD is a rectangle but not a square.
+      AB ≅ CD
+      BC is congruent to DA
+      |AC| = |BD| = 5
+      AB > BC
+      So ABCD is a rectangle but not a square.
+      """
+    marked = """
+      A(0, 0) B(4, 2) C(3, 4) D(-1, 2)
+      Task: show that ABCD is a rectangle and ABCD is not a square.
+      Given: ABCD is a quadrilateral, as no sides cross and no three points are in a row.
+
+      3  right     AB ≅ CD
+      4  right     BC is congruent to DA
+      5  right     |AC| = |BD| = 5
+      6  right     AB > BC
+      7  right     So ABCD is a rectangle but not a square.
+
+      Marks: 4 out of 4. The conclusion is right, and the steps prove it.
+      """
+    expect before_model_proof(work) == CommandResult { exit_code: 0, stdout: marked }
+  })
+}

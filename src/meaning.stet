@@ -78,6 +78,7 @@ pub spec fn fact_holds(fact: Fact, drawing: Drawing) -> Bool {
     :total(first, second, value) =>
       drawing.squared_length(first) + drawing.squared_length(second) == value.value()
     :related(relation, first, second) => relation_holds(relation, first, second, drawing)
+    :shorter(first, second) => drawing.squared_length(first) < drawing.squared_length(second)
     :sum(first, second, order, third) => is_in_order(
       drawing.squared_length(first) + drawing.squared_length(second),
       order,

@@ -56,6 +56,12 @@ pub fn Vector.is_as_long_as(self, other: Vector) -> Bool {
   @squared_length().compare(other.squared_length()) == 0
 }
 
+pub fn Vector.is_shorter_than(self, other: Vector) -> Bool {
+  claim result == (dot(@exact(), @exact()) < dot(other.exact(), other.exact()))
+
+  @squared_length().compare(other.squared_length()) < 0
+}
+
 // Returns 1 if the path from a through b to c turns left, -1 if it turns right, and 0 if the three
 // are in a row.
 pub fn turn(a: Point, b: Point, c: Point) -> Int {

@@ -380,7 +380,12 @@ fn linked(terms: [Term], at: Size, subject: Size, comparison: Comparison) -> Sta
   }
 
   order = if at < subject { comparison.order } else { comparison.order.reversed() }
-  Statement { fact: compared(terms[at], order, terms[subject]), is_so: comparison.is_so }
+  fact = compared(terms[at], order, terms[subject])
+  if fact is :shorter(_, _) and not comparison.is_so {
+    fail Unreadable("two lengths, or two squared lengths, are compared with =, !=, < or >")
+  }
+
+  Statement { fact, is_so: comparison.is_so }
 }
 
 fn compared(term: Term, order: Order, subject: Term) -> Fact {
@@ -399,7 +404,17 @@ fn compared(term: Term, order: Order, subject: Term) -> Fact {
   }
 
   if order != :equal {
-    fail Unreadable("< and > compare a sum of two squared lengths with a third")
+    return match (term, subject) {
+      (:length(first), :length(second))
+        | (:measure(:squared_length, first), :measure(:squared_length, second)) => if order
+            is :less {
+              :shorter(first, second)
+            } else {
+              :shorter(second, first)
+            }
+      (_, :length(_)) => fail Unreadable("a length is compared with a value by = or !=")
+      else => fail Unreadable("< and > compare a sum of two squared lengths with a third")
+    }
   }
 
   match (subject, term) {

@@ -4,7 +4,7 @@ import ./read_conclusions { read_conclusion }
 import ./read_points { read_figure }
 import ./read_steps { read_step }
 import ./samples { Sketch, assorted, figure_of }
-import ./statements { Order, is_a, perpendicular, related, sum }
+import ./statements { Order, is_a, perpendicular, related, shorter, sum }
 import ./wording { all_worded }
 
 // The steps are separated by semicolons. The points only supply the letters.
@@ -30,6 +30,9 @@ test "arguments that are enough for a triangle" {
   expect proves_triangle("obtuse, not right", "AB^2 > BC^2 + AC^2")
   expect proves_triangle("acute isosceles, not equilateral", "AB^2 = AC^2 = 5; BC^2 = 2")
   expect proves_triangle("not right", "slope AB = 1; slope BC = 2; slope AC = 0")
+  expect proves_triangle("scalene", "AB < BC; AC > BC; AB^2 < AC^2")
+  expect proves_triangle("acute", "AB ≅ AC; BC < AB")
+  expect proves_triangle("acute", "AB < BC; AC < BC; AB^2 + AC^2 > BC^2")
 }
 
 test "arguments that aren't enough for a triangle" {
@@ -40,6 +43,9 @@ test "arguments that aren't enough for a triangle" {
   expect not proves_triangle("right isosceles", "AB perpendicular BC")
   expect not proves_triangle("right", "AC^2 + AB^2 = 25; AB^2 = 9")
   expect not proves_triangle("acute", "AB^2 + BC^2 > AC^2")
+  expect not proves_triangle("acute", "AB < AC; BC < AC; AB < BC")
+  expect not proves_triangle("acute", "AB ≅ AC; BC > AB")
+  expect not proves_triangle("scalene", "AB < AC; BC < AC")
   expect not proves_triangle("not right", "slope AB = 1; slope BC = 2")
 }
 
@@ -67,6 +73,7 @@ test "arguments that are enough for a quadrilateral" {
   expect proves("right trapezoid", "slope AB = slope CD = 2; slope BC = 1; slope AD = -1/2")
   expect proves("kite", "AB^2 = AD^2 = 5; CB^2 = CD^2 = 20")
   expect proves("kite", "AB^2 = BC^2; AC perpendicular BD; midpoint AC != midpoint BD")
+  expect proves("not a rectangle", "BD < AB")
   expect proves("not a square", "midpoint AC != midpoint BD")
 }
 
@@ -113,6 +120,7 @@ fn said_of(quantity: Quantity, segment: Segment, figure: Figure) -> List<Stateme
     if quantity is not :squared_length { continue }
     total = figure.vector(segment).squared_length().add(figure.vector(other).squared_length())
     stated.push(Statement { fact: :total(segment, other, total) })
+    stated += [shorter(segment, other), shorter(other, segment)]
     for third in segments.filter(third => third != segment and third != other) {
       for order in Order.all {
         stated += [sum(segment, other, order, third), sum(other, third, order, segment)]

@@ -68,6 +68,7 @@ const forms: List<Text> = [
   "AB^2 + BC^2 < AC^2",
   "| AB | = BC = 5",
   "AB ≅ CD",
+  "AB < CD",
   "AB is not congruent to BC",
   "so ABCD is a rhombus but not a square",
   "ABCD is not a right trapezoid",

@@ -42,6 +42,7 @@ pub type Fact =
   // What two squared lengths add up to.
   | total(Segment, Segment, Integer)
   | related(Relation, Segment, Segment)
+  | shorter(Segment, than: Segment)
   // How the sum of two squared lengths compares with a third, as in Pythagoras' theorem.
   | sum(Segment, Segment, Order, Segment)
   | shape(Shape)
@@ -109,6 +110,10 @@ pub fn same_length(first: Segment, second: Segment) -> Statement {
   related(:same_length, first, second)
 }
 
+pub fn shorter(first: Segment, than: Segment) -> Statement {
+  Statement { fact: :shorter(first, than) }
+}
+
 pub fn is_a(shape: Shape) -> Statement { Statement { fact: :shape(shape) } }
 
 // Returns the same statement about other segments.
@@ -120,6 +125,7 @@ pub fn Statement.moved(self, move: fn(Segment) -> Segment) -> Statement {
     :midpoint(segment, value) => :midpoint(move(segment), copy value)
     :total(first, second, value) => :total(move(first), move(second), copy value)
     :related(relation, first, second) => related(relation, move(first), move(second)).fact
+    :shorter(first, second) => :shorter(move(first), move(second))
     :sum(first, second, order, third) => sum(move(first), move(second), order, move(third)).fact
     :shape(shape) => :shape(shape)
   }

@@ -10,7 +10,7 @@ import ./proofs/settling
 import ./reasoning { Knowledge }
 import ./rules { Rule }
 import ./shapes { Shape }
-import ./statements { Statement, is_a, parallel, perpendicular, related, same_length, sum }
+import ./statements { Statement, is_a, parallel, perpendicular, related, same_length, shorter, sum }
 
 // Where two rules reach the same statement as quickly, a proof cites the earlier one.
 pub fn rules_of(family: Family) -> List<Rule> {
@@ -29,7 +29,27 @@ pub fn every_reading(family: Family) -> List<Rule> {
   lettered = (particular + about_corners(family)).flat_map(rule => rule.from_each_corner())
   forward =
     lettered + about_special_cases(family) + about_segments(family) + about_what_is_left(family)
-  forward.flat_map(rule => rule.with_contrapositives())
+  forward.flat_map(rule => rule.with_contrapositives()) + about_shorter_lengths(family)
+}
+
+// These need no contrapositives, since nothing follows from a length's not being shorter.
+fn about_shorter_lengths(family: Family) -> List<Rule> {
+  proof drawings.corners()
+
+  var rules = Rule(
+    family,
+    "in a triangle, the angle opposite the shorter of two sides is acute",
+    [shorter(:ac, :ab)],
+    sum(:ab, :bc, :greater, :ac),
+  ).from_each_corner()
+  for first in family.segments() {
+    for second in family.segments().filter(second => second != first) {
+      differ = same_length(first, second).denied()
+      rules.push(Rule(family, "what is shorter isn't equal", [shorter(first, second)], differ))
+    }
+  }
+
+  rules
 }
 
 // These go from what a figure isn't to what it is. They come last, since a direct proof is clearer.

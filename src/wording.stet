@@ -26,6 +26,7 @@ pub fn worded(statement: Statement, figure: Figure) -> Text {
         :crossing => "{one} does not cross {other}"
       }
     }
+    :shorter(first, second) => "{figure.name_of(first)}^2 {if statement.is_so { "<" } else { ">=" }} {figure.name_of(second)}^2"
     :sum(first, second, order, third) => {
       symbol = if statement.is_so { order.symbol } else { order.denial }
       "{figure.name_of(first)}^2 + {figure.name_of(second)}^2 {symbol} {figure.name_of(third)}^2"

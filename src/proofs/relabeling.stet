@@ -93,7 +93,7 @@ proof fn same_meaning(statement: Statement, drawing: Drawing, relabeling: Relabe
       second,
       other,
     )
-    :total(first, second, _) => {
+    :total(first, second, _) | :shorter(first, second) => {
       same_values(image(drawing.family, relabeling, first), drawing, first, other)
     }
     :sum(first, second, _, third) => {

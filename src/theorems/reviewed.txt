@@ -113,6 +113,8 @@ every equilateral triangle is an acute isosceles triangle
     ABC is an equilateral triangle => ABC is an acute isosceles triangle
 a line perpendicular to one of two parallel lines is perpendicular to the other
     AB is perpendicular to BC; slope BC = slope AC => AB is perpendicular to AC
+in a triangle, the angle opposite the shorter of two sides is acute
+    AC^2 < AB^2 => AB^2 + BC^2 > AC^2
 lengths equal to the same length are equal
     AB^2 = BC^2; BC^2 = AC^2 => AB^2 = AC^2
 lines parallel to the same line are parallel
@@ -121,6 +123,8 @@ lines perpendicular to the same line are parallel
     AB is perpendicular to BC; BC is perpendicular to AC => slope AB = slope AC
 parallel lines aren't perpendicular
     slope AB = slope BC => AB is not perpendicular to BC
+what is shorter isn't equal
+    AB^2 < BC^2 => AB^2 != BC^2
 three points that aren't in a row make a triangle
     slope AB != slope BC => ABC is a triangle
 a triangle is scalene or isosceles
@@ -286,6 +290,8 @@ what is both a rectangle and a rhombus is a square
     ABCD is a rectangle; ABCD is a rhombus => ABCD is a square
 a line perpendicular to one of two parallel lines is perpendicular to the other
     AB is perpendicular to BC; slope BC = slope CD => AB is perpendicular to CD
+in a triangle, the angle opposite the shorter of two sides is acute
+    AC^2 < AB^2 => AB^2 + BC^2 > AC^2
 lengths equal to the same length are equal
     AB^2 = BC^2; BC^2 = CD^2 => AB^2 = CD^2
 lines parallel to the same line are parallel
@@ -294,6 +300,8 @@ lines perpendicular to the same line are parallel
     AB is perpendicular to BC; BC is perpendicular to CD => AB is parallel to CD
 parallel lines aren't perpendicular
     slope AB = slope BC => AB is not perpendicular to BC
+what is shorter isn't equal
+    AB^2 < BC^2 => AB^2 != BC^2
 a kite has no parallel sides
     ABCD is a kite => ABCD is not a trapezoid
 an irregular quadrilateral has no parallel sides
