@@ -82,6 +82,11 @@ fn is_so_of(statement: Statement, corners: [Spot]) -> Bool {
     :sum(first, second, order, third) => order_of(
       squared(first, corners) + squared(second, corners) - squared(third, corners)
     ) == order
+    :add_up(first, second, third) => is_zero(
+      squared(first, corners).sqrt()
+        + squared(second, corners).sqrt()
+        - squared(third, corners).sqrt()
+    )
     :related(:parallel, first, second) => is_zero(cross(first, second, corners))
     :related(:same_midpoint, first, second) => have_one_middle(first, second, corners)
     :related(:crossing, first, second) =>

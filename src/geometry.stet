@@ -27,6 +27,18 @@ pub spec fn area(a: Pair, b: Pair, c: Pair) -> Int { cross(a.to(b), b.to(c)) }
 // The angle at b is acute if this is positive, right if it's 0, and obtuse if it's negative.
 pub spec fn sharpness(a: Pair, b: Pair, c: Pair) -> Int { dot(b.to(a), b.to(c)) }
 
+// Whether √m + √n = √total. Squared, that says that 2√(mn) is what's left of the total.
+pub spec fn roots_add_up(m: Int, n: Int, total: Int) -> Bool {
+  opaque
+  left = total - m - n
+  left >= 0 and left * left == 4 * m * n
+}
+
+// Whether b lies on the segment ac.
+pub spec fn lies_between(a: Pair, b: Pair, c: Pair) -> Bool {
+  area(a, b, c) == 0 and sharpness(a, b, c) <= 0
+}
+
 // Whether the line ab has c on one side and d on the other.
 pub spec fn separates(a: Pair, b: Pair, c: Pair, d: Pair) -> Bool {
   (area(a, b, c) < 0 and area(a, b, d) > 0) or (area(a, b, c) > 0 and area(a, b, d) < 0)

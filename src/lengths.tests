@@ -83,6 +83,26 @@ test "a length compares with numbers and lengths as the school formula says" (sk
   expect_judged("{figure}", lines)
 }
 
+test "two lengths add up to a third just when the point is on the segment, and that's a proof" {
+  // Q is between P and R. The other places are beyond each end, and just off the line.
+  (middle, is_between) =
+    each(("2,1", true), ("4,2", true), ("8,4", false), ("-2,-1", false), ("3,1", false))
+  places = Map.of_pairs([('P', "0,0"), ('Q', "{middle}"), ('R', "6,3"), ('S', "0,9")])
+  outline = each("PQR", "PQRS", "PQSR", "PSQR").char_list()
+  for start in 0..outline.size {
+    turned = copy outline[start..] + outline[..start]
+    for letters in [turned, turned.reversed()] {
+      points = letters.map(letter => "{letter}({places[letter]})").join(" ")
+      lines: List<Text> = ["PQ + QR = PR", "RP = RQ + QP", "|PR| is length QP+|QR|"]
+      expect_judged(points, lines.map(line => (copy line, is_between)))
+      row = "P, Q and R are collinear"
+      if is_between {
+        expect marks_for("{points}; show {row}; {lines[0]}; so {row}") == 4
+      }
+    }
+  }
+}
+
 test "denying a negative length doesn't deny its square" {
   work = "0,0 4,0 4,3 0,3; show not a rhombus; AB = 4; so not a rhombus"
   expect marks_for("{work}; BC != 4") == 4
@@ -98,6 +118,7 @@ test "a wrong line about lengths is corrected in lengths" {
     ("AC ≅ AB", "In fact AB = 5 and AC = √80."),
     ("AC < AB", "In fact AB = 5 and AC = √80."),
     ("AC^2 < AB^2", "In fact AB^2 = 25 and AC^2 = 80."),
+    ("AC = CD + DA", "In fact CD = 5, DA = 5 and AC = √80."),
     ("AB = 3 - 8", "In fact AB = 5. Your working comes to -5."),
     ("AB = 5 = 2 + 0.5", "In fact AB = 5. Your working comes to 5/2."),
     ("AB = 4 = 2 + 2", "In fact AB = 5."),
@@ -129,4 +150,27 @@ test "any other line about lengths is unread, and is told why" {
     ("AC = 2 * BD", "expected one claim that compares with =, !=, < or >"),
   )
   expect entry_for(line) == :unreadable(why)
+}
+
+test "any other sum of lengths is unread" {
+  line = each(
+    "AB + BC = 10",
+    "AB + BC > AC",
+    "AB + BC != AC",
+    "AB + BC is not AC",
+    "AB + BC ≅ AC",
+    "AB + BC = AC = BD",
+    "BD = AC = AB + BC",
+    "AB + CD = AC",
+    "AB + BC = BD",
+    "AB + BC = AB",
+    "AB + BA = AC",
+    "AB + BC + CD = AD",
+    "AB + BC = AD + DC",
+    "AB + 5 = AC",
+    "AB + BC = AC^2",
+  )
+  expect entry_for(line) == :unreadable(
+    "lengths are only added to show that three points are in a row, as in AB + BC = AC"
+  )
 }

@@ -443,3 +443,27 @@ test "a proof may compare lengths without squaring them" with scenarios {
     expect before_model_proof(work) == CommandResult { exit_code: 0, stdout: marked }
   })
 }
+
+test "lengths that add up show that points are collinear" with scenarios {
+  with_tool(() => {
+    work = """
+      A(0, 0) B(2, 1) C(6, 3)
+      Show that A, B and C are collinear.
+      AB + AC = BC
+      AC = AB + BC
+      So A, B and C are collinear.
+      """
+    marked = """
+      A(0, 0) B(2, 1) C(6, 3)
+      Task: show that A, B and C are collinear.
+
+      3  WRONG     AB + AC = BC
+                     In fact AB = √5, AC = √45 and BC = √20.
+      4  right     AC = AB + BC
+      5  right     So A, B and C are collinear.
+
+      Marks: 3 out of 4. The conclusion is right, and the true steps prove what was asked, but a line needs mending.
+      """
+    expect before_model_proof(work) == CommandResult { exit_code: 1, stdout: marked }
+  })
+}

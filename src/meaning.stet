@@ -1,7 +1,9 @@
 // What each statement means, in the textbook's terms. None of this runs.
 import ./figures { Family, Figure, Segment, Vertex }
 import ./fractions { Fraction, Position, Slope }
-import ./geometry { Pair, cross, crosses, dot, quadrilateral_is, share_midpoint, triangle_is }
+import ./geometry {
+  Pair, cross, crosses, dot, quadrilateral_is, roots_add_up, share_midpoint, triangle_is,
+}
 import ./statements { Fact, Order, Relation, Statement }
 
 // Any points at all. A triangle makes no use of d.
@@ -82,6 +84,11 @@ pub spec fn fact_holds(fact: Fact, drawing: Drawing) -> Bool {
     :sum(first, second, order, third) => is_in_order(
       drawing.squared_length(first) + drawing.squared_length(second),
       order,
+      drawing.squared_length(third),
+    )
+    :add_up(first, second, third) => roots_add_up(
+      drawing.squared_length(first),
+      drawing.squared_length(second),
       drawing.squared_length(third),
     )
     :shape(shape) => match drawing.family {

@@ -4,13 +4,13 @@ part proofs/terms
 import big { Integer }
 import scan { Scanner }
 import ./checking { Quantity }
-import ./figures { Figure, Segment, segment_between }
+import ./figures { Figure, Segment, corner_between, segment_between }
 import ./fractions { Fraction, Position, Slope }
 import ./lengths { Surd }
 import ./meaning { Drawing, all_hold, fact_holds, holds, is_in_order }
 import ./read_working { Working, eat_square, read_working }
 import ./scanning { Unreadable, capitals, small_letters }
-import ./statements { Fact, Order, Relation, Statement, are_measurements, related, sum }
+import ./statements { Fact, Order, Relation, Statement, add_up, are_measurements, related, sum }
 
 // One side of a comparison.
 type Term =
@@ -48,6 +48,10 @@ pub fn read_step(line: Str, figure: Figure) -> Step {
   if read_relation(edit scanner, figure) is some(statement) {
     if scanner.skip_to_token() is not none { fail Unreadable("write one claim on each line") }
     return Step { stated: [statement] }
+  }
+
+  if read_added_lengths(line, figure) is some(statement) {
+    return Step { stated: [statement], is_about_lengths: true }
   }
 
   (parts, comparison) = read_chain(line, figure)
@@ -150,6 +154,25 @@ fn read_relation(edit scanner: Scanner, figure: Figure) -> Statement? {
   if is_denied { statement.denied() } else { statement }
 }
 
+// Reads a step such as "AB + BC = AC", either way round, or returns none if it's of another form.
+fn read_added_lengths(line: Str, figure: Figure) -> Statement? {
+  var scanner = scan.new(line)
+  left = try read_addends(edit scanner, figure)
+  if not scanner.eat_token("=") and not eat(edit scanner, "is") { return none }
+  right = try read_addends(edit scanner, figure)
+  if scanner.skip_to_token() is not none { return none }
+  (added, total) = if left.size == 1 { (right, left) } else { (left, right) }
+  ([first, second], [third]) = (added, total) else return none
+  corner = try corner_between(first, second)
+  if segment_between(corner[0], corner[2]) == third { add_up(first, second, third) } else { none }
+}
+
+fn read_addends(edit scanner: Scanner, figure: Figure) -> List<Segment>? {
+  var addends: List<Segment> = [try read_length(edit scanner, figure)]
+  while scanner.eat_token("+") { addends.push(try read_length(edit scanner, figure)) }
+  addends
+}
+
 // Reads ≅, "is congruent to" or "is not congruent to", or returns none if something else is next.
 fn read_congruence(edit scanner: Scanner) -> Comparison? {
   if scanner.eat_token("≅") { return equals }
@@ -211,7 +234,11 @@ fn read_named_term(edit scanner: Scanner, figure: Figure) -> Term? {
     return :product_of_slopes(first, read_operand(edit scanner, figure))
   }
 
-  if read_length(edit scanner, figure) is some(segment) { return :length(segment) }
+  if read_length(edit scanner, figure) is some(segment) {
+    if scanner.eat_token("+") { fail other_sum(figure) }
+    return :length(segment)
+  }
+
   if scanner.skip_to_token() is some('A'..='Z') {
     first = read_square(edit scanner, figure)
     if not scanner.eat_token("+") { return :measure(:squared_length, first) }
@@ -219,6 +246,11 @@ fn read_named_term(edit scanner: Scanner, figure: Figure) -> Term? {
   }
 
   none
+}
+
+fn other_sum(figure: Figure) -> Unreadable {
+  example = "{figure.name_of(:ab)} + {figure.name_of(:bc)} = {figure.name_of(:ac)}"
+  Unreadable("lengths are only added to show that three points are in a row, as in {example}")
 }
 
 // Reads AB, |AB| or "the length of AB", or returns none if something else is next, such as AB^2.

@@ -127,7 +127,8 @@ fn truth_about(fact: Fact, figure: Figure) -> List<Statement> {
     :related(:crossing, _, _) => [as_it_is(Statement { fact }, figure)]
     :shorter(first, second) =>
       measure_all(:squared_length, [first, second].sorted_by(segment => Int(segment)), figure)
-    :sum(first, second, _, third) => measure_all(:squared_length, [first, second, third], figure)
+    :sum(first, second, _, third) | :add_up(first, second, third) =>
+      measure_all(:squared_length, [first, second, third], figure)
     :shape(_) => [naming_of(figure)]
   }
 }

@@ -45,6 +45,8 @@ pub type Fact =
   | shorter(Segment, than: Segment)
   // How the sum of two squared lengths compares with a third, as in Pythagoras' theorem.
   | sum(Segment, Segment, Order, Segment)
+  // That two lengths add up to a third, as in AB + BC = AC.
+  | add_up(Segment, Segment, to: Segment)
   | shape(Shape)
 
 pub fn Fact.gives_value(self) -> Bool {
@@ -100,6 +102,16 @@ pub fn sum(first: Segment, second: Segment, order: Order, third: Segment) -> Sta
   Statement { fact: :sum(first, second, order, third) }
 }
 
+pub fn add_up(first: Segment, second: Segment, to: Segment) -> Statement {
+  claim result.is_so
+  claim every drawing: Drawing {
+    holds(result, drawing) == fact_holds(:add_up(first, second, to), drawing)
+  }
+
+  if Int(second) < Int(first) { return Statement { fact: :add_up(second, first, to) } }
+  Statement { fact: :add_up(first, second, to) }
+}
+
 pub fn parallel(first: Segment, second: Segment) -> Statement { related(:parallel, first, second) }
 
 pub fn perpendicular(first: Segment, second: Segment) -> Statement {
@@ -127,6 +139,7 @@ pub fn Statement.moved(self, move: fn(Segment) -> Segment) -> Statement {
     :related(relation, first, second) => related(relation, move(first), move(second)).fact
     :shorter(first, second) => :shorter(move(first), move(second))
     :sum(first, second, order, third) => sum(move(first), move(second), order, move(third)).fact
+    :add_up(first, second, third) => add_up(move(first), move(second), move(third)).fact
     :shape(shape) => :shape(shape)
   }
 

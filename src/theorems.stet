@@ -10,7 +10,9 @@ import ./proofs/settling
 import ./reasoning { Knowledge }
 import ./rules { Rule }
 import ./shapes { Shape }
-import ./statements { Statement, is_a, parallel, perpendicular, related, same_length, shorter, sum }
+import ./statements {
+  Statement, add_up, is_a, parallel, perpendicular, related, same_length, shorter, sum,
+}
 
 // Where two rules reach the same statement as quickly, a proof cites the earlier one.
 pub fn rules_of(family: Family) -> List<Rule> {
@@ -29,10 +31,22 @@ pub fn every_reading(family: Family) -> List<Rule> {
   lettered = (particular + about_corners(family)).flat_map(rule => rule.from_each_corner())
   forward =
     lettered + about_special_cases(family) + about_segments(family) + about_what_is_left(family)
-  forward.flat_map(rule => rule.with_contrapositives()) + about_shorter_lengths(family)
+  forward.flat_map(rule => rule.with_contrapositives()) + about_lengths(family)
 }
 
-// These need no contrapositives, since nothing follows from a length's not being shorter.
+// These need no contrapositives, since nothing follows from the denial of what they're given.
+fn about_lengths(family: Family) -> List<Rule> {
+  about_shorter_lengths(family) + about_added_lengths(family)
+}
+
+fn about_added_lengths(family: Family) -> List<Rule> {
+  proof drawings.lengths_that_add_up()
+
+  reason = "three points are in a row if two of their distances add up to the third"
+  Rule(family, reason, [add_up(:ab, :bc, :ac)], parallel(:ab, :bc)).from_each_corner()
+    + Rule(family, reason, [add_up(:ab, :ac, :bc)], parallel(:ab, :bc)).from_each_corner()
+}
+
 fn about_shorter_lengths(family: Family) -> List<Rule> {
   proof drawings.corners()
 

@@ -29,7 +29,7 @@ fn listing() -> Text {
   for family in Family.all {
     figure = read_figure(if family is :triangles { "0,0 1,0 0,1" } else { "0,0 1,0 1,1 0,1" })
     particular = if family is :triangles { about_triangles() } else { about_quadrilaterals() }
-    var general = about_segments(family) + about_shorter_lengths(family)
+    var general = about_segments(family) + about_lengths(family)
     general.sort_by(rule => rule.reason[..])
     general.dedup_by(rule => rule.reason[..])
     text.add("# {family.name}\n")

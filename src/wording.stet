@@ -31,6 +31,8 @@ pub fn worded(statement: Statement, figure: Figure) -> Text {
       symbol = if statement.is_so { order.symbol } else { order.denial }
       "{figure.name_of(first)}^2 + {figure.name_of(second)}^2 {symbol} {figure.name_of(third)}^2"
     }
+    :add_up(first, second, third) =>
+      "{figure.name_of(first)} + {figure.name_of(second)} {equals} {figure.name_of(third)}"
     :shape(shape) => "{figure.letters} {verb} {shape.with_article()}"
   }
 }

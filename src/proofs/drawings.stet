@@ -37,6 +37,17 @@ pub proof fn corners() {
   }
 }
 
+pub proof fn lengths_that_add_up() {
+  claim every drawing: Drawing {
+    if fact_holds(:add_up(:ab, :bc, :ac), drawing) or fact_holds(:add_up(:ab, :ac, :bc), drawing) {
+      area(drawing.a, drawing.b, drawing.c) == 0
+    }
+  } by {
+    euclid.segment_addition(drawing.a, drawing.b, drawing.c)
+    euclid.segment_addition(drawing.b, drawing.a, drawing.c)
+  }
+}
+
 pub spec fn parallelogram_facts(a: Pair, b: Pair, c: Pair, d: Pair) -> Bool {
   parallelogram = quadrilateral_is(:parallelogram, a, b, c, d)
   (ab, bc) = (squared_distance(a, b), squared_distance(b, c))

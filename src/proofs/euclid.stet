@@ -1,7 +1,7 @@
 // The geometry that the proofs rest on, worked out from the definitions.
 import /src/geometry {
-  Pair, area, cross, crosses, dot, is_quadrilateral, quadrilateral_is, share_midpoint, sharpness,
-  squared_distance,
+  Pair, area, cross, crosses, dot, is_quadrilateral, lies_between, quadrilateral_is, roots_add_up,
+  share_midpoint, sharpness, squared_distance,
 }
 
 pub proof fn length_is_positive(u: Pair) {
@@ -66,6 +66,17 @@ proof fn congruent_areas(a: Pair, b: Pair, c: Pair, p: Pair, q: Pair, r: Pair) {
 proof fn heron(a: Pair, b: Pair, c: Pair) {
   claim area(a, b, c) * area(a, b, c)
     == squared_distance(a, b) * squared_distance(b, c) - sharpness(a, b, c) * sharpness(a, b, c)
+}
+
+// AB + BC = AC exactly when B lies on the segment AC.
+pub proof fn segment_addition(a: Pair, b: Pair, c: Pair) {
+  claim roots_add_up(squared_distance(a, b), squared_distance(b, c), squared_distance(a, c))
+    == lies_between(a, b, c)
+
+  prove squared_distance(a, b) + squared_distance(b, c) - squared_distance(a, c)
+    == 2 * sharpness(a, b, c)
+
+  heron(a, b, c)
 }
 
 // The law of cosines, in a form that shows that at most one angle is right or obtuse.

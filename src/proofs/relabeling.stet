@@ -96,7 +96,7 @@ proof fn same_meaning(statement: Statement, drawing: Drawing, relabeling: Relabe
     :total(first, second, _) | :shorter(first, second) => {
       same_values(image(drawing.family, relabeling, first), drawing, first, other)
     }
-    :sum(first, second, _, third) => {
+    :sum(first, second, _, third) | :add_up(first, second, third) => {
       same_values(image(drawing.family, relabeling, first), drawing, first, other)
       same_values(image(drawing.family, relabeling, second), drawing, second, other)
       same_values(image(drawing.family, relabeling, third), drawing, third, other)

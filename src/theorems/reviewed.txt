@@ -123,6 +123,8 @@ lines perpendicular to the same line are parallel
     AB is perpendicular to BC; BC is perpendicular to AC => slope AB = slope AC
 parallel lines aren't perpendicular
     slope AB = slope BC => AB is not perpendicular to BC
+three points are in a row if two of their distances add up to the third
+    AB + BC = AC => slope AB = slope BC
 what is shorter isn't equal
     AB^2 < BC^2 => AB^2 != BC^2
 three points that aren't in a row make a triangle
@@ -300,6 +302,8 @@ lines perpendicular to the same line are parallel
     AB is perpendicular to BC; BC is perpendicular to CD => AB is parallel to CD
 parallel lines aren't perpendicular
     slope AB = slope BC => AB is not perpendicular to BC
+three points are in a row if two of their distances add up to the third
+    AB + BC = AC => slope AB = slope BC
 what is shorter isn't equal
     AB^2 < BC^2 => AB^2 != BC^2
 a kite has no parallel sides
