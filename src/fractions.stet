@@ -6,6 +6,10 @@ import ./plane { Point, Vector }
 
 pub data Fraction { numerator: Integer, denominator: Integer } where denominator.sign() == 1
 
+pub fn Fraction.whole(take number: Integer) -> Fraction {
+  Fraction { numerator: number, denominator: Integer.from_int(1) }
+}
+
 // Returns the fraction in lowest terms, or none if the divisor is zero.
 pub fn divide(dividend: Integer, divisor: Integer) -> Fraction? {
   claim (result is none) == (divisor.value() == 0)

@@ -19,13 +19,13 @@ pub fn Surd.equal_to(number: Fraction) -> Surd {
 pub fn Surd.root_of(take square: Integer) -> Surd {
   claim is_quotient(result.signed_square, (old square).value(), 1)
 
-  Surd { signed_square: Fraction { numerator: square, denominator: Integer.from_int(1) } }
+  Surd { signed_square: Fraction.whole(square) }
 }
 
 pub fn Surd.is_root_of(self, square: Integer) -> Bool {
   claim result == is_quotient(@signed_square, square.value(), 1)
 
-  @signed_square.equals(Surd.root_of(square).signed_square)
+  @signed_square.equals(Fraction.whole(square))
 }
 
 // Returns its square, or none if no two whole-number points could be this far apart.

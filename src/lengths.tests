@@ -51,6 +51,10 @@ test "a length is read as its squared form is, however it's named" {
     ("_ != AC", "AB^2 != AC^2"),
     ("_ < AC", "AB^2 < AC^2"),
     ("AC > _", "AB^2 < AC^2"),
+    ("_ is sqrt(25)", "AB^2 = 25"),
+    ("2√6.25 = _ = .5 × Sqrt(100)", "25 = AB^2 = 25"),
+    ("_ = √((2√5)² + (√5)²) = (√5)^2", "AB^2 = 25 = 25"),
+    ("_ != 4 sqrt(5)", "AB^2 != 80"),
     ("5.0 = CD = _", "25 = CD^2 = AB^2"),
     ("_≅BC", "AB^2 = BC^2"),
     ("CD ≅ _ ≅ BC = 5", "CD^2 = AB^2 = BC^2 = 25"),
@@ -69,6 +73,11 @@ test "a length compares with numbers and lengths as the school formula says" (sk
   for halves in -14..=14 {
     is_equal = halves > 0 and halves * halves == 4 * square
     lines += [("{name} = {halves}/2", is_equal), ("{halves}/2 != {name}", not is_equal)]
+  }
+
+  for miss in -4..=4 {
+    lines.push(("{name} = 0.5√{4 * square + miss}", miss == 0))
+    lines.push(("{name} != 3 * sqrt({4 * square + miss}/36)", miss != 0))
   }
 
   for (other, other_square) in squares_in(sketch) {
@@ -119,6 +128,16 @@ test "a wrong line about lengths is corrected in lengths" {
     ("AC < AB", "In fact AB = 5 and AC = √80."),
     ("AC^2 < AB^2", "In fact AB^2 = 25 and AC^2 = 80."),
     ("AC = CD + DA", "In fact CD = 5, DA = 5 and AC = √80."),
+    ("AB = √(1 + 1/2)", "In fact AB = 5. Your working comes to √(3/2)."),
+    ("AB = √(1 + 1/4)", "In fact AB = 5. Your working comes to √(5/4)."),
+    ("AB = √(2 + 0.25)", "In fact AB = 5. Your working comes to 3/2."),
+    ("AB = √(4 - 4)", "In fact AB = 5. Your working comes to 0."),
+    ("AB = 2√(4 + 1)", "In fact AB = 5. Your working comes to √20."),
+    ("AB != √(16 + 9)", "In fact AB = 5. Your working comes to 5."),
+    ("AB = (√25)^2", "In fact AB = 5. Your working comes to 25."),
+    ("AB^2 = (√5)^2", "In fact AB^2 = 25. Your working comes to 5."),
+    ("AB = 2 * sqrt(5) = √(16 + 4)", "In fact AB = 5."),
+    ("AB = √(3/2)", "In fact AB = 5."),
     ("AB = 3 - 8", "In fact AB = 5. Your working comes to -5."),
     ("AB = 5 = 2 + 0.5", "In fact AB = 5. Your working comes to 5/2."),
     ("AB = 4 = 2 + 2", "In fact AB = 5."),
@@ -138,6 +157,8 @@ test "any other line about lengths is unread, and is told why" {
     ("AB ≤ AC", "two lengths, or two squared lengths, are compared with =, !=, < or >"),
     ("AC^2 >= AB^2", "two lengths, or two squared lengths, are compared with =, !=, < or >"),
     ("BD < AB < AC", "only = can be chained, so give !=, < or > a line of its own"),
+    ("AB = sqrt 25", "sqrt needs brackets, as in sqrt(25)"),
+    ("AC = √(AB^2 + BC^2)", "only numbers go under a root"),
     ("AB ≅ 5", congruent),
     ("AB = 5 ≅ BC", congruent),
     ("AB^2 ≅ BC^2", congruent),

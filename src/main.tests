@@ -467,3 +467,31 @@ test "lengths that add up show that points are collinear" with scenarios {
     expect before_model_proof(work) == CommandResult { exit_code: 1, stdout: marked }
   })
 }
+
+test "a proof may use the distance formula" with scenarios {
+  with_tool(() => {
+    work = """
+      A(0, 0) B(4, 3) C(4, 8) D(0, 5)
+      Show that ABCD is a rhombus.
+      AB = sqrt((4 - 0)^2 + (3 - 0)^2) = sqrt(25) = 5
+      The length of BC is 8 - 3 = 5
+      |CD| = √(4² + 3²) = √25
+      DA^2 = 25
+      So ABCD is a rhombus.
+      """
+    marked = """
+      A(0, 0) B(4, 3) C(4, 8) D(0, 5)
+      Task: show that ABCD is a rhombus.
+      Given: ABCD is a quadrilateral, as no sides cross and no three points are in a row.
+
+      3  right     AB = sqrt((4 - 0)^2 + (3 - 0)^2) = sqrt(25) = 5
+      4  right     The length of BC is 8 - 3 = 5
+      5  right     |CD| = √(4² + 3²) = √25
+      6  right     DA^2 = 25
+      7  right     So ABCD is a rhombus.
+
+      Marks: 4 out of 4. The conclusion is right, and the steps prove it.
+      """
+    expect before_model_proof(work) == CommandResult { exit_code: 0, stdout: marked }
+  })
+}

@@ -8,7 +8,9 @@ import ./figures { Figure, Segment, corner_between, segment_between }
 import ./fractions { Fraction, Position, Slope }
 import ./lengths { Surd }
 import ./meaning { Drawing, all_hold, fact_holds, holds, is_in_order }
-import ./read_working { Working, eat_square, read_working }
+import ./read_working {
+  Working, eat_square, is_at_root, misplaced_root, read_lone_root, read_working, refuse_root,
+}
 import ./scanning { Unreadable, capitals, small_letters }
 import ./statements { Fact, Order, Relation, Statement, add_up, are_measurements, related, sum }
 
@@ -56,6 +58,7 @@ pub fn read_step(line: Str, figure: Figure) -> Step {
 
   (parts, comparison) = read_chain(line, figure)
   is_about_lengths = parts.any(part => part.term is :length(_))
+  if not is_about_lengths and parts.any(part => part.term is :surd(_)) { fail misplaced_root() }
   terms = parts.map(part => if is_about_lengths { as_length(part.term) } else { copy part.term })
   Step {
     stated: link_terms(terms, comparison),
@@ -201,7 +204,16 @@ fn read_comparison(edit scanner: Scanner) -> Comparison {
 }
 
 fn read_part(edit scanner: Scanner, figure: Figure) -> Part {
-  if read_named_term(edit scanner, figure) is some(term) { return Part { term } }
+  if read_named_term(edit scanner, figure) is some(term) {
+    refuse_root(scanner)
+    return Part { term }
+  }
+
+  if read_lone_root(edit scanner) is some(root) {
+    value = root.value() else fail divided_by_zero()
+    return Part { term: :surd(value), comes_to: if root.is_plain() { none } else { "{value}" } }
+  }
+
   if eat_position_start(edit scanner) { return read_position(edit scanner) }
   working = read_working(edit scanner)
   if working.value() is some(number) {
@@ -229,18 +241,20 @@ fn read_named_term(edit scanner: Scanner, figure: Figure) -> Term? {
 
   if eat_noun(edit scanner, "slope") {
     first = read_operand(edit scanner, figure)
+    refuse_root(scanner)
     if not scanner.eat_token("*") { return :measure(:slope, first) }
     if not eat_noun(edit scanner, "slope") { fail Unreadable("expected another slope after *") }
     return :product_of_slopes(first, read_operand(edit scanner, figure))
   }
 
   if read_length(edit scanner, figure) is some(segment) {
-    if scanner.eat_token("+") { fail other_sum(figure) }
+    if scanner.eat_token("+") { fail other_sum(scanner.rest, figure) }
     return :length(segment)
   }
 
   if scanner.skip_to_token() is some('A'..='Z') {
     first = read_square(edit scanner, figure)
+    refuse_root(scanner)
     if not scanner.eat_token("+") { return :measure(:squared_length, first) }
     return :sum_of_squares(first, read_square(edit scanner, figure))
   }
@@ -248,7 +262,9 @@ fn read_named_term(edit scanner: Scanner, figure: Figure) -> Term? {
   none
 }
 
-fn other_sum(figure: Figure) -> Unreadable {
+fn other_sum(rest: Str, figure: Figure) -> Unreadable {
+  // It's the roots that are at fault in "AB + BC = √5 + √20 = AC".
+  if rest.contains("√") or rest.contains("sqrt") { return misplaced_root() }
   example = "{figure.name_of(:ab)} + {figure.name_of(:bc)} = {figure.name_of(:ac)}"
   Unreadable("lengths are only added to show that three points are in a row, as in {example}")
 }
@@ -310,7 +326,7 @@ fn read_segment(edit scanner: Scanner, figure: Figure) -> Segment {
 // Eats the bracket that opens "(1 + 1, 4)", or a slip such as "(2 4)", but not that of "(1 + 1)/2".
 fn eat_position_start(edit scanner: Scanner) -> Bool {
   var ahead = copy scanner
-  if not ahead.eat_token("(") { return false }
+  if not ahead.eat_token("(") or is_at_root(ahead) { return false }
   first = read_working(edit ahead)
   is_position = ahead.eat_token(",") or (first.is_plain() and not ahead.eat_token(")"))
   is_position and scanner.eat_token("(")

@@ -3,13 +3,19 @@ import big { Integer }
 import scan { Scanner }
 import system
 import ./fractions { Fraction }
-import ./scanning { Unreadable, digits }
+import ./lengths { Surd }
+import ./scanning { Unreadable, digits, small_letters }
 
 // Brackets count too. With no square inside a square, this limits both how deep the working goes
 // and how much longer its value can be than its text.
 const max_signs = 100
 
 const number_starts = ascii_set("0123456789.-(")
+const decimal_chars = ascii_set("0123456789.")
+
+// After a root, any of these would make it part of something larger, as in "√2 AB".
+const continuations =
+  ascii_set_where(c => c is '+' | '-' | '*' | '/' | '^' | '(' | '|' | '0'..='9' | 'A'..='Z')
 
 pub table Operator | symbol: Str {
   plus             | "+"
@@ -24,11 +30,27 @@ pub type Working =
   | squared(Working)
   | bracketed(Working)
   | joined(Working, Operator, Working)
+  | squared_root(Root)
+
+// A root such as 4√5. Neither part is negative.
+pub type Root { multiplier: Fraction, under: Working }
 
 // Stops before the first thing that can't be more working. The text must already be normalized.
 pub fn read_working(edit scanner: Scanner) -> Working {
   var signs = 0
   read_sum(edit scanner, edit signs)
+}
+
+// Reads a root that's the whole of a value, or returns none if something else is next.
+pub fn read_lone_root(edit scanner: Scanner) -> Root? {
+  if not is_at_root(scanner) { return none }
+  var signs = 0
+  root = read_root(edit scanner, edit signs)
+  if is_at_root(scanner) or (scanner.skip_to_token() is some(next) and continuations.has(next)) {
+    fail misplaced_root()
+  }
+
+  root
 }
 
 fn read_sum(edit scanner: Scanner, edit signs: Int) -> Working {
@@ -62,19 +84,84 @@ fn read_factor(edit scanner: Scanner, edit signs: Int) -> Working {
     factor = :squared(factor)
   }
 
+  refuse_root(scanner)
   factor
 }
 
 fn read_base(edit scanner: Scanner, edit signs: Int) -> Working {
+  refuse_root(scanner)
   if not scanner.eat_token("(") { return :decimal(read_decimal(edit scanner)) }
   count_sign(edit signs)
+  if not is_at_root(scanner) { return :bracketed(read_to_bracket(edit scanner, edit signs)) }
+  root = read_root(edit scanner, edit signs)
+  if not scanner.eat_token(")") { fail misplaced_root() }
+  count_sign(edit signs)
+  if not eat_square(edit scanner) { fail misplaced_root() }
+  count_sign(edit signs)
+  if root.under.has_square() { fail too_involved() }
+  :squared_root(root)
+}
+
+// Reads what's in a bracket that has been opened, and closes it.
+fn read_to_bracket(edit scanner: Scanner, edit signs: Int) -> Working {
   inner = read_sum(edit scanner, edit signs)
   if not scanner.eat_token(")") {
     fail Unreadable("a bracket isn't closed, or what's in it can't be read")
   }
 
   count_sign(edit signs)
-  :bracketed(inner)
+  inner
+}
+
+fn read_root(edit scanner: Scanner, edit signs: Int) -> Root {
+  var multiplier = Fraction.whole(Integer.from_int(1))
+  if scanner.skip_to_token() is some(next) and decimal_chars.has(next) {
+    multiplier = read_decimal(edit scanner)
+    if scanner.eat_token("*") { count_sign(edit signs) }
+  }
+
+  needs_brackets = not scanner.eat_token("√")
+  if needs_brackets and not scanner.eat_token("sqrt") { fail misplaced_root() }
+  count_sign(edit signs)
+  under = read_under_root(edit scanner, needs_brackets, edit signs)
+  if under.unreduced() is some(amount) and amount.numerator.negative {
+    fail Unreadable("a negative number has no square root")
+  }
+
+  Root { multiplier, under }
+}
+
+fn read_under_root(edit scanner: Scanner, needs_brackets: Bool, edit signs: Int) -> Working {
+  is_bracketed = scanner.eat_token("(")
+  refuse_root(scanner)
+  if scanner.skip_to_token() is some('A'..='Z') { fail Unreadable("only numbers go under a root") }
+  if is_bracketed {
+    count_sign(edit signs)
+    return read_to_bracket(edit scanner, edit signs)
+  }
+
+  if needs_brackets { fail Unreadable("sqrt needs brackets, as in sqrt(25)") }
+  if not scanner.eat_token("-") { return :decimal(read_decimal(edit scanner)) }
+  count_sign(edit signs)
+  :negated(:decimal(read_decimal(edit scanner)))
+}
+
+// Whether a root is next, with or without a number that multiplies it.
+pub fn is_at_root(scanner: Scanner) -> Bool {
+  var ahead = copy scanner
+  if not ahead.eat_word(decimal_chars).is_empty() { _ = ahead.eat_token("*") }
+  ahead.eat_token("√") or ahead.eat_keyword("sqrt", small_letters)
+}
+
+// Fails if a root is next, even after an operator.
+pub fn refuse_root(scanner: Scanner) {
+  var ahead = copy scanner
+  if ahead.skip_to_token() is some('+' | '-' | '*' | '/') { _ = ahead.next() }
+  if is_at_root(ahead) { fail misplaced_root() }
+}
+
+pub fn misplaced_root() -> Unreadable {
+  Unreadable("a root must stand alone as a length, or be bracketed and squared")
 }
 
 // A decimal means exactly what it says, so 0.333 isn't 1/3.
@@ -116,7 +203,7 @@ fn too_involved() -> Unreadable { Unreadable("that working is too involved to ch
 fn Working.has_square(self) -> Bool {
   match self {
     :decimal(_) => false
-    :squared(_) => true
+    :squared(_) | :squared_root(_) => true
     :negated(inner) | :bracketed(inner) => inner.has_square()
     :joined(left, _, right) => left.has_square() or right.has_square()
   }
@@ -156,8 +243,16 @@ fn Working.unreduced(self) -> Fraction? {
     :squared(inner) => inner.unreduced().map(base => base.times(base))
     :bracketed(inner) => inner.unreduced()
     :joined(left, operator, right) => operator.applied(try left.unreduced(), try right.unreduced())
+    :squared_root(root) => root.square()
   }
 }
+
+pub fn Root.is_plain(self) -> Bool { @under.is_plain() }
+
+// Returns none if anything under it is divided by 0.
+pub fn Root.value(self) -> Surd? { Surd { signed_square: (try @square()).reduced() } }
+
+fn Root.square(self) -> Fraction? { @multiplier.times(@multiplier).times(try @under.unreduced()) }
 
 fn Operator.applied(self, left: Fraction, right: Fraction) -> Fraction? {
   match self {

@@ -199,3 +199,77 @@ test "any other division by 0 is unread" {
   expect entry_for(line)
     == :unreadable("nothing can be divided by 0: a vertical slope is written \"undefined\"")
 }
+
+const negative: Entry = :unreadable("a negative number has no square root")
+
+test "a root that's bracketed and squared is read as its square, wherever it stands" (
+  draws: [Draw; 7],
+) {
+  for size in [1, 3, 7] {
+    made = calculation(draws[..size].map(draw => Draw { ..draw, is_squared: false }))
+    is_negative = made.top.sign() * made.bottom.sign() < 0
+    for place in places {
+      plain = entry_for(place.replace("_", "{9 * made.top}/{4 * made.bottom}"))
+      expect entry_for(place.replace("_", "(1.5√({made.text}))^2"))
+        == if is_negative { negative } else { plain }
+    }
+  }
+}
+
+test "the root of working is read as the root of what it comes to" (draws: [Draw; 7]) {
+  made = calculation(draws)
+  expect entry_for("AB = sqrt({made.text})") == entry_for("AB = √({made.top}/{made.bottom})")
+}
+
+test "a negative has no root" {
+  expect entry_for("AB = {each("√-4", "√(3 - 4)", "0 * sqrt(1/-4)", "(√−0.5)^2 + 1")}") == negative
+}
+
+test "any other use of a root is unread" {
+  line = each(
+    "AB = √16 + 9",
+    "AB = 1 + √16",
+    "AB = √100/2",
+    "AB = -√25",
+    "AB = -1√25",
+    "AC = √5 * 4",
+    "AC = √5(4)",
+    "AC = √16√5",
+    "AC = 2 * 2√5",
+    "AC = 8/2√5",
+    "AC = (4)√5",
+    "AC = 2^2 * sqrt(5)",
+    "AB = (√25)",
+    "AB = √5^2",
+    "AB = sqrt(5)^2",
+    "AB = (-√5)^2",
+    "AB = (√4 + 1)^2",
+    "AB = (1 + √4)^2",
+    "AB = ((√5))^2",
+    "AB = (√5)^3",
+    "AB = √√625",
+    "AB = √(√625)",
+    "AB = √(20 + √25)",
+    "AC = BD√4",
+    "AC = BD * √4",
+    "AC = √4 BD",
+    "AB^2 = √625",
+    "AB^2 + √4 = 27",
+    "AB + BC = √25 + √25 = AC",
+    "slope AC = √4",
+    "slope AC * √4 = 4",
+    "midpoint AC = (√4, 4)",
+    "midpoint AC = (2, √16)",
+    "√25 = 5",
+  )
+  expect entry_for(line)
+    == :unreadable("a root must stand alone as a length, or be bracketed and squared")
+}
+
+test "a root counts as one sign, and its square as a square" {
+  most =
+    each("√(_{" + 1".repeat(97)})", "2 * sqrt(_{" + 1".repeat(96)})", "_{" + (2√5)^2".repeat(20)}")
+  expect entry_for("AB = {most} = {most}".replace("_", "1")) is :step(_)
+  expect entry_for("AB = {most}".replace("_", "-1")) == involved
+  expect slope_as(each("(√(3^2 + 4^2))^2", "((√5)^2 + 1)^2", "(√5)^2^2")) == involved
+}

@@ -168,11 +168,12 @@ fn after_word(line: Str, words: [Str]) -> Str? {
 
 const separators = ascii_set(" ,:")
 const step_symbols = ascii_set("=<>|^")
-const length_symbols: List<Text> = ["≅"]
+const length_symbols: List<Text> = ["≅", "√"]
 const word_breaks = ascii_set_where(c => c is not 'a'..='z')
 
 const step_words: List<Text> = [
   "slope", "midpoint", "parallel", "perpendicular", "cross", "crosses", "length", "congruent",
+  "sqrt",
 ]
 
 // A word ends where the step reader would end it, as at the bracket in "slope(AB)".

@@ -69,6 +69,7 @@ const forms: List<Text> = [
   "| AB | = BC = 5",
   "AB ≅ CD",
   "AB < CD",
+  "AB = 2 √ 5 = 2*sqrt( 5 )",
   "AB + BC = AC",
   "AB is not congruent to BC",
   "so ABCD is a rhombus but not a square",
