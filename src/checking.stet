@@ -26,6 +26,7 @@ fn is_fact(fact: Fact, figure: Figure) -> Bool {
     :slope(segment, slope) => slope.is_slope_of(figure.vector(segment))
     :squared_length(segment, value) => figure.vector(segment).squared_length().compare(value) == 0
     :length(segment, value) => value.is_root_of(figure.vector(segment).squared_length())
+    :rounded_length(segment, value) => value.is_root_of(figure.vector(segment).squared_length())
     :midpoint(segment, position) =>
       position.is_midpoint_of(figure.point(segment.from), figure.point(segment.to))
     :total(first, second, value) => total_of(first, second, figure).compare(value) == 0

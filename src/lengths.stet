@@ -1,7 +1,7 @@
 // The values that a length is compared with. No root is ever taken to compare them.
 import big { Integer }
 import ./fractions { Fraction }
-import ./meaning { is_quotient }
+import ./meaning { is_quotient, root_rounds_to }
 
 // The square root of a fraction, or its negative. It's kept as its square, with its own sign, so 5
 // is kept as 25, √80 as 80 and -5 as -25.
@@ -51,4 +51,27 @@ pub Surd is Shown {
 fn whole_root(square: Integer) -> Integer? {
   root = square.magnitude.sqrt().to_integer()
   if root.mul(root) == square { root } else { none }
+}
+
+// A decimal that isn't reduced, so that its denominator says how many places it has: 7.0 is 70/10.
+pub data Rounded { decimal: Fraction }
+
+// Whether the root rounds to this. A whole number's root is whole or irrational, so it's never a
+// tie.
+pub fn Rounded.is_root_of(self, square: Integer) -> Bool {
+  claim result == root_rounds_to(square.value(), self)
+
+  (doubled, scale) = (@decimal.numerator.mul_int(2), @decimal.denominator.mul_int(2))
+  (low, high) = (doubled.sub_int(1), doubled.add_int(1))
+  scaled = square.mul(scale.mul(scale))
+  low.mul(low.abs()).compare(scaled) <= 0 and scaled.compare(high.mul(high.abs())) < 0
+}
+
+pub Rounded is Shown {
+  fn text(self) -> Text {
+    places = "{@decimal.denominator}".size - 1
+    var digits = "{@decimal.numerator.abs()}".pad_start(places + 1, '0')
+    if places > 0 { digits.insert(digits.size - places, ".") }
+    if @decimal.numerator.negative { "-{digits}" } else { digits }
+  }
 }

@@ -138,6 +138,9 @@ test "a wrong line about lengths is corrected in lengths" {
     ("AB^2 = (√5)^2", "In fact AB^2 = 25. Your working comes to 5."),
     ("AB = 2 * sqrt(5) = √(16 + 4)", "In fact AB = 5."),
     ("AB = √(3/2)", "In fact AB = 5."),
+    ("AC ≈ 8.95", "In fact AC = √80."),
+    ("AC = √(64 + 16) ≈ 8.0", "In fact AC = √80."),
+    ("AC = √(64 + 17) ≈ 9", "In fact AC = √80. Your working comes to 9."),
     ("AB = 3 - 8", "In fact AB = 5. Your working comes to -5."),
     ("AB = 5 = 2 + 0.5", "In fact AB = 5. Your working comes to 5/2."),
     ("AB = 4 = 2 + 2", "In fact AB = 5."),
@@ -194,4 +197,88 @@ test "any other sum of lengths is unread" {
   expect entry_for(line) == :unreadable(
     "lengths are only added to show that three points are in a row, as in AB + BC = AC"
   )
+}
+
+test "a length rounds to just one value at each number of places" (sketch: Sketch) {
+  figure = figure_of(sketch.points()) else return
+  (name, square) = squares_in(sketch)[0]
+  var lines = List<(Text, Bool)>()
+  for places in 0..=6 {
+    for miss in -1..=1 {
+      value = (F64(square).sqrt() + F64(miss) / F64(10.pow(places))).to_fixed(places)
+      lines.push(("{name} ≈ {value}", miss == 0))
+      lines.push(("√{square} = {name} ≈ {value}", miss == 0))
+      lines.push(("{name} = √{square + 1} ≈ {value}", false))
+      lines.push(("{name} ≈ -{value}", false))
+    }
+  }
+
+  expect_judged("{figure}", lines)
+}
+
+test "a miss is wrong however near it is, and however large the points" {
+  // AB is a hair under 10^40 + 0.5/10^40, and B is a hair off AC.
+  zeros = "0".repeat(40)
+  expect_judged("0,0 1{zeros},1 2{zeros[1..]}1,2", [
+    ("AB = 1{zeros}", false),
+    ("AB = 1{zeros}.{zeros}5", false),
+    ("AB = √(1{zeros}^2 + 1)", true),
+    ("AB ≈ 1{zeros}.{zeros}", true),
+    ("AB ≈ 1{zeros}.{zeros[1..]}1", false),
+    ("AB ≈ 1{zeros}.{zeros}5", true),
+    ("AB ≈ 1{zeros}.{zeros}0", false),
+    ("AB < BC", true),
+    ("AB + BC = AC", false),
+  ])
+}
+
+test "a rounded value is a true step, but only the rest of its chain is a reason" {
+  expect marks_for("{rhombus}; AB ≈ 5") == 1
+  expect marks_for("{rhombus}; AB ≈ 5.000; BC ≈ 5.000; CD ≈ 5.000; DA ≈ 5.000; so rhombus") == 2
+  expect marks_for("{rhombus}; AB = BC ≈ 5.0; CD = DA = 5; so rhombus") == 2
+  expect marks_for("{rhombus}; AB = BC = CD ≅ DA ≈ 5.0; so rhombus") == 4
+  expect marks_for("{rhombus}; AB = BC = CD = DA ≈ 5.1; so rhombus") == 1
+  expect remark_on("AB = BC ≈ 5.0") == ""
+}
+
+test "≈ is advised only if it would mend the first false part, in place of an =" {
+  (line, is_advised) = each(
+    ("AC = 9", true),
+    ("AC is 8.944", true),
+    ("√80 = 8.9 = AC", true),
+    ("AC = 8.9 = 8.90", true),
+    ("AC = 8.94 ≈ 8.9", true),
+    ("AC = 8.90 = 8.9", false),
+    ("AC = 8.95", false),
+    ("AC = -8.94", false),
+    ("8.94 = AC", false),
+    ("AC = 894/100", false),
+    ("AC = √81", false),
+    ("AC = 4 + 5 = 9", false),
+    ("AC = AB = 8.94", false),
+    ("AB != 5", false),
+    ("AC^2 = 9", false),
+  )
+  expect remark_on(line).starts_with("In fact")
+  expect remark_on(line).ends_with(". Write ≈ before a rounded value.") == is_advised
+}
+
+test "≈ anywhere else is unread" {
+  line = each(
+    "AB ≈ BC",
+    "8.94 ≈ AC",
+    "AC ≈ 8.94 ≈ 9",
+    "AB ≈ 5 = BC",
+    "AB ≈ 10/2",
+    "AB ≈ 2 + 3",
+    "AB ≈ (5)",
+    "AB ≈",
+    "AB != 4 ≈ 5",
+    "AB < AC ≈ 9",
+    "AB^2 ≈ 25",
+    "AB^2 = 25 ≈ 25",
+    "slope AB = 3/4 ≈ 0.8",
+    "5 ≈ 5",
+  )
+  expect entry_for(line) is :unreadable(why) and why.starts_with("≈ only goes after a length")
 }

@@ -4,6 +4,7 @@ import ./fractions { Fraction, Position, Slope }
 import ./geometry {
   Pair, cross, crosses, dot, quadrilateral_is, roots_add_up, share_midpoint, triangle_is,
 }
+import ./lengths { Rounded }
 import ./statements { Fact, Order, Relation, Statement }
 
 // Any points at all. A triangle makes no use of d.
@@ -75,6 +76,7 @@ pub spec fn fact_holds(fact: Fact, drawing: Drawing) -> Bool {
     :slope(segment, slope) => has_slope(drawing.along(segment), slope)
     :squared_length(segment, value) => drawing.squared_length(segment) == value.value()
     :length(segment, value) => is_quotient(value.signed_square, drawing.squared_length(segment), 1)
+    :rounded_length(segment, value) => root_rounds_to(drawing.squared_length(segment), value)
     :midpoint(segment, position) =>
       is_halfway(position, drawing.at(segment.from), drawing.at(segment.to))
     :total(first, second, value) =>
@@ -126,6 +128,16 @@ pub spec fn has_slope(along: Pair, slope: Slope) -> Bool {
 
 pub spec fn is_halfway(position: Position, from: Pair, to: Pair) -> Bool {
   is_quotient(position.x, from.x + to.x, 2) and is_quotient(position.y, from.y + to.y, 2)
+}
+
+// Whether the root is within half a unit in the value's last place. Each of the three amounts is
+// counted in those halves, and squared with its sign kept.
+pub spec fn root_rounds_to(square: Int, value: Rounded) -> Bool {
+  opaque
+  (halves, per_unit) = (2 * value.decimal.numerator.value(), 2 * value.decimal.denominator.value())
+  (halves - 1) * (halves - 1).abs()
+    <= square * (per_unit * per_unit)
+    < (halves + 1) * (halves + 1).abs()
 }
 
 pub spec fn is_quotient(fraction: Fraction, dividend: Int, divisor: Int) -> Bool {

@@ -6,7 +6,7 @@ import scan { Scanner }
 import ./checking { Quantity }
 import ./figures { Figure, Segment, corner_between, segment_between }
 import ./fractions { Fraction, Position, Slope }
-import ./lengths { Surd }
+import ./lengths { Rounded, Surd }
 import ./meaning { Drawing, all_hold, fact_holds, holds, is_in_order }
 import ./read_working {
   Working, eat_square, is_at_root, misplaced_root, read_lone_root, read_working, refuse_root,
@@ -26,21 +26,29 @@ type Term =
   | surd(Surd)
 
 // A term, with how it was written. Only working `comes_to` something, and not a plain number.
-data Part { term: Term, comes_to: Text? = none, is_over_zero: Bool = false }
+data Part {
+  term: Term,
+  comes_to: Text? = none,
+  as_rounded: Rounded? = none,
+  is_over_zero: Bool = false,
+}
 
 data Comparison { order: Order, is_so: Bool = true }
 
 const equals = Comparison { order: :equal }
 
-// For each statement that a step first makes by working, what that working comes to.
-pub type Workings = Map<Statement, Text>
+// It has just one part only if that's a length with its `rounded` value.
+data Chain { parts: List<Part>, comparison: Comparison, rounded: Rounded? }
+
+// How a step first makes a statement, which may explain why it's false.
+pub type Origin =
+  | working(comes_to: Text)
+  | decimal(if_rounded: Statement)  // what it would say with ≈ in place of its =
+
+pub type Origins = Map<Statement, Origin>
 
 // The step is true if all that's stated is.
-pub data Step {
-  stated: List<Statement>,
-  workings: Workings = Map(),
-  is_about_lengths: Bool = false,
-}
+pub data Step { stated: List<Statement>, origins: Origins = Map(), is_about_lengths: Bool = false }
 
 // The line must already be normalized.
 pub fn read_step(line: Str, figure: Figure) -> Step {
@@ -56,15 +64,19 @@ pub fn read_step(line: Str, figure: Figure) -> Step {
     return Step { stated: [statement], is_about_lengths: true }
   }
 
-  (parts, comparison) = read_chain(line, figure)
+  Chain { parts, comparison, rounded } = read_chain(line, figure)
   is_about_lengths = parts.any(part => part.term is :length(_))
   if not is_about_lengths and parts.any(part => part.term is :surd(_)) { fail misplaced_root() }
   terms = parts.map(part => if is_about_lengths { as_length(part.term) } else { copy part.term })
-  Step {
-    stated: link_terms(terms, comparison),
-    workings: workings_in(parts, terms, comparison),
-    is_about_lengths,
-  }
+  subject = terms[subject_of(terms)]
+  var stated = if terms.size == 1 { List<Statement>() } else { link_terms(terms, comparison) }
+  if rounding(subject, rounded) is some(statement) { stated.push(statement) }
+  Step { stated, origins: origins_in(parts, terms, comparison), is_about_lengths }
+}
+
+fn rounding(subject: Term, value: Rounded?) -> Statement? {
+  :length(segment) = subject else return none
+  Statement { fact: :rounded_length(segment, try value) }
 }
 
 // Returns the term in a form that can be compared with a length.
@@ -82,29 +94,46 @@ fn different_kinds() -> Unreadable {
   Unreadable("those are different kinds of thing, so they can't be compared")
 }
 
-fn workings_in(parts: [Part], terms: [Term], comparison: Comparison) -> Workings {
-  var workings = Workings(), made = Set<Statement>()
-  if parts.all(part => part.comes_to is none) { return workings }
+fn origins_in(parts: [Part], terms: [Term], comparison: Comparison) -> Origins {
+  var origins = Origins(), made = Set<Statement>()
   subject = subject_of(terms)
+  if terms[subject] is not :length(_) and parts.all(part => part.comes_to is none) {
+    return origins
+  }
+
   for at, part in parts {
     if at == subject { continue }
     statement = linked(terms, at, subject, comparison)
-    if part.comes_to is some(value) and not made.has(statement) { workings[statement] = value }
+    if made.has(statement) { continue }
+    follows_equals = at > 0 and comparison == equals
+    if part.comes_to is some(value) {
+      origins[statement] = :working(value)
+    } else if follows_equals and rounding(terms[subject], part.as_rounded) is some(if_rounded) {
+      origins[statement] = :decimal(if_rounded)
+    }
+
     made.add(statement)
   }
 
-  workings
+  origins
 }
 
-fn read_chain(line: Str, figure: Figure) -> (List<Part>, Comparison) {
+fn read_chain(line: Str, figure: Figure) -> Chain {
   claim if succeeds {
-    result.0.size == 2 or (result.0.size > 2 and result.1 == equals)
+    result.parts.size == 2
+      or (result.parts.size > 2 and result.comparison == equals)
+      or (result.parts.size == 1 and result.rounded is not none)
   }
 
-  var scanner = scan.new(line)
+  var scanner = scan.new(line), rounded: Rounded? = none
   var parts: List<Part> = [read_part(edit scanner, figure)], comparisons = List<Comparison>()
   {
     while comparisons.is_empty() or scanner.skip_to_token() is not none {
+      if scanner.eat_token("≈") {
+        rounded = read_rounded(edit scanner)
+        break
+      }
+
       congruence = read_congruence(edit scanner)
       comparisons.push(congruence else read_comparison(edit scanner))
       parts.push(read_part(edit scanner, figure))
@@ -122,7 +151,31 @@ fn read_chain(line: Str, figure: Figure) -> (List<Part>, Comparison) {
     fail Unreadable("only = can be chained, so give !=, < or > a line of its own")
   }
 
-  (parts, comparisons[0])
+  comparison = if comparisons.is_empty() { equals } else { comparisons[0] }
+  if rounded is not none
+      and (comparison != equals or parts.all(part => part.term is not :length(_) | :surd(_))) {
+    fail misplaced_rounding()
+  }
+
+  Chain { parts, comparison, rounded }
+}
+
+// Reads the rest of the line after ≈.
+fn read_rounded(edit scanner: Scanner) -> Rounded {
+  refuse_root(scanner)
+  if scanner.skip_to_token() is some('0'..='9' | '.' | '-')
+      and read_working(edit scanner).as_rounded() is some(rounded)
+      and scanner.skip_to_token() is none {
+    return rounded
+  }
+
+  fail misplaced_rounding()
+}
+
+fn misplaced_rounding() -> Unreadable {
+  Unreadable(
+    "≈ only goes after a length or its chain of =, with a whole number or decimal to end the line"
+  )
 }
 
 // An amount over 0 stands for undefined only in a slope's chain that also says "undefined".
@@ -217,7 +270,11 @@ fn read_part(edit scanner: Scanner, figure: Figure) -> Part {
   if eat_position_start(edit scanner) { return read_position(edit scanner) }
   working = read_working(edit scanner)
   if working.value() is some(number) {
-    return Part { term: :number(number), comes_to: shown_if_worked([working], number) }
+    return Part {
+      term: :number(number),
+      comes_to: shown_if_worked([working], number),
+      as_rounded: working.as_rounded(),
+    }
   }
 
   if not working.is_over_zero() { fail divided_by_zero() }

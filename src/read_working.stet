@@ -3,7 +3,7 @@ import big { Integer }
 import scan { Scanner }
 import system
 import ./fractions { Fraction }
-import ./lengths { Surd }
+import ./lengths { Rounded, Surd }
 import ./scanning { Unreadable, digits, small_letters }
 
 // Brackets count too. With no square inside a square, this limits both how deep the working goes
@@ -219,6 +219,11 @@ pub fn Working.is_plain(self) -> Bool {
 }
 
 fn Working.is_decimal(self) -> Bool { self is :decimal(_) | :negated(:decimal(_)) }
+
+// Returns a whole number or decimal with the places that were written, and none for anything else.
+pub fn Working.as_rounded(self) -> Rounded? {
+  if @is_decimal() { Rounded { decimal: try @unreduced() } } else { none }
+}
 
 // Whether the whole of it is an amount that isn't 0, divided by 0.
 pub fn Working.is_over_zero(self) -> Bool {

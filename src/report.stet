@@ -1,6 +1,6 @@
 // Writes the marked work that goes back to the student.
 import printf
-import ./checking { as_it_is, measure_all }
+import ./checking { as_it_is, is_true, measure_all }
 import ./figures { Figure }
 import ./hints { still_needed }
 import ./lengths { Surd }
@@ -66,10 +66,13 @@ fn marked_line(
   width: Size,
 ) -> Text {
   (label, remark): (Str, Text?) = match verdict {
+    :right if written.entry is :step([only]) and only.is_rounded() =>
+      ("right", "A rounded length isn't a reason, so give the exact one too.")
     :right => ("right", none)
     :untrue(statement) => (
       "WRONG",
-      correction(statement, written.is_about_lengths, figure) + working_note(written, statement),
+      correction(statement, written.is_about_lengths, figure)
+        + origin_note(written, statement, figure),
     )
     :unsupported(statement) => (
       "UNPROVED",
@@ -105,8 +108,12 @@ fn unsquared(statement: Statement) -> Statement {
   Statement { fact: :length(segment, Surd.root_of(square)), is_so: statement.is_so }
 }
 
-fn working_note(written: Written, untrue: Statement) -> Text {
-  if written.workings.get(untrue) is some(value) { " Your working comes to {value}." } else { "" }
+fn origin_note(written: Written, untrue: Statement, figure: Figure) -> Text {
+  match written.origins.get(untrue) {
+    some(:working(value)) => " Your working comes to {value}."
+    some(:decimal(if_rounded)) if is_true(if_rounded, figure) => " Write ≈ before a rounded value."
+    else => ""
+  }
 }
 
 // Returns the values that a fact is about, or else the truth of the matter.
@@ -116,7 +123,7 @@ fn truth_about(fact: Fact, figure: Figure) -> List<Statement> {
 
   match fact {
     :slope(segment, _) => measure_all(:slope, [segment], figure)
-    :squared_length(segment, _) | :length(segment, _) =>
+    :squared_length(segment, _) | :length(segment, _) | :rounded_length(segment, _) =>
       measure_all(:squared_length, [segment], figure)
     :midpoint(segment, _) => measure_all(:midpoint, [segment], figure)
     :related(:parallel | :perpendicular, first, second) =>

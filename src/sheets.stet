@@ -5,7 +5,7 @@ import ./meaning { all_hold, drawing_of, fact_holds, holds }
 import ./model_proofs { can_be_shown, full_naming_of, naming_of }
 import ./read_conclusions { read_conclusion }
 import ./read_points { read_figure }
-import ./read_steps { Workings, read_step }
+import ./read_steps { Origins, read_step }
 import ./reasoning { Textbook }
 import ./scanning { Unreadable, capitals, digits, normalized, small_letters }
 import ./shapes { Shape }
@@ -61,7 +61,7 @@ pub type Written {
   pub readonly text: Text,
   pub readonly entry: Entry,
   // These are for the remarks, and don't affect the marks.
-  pub readonly workings: Workings = Map(),
+  pub readonly origins: Origins = Map(),
   pub readonly is_about_lengths: Bool = false,
 }
   // A step that named a shape would let a conclusion be its own reason.
@@ -140,7 +140,7 @@ fn read_work(line: Line, figure: Figure) -> Written {
         line_number,
         text,
         entry: :step(step.stated),
-        workings: step.workings,
+        origins: step.origins,
         is_about_lengths: step.is_about_lengths,
       }
     } else {
@@ -168,7 +168,7 @@ fn after_word(line: Str, words: [Str]) -> Str? {
 
 const separators = ascii_set(" ,:")
 const step_symbols = ascii_set("=<>|^")
-const length_symbols: List<Text> = ["≅", "√"]
+const length_symbols: List<Text> = ["≅", "√", "≈"]
 const word_breaks = ascii_set_where(c => c is not 'a'..='z')
 
 const step_words: List<Text> = [

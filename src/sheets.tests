@@ -69,6 +69,7 @@ const forms: List<Text> = [
   "| AB | = BC = 5",
   "AB ≅ CD",
   "AB < CD",
+  "AB = CD ≈ 4.0",
   "AB = 2 √ 5 = 2*sqrt( 5 )",
   "AB + BC = AC",
   "AB is not congruent to BC",

@@ -2,7 +2,7 @@
 import big { Integer }
 import ./figures { Family, Segment }
 import ./fractions { Position, Slope }
-import ./lengths { Surd }
+import ./lengths { Rounded, Surd }
 import ./meaning { Drawing, fact_holds, holds }
 import ./shapes { Shape }
 
@@ -38,6 +38,7 @@ pub type Fact =
   | squared_length(Segment, Integer)
   // No rule uses this, so a step states the squared length instead if the value could be right.
   | length(Segment, Surd)
+  | rounded_length(Segment, Rounded)
   | midpoint(Segment, Position)
   // What two squared lengths add up to.
   | total(Segment, Segment, Integer)
@@ -72,6 +73,8 @@ pub data Statement { fact: Fact, is_so: Bool = true }
 pub spec fn are_measurements(stated: [Statement]) -> Bool {
   every statement in stated { statement.fact is not :shape(_) }
 }
+
+pub fn Statement.is_rounded(self) -> Bool { @fact is :rounded_length(_, _) }
 
 pub fn Statement.denied(self) -> Statement { Statement { fact: @fact, is_so: not @is_so } }
 
@@ -134,6 +137,7 @@ pub fn Statement.moved(self, move: fn(Segment) -> Segment) -> Statement {
     :slope(segment, value) => :slope(move(segment), copy value)
     :squared_length(segment, value) => :squared_length(move(segment), copy value)
     :length(segment, value) => :length(move(segment), copy value)
+    :rounded_length(segment, value) => :rounded_length(move(segment), copy value)
     :midpoint(segment, value) => :midpoint(move(segment), copy value)
     :total(first, second, value) => :total(move(first), move(second), copy value)
     :related(relation, first, second) => related(relation, move(first), move(second)).fact

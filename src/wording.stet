@@ -10,6 +10,8 @@ pub fn worded(statement: Statement, figure: Figure) -> Text {
     :slope(segment, value) => "slope {figure.name_of(segment)} {equals} {value}"
     :squared_length(segment, value) => "{figure.name_of(segment)}^2 {equals} {value}"
     :length(segment, value) => "{figure.name_of(segment)} {equals} {value}"
+    :rounded_length(segment, value) =>
+      "{figure.name_of(segment)} {if statement.is_so { "≈" } else { "≉" }} {value}"
     :midpoint(segment, value) => "midpoint {figure.name_of(segment)} {equals} {value}"
     :total(first, second, value) =>
       "{figure.name_of(first)}^2 + {figure.name_of(second)}^2 {equals} {value}"

@@ -66,6 +66,13 @@ test "every value reads back" (
   }
 }
 
+test "a length is printed as it was written" {
+  figure = read_figure("0,0 4,0 0,3")
+  line =
+    each("AB = 5/2", "AB != -5", "AB = √(3/2)", "AB + BC = AC", "AB ≈ 7", "AB ≈ 7.10", "AB ≈ -0.05")
+  expect all_worded(read_step(line, figure).stated, figure) == line
+}
+
 test "every conclusion reads back" {
   figure = read_figure(each("D(0,0) X(5,0) A(3,3) C(0,2)", "X(0,0) Y(0,-1) Z(3,5)"))
   family = figure.family()

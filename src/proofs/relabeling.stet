@@ -82,6 +82,7 @@ proof fn same_meaning(statement: Statement, drawing: Drawing, relabeling: Relabe
     :slope(segment, _)
       | :squared_length(segment, _)
       | :length(segment, _)
+      | :rounded_length(segment, _)
       | :midpoint(segment, _) =>
         same_values(image(drawing.family, relabeling, segment), drawing, segment, other)
     :related(relation, first, second) => same_relations(
