@@ -2,8 +2,9 @@
 import big { Integer }
 import ./figures { Figure, Segment }
 import ./fractions { midpoint_of, slope_of }
+import ./lengths { lengths_add_up }
 import ./meaning { all_hold, drawing_of, fact_holds, holds, relation_holds }
-import ./plane { lengths_add_up, midpoints_match, segments_cross }
+import ./plane { midpoints_match, segments_cross }
 import ./statements { Fact, Relation, Statement, is_a, order_of, related }
 
 pub fn is_true(statement: Statement, figure: Figure) -> Bool {
@@ -34,8 +35,11 @@ fn is_fact(fact: Fact, figure: Figure) -> Bool {
     :shorter(first, second) => figure.vector(first).is_shorter_than(figure.vector(second))
     :sum(first, second, order, third) =>
       order_of(total_of(first, second, figure), figure.vector(third).squared_length()) == order
-    :add_up(first, second, third) =>
-      lengths_add_up(figure.vector(first), figure.vector(second), figure.vector(third))
+    :add_up(first, second, third) => lengths_add_up(
+      figure.vector(first).squared_length(),
+      figure.vector(second).squared_length(),
+      figure.vector(third).squared_length(),
+    )
     :shape(shape) => figure.kind() is some(kind) and kind.is_kind_of(shape)
   }
 }

@@ -1,6 +1,7 @@
 // The values that a length is compared with. No root is ever taken to compare them.
 import big { Integer }
 import ./fractions { Fraction }
+import ./geometry { roots_add_up }
 import ./meaning { is_quotient, root_rounds_to }
 
 // The square root of a fraction, or its negative. It's kept as its square, with its own sign, so 5
@@ -51,6 +52,14 @@ pub Surd is Shown {
 fn whole_root(square: Integer) -> Integer? {
   root = square.magnitude.sqrt().to_integer()
   if root.mul(root) == square { root } else { none }
+}
+
+// Whether the lengths that have these squares add up.
+pub fn lengths_add_up(first: Integer, second: Integer, total: Integer) -> Bool {
+  claim result == roots_add_up(first.value(), second.value(), total.value())
+
+  left = total.sub(first).sub(second)
+  left.mul(left).compare(first.mul_int(4).mul(second)) == 0 and left.sign() >= 0
 }
 
 // A decimal that isn't reduced, so that its denominator says how many places it has: 7.0 is 70/10.

@@ -3,7 +3,7 @@ part proofs/model_marks
 
 import ./checking { givens, is_given, is_true }
 import ./figures { Figure }
-import ./meaning { Drawing, all_hold, drawing_of, fact_holds, holds }
+import ./meaning { Drawing, all_hold, drawing_of, exact_ones_hold, fact_holds, holds }
 import ./model_proofs { Line, ground_of, is_argument, model_proof }
 import ./reasoning { Knowledge, Textbook }
 import ./rules { Rule }
@@ -53,11 +53,14 @@ spec fn could_be(drawing: Drawing, figure: Figure) -> Bool {
     and (not fact_holds(:shape(outline), actual) or fact_holds(:shape(outline), drawing))
 }
 
-// Whether they also bear out every step of the work that's true.
+// Whether they also bear out every step of the work that's true. They needn't fit its rounded
+// values, so those can never rule out a counterexample.
 spec fn bears_out(drawing: Drawing, sheet: Sheet) -> Bool {
   actual = drawing_of(sheet.exercise.figure)
   could_be(drawing, sheet.exercise.figure) and every written in sheet.work {
-    if written.entry is :step(stated) and all_hold(stated, actual) { all_hold(stated, drawing) }
+    if written.entry is :step(stated) and all_hold(stated, actual) {
+      exact_ones_hold(stated, drawing)
+    }
   }
 }
 
@@ -186,7 +189,9 @@ pub fn mark(sheet: Sheet) -> Marking {
   textbook = Textbook(figure.family())
   knowledge = textbook.deduce(givens(figure) + steps)
   prove every statement: Statement, drawing: Drawing {
-    if knowledge.has(statement) and bears_out(drawing, sheet) { holds(statement, drawing) }
+    if knowledge.has(statement) and not statement.is_rounded() and bears_out(drawing, sheet) {
+      holds(statement, drawing)
+    }
   }
 
   prove if is_good { is_all_borne_out(sheet.work, actual, knowledge) } by {
@@ -218,7 +223,7 @@ pub fn mark(sheet: Sheet) -> Marking {
 // All that the true steps state. A step that's partly false counts for nothing.
 pub fn true_steps(sheet: Sheet) -> List<Statement> {
   claim every drawing: Drawing {
-    if bears_out(drawing, sheet) { all_hold(result, drawing) }
+    if bears_out(drawing, sheet) { exact_ones_hold(result, drawing) }
   }
 
   claim every written in sheet.work {

@@ -71,6 +71,21 @@ pub spec fn entails(family: Family, premises: [Statement], conclusion: Statement
   }
 }
 
+pub spec fn exact_ones_hold(stated: [Statement], drawing: Drawing) -> Bool {
+  every statement in stated { statement.is_rounded() or holds(statement, drawing) }
+}
+
+// Whether they'd entail it with every rounded value left out.
+pub spec fn exact_ones_entail(
+  family: Family,
+  premises: [Statement],
+  conclusion: Statement,
+) -> Bool {
+  every drawing: Drawing {
+    if drawing.is_of(family) and exact_ones_hold(premises, drawing) { holds(conclusion, drawing) }
+  }
+}
+
 pub spec fn fact_holds(fact: Fact, drawing: Drawing) -> Bool {
   match fact {
     :slope(segment, slope) => has_slope(drawing.along(segment), slope)

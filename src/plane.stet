@@ -1,7 +1,7 @@
 // Points and vectors with whole-number coordinates of any size. Nothing here divides, so nothing
 // is rounded, and a vertical line needs no special case.
 import big { Integer }
-import ./geometry { Pair, area, cross, crosses, dot, roots_add_up, share_midpoint, sharpness }
+import ./geometry { Pair, area, cross, crosses, dot, share_midpoint, sharpness }
 
 pub data Point { x: Integer, y: Integer }
 pub data Vector { x: Integer, y: Integer }
@@ -60,18 +60,6 @@ pub fn Vector.is_shorter_than(self, other: Vector) -> Bool {
   claim result == (dot(@exact(), @exact()) < dot(other.exact(), other.exact()))
 
   @squared_length().compare(other.squared_length()) < 0
-}
-
-pub fn lengths_add_up(u: Vector, v: Vector, total: Vector) -> Bool {
-  claim result == roots_add_up(
-    dot(u.exact(), u.exact()),
-    dot(v.exact(), v.exact()),
-    dot(total.exact(), total.exact()),
-  )
-
-  (m, n) = (u.squared_length(), v.squared_length())
-  left = total.squared_length().sub(m).sub(n)
-  left.sign() >= 0 and left.mul(left).compare(m.mul(n).mul_int(4)) == 0
 }
 
 // Returns 1 if the path from a through b to c turns left, -1 if it turns right, and 0 if the three

@@ -2,7 +2,7 @@
 // follow merely because it happens to be true of them.
 import ./arithmetic { has_added, has_compared, has_weighed, name_no_shape }
 import ./figures { Family }
-import ./meaning { entails }
+import ./meaning { entails, exact_ones_entail }
 import ./proofs/measured_sides { suffice }
 import ./rules { Rule }
 import ./statements { Fact, Statement }
@@ -23,6 +23,13 @@ pub fn Textbook.deduce(self, premises: [Statement]) -> Knowledge {
     if result.has(statement) { entails(@family, premises, statement) }
   }
 
+  // Rounded values prove nothing, even when they agree.
+  claim every statement: Statement {
+    if result.has(statement) and not statement.is_rounded() {
+      exact_ones_entail(@family, premises, statement)
+    }
+  }
+
   // Nothing is left out: it has the premises, and all that a theorem leads to from what it has.
   claim result.has_all(premises) and result.obeys(@family, @rules)
   claim result.has_weighed_values()
@@ -40,14 +47,20 @@ pub fn Textbook.deduce(self, premises: [Statement]) -> Knowledge {
     if ready.is_empty() { return knowledge }
     for rule in ready {
       if not knowledge.can_use(rule) { continue }
-      prove every needed in rule.given { entails(@family, premises, needed) }
+      prove every needed in rule.given { exact_ones_entail(@family, premises, needed) }
       knowledge.sources[rule.then] = rule
     }
   }
 }
 
 spec fn Knowledge.follows_from(self, premises: [Statement]) -> Bool {
-  every statement, _ in @sources { entails(@family, premises, statement) }
+  every statement, _ in @sources {
+    if statement.is_rounded() {
+      premises.has(statement)
+    } else {
+      exact_ones_entail(@family, premises, statement)
+    }
+  }
 }
 
 // Whether the rules have nothing to add.

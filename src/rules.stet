@@ -6,7 +6,7 @@ import ./fractions { Position, Slope }
 import ./geometry { Pair, area, cross, dot, quadrilateral_is, triangle_is }
 import ./meaning { Drawing, all_hold, entails, fact_holds, holds, relation_holds }
 import ./shapes { Shape }
-import ./statements { Relation, Statement }
+import ./statements { Relation, Statement, are_exact }
 
 // In any figure of this family where all that's `given` is true, `then` is true too.
 pub type Rule {
@@ -17,6 +17,9 @@ pub type Rule {
 }
   claim entails(@family, @given, @then)
 
+  // A rounded value is never a reason, even in a contrapositive.
+  claim are_exact(@given) and not @then.is_rounded()
+
 pub fn Rule.new(
   family: Family,
   reason: Str,
@@ -24,6 +27,7 @@ pub fn Rule.new(
   take then: Statement,
 ) -> Rule {
   proved require entails(family, given, then)
+  proved require are_exact(given) and not then.is_rounded()
 
   Rule { family, reason, given, then }
 }

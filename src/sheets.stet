@@ -9,7 +9,7 @@ import ./read_steps { Origins, read_step }
 import ./reasoning { Textbook }
 import ./scanning { Unreadable, capitals, digits, normalized, small_letters }
 import ./shapes { Shape }
-import ./statements { Statement, are_measurements }
+import ./statements { Statement, are_exact, are_measurements }
 import ./wording { all_worded_as_conclusions, worded, worded_as_conclusion }
 
 // If nothing is `asked`, the task is to name the figure's most specific kind.
@@ -66,6 +66,7 @@ pub type Written {
 }
   // A step that named a shape would let a conclusion be its own reason.
   claim if @entry is :step(stated) { are_measurements(stated) }
+  claim if @entry is :conclusion(stated) { are_exact(stated) }
 
 pub data Sheet { exercise: Exercise, work: List<Written> }
 

@@ -74,6 +74,10 @@ pub spec fn are_measurements(stated: [Statement]) -> Bool {
   every statement in stated { statement.fact is not :shape(_) }
 }
 
+pub spec fn are_exact(stated: [Statement]) -> Bool {
+  every statement in stated { not statement.is_rounded() }
+}
+
 pub fn Statement.is_rounded(self) -> Bool { @fact is :rounded_length(_, _) }
 
 pub fn Statement.denied(self) -> Statement { Statement { fact: @fact, is_so: not @is_so } }

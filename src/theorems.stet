@@ -11,7 +11,7 @@ import ./reasoning { Knowledge }
 import ./rules { Rule }
 import ./shapes { Shape }
 import ./statements {
-  Statement, add_up, is_a, parallel, perpendicular, related, same_length, shorter, sum,
+  Statement, add_up, are_exact, is_a, parallel, perpendicular, related, same_length, shorter, sum,
 }
 
 // Where two rules reach the same statement as quickly, a proof cites the earlier one.

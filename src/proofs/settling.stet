@@ -9,7 +9,7 @@ import /src/rules { Rule }
 import /src/shapes { Shape }
 import /src/statements { Fact, Relation, Statement, can_be_asked, is_a, parallel, related, sum }
 import /src/theorems { every_reading }
-import ./measured_sides { is_informed, is_reasonable, suffice }
+import ./measured_sides { are_compared, is_informed, is_reasonable, suffice }
 
 // What the comparisons tell. A question is a list of answers, of which one is always so.
 fn questions(family: Family) -> List<List<Statement>> {
@@ -38,6 +38,14 @@ fn questions(family: Family) -> List<List<Statement>> {
   }
 
   facts = comparisons(family)
+  prove every knowledge: Knowledge, fact: Fact {
+    if is_informed(knowledge, family) and facts.has(fact) { knowledge.decides(fact) }
+  } by {
+    if fact is :related(relation, first, second) {
+      informed_decides(knowledge, family, relation, first, second)
+    }
+  }
+
   prove every knowledge: Knowledge {
     if is_informed(knowledge, family) {
       answers(knowledge, outright) and decides_all(knowledge, facts)
@@ -45,6 +53,20 @@ fn questions(family: Family) -> List<List<Statement>> {
   }
 
   outright + facts.map(fact => [Statement { fact }, Statement { fact, is_so: false }])
+}
+
+proof fn informed_decides(
+  knowledge: Knowledge,
+  family: Family,
+  relation: Relation,
+  first: Segment,
+  second: Segment,
+) {
+  require is_informed(knowledge, family), relation is :parallel | :same_length | :perpendicular
+  require Int(first) < Int(second), family.sides.has(first), family.sides.has(second)
+  claim knowledge.decides(:related(relation, first, second))
+
+  prove are_compared(knowledge, first, second)
 }
 
 fn comparisons(family: Family) -> List<Fact> {

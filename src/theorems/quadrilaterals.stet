@@ -354,6 +354,7 @@ fn about_quadrilaterals_left() -> List<Rule> {
 
 fn of_quadrilaterals(reason: Str, take given: List<Statement>, take then: Statement) -> Rule {
   proved require entails(:quadrilaterals, given, then)
+  proved require are_exact(given) and not then.is_rounded()
 
   Rule(:quadrilaterals, reason, given, then)
 }

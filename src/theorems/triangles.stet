@@ -177,6 +177,7 @@ fn about_triangles_left() -> List<Rule> {
 
 fn of_triangles(reason: Str, take given: List<Statement>, take then: Statement) -> Rule {
   proved require entails(:triangles, given, then)
+  proved require are_exact(given) and not then.is_rounded()
 
   Rule(:triangles, reason, given, then)
 }
