@@ -14,6 +14,9 @@ pub fn Surd.equal_to(number: Fraction) -> Surd {
   spec bottom = number.denominator.value()
   claim is_quotient(result.signed_square, top * top.abs(), bottom * bottom)
 
+  // Squaring never makes a negative number into a length.
+  claim (result.signed_square.numerator.value() < 0) == (top < 0)
+
   Surd { signed_square: number.times(Fraction { ..number, numerator: number.numerator.abs() }) }
 }
 
@@ -74,6 +77,22 @@ pub fn Rounded.is_root_of(self, square: Integer) -> Bool {
   (low, high) = (doubled.sub_int(1), doubled.add_int(1))
   scaled = square.mul(scale.mul(scale))
   low.mul(low.abs()).compare(scaled) <= 0 and scaled.compare(high.mul(high.abs())) < 0
+}
+
+// However near two values with as many places are, a length never rounds to both.
+pub proof fn rounds_to_one_value(square: Int, lower: Rounded, higher: Rounded) {
+  require lower.decimal.denominator.value() == higher.decimal.denominator.value()
+  require lower.decimal.numerator.value() < higher.decimal.numerator.value()
+  claim not (root_rounds_to(square, lower) and root_rounds_to(square, higher))
+
+  signed_squares_keep_order(
+    2 * lower.decimal.numerator.value() + 1,
+    2 * higher.decimal.numerator.value() - 1,
+  )
+}
+
+proof fn signed_squares_keep_order(m: Int, n: Int) {
+  claim (m <= n) == (m * m.abs() <= n * n.abs())
 }
 
 pub Rounded is Shown {

@@ -1,9 +1,9 @@
 // Euclid's facts, restated for every drawing, which is the form that a rule's proof needs.
-import /src/figures { Segment }
+import /src/figures { Segment, Vertex }
 import /src/fractions { Fraction, Position, Slope }
 import /src/geometry {
-  Pair, area, cross, crosses, dot, is_quadrilateral, quadrilateral_is, share_midpoint, sharpness,
-  squared_distance,
+  Pair, area, cross, crosses, dot, is_quadrilateral, lies_between, quadrilateral_is, share_midpoint,
+  sharpness, squared_distance,
 }
 import /src/meaning { Drawing, fact_holds, has_slope, is_quotient, relation_holds }
 import /src/shapes { Shape }
@@ -35,6 +35,35 @@ pub proof fn corners() {
     euclid.length_is_positive(drawing.b.to(drawing.c))
     euclid.length_is_positive(drawing.a.to(drawing.c))
   }
+}
+
+spec fn joins(segment: Segment, one: Vertex, other: Vertex) -> Bool {
+  (segment.from, segment.to) == (one, other) or (segment.from, segment.to) == (other, one)
+}
+
+proof fn length_either_way(drawing: Drawing, segment: Segment, one: Vertex, other: Vertex) {
+  require joins(segment, one, other)
+  claim drawing.squared_length(segment) == squared_distance(drawing.at(one), drawing.at(other))
+}
+
+// For any three of the points, PQ + QR = PR exactly when Q lies on the segment PR.
+pub proof fn adding_up_is_lying_between(
+  drawing: Drawing,
+  p: Vertex,
+  q: Vertex,
+  r: Vertex,
+  pq: Segment,
+  qr: Segment,
+  pr: Segment,
+) {
+  require joins(pq, p, q), joins(qr, q, r), joins(pr, p, r)
+  claim fact_holds(:add_up(pq, qr, pr), drawing)
+    == lies_between(drawing.at(p), drawing.at(q), drawing.at(r))
+
+  length_either_way(drawing, pq, p, q)
+  length_either_way(drawing, qr, q, r)
+  length_either_way(drawing, pr, p, r)
+  euclid.segment_addition(drawing.at(p), drawing.at(q), drawing.at(r))
 }
 
 pub proof fn lengths_that_add_up() {
