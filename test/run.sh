@@ -88,6 +88,14 @@ expect_quick 'AB^2 = 5' '^2' '' 0
 expect_quick 'AB^2 = ' '(' '25' 0
 expect_quick 'AB^2 = ' '-' '25' 0
 expect_quick 'AB^2 != (' '9' ' + 1)^2' 1
+expect_quick 'AB' ' = sqrt(4^2 + 3^2) = 5' ' ≈ 5.0' 1
+expect_quick 'AB' ' ≅ BC' '' 1
+expect_quick 'AB' ' + BC' ' = AC' 0
+expect_quick 'AB = ' '√' '25' 0
+expect_quick 'AB = ' '(√(' '25' 0
+expect_quick 'AB != √((' '9' ' + 2)^2)' 1
+expect_quick 'AB ≈ 5.' '0' '' 1
+expect_quick 'AB ≈ 5.' '0' '1' 0
 
 # As much working as is allowed, on fractions of 7,000 digits that don't cancel.
 {
