@@ -7,7 +7,7 @@
 
 ## Rules that always hold
 1. A correct conclusion with insufficient reasons never earns full credit.
-2. A step, with or without working, is ticked exactly when every link in it is true, however large the points or near the miss. Only a link with `≈` is rounded, and a false step is never used as a reason.
+2. A step, with or without working, is ticked exactly when every link in it is true, however large the points or near the miss. Nothing is rounded except at `≈`. A false step is never used as a reason.
 3. The name given to a figure is right, and no more specific name fits it.
 4. A crossed outline, or one with three points in a row, is never called a triangle or a quadrilateral of any kind.
 5. An exercise has the shape that was asked for and nothing more special: a plain parallelogram is never a rectangle or a rhombus.

@@ -1,6 +1,6 @@
 # Proofs on Graph Paper
 
-`graphproof` names the most specific kind of triangle or quadrilateral that whole-number points make, and writes the proof. It also marks a student's own proof, and makes fresh exercises. Coordinates may be of any size, and nothing is rounded.
+`graphproof` names the most specific kind of triangle or quadrilateral that whole-number points make, and writes the proof. It also marks a student's own proof, and makes fresh exercises. Coordinates may be of any size, and nothing is rounded unless a student writes `≈`.
 
 Build it with `stet release -o out/graphproof`, and put out/ on your PATH.
 
@@ -40,15 +40,26 @@ The first line has the points, in order round the outline. The next may say what
 | slopes | `slope AB = 3/4`, `slope BC is undefined`, `slope AB = slope CD = 0.75`, `slope AB != slope BC`, `slope AC * slope BD = -1` |
 | lines | `AB is parallel to CD`, `AB is not perpendicular to BC`, `AC crosses BD` |
 | midpoints | `midpoint AB = (2, 3/2)`, `midpoint AC = midpoint BD` |
-| squared lengths | `AB^2 = 25`, `AB^2 = BC^2 = CD^2`, `AC^2 != BD^2`, `AB^2 + BC^2 = 50`, `AB^2 + BC^2 < AC^2` |
+| squared lengths | `AB^2 = 25`, `AB^2 = BC^2 = CD^2`, `AC^2 != BD^2`, `AB^2 < AC^2`, `AB^2 + BC^2 = 50`, `AB^2 + BC^2 < AC^2` |
+| lengths | `AB = sqrt(4^2 + 3^2) = 5`, `AC = √80 = 4√5 ≈ 8.94`, `AB = BC = CD`, `AC != BD`, `AB ≅ BC`, `AB is not congruent to AC`, `AB < AC`, `AB + BC = AC` |
 | conclusions | `So ABCD is a rhombus but not a square`, `therefore right isosceles`, `not a rectangle or a rhombus`, `neither a rectangle nor a rhombus`, `ABCD is not a quadrilateral`, `A, B and C are collinear` |
 
-Any line may begin with a number such as `1. ` or `1) `, and ², ≠, ≤, ≥, ×, ∥, ⊥ and ∴ work too. So do `isn't`, `doesn't`, and `the` before `slope` or `midpoint`.
+Any line may begin with a number such as `1. ` or `1) `, and ², ≠, ≤, ≥, ×, ∥, ⊥ and ∴ work too. So do `isn't`, `doesn't`, and `the` before `slope`, `midpoint` or `length`.
 
 **Working** may stand for any number in a step, as in `AB^2 = 4^2 + 3^2 = 25` or `midpoint AC = ((0 + 4)/2, 4)`. It has numbers with `+`, `-`, `*`, `/`, `^2` and brackets, in the usual order, so `-3^2` is -9. A product needs its sign.
 - The line is marked as if the exact number had been written. If its first false part is working, the remark says what that comes to.
 - A non-zero amount over 0 stands for undefined in a slope's chain that says so, as in `slope BC = (8 - 3)/(4 - 4) = undefined`. Any other division by 0 is unread.
-- A piece of working is unread if it has a square inside a square, or over 100 signs and brackets.
+- A piece of working is unread if it has a square inside a square, or over 100 signs and brackets. A root counts as one sign.
+
+**A length** is written `AB`, `|AB|`, `length AB` or `the length of AB`. A true line proves what its squared form does, and a proof may mix the two forms.
+- `<` or `>` between two lengths, or two squared lengths, proves that they differ and, in a triangle, that the angle opposite the shorter is acute.
+- `AB + BC = AC` is right exactly when B lies on segment AC, and proves that the three are collinear. Any other sum of lengths is unread, and so is a length that's compared with a squared length.
+- `AB = -5` is wrong, and `AB != -5` is right but proves nothing.
+- A wrong line is corrected in lengths, as in `In fact AB = 5 and AC = √80.`
+
+**A root** is `√` before a number, or `√` or `sqrt` before bracketed working. An unsigned whole number or decimal may multiply it, as in `4√5` or `4 * sqrt(5)`. It may be the whole of one value in a length's chain, or be bracketed and squared in any working, as in `(2√5)^2 + 5`. Any other use is unread, and so is a negative under a root.
+
+**A rounded value** may end a length or its chain of `=`, as in `AC = √80 ≈ 8.94`. It has to be the nearest at as many places as were written, or the whole line is wrong. It's never a reason, though the rest of its chain is.
 
 **Triangles** are acute, right or obtuse, and scalene or isosceles. No whole-number points make an equilateral one. **Quadrilaterals** are a square, rectangle, rhombus, parallelogram, isosceles trapezoid, right trapezoid, trapezoid, kite or irregular quadrilateral.
 
@@ -66,12 +77,14 @@ These are proved for all whole-number points, against the definitions in src/geo
 
 **Marks**
 - Work gets 3 or 4 marks only if its reasons leave no counterexample. Any points that bear out the true steps have the shape that was asked for, provided that they make a real triangle or quadrilateral when the exercise's own do. The same goes for any conclusion that's marked right.
+- Rounded values prove nothing: those points needn't fit them, only the exact parts of the true steps.
 - A step never names a shape, so naming one is never a reason.
 - It gets 3 or 4 only if it also has a conclusion, none of its conclusions is false, and together they imply what was asked. It gets 2 only with such reasons or such conclusions, and 4 exactly when it has at least 3 and every line is right.
 - It does get 4 if every line is true, the program's theorems lead from the steps to each conclusion, and the conclusions state what was asked. Work that gives values and leaves them to be compared is only tested.
 - A step that could be read is marked right exactly when it's true. A line is marked wrong only if something in it is false, and unproved only if it's true.
-- Once a comparison's terms and signs have been picked out, as in `AB^2 + BC^2 = AC^2 = 25`, it's taken to say no more and no less than they do.
-- Adding, negating, multiplying and inverting fractions are exact. Putting them together in the order that a student's working gives is only tested.
+- Once a comparison's terms and signs have been picked out, as in `AB^2 + BC^2 = AC^2 = 25`, it's taken to say no more and no less than they do. Lengths and their values are compared by their squares, with any minus sign kept. Adding the link for `≈` to its chain is only tested.
+- `AB + BC = AC` is true exactly when B lies on segment AC. A rounded value is true exactly when the length is within half a unit in its last place, and no two with as many places are both true.
+- Adding, negating, multiplying and inverting fractions are exact. Putting them together as a student's working or root says is only tested.
 
 **Names and model proofs**
 - The kind that's found for a figure is right, and no more specific one fits. A crossed outline, or one with three points in a row, has no kind.
@@ -84,9 +97,10 @@ These are proved for all whole-number points, against the definitions in src/geo
 - Reducing a fraction leaves no remainder. The true values above rest on this check, since the library's gcd isn't proved.
 
 **Only tested**
-- Reading text: points, numbers, terms and signs, lines such as `AB is parallel to CD`, and conclusions. Generated spellings of steps are read from a sheet as they were meant, and in a sample of each form of line, no added word is skipped.
+- Reading text: points, numbers, terms and signs, lines such as `AB is parallel to CD` or `AB + BC = AC`, and conclusions. Generated spellings of steps are read from a sheet as they were meant, and in a sample of each form of line, no added word is skipped.
 - That a line with working, or in an everyday wording, is read just as its plain form is. Generated working is compared with plain arithmetic in each place where a step has a number. The value after "Your working comes to" is tested on examples.
-- That very long or deeply bracketed working doesn't crash the marker or make it hang. A fraction's time does grow with the square of its digits, to several seconds for a million of them, or four times that if it's squared.
+- That a line about lengths is read just as its squared form is. Its ticks, with roots and rounding, are compared with the school formula on generated figures. How a length is printed, and the advice on `≈`, are tested on examples.
+- That very long or deeply bracketed working doesn't crash the marker or make it hang. A fraction's time does grow with the square of its digits, to several seconds for a million of them, or four times that if it's squared or multiplies a root.
 - Printing text. Each statement reads back as itself, so a printed model proof earns full marks too. The working or reason beside each line is compared with plain arithmetic, and each theorem's English with a list that was read against it.
 - That sound arguments other than the model's get their marks. A search finds none refused among:
   - all that compare a triangle's sides with one another, by right angles, equal lengths or sums of squares;
@@ -94,7 +108,7 @@ These are proved for all whole-number points, against the definitions in src/geo
   - those of one comparison, that the points make no figure;
   - those for or against one right angle, from a few values of its sides' slopes or squared lengths.
 
-  Beyond those, some sound arguments are marked as unproved. One is that `AB ⊥ BC`, `AB^2 != BC^2` and `AC^2 = BD^2` rule out a kite. Another is that `AB ⊥ AC`, `AB^2 = 16` and `BC^2 = 25` make a triangle scalene.
+  Beyond those, some sound arguments are marked as unproved. One is that `AB ⊥ BC`, `AB^2 != BC^2` and `AC^2 = BD^2` rule out a kite. Another is that `AB ⊥ AC`, `AB^2 = 16` and `BC^2 = 25` make a triangle scalene. So do `AB < BC` and `BC < AC`, but the marker needs AB and AC to be compared too.
 - That conclusions which imply the task answer it, for any five or fewer, and that work which falls short gets its 1 or 2 marks.
 - That the theorems also hold of points that aren't whole numbers.
 - That a hint has nothing to spare, and that true work which follows it gets full marks.
