@@ -118,9 +118,6 @@ fn Knowledge.ready_rules(self, theorems: [Rule]) -> List<Rule> {
   })
 
   worked = arithmetic.rules_about(@family, values)
-  prove every fact: Fact {
-    values.has(fact) == (fact.gives_value() and @has(Statement { fact }))
-  }
 
   prove if @obeys(@family, worked) { @has_weighed_values() } by { all_weighed(self, values) }
   worked.filter(rule => @can_use(rule))

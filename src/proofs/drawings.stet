@@ -41,11 +41,6 @@ spec fn joins(segment: Segment, one: Vertex, other: Vertex) -> Bool {
   (segment.from, segment.to) == (one, other) or (segment.from, segment.to) == (other, one)
 }
 
-proof fn length_either_way(drawing: Drawing, segment: Segment, one: Vertex, other: Vertex) {
-  require joins(segment, one, other)
-  claim drawing.squared_length(segment) == squared_distance(drawing.at(one), drawing.at(other))
-}
-
 // For any three of the points, PQ + QR = PR exactly when Q lies on the segment PR.
 pub proof fn adding_up_is_lying_between(
   drawing: Drawing,
@@ -60,9 +55,6 @@ pub proof fn adding_up_is_lying_between(
   claim fact_holds(:add_up(pq, qr, pr), drawing)
     == lies_between(drawing.at(p), drawing.at(q), drawing.at(r))
 
-  length_either_way(drawing, pq, p, q)
-  length_either_way(drawing, qr, q, r)
-  length_either_way(drawing, pr, p, r)
   euclid.segment_addition(drawing.at(p), drawing.at(q), drawing.at(r))
 }
 
@@ -327,8 +319,6 @@ pub proof fn turned_slope(first: Segment, m: Slope, second: Segment, n: Slope) {
     }
   } by {
     (u, v) = (drawing.along(first), drawing.along(second))
-    slope_gives_direction(u, m)
-    slope_gives_direction(v, n)
     prove dot(m.exact(), n.exact()) == 0
     euclid.parallels_agree(u, m.exact(), v)
   }

@@ -105,8 +105,6 @@ pub proof fn sides_settle(knowledge: Knowledge, figure: Figure, theorems: [Rule]
   every_figure_is_a_drawing(figure)
   prove every first in figure.family().sides, second in figure.family().sides {
     if first != second { are_compared(knowledge, first, second) }
-  } by {
-    compared(knowledge, first, second)
   }
 
   if figure.family() is :triangles {
@@ -122,14 +120,6 @@ pub proof fn sides_settle(knowledge: Knowledge, figure: Figure, theorems: [Rule]
   prove is_informed(knowledge, figure.family())
   prove is_consistent(knowledge)
   prove knowledge.decides(goal.fact)
-}
-
-proof fn compared(knowledge: Knowledge, first: Segment, second: Segment) {
-  require knowledge.has_weighed_values(), first != second
-  require has_value(knowledge, :slope, first), has_value(knowledge, :slope, second)
-  require has_value(knowledge, :squared_length, first),
-    has_value(knowledge, :squared_length, second)
-  claim are_compared(knowledge, first, second)
 }
 
 proof fn added(knowledge: Knowledge, first: Segment, second: Segment, third: Segment) {

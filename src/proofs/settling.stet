@@ -206,12 +206,6 @@ fn settles(
     if is_reasonable(knowledge, family, rules) { is_reasonable(knowledge, family, useful) }
   }
 
-  prove every knowledge: Knowledge {
-    if answers(knowledge, open) {
-      answers(knowledge, open[1..]) and any answer in question { knowledge.has(answer) }
-    }
-  }
-
   for answer in question {
     var supposed = copy known
     supposed.push(answer)
