@@ -82,7 +82,7 @@ These are proved for all whole-number points, against the definitions in src/geo
 - It gets 3 or 4 only if it also has a conclusion, none of its conclusions is false, and together they imply what was asked. It gets 2 only with such reasons or such conclusions, and 4 exactly when it has at least 3 and every line is right.
 - It does get 4 if every line is true, the program's theorems lead from the steps to each conclusion, and the conclusions state what was asked. Work that gives values and leaves them to be compared is only tested.
 - A step that could be read is marked right exactly when it's true. A line is marked wrong only if something in it is false, and unproved only if it's true.
-- Once a comparison's terms and signs have been picked out, as in `AB^2 + BC^2 = AC^2 = 25`, it's taken to say no more and no less than they do. Lengths and their values are compared by their squares, with any minus sign kept. Adding the link for `≈` to its chain is only tested.
+- Once a comparison's terms and signs have been picked out, as in `AB^2 + BC^2 = AC^2 = 25`, it's taken to say no more and no less than they do. Lengths and their values are compared by their squares, with any minus sign kept. Putting each number of a chain in that form, and adding its link for `≈`, are only tested.
 - `AB + BC = AC` is true exactly when B lies on segment AC. A rounded value is true exactly when the length is within half a unit in its last place, and no two with as many places are both true.
 - Adding, negating, multiplying and inverting fractions are exact. Putting them together as a student's working or root says is only tested.
 
