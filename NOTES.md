@@ -1,9 +1,8 @@
 # Notes
 
 ## Open questions
-- Does "in a triangle", for `<` and `>`, cover three corners of a quadrilateral? It's taken to, as it does for Pythagoras' theorem, so `AC < AB` shows that ABCD's angle at B is acute, and that it isn't a rectangle.
-- Should `AB < BC` and `BC < AC` show that AB and AC differ? The ticket gives no such theorem, so "scalene" needs a third comparison.
-- Should `|AB|^2` be read? The ticket doesn't list it, so it's unread, and the remark says to write `AB^2`.
+- Should `new --from` take points that make something more special than was asked for, such as a square for `new rectangle`? The ticket doesn't say, so rule 5 stands: they're refused, and the message names what they make.
+- Should two values stand in for a `<`? `AB = 4`, `BC = 5` and `BC < AC` aren't enough for "scalene" without `AB < BC`, since values only show that two lengths differ.
 
 ## Rules that always hold
 1. A correct conclusion with insufficient reasons never earns full credit.
@@ -19,6 +18,8 @@
 11. No working, however long or deeply bracketed, crashes the marker or makes it hang.
 12. A true line about lengths proves what its squared form does. One that denies a negative length proves nothing.
 13. Rounded values never prove anything, even when they agree.
+14. The three points of `--from` are on the sheet as they were given, in order.
+15. Without `--from`, a seed makes the sheet that it always has.
 
 ## Other rules
 - A parallelogram isn't a trapezoid, and a rhombus isn't a kite. So a trapezoid's proof has to show that one pair of sides isn't parallel, and a kite's that its sides aren't all equal. A kite may be concave.
@@ -36,6 +37,9 @@
 - In working, a `-` may lead a number, but a `+` may not. A number in brackets counts as working, and `6/-1.5` as a plain fraction.
 - `≅` and `is congruent to` need a length on each side, in any spelling, and may share a chain with `=`. `is` means `=` for a length too, as in `AB is 5`.
 - `≤` and `≥` don't compare two lengths, or two squared lengths. `<` and `>` don't compare a length with a value.
+- `AB < BC` and `BC < AC` prove `AB < AC`, for any three segments, squared or not.
+- "In a triangle", for `<` and `>`, covers three corners of a quadrilateral. So `AC < AB` shows that ABCD's angle at B is acute, and that it isn't a rectangle.
+- `|AB|^2` is read as `AB^2`, wherever that may stand. `length AB^2` is unread.
 - `AB + BC = AC` is a whole line, and can't be chained or denied.
 - `√` covers only the whole number or decimal after it, so `√9/4` is unread. So are `-√5`, `√5 * 2`, `(√5)`, `sqrt(5)^2` and `((√5))^2`. `(√(3^2 + 4^2))^2` has a square inside a square.
 - `AB ≈ -5` is wrong, and `AB ≈ 9/2` is unread.
@@ -50,4 +54,6 @@
 - A triangle's most specific name gives both its angles and its sides, as in "acute isosceles". A quadrilateral of no special kind is "irregular", whether or not it's concave.
 - If the points make no figure, the answer to a naming task is "not a triangle" or "not a quadrilateral", and it needs a reason too.
 - An exercise is refused if a point is repeated, or if it asks to show something false or only what's given.
-- A new exercise is convex, lies within 10 of both axes, and has a slanted side and no very sharp or flat corner. A triangle is right or isosceles only if that's asked for. "Triangle" asks for a scalene one, and "quadrilateral" for an irregular one.
+- A random exercise is convex, lies within 10 of both axes, and has a slanted side and no very sharp or flat corner. A triangle is right or isosceles only if that's asked for. "Triangle" asks for a scalene one, and "quadrilateral" for an irregular one.
+- An exercise from three points may be of any size, with no slanted side, and with sharp or flat corners. Its fourth corner is the first plus the third minus the second, and has the next free letter after the third's, going round from Z to A.
+- `--from` is refused with `--seed`, with any shape but a parallelogram, rectangle, rhombus or square, and unless it has three points that make just that shape.
