@@ -52,7 +52,7 @@ Any line may begin with a number such as `1. ` or `1) `, and ², ≠, ≤, ≥, 
 - A piece of working is unread if it has a square inside a square, or over 100 signs and brackets. A root counts as one sign.
 
 **A length** is written `AB`, `|AB|`, `length AB` or `the length of AB`. A true line proves what its squared form does, and a proof may mix the two forms.
-- `<` or `>` between two lengths, or two squared lengths, proves that they differ and, in a triangle, that the angle opposite the shorter is acute.
+- `<` or `>` between two lengths, or two squared lengths, proves that they differ and, in a triangle, that the angle opposite the shorter is acute. `AB < BC` and `BC < AC` together prove `AB < AC`.
 - `AB + BC = AC` is right exactly when B lies on segment AC, and proves that the three are collinear. Any other sum of lengths is unread, and so is a length that's compared with a squared length.
 - `AB = -5` is wrong, and `AB != -5` is right but proves nothing.
 - A wrong line is corrected in lengths, as in `In fact AB = 5 and AC = √80.`
@@ -108,7 +108,7 @@ These are proved for all whole-number points, against the definitions in src/geo
   - those of one comparison, that the points make no figure;
   - those for or against one right angle, from a few values of its sides' slopes or squared lengths.
 
-  Beyond those, some sound arguments are marked as unproved. One is that `AB ⊥ BC`, `AB^2 != BC^2` and `AC^2 = BD^2` rule out a kite. Another is that `AB ⊥ AC`, `AB^2 = 16` and `BC^2 = 25` make a triangle scalene. So do `AB < BC` and `BC < AC`, but the marker needs AB and AC to be compared too.
+  Beyond those, some sound arguments are marked as unproved. One is that `AB ⊥ BC`, `AB^2 != BC^2` and `AC^2 = BD^2` rule out a kite. Another is that `AB ⊥ AC`, `AB^2 = 16` and `BC^2 = 25` make a triangle scalene.
 - That conclusions which imply the task answer it, for any five or fewer, and that work which falls short gets its 1 or 2 marks.
 - That the theorems also hold of points that aren't whole numbers.
 - That a hint has nothing to spare, and that true work which follows it gets full marks.

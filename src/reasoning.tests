@@ -31,6 +31,8 @@ test "arguments that are enough for a triangle" {
   expect proves_triangle("acute isosceles, not equilateral", "AB^2 = AC^2 = 5; BC^2 = 2")
   expect proves_triangle("not right", "slope AB = 1; slope BC = 2; slope AC = 0")
   expect proves_triangle("scalene", "AB < BC; AC > BC; AB^2 < AC^2")
+  expect proves_triangle("scalene", "AB < BC; BC < AC")
+  expect proves_triangle("scalene", "AB^2 > BC^2; AC < BC")
   expect proves_triangle("acute", "AB ≅ AC; BC < AB")
   expect proves_triangle("acute", "AB < BC; AC < BC; AB^2 + AC^2 > BC^2")
 }
@@ -46,6 +48,8 @@ test "arguments that aren't enough for a triangle" {
   expect not proves_triangle("acute", "AB < AC; BC < AC; AB < BC")
   expect not proves_triangle("acute", "AB ≅ AC; BC > AB")
   expect not proves_triangle("scalene", "AB < AC; BC < AC")
+  expect not proves_triangle("scalene", "AC < AB; AC < BC")
+  expect not proves_triangle("scalene", "AB < BC; BC != AC")
   expect not proves_triangle("not right", "slope AB = 1; slope BC = 2")
 }
 
@@ -74,6 +78,8 @@ test "arguments that are enough for a quadrilateral" {
   expect proves("kite", "AB^2 = AD^2 = 5; CB^2 = CD^2 = 20")
   expect proves("kite", "AB^2 = BC^2; AC perpendicular BD; midpoint AC != midpoint BD")
   expect proves("not a rectangle", "BD < AB")
+  expect proves("not a parallelogram", "AB < AC; AC < BD; BD < CD")
+  expect proves("trapezoid", "AB || CD; AB < BC; BC = DA; DA^2 < CD^2")
   expect proves("not a square", "midpoint AC != midpoint BD")
 }
 
@@ -93,6 +99,20 @@ test "well-known arguments that aren't enough for a quadrilateral" {
   expect not proves("isosceles trapezoid", "AB || CD; BC^2 = AD^2")
   expect not proves("kite", "AB^2 = BC^2; CD^2 = AD^2")
   expect not proves("kite", "AC perpendicular BD; midpoint AC != midpoint BD")
+}
+
+test "two comparisons that share a middle length prove a third, for any three segments" {
+  textbook = Textbook(each(Family.all))
+  segments = textbook.family.segments()
+  for first in segments {
+    for middle in segments.filter(middle => middle != first) {
+      for last in segments.filter(last => last != first and last != middle) {
+        (start, outer) = (shorter(first, middle), shorter(first, last))
+        expect textbook.deduce([start, shorter(middle, last)]).has(outer)
+        expect not textbook.deduce([start, shorter(last, middle)]).has(outer)
+      }
+    }
+  }
 }
 
 test "all that follows from true measurements is true" (sketch: Sketch, chosen: u32) {

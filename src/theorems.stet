@@ -60,6 +60,16 @@ fn about_shorter_lengths(family: Family) -> List<Rule> {
     for second in family.segments().filter(second => second != first) {
       differ = same_length(first, second).denied()
       rules.push(Rule(family, "what is shorter isn't equal", [shorter(first, second)], differ))
+      for third in family.segments().filter(third => third != first and third != second) {
+        rules.push(
+          Rule(
+            family,
+            "what is shorter than the shorter of two lengths is shorter than the other",
+            [shorter(first, second), shorter(second, third)],
+            shorter(first, third),
+          )
+        )
+      }
     }
   }
 

@@ -16,7 +16,9 @@ test "whatever a proof can say reads back as the same statement" {
     for quantity in Quantity.all { stated.push(measure(quantity, segment, figure)) }
   }
 
-  for statement in stated + stated.map(statement => statement.denied()) {
+  // No theorem denies that one length is shorter than another, and a student can't either.
+  deniable = stated.filter(statement => statement.fact is not :shorter(_, _))
+  for statement in stated + deniable.map(statement => statement.denied()) {
     line = worded(statement, figure)
     read = if statement.fact is :shape(_) {
       read_conclusion(line, figure)

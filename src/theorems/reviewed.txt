@@ -127,6 +127,8 @@ three points are in a row if two of their distances add up to the third
     AB + BC = AC => slope AB = slope BC
 what is shorter isn't equal
     AB^2 < BC^2 => AB^2 != BC^2
+what is shorter than the shorter of two lengths is shorter than the other
+    AB^2 < BC^2; BC^2 < AC^2 => AB^2 < AC^2
 three points that aren't in a row make a triangle
     slope AB != slope BC => ABC is a triangle
 a triangle is scalene or isosceles
@@ -306,6 +308,8 @@ three points are in a row if two of their distances add up to the third
     AB + BC = AC => slope AB = slope BC
 what is shorter isn't equal
     AB^2 < BC^2 => AB^2 != BC^2
+what is shorter than the shorter of two lengths is shorter than the other
+    AB^2 < BC^2; BC^2 < CD^2 => AB^2 < CD^2
 a kite has no parallel sides
     ABCD is a kite => ABCD is not a trapezoid
 an irregular quadrilateral has no parallel sides
