@@ -66,6 +66,32 @@ test "a length is read as its squared form is, however it's named" {
   expect entry_for(line.replace("_", name)) == entry_for(squared)
 }
 
+test "a squared length gets the same reading and remark with bars, wherever it stands" {
+  square = each("|AB|^2", "|BA|²", "| AB | ^2")
+  line = each(
+    "_ = 4^2 + 3^2 = 25",
+    "_ = 24",
+    "25 is _",
+    "1. So CD^2=_=|BC|^2.",
+    "_ != AC^2",
+    "_ < AC^2",
+    "BD^2 > _",
+    "_ + BC^2 = 50",
+    "BC^2 + _ < AC^2",
+    "|AC|^2 = _ + |BC|^2",
+    "_ = BC",
+    "_ + BC = AC",
+    "AC + BC = _",
+    "_ ≅ BC^2",
+    "_ ≈ 25",
+    "_^2 = 625",
+    "AC = √(_ + BC^2)",
+  )
+  (barred, plain) = (line.replace("_", square), line.replace("_", "AB^2"))
+  expect entry_for(barred) == entry_for(plain)
+  expect remark_on(barred) == remark_on(plain)
+}
+
 test "a length compares with numbers and lengths as the school formula says" (sketch: Sketch) {
   figure = figure_of(sketch.points()) else return
   (name, square) = squares_in(sketch)[0]
@@ -169,7 +195,11 @@ test "any other line about lengths is unread, and is told why" {
     ("AB = slope BC", "those are different kinds of thing, so they can't be compared"),
     ("AB = (4, 3)", "those are different kinds of thing, so they can't be compared"),
     ("|AB = 5", "a length needs a bar on each side, as in |AB|"),
-    ("|AB|^2 = 25", "write lengths squared, as in AB^2 = 25"),
+    ("|AB|^3 = 125", "write lengths squared, as in AB^2 = 25"),
+    ("|AB|^22 = 25", "write lengths squared, as in AB^2 = 25"),
+    ("length AB^2 = 25", "write lengths squared, as in AB^2 = 25"),
+    ("|AB^2 = 25", "a length needs a bar on each side, as in |AB|"),
+    ("AB^2 + |BC| = AC^2", "expected a segment such as AB"),
     ("AB != BC != AC", "only = can be chained, so give !=, < or > a line of its own"),
     ("AC = 2 * BD", "expected one claim that compares with =, !=, < or >"),
   )

@@ -640,3 +640,56 @@ test "huge lengths are compared exactly, and a misused root is unread" with scen
     expect before_model_proof(work) == CommandResult { exit_code: 1, stdout: marked }
   })
 }
+
+test "two comparisons make a triangle scalene, and a square may have bars" with scenarios {
+  with_tool(() => {
+    work = """
+      A(0, 0) B(6, 0) C(1, 3)
+      Show that ABC is scalene.
+      AC < BC
+      |AB|^2 > |BC|²
+      So ABC is scalene.
+      """
+    marked = """
+      A(0, 0) B(6, 0) C(1, 3)
+      Task: show that ABC is a scalene triangle.
+      Given: ABC is a triangle, as its points aren't in a row.
+
+      3  right     AC < BC
+      4  right     |AB|^2 > |BC|²
+      5  right     So ABC is scalene.
+
+      Marks: 4 out of 4. The conclusion is right, and the steps prove it.
+      """
+    expect before_model_proof(work) == CommandResult { exit_code: 0, stdout: marked }
+  })
+}
+
+test "two lengths that are both longer than a third may be equal" with scenarios {
+  with_tool(() => {
+    work = """
+      A(0, 0) B(6, 0) C(1, 3)
+      Show that ABC is scalene.
+      AC < BC
+      AC < AB
+      |AB|^2 = 35
+      So ABC is scalene.
+      """
+    marked = """
+      A(0, 0) B(6, 0) C(1, 3)
+      Task: show that ABC is a scalene triangle.
+      Given: ABC is a triangle, as its points aren't in a row.
+
+      3  right     AC < BC
+      4  right     AC < AB
+      5  WRONG     |AB|^2 = 35
+                     In fact AB^2 = 36.
+      6  UNPROVED  So ABC is scalene.
+                     It's true that ABC is a scalene triangle, but the usual theorems don't lead to it from the true steps.
+
+      Marks: 2 out of 4. The conclusion is right, but the true steps aren't enough to prove it.
+      The steps would be enough with AB^2 = 36 and BC^2 = 34.
+      """
+    expect before_model_proof(work) == CommandResult { exit_code: 1, stdout: marked }
+  })
+}

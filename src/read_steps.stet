@@ -9,7 +9,8 @@ import ./fractions { Fraction, Position, Slope }
 import ./lengths { Rounded, Surd }
 import ./meaning { Drawing, all_hold, fact_holds, holds, is_in_order }
 import ./read_working {
-  Working, eat_square, is_at_root, misplaced_root, read_lone_root, read_working, refuse_root,
+  Working, eat_square, is_at_barred_square, is_at_root, misplaced_root, read_lone_root,
+  read_working, refuse_root,
 }
 import ./scanning { Unreadable, capitals, small_letters }
 import ./statements { Fact, Order, Relation, Statement, add_up, are_measurements, related, sum }
@@ -309,7 +310,7 @@ fn read_named_term(edit scanner: Scanner, figure: Figure) -> Term? {
     return :length(segment)
   }
 
-  if scanner.skip_to_token() is some('A'..='Z') {
+  if scanner.skip_to_token() is some('A'..='Z') or is_at_barred_square(scanner) {
     first = read_square(edit scanner, figure)
     refuse_root(scanner)
     if not scanner.eat_token("+") { return :measure(:squared_length, first) }
@@ -336,6 +337,7 @@ fn read_length(edit scanner: Scanner, figure: Figure) -> Segment? {
     return bare
   }
 
+  if is_at_barred_square(scanner) { return none }
   has_bars = scanner.eat_token("|")
   if not has_bars and not eat_noun(edit scanner, "length") { return none }
   segment = if has_bars {
@@ -361,8 +363,11 @@ fn read_operand(edit scanner: Scanner, figure: Figure) -> Segment {
   segment
 }
 
+// Reads AB^2 or |AB|^2.
 fn read_square(edit scanner: Scanner, figure: Figure) -> Segment {
+  has_bars = is_at_barred_square(scanner) and scanner.eat_token("|")
   segment = read_segment(edit scanner, figure)
+  if has_bars { _ = scanner.eat_token("|") }
   if not eat_square(edit scanner) { fail not_a_square(figure) }
   segment
 }

@@ -158,13 +158,15 @@ fn spelled(kind: Kind, pick: Pick) -> Spelled {
   (first, second) = (pick.first.segment, pick.second.segment)
   operand = ["{one}", "of {one}", "({one})"][pick.style % 3]
   power = if pick.style < 3 { "^2" } else { "²" }
+  square = if pick.style % 2 == 0 { "{one}{power}" } else { "|{one}|{power}" }
+  addend = if pick.form == 3 { "{other}{power}" } else { "|{other}|{power}" }
   match (kind, pick.form) {
     (:slopes, 0..=2) =>
       ("{if pick.style < 3 { "slope" } else { "Slope" }} {operand}", :measure(:slope, first))
     (:slopes, 3) => ("undefined", :undefined)
     (:slopes, _) => (number_text(pick.x, pick.style), :number(fraction(pick.x, 100)))
-    (:lengths, 0..=2) => ("{one}{power}", :measure(:squared_length, first))
-    (:lengths, 3..=4) => ("{one}{power} + {other}{power}", :sum_of_squares(first, second))
+    (:lengths, 0..=2) => (square, :measure(:squared_length, first))
+    (:lengths, 3..=4) => ("{square} + {addend}", :sum_of_squares(first, second))
     (:lengths, _) =>
       (number_text(pick.x / 100 * 100, pick.style), :number(fraction(pick.x / 100, 1)))
     (:midpoints, 0..=2) => ("midpoint {operand}", :measure(:midpoint, first))

@@ -4,7 +4,7 @@ import scan { Scanner }
 import system
 import ./fractions { Fraction }
 import ./lengths { Rounded, Surd }
-import ./scanning { Unreadable, digits, small_letters }
+import ./scanning { Unreadable, capitals, digits, small_letters }
 
 // Brackets count too. With no square inside a square, this limits both how deep the working goes
 // and how much longer its value can be than its text.
@@ -134,7 +134,10 @@ fn read_root(edit scanner: Scanner, edit signs: Int) -> Root {
 fn read_under_root(edit scanner: Scanner, needs_brackets: Bool, edit signs: Int) -> Working {
   is_bracketed = scanner.eat_token("(")
   refuse_root(scanner)
-  if scanner.skip_to_token() is some('A'..='Z') { fail Unreadable("only numbers go under a root") }
+  if scanner.skip_to_token() is some('A'..='Z') or is_at_barred_square(scanner) {
+    fail Unreadable("only numbers go under a root")
+  }
+
   if is_bracketed {
     count_sign(edit signs)
     return read_to_bracket(edit scanner, edit signs)
@@ -191,6 +194,15 @@ pub fn eat_square(edit scanner: Scanner) -> Bool {
   if not ahead.eat_token("^") or ahead.eat_word(digits) != "2" { return false }
   scanner = ahead
   true
+}
+
+// Whether a squared length such as |AB|^2 is next.
+pub fn is_at_barred_square(scanner: Scanner) -> Bool {
+  var ahead = copy scanner
+  ahead.eat_token("|")
+    and not ahead.eat_word(capitals).is_empty()
+    and ahead.eat_token("|")
+    and eat_square(edit ahead)
 }
 
 fn count_sign(edit signs: Int) {

@@ -90,6 +90,8 @@ expect_quick 'AB^2 = ' '-' '25' 0
 expect_quick 'AB^2 != (' '9' ' + 1)^2' 1
 expect_quick 'AB' ' = sqrt(4^2 + 3^2) = 5' ' ≈ 5.0' 1
 expect_quick 'AB' ' ≅ BC' '' 1
+expect_quick '|AB|^2' ' = |BC|²' '' 1
+expect_quick '|' 'A' '|^2 = 25' 0
 expect_quick 'AB' ' + BC' ' = AC' 0
 expect_quick 'AB = ' '√' '25' 0
 expect_quick 'AB = ' '(√(' '25' 0
