@@ -133,6 +133,36 @@ test "new makes a sheet that can be marked, and says how to make it again" with 
   })
 }
 
+test "a seed makes the sheet that it always has" with scenarios {
+  with_tool(() => {
+    expect run_command("new quadrilateral --seed 7").stdout == """
+      # Made by: graphproof new quadrilateral --seed 7
+      A(-7, -10) B(1, -4) C(-4, 2) D(-10, -6)
+      Show that ABCD is an irregular quadrilateral.
+
+      # Write one step on each line below, and end with your conclusion.
+
+      """
+    expect run_command("new rhombus --seed 7 --answer").stdout == """
+      # Made by: graphproof new rhombus --seed 7
+      A(5, -1) B(4, 5) C(-2, 6) D(-1, 0)
+      Show that ABCD is a rhombus.
+
+      # Model proof for A(5, -1) B(4, 5) C(-2, 6) D(-1, 0)
+      # Given: ABCD is a quadrilateral, as no sides cross and no three points are in a row.
+      AB^2 = 37             # (4 - 5)^2 + (5 - (-1))^2
+      BC^2 = 37             # (-2 - 4)^2 + (6 - 5)^2
+      AB^2 = BC^2           # both are 37
+      CD^2 = 37             # (-1 - (-2))^2 + (0 - 6)^2
+      BC^2 = CD^2           # both are 37
+      DA^2 = 37             # (5 - (-1))^2 + (-1 - 0)^2
+      CD^2 = DA^2           # both are 37
+      So ABCD is a rhombus  # a quadrilateral with four equal sides is a rhombus
+
+      """
+  })
+}
+
 test "new refuses what it can't make" with scenarios {
   with_tool(() => {
     expect run_command("new equilateral")
