@@ -24,6 +24,12 @@ pub fn Point.to(self, end: Point) -> Vector {
   Vector { x: end.x.sub(@x), y: end.y.sub(@y) }
 }
 
+pub fn Point.moved_by(self, step: Vector) -> Point {
+  claim @exact().to(result.exact()) == step.exact()
+
+  Point { x: @x.add(step.x), y: @y.add(step.y) }
+}
+
 pub fn Vector.cross(self, other: Vector) -> Integer {
   claim result.value() == cross(@exact(), other.exact())
 

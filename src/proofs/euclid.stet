@@ -293,6 +293,15 @@ pub proof fn special_parallelograms(a: Pair, b: Pair, c: Pair, d: Pair) {
   }
 }
 
+// Any three points that aren't in a row are three corners of a parallelogram.
+pub proof fn fourth_corner(a: Pair, b: Pair, c: Pair, d: Pair) {
+  require area(a, b, c) != 0, a.to(d) == b.to(c)
+  claim quadrilateral_is(:parallelogram, a, b, c, d)
+
+  corner_areas(a, b, c, d)
+  prove area(b, c, d) == area(a, b, c) and area(d, a, b) == area(a, b, c)
+}
+
 pub proof fn kite_has_no_parallel_sides(a: Pair, b: Pair, c: Pair, d: Pair) {
   require quadrilateral_is(:kite, a, b, c, d)
   claim not are_sides_parallel(a, b, c, d), not are_sides_parallel(b, c, d, a)
