@@ -8,9 +8,17 @@ Build it with `stet release -o out/graphproof`, and put out/ on your PATH.
     graphproof prove 0,0 4,0 0,3                         # unnamed points are A, B, C and D
     graphproof new rhombus > sheet.txt                   # an exercise to fill in
     graphproof new right trapezoid --seed 7 --answer     # a repeatable one, filled in
+    graphproof new rhombus --from "0,0 3,4 8,4"          # one on three points of your own
     graphproof mark sheet.txt                            # or from standard input
 
 It exits with 1 if marked work gets less than full marks, with 2 if the points, the task or the command line is at fault, and with 101 when it can't write its output. A pipe that's closed early, as by `| head`, ends it quietly with 141.
+
+## An exercise from your own points
+    graphproof new parallelogram --from "A(0, 0) B(5, 1) C(7, 4)"
+
+`--from` makes a parallelogram, rectangle, rhombus or square from its first three corners, in order, written as for `prove` and in quotes. The fourth is the first plus the third minus the second, here D(2, 3). It has the next free letter after the third's, going round from Z to A. `--answer` fills the sheet in, and `--seed` can't be given too.
+
+The points are refused, with the reason, if they don't make the shape. So are points that make something more special, such as a square for `new rectangle`.
 
 ## A sheet
 The first line has the points, in order round the outline. The next may say what to show, if it begins with `show`, `prove`, `verify` or `explain why`. No other wording is guessed at: a line such as `Classify ABCD.` is taken as the student's and costs a mark, so put a `#` before it. If nothing is asked, the task is to name the most specific kind and prove it. Then comes the work, one claim to a line. Anything after a `#` is a remark.
@@ -92,8 +100,12 @@ These are proved for all whole-number points, against the definitions in src/geo
 - Every figure, and every task that's accepted, has a model proof, which earns 4 marks if its lines are handed in. Part of this proof is a search that the build runs, over every way that the sides could compare.
 - Every line of a model proof is true, and so is every measurement and fact in a hint or after "In fact".
 
+**Exercises from your own points**
+- Three points are accepted exactly when they aren't in a row, make a right angle just if a rectangle or a square was asked for, and make equal sides just if a rhombus or a square was. No other shape is accepted.
+- The figure then has the requested shape and nothing more special. Its first three corners are yours, in order and with their letters. The fourth is the first plus the third minus the second, and its letter isn't one of theirs.
+
 **Checked on every call**
-- `new` draws at random until the figure has the requested shape and no other special one, so a plain parallelogram is never a rectangle or a rhombus. That check is proved.
+- Without `--from`, `new` draws at random until the figure has the requested shape and no other special one, so a plain parallelogram is never a rectangle or a rhombus. That check is proved.
 - Reducing a fraction leaves no remainder. The true values above rest on this check, since the library's gcd isn't proved.
 
 **Only tested**
@@ -102,6 +114,7 @@ These are proved for all whole-number points, against the definitions in src/geo
 - That a line about lengths is read just as its squared form is. Its ticks, with roots and rounding, are compared with the school formula on generated figures. How a length is printed, and the advice on `≈`, are tested on examples.
 - That very long or deeply bracketed working doesn't crash the marker or make it hang. A fraction's time does grow with the square of its digits, to several seconds for a million of them, or four times that if it's squared or multiplies a root.
 - Printing text. Each statement reads back as itself, so a printed model proof earns full marks too. The working or reason beside each line is compared with plain arithmetic, and each theorem's English with a list that was read against it.
+- For `--from`: which free letter the fourth corner gets, the reason that's given for a refusal, and that the points are printed on the sheet as they were given. A sample of seeds is checked to make the sheets that they always have.
 - That sound arguments other than the model's get their marks. A search finds none refused among:
   - all that compare a triangle's sides with one another, by right angles, equal lengths or sums of squares;
   - those of up to three usual steps for a kind of quadrilateral, or up to two against one. The usual steps say whether opposite sides are parallel, neighboring sides are perpendicular or any two sides are equal, and whether the diagonals are perpendicular, are equal or bisect each other;

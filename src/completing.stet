@@ -41,10 +41,7 @@ pub fn completed(corners: Figure, shape: Shape) -> Figure {
     }
   }
 
-  if not shape.is_kind_of(:parallelogram) {
-    fail Unreadable("--from makes only a parallelogram, a rectangle, a rhombus or a square")
-  }
-
+  if not shape.is_kind_of(:parallelogram) { fail other_shape() }
   (a, b, c) = (corners.points[0], corners.points[1], corners.points[2])
   if turn(a, b, c) == 0 { fail Unreadable("the three points are in a row") }
   var letters = corners.letters
@@ -56,6 +53,10 @@ pub fn completed(corners: Figure, shape: Shape) -> Figure {
   kind = figure.kind() else panic("three points that aren't in a row make a parallelogram")
   if kind != shape { fail Unreadable(why_not(shape, kind, figure)) }
   figure
+}
+
+pub fn other_shape() -> Unreadable {
+  Unreadable("--from makes only a parallelogram, a rectangle, a rhombus or a square")
 }
 
 // Goes round from Z to A.

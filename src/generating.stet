@@ -1,12 +1,14 @@
 // Makes fresh exercises.
 import random
+import ./completing { completed }
 import ./drafts { draft }
 import ./figures { Figure }
 import ./meaning { drawing_of, fact_holds }
 import ./proof_text { answer_text }
+import ./read_points { read_figure }
 import ./shapes { Shape }
-import ./sheets { Exercise }
-import ./statements { is_a }
+import ./sheets { Exercise, can_be_set }
+import ./statements { Statement, is_a }
 import ./wording { worded }
 
 // The most specific kinds that an exercise on a shape may have: those with no other special
@@ -61,15 +63,27 @@ table to_show(shape: Shape) -> Shape {
   else           => shape
 }
 
-// Returns a sheet for a student to fill in, or one that's been filled in with the model proof.
 pub fn sheet_for(shape: Shape, seed: u64, with_answer: Bool) -> Text? {
   figure = try figure_for(shape, seed)
-  task = is_a(to_show(shape))
+  laid_out("{shape.title} --seed {seed}", figure, is_a(to_show(shape)), with_answer)
+}
+
+// The points are the figure's first three corners.
+pub fn sheet_from(shape: Shape, points: Str, with_answer: Bool) -> Text {
+  corners = read_figure(points, may_have_four: false)
+  figure = completed(corners, shape)
+  laid_out("{shape.title} --from \"{corners}\"", figure, is_a(shape), with_answer)
+}
+
+// Returns a sheet for a student to fill in, or one that's been filled in with the model proof.
+fn laid_out(arguments: Str, figure: Figure, task: Statement, with_answer: Bool) -> Text {
+  proved require can_be_set([task], figure)
+
   work = if with_answer {
     answer_text(Exercise(figure, [task]))
   } else {
     "# Write one step on each line below, and end with your conclusion.\n"
   }
 
-  "# Made by: graphproof new {shape.title} --seed {seed}\n{figure}\nShow that {worded(task, figure)}.\n\n{work}"
+  "# Made by: graphproof new {arguments}\n{figure}\nShow that {worded(task, figure)}.\n\n{work}"
 }

@@ -37,6 +37,33 @@ test "a class of thirty gets thirty different exercises, and a seed repeats one"
   expect made(shape, 7) == made(shape, 7)
 }
 
+type Letter = u8 where 'A' <= it <= 'Z'
+
+test "three points are on the sheet as they were given, and its answer earns full marks" (
+  letters: [Letter; 3],
+  start: (i32, i32),
+  step: (i32, i32),
+) {
+  (x, y, run, rise) = (Int(start.0), Int(start.1), Int(step.0), Int(step.1))
+  if Set.of(letters).size < 3 or (run, rise) == (0, 0) { return }
+
+  // Each side is so many steps along, and so many across.
+  (shape, along, across): (Shape, Int, Int) =
+    each((:parallelogram, -2, 1), (:rectangle, 0, -2), (:rhombus, 3, 4), (:square, 0, 5))
+  (bx, by) = (x + 5 * run, y + 5 * rise)
+  (cx, cy) = (bx + along * run - across * rise, by + along * rise + across * run)
+  (a, b, c) = (Char(letters[0]), Char(letters[1]), Char(letters[2]))
+  points = "{a}({x}, {y}) {b}({bx}, {by}) {c}({cx}, {cy})"
+
+  text = sheet_from(shape, points, with_answer: true)
+  expect text.lines()[0] == "# Made by: graphproof new {shape.title} --from \"{points}\""
+  expect text.lines()[1].starts_with("{points} ")
+  expect text.lines()[1].ends_with("({x + cx - bx}, {y + cy - by})")
+  sheet = read_sheet(text)
+  expect sheet.exercise.asked == [is_a(shape)]
+  expect mark(sheet).grade == :full
+}
+
 // A teacher may have kept only the seed, so these must never change.
 test "a seed makes the figure that it always has" {
   (shape, seed, points): (Shape, u64, Str) = each(

@@ -2,6 +2,7 @@
 import cli
 import io
 import system
+import ./completing
 import ./generating
 import ./marking
 import ./proof_text
@@ -20,10 +21,12 @@ type Command =
 
 data NewOptions {
   seed: u64?,    // make the same exercise again
+  from: Text?,   // use these three corners of a parallelogram, rectangle, rhombus or square
   answer: Bool,  // fill in the model proof
 }
 
 Command is cli.Cli
+NewOptions is cli.Cli { from as "--from POINTS" }
 
 const fresh_seeds = 1_000_000_000  // A seed is short enough to type again.
 const less_than_full_marks: u8 = 1
@@ -49,6 +52,7 @@ fn mark_sheet(file: cli.File?) -> u8 {
 }
 
 fn new_exercise(name: Str, options: NewOptions) -> u8 {
+  if options.from is some(points) { return new_from_points(name, points, options) }
   shape = shapes.named(name) else {
     titles = Shape.all.filter(shape => shape != :equilateral).map(shape => "{shape.title}")
     fail Unreadable("choose one of these shapes: {titles.join(", ")}")
@@ -58,6 +62,19 @@ fn new_exercise(name: Str, options: NewOptions) -> u8 {
   sheet = generating.sheet_for(shape, seed, options.answer)
     else fail Unreadable("no three whole-number points make an equilateral triangle")
   print(sheet)
+  0
+}
+
+fn new_from_points(name: Str, points: Str, options: NewOptions) -> u8 {
+  if options.seed is not none { fail Unreadable("give --from or --seed, but not both") }
+
+  // Without quotes, all but the first point end up in the shape's name.
+  if name.has(',') {
+    fail Unreadable("put all three points after --from, in one pair of quotes")
+  }
+
+  shape = shapes.named(name) else fail completing.other_shape()
+  print(generating.sheet_from(shape, points, options.answer))
   0
 }
 

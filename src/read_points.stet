@@ -6,12 +6,15 @@ import ./figures { Figure }
 import ./plane { Point }
 import ./scanning { Unreadable, capitals, digits }
 
-pub fn read_figure(line: Str) -> Figure {
+pub fn read_figure(line: Str, may_have_four: Bool = true) -> Figure {
+  claim if succeeds and not may_have_four { result.points.size == 3 }
+
+  (most, expected): (Int, Str) = if may_have_four { (4, "three or four") } else { (3, "three") }
   plain = scanning.normalized(line)
   var scanner = scan.new(plain), letters = "", points = List<Point>()
   while scanner.skip_to_token() is not none {
-    if points.size == 4 {
-      fail Unreadable("expected three or four points, but there's more")
+    if points.size == most {
+      fail Unreadable("expected {expected} points, but there's more")
     }
 
     name = scanner.eat_word(capitals)
@@ -33,7 +36,7 @@ pub fn read_figure(line: Str) -> Figure {
   }
 
   if points.size < 3 {
-    fail Unreadable("expected three or four points on one line, but found {points.size}")
+    fail Unreadable("expected {expected} points on one line, but found {points.size}")
   }
 
   Figure { letters, points }

@@ -50,6 +50,15 @@ expect_text out 'ABCD is a square.'
 expect_exit 0 "$PROGRAM" prove "0,0 $far,0 $far,$far 1,$far"
 expect_text out 'ABCD is a right trapezoid.'
 
+# Three corners that are about as long as one argument may be.
+huge=$(seq -s '' 10000 17999)
+expect_exit 0 timeout 60 "$PROGRAM" new square --answer --from "0,0 $huge,0 $huge,$huge"
+mv out completed
+expect_text completed "C($huge, $huge) D(0, $huge)"
+expect_exit 0 timeout 60 "$PROGRAM" mark completed
+expect_exit 2 "$PROGRAM" new square --from "1,0 $huge,0 $huge,$huge"
+expect_text err 'a square needs equal sides'
+
 # No number of true steps makes up for the one that's missing.
 {
   printf '0,0 4,3 4,8 0,5\nshow rhombus\nAB^2 = BC^2 = CD^2\n'
