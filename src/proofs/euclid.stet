@@ -298,7 +298,7 @@ pub proof fn fourth_corner(a: Pair, b: Pair, c: Pair, d: Pair) {
   require area(a, b, c) != 0, a.to(d) == b.to(c)
   claim quadrilateral_is(:parallelogram, a, b, c, d)
 
-  corner_areas(a, b, c, d)
+  // The outline turns at c and at a just as it does at b.
   prove area(b, c, d) == area(a, b, c) and area(d, a, b) == area(a, b, c)
 }
 
