@@ -37,7 +37,7 @@
 - In working, a `-` may lead a number, but a `+` may not. A number in brackets counts as working, and `6/-1.5` as a plain fraction.
 - `≅` and `is congruent to` need a length on each side, in any spelling, and may share a chain with `=`. `is` means `=` for a length too, as in `AB is 5`.
 - `≤` and `≥` don't compare two lengths, or two squared lengths. `<` and `>` don't compare a length with a value.
-- `AB < BC` and `BC < AC` prove `AB < AC`, for any three segments, squared or not.
+- `<` carries over any three segments, squared or not, and over an equal length, as in `AB < BC`, `BC = DA` and `DA^2 < CD^2`.
 - "In a triangle", for `<` and `>`, covers three corners of a quadrilateral. So `AC < AB` shows that ABCD's angle at B is acute, and that it isn't a rectangle.
 - `|AB|^2` is read as `AB^2`, wherever that may stand. `length AB^2` is unread.
 - `AB + BC = AC` is a whole line, and can't be chained or denied.
@@ -55,5 +55,4 @@
 - If the points make no figure, the answer to a naming task is "not a triangle" or "not a quadrilateral", and it needs a reason too.
 - An exercise is refused if a point is repeated, or if it asks to show something false or only what's given.
 - A random exercise is convex, lies within 10 of both axes, and has a slanted side and no very sharp or flat corner. A triangle is right or isosceles only if that's asked for. "Triangle" asks for a scalene one, and "quadrilateral" for an irregular one.
-- An exercise from three points may be of any size, with no slanted side, and with sharp or flat corners. Its fourth corner is the first plus the third minus the second, and has the next free letter after the third's, going round from Z to A.
-- `--from` is refused with `--seed`, with any shape but a parallelogram, rectangle, rhombus or square, and unless it has three points that make just that shape.
+- An exercise from three points may be of any size, with no slanted side, and with sharp or flat corners.
