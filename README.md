@@ -87,10 +87,11 @@ These are proved for all whole-number points, against the definitions in src/geo
 - Work gets 3 or 4 marks only if its reasons leave no counterexample. Any points that bear out the true steps have the shape that was asked for, provided that they make a real triangle or quadrilateral when the exercise's own do. The same goes for any conclusion that's marked right.
 - Rounded values prove nothing: those points needn't fit them, only the exact parts of the true steps.
 - A step never names a shape, so naming one is never a reason.
-- It gets 3 or 4 only if it also has a conclusion, none of its conclusions is false, and together they imply what was asked. It gets 2 only with such reasons or such conclusions, and 4 exactly when it has at least 3 and every line is right.
-- It does get 4 if every line is true, the program's theorems lead from the steps to each conclusion, and the conclusions state what was asked. Work that gives values and leaves them to be compared is only tested.
+- Work gets 3 or 4 only if it also answers the task: it has a conclusion, none is false, and together they imply what was asked.
+- Work gets 2 only if its reasons leave no counterexample or it answers the task. It gets 4 exactly when it has at least 3 and every line is right.
+- Work does get 4 if every line is true, the theorems lead from the steps to each conclusion, and the conclusions state what was asked. That covers a theorem only where the program applies it, which isn't everywhere that it fits. In a quadrilateral, Pythagoras' theorem, its converse and `<` aren't applied to the angle between a side and a diagonal. Work that leaves values to be compared, or one length to stand in for an equal one in a sum or a `<`, is only tested.
 - A step that could be read is marked right exactly when it's true. A line is marked wrong only if something in it is false, and unproved only if it's true.
-- Once a comparison's terms and signs have been picked out, as in `AB^2 + BC^2 = AC^2 = 25`, it's taken to say no more and no less than they do. Lengths and their values are compared by their squares, with any minus sign kept. Putting each number of a chain in that form, and adding its link for `≈`, are only tested.
+- A chain such as `AB^2 + BC^2 = AC^2 = 25` is taken to say just what its links say, once its parts have been read. In a chain of lengths, two jobs are only tested: squaring each number so that it can be compared, and picking up the link after `≈`.
 - `AB + BC = AC` is true exactly when B lies on segment AC. A rounded value is true exactly when the length is within half a unit in its last place, and no two with as many places are both true.
 - Adding, negating, multiplying and inverting fractions are exact. Putting them together as a student's working or root says is only tested.
 
@@ -101,7 +102,7 @@ These are proved for all whole-number points, against the definitions in src/geo
 - Every line of a model proof is true, and so is every measurement and fact in a hint or after "In fact".
 
 **Exercises from your own points**
-- Three points are accepted exactly when they aren't in a row, make a right angle just if a rectangle or a square was asked for, and make equal sides just if a rhombus or a square was. No other shape is accepted.
+- Three points are accepted exactly when they aren't in a row and the corner at the second point suits the shape. Its angle must be right for a rectangle or a square, and not otherwise. Its two sides must be equal for a rhombus or a square, and not otherwise. No shape but those and a parallelogram is accepted.
 - The figure then has the requested shape and nothing more special. Its first three corners are yours, in order and with their letters. The fourth is the first plus the third minus the second, and its letter isn't one of theirs.
 
 **Checked on every call**
@@ -109,7 +110,7 @@ These are proved for all whole-number points, against the definitions in src/geo
 - Reducing a fraction leaves no remainder. The true values above rest on this check, since the library's gcd isn't proved.
 
 **Only tested**
-- Reading text: points, numbers, terms and signs, lines such as `AB is parallel to CD` or `AB + BC = AC`, and conclusions. Generated spellings of steps are read from a sheet as they were meant, and in a sample of each form of line, no added word is skipped.
+- Reading text: points, numbers, terms and signs, lines such as `AB is parallel to CD` or `AB + BC = AC`, conclusions and the task, and which of those a line is. Generated spellings of steps are read from a sheet as they were meant, and in a sample of each form of line, no added word is skipped.
 - That a line with working, or in an everyday wording, is read just as its plain form is. Generated working is compared with plain arithmetic in each place where a step has a number. The value after "Your working comes to" is tested on examples.
 - That a line about lengths is read just as its squared form is. Its ticks, with roots and rounding, are compared with the school formula on generated figures. How a length is printed, and the advice on `≈`, are tested on examples.
 - That very long or deeply bracketed working doesn't crash the marker or make it hang. A fraction's time does grow with the square of its digits, to several seconds for a million of them, or four times that if it's squared or multiplies a root.
