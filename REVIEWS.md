@@ -54,3 +54,51 @@ These are documented or look deliberate, but could hurt a user. Each was tried.
 - All 1,281 sets of up to three comparisons of a triangle's sides that have a `<` between two lengths. Each proved every shape that it implies.
 - `--from` on 600 sets of points for all four shapes, with letters that go round from Z, and its refusals. 25 seeds of each shape.
 - A sheet given twice, through a link or a pipe, with CR LF or with terminal escapes. A report piped back into `mark`, a closed output, and a sheet of 100,000 lines.
+
+## 2027-01-09, second review, at 1578eeb
+The code is as it was for the review above, so its two bugs are still open. This one looked elsewhere, and found two more, both small. Nothing earned marks that it shouldn't have, and nothing panicked.
+
+### Bugs, worst first
+**1. A sound proof by contradiction, from listed theorems alone, is marked as unproved.** Give `mark` this:
+
+    A(0, 0) B(5, 0) C(6, 3) D(2, 6)
+    Show that ABCD is not a right trapezoid.
+    AB is not parallel to CD
+    AB is not perpendicular to BC
+    BC is not perpendicular to CD
+    So ABCD is not a right trapezoid.
+
+- It should get 4. Were it a right trapezoid, BC would be a base, by "a trapezoid has a pair of parallel sides". Then AB or CD would be perpendicular to BC, by "a right trapezoid has a leg that's perpendicular to its bases". Both are in src/theorems/reviewed.txt, which NOTES.md lets a student use unstated. README.md warns that some sound arguments of three steps against a kind are refused, but the causes that it gives are another theorem or an equation, and this needs neither.
+- It gets 2, and is told that "the usual theorems don't lead to it". With `BC || DA` as its first step, it gets 4. With D(1, 4), the values `slope AB = 0`, `slope BC = 3` and `slope CD = -1/5` get 2 as well.
+
+Among the usual steps that README.md lists, this is the only such argument that was found, apart from its relabelings. There are more once a side is compared with a diagonal. For `0,0 1,0 0,-1 -1,-1`, the steps `BC || DA`, `AC = CD` and `AB != BD` get 2 for "not an isosceles trapezoid", though equal legs and equal diagonals would make AB equal to BD.
+
+**2. The correction of a sum that's compared with a number isn't in the promised order.** No marks are affected.
+
+    0,0 4,0 0,3
+    Show that ABC is right.
+    AC^2 + AB^2 = 24
+
+- The remark should be `In fact AB^2 = 16 and AC^2 = 9.` NOTES.md says that two compared or added lengths are named in the order AB, BC, CD, DA, AC, BD, "however they were written".
+- It's `In fact AC^2 = 9 and AB^2 = 16.` The remark on `AC^2 + AB^2 < BC^2` is in order.
+
+**Another case of the first review's bug 1.** "An isosceles triangle's base angles are acute" isn't accepted for the angle between a side and a diagonal either, and README.md doesn't name it with the others. For `0,0 20,0 16,12 -9,12`, the steps `AB || CD`, `AC ⊥ DA` and `AB = AC` should get 4 for "trapezoid", since angle ACB is acute. They get 2, and 4 with `AC is not perpendicular to BC` in place of `AB = AC`.
+
+### For the owner to decide
+These are documented, or are wordings that nothing promises, but could hurt a user. Each was tried. The first three are likelier in a class than either bug.
+- **An everyday conclusion is unread, so a perfect proof gets 2.**
+  - `So the triangle ABC is right` is told that "the figure is ABC, not the triangle ABC". `△ABC`, `The quadrilateral ABCD` and `The figure` fare the same, though `Triangle ABC` and `it` are read. As a task, `Show that the triangle ABC is right-angled.` is refused.
+  - `So ABCD is a rhombus but isn't a square`, `So it's a rhombus`, `A, B and C aren't collinear`, and a conclusion with "because" are unread too.
+- **Ordinary layout costs a mark.** A perfect proof gets 3 if it has a line `Proof:` or `QED`, working that's carried on to a new line as `= 25`, or `AB = 5 units`. The teacher's `Classify ABCD.` costs the student one too, as README.md says.
+- **"Each name is read by itself" misreads a shared noun.** For `0,0 7,0 4,3 1,3`, `a trapezoid but not an isosceles or right trapezoid` is unread, with "name a kind of quadrilateral", and a full proof gets 2. For the acute scalene `0,0 4,0 1,3`, `ABC is not an acute or right isosceles triangle` is read as "not acute". It's marked wrong and spoils the right conclusion, so the proof gets 2.
+- **Some characters from a word processor make a true step unread, and the remark doesn't name them.** They include `¾`, `÷`, `‖`, `⟂` (U+27C2, which looks like the `⊥` that's read), a narrow space, and a byte order mark after the start, as when two files are joined. A perfect proof with `²`, saved as Windows-1252, gets 1. A sheet in UTF-16 is refused with "expected a point".
+- **A student's heading can stop the marking.** On a sheet with no task, `Prove that ABC is acute`, if it's false, exits with 2 as if the teacher were at fault, and no work is marked. So does `Show your working.`
+- **A false conclusion that's unread doesn't spoil the rest.** A proof of "right" with `So ABC is acute or obtuse` and `So ABC is a square` added gets 3.
+
+### What was tried, with no other fault
+- A separate reasoner, built from the words of reviewed.txt, over sets of true comparisons: up to four on a triangle, up to five usual ones on a quadrilateral, and up to three that may also use sums and compare sides with diagonals. Each of the 9,000 or so smallest sets that lead straight to a shape or its denial got 4. Those that need a contradiction are bug 1.
+- Model proofs of every task that can be set on one shape or three points, for about 400 figures, including crossed and flat ones. Each distinct pairing of a line with its reason was read.
+- 200 random seeds for each of the 22 shapes, checked for the kind, the paper's edge, convexity and a slanted side. Each answer was handed in.
+- 1,500 naming tasks with any letters. Each hint was followed, and each of its parts was left out in turn.
+- About 100 wordings by hand, mostly of conclusions, with "not", "but", "nor" and other orders of the letters.
+- Command lines with a negative first point, a repeated option, the largest seed and bytes that aren't UTF-8. Closed input, control characters, and a sheet with every sum of two squared lengths and 20,000 conclusions.
