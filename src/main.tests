@@ -817,3 +817,55 @@ test "two lengths that are both longer than a third may be equal" with scenarios
     expect before_model_proof(work) == CommandResult { exit_code: 1, stdout: marked }
   })
 }
+
+test "a triangle may be named in everyday ways" with scenarios {
+  with_tool(() => {
+    work = """
+      A(0, 0) B(4, 0) C(0, 3)
+      Show that the triangle ABC is right-angled.
+      AB ⊥ AC
+      So A, B and C aren't collinear.
+      So the triangle isn't obtuse.
+      So △ABC is right.
+      """
+    marked = """
+      A(0, 0) B(4, 0) C(0, 3)
+      Task: show that ABC is a right triangle.
+      Given: ABC is a triangle, as its points aren't in a row.
+
+      3  right     AB ⊥ AC
+      4  right     So A, B and C aren't collinear.
+      5  right     So the triangle isn't obtuse.
+      6  right     So △ABC is right.
+
+      Marks: 4 out of 4. The conclusion is right, and the steps prove it.
+      """
+    expect before_model_proof(work) == CommandResult { exit_code: 0, stdout: marked }
+  })
+}
+
+test "a conclusion or a task may repeat its verb" with scenarios {
+  with_tool(() => {
+    work = """
+      A(0, 0) B(4, 3) C(4, 8) D(0, 5)
+      Show that the figure is a rhombus but is not a square.
+      AB = BC = CD = DA
+      AC != BD
+      So it's a parallelogram and is not a rectangle.
+      So the quadrilateral ABCD is a rhombus but isn't a square.
+      """
+    marked = """
+      A(0, 0) B(4, 3) C(4, 8) D(0, 5)
+      Task: show that ABCD is a rhombus and ABCD is not a square.
+      Given: ABCD is a quadrilateral, as no sides cross and no three points are in a row.
+
+      3  right     AB = BC = CD = DA
+      4  right     AC != BD
+      5  right     So it's a parallelogram and is not a rectangle.
+      6  right     So the quadrilateral ABCD is a rhombus but isn't a square.
+
+      Marks: 4 out of 4. The conclusion is right, and the steps prove it.
+      """
+    expect before_model_proof(work) == CommandResult { exit_code: 0, stdout: marked }
+  })
+}
