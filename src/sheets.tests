@@ -214,3 +214,99 @@ test "the is only skipped before slope or midpoint" {
   )
   expect entry_for([line]) is :unreadable(_)
 }
+
+// A sentence as it's written, with what it means. If that's nothing, it must be unread.
+fn expect_concluded(points: Str, sentence: Str, meant: List<Statement>?) {
+  entry = read_sheet("{points}\nSo {sentence}.").work[0].entry
+  stated = meant else {
+    expect entry is :unreadable(_)
+    expect refusal("{points}\nShow that {sentence}.") != "read"
+    return
+  }
+
+  expect entry == :conclusion(stated)
+  expect read_sheet("{points}\nShow that {sentence}.").exercise.asked == stated
+}
+
+test "a subject is read exactly when its noun and its letters both fit the points" {
+  (points, shape, nouns, outlines): (Str, Shape, List<Str>, List<Str>) = each(
+    ("P(0,0) Q(4,0) R(0,3)", :right, ["triangle ", "the triangle ", "△", "△ "], ["PQR", "QPR"]),
+    (
+      "P(0,0) Q(2,1) R(0,5) S(-2,1)",
+      :kite,
+      ["quadrilateral ", "the quadrilateral "],
+      ["PQRS", "RQPS"],
+    ),
+  )
+  all_nouns: List<Str> = [
+    "",
+    "triangle ",
+    "the triangle ",
+    "△",
+    "△ ",
+    "quadrilateral ",
+    "the quadrilateral ",
+    "the ",
+    "the figure ",
+    "the kite ",
+    "the right triangle ",
+  ]
+  for noun in all_nouns {
+    for letters in ["", "PQR", "QPR", "PQRS", "RQPS", "PRQS", "PQ", "ABC", "ABCD"] {
+      fits = if letters.is_empty() {
+        noun == "the figure " or (noun.starts_with("the ") and nouns.has(noun))
+      } else {
+        outlines.has(letters) and (noun.is_empty() or nouns.has(noun))
+      }
+
+      if noun.is_empty() and letters.is_empty() { continue }
+      meant: List<Statement>? = if fits { [is_a(shape)] } else { none }
+      expect_concluded(points, "{noun}{letters} is {shape.with_article()}", meant)
+    }
+  }
+}
+
+// The ways to begin a sentence and to carry it on, for a shape that's asserted and one that's
+// denied.
+const openings: List<(Text, Text)> = [
+  ("", "not "),
+  ("ABCD is ", "ABCD isn't "),
+  ("it's ", "it's not "),
+  ("It’s ", "it isn’t "),
+  ("The figure is ", "the quadrilateral is not "),
+]
+
+const links: List<(Text, Text)> = [
+  (" but ", " but not "),
+  (" but is ", " but is not "),
+  (", but  is ", ", but isn't "),
+  (" and is ", " and is not "),
+  (", and is ", " and isn’t "),
+]
+
+test "each shape is asserted or denied as was meant, however the clauses are joined" (
+  shapes: [Shape; 3],
+  wordings: [u8; 3],
+) {
+  points = "0,0 4,3 4,8 0,5"
+  var sentence = "a rhombus", meant: List<Statement> = [is_a(:rhombus)]
+  figure = read_figure(points)
+  for at, shape in shapes {
+    if not shape.is_kind_of(:quadrilateral) { continue }
+    statement = checking.as_it_is(is_a(shape), figure)
+    (asserting, denying) = links[Int(wordings[at]) % links.size]
+    sentence.add("{if statement.is_so { asserting } else { denying }}{shape.with_article()}")
+    meant.push(statement)
+  }
+
+  for (asserting, denying) in openings {
+    expect_concluded(points, "{asserting}{sentence}", meant)
+    expect_concluded(points, "{denying}a kite and is {sentence}", [is_a(:kite).denied()] + meant)
+  }
+}
+
+test "aren't is read as are not" {
+  expect_concluded("0,0 4,0 0,3 4,3", "A, B and C {each("aren't", "aren’t")} collinear", [
+    parallel(:ab, :bc).denied(),
+  ])
+}
