@@ -45,7 +45,8 @@
 - `AB ≈ -5` is wrong, and `AB ≈ 9/2` is unread.
 - "Write ≈ before a rounded value" is for a whole number or decimal after `=` or `is`, anywhere in a length's chain.
 - A correction names two compared or added lengths in the order AB, BC, CD, DA, AC, BD, however they were written. A wrong `AB^2 < BC^2` is corrected in squared lengths.
-- A conclusion such as "not an acute, isosceles triangle" isn't read, since the "not" may cover both. It needs a second "not", or a "but". So does a list with a comma, such as "not a kite, a rhombus or a square".
+- A conclusion such as "not an acute, isosceles triangle" isn't read, since the "not" may cover both. It needs a second "not", a "but" or an "and is". So does a list with a comma, such as "not a kite, a rhombus or a square".
+- A conclusion names its figure once, so "a rhombus but it's not a square" isn't read. Nor is "the figure ABCD".
 - "Not … or" and "neither … nor" may deny more than two shapes, and each name is read by itself. "Not a kite or not a square" isn't read.
 - Only the line after the points can be the task, and only if it begins with "show", "prove", "verify" or "explain why". Any other line is the student's work.
 - The order of the lines of work doesn't matter, and a conclusion is never a reason for another.

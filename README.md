@@ -52,7 +52,9 @@ The first line has the points, in order round the outline. The next may say what
 | lengths | `AB = sqrt(4^2 + 3^2) = 5`, `AC = √80 = 4√5 ≈ 8.94`, `AB = BC = CD`, `AC != BD`, `AB ≅ BC`, `AB is not congruent to AC`, `AB < AC`, `AB + BC = AC` |
 | conclusions | `So ABCD is a rhombus but not a square`, `therefore right isosceles`, `not a rectangle or a rhombus`, `neither a rectangle nor a rhombus`, `ABCD is not a quadrilateral`, `A, B and C are collinear` |
 
-Any line may begin with a number such as `1. ` or `1) `, and ², ≠, ≤, ≥, ×, ∥, ⊥ and ∴ work too. So do `isn't`, `doesn't`, and `the` before `slope`, `midpoint` or `length`.
+Any line may begin with a number such as `1. ` or `1) `, and ², ≠, ≤, ≥, ×, ∥, ⊥ and ∴ work too. So do `isn't`, `aren't`, `doesn't`, `it's`, and `the` before `slope`, `midpoint` or `length`.
+
+**A conclusion or a task** may call the figure `ABC`, `triangle ABC`, `the triangle ABC`, `△ABC`, `the triangle`, `the figure` or `it`, and a quadrilateral likewise, without `△`. The wrong noun or letters for the points are unread. `is`, `is not` or `isn't` may follow `but` or `and`, as in `So ABCD is a rhombus but isn't a square`.
 
 **Working** may stand for any number in a step, as in `AB^2 = 4^2 + 3^2 = 25` or `midpoint AC = ((0 + 4)/2, 4)`. It has numbers with `+`, `-`, `*`, `/`, `^2` and brackets, in the usual order, so `-3^2` is -9. A product needs its sign.
 - The line is marked as if the exact number had been written. If its first false part is working, the remark says what that comes to.

@@ -12,8 +12,10 @@ pub fn read_conclusion(line: Str, figure: Figure) -> List<Statement> {
 
   if line.strip_suffix("collinear") is some(points) { return [read_collinear(points, figure)] }
 
-  var kinds = line
-  if line.cut_text(" is ") is (subject, some(rest)) {
+  // A repeated "is" ends the reach of a "not", as "but" does.
+  sentence = line.words().list().join(" ").replace(" but is ", " but ").replace(" and is ", " but ")
+  var kinds: Str = sentence
+  if sentence.cut_text(" is ") is (subject, some(rest)) {
     check_subject(subject, figure)
     kinds = rest
   }
@@ -79,15 +81,22 @@ fn read_kind(part: Str, figure: Figure) -> Statement {
   Statement { ..is_a(shape), is_so: not part.starts_with("not ") }
 }
 
-// Another order of the same letters may be another outline, about which nothing is known.
 fn check_subject(subject: Str, figure: Figure) {
-  name = subject.trim_prefix(figure.family().shape.title).trim()
-  if name == "it" { return }
-  twice = figure.letters.repeat(2).bytes
-  goes_round = twice.contains(name) or twice.reversed().contains(name)
-  if name.size != figure.letters.size or not goes_round {
+  noun = figure.family().shape.title
+  name = subject.trim_prefix(noun).trim()
+  if name == "it" or subject == "the figure" or subject == "the {noun}" { return }
+  symbol = if figure.family() is :triangles { subject.strip_prefix("△") } else { none }
+  letters = subject.strip_prefix("the {noun} ") else symbol else name
+  if not goes_round(letters.trim(), figure) {
     fail Unreadable("the figure is {figure.letters}, not {name}")
   }
+}
+
+// Another order of the same letters may be another outline, about which nothing is known.
+fn goes_round(letters: Str, figure: Figure) -> Bool {
+  twice = figure.letters.repeat(2).bytes
+  letters.size == figure.letters.size
+    and (twice.contains(letters) or twice.reversed().contains(letters))
 }
 
 // Reads the start of "A, B and C are collinear".

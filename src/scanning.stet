@@ -9,7 +9,7 @@ pub data Unreadable { why: Text }
 
 pub fn Unreadable.new(take why: Text) -> Unreadable { Unreadable { why } }
 
-// Replaces what a word processor types with what a keyboard does, spells out "isn't" and "doesn't",
+// Replaces what a word processor types with what a keyboard does, spells out words such as "isn't",
 // and takes the capital off a word such as "Slope", so that the only capitals left name points.
 pub fn normalized(line: Str) -> Text {
   var plain = ""
@@ -40,6 +40,10 @@ const contractions: List<(Text, Text)> = [
   ("isn’t", "is not"),
   ("doesn't", "does not"),
   ("doesn’t", "does not"),
+  ("aren't", "are not"),
+  ("aren’t", "are not"),
+  ("it's", "it is"),
+  ("it’s", "it is"),
 ]
 
 expect normalized("Slope AB × slope BC ≠ −1") == "slope AB * slope BC != -1"

@@ -87,6 +87,7 @@ expect_quick 'AB^2 =' ' ' '25' 1
 expect_quick 'so ' 'a ' 'rhombus' 1
 expect_quick 'so ' 'not kite but ' 'rhombus' 1
 expect_quick 'so rhombus' ' and not kite' '' 1
+expect_quick "so it's a rhombus" " and isn't a kite" '' 1
 expect_quick 'so not kite' ' or kite' '' 0
 expect_quick 'so rhombus' " isn't" '' 0
 expect_quick 'so A' ', B' ' are collinear' 0
