@@ -869,3 +869,65 @@ test "a conclusion or a task may repeat its verb" with scenarios {
     expect before_model_proof(work) == CommandResult { exit_code: 0, stdout: marked }
   })
 }
+
+test "true arithmetic costs no marks" with scenarios {
+  with_tool(() => {
+    work = """
+      A(0, 0) B(4, 2) C(3, 4)
+      Show that ABC is right.
+      AB^2 = 20
+      BC^2 = 5
+      AC^2 = 25
+      20 + 5 = 25
+      (√20)^2 + (√5)^2 = 5^2 = 25
+      20 != 5
+      So ABC is right.
+      """
+    marked = """
+      A(0, 0) B(4, 2) C(3, 4)
+      Task: show that ABC is a right triangle.
+      Given: ABC is a triangle, as its points aren't in a row.
+
+      3  right     AB^2 = 20
+      4  right     BC^2 = 5
+      5  right     AC^2 = 25
+      6  right     20 + 5 = 25
+      7  right     (√20)^2 + (√5)^2 = 5^2 = 25
+      8  right     20 != 5
+      9  right     So ABC is right.
+
+      Marks: 4 out of 4. The conclusion is right, and the steps prove it.
+      """
+    expect before_model_proof(work) == CommandResult { exit_code: 0, stdout: marked }
+  })
+}
+
+test "false arithmetic is wrong, and true arithmetic isn't a step" with scenarios {
+  with_tool(() => {
+    work = """
+      A(0, 0) B(4, 2) C(3, 4)
+      Show that ABC is right.
+      20 + 5 = 25
+      4^2 + 3^2 = 16 + 9 = 26
+      1/2 * -2 > 0
+      So ABC is right.
+      """
+    marked = """
+      A(0, 0) B(4, 2) C(3, 4)
+      Task: show that ABC is a right triangle.
+      Given: ABC is a triangle, as its points aren't in a row.
+
+      3  right     20 + 5 = 25
+      4  WRONG     4^2 + 3^2 = 16 + 9 = 26
+                     The numbers come to 25 and 26.
+      5  WRONG     1/2 * -2 > 0
+                     The numbers come to -1 and 0.
+      6  UNPROVED  So ABC is right.
+                     It's true that ABC is a right triangle, but the usual theorems don't lead to it from the true steps.
+
+      Marks: 1 out of 4. The conclusion is right, but no true step supports it.
+      The steps would be enough with slope AB = 1/2 and slope BC = -2.
+      """
+    expect before_model_proof(work) == CommandResult { exit_code: 1, stdout: marked }
+  })
+}
