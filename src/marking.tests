@@ -26,6 +26,18 @@ test "each grade" {
   expect grade_of(rhombus) == :nothing
 }
 
+test "at every grade, true arithmetic changes no mark, and a slip in it is one wrong line" {
+  steps = each("", "AB^2 = 25", "AB^2 = 5", "AB = BC = CD = DA")
+  conclusion = each("", "so rhombus", "so square")
+  work = "{rhombus}; {steps}; {conclusion}"
+  for line in ["25 = 25 = 25 = 25", "4^2 + 3^2 = (√25)^2", "2 * -1/2 = -1", "20 != 80", "5 < 9"] {
+    expect grade_of("{work}; {line}") == grade_of(work)
+    expect grade_of("{rhombus}; {line}; {steps}; {conclusion}") == grade_of(work)
+  }
+
+  expect grade_of("{work}; 25 = 25 = 26") == grade_of("{work}; AB^2 = 26")
+}
+
 test "a false step isn't a reason, even if what it implies is true" {
   marking = marking_of("{rhombus}; {equal_sides} = 5; so rhombus")
   expect marking.verdicts is [:untrue(_), :unsupported(_)]

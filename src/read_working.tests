@@ -1,4 +1,5 @@
 import ./marking { mark }
+import ./report { report }
 import ./sheets { Entry, read_sheet }
 
 // AB has slope 3/4 and BC is vertical. Each side's square is 25, and AC's midpoint is (2, 4).
@@ -98,6 +99,82 @@ test "a chain of working is ticked exactly when every link is true" (
   } else {
     expect verdicts is [:right]
   }
+}
+
+fn Calculation.in_lowest_terms(self) -> Text {
+  common = @top.gcd(@bottom) * @bottom.sign()
+  if @bottom == common { "{@top / common}" } else { "{@top / common}/{@bottom / common}" }
+}
+
+// The label that the report gives a line, and any remark under it.
+fn marked(line: Str) -> (Text, Text) {
+  sheet = read_sheet("{rhombus}\nshow not a kite\n{line}\nAB || CD")
+  lines = report(sheet, mark(sheet)).lines()
+  (copy lines[4][3..11].trim(), if lines[5].starts_with(" ") { copy lines[5].trim() } else { "" })
+}
+
+// The gap is the sign of the first number minus the second.
+table Sign | symbol: Str | true_gaps: List<Int> {
+  equal    | "="         | [0]
+  verb     | "is"        | [0]
+  unequal  | "!="        | [-1, 1]
+  denied   | "isn't"     | [-1, 1]
+  less     | "<"         | [-1]
+  greater  | ">"         | [1]
+}
+
+fn expect_calculated(numbers: [Calculation], sign: Sign) {
+  var expected: (Text, Text) = ("right", "")
+  for at in reverse 1..numbers.size {
+    (left, right) = (numbers[at - 1], numbers[at])
+    gap = (left.top * right.bottom - right.top * left.bottom).sign()
+      * (left.bottom * right.bottom).sign()
+    if sign.true_gaps.has(gap) { continue }
+    expected =
+      ("WRONG", "The numbers come to {left.in_lowest_terms()} and {right.in_lowest_terms()}.")
+  }
+
+  line = numbers.map(number => copy number.text).join(" {sign.symbol} ")
+  expect (line, marked(line)) == (line, expected)
+}
+
+test "a line of numbers is judged by plain arithmetic, and told its first false link" (
+  draws: ([Draw; 3], [Draw; 3]),
+  sign: Sign,
+) {
+  (one, other) = (calculation(draws.0), calculation(draws.1))
+  if one.bottom == 0 or other.bottom == 0 {
+    expect entry_for("{one.text} {sign.symbol} {other.text}") is :unreadable(_)
+    return
+  }
+
+  same = Calculation { ..one, text: one.in_lowest_terms() }
+  expect_calculated([one, other], sign)
+  expect_calculated([one, same], sign)
+  expect_calculated([same, one, other, same], :equal)
+}
+
+test "any other line of numbers is unread" {
+  line = each(
+    "25",
+    "20 + 5",
+    "= 25",
+    "20 + 5 =",
+    "1 <= 2",
+    "2 ≥ 1",
+    "1 < 2 < 3",
+    "1/5 * 3/2 = 3/10 != -1",
+    "5 = √25",
+    "√4 < 3",
+    "5 ≅ 5",
+    "1/3 ≈ 0.33",
+    "5/0 = 5/0",
+    "undefined = undefined",
+    "5 != undefined",
+    "(2, 4) = (2, 4)",
+    "20 + 5 = 25 units",
+  )
+  expect entry_for(line) is :unreadable(_)
 }
 
 fn slope_as(working: Str) -> Entry { entry_for("slope AB = {working}") }
