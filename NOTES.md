@@ -17,7 +17,7 @@
 10. A line with working, or in an everyday wording, earns just what its plain form earns.
 11. No working, however long or deeply bracketed, crashes the marker or makes it hang.
 12. A true line about lengths proves what its squared form does. One that denies a negative length proves nothing.
-13. Rounded values never prove anything, even when they agree.
+13. Rounded values never prove anything, even when they agree. Nor does arithmetic alone.
 14. The three points of `--from` are on the sheet as they were given, in order.
 15. Without `--from`, a seed makes the sheet that it always has.
 
@@ -35,6 +35,7 @@
 - An amount over 0 only stands for undefined if that's the whole piece of working, so `1 + 5/0` and `-(5/0)` aren't read. If such working is wrong, its remark says that it "comes to undefined".
 - Toward the limit on working, each `+`, `-`, `*`, `/`, `^2`, `√`, `sqrt`, `(` and `)` counts as one, so `4√5` has one and `4 * sqrt(5)` has four. Each coordinate of a midpoint is a piece of its own.
 - In working, a `-` may lead a number, but a `+` may not. A number in brackets counts as working, and `6/-1.5` as a plain fraction.
+- `is` and `is not` join numbers too, as in `20 + 5 is 25`. `≤` and `≥` don't. The remark on a false line of arithmetic gives fractions in lowest terms, even for decimals.
 - `≅` and `is congruent to` need a length on each side, in any spelling, and may share a chain with `=`. `is` means `=` for a length too, as in `AB is 5`.
 - `≤` and `≥` don't compare two lengths, or two squared lengths. `<` and `>` don't compare a length with a value.
 - `<` carries over any three segments, squared or not, and over an equal length, as in `AB < BC`, `BC = DA` and `DA^2 < CD^2`.

@@ -61,6 +61,10 @@ Any line may begin with a number such as `1. ` or `1) `, and ², ≠, ≤, ≥, 
 - A non-zero amount over 0 stands for undefined in a slope's chain that says so, as in `slope BC = (8 - 3)/(4 - 4) = undefined`. Any other division by 0 is unread.
 - A piece of working is unread if it has a square inside a square, or over 100 signs and brackets. A root counts as one sign.
 
+**A line of arithmetic** has only numbers or working, as in `20 + 5 = 25`. It's a chain of `=`, or two joined by `!=`, `<` or `>`. A root there must be bracketed and squared.
+- A true one is ticked, but isn't a step, and changes no mark.
+- A false one is a wrong line. Its remark gives its first false link, as in `The numbers come to 25 and 26.`
+
 **A length** is written `AB`, `|AB|`, `length AB` or `the length of AB`. A true line proves what its squared form does, and a proof may mix the two forms. Its square is `AB^2` or `|AB|^2`.
 - `<` or `>` between two lengths, or two squared lengths, proves that they differ and, in a triangle, that the angle opposite the shorter is acute. `AB < BC` and `BC < AC` together prove `AB < AC`.
 - `AB + BC = AC` is right exactly when B lies on segment AC, and proves that the three are collinear. Any other sum of lengths is unread, and so is a length that's compared with a squared length.

@@ -1,6 +1,7 @@
 // Marks each line of a student's work, and grades the whole.
 part proofs/model_marks
 
+import ./calculations { Link, first_slip, is_correct }
 import ./checking { givens, is_given, is_true }
 import ./figures { Figure }
 import ./meaning { Drawing, all_hold, drawing_of, exact_ones_hold, fact_holds, holds }
@@ -10,11 +11,12 @@ import ./rules { Rule }
 import ./sheets { Entry, Sheet, Written, can_be_set }
 import ./statements { Statement }
 
-// A line that isn't right holds the first of its statements that's at fault.
+// A line that isn't right holds the first of its statements or links that's at fault.
 pub type Verdict =
   | right
   | untrue(Statement)
   | unsupported(Statement)  // a true conclusion that the true steps aren't enough for
+  | miscalculated(Link)
   | unreadable(why: Text)
 
 // How far the true steps go toward what the exercise asks.
@@ -95,6 +97,23 @@ spec fn is_fair(verdict: Verdict, stated: [Statement], actual: Drawing) -> Bool 
     :right => all_hold(stated, actual)
     :untrue(statement) => stated.has(statement) and not holds(statement, actual)
     :unsupported(statement) => stated.has(statement) and all_hold(stated, actual)
+    :miscalculated(_) | :unreadable(_) => false
+  }
+}
+
+// A calculation is ticked if it's true, and otherwise is shown a link of its own that's false.
+spec fn is_fair_to_numbers(verdict: Verdict, links: [Link]) -> Bool {
+  match verdict {
+    :right => is_correct(links)
+    :miscalculated(slip) => links.has(slip) and not slip.holds()
+    else => false
+  }
+}
+
+spec fn is_true_line(entry: Entry, actual: Drawing) -> Bool {
+  match entry {
+    :step(stated) | :conclusion(stated) => all_hold(stated, actual)
+    :calculation(links) => is_correct(links)
     :unreadable(_) => false
   }
 }
@@ -118,9 +137,7 @@ spec fn concludes(work: [Written], goal: Statement) -> Bool {
 // Every line is true, and whoever knew the theorems and the steps would know the conclusions.
 spec fn is_textbook_work(work: [Written], figure: Figure, theorems: [Rule]) -> Bool {
   opaque
-  every written in work {
-    written.entry is :step(stated) | :conclusion(stated) and all_hold(stated, drawing_of(figure))
-  }
+  every written in work { is_true_line(written.entry, drawing_of(figure)) }
     and every knowledge: Knowledge {
       if knowledge.obeys(figure.family(), theorems)
           and every given: Statement { not is_given(given, figure) or knowledge.has(given) }
@@ -132,9 +149,8 @@ spec fn is_textbook_work(work: [Written], figure: Figure, theorems: [Rule]) -> B
 
 spec fn is_all_borne_out(work: [Written], actual: Drawing, knowledge: Knowledge) -> Bool {
   every written in work {
-    written.entry is :step(stated) | :conclusion(stated)
-      and all_hold(stated, actual)
-      and knowledge.has_all(stated)
+    is_true_line(written.entry, actual)
+      and (written.entry is not :conclusion(stated) or knowledge.has_all(stated))
   }
 }
 
@@ -174,6 +190,7 @@ pub fn mark(sheet: Sheet) -> Marking {
       :step(stated) => (result.verdicts[at] is :right) == all_hold(stated, actual)
       :conclusion(stated) => result.verdicts[at] is not :right
         or (all_hold(stated, actual) and has_sufficient_reasons(sheet, stated))
+      :calculation(links) => is_fair_to_numbers(result.verdicts[at], links)
       :unreadable(_) => result.verdicts[at] is not :right
     }
   }
@@ -253,8 +270,11 @@ fn verdict_on(entry: Entry, figure: Figure, knowledge: Knowledge) -> Verdict {
   claim (result is :right) == match entry {
     :step(stated) => all_hold(stated, drawing_of(figure))
     :conclusion(stated) => all_hold(stated, drawing_of(figure)) and knowledge.has_all(stated)
+    :calculation(links) => is_correct(links)
     :unreadable(_) => false
   }
+
+  claim if entry is :calculation(links) { is_fair_to_numbers(result, links) }
 
   claim if entry is :step(stated) | :conclusion(stated) {
     is_fair(result, stated, drawing_of(figure))
@@ -266,7 +286,8 @@ fn verdict_on(entry: Entry, figure: Figure, knowledge: Knowledge) -> Verdict {
       :untrue(untrue)
     :conclusion(stated) if stated.first_where(each => not knowledge.has(each)) is some(leap) =>
       :unsupported(leap)
-    :step(_) | :conclusion(_) => :right
+    :calculation(links) if first_slip(links) is some(slip) => :miscalculated(slip)
+    :step(_) | :conclusion(_) | :calculation(_) => :right
   }
 }
 

@@ -3,6 +3,7 @@ part proofs/terms
 
 import big { Integer }
 import scan { Scanner }
+import ./calculations { Link }
 import ./checking { Quantity }
 import ./figures { Figure, Segment, corner_between, segment_between }
 import ./fractions { Fraction, Position, Slope }
@@ -73,6 +74,21 @@ pub fn read_step(line: Str, figure: Figure) -> Step {
   var stated = if terms.size == 1 { List<Statement>() } else { link_terms(terms, comparison) }
   if rounding(subject, rounded) is some(statement) { stated.push(statement) }
   Step { stated, origins: origins_in(parts, terms, comparison), is_about_lengths }
+}
+
+// Reads a line such as "20 + 5 = 25", or returns none if it's of another form.
+pub fn read_calculation(line: Str, figure: Figure) -> List<Link>? {
+  if line.find_in(capitals) is not none { return none }
+  Chain { parts, comparison, .. } = read_chain(line, figure)
+  Comparison { order, is_so } = comparison
+  if parts.size < 2 or (order != :equal and not is_so) { return none }
+  var links = List<Link>()
+  for at in 1..parts.size {
+    (:number(left), :number(right)) = (parts[at - 1].term, parts[at].term) else return none
+    links.push(Link { left, order, right, is_so })
+  }
+
+  links
 }
 
 fn rounding(subject: Term, value: Rounded?) -> Statement? {

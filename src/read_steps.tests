@@ -1,7 +1,7 @@
 import ./fractions { divide }
 import ./read_points { read_figure }
 import ./samples { Sketch, figure_of }
-import ./sheets { read_sheet }
+import ./sheets { Entry, read_sheet }
 
 // PS is vertical and PQ is horizontal. The other sides' slopes are -3/2 and 1/3.
 const trial_points = "P(0,0) Q(5,0) R(3,3) S(0,2)"
@@ -77,7 +77,7 @@ test "a step that can't be read is explained" {
   expect verdict("slope PQ = PQ^2").starts_with("those are different kinds")
   expect verdict("slope PQ < 1").starts_with("< and > compare")
   expect verdict("slope PQ * slope QR = 0") == "a product of slopes is compared with -1"
-  expect verdict("25 = 25").starts_with("compare with a slope")
+  expect verdict("25 <= 25").starts_with("compare with a slope")
 }
 
 type Small = Int where -6 <= it <= 6
@@ -207,10 +207,10 @@ fn cramped(line: Str) -> Text {
 }
 
 // The line goes through a sheet, as a student's does. If nothing is `meant`, it must be unread.
-fn expect_on_sheet(line: Str, meant: List<Statement>?) {
+fn expect_on_sheet(line: Str, meant: Entry?) {
   for written in read_sheet("{scrambled()}\n{line}\n{cramped(line)}\n1. So {line}.").work {
-    if meant is some(stated) {
-      expect written.entry == :step(stated)
+    if meant is some(entry) {
+      expect written.entry == entry
     } else {
       expect written.entry is :unreadable(_)
     }
@@ -221,10 +221,17 @@ fn expect_on_sheet(line: Str, meant: List<Statement>?) {
 fn expect_read_as(parts: [Spelled], sign: Sign) {
   line = parts.map(((text, _)) => copy text).join(" {sign.symbol} ")
   comparison = Comparison { order: sign.order, is_so: sign.is_so }
-  meant: List<Statement>? = link_terms(parts.map(((_, term)) => copy term), comparison) catch _ {
-    none
+  terms = parts.map(((_, term)) => copy term)
+  numbers = terms.filter_map(term => if term is :number(number) { number } else { none })
+  if numbers.size == terms.size and sign is not :at_least | :at_most {
+    links = List.filled_by(numbers.size - 1, at => {
+      Link { left: numbers[at], order: sign.order, right: numbers[at + 1], is_so: sign.is_so }
+    })
+
+    return expect_on_sheet(line, :calculation(links))
   }
 
+  meant: Entry? = Entry.step(link_terms(terms, comparison)) catch _ { none }
   expect_on_sheet(line, meant)
 }
 
@@ -255,7 +262,7 @@ test "each way to relate two segments is read as it was meant" {
         (Name { segment: first, is_backward: false }, Name { segment: second, is_backward: true })
       for (words, relation, is_so) in wordings {
         meant = related(relation, first, second).only_if(is_so)
-        expect_on_sheet("{one.text()} {words} {other.text()}", [meant])
+        expect_on_sheet("{one.text()} {words} {other.text()}", :step([meant]))
       }
     }
   }

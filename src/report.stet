@@ -74,6 +74,7 @@ fn marked_line(
       correction(statement, written.is_about_lengths, figure)
         + origin_note(written, statement, figure),
     )
+    :miscalculated(slip) => ("WRONG", "The numbers come to {slip.left} and {slip.right}.")
     :unsupported(statement) => (
       "UNPROVED",
       "It's true that {worded_as_conclusion(statement, figure)}, but the usual theorems don't lead to it from the true steps.",

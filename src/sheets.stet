@@ -1,11 +1,12 @@
 // A sheet is a line of points, perhaps a line that says what to show, and then a student's work.
+import ./calculations { Link }
 import ./checking { givens, is_given, is_true }
 import ./figures { Figure }
 import ./meaning { all_hold, drawing_of, fact_holds, holds }
 import ./model_proofs { can_be_shown, full_naming_of, naming_of }
 import ./read_conclusions { read_conclusion }
 import ./read_points { read_figure }
-import ./read_steps { Origins, read_step }
+import ./read_steps { Origins, read_calculation, read_step }
 import ./reasoning { Textbook }
 import ./scanning { Unreadable, capitals, digits, normalized, small_letters }
 import ./shapes { Shape }
@@ -54,6 +55,7 @@ pub fn Exercise.model_goals(self) -> List<Statement> {
 pub type Entry =
   | step(List<Statement>)        // It only has to be true.
   | conclusion(List<Statement>)  // It also has to follow from the steps.
+  | calculation(List<Link>)      // It has to be true, but earns nothing.
   | unreadable(why: Text)
 
 pub type Written {
@@ -135,7 +137,11 @@ fn read_work(line: Line, figure: Figure) -> Written {
   sentence = line.plain.trim_suffix(".")
   said = after_word(sentence, ["so", "therefore", "hence", "thus"]) else sentence
   {
-    if looks_like_step(said) {
+    if not looks_like_step(said) {
+      Written { line_number, text, entry: :conclusion(read_conclusion(said, figure)) }
+    } else if read_calculation(said, figure) is some(links) {
+      Written { line_number, text, entry: :calculation(links) }
+    } else {
       step = read_step(said, figure)
       Written {
         line_number,
@@ -144,8 +150,6 @@ fn read_work(line: Line, figure: Figure) -> Written {
         origins: step.origins,
         is_about_lengths: step.is_about_lengths,
       }
-    } else {
-      Written { line_number, text, entry: :conclusion(read_conclusion(said, figure)) }
     }
   } catch e {
     Written { line_number, text, entry: :unreadable(e.why) }
@@ -183,6 +187,7 @@ fn looks_like_step(line: Str) -> Bool {
     or line.split_in(word_breaks).any(word => step_words.has(word))
     or length_symbols.any(symbol => line.contains(symbol))
     or says_what_a_segment_is(line)
+    or says_what_a_number_is(line)
 }
 
 // Whether it's a line such as "AB is 5" or "5 is not AB", which has no symbol or word of a step.
@@ -191,4 +196,11 @@ fn says_what_a_segment_is(line: Str) -> Bool {
   sides = [before.trim(), after.trim().trim_prefix("not").trim()]
   sides.all(side => side.find_in(small_letters) is none)
     and sides.any(side => side.skip(0, capitals) == 2)
+}
+
+// The same, for a line such as "20 + 5 is 25".
+fn says_what_a_number_is(line: Str) -> Bool {
+  line.contains("is")
+    and line.find_in(capitals) is none
+    and line.split_in(word_breaks).all(word => word is "" | "is" | "not")
 }

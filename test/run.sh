@@ -94,6 +94,8 @@ expect_quick 'so A' ', B' ' are collinear' 0
 expect_quick 'so ' 'rhombus, ' 'rhombus' 1
 expect_quick 'AB^2' ' = 4^2 + 3^2' '' 1
 expect_quick 'AB^2 = 25' ' + 0' '' 0
+expect_quick '25' ' = 4^2 + 3^2' ' = 26' 0
+expect_quick '(' '9' ' + 1)^2 < 1/3' 0
 expect_quick 'AB^2 = 5' '^2' '' 0
 expect_quick 'AB^2 = ' '(' '25' 0
 expect_quick 'AB^2 = ' '-' '25' 0

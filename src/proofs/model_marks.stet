@@ -7,7 +7,7 @@ spec fn copies_out(work: [Written], lines: [Line]) -> Bool {
     match work[at].entry {
       :step(stated) => not line.is_conclusion and stated == [line.statement]
       :conclusion(stated) => line.is_conclusion and stated == [line.statement]
-      :unreadable(_) => false
+      :calculation(_) | :unreadable(_) => false
     }
   }
 }
