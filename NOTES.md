@@ -31,7 +31,7 @@
 - A student who names a figure needn't rule out the more special kinds, unless the exercise asks, as in `show parallelogram, not rectangle`. The model proof does rule them out.
 - A step that's partly false, such as a chain with one wrong link, counts for nothing.
 - A decimal means exactly what it says, so 0.333 isn't 1/3.
-- Two vertical segments have equal slopes. A product of slopes is wrong if either segment is vertical.
+- Two vertical segments have equal slopes. A product of slopes is wrong if either segment is vertical. Only one that's compared with -1 alone also proves that neither is. `<` and `>` don't compare a product.
 - An amount over 0 only stands for undefined if that's the whole piece of working, so `1 + 5/0` and `-(5/0)` aren't read. If such working is wrong, its remark says that it "comes to undefined".
 - Toward the limit on working, each `+`, `-`, `*`, `/`, `^2`, `√`, `sqrt`, `(` and `)` counts as one, so `4√5` has one and `4 * sqrt(5)` has four. Each coordinate of a midpoint is a piece of its own.
 - In working, a `-` may lead a number, but a `+` may not. A number in brackets counts as working, and `6/-1.5` as a plain fraction.

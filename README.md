@@ -65,6 +65,10 @@ Any line may begin with a number such as `1. ` or `1) `, and ², ≠, ≤, ≥, 
 - A true one is ticked, but isn't a step, and changes no mark.
 - A false one is a wrong line. Its remark gives its first false link, as in `The numbers come to 25 and 26.`
 
+**A product of slopes** may be compared with any number, and its chain of `=` may end with `!= -1`, as in `slope AB * slope BC = 1/5 * 3/2 = 3/10 != -1`.
+- Equal to a number other than -1, it proves just that the two aren't perpendicular.
+- `!=` any number but -1 is a step, but proves nothing.
+
 **A length** is written `AB`, `|AB|`, `length AB` or `the length of AB`. A true line proves what its squared form does, and a proof may mix the two forms. Its square is `AB^2` or `|AB|^2`.
 - `<` or `>` between two lengths, or two squared lengths, proves that they differ and, in a triangle, that the angle opposite the shorter is acute. `AB < BC` and `BC < AC` together prove `AB < AC`.
 - `AB + BC = AC` is right exactly when B lies on segment AC, and proves that the three are collinear. Any other sum of lengths is unread, and so is a length that's compared with a squared length.

@@ -82,6 +82,7 @@ fn rules_from(family: Family, values: [Fact], at: Size) -> List<Rule> {
   first = values[at]
   var rules = family.segments().flat_map(segment => passing_on(family, first, segment))
   rules.append(values.filter_map(length => weighing_total(family, first, length)))
+  if multiplying(family, first) is some(rule) { rules.push(rule) }
   for later in at + 1..values.size {
     invariant every knowledge: Knowledge {
       if applies(knowledge, family, rules, values) {
@@ -232,6 +233,18 @@ fn weighing_total(family: Family, total: Fact, length: Fact) -> Rule? {
   order = order_of(a, c)
   given = [total, length].map(fact => Statement { fact })
   Rule(family, "{a} {order.symbol} {c}", given, sum(first, second, order, third))
+}
+
+fn multiplying(family: Family, product: Fact) -> Rule? {
+  :product(first, second, value) = product else return none
+  if value.is_minus_one() { return none }
+  proof drawings.multiplied_slopes(first, second, value)
+  Rule(
+    family,
+    why_perpendicular(false, false),
+    [Statement { fact: product }],
+    related(:perpendicular, first, second).denied(),
+  )
 }
 
 // Returns the rules that put one length of a comparison for another, given a fact that they're

@@ -1,7 +1,7 @@
 // Exact fractions, and the slopes and midpoints that are made of them.
 import big { Integer }
 import ./geometry { Pair }
-import ./meaning { has_slope, is_halfway, is_quotient }
+import ./meaning { has_slope, is_halfway, is_quotient, slopes_multiply_to }
 import ./plane { Point, Vector }
 
 pub data Fraction { numerator: Integer, denominator: Integer } where denominator.sign() == 1
@@ -87,6 +87,20 @@ pub fn Fraction.equals(self, other: Fraction) -> Bool {
 
 fn Fraction.is_half_of(self, whole: Integer) -> Bool {
   @equals(Fraction { numerator: whole, denominator: Integer.from_int(2) })
+}
+
+pub fn Fraction.is_minus_one(self) -> Bool {
+  claim result == is_quotient(self, -1, 1)
+
+  @numerator.add(@denominator).is_zero()
+}
+
+pub fn Fraction.is_product_of_slopes(self, u: Vector, v: Vector) -> Bool {
+  claim result == slopes_multiply_to(u.exact(), v.exact(), self)
+
+  not u.x.is_zero()
+    and not v.x.is_zero()
+    and @numerator.mul(u.x.mul(v.x)).compare(u.y.mul(v.y).mul(@denominator)) == 0
 }
 
 pub fn Fraction.to_integer(self) -> Integer? {

@@ -89,6 +89,9 @@ pub spec fn exact_ones_entail(
 pub spec fn fact_holds(fact: Fact, drawing: Drawing) -> Bool {
   match fact {
     :slope(segment, slope) => has_slope(drawing.along(segment), slope)
+    :product(first, second, value) =>
+      slopes_multiply_to(drawing.along(first), drawing.along(second), value)
+    :not_vertical(segment) => drawing.along(segment).x != 0
     :squared_length(segment, value) => drawing.squared_length(segment) == value.value()
     :length(segment, value) => is_quotient(value.signed_square, drawing.squared_length(segment), 1)
     :rounded_length(segment, value) => root_rounds_to(drawing.squared_length(segment), value)
@@ -139,6 +142,10 @@ pub spec fn has_slope(along: Pair, slope: Slope) -> Bool {
     :undefined => along.x == 0 and along.y != 0
     :defined(ratio) => along.x != 0 and is_quotient(ratio, along.y, along.x)
   }
+}
+
+pub spec fn slopes_multiply_to(u: Pair, v: Pair, value: Fraction) -> Bool {
+  u.x != 0 and v.x != 0 and is_quotient(value, u.y * v.y, u.x * v.x)
 }
 
 pub spec fn is_halfway(position: Position, from: Pair, to: Pair) -> Bool {

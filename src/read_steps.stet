@@ -38,9 +38,11 @@ data Part {
 data Comparison { order: Order, is_so: Bool = true }
 
 const equals = Comparison { order: :equal }
+const differs = Comparison { order: :equal, is_so: false }
 
-// It has just one part only if that's a length with its `rounded` value.
-data Chain { parts: List<Part>, comparison: Comparison, rounded: Rounded? }
+// It has just one part only if that's a length with its `rounded` value. A product's chain of = may
+// end with != and a part that's `denied`, which is -1.
+data Chain { parts: List<Part>, comparison: Comparison, rounded: Rounded?, denied: Part? }
 
 // How a step first makes a statement, which may explain why it's false.
 pub type Origin =
@@ -66,14 +68,21 @@ pub fn read_step(line: Str, figure: Figure) -> Step {
     return Step { stated: [statement], is_about_lengths: true }
   }
 
-  Chain { parts, comparison, rounded } = read_chain(line, figure)
+  Chain { parts, comparison, rounded, denied } = read_chain(line, figure)
   is_about_lengths = parts.any(part => part.term is :length(_))
   if not is_about_lengths and parts.any(part => part.term is :surd(_)) { fail misplaced_root() }
   terms = parts.map(part => if is_about_lengths { as_length(part.term) } else { copy part.term })
   subject = terms[subject_of(terms)]
   var stated = if terms.size == 1 { List<Statement>() } else { link_terms(terms, comparison) }
   if rounding(subject, rounded) is some(statement) { stated.push(statement) }
-  Step { stated, origins: origins_in(parts, terms, comparison), is_about_lengths }
+  var origins = origins_in(parts, terms, comparison)
+  if denied is some(part) {
+    denial = linked([subject, part.term], 1, 0, differs)
+    if part.comes_to is some(value) { origins[denial] = :working(value) }
+    stated.push(denial)
+  }
+
+  Step { stated, origins, is_about_lengths }
 }
 
 // Reads a line such as "20 + 5 = 25", or returns none if it's of another form.
@@ -164,6 +173,12 @@ fn read_chain(line: Str, figure: Figure) -> Chain {
   }
 
   check_over_zero(parts)
+  var denied: Part? = none
+  if ends_by_denying_minus_one(parts, comparisons) {
+    denied = parts.pop()
+    _ = comparisons.pop()
+  }
+
   if comparisons.size > 1 and comparisons.any(comparison => comparison != equals) {
     fail Unreadable("only = can be chained, so give !=, < or > a line of its own")
   }
@@ -174,7 +189,17 @@ fn read_chain(line: Str, figure: Figure) -> Chain {
     fail misplaced_rounding()
   }
 
-  Chain { parts, comparison, rounded }
+  Chain { parts, comparison, rounded, denied }
+}
+
+// Whether it's a chain such as "slope AB * slope BC = 3/10 != -1".
+fn ends_by_denying_minus_one(parts: [Part], comparisons: [Comparison]) -> Bool {
+  comparisons.size > 1
+    and comparisons[0] == equals
+    and comparisons.last() == differs
+    and parts.any(part => part.term is :product_of_slopes(_, _))
+    and parts.last()?.term is some(:number(value))
+    and value.is_minus_one()
 }
 
 // Reads the rest of the line after ≈.
@@ -480,11 +505,20 @@ fn link_terms(terms: [Term], comparison: Comparison) -> List<Statement> {
 
   // A vertical segment has no slope to multiply, even if it's perpendicular to the other.
   if terms[subject] is :product_of_slopes(first, second) {
-    return [first, second].map(each => Statement { fact: :slope(each, :undefined), is_so: false })
-      + stated
+    // That neither is vertical counts as a reason only if the product is compared with just -1.
+    is_reason = stated.all(statement => statement.fact is not :product(_, _, _))
+    return [not_vertical(first, is_reason), not_vertical(second, is_reason)] + stated
   }
 
   stated
+}
+
+fn not_vertical(segment: Segment, is_reason: Bool) -> Statement {
+  if is_reason {
+    return Statement { fact: :slope(segment, :undefined), is_so: false }
+  }
+
+  Statement { fact: :not_vertical(segment) }
 }
 
 fn subject_of(terms: [Term]) -> Size {
@@ -554,11 +588,12 @@ fn compared(term: Term, order: Order, subject: Term) -> Fact {
     (:measure(quantity, first), :measure(other, second)) if quantity == other => {
       related(quantity.when_equal, first, second).fact
     }
-    (:product_of_slopes(first, second), :number(value))
-        if value.to_integer() == Integer.from_int(-1) => {
+    (:product_of_slopes(first, second), :number(value)) if value.is_minus_one() => {
       related(:perpendicular, first, second).fact
     }
-    (:product_of_slopes(_, _), _) => fail Unreadable("a product of slopes is compared with -1")
+    (:product_of_slopes(first, second), :number(value)) => :product(first, second, value)
+    (:product_of_slopes(_, _), _) =>
+      fail Unreadable("a product of slopes is compared with a number")
     (:length(first), :length(second)) => related(:same_length, first, second).fact
     (:length(segment), :surd(value)) if value.whole_square() is some(square) =>
       :squared_length(segment, square)

@@ -23,6 +23,7 @@ test "true steps, in each form" {
     "slope PQ is not undefined",
     "slope PQ ≠ slope RS",
     "slope QR * slope RS != -1",
+    "slope PQ * slope QR = 0",
     "PQ ⊥ PS",
     "PQ is perpendicular to SP",
     "PQ is not parallel to RS",
@@ -76,7 +77,8 @@ test "a step that can't be read is explained" {
   expect verdict("slope PQ = 0 != slope RS").starts_with("only = can be chained")
   expect verdict("slope PQ = PQ^2").starts_with("those are different kinds")
   expect verdict("slope PQ < 1").starts_with("< and > compare")
-  expect verdict("slope PQ * slope QR = 0") == "a product of slopes is compared with -1"
+  expect verdict("slope PQ * slope QR = undefined")
+    == "a product of slopes is compared with a number"
   expect verdict("25 <= 25").starts_with("compare with a slope")
 }
 
@@ -178,6 +180,7 @@ fn spelled(kind: Kind, pick: Pick) -> Spelled {
       "slope {operand} {if pick.style < 3 { "*" } else { "×" }} slope {other}",
       :product_of_slopes(first, second),
     )
+    (:products, 3) => (number_text(pick.x, pick.style), :number(fraction(pick.x, 100)))
     (:products, _) => (number_text(-100, pick.style), :number(fraction(-1, 1)))
   }
 }

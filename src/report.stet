@@ -92,7 +92,8 @@ fn marked_line(
 
 // Says what's so, in place of a false statement.
 fn correction(untrue: Statement, is_about_lengths: Bool, figure: Figure) -> Text {
-  if untrue.fact is :slope(segment, :undefined) and not untrue.is_so {
+  if (untrue.fact, untrue.is_so) is (:slope(segment, :undefined), false)
+      | (:not_vertical(segment), true) {
     return "{figure.name_of(segment)} is vertical, so it has no slope to work with."
   }
 
@@ -123,7 +124,9 @@ fn truth_about(fact: Fact, figure: Figure) -> List<Statement> {
   claim result.size > 0
 
   match fact {
-    :slope(segment, _) => measure_all(:slope, [segment], figure)
+    :slope(segment, _) | :not_vertical(segment) => measure_all(:slope, [segment], figure)
+    :product(first, second, _) =>
+      measure_all(:slope, [first, second].sorted_by(segment => Int(segment)), figure)
     :squared_length(segment, _) | :length(segment, _) | :rounded_length(segment, _) =>
       measure_all(:squared_length, [segment], figure)
     :midpoint(segment, _) => measure_all(:midpoint, [segment], figure)

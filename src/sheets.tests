@@ -56,6 +56,7 @@ const forms: List<Text> = [
   "slope AB = slope CD = 0.75",
   "slope AB != slope BC",
   "slope AC * slope BD = -1",
+  "slope AB * slope BC = 3 / 10 != -1",
   "AB is parallel to CD",
   "AB || CD",
   "AB is not perpendicular to BC",

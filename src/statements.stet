@@ -1,7 +1,7 @@
 // What can be said about a figure, whether by a student, a theorem or the model proof.
 import big { Integer }
 import ./figures { Family, Segment }
-import ./fractions { Position, Slope }
+import ./fractions { Fraction, Position, Slope }
 import ./lengths { Rounded, Surd }
 import ./meaning { Drawing, fact_holds, holds }
 import ./shapes { Shape }
@@ -35,6 +35,10 @@ pub type Relation =
 
 pub type Fact =
   | slope(Segment, Slope)
+  // What two slopes multiply to. A step states that they're perpendicular instead if that's -1.
+  | product(Segment, Segment, Fraction)
+  // No rule uses this, so a step can require it without making it a reason.
+  | not_vertical(Segment)
   | squared_length(Segment, Integer)
   // No rule uses this, so a step states the squared length instead if the value could be right.
   | length(Segment, Surd)
@@ -51,7 +55,11 @@ pub type Fact =
   | shape(Shape)
 
 pub fn Fact.gives_value(self) -> Bool {
-  self is :slope(_, _) | :squared_length(_, _) | :midpoint(_, _) | :total(_, _, _)
+  self is :slope(_, _)
+    | :product(_, _, _)
+    | :squared_length(_, _)
+    | :midpoint(_, _)
+    | :total(_, _, _)
 }
 
 // A task is about a shape of the figure's family, or about whether three of its points are in a
@@ -139,6 +147,8 @@ pub fn is_a(shape: Shape) -> Statement { Statement { fact: :shape(shape) } }
 pub fn Statement.moved(self, move: fn(Segment) -> Segment) -> Statement {
   fact: Fact = match @fact {
     :slope(segment, value) => :slope(move(segment), copy value)
+    :product(first, second, value) => :product(move(first), move(second), copy value)
+    :not_vertical(segment) => :not_vertical(move(segment))
     :squared_length(segment, value) => :squared_length(move(segment), copy value)
     :length(segment, value) => :length(move(segment), copy value)
     :rounded_length(segment, value) => :rounded_length(move(segment), copy value)

@@ -101,6 +101,7 @@ expect_quick 'AB^2 = ' '(' '25' 0
 expect_quick 'AB^2 = ' '-' '25' 0
 expect_quick 'AB^2 != (' '9' ' + 1)^2' 1
 expect_quick 'AB' ' = sqrt(4^2 + 3^2) = 5' ' ≈ 5.0' 1
+expect_quick 'slope AB * slope AC' ' = 3/4 * 2' ' != -1' 1
 expect_quick 'AB' ' ≅ BC' '' 1
 expect_quick '|AB|^2' ' = |BC|²' '' 1
 expect_quick '|' 'A' '|^2 = 25' 0

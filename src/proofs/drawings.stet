@@ -324,6 +324,18 @@ pub proof fn turned_slope(first: Segment, m: Slope, second: Segment, n: Slope) {
   }
 }
 
+pub proof fn multiplied_slopes(first: Segment, second: Segment, value: Fraction) {
+  claim every drawing: Drawing {
+    if fact_holds(:product(first, second, value), drawing) {
+      relation_holds(:perpendicular, first, second, drawing) == is_quotient(value, -1, 1)
+    }
+  } by {
+    (u, v) = (drawing.along(first), drawing.along(second))
+    (above, below) = (value.numerator.value(), value.denominator.value())
+    euclid.zero_together(below, dot(u, v), u.x * v.x, above + below)
+  }
+}
+
 pub proof fn two_midpoints(first: Segment, p: Position, second: Segment, q: Position) {
   claim every drawing: Drawing {
     if fact_holds(:midpoint(first, p), drawing) and fact_holds(:midpoint(second, q), drawing) {

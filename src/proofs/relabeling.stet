@@ -80,6 +80,7 @@ proof fn same_meaning(statement: Statement, drawing: Drawing, relabeling: Relabe
 
   match statement.fact {
     :slope(segment, _)
+      | :not_vertical(segment)
       | :squared_length(segment, _)
       | :length(segment, _)
       | :rounded_length(segment, _)
@@ -94,7 +95,7 @@ proof fn same_meaning(statement: Statement, drawing: Drawing, relabeling: Relabe
       second,
       other,
     )
-    :total(first, second, _) | :shorter(first, second) => {
+    :total(first, second, _) | :product(first, second, _) | :shorter(first, second) => {
       same_values(image(drawing.family, relabeling, first), drawing, first, other)
     }
     :sum(first, second, _, third) | :add_up(first, second, third) => {
