@@ -1,3 +1,5 @@
+import codec
+import sha256
 import ./checking { as_it_is, givens }
 import ./read_points { read_figure }
 import ./rules { Rule }
@@ -136,4 +138,24 @@ test "the right reason or working stands beside each line of any naming" (sketch
     Exercise(figure, none).model_goals(),
     every_reading(figure.family()),
   )
+}
+
+// A rule that's added for students' sake could give a model proof another route. If this fails,
+// print the text before and after the change to see which.
+test "a model proof is the one that it always has been, for a figure of each kind" {
+  set_time_limit(120s)
+  var text = ""
+  for points in assorted {
+    figure = read_figure(points)
+    shapes = Shape.all.filter(shape => shape.is_kind_of(figure.family().shape))
+    goals =
+      shapes.map(shape => as_it_is(is_a(shape), figure)) + [as_it_is(parallel(:ab, :ac), figure)]
+    for goal in goals { text.add(proof_text(figure, model_proof(figure, [goal]))) }
+    for task in [goals, goals.reversed()] {
+      text.add(proof_text(figure, model_proof(figure, task)))
+    }
+  }
+
+  expect codec.hex(sha256.sha256(text))
+    == "38c7206d0ecc515c2ee99659f9af1d6037aa669628cd05a8758ce173e3abb54d"
 }
