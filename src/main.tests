@@ -958,3 +958,54 @@ test "a product of slopes may be compared with any number" with scenarios {
     expect before_model_proof(work) == CommandResult { exit_code: 1, stdout: marked }
   })
 }
+
+test "three lengths that add up show that points are collinear" with scenarios {
+  with_tool(() => {
+    work = """
+      A(0, 0) B(2, 1) C(6, 3)
+      Show that A, B and C are collinear.
+      AB = √5
+      BC = 2√5
+      AC^2 = 45
+      So A, B and C are collinear.
+      """
+    marked = """
+      A(0, 0) B(2, 1) C(6, 3)
+      Task: show that A, B and C are collinear.
+
+      3  right     AB = √5
+      4  right     BC = 2√5
+      5  right     AC^2 = 45
+      6  right     So A, B and C are collinear.
+
+      Marks: 4 out of 4. The conclusion is right, and the steps prove it.
+      """
+    expect before_model_proof(work) == CommandResult { exit_code: 0, stdout: marked }
+  })
+}
+
+test "two lengths stand in for the < between them" with scenarios {
+  with_tool(() => {
+    work = """
+      A(0, 0) B(4, 0) C(5, 4)
+      Show that ABC is scalene.
+      AB = 4
+      BC = √17
+      BC < AC
+      So ABC is scalene.
+      """
+    marked = """
+      A(0, 0) B(4, 0) C(5, 4)
+      Task: show that ABC is a scalene triangle.
+      Given: ABC is a triangle, as its points aren't in a row.
+
+      3  right     AB = 4
+      4  right     BC = √17
+      5  right     BC < AC
+      6  right     So ABC is scalene.
+
+      Marks: 4 out of 4. The conclusion is right, and the steps prove it.
+      """
+    expect before_model_proof(work) == CommandResult { exit_code: 0, stdout: marked }
+  })
+}
