@@ -1,23 +1,26 @@
 // The rules that compare worked-out values, as when two slopes of 3/4 make two lines parallel, and
 // that put equals for equals. None of them solves an equation for a value that nobody wrote.
 import ./figures { Family, Segment }
+import ./geometry { roots_add_up }
 import ./proofs/drawings
 import ./reasoning { Knowledge }
 import ./rules { Rule }
-import ./statements { Fact, Statement, order_of, related, shorter, sum }
+import ./statements { Fact, Statement, add_up, order_of, related, shorter, sum }
 
 pub spec fn name_no_shape(rules: [Rule]) -> Bool {
   every rule in rules { rule.then.fact is not :shape(_) }
 }
 
-// Whether it's known how two slopes compare, or two squared lengths.
+// Whether it's known how two slopes compare, or two squared lengths, and which of those is less.
 pub spec fn has_compared(knowledge: Knowledge, one: Fact, other: Fact) -> Bool {
   match (one, other) {
     (:slope(first, _), :slope(second, _)) => knowledge.decides(
       related(:parallel, first, second).fact
     ) and knowledge.decides(related(:perpendicular, first, second).fact)
-    (:squared_length(first, _), :squared_length(second, _)) =>
+    (:squared_length(first, m), :squared_length(second, n)) =>
       knowledge.decides(related(:same_length, first, second).fact)
+        and (m.value() >= n.value() or knowledge.has(shorter(first, second)))
+        and (n.value() >= m.value() or knowledge.has(shorter(second, first)))
     else => true
   }
 }
@@ -33,9 +36,18 @@ pub spec fn has_added(knowledge: Knowledge, one: Fact, other: Fact, total: Fact)
   }
 }
 
+// Whether it's known that the lengths themselves add up, if they do.
+pub spec fn has_added_roots(knowledge: Knowledge, one: Fact, other: Fact, total: Fact) -> Bool {
+  match (one, other, total) {
+    (:squared_length(first, a), :squared_length(second, b), :squared_length(third, c)) =>
+      not roots_add_up(a.value(), b.value(), c.value()) or knowledge.has(add_up(first, second, third))
+    else => true
+  }
+}
+
 pub spec fn has_weighed(knowledge: Knowledge, one: Fact, other: Fact, values: [Fact]) -> Bool {
   has_compared(knowledge, one, other)
-    and every total in values { has_added(knowledge, one, other, total) }
+    and every total in values { has_added(knowledge, one, other, total) and has_added_roots(knowledge, one, other, total) }
 }
 
 pub spec fn applies(knowledge: Knowledge, family: Family, rules: [Rule], values: [Fact]) -> Bool {

@@ -1,6 +1,6 @@
 // Works out all that follows from some statements. It's never shown the points, so nothing can
 // follow merely because it happens to be true of them.
-import ./arithmetic { has_added, has_compared, has_weighed, name_no_shape }
+import ./arithmetic { has_added, has_added_roots, has_compared, has_weighed, name_no_shape }
 import ./figures { Family }
 import ./meaning { entails, exact_ones_entail }
 import ./proofs/measured_sides { suffice }
@@ -75,7 +75,9 @@ pub spec fn Knowledge.has_weighed_values(self) -> Bool {
   every one: Fact, other: Fact {
     if one != other and @has(Statement { fact: one }) and @has(Statement { fact: other }) {
       has_compared(self, one, other) and every total: Fact {
-        if @has(Statement { fact: total }) { has_added(self, one, other, total) }
+        if @has(Statement { fact: total }) {
+          has_added(self, one, other, total) and has_added_roots(self, one, other, total)
+        }
       }
     }
   }
@@ -162,6 +164,8 @@ proof fn all_weighed(knowledge: Knowledge, values: [Fact]) {
 
   prove every one: Fact, other: Fact, total: Fact {
     has_added(knowledge, one, other, total) == has_added(knowledge, other, one, total)
+      and has_added_roots(knowledge, one, other, total)
+        == has_added_roots(knowledge, other, one, total)
   }
 
   prove every i in 0..values.size, j in 0..values.size {

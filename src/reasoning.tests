@@ -1,4 +1,4 @@
-import ./checking { Quantity, as_it_is, givens, is_true, measure }
+import ./checking { Quantity, as_it_is, givens, is_true, measure, measure_all }
 import ./figures { Figure, Segment }
 import ./read_conclusions { read_conclusion }
 import ./read_points { read_figure }
@@ -128,6 +128,36 @@ test "all that follows from true measurements is true" (sketch: Sketch, chosen: 
   for statement, _ in Textbook(figure.family()).deduce(premises).sources {
     expect is_true(statement, figure)
   }
+}
+
+test "three exact lengths prove a line that compares or adds them exactly when it's true" {
+  set_time_limit(120s)
+  figure = read_figure(each(assorted))
+  textbook = Textbook(figure.family())
+  segments = figure.family().segments()
+  forms: List<Text> = [
+    "x = y", "x != y", "x < y", "x > y", "x + y = z", "x^2 + y^2 < z^2", "x^2 + y^2 = z^2",
+    "x^2 + y^2 > z^2",
+  ]
+  var missed = List<Text>()
+  for x in segments {
+    for y in segments.filter(y => y != x) {
+      for z in segments.filter(z => z != x and z != y) {
+        knowledge = textbook.deduce(measure_all(:squared_length, [x, y, z], figure))
+        for form in forms {
+          line = form
+            .replace("x", figure.name_of(x))
+            .replace("y", figure.name_of(y))
+            .replace("z", figure.name_of(z))
+          stated = read_step(line, figure).stated catch _ { continue }
+          is_right = stated.all(statement => is_true(statement, figure))
+          if knowledge.has_all(stated) != is_right { missed.push(line) }
+        }
+      }
+    }
+  }
+
+  expect missed == []
 }
 
 // All that can truly be said of a quantity, short of denying a value, that names this segment.
