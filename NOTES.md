@@ -2,7 +2,6 @@
 
 ## Open questions
 - Should `new --from` take points that make something more special than was asked for, such as a square for `new rectangle`? The ticket doesn't say, so rule 5 stands: they're refused, and the message names what they make.
-- Should two values stand in for a `<`? `AB = 4`, `BC = 5` and `BC < AC` aren't enough for "scalene" without `AB < BC`, since values only show that two lengths differ.
 
 ## Rules that always hold
 1. A correct conclusion with insufficient reasons never earns full credit.

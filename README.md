@@ -72,6 +72,7 @@ Any line may begin with a number such as `1. ` or `1) `, and ², ≠, ≤, ≥, 
 **A length** is written `AB`, `|AB|`, `length AB` or `the length of AB`. A true line proves what its squared form does, and a proof may mix the two forms. Its square is `AB^2` or `|AB|^2`.
 - `<` or `>` between two lengths, or two squared lengths, proves that they differ and, in a triangle, that the angle opposite the shorter is acute. `AB < BC` and `BC < AC` together prove `AB < AC`.
 - `AB + BC = AC` is right exactly when B lies on segment AC, and proves that the three are collinear. Any other sum of lengths is unread, and so is a length that's compared with a squared length.
+- Two exact values prove what the true `<` between them does. Three prove what `AB + BC = AC` does, when two of the lengths add up exactly to the third. The values may be roots or squared lengths.
 - `AB = -5` is wrong, and `AB != -5` is right but proves nothing.
 - A wrong line is corrected in lengths, as in `In fact AB = 5 and AC = √80.`
 

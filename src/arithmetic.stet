@@ -2,6 +2,7 @@
 // that put equals for equals. None of them solves an equation for a value that nobody wrote.
 import ./figures { Family, Segment }
 import ./geometry { roots_add_up }
+import ./lengths { lengths_add_up }
 import ./proofs/drawings
 import ./reasoning { Knowledge }
 import ./rules { Rule }
@@ -17,10 +18,11 @@ pub spec fn has_compared(knowledge: Knowledge, one: Fact, other: Fact) -> Bool {
     (:slope(first, _), :slope(second, _)) => knowledge.decides(
       related(:parallel, first, second).fact
     ) and knowledge.decides(related(:perpendicular, first, second).fact)
-    (:squared_length(first, m), :squared_length(second, n)) =>
-      knowledge.decides(related(:same_length, first, second).fact)
-        and (m.value() >= n.value() or knowledge.has(shorter(first, second)))
-        and (n.value() >= m.value() or knowledge.has(shorter(second, first)))
+    (:squared_length(first, m), :squared_length(second, n)) => knowledge.decides(
+      related(:same_length, first, second).fact
+    )
+      and (m.value() >= n.value() or knowledge.has(shorter(first, second)))
+      and (n.value() >= m.value() or knowledge.has(shorter(second, first)))
     else => true
   }
 }
@@ -40,14 +42,16 @@ pub spec fn has_added(knowledge: Knowledge, one: Fact, other: Fact, total: Fact)
 pub spec fn has_added_roots(knowledge: Knowledge, one: Fact, other: Fact, total: Fact) -> Bool {
   match (one, other, total) {
     (:squared_length(first, a), :squared_length(second, b), :squared_length(third, c)) =>
-      not roots_add_up(a.value(), b.value(), c.value()) or knowledge.has(add_up(first, second, third))
+      not roots_add_up(a.value(), b.value(), c.value())
+        or knowledge.has(add_up(first, second, third))
     else => true
   }
 }
 
 pub spec fn has_weighed(knowledge: Knowledge, one: Fact, other: Fact, values: [Fact]) -> Bool {
-  has_compared(knowledge, one, other)
-    and every total in values { has_added(knowledge, one, other, total) and has_added_roots(knowledge, one, other, total) }
+  has_compared(knowledge, one, other) and every total in values {
+    has_added(knowledge, one, other, total) and has_added_roots(knowledge, one, other, total)
+  }
 }
 
 pub spec fn applies(knowledge: Knowledge, family: Family, rules: [Rule], values: [Fact]) -> Bool {
@@ -125,6 +129,7 @@ fn weighing(family: Family, one: Fact, other: Fact, values: [Fact]) -> List<Rule
     }
 
     if adding(family, one, other, total) is some(rule) { rules.push(rule) }
+    if adding_roots(family, one, other, total) is some(rule) { rules.push(rule) }
   }
 
   rules
@@ -183,7 +188,11 @@ fn comparing(family: Family, one: Fact, other: Fact) -> List<Rule> {
         in_order(first, "{m}", "isn't", second, "{n}")
       }
 
-      [Rule(family, reason, given, related(:same_length, first, second).only_if(are_equal))]
+      equality =
+        Rule(family, reason, given, related(:same_length, first, second).only_if(are_equal))
+      if are_equal { return [equality] }
+      ordered = if m.compare(n) < 0 { shorter(first, second) } else { shorter(second, first) }
+      [equality, Rule(family, "the shorter length has the smaller square", given, ordered)]
     }
     (:midpoint(first, p), :midpoint(second, q)) => {
       proof drawings.two_midpoints(first, p, second, q)
@@ -237,6 +246,25 @@ fn adding(family: Family, one: Fact, other: Fact, total: Fact) -> Rule? {
   given = [one, other, total].map(fact => Statement { fact })
   added = in_order(first, "{a}", "+", second, "{b}")
   Rule(family, "{added} {order.symbol} {c}", given, sum(first, second, order, third))
+}
+
+fn adding_roots(family: Family, one: Fact, other: Fact, total: Fact) -> Rule? {
+  claim if result is some(rule) { rule.then.fact is not :shape(_) }
+  claim every knowledge: Knowledge {
+    if result is some(rule) {
+      not applies(knowledge, family, [rule], [one, other, total])
+        or has_added_roots(knowledge, one, other, total)
+    } else {
+      has_added_roots(knowledge, one, other, total)
+    }
+  }
+
+  :squared_length(first, a) = one else return none
+  :squared_length(second, b) = other else return none
+  :squared_length(third, c) = total else return none
+  if not lengths_add_up(a, b, c) { return none }
+  given = [one, other, total].map(fact => Statement { fact })
+  Rule(family, "two of the lengths add up to the third", given, add_up(first, second, third))
 }
 
 fn weighing_total(family: Family, total: Fact, length: Fact) -> Rule? {

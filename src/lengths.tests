@@ -138,6 +138,20 @@ test "two lengths add up to a third just when the point is on the segment, and t
   }
 }
 
+test "values stand in for a sum or a < only if they're exact" {
+  row = "show A, B and C are collinear; so A, B and C are collinear"
+  expect marks_for("0,0 3,4 9,12; {row}; AB = 5; BC = 10; AC = 15") == 4
+  expect marks_for("3,4 0,0 9,12; {row}; AB = 5; BC^2 = 225; AC = √100") == 4
+  expect marks_for("0,0 3,4 6,8; {row}; AB ≅ BC; BC = 5; AC = 10") == 4
+  expect marks_for("0,0 3,4 9,12; {row}; AB = 5; BC = 10; 5 + 10 = 15") == 2
+  expect marks_for("0,0 3,4 9,12; {row}; AB = 5; BC = 10; AC ≈ 15.0") == 2
+  expect marks_for("0,0 3,4 9,12 0,9; so not a quadrilateral; AB = 5; BC = 10; AC = 15") == 4
+
+  scalene = "0,0 4,0 5,4; show scalene; BC < AC; so scalene; AB = 4"
+  expect marks_for("{scalene}; BC = √17") == 4
+  expect marks_for("{scalene}; BC ≈ 4.12; 4 < 4.12") == 2
+}
+
 test "denying a negative length doesn't deny its square" {
   work = "0,0 4,0 4,3 0,3; show not a rhombus; AB = 4; so not a rhombus"
   expect marks_for("{work}; BC != 4") == 4
