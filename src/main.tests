@@ -1009,3 +1009,29 @@ test "two lengths stand in for the < between them" with scenarios {
     expect before_model_proof(work) == CommandResult { exit_code: 0, stdout: marked }
   })
 }
+
+test "Pythagoras' converse holds between a side and a diagonal" with scenarios {
+  with_tool(() => {
+    work = """
+      A(0, 0) B(5, 0) C(4, 2) D(-1, 2)
+      Show that ABCD is a parallelogram.
+      AC^2 + BC^2 = AB^2
+      AC^2 + DA^2 = CD^2
+      AB || CD
+      So ABCD is a parallelogram.
+      """
+    marked = """
+      A(0, 0) B(5, 0) C(4, 2) D(-1, 2)
+      Task: show that ABCD is a parallelogram.
+      Given: ABCD is a quadrilateral, as no sides cross and no three points are in a row.
+
+      3  right     AC^2 + BC^2 = AB^2
+      4  right     AC^2 + DA^2 = CD^2
+      5  right     AB || CD
+      6  right     So ABCD is a parallelogram.
+
+      Marks: 4 out of 4. The conclusion is right, and the steps prove it.
+      """
+    expect before_model_proof(work) == CommandResult { exit_code: 0, stdout: marked }
+  })
+}

@@ -80,6 +80,11 @@ test "Pythagoras' theorem may be checked with a side that's been shown to be as 
   expect grade_of("0,0 2,1 -1,2; AB^2 = AC^2; AB^2 + AB^2 = BC^2; so right isosceles") == :full
 }
 
+test "an angle between a side and a diagonal is acute if it's opposite a side that's no longer" {
+  (points, step) = each(("0,0 3,0 4,2 -1,2", "AB < AC"), ("0,0 20,0 16,12 -9,12", "AB = AC"))
+  expect grade_of("{points}; show trapezoid; AB || CD; AC ⊥ DA; {step}; so trapezoid") == :full
+}
+
 test "the conclusion may come first" {
   expect grade_of("{rhombus}; ABCD is a rhombus; {equal_sides}") == :full
 }
