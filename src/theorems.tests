@@ -1,7 +1,9 @@
 import ./checking { is_true }
+import ./figures { Vertex, segment_between }
 import ./read_points { read_figure }
+import ./reasoning { Textbook }
 import ./samples { each_small_figure }
-import ./wording { worded }
+import ./wording { all_worded, worded }
 
 test "no figure on small paper breaks a rule, and each rule has a figure to try it on" {
   set_time_limit(120s)
@@ -21,6 +23,46 @@ test "no figure on small paper breaks a rule, and each rule has a figure to try 
   })
 
   expect all_rules.all(rule => used.has(rule.reason))
+}
+
+// Each way to put the letters of four points in order, whether or not it goes round the outline.
+fn letterings() -> List<List<Vertex>> {
+  var orders: List<List<Vertex>> = [[]]
+  for _ in Vertex.all {
+    orders = orders.flat_map(
+      placed => Vertex.all.filter(next => not placed.has(next)).map(next => copy placed + [next])
+    )
+  }
+
+  orders
+}
+
+fn relettered(statement: Statement, order: [Vertex]) -> Statement {
+  statement.moved(segment => {
+    segment_between(order[Int(segment.from)], order[Int(segment.to)]) else panic("its ends differ")
+  })
+}
+
+// Only a shape's name says which segments are sides and which are diagonals.
+test "a theorem that names no shape is accepted whichever corners it's applied to" {
+  set_time_limit(120s)
+  textbook = Textbook(:quadrilaterals)
+  figure = read_figure("0,0 1,0 1,1 0,1")
+  var tried = Set<(List<Statement>, Statement)>(), refused = Map<Text, Text>()
+  for rule in textbook.rules {
+    if (copy rule.given + [rule.then]).any(used => used.fact is :shape(_)) { continue }
+    for order in letterings() {
+      given = rule.given.map(needed => relettered(needed, order))
+      then = relettered(rule.then, order)
+      if tried.has((given, then)) { continue }
+      tried.add((given, then))
+      if not textbook.deduce(given).has(then) {
+        refused[rule.reason] = "{all_worded(given, figure)}, so {worded(then, figure)}"
+      }
+    }
+  }
+
+  expect refused.entry_list() == []
 }
 
 // Each theorem's words, above what it's proved to say in the first place where they're used.
