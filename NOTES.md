@@ -25,6 +25,7 @@
 - A student may assume that the outline is a triangle or a quadrilateral, once the program has checked that no sides cross and no three points are in a row.
 - A true comparison counts without its values, as in `slope AB = slope CD`.
 - A student may use any theorem in src/theorems/reviewed.txt unstated, even one that a class may not have met. A sound argument that needs another is marked as unproved.
+- The theorems that name no shape hold on a crossed outline too. They include those on right triangles with one hypotenuse and on a perpendicular bisector.
 - The marker doesn't work out a length that the student didn't. `AB ⊥ AC`, `AB^2 = 16` and `BC^2 = 25` aren't enough for "scalene" without `AC^2 = 9`.
 - A true step earns its mark even if it's no help, so `AB || BA` with the conclusion gets 2 of 4.
 - A student who names a figure needn't rule out the more special kinds, unless the exercise asks, as in `show parallelogram, not rectangle`. The model proof does rule them out.

@@ -89,7 +89,7 @@ Any line may begin with a number such as `1. ` or `1) `, and ², ≠, ≤, ≥, 
 | 2 | enough true steps without the conclusion, or the conclusion with too few |
 | 1 | the conclusion alone, or only some true step |
 
-Steps are enough when the usual textbook theorems lead from them to the conclusion. The student needn't cite those, which are listed in src/theorems/reviewed.txt. Values are compared, and equal lengths or slopes may stand in for each other. A valid argument that needs some other theorem, or an equation to be solved, is marked as unproved.
+Steps are enough when the usual textbook theorems lead from them to the conclusion. The student needn't cite those, which are listed in src/theorems/reviewed.txt. One that needs no particular shape holds of the corners in any order. So Pythagoras' theorem, its converse and the two theorems that make an angle acute hold at every angle of any three corners, even between a side and a diagonal. Values are compared, and equal lengths or slopes may stand in for each other. A valid argument that needs some other theorem, or an equation to be solved, is marked as unproved.
 
 ## What's proved
 These are proved for all whole-number points, against the definitions in src/geometry.stet and src/meaning.stet. They're about what a line says once it's been read, and before it's printed. They cover the runs that finish: that every run does is only tested.
@@ -100,7 +100,7 @@ These are proved for all whole-number points, against the definitions in src/geo
 - A step never names a shape, so naming one is never a reason.
 - Work gets 3 or 4 only if it also answers the task: it has a conclusion, none is false, and together they imply what was asked.
 - Work gets 2 only if its reasons leave no counterexample or it answers the task. It gets 4 exactly when it has at least 3 and every line is right.
-- Work does get 4 if every line is true, the theorems lead from the steps to each conclusion, and the conclusions state what was asked. That covers a theorem only where the program applies it, which isn't everywhere that it fits. In a quadrilateral, Pythagoras' theorem, its converse and `<` aren't applied to the angle between a side and a diagonal. Work that leaves values to be compared, or one length to stand in for an equal one in a sum or a `<`, is only tested.
+- Work does get 4 if every line is true, the theorems lead from the steps to each conclusion, and the conclusions state what was asked. That covers a theorem only where the program applies it, and which corners it's applied to is only tested. Work that leaves values to be compared, or one length to stand in for an equal one in a sum or a `<`, is only tested.
 - A step that could be read is marked right exactly when it's true. A line is marked wrong only if something in it is false, and unproved only if it's true.
 - A chain such as `AB^2 + BC^2 = AC^2 = 25` is taken to say just what its links say, once its parts have been read. In a chain of lengths, two jobs are only tested: squaring each number so that it can be compared, and picking up the link after `≈`.
 - `AB + BC = AC` is true exactly when B lies on segment AC. A rounded value is true exactly when the length is within half a unit in its last place, and no two with as many places are both true.
@@ -135,6 +135,7 @@ These are proved for all whole-number points, against the definitions in src/geo
 
   Beyond those, some sound arguments are marked as unproved. One is that `AB ⊥ BC`, `AB^2 != BC^2` and `AC^2 = BD^2` rule out a kite. Another is that `AB ⊥ AC`, `AB^2 = 16` and `BC^2 = 25` make a triangle scalene.
 - That conclusions which imply the task answer it, for any five or fewer, and that work which falls short gets its 1 or 2 marks.
+- That each theorem which names no shape is accepted under all 24 letterings of four points.
 - That the theorems also hold of points that aren't whole numbers.
 - That a hint has nothing to spare, and that true work which follows it gets full marks.
 - That fractions are in lowest terms.

@@ -85,6 +85,15 @@ test "an angle between a side and a diagonal is acute if it's opposite a side th
   expect grade_of("{points}; show trapezoid; AB || CD; AC ⊥ DA; {step}; so trapezoid") == :full
 }
 
+test "a theorem about lengths and right angles holds of any corners, even of a crossed outline" {
+  work = each(
+    "0,0 4,0 0,3 4,3; AB^2 + AC^2 = BC^2; AB^2 + BD^2 = DA^2; so not a quadrilateral",
+    "0,0 5,0 4,2 1,2; AC ⊥ BC; BD ⊥ DA; BC = DA; AB != CD; so isosceles trapezoid",
+    "0,0 2,4 -2,4 0,2; show not a parallelogram; AB = AC; BD = CD; so not a parallelogram",
+  )
+  expect grade_of(work) == :full
+}
+
 test "the conclusion may come first" {
   expect grade_of("{rhombus}; ABCD is a rhombus; {equal_sides}") == :full
 }

@@ -6,7 +6,7 @@ import ./fractions { Position, Slope }
 import ./geometry { Pair, area, cross, dot, quadrilateral_is, triangle_is }
 import ./meaning { Drawing, all_hold, entails, fact_holds, holds, relation_holds }
 import ./shapes { Shape }
-import ./statements { Relation, Statement, are_exact }
+import ./statements { Relation, Statement, are_exact, are_measurements }
 
 // In any figure of this family where all that's `given` is true, `then` is true too.
 pub type Rule {
@@ -50,8 +50,28 @@ fn Rule.contrapositive(self, at: Size) -> Rule {
   Rule(@family, @reason, given, @given[at].denied())
 }
 
+// Returns the rule under each lettering that keeps it true. Only a shape's name tells a side from a
+// diagonal, so a rule that names none holds of the corners in any order.
+pub fn Rule.in_every_lettering(self) -> List<Rule> {
+  var rules = @from_each_corner()
+  if @family is :triangles { return rules }
+
+  // There are two other outlines through the same four points.
+  for start in [self, @relabeled(:turn)] {
+    if start.names_no_shape() { rules.append(start.relabeled(:swap).from_each_corner()) }
+  }
+
+  rules
+}
+
+fn Rule.names_no_shape(self) -> Bool {
+  claim result == (are_measurements(@given) and @then.fact is not :shape(_))
+
+  @then.fact is not :shape(_) and @given.all(needed => needed.fact is not :shape(_))
+}
+
 // Returns the rule as it reads from each corner, going round either way.
-pub fn Rule.from_each_corner(self) -> List<Rule> {
+fn Rule.from_each_corner(self) -> List<Rule> {
   var rules = List<Rule>(), turned = self
   for _ in @family.vertices {
     rules.push(turned)
@@ -62,11 +82,13 @@ pub fn Rule.from_each_corner(self) -> List<Rule> {
   rules
 }
 
-// Ways to letter the same outline. A turn moves each letter on to the next corner, and a flip
-// exchanges A and C.
-type Relabeling = turn | flip
+// Ways to letter the same points. A turn moves each letter on to the next corner, and a flip
+// exchanges A and C. A swap exchanges A and B, which makes another outline.
+type Relabeling = turn | flip | swap
 
 fn Rule.relabeled(self, relabeling: Relabeling) -> Rule {
+  proved require relabeling is not :swap or @names_no_shape()
+
   given = @given.map(statement => relabeled(statement, @family, relabeling))
   then = relabeled(@then, @family, relabeling)
   prove every drawing: Drawing {
@@ -90,6 +112,7 @@ fn image(family: Family, relabeling: Relabeling, segment: Segment) -> Segment {
   images: [Segment; 6] = match (family, relabeling) {
     // These are the images of ab, bc, cd, da, ac and bd.
     (_, :flip) => [:bc, :ab, :da, :cd, :ac, :bd]
+    (_, :swap) => [:ab, :ac, :cd, :bd, :bc, :da]
     (:triangles, :turn) => [:bc, :ac, :da, :bd, :ab, :cd]
     (:quadrilaterals, :turn) => [:bc, :cd, :da, :ab, :bd, :ac]
   }

@@ -1,5 +1,5 @@
 // The textbook's theorems, which are the only reasons that an argument may rest on. Each is written
-// once, for one lettering, and `rules_of` has it from every corner and in the contrapositive.
+// once, for one lettering, and `rules_of` has it in every lettering and in the contrapositive.
 part theorems/triangles, theorems/quadrilaterals
 
 import ./figures { Family, Segment }
@@ -28,7 +28,7 @@ pub fn every_reading(family: Family) -> List<Rule> {
     :quadrilaterals => about_quadrilaterals()
   }
 
-  lettered = (particular + about_corners(family)).flat_map(rule => rule.from_each_corner())
+  lettered = (particular + about_corners(family)).flat_map(rule => rule.in_every_lettering())
   forward =
     lettered + about_special_cases(family) + about_segments(family) + about_what_is_left(family)
   forward.flat_map(rule => rule.with_contrapositives()) + about_lengths(family)
@@ -43,8 +43,7 @@ fn about_added_lengths(family: Family) -> List<Rule> {
   proof drawings.lengths_that_add_up()
 
   reason = "three points are in a row if two of their distances add up to the third"
-  Rule(family, reason, [add_up(:ab, :bc, :ac)], parallel(:ab, :bc)).from_each_corner()
-    + Rule(family, reason, [add_up(:ab, :ac, :bc)], parallel(:ab, :bc)).from_each_corner()
+  Rule(family, reason, [add_up(:ab, :bc, :ac)], parallel(:ab, :bc)).in_every_lettering()
 }
 
 fn about_shorter_lengths(family: Family) -> List<Rule> {
@@ -55,7 +54,7 @@ fn about_shorter_lengths(family: Family) -> List<Rule> {
     "in a triangle, the angle opposite the shorter of two sides is acute",
     [shorter(:ac, :ab)],
     sum(:ab, :bc, :greater, :ac),
-  ).from_each_corner()
+  ).in_every_lettering()
   for first in family.segments() {
     for second in family.segments().filter(second => second != first) {
       differ = same_length(first, second).denied()
@@ -112,13 +111,12 @@ fn covers(earlier: Rule, rule: Rule) -> Bool {
 fn about_corners(family: Family) -> List<Rule> {
   proof drawings.corners()
 
-  outline = is_a(family.shape)
   right_sum = sum(:ab, :bc, :equal, :ac)
   [
     Rule(
       family,
       "no three corners of {family.shape.with_article()} are in a row",
-      [outline],
+      [is_a(family.shape)],
       parallel(:ab, :bc).denied(),
     ),
     Rule(
@@ -133,12 +131,7 @@ fn about_corners(family: Family) -> List<Rule> {
       [parallel(:ab, :bc)],
       parallel(:ab, :ac),
     ),
-    Rule(
-      family,
-      "the converse of Pythagoras' theorem",
-      [outline, right_sum],
-      perpendicular(:ab, :bc),
-    ),
+    Rule(family, "the converse of Pythagoras' theorem", [right_sum], perpendicular(:ab, :bc)),
     Rule(family, "Pythagoras' theorem", [perpendicular(:ab, :bc)], right_sum),
     Rule(family, "what is less isn't equal", [sum(:ab, :bc, :less, :ac)], right_sum.denied()),
     Rule(family, "what is greater isn't equal", [sum(:ab, :bc, :greater, :ac)], right_sum.denied()),

@@ -60,12 +60,9 @@ pub proof fn adding_up_is_lying_between(
 
 pub proof fn lengths_that_add_up() {
   claim every drawing: Drawing {
-    if fact_holds(:add_up(:ab, :bc, :ac), drawing) or fact_holds(:add_up(:ab, :ac, :bc), drawing) {
-      area(drawing.a, drawing.b, drawing.c) == 0
-    }
+    if fact_holds(:add_up(:ab, :bc, :ac), drawing) { area(drawing.a, drawing.b, drawing.c) == 0 }
   } by {
     euclid.segment_addition(drawing.a, drawing.b, drawing.c)
-    euclid.segment_addition(drawing.b, drawing.a, drawing.c)
   }
 }
 

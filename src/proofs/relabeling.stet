@@ -1,4 +1,5 @@
-// Lettering the same outline another way changes nothing that can be said about it.
+// Lettering the same outline another way changes nothing that can be said about it. Joining the
+// same points in another order changes only which shape they make.
 part of rules
 
 // The same points, with the letters moved.
@@ -6,6 +7,7 @@ spec fn redrawn(drawing: Drawing, relabeling: Relabeling) -> Drawing {
   Drawing { family, a, b, c, d } = drawing
   match (family, relabeling) {
     (_, :flip) => Drawing { family, a: c, b, c: a, d }
+    (_, :swap) => Drawing { family, a: b, b: a, c, d }
     (:triangles, :turn) => Drawing { family, a: b, b: c, c: a, d }
     (:quadrilaterals, :turn) => Drawing { family, a: b, b: c, c: d, d: a }
   }
@@ -70,6 +72,7 @@ proof fn same_quadrilateral(shape: Shape, a: Pair, b: Pair, c: Pair, d: Pair) {
 }
 
 proof fn same_meaning(statement: Statement, drawing: Drawing, relabeling: Relabeling) {
+  require relabeling is not :swap or statement.fact is not :shape(_)
   claim holds(relabeled(statement, drawing.family, relabeling), drawing)
     == holds(statement, redrawn(drawing, relabeling))
 

@@ -239,7 +239,7 @@ fn about_kites() -> List<Rule> {
     of_quadrilaterals("a kite's diagonals are perpendicular", [kite], perpendicular(:ac, :bd)),
     of_quadrilaterals(
       "two points each equidistant from a segment's ends lie on its perpendicular bisector",
-      [quadrilateral, one_pair, other_pair],
+      [one_pair, other_pair],
       perpendicular(:ac, :bd),
     ),
     of_quadrilaterals(

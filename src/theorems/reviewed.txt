@@ -54,7 +54,7 @@ lines through one point with one slope are one line
 lines through one point with one slope are one line
     slope AB = slope BC => slope AB = slope AC
 the converse of Pythagoras' theorem
-    ABC is a triangle; AB^2 + BC^2 = AC^2 => AB is perpendicular to BC
+    AB^2 + BC^2 = AC^2 => AB is perpendicular to BC
 Pythagoras' theorem
     AB is perpendicular to BC => AB^2 + BC^2 = AC^2
 what is less isn't equal
@@ -227,7 +227,7 @@ a kite has no parallel sides
 a kite's diagonals are perpendicular
     ABCD is a kite => AC is perpendicular to BD
 two points each equidistant from a segment's ends lie on its perpendicular bisector
-    ABCD is a quadrilateral; AB^2 = BC^2; CD^2 = DA^2 => AC is perpendicular to BD
+    AB^2 = BC^2; CD^2 = DA^2 => AC is perpendicular to BD
 a point on a segment's perpendicular bisector is equidistant from its ends
     AB^2 = BC^2; AC is perpendicular to BD => CD^2 = DA^2
 if the diagonals are equal and so are two opposite sides, the other two are parallel
@@ -261,7 +261,7 @@ lines through one point with one slope are one line
 lines through one point with one slope are one line
     slope AB = slope BC => slope AB = slope AC
 the converse of Pythagoras' theorem
-    ABCD is a quadrilateral; AB^2 + BC^2 = AC^2 => AB is perpendicular to BC
+    AB^2 + BC^2 = AC^2 => AB is perpendicular to BC
 Pythagoras' theorem
     AB is perpendicular to BC => AB^2 + BC^2 = AC^2
 what is less isn't equal
