@@ -1,7 +1,7 @@
 # Notes
 
 ## Open questions
-- Should `new --from` take points that make something more special than was asked for, such as a square for `new rectangle`? The ticket doesn't say, so rule 5 stands: they're refused, and the message names what they make.
+- Should `<` and `>` compare a product of slopes with a number, as in `slope AB * slope BC > 0`? The ticket only says what `=` and `!=` prove, so those stay unread.
 
 ## Rules that always hold
 1. A correct conclusion with insufficient reasons never earns full credit.
@@ -24,14 +24,14 @@
 - A parallelogram isn't a trapezoid, and a rhombus isn't a kite. So a trapezoid's proof has to show that one pair of sides isn't parallel, and a kite's that its sides aren't all equal. A kite may be concave.
 - A student may assume that the outline is a triangle or a quadrilateral, once the program has checked that no sides cross and no three points are in a row.
 - A true comparison counts without its values, as in `slope AB = slope CD`.
-- A student may use any theorem in src/theorems/reviewed.txt unstated, even one that a class may not have met. A sound argument that needs another is marked as unproved.
+- A student may use any theorem in src/theorems/reviewed.txt unstated, even one that a class may not have met. A sound argument that needs another is marked as unproved, as are some proofs by contradiction.
 - The theorems that name no shape hold on a crossed outline too. They include those on right triangles with one hypotenuse and on a perpendicular bisector.
 - The marker doesn't work out a length that the student didn't. `AB ⊥ AC`, `AB^2 = 16` and `BC^2 = 25` aren't enough for "scalene" without `AC^2 = 9`.
 - A true step earns its mark even if it's no help, so `AB || BA` with the conclusion gets 2 of 4.
 - A student who names a figure needn't rule out the more special kinds, unless the exercise asks, as in `show parallelogram, not rectangle`. The model proof does rule them out.
 - A step that's partly false, such as a chain with one wrong link, counts for nothing.
 - A decimal means exactly what it says, so 0.333 isn't 1/3.
-- Two vertical segments have equal slopes. A product of slopes is wrong if either segment is vertical. Only one that's compared with -1 alone also proves that neither is. `<` and `>` don't compare a product.
+- Two vertical segments have equal slopes. A product of slopes is wrong if either segment is vertical. Only one that's compared with -1 alone also proves that neither is.
 - An amount over 0 only stands for undefined if that's the whole piece of working, so `1 + 5/0` and `-(5/0)` aren't read. If such working is wrong, its remark says that it "comes to undefined".
 - Toward the limit on working, each `+`, `-`, `*`, `/`, `^2`, `√`, `sqrt`, `(` and `)` counts as one, so `4√5` has one and `4 * sqrt(5)` has four. Each coordinate of a midpoint is a piece of its own.
 - In working, a `-` may lead a number, but a `+` may not. A number in brackets counts as working, and `6/-1.5` as a plain fraction.
@@ -45,7 +45,7 @@
 - `√` covers only the whole number or decimal after it, so `√9/4` is unread. So are `-√5`, `√5 * 2`, `(√5)`, `sqrt(5)^2` and `((√5))^2`. `(√(3^2 + 4^2))^2` has a square inside a square.
 - `AB ≈ -5` is wrong, and `AB ≈ 9/2` is unread.
 - "Write ≈ before a rounded value" is for a whole number or decimal after `=` or `is`, anywhere in a length's chain.
-- A correction names two compared or added lengths in the order AB, BC, CD, DA, AC, BD, however they were written. A wrong `AB^2 < BC^2` is corrected in squared lengths.
+- A correction names two compared or added lengths in the order AB, BC, CD, DA, AC, BD, however they were written. But a sum that's compared with a number is corrected in the order written. A wrong `AB^2 < BC^2` is corrected in squared lengths.
 - A conclusion such as "not an acute, isosceles triangle" isn't read, since the "not" may cover both. It needs a second "not", a "but" or an "and is". So does a list with a comma, such as "not a kite, a rhombus or a square".
 - A conclusion names its figure once, so "a rhombus but it's not a square" isn't read. Nor is "the figure ABCD".
 - "Not … or" and "neither … nor" may deny more than two shapes, and each name is read by itself. "Not a kite or not a square" isn't read.

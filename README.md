@@ -91,18 +91,27 @@ Any line may begin with a number such as `1. ` or `1) `, and ², ≠, ≤, ≥, 
 
 Steps are enough when the usual textbook theorems lead from them to the conclusion. The student needn't cite those, which are listed in src/theorems/reviewed.txt. One that needs no particular shape holds of the corners in any order. So Pythagoras' theorem, its converse and the two theorems that make an angle acute hold at every angle of any three corners, even between a side and a diagonal. Values are compared, and equal lengths or slopes may stand in for each other. A valid argument that needs some other theorem, or an equation to be solved, is marked as unproved.
 
+## Limits
+- Some sound proofs by contradiction are unproved, even from listed theorems. For example, `AB` not parallel to `CD`, with no right angle at B or C, isn't accepted for "not a right trapezoid".
+- A line above the task hides it. After `Name: Sam`, the task is taken as the student's work, and the sheet is marked as if nothing were asked.
+- `Proof:`, `QED`, units such as `5 units`, "because" and `AB is BC is CD` are unread.
+
+A `#` makes a name or a heading into a remark.
+
 ## What's proved
 These are proved for all whole-number points, against the definitions in src/geometry.stet and src/meaning.stet. They're about what a line says once it's been read, and before it's printed. They cover the runs that finish: that every run does is only tested.
 
 **Marks**
 - Work gets 3 or 4 marks only if its reasons leave no counterexample. Any points that bear out the true steps have the shape that was asked for, provided that they make a real triangle or quadrilateral when the exercise's own do. The same goes for any conclusion that's marked right.
-- Rounded values prove nothing: those points needn't fit them, only the exact parts of the true steps.
+- Rounded values prove nothing: those points needn't fit them, only the exact parts of the true steps. Nor does a line of arithmetic, which rules out no points.
 - A step never names a shape, so naming one is never a reason.
 - Work gets 3 or 4 only if it also answers the task: it has a conclusion, none is false, and together they imply what was asked.
 - Work gets 2 only if its reasons leave no counterexample or it answers the task. It gets 4 exactly when it has at least 3 and every line is right.
 - Work does get 4 if every line is true, the theorems lead from the steps to each conclusion, and the conclusions state what was asked. That covers a theorem only where the program applies it, and which corners it's applied to is only tested. Work that leaves values to be compared, or one length to stand in for an equal one in a sum or a `<`, is only tested.
 - A step that could be read is marked right exactly when it's true. A line is marked wrong only if something in it is false, and unproved only if it's true.
-- A chain such as `AB^2 + BC^2 = AC^2 = 25` is taken to say just what its links say, once its parts have been read. In a chain of lengths, two jobs are only tested: squaring each number so that it can be compared, and picking up the link after `≈`.
+- A line of arithmetic is marked right exactly when every link is true, and otherwise its remark is about a false one. That it's the first, and that adding a true line never changes the marks, are only tested.
+- Two exact lengths give any true `<` between them, and three give any true sum of two that makes the third.
+- A chain such as `AB^2 + BC^2 = AC^2 = 25` is taken to say just what its links say, once its parts have been read. In a chain of lengths, two jobs are only tested: squaring each number so that it can be compared, and picking up the link after `≈`. So is picking up the `!= -1` that ends a product's chain.
 - `AB + BC = AC` is true exactly when B lies on segment AC. A rounded value is true exactly when the length is within half a unit in its last place, and no two with as many places are both true.
 - Adding, negating, multiplying and inverting fractions are exact. Putting them together as a student's working or root says is only tested.
 
@@ -124,6 +133,7 @@ These are proved for all whole-number points, against the definitions in src/geo
 - Reading text: points, numbers, terms and signs, lines such as `AB is parallel to CD` or `AB + BC = AC`, conclusions and the task, and which of those a line is. Generated spellings of steps are read from a sheet as they were meant, and in a sample of each form of line, no added word is skipped.
 - That a line with working, or in an everyday wording, is read just as its plain form is. Generated working is compared with plain arithmetic in each place where a step has a number. The value after "Your working comes to" is tested on examples.
 - That a line about lengths is read just as its squared form is. Its ticks, with roots and rounding, are compared with the school formula on generated figures. How a length is printed, and the advice on `≈`, are tested on examples.
+- That a product of slopes proves as much as is said above, and no more. It's compared with its plain form on generated figures.
 - That very long or deeply bracketed working doesn't crash the marker or make it hang. A fraction's time does grow with the square of its digits, to several seconds for a million of them, or four times that if it's squared or multiplies a root.
 - Printing text. Each statement reads back as itself, so a printed model proof earns full marks too. The working or reason beside each line is compared with plain arithmetic, and each theorem's English with a list that was read against it.
 - For `--from`: which free letter the fourth corner gets, the reason that's given for a refusal, and that the points are printed on the sheet as they were given. A sample of seeds is checked to make the sheets that they always have.

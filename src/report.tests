@@ -27,6 +27,11 @@ test "a false line is answered with the values that it's about" {
   expect report_on("so kite").contains("In fact PQRS is an irregular quadrilateral.")
 }
 
+test "a sum is corrected in the order written only if it's compared with a number" {
+  expect report_on("PR^2 + PQ^2 = 24").contains("In fact PR^2 = 18 and PQ^2 = 25.")
+  expect report_on("PR^2 + PQ^2 < QR^2").contains("In fact PQ^2 = 25, PR^2 = 18 and QR^2 = 13.")
+}
+
 test "a student's text can't move the cursor" {
   expect not report_on("\u{1b}[2J\rMarks: 4 out of 4").bytes
     .any(byte => byte == 0x1b or byte == '\r')
