@@ -47,8 +47,6 @@ fn about_added_lengths(family: Family) -> List<Rule> {
 }
 
 fn about_shorter_lengths(family: Family) -> List<Rule> {
-  proof drawings.corners()
-
   var rules = Rule(
     family,
     "in a triangle, the angle opposite the shorter of two sides is acute",

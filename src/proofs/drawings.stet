@@ -316,7 +316,6 @@ pub proof fn turned_slope(first: Segment, m: Slope, second: Segment, n: Slope) {
     }
   } by {
     (u, v) = (drawing.along(first), drawing.along(second))
-    prove dot(m.exact(), n.exact()) == 0
     euclid.parallels_agree(u, m.exact(), v)
   }
 }
