@@ -1,8 +1,5 @@
 # Notes
 
-## Open questions
-- Should `<` and `>` compare a product of slopes with a number, as in `slope AB * slope BC > 0`? The ticket only says what `=` and `!=` prove, so those stay unread.
-
 ## Rules that always hold
 1. A correct conclusion with insufficient reasons never earns full credit.
 2. A step, with or without working, is ticked exactly when every link in it is true, however large the points or near the miss. Nothing is rounded except at `≈`. A false step is never used as a reason.
@@ -32,6 +29,7 @@
 - A step that's partly false, such as a chain with one wrong link, counts for nothing.
 - A decimal means exactly what it says, so 0.333 isn't 1/3.
 - Two vertical segments have equal slopes. A product of slopes is wrong if either segment is vertical. Only one that's compared with -1 alone also proves that neither is.
+- `<` and `>` don't compare a product of slopes with a number, so `slope AB * slope BC > 0` is unread.
 - An amount over 0 only stands for undefined if that's the whole piece of working, so `1 + 5/0` and `-(5/0)` aren't read. If such working is wrong, its remark says that it "comes to undefined".
 - Toward the limit on working, each `+`, `-`, `*`, `/`, `^2`, `√`, `sqrt`, `(` and `)` counts as one, so `4√5` has one and `4 * sqrt(5)` has four. Each coordinate of a midpoint is a piece of its own.
 - In working, a `-` may lead a number, but a `+` may not. A number in brackets counts as working, and `6/-1.5` as a plain fraction.
