@@ -48,6 +48,57 @@ test "mark returns the marked work and a model proof" with scenarios {
   })
 }
 
+test "steps, arithmetic and conclusions are told apart on one sheet" with scenarios {
+  with_tool(() => {
+    work = """
+      A(0, 0) B(4, 3) C(4, 8) D(0, 5)
+      Show that ABCD is a rhombus.
+      AB is 5
+      20 + 5 is 25
+      0.1 + 0.2 is 0.4
+      25 <= 25
+      So the triangle ABC is isosceles
+      So quadrilateral ACBD is a rhombus
+      BC = CD = DA = 5 ≈ 5.0
+      So quadrilateral CBAD is a rhombus
+      """
+    marked = """
+      A(0, 0) B(4, 3) C(4, 8) D(0, 5)
+      Task: show that ABCD is a rhombus.
+      Given: ABCD is a quadrilateral, as no sides cross and no three points are in a row.
+
+       3  right     AB is 5
+       4  right     20 + 5 is 25
+       5  WRONG     0.1 + 0.2 is 0.4
+                      The numbers come to 3/10 and 2/5.
+       6  UNREAD    25 <= 25
+                      This doesn't count: compare with a slope, a midpoint or a squared length.
+       7  UNREAD    So the triangle ABC is isosceles
+                      This doesn't count: the figure is ABCD, not the triangle ABC.
+       8  UNREAD    So quadrilateral ACBD is a rhombus
+                      This doesn't count: the figure is ABCD, not ACBD.
+       9  right     BC = CD = DA = 5 ≈ 5.0
+      10  right     So quadrilateral CBAD is a rhombus
+
+      Marks: 3 out of 4. The conclusion is right, and the true steps prove what was asked, but a line needs mending.
+
+      # Model proof for A(0, 0) B(4, 3) C(4, 8) D(0, 5)
+      # Given: ABCD is a quadrilateral, as no sides cross and no three points are in a row.
+      AB^2 = 25             # (4 - 0)^2 + (3 - 0)^2
+      BC^2 = 25             # (4 - 4)^2 + (8 - 3)^2
+      AB^2 = BC^2           # both are 25
+      CD^2 = 25             # (0 - 4)^2 + (5 - 8)^2
+      BC^2 = CD^2           # both are 25
+      DA^2 = 25             # (0 - 0)^2 + (0 - 5)^2
+      CD^2 = DA^2           # both are 25
+      So ABCD is a rhombus  # a quadrilateral with four equal sides is a rhombus
+
+      """
+    write_file("sheet.txt", work)
+    expect run_command("mark sheet.txt") == CommandResult { exit_code: 1, stdout: marked }
+  })
+}
+
 test "mark's exit codes" with scenarios {
   with_tool(() => {
     expect run_command("mark", input: "0,0 4,0 0,3\nshow right\nAB ⊥ AC\n∴ right").exit_code == 0

@@ -44,6 +44,21 @@ test "a seed makes the sheet that it always has" with scenarios {
   })
 }
 
+test "a seed makes a blank sheet on a plain parallelogram" with scenarios {
+  with_tool(() => {
+    expect run_command("new parallelogram --seed 19") == CommandResult {
+      stdout: """
+        # Made by: graphproof new parallelogram --seed 19
+        A(4, -6) B(0, -4) C(-7, -6) D(-3, -8)
+        Show that ABCD is a parallelogram.
+
+        # Write one step on each line below, and end with your conclusion.
+
+        """,
+    }
+  })
+}
+
 test "new refuses what it can't make" with scenarios {
   with_tool(() => {
     expect run_command("new equilateral")
@@ -129,6 +144,10 @@ test "new refuses three points that won't do, and --from with anything else" wit
     (
       "parallelogram --from '0,0 4,0 4,3'",
       "ABCD would be a rectangle, which is more special than a parallelogram",
+    ),
+    (
+      "parallelogram --from '0,0 3,4 8,4'",
+      "ABCD would be a rhombus, which is more special than a parallelogram",
     ),
     ("parallelogram --from '0,0 1,1 2,2'", "the three points are in a row"),
     ("parallelogram --from '0,0 1,1 0,0'", "A and C are the same point"),

@@ -28,6 +28,33 @@ test "prove names the figure and shows why" with scenarios {
   })
 }
 
+test "prove rules out the more special kinds" with scenarios {
+  with_tool(() => {
+    expect run_command("prove 'A(0, 0) B(4, 3) C(4, 8) D(0, 5)'") == CommandResult {
+      stdout: """
+        ABCD is a rhombus.
+
+        # Model proof for A(0, 0) B(4, 3) C(4, 8) D(0, 5)
+        # Given: ABCD is a quadrilateral, as no sides cross and no three points are in a row.
+        AB^2 = 25                      # (4 - 0)^2 + (3 - 0)^2
+        BC^2 = 25                      # (4 - 4)^2 + (8 - 3)^2
+        AB^2 = BC^2                    # both are 25
+        CD^2 = 25                      # (0 - 4)^2 + (5 - 8)^2
+        BC^2 = CD^2                    # both are 25
+        DA^2 = 25                      # (0 - 0)^2 + (0 - 5)^2
+        CD^2 = DA^2                    # both are 25
+        So ABCD is a rhombus           # a quadrilateral with four equal sides is a rhombus
+        slope AB = 3/4                 # (3 - 0)/(4 - 0)
+        slope BC is undefined          # it's vertical: both ends have x = 4
+        AB is not perpendicular to BC  # one is vertical and the other isn't horizontal
+        So ABCD is not a rectangle     # a rectangle has four right angles
+        So ABCD is not a square        # every square is a rectangle
+
+        """,
+    }
+  })
+}
+
 test "prove shows why points make no figure" with scenarios {
   with_tool(() => {
     expect run_command("prove 0,0 4,0 0,3 4,3").stdout == """
@@ -48,5 +75,20 @@ test "prove shows why points make no figure" with scenarios {
       So ABC is not a triangle  # no three corners of a triangle are in a row
 
       """
+  })
+}
+
+test "sides may cross between the lines of the paper" with scenarios {
+  with_tool(() => {
+    expect run_command("prove 0,0 5,0 0,3 5,3") == CommandResult {
+      stdout: """
+        ABCD is not a quadrilateral.
+
+        # Model proof for A(0, 0) B(5, 0) C(0, 3) D(5, 3)
+        BC crosses DA                   # they meet at (5/2, 3/2)
+        So ABCD is not a quadrilateral  # a quadrilateral's sides don't cross
+
+        """,
+    }
   })
 }
