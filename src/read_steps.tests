@@ -1,4 +1,5 @@
-import ./fractions { divide }
+import ./checking { is_true }
+import ./fractions { Position, divide }
 import ./read_points { read_figure }
 import ./samples { Sketch, figure_of }
 import ./sheets { Entry, read_sheet }
@@ -9,7 +10,7 @@ const trial_points = "P(0,0) Q(5,0) R(3,3) S(0,2)"
 fn verdict(line: Str) -> Text {
   figure = read_figure(trial_points) catch _ { panic("these points are readable") }
   stated = read_step(scanning.normalized(line), figure).stated catch e { return e.why }
-  if stated.all(statement => checking.is_true(statement, figure)) { "true" } else { "false" }
+  if stated.all(statement => is_true(statement, figure)) { "true" } else { "false" }
 }
 
 test "true steps, in each form" {
@@ -112,7 +113,7 @@ test "written values are judged as the school formulas would" (
 }
 
 fn is_ticked(line: Str, figure: Figure) -> Bool {
-  read_step(line, figure).stated.all(statement => checking.is_true(statement, figure))
+  read_step(line, figure).stated.all(statement => is_true(statement, figure))
 }
 
 // The letters are out of order, so that a reader which went by the alphabet would be caught.

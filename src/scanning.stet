@@ -1,4 +1,5 @@
 // What the readers of points, steps and conclusions have in common.
+import scan { Scanner }
 
 pub const capitals = ascii_set_where(c => c is 'A'..='Z')
 pub const small_letters = ascii_set_where(c => c is 'a'..='z')
@@ -8,6 +9,9 @@ pub const digits = ascii_set_where(c => c is '0'..='9')
 pub data Unreadable { why: Text }
 
 pub fn Unreadable.new(take why: Text) -> Unreadable { Unreadable { why } }
+
+// Eats the word if it's next, but not if it only begins a longer one.
+pub fn eat(edit scanner: Scanner, word: Str) -> Bool { scanner.eat_keyword(word, small_letters) }
 
 // Replaces what a word processor types with what a keyboard does, spells out words such as "isn't",
 // and takes the capital off a word such as "Slope", so that the only capitals left name points.
