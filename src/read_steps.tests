@@ -1,8 +1,11 @@
+import big { Integer }
 import ./checking { is_true }
-import ./fractions { Position, divide }
+import ./fractions { Fraction, Position, divide }
 import ./read_points { read_figure }
+import ./read_terms { Term }
 import ./samples { Sketch, figure_of }
 import ./sheets { Entry, read_sheet }
+import ./statements { Order }
 
 // PS is vertical and PQ is horizontal. The other sides' slopes are -3/2 and 1/3.
 const trial_points = "P(0,0) Q(5,0) R(3,3) S(0,2)"

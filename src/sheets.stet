@@ -4,9 +4,10 @@ import ./checking { givens, is_given, is_true }
 import ./figures { Figure }
 import ./meaning { all_hold, drawing_of, fact_holds, holds }
 import ./model_proofs { can_be_shown, full_naming_of, naming_of }
+import ./origins { Origins }
 import ./read_conclusions { read_conclusion }
 import ./read_points { read_figure }
-import ./read_steps { Origins, read_calculation, read_step }
+import ./read_steps { read_calculation, read_step }
 import ./reasoning { Textbook }
 import ./scanning { Unreadable, capitals, digits, normalized, small_letters }
 import ./shapes { Shape }

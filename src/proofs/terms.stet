@@ -1,5 +1,5 @@
 // What a chain of terms says as it's written, with each compared to the next.
-part of read_steps
+part of linking
 
 // A number is kept as a quotient, so that nothing is rounded.
 spec data Quotient { top: Int, bottom: Int }
