@@ -4,15 +4,23 @@ part proofs/terms
 import big { Integer }
 import ./figures { Segment }
 import ./fractions { Fraction }
-import ./lengths { Rounded, Surd }
+import ./lengths { Surd }
 import ./meaning { Drawing, all_hold, fact_holds, holds, is_in_order }
-import ./read_chains { Comparison, equals }
+import ./read_chains { Chain, Comparison, Ending, equals }
 import ./read_terms { Term }
+import ./read_working { misplaced_root }
 import ./scanning { Unreadable }
-import ./statements { Fact, Order, Statement, are_measurements, related, sum }
+import ./statements { Fact, Order, Statement, are_measurements, perpendicular, related, sum }
+
+// Returns the chain's terms, in forms that can be compared with one another.
+pub fn terms_of(chain: Chain) -> List<Term> {
+  if chain.has_length() { return chain.parts.map(part => as_length(part.term)) }
+  if chain.has_root() { fail misplaced_root() }
+  chain.parts.map(part => copy part.term)
+}
 
 // Returns the term in a form that can be compared with a length.
-pub fn as_length(term: Term) -> Term {
+fn as_length(term: Term) -> Term {
   match term {
     :length(_) | :surd(_) => term
     :number(number) => :surd(Surd.equal_to(number))
@@ -77,6 +85,15 @@ pub fn link_terms(terms: [Term], comparison: Comparison) -> List<Statement> {
   stated
 }
 
+// Returns what a chain's ending says of its subject.
+pub fn link_ending(subject: Term, ending: Ending) -> Statement {
+  match (subject, ending) {
+    (:length(segment), :rounded(value)) => Statement { fact: :rounded_length(segment, value) }
+    (:product_of_slopes(first, second), :not_minus_one(_)) => perpendicular(first, second).denied()
+    else => fail different_kinds()
+  }
+}
+
 fn not_vertical(segment: Segment, is_reason: Bool) -> Statement {
   if is_reason {
     return Statement { fact: :slope(segment, :undefined), is_so: false }
@@ -85,6 +102,7 @@ fn not_vertical(segment: Segment, is_reason: Bool) -> Statement {
   Statement { fact: :not_vertical(segment) }
 }
 
+// Returns the place of the term that the others are compared with.
 pub fn subject_of(terms: [Term]) -> Size {
   terms.find_where(term => term is :measure(_, _) | :length(_))
     else terms.find_where(term => term is :product_of_slopes(_, _) | :sum_of_squares(_, _))
@@ -168,9 +186,4 @@ fn compared(term: Term, order: Order, subject: Term) -> Fact {
 
 fn whole(squared_length: Fraction) -> Integer {
   squared_length.to_integer() else fail Unreadable("a squared length here is always a whole number")
-}
-
-pub fn rounding(subject: Term, value: Rounded?) -> Statement? {
-  :length(segment) = subject else return none
-  Statement { fact: :rounded_length(segment, try value) }
 }

@@ -1,7 +1,7 @@
 // Keeps how a step's statements were written, for the remark on one that's false.
-import ./linking { linked, rounding, subject_of }
-import ./read_chains { Comparison, equals }
-import ./read_terms { Part, Term }
+import ./linking { link_ending, linked, subject_of }
+import ./read_chains { Chain, equals }
+import ./read_terms { Term }
 import ./statements { Statement }
 
 // How a step first makes a statement, which may explain why it's false.
@@ -11,22 +11,30 @@ pub type Origin =
 
 pub type Origins = Map<Statement, Origin>
 
-pub fn origins_in(parts: [Part], terms: [Term], comparison: Comparison) -> Origins {
-  var origins = Origins(), made = Set<Statement>()
+// The terms are the chain's own, as they were linked.
+pub fn origins_in(chain: Chain, terms: [Term]) -> Origins {
   subject = subject_of(terms)
-  if terms[subject] is not :length(_) and parts.all(part => part.comes_to is none) {
-    return origins
+  var origins = origins_of_parts(chain, terms, subject)
+  if chain.ending is some(ending) and ending is :not_minus_one(some(value)) {
+    origins[link_ending(terms[subject], ending)] = :working(value)
   }
 
-  for at, part in parts {
+  origins
+}
+
+fn origins_of_parts(chain: Chain, terms: [Term], subject: Size) -> Origins {
+  var origins = Origins(), made = Set<Statement>()
+  is_length = terms[subject] is :length(_)
+  if not is_length and chain.parts.all(part => part.comes_to is none) { return origins }
+  for at, part in chain.parts {
     if at == subject { continue }
-    statement = linked(terms, at, subject, comparison)
+    statement = linked(terms, at, subject, chain.comparison)
     if made.has(statement) { continue }
-    follows_equals = at > 0 and comparison == equals
+    follows_equals = at > 0 and chain.comparison == equals
     if part.comes_to is some(value) {
       origins[statement] = :working(value)
-    } else if follows_equals and rounding(terms[subject], part.as_rounded) is some(if_rounded) {
-      origins[statement] = :decimal(if_rounded)
+    } else if is_length and follows_equals and part.as_rounded is some(value) {
+      origins[statement] = :decimal(link_ending(terms[subject], :rounded(value)))
     }
 
     made.add(statement)

@@ -143,3 +143,13 @@ test "!= ends no other chain, and a product is compared with nothing but a numbe
   )
   expect remark_on(line.replace("_", "slope AB * slope AC")).starts_with("This doesn't count")
 }
+
+test "a product's chain that goes on after != -1 is told what's wrong with the rest" {
+  (rest, why) = each(
+    ("!= -1 ≈ -1", "≈ only goes after a length"),
+    ("!= -1 = -1", "only = can be chained"),
+    ("!= -1 units", "expected one claim"),
+    ("is not congruent to -1", "only two segments can be congruent"),
+  )
+  expect remark_on("slope AB * slope AC = 3/2 {rest}").starts_with("This doesn't count: {why}")
+}

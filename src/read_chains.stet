@@ -10,68 +10,90 @@ import ./statements { Order }
 pub data Comparison { order: Order, is_so: Bool = true }
 
 pub const equals = Comparison { order: :equal }
-pub const differs = Comparison { order: :equal, is_so: false }
+const differs = Comparison { order: :equal, is_so: false }
 
-// It has just one part only if that's a length with its `rounded` value. A product's chain of = may
-// end with != and a part that's `denied`, which is -1.
-pub data Chain { parts: List<Part>, comparison: Comparison, rounded: Rounded?, denied: Part? }
+// A last link that differs from the chain of = before it.
+pub type Ending =
+  | rounded(Rounded)                // as in "AC = √80 ≈ 8.94"
+  | not_minus_one(comes_to: Text?)  // as in "slope AB * slope BC = 3/10 != -1"
+
+// One comparison stands between every two parts. The ending isn't among those.
+pub data Chain { parts: List<Part>, comparison: Comparison, ending: Ending? }
+
+pub fn Chain.has_length(self) -> Bool { @parts.any(part => part.term is :length(_)) }
+
+pub fn Chain.has_root(self) -> Bool { @parts.any(part => part.term is :surd(_)) }
 
 pub fn read_chain(line: Str, figure: Figure) -> Chain {
   claim if succeeds {
     result.parts.size == 2
       or (result.parts.size > 2 and result.comparison == equals)
-      or (result.parts.size == 1 and result.rounded is not none)
+      or (result.parts.size == 1 and result.ending is some(:rounded(_)))
   }
 
-  var scanner = scan.new(line), rounded: Rounded? = none
+  var scanner = scan.new(line)
   var parts: List<Part> = [read_part(edit scanner, figure)], comparisons = List<Comparison>()
-  {
-    while comparisons.is_empty() or scanner.skip_to_token() is not none {
-      if scanner.eat_token("≈") {
-        rounded = read_rounded(edit scanner)
-        break
-      }
-
-      congruence = read_congruence(edit scanner)
-      comparisons.push(congruence else read_comparison(edit scanner))
-      parts.push(read_part(edit scanner, figure))
-      if congruence is not none and parts.last_items(2).any(part => part.term is not :length(_)) {
-        fail Unreadable("only two segments can be congruent, so write = or != here")
-      }
-    }
-  } catch e {
+  ending = read_links(edit scanner, edit parts, edit comparisons, figure) catch e {
     check_over_zero(parts)  // That's the first fault in "slope BC = 5/0 = infinity".
     fail e
   }
 
   check_over_zero(parts)
-  var denied: Part? = none
-  if ends_by_denying_minus_one(parts, comparisons) {
-    denied = parts.pop()
-    _ = comparisons.pop()
-  }
-
   if comparisons.size > 1 and comparisons.any(comparison => comparison != equals) {
     fail Unreadable("only = can be chained, so give !=, < or > a line of its own")
   }
 
-  comparison = if comparisons.is_empty() { equals } else { comparisons[0] }
-  if rounded is not none
-      and (comparison != equals or parts.all(part => part.term is not :length(_) | :surd(_))) {
-    fail misplaced_rounding()
-  }
-
-  Chain { parts, comparison, rounded, denied }
+  chain = Chain { parts, comparison: comparisons.first() else equals, ending }
+  if chain.ending is some(:rounded(_)) and not chain.can_be_rounded() { fail misplaced_rounding() }
+  chain
 }
 
-// Whether it's a chain such as "slope AB * slope BC = 3/10 != -1".
-fn ends_by_denying_minus_one(parts: [Part], comparisons: [Comparison]) -> Bool {
-  comparisons.size > 1
-    and comparisons[0] == equals
-    and comparisons.last() == differs
-    and parts.any(part => part.term is :product_of_slopes(_, _))
-    and parts.last()?.term is some(:number(value))
-    and value.is_minus_one()
+fn Chain.can_be_rounded(self) -> Bool { @comparison == equals and (@has_length() or @has_root()) }
+
+// Adds each further comparison and part to those that have been read, and returns any ending.
+fn read_links(
+  edit scanner: Scanner,
+  edit parts: List<Part>,
+  edit comparisons: List<Comparison>,
+  figure: Figure,
+) -> Ending? {
+  var ending: Ending? = none
+  while comparisons.is_empty() or scanner.skip_to_token() is not none {
+    // In "!= -1 ≈ -1", it's the ≈ that ends the line, and that the student is told about.
+    if scanner.eat_token("≈") { return :rounded(read_rounded(edit scanner)) }
+
+    congruence = read_congruence(edit scanner)
+    comparison = congruence else read_comparison(edit scanner)
+    part = read_part(edit scanner, figure)
+    if congruence is none
+        and denies_minus_one(comparison, part)
+        and is_after_last_part(scanner)
+        and is_product_chain(parts, comparisons) {
+      ending = :not_minus_one(part.comes_to)
+      continue
+    }
+
+    comparisons.push(comparison)
+    parts.push(part)
+    if congruence is not none and parts.last_items(2).any(side => side.term is not :length(_)) {
+      fail Unreadable("only two segments can be congruent, so write = or != here")
+    }
+  }
+
+  ending
+}
+
+fn denies_minus_one(comparison: Comparison, part: Part) -> Bool {
+  comparison == differs and part.term is :number(value) and value.is_minus_one()
+}
+
+fn is_after_last_part(scanner: Scanner) -> Bool {
+  var ahead = copy scanner
+  ahead.skip_to_token() is none or ahead.eat_token("≈")
+}
+
+fn is_product_chain(parts: [Part], comparisons: [Comparison]) -> Bool {
+  comparisons.first() == equals and parts.any(part => part.term is :product_of_slopes(_, _))
 }
 
 // Reads the rest of the line after ≈.

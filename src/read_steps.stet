@@ -2,11 +2,10 @@
 import scan { Scanner }
 import ./calculations { Link }
 import ./figures { Figure, Segment, corner_between, segment_between }
-import ./linking { as_length, link_terms, linked, rounding, subject_of }
+import ./linking { link_ending, link_terms, subject_of, terms_of }
 import ./origins { Origins, origins_in }
-import ./read_chains { Chain, Comparison, differs, read_chain }
+import ./read_chains { Chain, Comparison, read_chain }
 import ./read_terms { read_length, read_segment }
-import ./read_working { misplaced_root }
 import ./scanning { Unreadable, capitals, eat }
 import ./statements { Relation, Statement, add_up, are_measurements, related }
 
@@ -27,21 +26,11 @@ pub fn read_step(line: Str, figure: Figure) -> Step {
     return Step { stated: [statement], is_about_lengths: true }
   }
 
-  Chain { parts, comparison, rounded, denied } = read_chain(line, figure)
-  is_about_lengths = parts.any(part => part.term is :length(_))
-  if not is_about_lengths and parts.any(part => part.term is :surd(_)) { fail misplaced_root() }
-  terms = parts.map(part => if is_about_lengths { as_length(part.term) } else { copy part.term })
-  subject = terms[subject_of(terms)]
-  var stated = if terms.size == 1 { List<Statement>() } else { link_terms(terms, comparison) }
-  if rounding(subject, rounded) is some(statement) { stated.push(statement) }
-  var origins = origins_in(parts, terms, comparison)
-  if denied is some(part) {
-    denial = linked([subject, part.term], 1, 0, differs)
-    if part.comes_to is some(value) { origins[denial] = :working(value) }
-    stated.push(denial)
-  }
-
-  Step { stated, origins, is_about_lengths }
+  chain = read_chain(line, figure)
+  terms = terms_of(chain)
+  var stated = if terms.size == 1 { List<Statement>() } else { link_terms(terms, chain.comparison) }
+  if chain.ending is some(ending) { stated.push(link_ending(terms[subject_of(terms)], ending)) }
+  Step { stated, origins: origins_in(chain, terms), is_about_lengths: chain.has_length() }
 }
 
 // Reads a line such as "20 + 5 = 25", or returns none if it's of another form.
