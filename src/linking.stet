@@ -106,7 +106,11 @@ fn not_vertical(segment: Segment, is_reason: Bool) -> Statement {
 pub fn subject_of(terms: [Term]) -> Size {
   terms.find_where(term => term is :measure(_, _) | :length(_))
     else terms.find_where(term => term is :product_of_slopes(_, _) | :sum_of_squares(_, _))
-    else fail Unreadable("compare with a slope, a midpoint or a squared length")
+    else fail no_subject()
+}
+
+pub fn no_subject() -> Unreadable {
+  Unreadable("compare with a slope, a midpoint or a squared length")
 }
 
 pub fn linked(terms: [Term], at: Size, subject: Size, comparison: Comparison) -> Statement {

@@ -1,12 +1,11 @@
 // Reads one of a student's steps, such as "slope AB = slope CD = 3/4", as what it states.
 import scan { Scanner }
-import ./calculations { Link }
 import ./figures { Figure, Segment, corner_between, segment_between }
 import ./linking { link_ending, link_terms, subject_of, terms_of }
 import ./origins { Origins, origins_in }
-import ./read_chains { Chain, Comparison, read_chain }
+import ./read_chains { read_chain }
 import ./read_terms { read_length, read_segment }
-import ./scanning { Unreadable, capitals, eat }
+import ./scanning { Unreadable, eat }
 import ./statements { Relation, Statement, add_up, are_measurements, related }
 
 // The step is true if all that's stated is.
@@ -31,21 +30,6 @@ pub fn read_step(line: Str, figure: Figure) -> Step {
   var stated = if terms.size == 1 { List<Statement>() } else { link_terms(terms, chain.comparison) }
   if chain.ending is some(ending) { stated.push(link_ending(terms[subject_of(terms)], ending)) }
   Step { stated, origins: origins_in(chain, terms), is_about_lengths: chain.has_length() }
-}
-
-// Reads a line such as "20 + 5 = 25", or returns none if it's of another form.
-pub fn read_calculation(line: Str, figure: Figure) -> List<Link>? {
-  if line.find_in(capitals) is not none { return none }
-  Chain { parts, comparison, .. } = read_chain(line, figure)
-  Comparison { order, is_so } = comparison
-  if parts.size < 2 or (order != :equal and not is_so) { return none }
-  var links = List<Link>()
-  for at in 1..parts.size {
-    (:number(left), :number(right)) = (parts[at - 1].term, parts[at].term) else return none
-    links.push(Link { left, order, right, is_so })
-  }
-
-  links
 }
 
 // Reads a step such as "AB is not parallel to CD", or returns none if it's of another form.

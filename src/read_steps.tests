@@ -1,6 +1,8 @@
 import big { Integer }
+import ./calculations { Link }
 import ./checking { is_true }
 import ./fractions { Fraction, Position, divide }
+import ./read_chains { Comparison }
 import ./read_points { read_figure }
 import ./read_terms { Term }
 import ./samples { Sketch, figure_of }

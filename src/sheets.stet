@@ -2,14 +2,16 @@
 import ./calculations { Link }
 import ./checking { givens, is_given, is_true }
 import ./figures { Figure }
+import ./line_kinds { kind_of }
 import ./meaning { all_hold, drawing_of, fact_holds, holds }
 import ./model_proofs { can_be_shown, full_naming_of, naming_of }
 import ./origins { Origins }
+import ./read_arithmetic { read_arithmetic }
 import ./read_conclusions { read_conclusion }
 import ./read_points { read_figure }
-import ./read_steps { read_calculation, read_step }
+import ./read_steps { read_step }
 import ./reasoning { Textbook }
-import ./scanning { Unreadable, capitals, digits, normalized, small_letters }
+import ./scanning { Unreadable, digits, normalized, small_letters }
 import ./shapes { Shape }
 import ./statements { Statement, are_exact, are_measurements }
 import ./wording { all_worded_as_conclusions, worded, worded_as_conclusion }
@@ -138,18 +140,26 @@ fn read_work(line: Line, figure: Figure) -> Written {
   sentence = line.plain.trim_suffix(".")
   said = after_word(sentence, ["so", "therefore", "hence", "thus"]) else sentence
   {
-    if not looks_like_step(said) {
-      Written { line_number, text, entry: :conclusion(read_conclusion(said, figure)) }
-    } else if read_calculation(said, figure) is some(links) {
-      Written { line_number, text, entry: :calculation(links) }
-    } else {
-      step = read_step(said, figure)
-      Written {
+    match kind_of(said) {
+      :conclusion => Written {
         line_number,
         text,
-        entry: :step(step.stated),
-        origins: step.origins,
-        is_about_lengths: step.is_about_lengths,
+        entry: :conclusion(read_conclusion(said, figure)),
+      }
+      :arithmetic => Written {
+        line_number,
+        text,
+        entry: :calculation(read_arithmetic(said, figure)),
+      }
+      :step => {
+        step = read_step(said, figure)
+        Written {
+          line_number,
+          text,
+          entry: :step(step.stated),
+          origins: step.origins,
+          is_about_lengths: step.is_about_lengths,
+        }
       }
     }
   } catch e {
@@ -164,44 +174,12 @@ fn without_number(line: Str) -> Str {
   (line[end..].strip_prefix(". ") else line[end..].strip_prefix(") ") else line).trim()
 }
 
+const separators = ascii_set(" ,:")
+
 // If the line starts with one of these words, returns the rest.
 fn after_word(line: Str, words: [Str]) -> Str? {
   trimmed = line.trim()
   end = trimmed.skip(0, small_letters)
   if not words.has(trimmed[..end]) { return none }
   trimmed[end..].trim_chars(separators)
-}
-
-const separators = ascii_set(" ,:")
-const step_symbols = ascii_set("=<>|^")
-const length_symbols: List<Text> = ["≅", "√", "≈"]
-const word_breaks = ascii_set_where(c => c is not 'a'..='z')
-
-const step_words: List<Text> = [
-  "slope", "midpoint", "parallel", "perpendicular", "cross", "crosses", "length", "congruent",
-  "sqrt",
-]
-
-// A word ends where the step reader would end it, as at the bracket in "slope(AB)".
-fn looks_like_step(line: Str) -> Bool {
-  line.find_in(step_symbols) is not none
-    or line.split_in(word_breaks).any(word => step_words.has(word))
-    or length_symbols.any(symbol => line.contains(symbol))
-    or says_what_a_segment_is(line)
-    or says_what_a_number_is(line)
-}
-
-// Whether it's a line such as "AB is 5" or "5 is not AB", which has no symbol or word of a step.
-fn says_what_a_segment_is(line: Str) -> Bool {
-  (before, some(after)) = line.cut_text(" is ") else return false
-  sides = [before.trim(), after.trim().trim_prefix("not").trim()]
-  sides.all(side => side.find_in(small_letters) is none)
-    and sides.any(side => side.skip(0, capitals) == 2)
-}
-
-// The same, for a line such as "20 + 5 is 25".
-fn says_what_a_number_is(line: Str) -> Bool {
-  line.contains("is")
-    and line.find_in(capitals) is none
-    and line.split_in(word_breaks).all(word => word is "" | "is" | "not")
 }
