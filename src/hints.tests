@@ -1,12 +1,12 @@
 import ./checking { is_true, measure }
 import ./marking { true_steps }
 import ./model_proofs { full_naming_of }
+import ./sample_work { sheet_of }
 import ./samples { Sketch, figure_of }
-import ./sheets { read_sheet }
 import ./wording { all_worded }
 
 fn hint_for(lines: Str) -> Text {
-  sheet = read_sheet(lines.replace(";", "\n"))
+  sheet = sheet_of(lines)
   figure = sheet.exercise.figure
   all_worded(still_needed(figure, true_steps(sheet), sheet.exercise.goals()), figure)
 }

@@ -1,30 +1,8 @@
 // Lines about lengths, from their text to their marks and remarks.
-import ./marking { mark }
-import ./report { report }
+import ./sample_work { entry_for, expect_judged, marking_of, remark_on, rhombus_task }
 import ./samples { Sketch, figure_of }
-import ./sheets { Entry, read_sheet }
 
-// Each side is 5, AC is √80 and BD is √20.
-const rhombus = "0,0 4,3 4,8 0,5\nshow rhombus"
-
-fn entry_for(line: Str) -> Entry { read_sheet("{rhombus}\n{line}").work[0].entry }
-
-fn remark_on(line: Str) -> Text {
-  sheet = read_sheet("{rhombus}\n{line}")
-  report(sheet, mark(sheet)).lines()[5].trim()
-}
-
-// The lines are separated by semicolons.
-fn marks_for(lines: Str) -> Int { mark(read_sheet(lines.replace(";", "\n"))).grade.marks }
-
-// Each line must be read, and be marked right if it's true and wrong if it isn't.
-fn expect_judged(points: Str, lines: [(Text, Bool)]) {
-  sheet = read_sheet("{points}\n{lines.map(((line, _)) => copy line).join("\n")}")
-  for at, verdict in mark(sheet).verdicts {
-    (line, is_true) = lines[at]
-    expect (line, verdict is :right, verdict is :untrue(_)) == (line, is_true, not is_true)
-  }
-}
+fn marks_for(lines: Str) -> Int { marking_of(lines).grade.marks }
 
 // Each segment's name, both ways round, with its squared length by the school formula.
 fn squares_in(sketch: Sketch) -> List<(Text, Int)> {
@@ -156,7 +134,7 @@ test "denying a negative length doesn't deny its square" {
   work = "0,0 4,0 4,3 0,3; show not a rhombus; AB = 4; so not a rhombus"
   expect marks_for("{work}; BC != 4") == 4
   expect marks_for("{work}; BC != -4") == 2
-  expect marks_for("{rhombus}; AB != -5") == 1
+  expect marks_for("{rhombus_task}; AB != -5") == 1
 }
 
 test "a wrong line about lengths is corrected in lengths" {
@@ -277,11 +255,12 @@ test "a miss is wrong however near it is, and however large the points" {
 }
 
 test "a rounded value is a true step, but only the rest of its chain is a reason" {
-  expect marks_for("{rhombus}; AB ≈ 5") == 1
-  expect marks_for("{rhombus}; AB ≈ 5.000; BC ≈ 5.000; CD ≈ 5.000; DA ≈ 5.000; so rhombus") == 2
-  expect marks_for("{rhombus}; AB = BC ≈ 5.0; CD = DA = 5; so rhombus") == 2
-  expect marks_for("{rhombus}; AB = BC = CD ≅ DA ≈ 5.0; so rhombus") == 4
-  expect marks_for("{rhombus}; AB = BC = CD = DA ≈ 5.1; so rhombus") == 1
+  expect marks_for("{rhombus_task}; AB ≈ 5") == 1
+  expect marks_for("{rhombus_task}; AB ≈ 5.000; BC ≈ 5.000; CD ≈ 5.000; DA ≈ 5.000; so rhombus")
+    == 2
+  expect marks_for("{rhombus_task}; AB = BC ≈ 5.0; CD = DA = 5; so rhombus") == 2
+  expect marks_for("{rhombus_task}; AB = BC = CD ≅ DA ≈ 5.0; so rhombus") == 4
+  expect marks_for("{rhombus_task}; AB = BC = CD = DA ≈ 5.1; so rhombus") == 1
   expect remark_on("AB = BC ≈ 5.0") == ""
 }
 

@@ -1,51 +1,48 @@
 import ./proof_text { answer_text }
 import ./read_points { read_figure }
+import ./sample_work { marking_of, rhombus_task }
 import ./samples { Sketch, assorted, figure_of }
 import ./shapes { Shape }
 import ./sheets { Exercise, read_sheet }
 import ./statements { is_a }
 
-// The lines are separated by semicolons.
-fn marking_of(lines: Str) -> Marking { mark(read_sheet(lines.replace(";", "\n"))) }
-
 fn grade_of(lines: Str) -> Grade { marking_of(lines).grade }
 
-const rhombus = "0,0 4,3 4,8 0,5; show rhombus"
 const square = "0,0 2,1 1,3 -1,2"
 const equal_sides = "AB^2 = BC^2 = CD^2 = DA^2"
 
 test "each grade" {
-  expect grade_of("{rhombus}; {equal_sides}; so rhombus") == :full
-  expect grade_of("{rhombus}; {equal_sides}; slope BC = 0; so rhombus") == :with_slips
-  expect grade_of("{rhombus}; {equal_sides}; obviously; so rhombus") == :with_slips
-  expect grade_of("{rhombus}; {equal_sides}") == :unconcluded
-  expect grade_of("{rhombus}; AC perpendicular BD; so rhombus") == :unproved
-  expect grade_of("{rhombus}; so rhombus") == :bare_conclusion
-  expect grade_of("{rhombus}; AB^2 = 25") == :started
-  expect grade_of("{rhombus}; AB^2 = 5; so square") == :nothing
-  expect grade_of(rhombus) == :nothing
+  expect grade_of("{rhombus_task}; {equal_sides}; so rhombus") == :full
+  expect grade_of("{rhombus_task}; {equal_sides}; slope BC = 0; so rhombus") == :with_slips
+  expect grade_of("{rhombus_task}; {equal_sides}; obviously; so rhombus") == :with_slips
+  expect grade_of("{rhombus_task}; {equal_sides}") == :unconcluded
+  expect grade_of("{rhombus_task}; AC perpendicular BD; so rhombus") == :unproved
+  expect grade_of("{rhombus_task}; so rhombus") == :bare_conclusion
+  expect grade_of("{rhombus_task}; AB^2 = 25") == :started
+  expect grade_of("{rhombus_task}; AB^2 = 5; so square") == :nothing
+  expect grade_of(rhombus_task) == :nothing
 }
 
 test "at every grade, true arithmetic changes no mark, and a slip in it is one wrong line" {
   steps = each("", "AB^2 = 25", "AB^2 = 5", "AB = BC = CD = DA")
   conclusion = each("", "so rhombus", "so square")
-  work = "{rhombus}; {steps}; {conclusion}"
+  work = "{rhombus_task}; {steps}; {conclusion}"
   for line in ["25 = 25 = 25 = 25", "4^2 + 3^2 = (√25)^2", "2 * -1/2 = -1", "20 != 80", "5 < 9"] {
     expect grade_of("{work}; {line}") == grade_of(work)
-    expect grade_of("{rhombus}; {line}; {steps}; {conclusion}") == grade_of(work)
+    expect grade_of("{rhombus_task}; {line}; {steps}; {conclusion}") == grade_of(work)
   }
 
   expect grade_of("{work}; 25 = 25 = 26") == grade_of("{work}; AB^2 = 26")
 }
 
 test "a false step isn't a reason, even if what it implies is true" {
-  marking = marking_of("{rhombus}; {equal_sides} = 5; so rhombus")
+  marking = marking_of("{rhombus_task}; {equal_sides} = 5; so rhombus")
   expect marking.verdicts is [:untrue(_), :unsupported(_)]
   expect marking.grade == :bare_conclusion
 }
 
 test "a conclusion isn't a reason for another" {
-  marking = marking_of("{rhombus}; so parallelogram; AB^2 = BC^2; so rhombus")
+  marking = marking_of("{rhombus_task}; so parallelogram; AB^2 = BC^2; so rhombus")
   expect marking.verdicts
     == [:unsupported(is_a(:parallelogram)), :right, :unsupported(is_a(:rhombus))]
   expect marking.grade == :unproved
@@ -58,7 +55,7 @@ test "an isosceles triangle's base angles needn't be shown to be acute" {
 
 test "a step counts when its bracket touches the word before it" {
   steps = "midpoint(AC) is (2, 4); midpoint(BD) is (2, 4); slope(AC) is 2; slope(BD) is -1/2"
-  expect grade_of("{rhombus}; {steps}; so rhombus") == :full
+  expect grade_of("{rhombus_task}; {steps}; so rhombus") == :full
 }
 
 test "everyday wording costs no marks" {
@@ -68,7 +65,7 @@ test "everyday wording costs no marks" {
     "so neither a kite nor a square",
     "ABCD is not a kite or a square",
   )
-  expect grade_of("{rhombus}; {equal_sides}; AC^2 != BD^2; {line}; so rhombus") == :full
+  expect grade_of("{rhombus_task}; {equal_sides}; AC^2 != BD^2; {line}; so rhombus") == :full
 }
 
 test "a numbered task is still the task" {
@@ -95,16 +92,16 @@ test "a theorem about lengths and right angles holds of any corners, even of a c
 }
 
 test "the conclusion may come first" {
-  expect grade_of("{rhombus}; ABCD is a rhombus; {equal_sides}") == :full
+  expect grade_of("{rhombus_task}; ABCD is a rhombus; {equal_sides}") == :full
 }
 
 test "listing every shape isn't a conclusion" {
-  expect grade_of("{rhombus}; {equal_sides}; so rhombus; so square") == :unconcluded
+  expect grade_of("{rhombus_task}; {equal_sides}; so rhombus; so square") == :unconcluded
 }
 
 test "a conclusion that's true but beside the point isn't an answer" {
   beside = each("parallelogram", "not a square", "not a kite", "A, B and C are not collinear")
-  expect grade_of("{rhombus}; {equal_sides}; AC^2 != BD^2; so {beside}") == :unconcluded
+  expect grade_of("{rhombus_task}; {equal_sides}; AC^2 != BD^2; so {beside}") == :unconcluded
 }
 
 test "a more special conclusion answers the question, but has to be proved too" {

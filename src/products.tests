@@ -1,9 +1,9 @@
 // Lines about a product of slopes, from their text to their remarks and what they prove.
 import ./checking { Quantity, givens, measure }
 import ./figures { Figure, Segment }
-import ./marking { mark, true_steps }
+import ./marking { true_steps }
 import ./reasoning { Textbook }
-import ./report { report }
+import ./sample_work { expect_judged, remark_on }
 import ./samples { Sketch, figure_of }
 import ./shapes { Shape }
 import ./sheets { read_sheet }
@@ -53,11 +53,7 @@ test "a product compares with any number as the school formula says" (
     ]
   }
 
-  sheet = read_sheet("{figure}\n{lines.map(((line, _)) => copy line).join("\n")}")
-  for at, verdict in mark(sheet).verdicts {
-    (line, is_true) = lines[at]
-    expect (line, verdict is :right, verdict is :untrue(_)) == (line, is_true, not is_true)
-  }
+  expect_judged("{figure}", lines)
 }
 
 // The shapes, comparisons and vertical segments that the true lines settle.
@@ -96,12 +92,6 @@ test "a product's value proves just whether there's a right angle, and another n
   plain = proved_by("{step}\n{product.first} is not perpendicular to {product.second}", figure)
   expect proved_by("{name} = {value}", figure) == plain
   expect proved_by("{name} = {value} != -1", figure) == plain
-}
-
-// AB has slope 3/4, AC has 2 and BD has -1/2. BC and DA are vertical.
-fn remark_on(line: Str) -> Text {
-  sheet = read_sheet("0,0 4,3 4,8 0,5\nshow rhombus\n{line}")
-  report(sheet, mark(sheet)).lines()[5].trim()
 }
 
 test "a wrong product is corrected in the same words, whatever it's compared with" {

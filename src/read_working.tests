@@ -1,11 +1,5 @@
-import ./marking { mark }
-import ./report { report }
-import ./sheets { Entry, read_sheet }
-
-// AB has slope 3/4 and BC is vertical. Each side's square is 25, and AC's midpoint is (2, 4).
-const rhombus = "0,0 4,3 4,8 0,5"
-
-fn entry_for(line: Str) -> Entry { read_sheet("{rhombus}\n{line}").work[0].entry }
+import ./sample_work { MarkedLine, entry_for, marked, marking_of, rhombus }
+import ./sheets { Entry }
 
 // Working as a student writes it, with its value by the school rules for fractions. The bottom is
 // 0 if anything in it is divided by 0. The higher the rank, the more tightly it holds together.
@@ -93,7 +87,7 @@ test "a chain of working is ticked exactly when every link is true" (
     if is_off { line.add(" + 0.{"0".repeat(40)}1") }
   }
 
-  verdicts = mark(read_sheet("{rhombus}\n{line}")).verdicts
+  verdicts = marking_of("{rhombus}; {line}").verdicts
   if links.any(((_, is_off)) => is_off) {
     expect verdicts is [:untrue(_)]
   } else {
@@ -104,13 +98,6 @@ test "a chain of working is ticked exactly when every link is true" (
 fn Calculation.in_lowest_terms(self) -> Text {
   common = @top.gcd(@bottom) * @bottom.sign()
   if @bottom == common { "{@top / common}" } else { "{@top / common}/{@bottom / common}" }
-}
-
-// The label that the report gives a line, and any remark under it.
-fn marked(line: Str) -> (Text, Text) {
-  sheet = read_sheet("{rhombus}\nshow not a kite\n{line}\nAB || CD")
-  lines = report(sheet, mark(sheet)).lines()
-  (copy lines[4][3..11].trim(), if lines[5].starts_with(" ") { copy lines[5].trim() } else { "" })
 }
 
 // The gap is the sign of the first number minus the second.
@@ -124,14 +111,14 @@ table Sign | symbol: Str | true_gaps: List<Int> {
 }
 
 fn expect_calculated(numbers: [Calculation], sign: Sign) {
-  var expected: (Text, Text) = ("right", "")
+  var expected = MarkedLine { label: "right", remark: "" }
   for at in reverse 1..numbers.size {
     (left, right) = (numbers[at - 1], numbers[at])
     gap = (left.top * right.bottom - right.top * left.bottom).sign()
       * (left.bottom * right.bottom).sign()
     if sign.true_gaps.has(gap) { continue }
-    expected =
-      ("WRONG", "The numbers come to {left.in_lowest_terms()} and {right.in_lowest_terms()}.")
+    remark = "The numbers come to {left.in_lowest_terms()} and {right.in_lowest_terms()}."
+    expected = MarkedLine { label: "WRONG", remark }
   }
 
   line = numbers.map(number => copy number.text).join(" {sign.symbol} ")

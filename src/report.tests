@@ -1,17 +1,12 @@
 import ./checking { Quantity, givens, is_true, measure }
-import ./marking { mark }
 import ./read_conclusions { read_conclusion }
 import ./reasoning { Textbook }
+import ./sample_work { report_for }
 import ./samples { Sketch, assorted, figure_of }
 import ./shapes { Shape }
 import ./sheets { read_sheet }
 import ./statements { is_a }
 import ./wording { worded }
-
-fn report_for(text: Str) -> Text {
-  sheet = read_sheet(text)
-  report(sheet, mark(sheet))
-}
 
 fn report_on(line: Str) -> Text { report_for("P(0,0) Q(5,0) R(3,3) S(0,2)\n{line}") }
 

@@ -1,3 +1,4 @@
+import ./sample_work { entry_for }
 import ./statements { is_a, parallel }
 
 fn refusal(text: Str) -> Text {
@@ -92,23 +93,20 @@ test "numbering every line changes nothing that a sheet says" {
   expect numbered.work.map(written => written.entry) == plain.work.map(written => written.entry)
 }
 
-fn entry_for(tokens: [Str]) -> Entry {
-  read_sheet("0,0 4,0 5,2 1,2\n{tokens.join(" ")}").work[0].entry
-}
-
 test "a word that would change what a line says is never skipped" {
   tokens = each(forms).words().list()
-  original = entry_for(tokens)
+  original = entry_for(tokens.join(" "))
   expect original is not :unreadable(_)
   for at in 0..=tokens.size {
     for extra in ["if", "or", "maybe", "never", "?", "!", "~", "\u{338}", "x", "E"] {
-      expect entry_for(copy tokens[..at] + [extra] + tokens[at..]) is :unreadable(_)
+      changed = copy tokens[..at] + [extra] + tokens[at..]
+      expect entry_for(changed.join(" ")) is :unreadable(_)
     }
 
     for extra in ["not", "7", "BD", "square"] {
       changed = copy tokens[..at] + [extra] + tokens[at..]
       is_repeat = extra == "square" and tokens.has("square")
-      expect is_repeat or entry_for(changed) != original
+      expect is_repeat or entry_for(changed.join(" ")) != original
     }
   }
 }
@@ -118,7 +116,8 @@ test "a word that's missing is never supplied" {
   fillers = ["is", "does", "are", "to", "of", "a", "and", "so", "therefore"]
   for at, token in tokens {
     if fillers.has(token) or (token == "," and tokens.has("collinear")) { continue }
-    expect entry_for(copy tokens[..at] + tokens[at + 1..]) != entry_for(tokens)
+    shortened = copy tokens[..at] + tokens[at + 1..]
+    expect entry_for(shortened.join(" ")) != entry_for(tokens.join(" "))
   }
 }
 
@@ -148,11 +147,11 @@ test "a line says the same in any mix of everyday wordings" {
   lines = (forms + more).filter(line => line.contains(plain))
   expect not lines.is_empty()
   for line in lines {
-    expect entry_for([line]) is not :unreadable(_)
+    expect entry_for(line) is not :unreadable(_)
     for (other, other_everyday) in rewordings {
       var reworded = line.replace(plain, everyday)
       if other != plain { reworded = reworded.replace(other, other_everyday) }
-      expect entry_for([reworded]) == entry_for([line])
+      expect entry_for(reworded) == entry_for(line)
     }
   }
 }
@@ -174,7 +173,7 @@ test "one denial of several shapes says what a denial of each does, in a conclus
         names = shapes.map(shape => shape.with_article())
         everyday = "{before}{start} {names.join(" {link} ")}{after}"
         plain = "{before}not {names.join(" and not ")}{after}"
-        expect entry_for([everyday]) == entry_for([plain])
+        expect entry_for(everyday) == entry_for(plain)
         expect task_for("show {everyday}") == task_for("show {plain}")
       }
     }
@@ -201,7 +200,7 @@ test "an or that no not covers is unread, and so is half of a neither and nor" {
     "neither a kite nor not a square",
     "not neither a kite nor a square",
   )
-  expect entry_for(["ABCD is", line]) is :unreadable(_)
+  expect entry_for("ABCD is {line}") is :unreadable(_)
   expect task_for("show that ABCD is {line}").starts_with("line 2: ")
 }
 
@@ -213,7 +212,7 @@ test "the is only skipped before slope or midpoint" {
     "the the slope AB = 0",
     "slope the AB = 0",
   )
-  expect entry_for([line]) is :unreadable(_)
+  expect entry_for(line) is :unreadable(_)
 }
 
 // A sentence as it's written, with what it means. If that's nothing, it must be unread.
