@@ -8,6 +8,7 @@ import ./figures { Family, Segment }
 import ./read_points { read_figure }
 import ./read_steps { read_step }
 import ./reasoning { Textbook }
+import ./samples { shapes_of, small }
 import ./shapes { Shape }
 import ./statements {
   Order, Relation, Statement, is_a, parallel, perpendicular, related, same_length, sum,
@@ -69,9 +70,7 @@ fn is_figure(corners: [Spot]) -> Bool {
   left_turns(corners) is some(turns) and turns != 2
 }
 
-fn float(value: Integer) -> F64 {
-  F64(value.to_int() else panic("the search's values are small"))
-}
+fn float(value: Integer) -> F64 { F64(small(value)) }
 
 fn is_so_of(statement: Statement, corners: [Spot]) -> Bool {
   statement.is_so == match statement.fact {
@@ -228,15 +227,15 @@ fn all_samples(family: Family) -> List<List<Spot>> {
 data Search { family: Family, steps: List<Statement>, cases: List<Set<Statement>> }
 
 fn Search.new(family: Family, facts: [Statement], figures: [List<Spot>]) -> Search {
-  asked = copy facts + shapes_of(family)
+  asked = copy facts + shape_statements(family)
   answers = Set.of(figures.map(corners => asked.map(statement => is_so_of(statement, corners))))
   cases = answers.keys()
     .map(answer => Set.of(List.filled_by(asked.size, at => asked[at].only_if(answer[at]))))
   Search { family, steps: with_denials(facts), cases }
 }
 
-fn shapes_of(family: Family) -> List<Statement> {
-  Shape.all.filter(shape => shape.is_kind_of(family.shape)).map(shape => is_a(shape))
+fn shape_statements(family: Family) -> List<Statement> {
+  shapes_of(family).map(shape => is_a(shape))
 }
 
 fn with_denials(stated: [Statement]) -> List<Statement> {
@@ -318,7 +317,7 @@ test "every sound argument that compares a triangle's sides is accepted" {
   search = Search(:triangles, facts, triangles())
 
   // The count shows that the search itself hasn't gone blind.
-  expect search.expect_accepted(facts.size, with_denials(shapes_of(:triangles))) == 479
+  expect search.expect_accepted(facts.size, with_denials(shape_statements(:triangles))) == 479
 }
 
 // The comparisons that the usual theorems about quadrilaterals start from.
@@ -336,14 +335,14 @@ fn usual_comparisons() -> List<Statement> {
 test "every sound argument of three usual steps for a kind of quadrilateral is accepted" {
   set_time_limit(120s)
   search = Search(:quadrilaterals, usual_comparisons(), quadrilaterals())
-  expect search.expect_accepted(3, shapes_of(:quadrilaterals)) == 621
+  expect search.expect_accepted(3, shape_statements(:quadrilaterals)) == 621
 }
 
 test "every sound argument of two steps for or against a kind is accepted, concave ones too" {
   set_time_limit(120s)
   facts = usual_comparisons() + [related(:crossing, :ac, :bd)]
   search = Search(:quadrilaterals, facts, quadrilaterals())
-  expect search.expect_accepted(2, with_denials(shapes_of(:quadrilaterals))) == 267
+  expect search.expect_accepted(2, with_denials(shape_statements(:quadrilaterals))) == 267
 }
 
 // Every way to compare two different segments.
@@ -373,7 +372,7 @@ test "conclusions lead to all that they imply" {
   rows = all_comparisons(family).filter(
     row => row.fact is :related(:parallel, first, second) and first.shares_an_end_with(second)
   )
-  conclusions = shapes_of(family) + rows
+  conclusions = shape_statements(family) + rows
   search = Search(family, conclusions, all_samples(family))
   expect search.expect_accepted(5, with_denials(conclusions)) == count
 }

@@ -1,6 +1,5 @@
-import big { Integer }
 import ./read_points { read_figure }
-import ./samples { each_small_figure }
+import ./samples { each_small_figure, small }
 
 // The figure, or why there's none.
 fn outcome(points: Str, shape: Shape) -> Text {
@@ -32,8 +31,6 @@ test "every three points on small paper make just the shape that the school form
     }
   })
 }
-
-fn small(coordinate: Integer) -> Int { coordinate.to_int() else panic("the paper is small") }
 
 test "the fourth corner has the next free letter after the third's" {
   letters = each("PQRS", "CBAD", "ZAMN", "QRPS", "WXYZ", "XYZA", "AYZB", "BAZC", "AZYB", "ZBYA")

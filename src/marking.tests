@@ -1,8 +1,7 @@
 import ./proof_text { answer_text }
 import ./read_points { read_figure }
 import ./sample_work { marking_of, rhombus_task }
-import ./samples { Sketch, assorted, figure_of }
-import ./shapes { Shape }
+import ./samples { Sketch, assorted, figure_of, shapes_of }
 import ./sheets { Exercise, read_sheet }
 import ./statements { is_a }
 
@@ -175,7 +174,7 @@ test "the model proof earns full marks" (sketch: Sketch) {
 // All that a teacher could try to ask about a figure with these letters, whether or not it's so.
 fn tasks_about(figure: Figure) -> List<Text> {
   var tasks = List<Text>()
-  for shape in Shape.all.filter(shape => shape.is_kind_of(figure.family().shape)) {
+  for shape in shapes_of(figure.family()) {
     tasks += [shape.with_article(), "not {shape.with_article()}"]
   }
 
@@ -203,5 +202,5 @@ test "the printed model proof earns full marks for every task that can be set" {
   }
 
   // Each shape is either so or not, and only the outline itself may be given.
-  expect set_count >= Shape.all.count(shape => shape.is_kind_of(figure.family().shape)) - 1
+  expect set_count >= shapes_of(figure.family()).size - 1
 }

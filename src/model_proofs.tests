@@ -1,13 +1,11 @@
 import ./checking { is_true }
 import ./figures { Family }
 import ./read_points { read_figure }
-import ./samples { Sketch, each_small_figure, figure_of }
+import ./samples { Sketch, each_small_figure, figure_of, shapes_of }
 
 // For each shape of the figure's family, the statement that it has it, or that it hasn't.
 fn truths(figure: Figure) -> List<Statement> {
-  Shape.all
-    .filter(shape => shape.is_kind_of(figure.family().shape))
-    .map(shape => is_a(shape).only_if(is_true(is_a(shape), figure)))
+  shapes_of(figure.family()).map(shape => is_a(shape).only_if(is_true(is_a(shape), figure)))
 }
 
 test "measuring the sides settles every shape, for every figure on tiny paper" {

@@ -3,9 +3,8 @@ import sha256
 import ./checking { as_it_is, givens }
 import ./read_points { read_figure }
 import ./rules { Rule }
-import ./samples { Sketch, assorted, figure_of }
+import ./samples { Sketch, assorted, figure_of, shapes_of, small }
 import ./sheets { Entry, read_sheet }
-import ./shapes { Shape }
 import ./statements { is_a, parallel }
 import ./theorems { every_reading }
 
@@ -14,8 +13,6 @@ fn ends(segment: Segment, figure: Figure) -> (Int, Int, Int, Int) {
   (from, to) = (figure.points[Int(segment.from)], figure.points[Int(segment.to)])
   (small(from.x), small(from.y), small(to.x), small(to.y))
 }
-
-fn small(value: Integer) -> Int { value.to_int() else panic("a sample is small") }
 
 fn run_and_rise(segment: Segment, figure: Figure) -> (Int, Int) {
   (x1, y1, x2, y2) = ends(segment, figure)
@@ -117,7 +114,7 @@ fn expect_printed_rightly(figure: Figure, goals: [Statement], theorems: [Rule]) 
 
 fn expect_each_proof_printed_rightly(figure: Figure) {
   theorems = every_reading(figure.family())
-  shapes = Shape.all.filter(shape => shape.is_kind_of(figure.family().shape))
+  shapes = shapes_of(figure.family())
   goals =
     shapes.map(shape => as_it_is(is_a(shape), figure)) + [as_it_is(parallel(:ab, :ac), figure)]
   for goal in goals { expect_printed_rightly(figure, [goal], theorems) }
@@ -147,7 +144,7 @@ test "a model proof is the one that it always has been, for a figure of each kin
   var text = ""
   for points in assorted {
     figure = read_figure(points)
-    shapes = Shape.all.filter(shape => shape.is_kind_of(figure.family().shape))
+    shapes = shapes_of(figure.family())
     goals =
       shapes.map(shape => as_it_is(is_a(shape), figure)) + [as_it_is(parallel(:ab, :ac), figure)]
     for goal in goals { text.add(proof_text(figure, model_proof(figure, [goal]))) }

@@ -2,8 +2,7 @@ import ./checking { Quantity, givens, is_true, measure }
 import ./read_conclusions { read_conclusion }
 import ./reasoning { Textbook }
 import ./sample_work { report_for }
-import ./samples { Sketch, assorted, figure_of }
-import ./shapes { Shape }
+import ./samples { Sketch, assorted, figure_of, shapes_of }
 import ./sheets { read_sheet }
 import ./statements { is_a }
 import ./wording { worded }
@@ -65,7 +64,7 @@ test "true work that follows the report's advice gets full marks" (
   set_time_limit(120s)
   figure = figure_of(sketch.points()) else return
   family = figure.family()
-  shapes = Shape.all.filter(shape => shape.is_kind_of(family.shape) and shape != family.shape)
+  shapes = shapes_of(family).filter(shape => shape != family.shape)
   [task, other] = picks.map(
     pick => worded(as_it_is(is_a(shapes[Int(pick) % shapes.size]), figure), figure)
   ) else panic("there are two picks")
@@ -86,7 +85,7 @@ test "an unproved line's remark says only what the marker has checked" (
   family = figure.family()
   segments = family.segments()
   steps = picks.map(pick => measure(quantity, segments[Int(pick) % segments.size], figure))
-  shapes = Shape.all.filter(shape => shape.is_kind_of(family.shape))
+  shapes = shapes_of(family)
   stated = copy steps + shapes.map(shape => as_it_is(is_a(shape), figure))
   marked = report_for("{figure}\n{stated.map(statement => worded(statement, figure)).join("\n")}")
   reached = Textbook(family).deduce(givens(figure) + steps)

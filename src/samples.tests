@@ -1,6 +1,15 @@
-// Figures for the other tests to use.
-import ./figures { Figure }
+// Figures and shapes for the other tests to use.
+import big { Integer }
+import ./figures { Family, Figure }
 import ./plane { Point }
+import ./shapes { Shape }
+
+pub fn shapes_of(family: Family) -> List<Shape> {
+  Shape.all.filter(shape => shape.is_kind_of(family.shape))
+}
+
+// Lets a test's own model work on a sample with plain Ints.
+pub fn small(value: Integer) -> Int { value.to_int() else panic("a sample is small") }
 
 type Coordinate = Int where -3 <= it <= 3
 

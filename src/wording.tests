@@ -5,7 +5,7 @@ import ./fractions { Position, divide }
 import ./read_conclusions { read_conclusion }
 import ./read_points { read_figure }
 import ./read_steps { read_step }
-import ./shapes { Shape }
+import ./samples { shapes_of }
 import ./statements { Fact, Order, Relation, is_a, related, sum }
 import ./theorems { rules_of }
 
@@ -78,7 +78,7 @@ test "a length is printed as it was written" {
 test "every conclusion reads back" {
   figure = read_figure(each("D(0,0) X(5,0) A(3,3) C(0,2)", "X(0,0) Y(0,-1) Z(3,5)"))
   family = figure.family()
-  var stated = Shape.all.filter(shape => shape.is_kind_of(family.shape)).map(shape => is_a(shape))
+  var stated = shapes_of(family).map(shape => is_a(shape))
   for first in family.segments() {
     for second in family.segments() {
       if first != second and first.shares_an_end_with(second) {
