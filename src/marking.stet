@@ -6,6 +6,7 @@ import ./checking { givens, is_given, is_true }
 import ./figures { Figure }
 import ./meaning { Drawing, all_hold, drawing_of, exact_ones_hold, fact_holds, holds }
 import ./model_proofs { Line, ground_of, is_argument, model_proof }
+import ./read_steps { Step }
 import ./reasoning { Knowledge, Textbook }
 import ./rules { Rule }
 import ./sheets { Entry, Sheet, Written, can_be_set }
@@ -60,7 +61,7 @@ spec fn could_be(drawing: Drawing, figure: Figure) -> Bool {
 spec fn bears_out(drawing: Drawing, sheet: Sheet) -> Bool {
   actual = drawing_of(sheet.exercise.figure)
   could_be(drawing, sheet.exercise.figure) and every written in sheet.work {
-    if written.entry is :step(stated) and all_hold(stated, actual) {
+    if written.entry is :step(Step { stated, .. }) and all_hold(stated, actual) {
       exact_ones_hold(stated, drawing)
     }
   }
@@ -112,7 +113,7 @@ spec fn is_fair_to_numbers(verdict: Verdict, links: [Link]) -> Bool {
 
 spec fn is_true_line(entry: Entry, actual: Drawing) -> Bool {
   match entry {
-    :step(stated) | :conclusion(stated) => all_hold(stated, actual)
+    :step(Step { stated, .. }) | :conclusion(stated) => all_hold(stated, actual)
     :calculation(links) => is_correct(links)
     :unreadable(_) => false
   }
@@ -120,7 +121,7 @@ spec fn is_true_line(entry: Entry, actual: Drawing) -> Bool {
 
 spec fn knows_the_steps(knowledge: Knowledge, work: [Written]) -> Bool {
   every written in work {
-    if written.entry is :step(stated) { knowledge.has_all(stated) }
+    if written.entry is :step(Step { stated, .. }) { knowledge.has_all(stated) }
   }
 }
 
@@ -187,7 +188,7 @@ pub fn mark(sheet: Sheet) -> Marking {
   claim result.verdicts.size == sheet.work.size
   claim every at, written in sheet.work {
     match written.entry {
-      :step(stated) => (result.verdicts[at] is :right) == all_hold(stated, actual)
+      :step(Step { stated, .. }) => (result.verdicts[at] is :right) == all_hold(stated, actual)
       :conclusion(stated) => result.verdicts[at] is not :right
         or (all_hold(stated, actual) and has_sufficient_reasons(sheet, stated))
       :calculation(links) => is_fair_to_numbers(result.verdicts[at], links)
@@ -196,7 +197,7 @@ pub fn mark(sheet: Sheet) -> Marking {
   }
 
   claim every at, written in sheet.work {
-    if written.entry is :step(stated) | :conclusion(stated) {
+    if written.entry is :step(Step { stated, .. }) | :conclusion(stated) {
       is_fair(result.verdicts[at], stated, actual)
     }
   }
@@ -244,14 +245,16 @@ pub fn true_steps(sheet: Sheet) -> List<Statement> {
   }
 
   claim every written in sheet.work {
-    if written.entry is :step(stated) and all_hold(stated, drawing_of(sheet.exercise.figure)) {
+    if written.entry is :step(Step { stated, .. })
+        and all_hold(stated, drawing_of(sheet.exercise.figure)) {
       every statement in stated { result.has(statement) }
     }
   }
 
   var steps = List<Statement>()
   for written in sheet.work {
-    if written.entry is :step(stated) and first_untrue(stated, sheet.exercise.figure) is none {
+    if written.entry is :step(Step { stated, .. })
+        and first_untrue(stated, sheet.exercise.figure) is none {
       steps.extend(stated)
     }
   }
@@ -268,7 +271,7 @@ fn first_untrue(stated: [Statement], figure: Figure) -> Statement? {
 
 fn verdict_on(entry: Entry, figure: Figure, knowledge: Knowledge) -> Verdict {
   claim (result is :right) == match entry {
-    :step(stated) => all_hold(stated, drawing_of(figure))
+    :step(Step { stated, .. }) => all_hold(stated, drawing_of(figure))
     :conclusion(stated) => all_hold(stated, drawing_of(figure)) and knowledge.has_all(stated)
     :calculation(links) => is_correct(links)
     :unreadable(_) => false
@@ -276,14 +279,14 @@ fn verdict_on(entry: Entry, figure: Figure, knowledge: Knowledge) -> Verdict {
 
   claim if entry is :calculation(links) { is_fair_to_numbers(result, links) }
 
-  claim if entry is :step(stated) | :conclusion(stated) {
+  claim if entry is :step(Step { stated, .. }) | :conclusion(stated) {
     is_fair(result, stated, drawing_of(figure))
   }
 
   match entry {
     :unreadable(why) => :unreadable(why)
-    :step(stated) | :conclusion(stated) if first_untrue(stated, figure) is some(untrue) =>
-      :untrue(untrue)
+    :step(Step { stated, .. }) | :conclusion(stated)
+      if first_untrue(stated, figure) is some(untrue) => :untrue(untrue)
     :conclusion(stated) if stated.first_where(each => not knowledge.has(each)) is some(leap) =>
       :unsupported(leap)
     :calculation(links) if first_slip(links) is some(slip) => :miscalculated(slip)

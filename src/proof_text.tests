@@ -2,6 +2,7 @@ import codec
 import sha256
 import ./checking { as_it_is, givens }
 import ./read_points { read_figure }
+import ./read_steps { Step }
 import ./rules { Rule }
 import ./samples { Sketch, assorted, figure_of, shapes_of, small }
 import ./sheets { Entry, read_sheet }
@@ -99,7 +100,12 @@ fn expect_printed_rightly(figure: Figure, goals: [Statement], theorems: [Rule]) 
   for at, line in lines {
     statement = line.statement
     expect work[at].entry
-      == if line.is_conclusion { Entry.conclusion([statement]) } else { Entry.step([statement]) }
+      == if line.is_conclusion {
+        Entry.conclusion([statement])
+      } else {
+        Entry.step(Step { stated: [statement] })
+      }
+
     reason = printed[at].cut_text("  # ").1 else panic("each line has a reason")
     is_restated = said.has(statement) and reason.starts_with("points are in a row exactly when")
     is_cited = theorems.any(

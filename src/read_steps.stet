@@ -8,8 +8,12 @@ import ./read_terms { read_length, read_segment }
 import ./scanning { Unreadable, eat }
 import ./statements { Relation, Statement, add_up, are_measurements, related }
 
-// The step is true if all that's stated is.
-pub data Step { stated: List<Statement>, origins: Origins = Map(), is_about_lengths: Bool = false }
+pub data Step {
+  stated: List<Statement>,  // The step is true if all of these are.
+  // These are for the remark on a false step, and don't affect the marks.
+  origins: Origins = Map(),
+  is_about_lengths: Bool = false,
+}
 
 // The line must already be normalized.
 pub fn read_step(line: Str, figure: Figure) -> Step {

@@ -5,6 +5,7 @@ import ./fractions { Fraction, Position, divide }
 import ./read_chains { Comparison }
 import ./read_points { read_figure }
 import ./read_terms { Term }
+import ./sample_work { as_marked }
 import ./samples { Sketch, figure_of }
 import ./sheets { Entry, read_sheet }
 import ./statements { Order }
@@ -219,7 +220,7 @@ fn cramped(line: Str) -> Text {
 fn expect_on_sheet(line: Str, meant: Entry?) {
   for written in read_sheet("{scrambled()}\n{line}\n{cramped(line)}\n1. So {line}.").work {
     if meant is some(entry) {
-      expect written.entry == entry
+      expect as_marked(written.entry) == entry
     } else {
       expect written.entry is :unreadable(_)
     }
@@ -240,7 +241,7 @@ fn expect_read_as(parts: [Spelled], sign: Sign) {
     return expect_on_sheet(line, :calculation(links))
   }
 
-  meant: Entry? = Entry.step(link_terms(terms, comparison)) catch _ { none }
+  meant: Entry? = Entry.step(Step { stated: link_terms(terms, comparison) }) catch _ { none }
   expect_on_sheet(line, meant)
 }
 
@@ -271,7 +272,7 @@ test "each way to relate two segments is read as it was meant" {
         (Name { segment: first, is_backward: false }, Name { segment: second, is_backward: true })
       for (words, relation, is_so) in wordings {
         meant = related(relation, first, second).only_if(is_so)
-        expect_on_sheet("{one.text()} {words} {other.text()}", :step([meant]))
+        expect_on_sheet("{one.text()} {words} {other.text()}", :step(Step { stated: [meant] }))
       }
     }
   }

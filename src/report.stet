@@ -8,6 +8,7 @@ import ./marking { Marking, Verdict, full_marks, true_steps }
 import ./meaning { Drawing, all_hold, drawing_of, holds }
 import ./model_proofs { naming_of }
 import ./proof_text { answer_text, given_text }
+import ./read_steps { Step }
 import ./sheets { Exercise, Sheet, Written }
 import ./statements { Fact, Statement }
 import ./wording { all_worded, all_worded_as_conclusions, worded_as_conclusion }
@@ -66,14 +67,15 @@ fn marked_line(
   width: Size,
 ) -> Text {
   (label, remark): (Str, Text?) = match verdict {
-    :right if written.entry is :step([only]) and only.is_rounded() =>
+    :right if written.entry is :step(Step { stated: [only], .. }) and only.is_rounded() =>
       ("right", "A rounded length isn't a reason, so give the exact one too.")
     :right => ("right", none)
-    :untrue(statement) => (
+    :untrue(statement) if written.entry is :step(step) => (
       "WRONG",
-      correction(statement, written.is_about_lengths, figure)
-        + origin_note(written, statement, figure),
+      correction(statement, figure, in_lengths: step.is_about_lengths)
+        + origin_note(step, statement, figure),
     )
+    :untrue(statement) => ("WRONG", correction(statement, figure))
     :miscalculated(slip) => ("WRONG", "The numbers come to {slip.left} and {slip.right}.")
     :unsupported(statement) => (
       "UNPROVED",
@@ -91,14 +93,14 @@ fn marked_line(
 }
 
 // Says what's so, in place of a false statement.
-fn correction(untrue: Statement, is_about_lengths: Bool, figure: Figure) -> Text {
+fn correction(untrue: Statement, figure: Figure, in_lengths: Bool = false) -> Text {
   if (untrue.fact, untrue.is_so) is (:slope(segment, :undefined), false)
       | (:not_vertical(segment), true) {
     return "{figure.name_of(segment)} is vertical, so it has no slope to work with."
   }
 
   truth = truth_about(untrue.fact, figure)
-  said = if is_about_lengths { truth.map(statement => unsquared(statement)) } else { truth }
+  said = if in_lengths { truth.map(statement => unsquared(statement)) } else { truth }
   "In fact {all_worded(said, figure)}."
 }
 
@@ -110,8 +112,8 @@ fn unsquared(statement: Statement) -> Statement {
   Statement { fact: :length(segment, Surd.root_of(square)), is_so: statement.is_so }
 }
 
-fn origin_note(written: Written, untrue: Statement, figure: Figure) -> Text {
-  match written.origins.get(untrue) {
+fn origin_note(step: Step, untrue: Statement, figure: Figure) -> Text {
+  match step.origins.get(untrue) {
     some(:working(value)) => " Your working comes to {value}."
     some(:decimal(if_rounded)) if is_true(if_rounded, figure) => " Write ≈ before a rounded value."
     else => ""

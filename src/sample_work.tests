@@ -1,5 +1,6 @@
 // Reads and marks a student's work, for the other tests.
 import ./marking { Marking, mark }
+import ./read_steps { Step }
 import ./report { report }
 import ./sheets { Entry, Sheet, read_sheet }
 
@@ -18,8 +19,14 @@ pub fn report_for(text: Str) -> Text {
   report(sheet, mark(sheet))
 }
 
+// Leaves out what's kept only for a remark, so that two ways to write one step are equal.
+pub fn as_marked(entry: Entry) -> Entry {
+  :step(step) = entry else return entry
+  :step(Step { ..step, origins: Map(), is_about_lengths: false })
+}
+
 // How a line about the rhombus is read.
-pub fn entry_for(line: Str) -> Entry { read_sheet("{rhombus}\n{line}").work[0].entry }
+pub fn entry_for(line: Str) -> Entry { as_marked(read_sheet("{rhombus}\n{line}").work[0].entry) }
 
 // The remark is empty if there's none.
 pub data MarkedLine { label: Text, remark: Text }

@@ -5,11 +5,10 @@ import ./figures { Figure }
 import ./line_kinds { kind_of }
 import ./meaning { all_hold, drawing_of, fact_holds, holds }
 import ./model_proofs { can_be_shown, full_naming_of, naming_of }
-import ./origins { Origins }
 import ./read_arithmetic { read_arithmetic }
 import ./read_conclusions { read_conclusion }
 import ./read_points { read_figure }
-import ./read_steps { read_step }
+import ./read_steps { Step, read_step }
 import ./reasoning { Textbook }
 import ./scanning { Unreadable, digits, normalized, small_letters }
 import ./shapes { Shape }
@@ -56,7 +55,7 @@ pub fn Exercise.model_goals(self) -> List<Statement> {
 }
 
 pub type Entry =
-  | step(List<Statement>)        // It only has to be true.
+  | step(Step)                   // It only has to be true.
   | conclusion(List<Statement>)  // It also has to follow from the steps.
   | calculation(List<Link>)      // It has to be true, but earns nothing.
   | unreadable(why: Text)
@@ -65,12 +64,9 @@ pub type Written {
   pub readonly line_number: Int,
   pub readonly text: Text,
   pub readonly entry: Entry,
-  // These are for the remarks, and don't affect the marks.
-  pub readonly origins: Origins = Map(),
-  pub readonly is_about_lengths: Bool = false,
 }
   // A step that named a shape would let a conclusion be its own reason.
-  claim if @entry is :step(stated) { are_measurements(stated) }
+  claim if @entry is :step(Step { stated, .. }) { are_measurements(stated) }
   claim if @entry is :conclusion(stated) { are_exact(stated) }
 
 pub data Sheet { exercise: Exercise, work: List<Written> }
@@ -134,36 +130,19 @@ fn read_task(task: Str, figure: Figure) -> List<Statement> {
 }
 
 fn read_work(line: Line, figure: Figure) -> Written {
-  claim if result.entry is :step(stated) { are_measurements(stated) }
+  claim if result.entry is :step(Step { stated, .. }) { are_measurements(stated) }
 
-  (line_number, text) = (line.number, line.text)
   sentence = line.plain.trim_suffix(".")
   said = after_word(sentence, ["so", "therefore", "hence", "thus"]) else sentence
-  {
-    match kind_of(said) {
-      :conclusion => Written {
-        line_number,
-        text,
-        entry: :conclusion(read_conclusion(said, figure)),
-      }
-      :arithmetic => Written {
-        line_number,
-        text,
-        entry: :calculation(read_arithmetic(said, figure)),
-      }
-      :step => {
-        step = read_step(said, figure)
-        Written {
-          line_number,
-          text,
-          entry: :step(step.stated),
-          origins: step.origins,
-          is_about_lengths: step.is_about_lengths,
-        }
-      }
-    }
-  } catch e {
-    Written { line_number, text, entry: :unreadable(e.why) }
+  entry = read_entry(said, figure) catch e { Entry.unreadable(e.why) }
+  Written { line_number: line.number, text: line.text, entry }
+}
+
+fn read_entry(said: Str, figure: Figure) -> Entry {
+  match kind_of(said) {
+    :step => :step(read_step(said, figure))
+    :arithmetic => :calculation(read_arithmetic(said, figure))
+    :conclusion => :conclusion(read_conclusion(said, figure))
   }
 }
 

@@ -13,7 +13,11 @@ test "a sheet has points, a task, and work that keeps its line numbers" {
   )
   expect sheet.exercise.goals() == [is_a(:parallelogram)]
   expect sheet.work == [
-    Written { line_number: 5, text: "1. So AB || CD", entry: :step([parallel(:ab, :cd)]) },
+    Written {
+      line_number: 5,
+      text: "1. So AB || CD",
+      entry: :step(Step { stated: [parallel(:ab, :cd)] }),
+    },
     Written {
       line_number: 6,
       text: "2) Therefore, ABCD is a rhombus.",

@@ -5,7 +5,7 @@ part of marking
 spec fn copies_out(work: [Written], lines: [Line]) -> Bool {
   work.size == lines.size and every at, line in lines {
     match work[at].entry {
-      :step(stated) => not line.is_conclusion and stated == [line.statement]
+      :step(Step { stated, .. }) => not line.is_conclusion and stated == [line.statement]
       :conclusion(stated) => line.is_conclusion and stated == [line.statement]
       :calculation(_) | :unreadable(_) => false
     }
