@@ -27,7 +27,6 @@ fn is_fact(fact: Fact, figure: Figure) -> Bool {
     :slope(segment, slope) => slope.is_slope_of(figure.vector(segment))
     :product(first, second, value) =>
       value.is_product_of_slopes(figure.vector(first), figure.vector(second))
-    :not_vertical(segment) => not figure.vector(segment).x.is_zero()
     :squared_length(segment, value) => figure.vector(segment).squared_length().compare(value) == 0
     :length(segment, value) => value.is_root_of(figure.vector(segment).squared_length())
     :rounded_length(segment, value) => value.is_root_of(figure.vector(segment).squared_length())

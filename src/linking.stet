@@ -6,6 +6,7 @@ import ./figures { Segment }
 import ./fractions { Fraction }
 import ./lengths { Surd }
 import ./meaning { Drawing, all_hold, fact_holds, holds, is_in_order }
+import ./products { have_slopes, product_equal_to }
 import ./read_chains { Chain, Comparison, Ending, equals }
 import ./read_terms { Term }
 import ./read_working { misplaced_root }
@@ -75,11 +76,8 @@ pub fn link_terms(terms: [Term], comparison: Comparison) -> List<Statement> {
     }
   }
 
-  // A vertical segment has no slope to multiply, even if it's perpendicular to the other.
   if terms[subject] is :product_of_slopes(first, second) {
-    // That neither is vertical counts as a reason only if the product is compared with just -1.
-    is_reason = stated.all(statement => statement.fact is not :product(_, _, _))
-    return [not_vertical(first, is_reason), not_vertical(second, is_reason)] + stated
+    return have_slopes(first, second) + stated
   }
 
   stated
@@ -92,14 +90,6 @@ pub fn link_ending(subject: Term, ending: Ending) -> Statement {
     (:product_of_slopes(first, second), :not_minus_one(_)) => perpendicular(first, second).denied()
     else => fail different_kinds()
   }
-}
-
-fn not_vertical(segment: Segment, is_reason: Bool) -> Statement {
-  if is_reason {
-    return Statement { fact: :slope(segment, :undefined), is_so: false }
-  }
-
-  Statement { fact: :not_vertical(segment) }
 }
 
 // Returns the place of the term that the others are compared with.
@@ -174,10 +164,7 @@ fn compared(term: Term, order: Order, subject: Term) -> Fact {
     (:measure(quantity, first), :measure(other, second)) if quantity == other => {
       related(quantity.when_equal, first, second).fact
     }
-    (:product_of_slopes(first, second), :number(value)) if value.is_minus_one() => {
-      related(:perpendicular, first, second).fact
-    }
-    (:product_of_slopes(first, second), :number(value)) => :product(first, second, value)
+    (:product_of_slopes(first, second), :number(value)) => product_equal_to(first, second, value)
     (:product_of_slopes(_, _), _) =>
       fail Unreadable("a product of slopes is compared with a number")
     (:length(first), :length(second)) => related(:same_length, first, second).fact

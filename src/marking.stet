@@ -121,7 +121,9 @@ spec fn is_true_line(entry: Entry, actual: Drawing) -> Bool {
 
 spec fn knows_the_steps(knowledge: Knowledge, work: [Written]) -> Bool {
   every written in work {
-    if written.entry is :step(Step { stated, .. }) { knowledge.has_all(stated) }
+    if written.entry is :step(step) {
+      every statement in step.stated { step.presumed.has(statement) or knowledge.has(statement) }
+    }
   }
 }
 
@@ -238,24 +240,22 @@ pub fn mark(sheet: Sheet) -> Marking {
   }
 }
 
-// All that the true steps state. A step that's partly false counts for nothing.
+// All that the true steps prove. A step that's partly false counts for nothing.
 pub fn true_steps(sheet: Sheet) -> List<Statement> {
   claim every drawing: Drawing {
     if bears_out(drawing, sheet) { exact_ones_hold(result, drawing) }
   }
 
   claim every written in sheet.work {
-    if written.entry is :step(Step { stated, .. })
-        and all_hold(stated, drawing_of(sheet.exercise.figure)) {
-      every statement in stated { result.has(statement) }
+    if written.entry is :step(step) and all_hold(step.stated, drawing_of(sheet.exercise.figure)) {
+      every statement in step.stated { step.presumed.has(statement) or result.has(statement) }
     }
   }
 
   var steps = List<Statement>()
   for written in sheet.work {
-    if written.entry is :step(Step { stated, .. })
-        and first_untrue(stated, sheet.exercise.figure) is none {
-      steps.extend(stated)
+    if written.entry is :step(step) and first_untrue(step.stated, sheet.exercise.figure) is none {
+      steps.append(step.reasons())
     }
   }
 

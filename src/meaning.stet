@@ -91,7 +91,6 @@ pub spec fn fact_holds(fact: Fact, drawing: Drawing) -> Bool {
     :slope(segment, slope) => has_slope(drawing.along(segment), slope)
     :product(first, second, value) =>
       slopes_multiply_to(drawing.along(first), drawing.along(second), value)
-    :not_vertical(segment) => drawing.along(segment).x != 0
     :squared_length(segment, value) => drawing.squared_length(segment) == value.value()
     :length(segment, value) => is_quotient(value.signed_square, drawing.squared_length(segment), 1)
     :rounded_length(segment, value) => root_rounds_to(drawing.squared_length(segment), value)

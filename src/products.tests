@@ -1,13 +1,14 @@
 // Lines about a product of slopes, from their text to their remarks and what they prove.
 import ./checking { Quantity, givens, measure }
-import ./figures { Figure, Segment }
+import ./figures { Figure }
 import ./marking { true_steps }
+import ./read_points { read_figure }
 import ./reasoning { Textbook }
-import ./sample_work { expect_judged, remark_on }
+import ./sample_work { expect_judged, remark_on, rhombus }
 import ./samples { Sketch, figure_of }
 import ./shapes { Shape }
 import ./sheets { read_sheet }
-import ./statements { Relation, Statement, is_a, related }
+import ./statements { Relation, is_a, related }
 import ./wording { worded }
 
 // A product as it's written, with its value by the school formula. The bottom is 0 if either
@@ -92,6 +93,20 @@ test "a product's value proves just whether there's a right angle, and another n
   plain = proved_by("{step}\n{product.first} is not perpendicular to {product.second}", figure)
   expect proved_by("{name} = {value}", figure) == plain
   expect proved_by("{name} = {value} != -1", figure) == plain
+}
+
+test "a product proves that neither segment is vertical only if it's compared with -1 alone" {
+  figure = read_figure(rhombus)
+  (line, is_proved) = each(
+    ("slope AC * slope BD = -1", true),
+    ("-1 = slope AC * slope BD = 2 * -1/2", true),
+    ("slope AC * slope AB != -1", true),
+    ("slope AC * slope AB = 3/2", false),
+    ("slope AC * slope AB = 3/2 != -1", false),
+    ("slope AC * slope AB != 2", false),
+  )
+  expect proved_by(line, figure).has(not_vertical(:ac)) == is_proved
+  expect proved_by("{line}\nslope AC is not undefined", figure).has(not_vertical(:ac))
 }
 
 test "a wrong product is corrected in the same words, whatever it's compared with" {

@@ -3,21 +3,31 @@ import scan { Scanner }
 import ./figures { Figure, Segment, corner_between, segment_between }
 import ./linking { link_ending, link_terms, subject_of, terms_of }
 import ./origins { Origins, origins_in }
+import ./products { presumed_by }
 import ./read_chains { read_chain }
 import ./read_terms { read_length, read_segment }
 import ./scanning { Unreadable, eat }
-import ./statements { Relation, Statement, add_up, are_measurements, related }
+import ./statements { Relation, Statement, add_up, are_measurements, is_not_vertical, related }
 
 pub data Step {
-  stated: List<Statement>,  // The step is true if all of these are.
+  stated: List<Statement>,         // The step is true if all of these are.
+  presumed: List<Statement> = [],  // Those of them that it doesn't prove. See products.stet.
   // These are for the remark on a false step, and don't affect the marks.
   origins: Origins = Map(),
   is_about_lengths: Bool = false,
 }
 
+// What the step proves if it's true.
+pub fn Step.reasons(self) -> List<Statement> {
+  @stated.filter(statement => not @presumed.has(statement))
+}
+
 // The line must already be normalized.
 pub fn read_step(line: Str, figure: Figure) -> Step {
   claim if succeeds { are_measurements(result.stated) }
+  claim if succeeds {
+    every statement in result.presumed { is_not_vertical(statement) }
+  }
 
   var scanner = scan.new(line)
   if read_relation(edit scanner, figure) is some(statement) {
@@ -31,9 +41,15 @@ pub fn read_step(line: Str, figure: Figure) -> Step {
 
   chain = read_chain(line, figure)
   terms = terms_of(chain)
+  subject = terms[subject_of(terms)]
   var stated = if terms.size == 1 { List<Statement>() } else { link_terms(terms, chain.comparison) }
-  if chain.ending is some(ending) { stated.push(link_ending(terms[subject_of(terms)], ending)) }
-  Step { stated, origins: origins_in(chain, terms), is_about_lengths: chain.has_length() }
+  if chain.ending is some(ending) { stated.push(link_ending(subject, ending)) }
+  Step {
+    stated,
+    presumed: presumed_by(subject, terms),
+    origins: origins_in(chain, terms),
+    is_about_lengths: chain.has_length(),
+  }
 }
 
 // Reads a step such as "AB is not parallel to CD", or returns none if it's of another form.

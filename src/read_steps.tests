@@ -241,8 +241,9 @@ fn expect_read_as(parts: [Spelled], sign: Sign) {
     return expect_on_sheet(line, :calculation(links))
   }
 
-  meant: Entry? = Entry.step(Step { stated: link_terms(terms, comparison) }) catch _ { none }
-  expect_on_sheet(line, meant)
+  stated = link_terms(terms, comparison) catch _ { return expect_on_sheet(line, none) }
+  presumed = presumed_by(terms[subject_of(terms)], terms)
+  expect_on_sheet(line, :step(Step { stated, presumed }))
 }
 
 test "terms and signs are read as they were meant, however they're spelled" (picks: [Pick; 3]) {

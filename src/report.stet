@@ -94,8 +94,7 @@ fn marked_line(
 
 // Says what's so, in place of a false statement.
 fn correction(untrue: Statement, figure: Figure, in_lengths: Bool = false) -> Text {
-  if (untrue.fact, untrue.is_so) is (:slope(segment, :undefined), false)
-      | (:not_vertical(segment), true) {
+  if untrue.fact is :slope(segment, :undefined) and not untrue.is_so {
     return "{figure.name_of(segment)} is vertical, so it has no slope to work with."
   }
 
@@ -126,7 +125,7 @@ fn truth_about(fact: Fact, figure: Figure) -> List<Statement> {
   claim result.size > 0
 
   match fact {
-    :slope(segment, _) | :not_vertical(segment) => measure_all(:slope, [segment], figure)
+    :slope(segment, _) => measure_all(:slope, [segment], figure)
     :product(first, second, _) =>
       measure_all(:slope, [first, second].sorted_by(segment => Int(segment)), figure)
     :squared_length(segment, _) | :length(segment, _) | :rounded_length(segment, _) =>

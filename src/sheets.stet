@@ -12,7 +12,7 @@ import ./read_steps { Step, read_step }
 import ./reasoning { Textbook }
 import ./scanning { Unreadable, digits, normalized, small_letters }
 import ./shapes { Shape }
-import ./statements { Statement, are_exact, are_measurements }
+import ./statements { Statement, are_exact, are_measurements, is_not_vertical }
 import ./wording { all_worded_as_conclusions, worded, worded_as_conclusion }
 
 // If nothing is `asked`, the task is to name the figure's most specific kind.
@@ -68,6 +68,11 @@ pub type Written {
   // A step that named a shape would let a conclusion be its own reason.
   claim if @entry is :step(Step { stated, .. }) { are_measurements(stated) }
   claim if @entry is :conclusion(stated) { are_exact(stated) }
+
+  // All that a step states is a reason, except perhaps that a segment isn't vertical.
+  claim if @entry is :step(step) {
+    every statement in step.presumed { is_not_vertical(statement) }
+  }
 
 pub data Sheet { exercise: Exercise, work: List<Written> }
 

@@ -37,8 +37,6 @@ pub type Fact =
   | slope(Segment, Slope)
   // What two slopes multiply to. A step states that they're perpendicular instead if that's -1.
   | product(Segment, Segment, Fraction)
-  // No rule uses this, so a step can require it without making it a reason.
-  | not_vertical(Segment)
   | squared_length(Segment, Integer)
   // No rule uses this, so a step states the squared length instead if the value could be right.
   | length(Segment, Surd)
@@ -80,6 +78,10 @@ pub data Statement { fact: Fact, is_so: Bool = true }
 // Whether they're all about segments, and none says what shape the figure is or isn't.
 pub spec fn are_measurements(stated: [Statement]) -> Bool {
   every statement in stated { statement.fact is not :shape(_) }
+}
+
+pub spec fn is_not_vertical(statement: Statement) -> Bool {
+  statement.fact is :slope(_, :undefined) and not statement.is_so
 }
 
 pub spec fn are_exact(stated: [Statement]) -> Bool {
@@ -141,6 +143,10 @@ pub fn shorter(first: Segment, than: Segment) -> Statement {
   Statement { fact: :shorter(first, than) }
 }
 
+pub fn not_vertical(segment: Segment) -> Statement {
+  Statement { fact: :slope(segment, :undefined), is_so: false }
+}
+
 pub fn is_a(shape: Shape) -> Statement { Statement { fact: :shape(shape) } }
 
 // Returns the same statement about other segments.
@@ -148,7 +154,6 @@ pub fn Statement.moved(self, move: fn(Segment) -> Segment) -> Statement {
   fact: Fact = match @fact {
     :slope(segment, value) => :slope(move(segment), copy value)
     :product(first, second, value) => :product(move(first), move(second), copy value)
-    :not_vertical(segment) => :not_vertical(move(segment))
     :squared_length(segment, value) => :squared_length(move(segment), copy value)
     :length(segment, value) => :length(move(segment), copy value)
     :rounded_length(segment, value) => :rounded_length(move(segment), copy value)

@@ -10,8 +10,6 @@ pub fn worded(statement: Statement, figure: Figure) -> Text {
     :slope(segment, value) => "slope {figure.name_of(segment)} {equals} {value}"
     :product(first, second, value) =>
       "slope {figure.name_of(first)} * slope {figure.name_of(second)} {equals} {value}"
-    :not_vertical(segment) =>
-      "slope {figure.name_of(segment)} {if statement.is_so { "is not" } else { "is" }} undefined"
     :squared_length(segment, value) => "{figure.name_of(segment)}^2 {equals} {value}"
     :length(segment, value) => "{figure.name_of(segment)} {equals} {value}"
     :rounded_length(segment, value) =>

@@ -5,7 +5,8 @@ part of marking
 spec fn copies_out(work: [Written], lines: [Line]) -> Bool {
   work.size == lines.size and every at, line in lines {
     match work[at].entry {
-      :step(Step { stated, .. }) => not line.is_conclusion and stated == [line.statement]
+      :step(step) =>
+        not line.is_conclusion and step.stated == [line.statement] and step.presumed.is_empty()
       :conclusion(stated) => line.is_conclusion and stated == [line.statement]
       :calculation(_) | :unreadable(_) => false
     }

@@ -83,7 +83,6 @@ proof fn same_meaning(statement: Statement, drawing: Drawing, relabeling: Relabe
 
   match statement.fact {
     :slope(segment, _)
-      | :not_vertical(segment)
       | :squared_length(segment, _)
       | :length(segment, _)
       | :rounded_length(segment, _)
