@@ -1,7 +1,7 @@
 // Marks each line of a student's work, and grades the whole.
 part proofs/model_marks
 
-import ./calculations { Link, first_slip, is_correct }
+import ./arithmetic_lines { Link, first_slip, is_correct }
 import ./checking { givens, is_given, is_true }
 import ./figures { Figure }
 import ./meaning { Drawing, all_hold, drawing_of, exact_ones_hold, fact_holds, holds }
@@ -102,7 +102,7 @@ spec fn is_fair(verdict: Verdict, stated: [Statement], actual: Drawing) -> Bool 
   }
 }
 
-// A calculation is ticked if it's true, and otherwise is shown a link of its own that's false.
+// Arithmetic is ticked if it's true, and otherwise is shown a link of its own that's false.
 spec fn is_fair_to_numbers(verdict: Verdict, links: [Link]) -> Bool {
   match verdict {
     :right => is_correct(links)
@@ -114,7 +114,7 @@ spec fn is_fair_to_numbers(verdict: Verdict, links: [Link]) -> Bool {
 spec fn is_true_line(entry: Entry, actual: Drawing) -> Bool {
   match entry {
     :step(Step { stated, .. }) | :conclusion(stated) => all_hold(stated, actual)
-    :calculation(links) => is_correct(links)
+    :arithmetic(links) => is_correct(links)
     :unreadable(_) => false
   }
 }
@@ -193,7 +193,7 @@ pub fn mark(sheet: Sheet) -> Marking {
       :step(Step { stated, .. }) => (result.verdicts[at] is :right) == all_hold(stated, actual)
       :conclusion(stated) => result.verdicts[at] is not :right
         or (all_hold(stated, actual) and has_sufficient_reasons(sheet, stated))
-      :calculation(links) => is_fair_to_numbers(result.verdicts[at], links)
+      :arithmetic(links) => is_fair_to_numbers(result.verdicts[at], links)
       :unreadable(_) => result.verdicts[at] is not :right
     }
   }
@@ -273,11 +273,11 @@ fn verdict_on(entry: Entry, figure: Figure, knowledge: Knowledge) -> Verdict {
   claim (result is :right) == match entry {
     :step(Step { stated, .. }) => all_hold(stated, drawing_of(figure))
     :conclusion(stated) => all_hold(stated, drawing_of(figure)) and knowledge.has_all(stated)
-    :calculation(links) => is_correct(links)
+    :arithmetic(links) => is_correct(links)
     :unreadable(_) => false
   }
 
-  claim if entry is :calculation(links) { is_fair_to_numbers(result, links) }
+  claim if entry is :arithmetic(links) { is_fair_to_numbers(result, links) }
 
   claim if entry is :step(Step { stated, .. }) | :conclusion(stated) {
     is_fair(result, stated, drawing_of(figure))
@@ -289,8 +289,8 @@ fn verdict_on(entry: Entry, figure: Figure, knowledge: Knowledge) -> Verdict {
       if first_untrue(stated, figure) is some(untrue) => :untrue(untrue)
     :conclusion(stated) if stated.first_where(each => not knowledge.has(each)) is some(leap) =>
       :unsupported(leap)
-    :calculation(links) if first_slip(links) is some(slip) => :miscalculated(slip)
-    :step(_) | :conclusion(_) | :calculation(_) => :right
+    :arithmetic(links) if first_slip(links) is some(slip) => :miscalculated(slip)
+    :step(_) | :conclusion(_) | :arithmetic(_) => :right
   }
 }
 

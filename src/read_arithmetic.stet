@@ -1,5 +1,5 @@
 // Reads a line of arithmetic, such as "20 + 5 = 25".
-import ./calculations { Link }
+import ./arithmetic_lines { Link }
 import ./figures { Figure }
 import ./linking { no_subject }
 import ./read_chains { Comparison, read_chain }

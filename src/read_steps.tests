@@ -1,5 +1,5 @@
 import big { Integer }
-import ./calculations { Link }
+import ./arithmetic_lines { Link }
 import ./checking { is_true }
 import ./fractions { Fraction, Position, divide }
 import ./read_chains { Comparison }
@@ -238,7 +238,7 @@ fn expect_read_as(parts: [Spelled], sign: Sign) {
       Link { left: numbers[at], order: sign.order, right: numbers[at + 1], is_so: sign.is_so }
     })
 
-    return expect_on_sheet(line, :calculation(links))
+    return expect_on_sheet(line, :arithmetic(links))
   }
 
   stated = link_terms(terms, comparison) catch _ { return expect_on_sheet(line, none) }

@@ -1,11 +1,11 @@
 import ./sample_work { MarkedLine, entry_for, marked, marking_of, rhombus }
 import ./sheets { Entry }
 
-// Working as a student writes it, with its value by the school rules for fractions. The bottom is
-// 0 if anything in it is divided by 0. The higher the rank, the more tightly it holds together.
-data Calculation { text: Text, top: Int, bottom: Int, rank: Int, has_square: Bool = false }
+// A piece of working as it's written, with its value by the school rules for fractions. The bottom
+// is 0 if anything in it is divided by 0. The higher the rank, the more tightly it holds together.
+data Piece { text: Text, top: Int, bottom: Int, rank: Int, has_square: Bool = false }
 
-fn Calculation.at_rank(self, rank: Int) -> Text {
+fn Piece.at_rank(self, rank: Int) -> Text {
   if @rank < rank { "({@text})" } else { @text }
 }
 
@@ -15,28 +15,28 @@ type Join = plus | minus | times | over | left_alone
 data Draw { halves: Halves, join: Join, is_squared: Bool, is_negated: Bool, is_bracketed: Bool }
 
 // Makes a tree of the draws, with only the brackets that it needs or that were drawn.
-fn calculation(draws: [Draw]) -> Calculation {
+fn piece_of(draws: [Draw]) -> Piece {
   middle = draws.size / 2
   draw = draws[middle]
   var made = if draws.size == 1 {
-    Calculation { text: "{F64(draw.halves) / 2.0}", top: draw.halves, bottom: 2, rank: 5 }
+    Piece { text: "{F64(draw.halves) / 2.0}", top: draw.halves, bottom: 2, rank: 5 }
   } else {
-    joined(calculation(draws[..middle]), draw.join, calculation(draws[middle + 1..]))
+    joined(piece_of(draws[..middle]), draw.join, piece_of(draws[middle + 1..]))
   }
 
   if draw.is_squared and not made.has_square {
     (top, bottom) = (made.top * made.top, made.bottom * made.bottom)
-    made = Calculation { text: "{made.at_rank(5)}^2", top, bottom, rank: 4, has_square: true }
+    made = Piece { text: "{made.at_rank(5)}^2", top, bottom, rank: 4, has_square: true }
   }
 
   if draw.is_negated {
-    made = Calculation { ..made, text: "-{made.at_rank(3)}", top: -made.top, rank: 3 }
+    made = Piece { ..made, text: "-{made.at_rank(3)}", top: -made.top, rank: 3 }
   }
 
-  if draw.is_bracketed { Calculation { ..made, text: "({made.text})", rank: 5 } } else { made }
+  if draw.is_bracketed { Piece { ..made, text: "({made.text})", rank: 5 } } else { made }
 }
 
-fn joined(left: Calculation, join: Join, right: Calculation) -> Calculation {
+fn joined(left: Piece, join: Join, right: Piece) -> Piece {
   (a, b, c, d) = (left.top, left.bottom, right.top, right.bottom)
   (sign, rank, top, bottom) = match join {
     :plus => (" + ", 1, a * d + c * b, b * d)
@@ -47,7 +47,7 @@ fn joined(left: Calculation, join: Join, right: Calculation) -> Calculation {
   }
 
   text = "{left.at_rank(rank)}{sign}{right.at_rank(rank + 1)}"
-  Calculation { text, top, bottom, rank, has_square: left.has_square or right.has_square }
+  Piece { text, top, bottom, rank, has_square: left.has_square or right.has_square }
 }
 
 // Each place where a step has a number.
@@ -68,7 +68,7 @@ const places: List<Text> = [
 
 test "working is read as the number that it comes to, wherever it stands" (draws: [Draw; 15]) {
   for size in [1, 3, 7, 15] {
-    made = calculation(draws[..size])
+    made = piece_of(draws[..size])
     for place in places {
       expect entry_for(place.replace("_", made.text))
         == entry_for(place.replace("_", "{made.top}/{made.bottom}"))
@@ -81,7 +81,7 @@ test "a chain of working is ticked exactly when every link is true" (
 ) {
   var line = "slope AB"
   for (draws, is_off) in links {
-    made = calculation(draws)
+    made = piece_of(draws)
     difference = if made.bottom == 0 { "0" } else { "{made.text} - {made.top}/{made.bottom}" }
     line.add(" = {difference} + 3/4")
     if is_off { line.add(" + 0.{"0".repeat(40)}1") }
@@ -95,7 +95,7 @@ test "a chain of working is ticked exactly when every link is true" (
   }
 }
 
-fn Calculation.in_lowest_terms(self) -> Text {
+fn Piece.in_lowest_terms(self) -> Text {
   common = @top.gcd(@bottom) * @bottom.sign()
   if @bottom == common { "{@top / common}" } else { "{@top / common}/{@bottom / common}" }
 }
@@ -110,7 +110,7 @@ table Sign | symbol: Str | true_gaps: List<Int> {
   greater  | ">"         | [1]
 }
 
-fn expect_calculated(numbers: [Calculation], sign: Sign) {
+fn expect_calculated(numbers: [Piece], sign: Sign) {
   var expected = MarkedLine { label: "right", remark: "" }
   for at in reverse 1..numbers.size {
     (left, right) = (numbers[at - 1], numbers[at])
@@ -129,13 +129,13 @@ test "a line of numbers is judged by plain arithmetic, and told its first false 
   draws: ([Draw; 3], [Draw; 3]),
   sign: Sign,
 ) {
-  (one, other) = (calculation(draws.0), calculation(draws.1))
+  (one, other) = (piece_of(draws.0), piece_of(draws.1))
   if one.bottom == 0 or other.bottom == 0 {
     expect entry_for("{one.text} {sign.symbol} {other.text}") is :unreadable(_)
     return
   }
 
-  same = Calculation { ..one, text: one.in_lowest_terms() }
+  same = Piece { ..one, text: one.in_lowest_terms() }
   expect_calculated([one, other], sign)
   expect_calculated([one, same], sign)
   expect_calculated([same, one, other, same], :equal)
@@ -270,7 +270,7 @@ test "a root that's bracketed and squared is read as its square, wherever it sta
   draws: [Draw; 7],
 ) {
   for size in [1, 3, 7] {
-    made = calculation(draws[..size].map(draw => Draw { ..draw, is_squared: false }))
+    made = piece_of(draws[..size].map(draw => Draw { ..draw, is_squared: false }))
     is_negative = made.top.sign() * made.bottom.sign() < 0
     for place in places {
       plain = entry_for(place.replace("_", "{9 * made.top}/{4 * made.bottom}"))
@@ -281,7 +281,7 @@ test "a root that's bracketed and squared is read as its square, wherever it sta
 }
 
 test "the root of working is read as the root of what it comes to" (draws: [Draw; 7]) {
-  made = calculation(draws)
+  made = piece_of(draws)
   expect entry_for("AB = sqrt({made.text})") == entry_for("AB = √({made.top}/{made.bottom})")
 }
 

@@ -1,12 +1,12 @@
 // Works out all that follows from some statements. It's never shown the points, so nothing can
 // follow merely because it happens to be true of them.
-import ./arithmetic { has_added, has_added_roots, has_compared, has_weighed, name_no_shape }
 import ./figures { Family }
 import ./meaning { entails, exact_ones_entail }
 import ./proofs/measured_sides { suffice }
 import ./rules { Rule }
 import ./statements { Fact, Statement }
 import ./theorems { rules_of }
+import ./value_rules { has_added, has_added_roots, has_compared, has_weighed, name_no_shape }
 
 // The rules for one family. Gathering them takes longer than a deduction, so reuse a Textbook.
 // They aren't a constant, since the prover would go through a constant's items one by one.
@@ -119,13 +119,13 @@ fn Knowledge.ready_rules(self, theorems: [Rule]) -> List<Rule> {
     if statement.is_so and statement.fact.gives_value() { statement.fact } else { none }
   })
 
-  worked = arithmetic.rules_about(@family, values)
+  worked = value_rules.rules_about(@family, values)
 
   prove if @obeys(@family, worked) { @has_weighed_values() } by { all_weighed(self, values) }
   worked.filter(rule => @can_use(rule))
     + theorems.filter(rule => @can_use(rule))
     + @ready_substitutions()
-    + arithmetic.ruling_out(@family, values).filter(rule => @can_use(rule))
+    + value_rules.ruling_out(@family, values).filter(rule => @can_use(rule))
 }
 
 fn Knowledge.ready_substitutions(self) -> List<Rule> {
@@ -143,7 +143,7 @@ fn Knowledge.ready_substitutions(self) -> List<Rule> {
   for known, _ in @sources {
     if known.fact is not :sum(_, _, _, _) | :shorter(_, _) { continue }
     for link in links {
-      ready.append(arithmetic.substituting(@family, known, link).filter(rule => @can_use(rule)))
+      ready.append(value_rules.substituting(@family, known, link).filter(rule => @can_use(rule)))
     }
   }
 

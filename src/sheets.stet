@@ -1,5 +1,5 @@
 // A sheet is a line of points, perhaps a line that says what to show, and then a student's work.
-import ./calculations { Link }
+import ./arithmetic_lines { Link }
 import ./checking { givens, is_given, is_true }
 import ./figures { Figure }
 import ./line_kinds { kind_of }
@@ -57,7 +57,7 @@ pub fn Exercise.model_goals(self) -> List<Statement> {
 pub type Entry =
   | step(Step)                   // It only has to be true.
   | conclusion(List<Statement>)  // It also has to follow from the steps.
-  | calculation(List<Link>)      // It has to be true, but earns nothing.
+  | arithmetic(List<Link>)       // It has to be true, but earns nothing.
   | unreadable(why: Text)
 
 pub type Written {
@@ -146,7 +146,7 @@ fn read_work(line: Line, figure: Figure) -> Written {
 fn read_entry(said: Str, figure: Figure) -> Entry {
   match kind_of(said) {
     :step => :step(read_step(said, figure))
-    :arithmetic => :calculation(read_arithmetic(said, figure))
+    :arithmetic => :arithmetic(read_arithmetic(said, figure))
     :conclusion => :conclusion(read_conclusion(said, figure))
   }
 }

@@ -1,5 +1,4 @@
 // What's known once a figure's sides have been measured, and why that's enough for any task.
-import /src/arithmetic { has_added, has_compared }
 import /src/checking { Quantity, gives, is_crossing, is_given }
 import /src/figures { Family, Figure, Segment }
 import /src/geometry { area }
@@ -9,6 +8,7 @@ import /src/rules { Rule }
 import /src/statements {
   Fact, Statement, can_be_asked, is_a, parallel, perpendicular, related, same_length, sum,
 }
+import /src/value_rules { has_added, has_compared }
 
 pub spec fn has_value(knowledge: Knowledge, quantity: Quantity, segment: Segment) -> Bool {
   any statement: Statement {

@@ -8,7 +8,7 @@ spec fn copies_out(work: [Written], lines: [Line]) -> Bool {
       :step(step) =>
         not line.is_conclusion and step.stated == [line.statement] and step.presumed.is_empty()
       :conclusion(stated) => line.is_conclusion and stated == [line.statement]
-      :calculation(_) | :unreadable(_) => false
+      :arithmetic(_) | :unreadable(_) => false
     }
   }
 }

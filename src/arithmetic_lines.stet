@@ -1,4 +1,4 @@
-// A calculation is a line with only numbers in it, such as 20 + 5 = 25. It says nothing about the
+// A line of arithmetic has only numbers in it, such as 20 + 5 = 25. It says nothing about the
 // figure, so it's no Statement, and can never be given to a rule.
 import ./fractions { Fraction }
 import ./meaning { is_in_order }
