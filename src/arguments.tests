@@ -11,7 +11,8 @@ import ./reasoning { Textbook }
 import ./samples { shapes_of, small }
 import ./shapes { Shape }
 import ./statements {
-  Order, Relation, Statement, is_a, parallel, perpendicular, related, same_length, sum,
+  Order, Relation, Statement, is_a, parallel, perpendicular, related, same_length,
+  sum_against_square,
 }
 import ./wording { all_worded }
 
@@ -78,10 +79,10 @@ fn is_so_of(statement: Statement, corners: [Spot]) -> Bool {
     :related(:same_length, first, second) =>
       is_zero(squared(first, corners) - squared(second, corners))
     :shorter(first, second) => order_of(squared(first, corners) - squared(second, corners)) == :less
-    :sum(first, second, order, third) => order_of(
+    :sum_against_square(first, second, order, third) => order_of(
       squared(first, corners) + squared(second, corners) - squared(third, corners)
     ) == order
-    :add_up(first, second, third) => is_zero(
+    :sum_of_lengths(first, second, third) => is_zero(
       squared(first, corners).sqrt()
         + squared(second, corners).sqrt()
         - squared(third, corners).sqrt()
@@ -91,7 +92,7 @@ fn is_so_of(statement: Statement, corners: [Spot]) -> Bool {
     :related(:crossing, first, second) =>
       parts_ends(first, second, corners) and parts_ends(second, first, corners)
     :squared_length(segment, value) => is_zero(squared(segment, corners) - float(value))
-    :total(first, second, value) =>
+    :sum_of_squares(first, second, value) =>
       is_zero(squared(first, corners) + squared(second, corners) - float(value))
     :slope(segment, slope) => {
       (u, v) = (along(segment, corners), slope.direction())
@@ -311,7 +312,7 @@ test "every sound argument that compares a triangle's sides is accepted" {
     (:ac, :ab, :bc),
   ] {
     facts += [same_length(first, second), perpendicular(first, second)]
-    facts += Order.all.map(order => sum(first, second, order, third))
+    facts += Order.all.map(order => sum_against_square(first, second, order, third))
   }
 
   search = Search(:triangles, facts, triangles())

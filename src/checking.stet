@@ -32,12 +32,12 @@ fn is_fact(fact: Fact, figure: Figure) -> Bool {
     :rounded_length(segment, value) => value.is_root_of(figure.vector(segment).squared_length())
     :midpoint(segment, position) =>
       position.is_midpoint_of(figure.point(segment.from), figure.point(segment.to))
-    :total(first, second, value) => total_of(first, second, figure).compare(value) == 0
+    :sum_of_squares(first, second, value) => total_of(first, second, figure).compare(value) == 0
     :related(relation, first, second) => are_related(relation, first, second, figure)
     :shorter(first, second) => figure.vector(first).is_shorter_than(figure.vector(second))
-    :sum(first, second, order, third) =>
+    :sum_against_square(first, second, order, third) =>
       order_of(total_of(first, second, figure), figure.vector(third).squared_length()) == order
-    :add_up(first, second, third) => lengths_add_up(
+    :sum_of_lengths(first, second, third) => lengths_add_up(
       figure.vector(first).squared_length(),
       figure.vector(second).squared_length(),
       figure.vector(third).squared_length(),

@@ -15,8 +15,8 @@ test "a rectangle's diagonals, and the shapes that it is" {
   figure = read_figure("0,0 5,0 5,2 0,2")
   expect is_true(related(each(:same_length, :same_midpoint, :crossing), :ac, :bd), figure)
   expect not is_true(related(each(Relation.all), :ab, :bd), figure)
-  expect is_true(Statement { fact: :sum(:ab, :bc, :equal, :ac) }, figure)
-  expect is_true(Statement { fact: :sum(:bc, :da, :less, :ab) }, figure)
+  expect is_true(Statement { fact: :sum_against_square(:ab, :bc, :equal, :ac) }, figure)
+  expect is_true(Statement { fact: :sum_against_square(:bc, :da, :less, :ab) }, figure)
   expect is_true(is_a(each(:quadrilateral, :parallelogram, :rectangle)), figure)
   expect not is_true(is_a(each(:rhombus, :trapezoid, :triangle)), figure)
 }

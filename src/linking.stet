@@ -11,7 +11,9 @@ import ./read_chains { Chain, Comparison, Ending, equals }
 import ./read_terms { Term }
 import ./read_working { misplaced_root }
 import ./scanning { Unreadable }
-import ./statements { Fact, Order, Statement, are_measurements, perpendicular, related, sum }
+import ./statements {
+  Fact, Order, Statement, are_measurements, perpendicular, related, sum_against_square,
+}
 
 // Returns the chain's terms, in forms that can be compared with one another.
 pub fn terms_of(chain: Chain) -> List<Term> {
@@ -136,7 +138,7 @@ fn compared(term: Term, order: Order, subject: Term) -> Fact {
   }
 
   if (term, subject) is (:sum_of_squares(first, second), :measure(:squared_length, third)) {
-    return sum(first, second, order, third).fact
+    return sum_against_square(first, second, order, third).fact
   }
 
   if order != :equal {
@@ -158,7 +160,7 @@ fn compared(term: Term, order: Order, subject: Term) -> Fact {
     (:measure(:slope, segment), :undefined) => :slope(segment, :undefined)
     (:measure(:midpoint, segment), :position(position)) => :midpoint(segment, position)
     (:measure(:squared_length, segment), :number(value)) => :squared_length(segment, whole(value))
-    (:sum_of_squares(first, second), :number(value)) => :total(first, second, whole(value))
+    (:sum_of_squares(first, second), :number(value)) => :sum_of_squares(first, second, whole(value))
     (:sum_of_squares(_, _), _) =>
       fail Unreadable("a sum is compared with a number or with one squared length")
     (:measure(quantity, first), :measure(other, second)) if quantity == other => {

@@ -96,16 +96,16 @@ pub spec fn fact_holds(fact: Fact, drawing: Drawing) -> Bool {
     :rounded_length(segment, value) => root_rounds_to(drawing.squared_length(segment), value)
     :midpoint(segment, position) =>
       is_halfway(position, drawing.at(segment.from), drawing.at(segment.to))
-    :total(first, second, value) =>
+    :sum_of_squares(first, second, value) =>
       drawing.squared_length(first) + drawing.squared_length(second) == value.value()
     :related(relation, first, second) => relation_holds(relation, first, second, drawing)
     :shorter(first, second) => drawing.squared_length(first) < drawing.squared_length(second)
-    :sum(first, second, order, third) => is_in_order(
+    :sum_against_square(first, second, order, third) => is_in_order(
       drawing.squared_length(first) + drawing.squared_length(second),
       order,
       drawing.squared_length(third),
     )
-    :add_up(first, second, third) => roots_add_up(
+    :sum_of_lengths(first, second, third) => roots_add_up(
       drawing.squared_length(first),
       drawing.squared_length(second),
       drawing.squared_length(third),

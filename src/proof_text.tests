@@ -64,7 +64,7 @@ fn by_hand(statement: Statement, figure: Figure) -> Text? {
       if one == other { "both are {one}" } else { "{one} isn't {other}" }
     }
     :related(:parallel | :perpendicular, _, _) => about_slopes(statement.fact, figure)
-    :sum(first, second, _, third) => {
+    :sum_against_square(first, second, _, third) => {
       (a, b, c) = (squared(first, figure), squared(second, figure), squared(third, figure))
       "{a} + {b} {["<", "=", ">"][(a + b - c).sign() + 1]} {c}"
     }

@@ -7,7 +7,9 @@ import ./products { presumed_by }
 import ./read_chains { read_chain }
 import ./read_terms { read_length, read_segment }
 import ./scanning { Unreadable, eat }
-import ./statements { Relation, Statement, add_up, are_measurements, is_not_vertical, related }
+import ./statements {
+  Relation, Statement, sum_of_lengths, are_measurements, is_not_vertical, related,
+}
 
 pub data Step {
   stated: List<Statement>,         // The step is true if all of these are.
@@ -83,7 +85,11 @@ fn read_added_lengths(line: Str, figure: Figure) -> Statement? {
   (added, total) = if left.size == 1 { (right, left) } else { (left, right) }
   ([first, second], [third]) = (added, total) else return none
   corner = try corner_between(first, second)
-  if segment_between(corner[0], corner[2]) == third { add_up(first, second, third) } else { none }
+  if segment_between(corner[0], corner[2]) == third {
+    sum_of_lengths(first, second, third)
+  } else {
+    none
+  }
 }
 
 fn read_addends(edit scanner: Scanner, figure: Figure) -> List<Segment>? {

@@ -141,7 +141,7 @@ fn Knowledge.ready_substitutions(self) -> List<Rule> {
 
   var ready = List<Rule>()
   for known, _ in @sources {
-    if known.fact is not :sum(_, _, _, _) | :shorter(_, _) { continue }
+    if known.fact is not :sum_against_square(_, _, _, _) | :shorter(_, _) { continue }
     for link in links {
       ready.append(value_rules.substituting(@family, known, link).filter(rule => @can_use(rule)))
     }

@@ -4,7 +4,7 @@ import ./read_conclusions { read_conclusion }
 import ./read_points { read_figure }
 import ./read_steps { read_step }
 import ./samples { Sketch, assorted, figure_of }
-import ./statements { Order, is_a, perpendicular, related, shorter, sum }
+import ./statements { Order, is_a, perpendicular, related, shorter, sum_against_square }
 import ./wording { all_worded }
 
 // The steps are separated by semicolons. The points only supply the letters.
@@ -169,11 +169,14 @@ fn said_of(quantity: Quantity, segment: Segment, figure: Figure) -> List<Stateme
     if quantity is :slope { stated.push(perpendicular(segment, other)) }
     if quantity is not :squared_length { continue }
     total = figure.vector(segment).squared_length().add(figure.vector(other).squared_length())
-    stated.push(Statement { fact: :total(segment, other, total) })
+    stated.push(Statement { fact: :sum_of_squares(segment, other, total) })
     stated += [shorter(segment, other), shorter(other, segment)]
     for third in segments.filter(third => third != segment and third != other) {
       for order in Order.all {
-        stated += [sum(segment, other, order, third), sum(other, third, order, segment)]
+        stated += [
+          sum_against_square(segment, other, order, third),
+          sum_against_square(other, third, order, segment),
+        ]
       }
     }
   }

@@ -133,13 +133,13 @@ fn truth_about(fact: Fact, figure: Figure) -> List<Statement> {
     :midpoint(segment, _) => measure_all(:midpoint, [segment], figure)
     :related(:parallel | :perpendicular, first, second) =>
       measure_all(:slope, [first, second], figure)
-    :related(:same_length, first, second) | :total(first, second, _) =>
+    :related(:same_length, first, second) | :sum_of_squares(first, second, _) =>
       measure_all(:squared_length, [first, second], figure)
     :related(:same_midpoint, first, second) => measure_all(:midpoint, [first, second], figure)
     :related(:crossing, _, _) => [as_it_is(Statement { fact }, figure)]
     :shorter(first, second) =>
       measure_all(:squared_length, [first, second].sorted_by(segment => Int(segment)), figure)
-    :sum(first, second, _, third) | :add_up(first, second, third) =>
+    :sum_against_square(first, second, _, third) | :sum_of_lengths(first, second, third) =>
       measure_all(:squared_length, [first, second, third], figure)
     :shape(_) => [naming_of(figure)]
   }

@@ -42,14 +42,11 @@ pub type Fact =
   | length(Segment, Surd)
   | rounded_length(Segment, Rounded)
   | midpoint(Segment, Position)
-  // What two squared lengths add up to.
-  | total(Segment, Segment, Integer)
+  | sum_of_squares(Segment, Segment, Integer)  // as in AB^2 + BC^2 = 50
   | related(Relation, Segment, Segment)
   | shorter(Segment, than: Segment)
-  // How the sum of two squared lengths compares with a third, as in Pythagoras' theorem.
-  | sum(Segment, Segment, Order, Segment)
-  // That two lengths add up to a third, as in AB + BC = AC.
-  | add_up(Segment, Segment, to: Segment)
+  | sum_against_square(Segment, Segment, Order, Segment)  // as in AB^2 + BC^2 < AC^2
+  | sum_of_lengths(Segment, Segment, equals: Segment)     // as in AB + BC = AC
   | shape(Shape)
 
 pub fn Fact.gives_value(self) -> Bool {
@@ -57,7 +54,7 @@ pub fn Fact.gives_value(self) -> Bool {
     | :product(_, _, _)
     | :squared_length(_, _)
     | :midpoint(_, _)
-    | :total(_, _, _)
+    | :sum_of_squares(_, _, _)
 }
 
 // A task is about a shape of the figure's family, or about whether three of its points are in a
@@ -109,24 +106,35 @@ pub fn related(relation: Relation, first: Segment, second: Segment) -> Statement
 }
 
 // The two that are added are put in a fixed order too.
-pub fn sum(first: Segment, second: Segment, order: Order, third: Segment) -> Statement {
+pub fn sum_against_square(
+  first: Segment,
+  second: Segment,
+  order: Order,
+  third: Segment,
+) -> Statement {
   claim result.is_so
   claim every drawing: Drawing {
-    holds(result, drawing) == fact_holds(:sum(first, second, order, third), drawing)
+    holds(result, drawing) == fact_holds(:sum_against_square(first, second, order, third), drawing)
   }
 
-  if Int(second) < Int(first) { return Statement { fact: :sum(second, first, order, third) } }
-  Statement { fact: :sum(first, second, order, third) }
+  if Int(second) < Int(first) {
+    return Statement { fact: :sum_against_square(second, first, order, third) }
+  }
+
+  Statement { fact: :sum_against_square(first, second, order, third) }
 }
 
-pub fn add_up(first: Segment, second: Segment, to: Segment) -> Statement {
+pub fn sum_of_lengths(first: Segment, second: Segment, total: Segment) -> Statement {
   claim result.is_so
   claim every drawing: Drawing {
-    holds(result, drawing) == fact_holds(:add_up(first, second, to), drawing)
+    holds(result, drawing) == fact_holds(:sum_of_lengths(first, second, total), drawing)
   }
 
-  if Int(second) < Int(first) { return Statement { fact: :add_up(second, first, to) } }
-  Statement { fact: :add_up(first, second, to) }
+  if Int(second) < Int(first) {
+    return Statement { fact: :sum_of_lengths(second, first, total) }
+  }
+
+  Statement { fact: :sum_of_lengths(first, second, total) }
 }
 
 pub fn parallel(first: Segment, second: Segment) -> Statement { related(:parallel, first, second) }
@@ -158,11 +166,13 @@ pub fn Statement.moved(self, move: fn(Segment) -> Segment) -> Statement {
     :length(segment, value) => :length(move(segment), copy value)
     :rounded_length(segment, value) => :rounded_length(move(segment), copy value)
     :midpoint(segment, value) => :midpoint(move(segment), copy value)
-    :total(first, second, value) => :total(move(first), move(second), copy value)
+    :sum_of_squares(first, second, value) => :sum_of_squares(move(first), move(second), copy value)
     :related(relation, first, second) => related(relation, move(first), move(second)).fact
     :shorter(first, second) => :shorter(move(first), move(second))
-    :sum(first, second, order, third) => sum(move(first), move(second), order, move(third)).fact
-    :add_up(first, second, third) => add_up(move(first), move(second), move(third)).fact
+    :sum_against_square(first, second, order, third) =>
+      sum_against_square(move(first), move(second), order, move(third)).fact
+    :sum_of_lengths(first, second, third) =>
+      sum_of_lengths(move(first), move(second), move(third)).fact
     :shape(shape) => :shape(shape)
   }
 

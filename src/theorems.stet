@@ -11,7 +11,8 @@ import ./reasoning { Knowledge }
 import ./rules { Rule }
 import ./shapes { Shape }
 import ./statements {
-  Statement, add_up, are_exact, is_a, parallel, perpendicular, related, same_length, shorter, sum,
+  Statement, sum_of_lengths, are_exact, is_a, parallel, perpendicular, related, same_length,
+  shorter, sum_against_square,
 }
 
 // Where two rules reach the same statement as quickly, a proof cites the earlier one.
@@ -43,7 +44,7 @@ fn about_added_lengths(family: Family) -> List<Rule> {
   proof drawings.lengths_that_add_up()
 
   reason = "three points are in a row if two of their distances add up to the third"
-  Rule(family, reason, [add_up(:ab, :bc, :ac)], parallel(:ab, :bc)).in_every_lettering()
+  Rule(family, reason, [sum_of_lengths(:ab, :bc, :ac)], parallel(:ab, :bc)).in_every_lettering()
 }
 
 fn about_shorter_lengths(family: Family) -> List<Rule> {
@@ -51,7 +52,7 @@ fn about_shorter_lengths(family: Family) -> List<Rule> {
     family,
     "in a triangle, the angle opposite the shorter of two sides is acute",
     [shorter(:ac, :ab)],
-    sum(:ab, :bc, :greater, :ac),
+    sum_against_square(:ab, :bc, :greater, :ac),
   ).in_every_lettering()
   for first in family.segments() {
     for second in family.segments().filter(second => second != first) {
@@ -109,7 +110,7 @@ fn covers(earlier: Rule, rule: Rule) -> Bool {
 fn about_corners(family: Family) -> List<Rule> {
   proof drawings.corners()
 
-  right_sum = sum(:ab, :bc, :equal, :ac)
+  right_sum = sum_against_square(:ab, :bc, :equal, :ac)
   [
     Rule(
       family,
@@ -131,13 +132,23 @@ fn about_corners(family: Family) -> List<Rule> {
     ),
     Rule(family, "the converse of Pythagoras' theorem", [right_sum], perpendicular(:ab, :bc)),
     Rule(family, "Pythagoras' theorem", [perpendicular(:ab, :bc)], right_sum),
-    Rule(family, "what is less isn't equal", [sum(:ab, :bc, :less, :ac)], right_sum.denied()),
-    Rule(family, "what is greater isn't equal", [sum(:ab, :bc, :greater, :ac)], right_sum.denied()),
+    Rule(
+      family,
+      "what is less isn't equal",
+      [sum_against_square(:ab, :bc, :less, :ac)],
+      right_sum.denied(),
+    ),
+    Rule(
+      family,
+      "what is greater isn't equal",
+      [sum_against_square(:ab, :bc, :greater, :ac)],
+      right_sum.denied(),
+    ),
     Rule(
       family,
       "an isosceles triangle's base angles are acute",
       [same_length(:ab, :ac)],
-      sum(:ab, :bc, :greater, :ac),
+      sum_against_square(:ab, :bc, :greater, :ac),
     ),
   ]
 }

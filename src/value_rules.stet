@@ -6,7 +6,9 @@ import ./lengths { lengths_add_up }
 import ./proofs/drawings
 import ./reasoning { Knowledge }
 import ./rules { Rule }
-import ./statements { Fact, Statement, add_up, order_of, related, shorter, sum }
+import ./statements {
+  Fact, Statement, sum_of_lengths, order_of, related, shorter, sum_against_square,
+}
 
 pub spec fn name_no_shape(rules: [Rule]) -> Bool {
   every rule in rules { rule.then.fact is not :shape(_) }
@@ -31,9 +33,9 @@ pub spec fn has_compared(knowledge: Knowledge, one: Fact, other: Fact) -> Bool {
 pub spec fn has_added(knowledge: Knowledge, one: Fact, other: Fact, total: Fact) -> Bool {
   match (one, other, total) {
     (:squared_length(first, _), :squared_length(second, _), :squared_length(third, _)) =>
-      knowledge.has(sum(first, second, :less, third))
-        or knowledge.has(sum(first, second, :equal, third))
-        or knowledge.has(sum(first, second, :greater, third))
+      knowledge.has(sum_against_square(first, second, :less, third))
+        or knowledge.has(sum_against_square(first, second, :equal, third))
+        or knowledge.has(sum_against_square(first, second, :greater, third))
     else => true
   }
 }
@@ -43,7 +45,7 @@ pub spec fn has_added_roots(knowledge: Knowledge, one: Fact, other: Fact, total:
   match (one, other, total) {
     (:squared_length(first, a), :squared_length(second, b), :squared_length(third, c)) =>
       not roots_add_up(a.value(), b.value(), c.value())
-        or knowledge.has(add_up(first, second, third))
+        or knowledge.has(sum_of_lengths(first, second, third))
     else => true
   }
 }
@@ -245,7 +247,7 @@ fn adding(family: Family, one: Fact, other: Fact, total: Fact) -> Rule? {
   order = order_of(a.add(b), c)
   given = [one, other, total].map(fact => Statement { fact })
   added = in_order(first, "{a}", "+", second, "{b}")
-  Rule(family, "{added} {order.symbol} {c}", given, sum(first, second, order, third))
+  Rule(family, "{added} {order.symbol} {c}", given, sum_against_square(first, second, order, third))
 }
 
 fn adding_roots(family: Family, one: Fact, other: Fact, total: Fact) -> Rule? {
@@ -264,15 +266,20 @@ fn adding_roots(family: Family, one: Fact, other: Fact, total: Fact) -> Rule? {
   :squared_length(third, c) = total else return none
   if not lengths_add_up(a, b, c) { return none }
   given = [one, other, total].map(fact => Statement { fact })
-  Rule(family, "two of the lengths add up to the third", given, add_up(first, second, third))
+  Rule(
+    family,
+    "two of the lengths add up to the third",
+    given,
+    sum_of_lengths(first, second, third),
+  )
 }
 
 fn weighing_total(family: Family, total: Fact, length: Fact) -> Rule? {
-  :total(first, second, a) = total else return none
+  :sum_of_squares(first, second, a) = total else return none
   :squared_length(third, c) = length else return none
   order = order_of(a, c)
   given = [total, length].map(fact => Statement { fact })
-  Rule(family, "{a} {order.symbol} {c}", given, sum(first, second, order, third))
+  Rule(family, "{a} {order.symbol} {c}", given, sum_against_square(first, second, order, third))
 }
 
 fn multiplying(family: Family, product: Fact) -> Rule? {
@@ -306,17 +313,38 @@ pub fn substituting(family: Family, known: Statement, link: Fact) -> List<Rule> 
     }
   }
 
-  :sum(first, second, order, third) = known.fact else return rules
+  :sum_against_square(first, second, order, third) = known.fact else return rules
   if partner(first, one, other) is some(equal) {
-    rules.push(Rule(family, reason, given, sum(equal, second, order, third).only_if(known.is_so)))
+    rules.push(
+      Rule(
+        family,
+        reason,
+        given,
+        sum_against_square(equal, second, order, third).only_if(known.is_so),
+      )
+    )
   }
 
   if partner(second, one, other) is some(equal) {
-    rules.push(Rule(family, reason, given, sum(first, equal, order, third).only_if(known.is_so)))
+    rules.push(
+      Rule(
+        family,
+        reason,
+        given,
+        sum_against_square(first, equal, order, third).only_if(known.is_so),
+      )
+    )
   }
 
   if partner(third, one, other) is some(equal) {
-    rules.push(Rule(family, reason, given, sum(first, second, order, equal).only_if(known.is_so)))
+    rules.push(
+      Rule(
+        family,
+        reason,
+        given,
+        sum_against_square(first, second, order, equal).only_if(known.is_so),
+      )
+    )
   }
 
   rules
@@ -353,14 +381,18 @@ fn needing(family: Family, value: Fact, other: Segment, values: [Fact]) -> List<
       given: List<Statement> = [known, denial(:slope(other, needed))]
       rules.push(Rule(family, reason, given, related(:perpendicular, segment, other).denied()))
     }
-    :total(first, second, total) => {
+    :sum_of_squares(first, second, total) => {
       given: List<Statement> = [known, denial(:squared_length(other, total))]
-      rules.push(Rule(family, reason, given, sum(first, second, :equal, other).denied()))
+      rules.push(
+        Rule(family, reason, given, sum_against_square(first, second, :equal, other).denied())
+      )
     }
     :squared_length(segment, length) => {
       for second in family.segments() {
-        given: List<Statement> = [known, denial(:total(other, second, length))]
-        rules.push(Rule(family, reason, given, sum(other, second, :equal, segment).denied()))
+        given: List<Statement> = [known, denial(:sum_of_squares(other, second, length))]
+        rules.push(
+          Rule(family, reason, given, sum_against_square(other, second, :equal, segment).denied())
+        )
       }
 
       for addend in values {
@@ -370,7 +402,9 @@ fn needing(family: Family, value: Fact, other: Segment, values: [Fact]) -> List<
           Statement { fact: addend },
           denial(:squared_length(other, length.add(more))),
         ]
-        rules.push(Rule(family, reason, given, sum(segment, second, :equal, other).denied()))
+        rules.push(
+          Rule(family, reason, given, sum_against_square(segment, second, :equal, other).denied())
+        )
       }
     }
     else => {}

@@ -15,7 +15,7 @@ pub fn worded(statement: Statement, figure: Figure) -> Text {
     :rounded_length(segment, value) =>
       "{figure.name_of(segment)} {if statement.is_so { "≈" } else { "≉" }} {value}"
     :midpoint(segment, value) => "midpoint {figure.name_of(segment)} {equals} {value}"
-    :total(first, second, value) =>
+    :sum_of_squares(first, second, value) =>
       "{figure.name_of(first)}^2 + {figure.name_of(second)}^2 {equals} {value}"
     :related(relation, first, second) => {
       (one, other) = (figure.name_of(first), figure.name_of(second))
@@ -31,11 +31,11 @@ pub fn worded(statement: Statement, figure: Figure) -> Text {
       }
     }
     :shorter(first, second) => "{figure.name_of(first)}^2 {if statement.is_so { "<" } else { ">=" }} {figure.name_of(second)}^2"
-    :sum(first, second, order, third) => {
+    :sum_against_square(first, second, order, third) => {
       symbol = if statement.is_so { order.symbol } else { order.denial }
       "{figure.name_of(first)}^2 + {figure.name_of(second)}^2 {symbol} {figure.name_of(third)}^2"
     }
-    :add_up(first, second, third) =>
+    :sum_of_lengths(first, second, third) =>
       "{figure.name_of(first)} + {figure.name_of(second)} {equals} {figure.name_of(third)}"
     :shape(shape) => "{figure.letters} {verb} {shape.with_article()}"
   }

@@ -6,7 +6,7 @@ import ./read_conclusions { read_conclusion }
 import ./read_points { read_figure }
 import ./read_steps { read_step }
 import ./samples { shapes_of }
-import ./statements { Fact, Order, Relation, is_a, related, sum }
+import ./statements { Fact, Order, Relation, is_a, related, sum_against_square }
 import ./theorems { rules_of }
 
 test "whatever a proof can say reads back as the same statement" {
@@ -36,7 +36,7 @@ test "every statement with no value in it reads back, whether or not a proof cou
     for second in Segment.all {
       var stated = Relation.all.map(relation => related(relation, first, second))
       for third in Segment.all {
-        stated += Order.all.map(order => sum(first, second, order, third))
+        stated += Order.all.map(order => sum_against_square(first, second, order, third))
       }
 
       for statement in stated + stated.map(statement => statement.denied()) {
@@ -60,7 +60,7 @@ test "every value reads back" (
   facts: List<Fact> = [
     :slope(first, :defined(ratio)),
     :squared_length(first, above),
-    :total(first, second, above),
+    :sum_of_squares(first, second, above),
     :midpoint(first, Position { x: ratio, y: other }),
   ]
   for statement in facts.map(fact => Statement { fact, is_so }) {

@@ -52,7 +52,7 @@ pub proof fn adding_up_is_lying_between(
   pr: Segment,
 ) {
   require joins(pq, p, q), joins(qr, q, r), joins(pr, p, r)
-  claim fact_holds(:add_up(pq, qr, pr), drawing)
+  claim fact_holds(:sum_of_lengths(pq, qr, pr), drawing)
     == lies_between(drawing.at(p), drawing.at(q), drawing.at(r))
 
   euclid.segment_addition(drawing.at(p), drawing.at(q), drawing.at(r))
@@ -60,7 +60,9 @@ pub proof fn adding_up_is_lying_between(
 
 pub proof fn lengths_that_add_up() {
   claim every drawing: Drawing {
-    if fact_holds(:add_up(:ab, :bc, :ac), drawing) { area(drawing.a, drawing.b, drawing.c) == 0 }
+    if fact_holds(:sum_of_lengths(:ab, :bc, :ac), drawing) {
+      area(drawing.a, drawing.b, drawing.c) == 0
+    }
   } by {
     euclid.segment_addition(drawing.a, drawing.b, drawing.c)
   }

@@ -6,7 +6,8 @@ import /src/meaning { Drawing, drawing_of, every_figure_is_a_drawing, holds }
 import /src/reasoning { Knowledge }
 import /src/rules { Rule }
 import /src/statements {
-  Fact, Statement, can_be_asked, is_a, parallel, perpendicular, related, same_length, sum,
+  Fact, Statement, can_be_asked, is_a, parallel, perpendicular, related, same_length,
+  sum_against_square,
 }
 import /src/value_rules { has_added, has_compared }
 
@@ -28,9 +29,9 @@ pub spec fn are_added(
   second: Segment,
   third: Segment,
 ) -> Bool {
-  knowledge.has(sum(first, second, :less, third))
-    or knowledge.has(sum(first, second, :equal, third))
-    or knowledge.has(sum(first, second, :greater, third))
+  knowledge.has(sum_against_square(first, second, :less, third))
+    or knowledge.has(sum_against_square(first, second, :equal, third))
+    or knowledge.has(sum_against_square(first, second, :greater, third))
 }
 
 // Four points make a quadrilateral, or three are in a row, or two sides cross.

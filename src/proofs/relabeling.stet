@@ -97,10 +97,10 @@ proof fn same_meaning(statement: Statement, drawing: Drawing, relabeling: Relabe
       second,
       other,
     )
-    :total(first, second, _) | :product(first, second, _) | :shorter(first, second) => {
+    :sum_of_squares(first, second, _) | :product(first, second, _) | :shorter(first, second) => {
       same_values(image(drawing.family, relabeling, first), drawing, first, other)
     }
-    :sum(first, second, _, third) | :add_up(first, second, third) => {
+    :sum_against_square(first, second, _, third) | :sum_of_lengths(first, second, third) => {
       same_values(image(drawing.family, relabeling, first), drawing, first, other)
       same_values(image(drawing.family, relabeling, second), drawing, second, other)
       same_values(image(drawing.family, relabeling, third), drawing, third, other)

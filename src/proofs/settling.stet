@@ -7,7 +7,9 @@ import /src/figures { Family, Segment }
 import /src/reasoning { Knowledge }
 import /src/rules { Rule }
 import /src/shapes { Shape }
-import /src/statements { Fact, Relation, Statement, can_be_asked, is_a, parallel, related, sum }
+import /src/statements {
+  Fact, Relation, Statement, can_be_asked, is_a, parallel, related, sum_against_square,
+}
 import /src/theorems { every_reading }
 import ./measured_sides { are_compared, is_informed, is_reasonable, suffice }
 
@@ -91,9 +93,9 @@ fn comparisons(family: Family) -> List<Fact> {
 
 fn any_order(first: Segment, second: Segment, third: Segment) -> List<Statement> {
   [
-    sum(first, second, :less, third),
-    sum(first, second, :equal, third),
-    sum(first, second, :greater, third),
+    sum_against_square(first, second, :less, third),
+    sum_against_square(first, second, :equal, third),
+    sum_against_square(first, second, :greater, third),
   ]
 }
 

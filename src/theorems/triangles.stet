@@ -70,16 +70,16 @@ fn about_triangle_angles() -> List<Rule> {
     ),
     of_triangles(
       "a triangle is obtuse if two sides' squares add up to less than the third's",
-      [triangle, sum(:ab, :bc, :less, :ac)],
+      [triangle, sum_against_square(:ab, :bc, :less, :ac)],
       is_a(:obtuse),
     ),
     of_triangles(
       "a triangle is acute if any two sides' squares add up to more than the third's",
       [
         triangle,
-        sum(:ab, :bc, :greater, :ac),
-        sum(:bc, :ac, :greater, :ab),
-        sum(:ac, :ab, :greater, :bc),
+        sum_against_square(:ab, :bc, :greater, :ac),
+        sum_against_square(:bc, :ac, :greater, :ab),
+        sum_against_square(:ac, :ab, :greater, :bc),
       ],
       is_a(:acute),
     ),
@@ -98,23 +98,27 @@ fn about_triangle_angles() -> List<Rule> {
 fn about_one_angle() -> List<Rule> {
   proof drawings.corners()
 
-  acute = sum(:ab, :bc, :greater, :ac)
-  obtuse = sum(:ab, :bc, :less, :ac)
+  acute = sum_against_square(:ab, :bc, :greater, :ac)
+  obtuse = sum_against_square(:ab, :bc, :less, :ac)
   [
     of_triangles("what is greater isn't less", [acute], obtuse.denied()),
     of_triangles(
       "what is neither less nor equal is greater",
-      [obtuse.denied(), sum(:ab, :bc, :equal, :ac).denied()],
+      [obtuse.denied(), sum_against_square(:ab, :bc, :equal, :ac).denied()],
       acute,
     ),
     of_triangles(
       "a triangle has at most one angle that isn't acute",
       [acute.denied()],
-      sum(:bc, :ac, :greater, :ab),
+      sum_against_square(:bc, :ac, :greater, :ab),
     ),
     of_triangles(
       "in an obtuse triangle, two sides' squares add up to less than the third's",
-      [is_a(:obtuse), sum(:bc, :ac, :less, :ab).denied(), sum(:ac, :ab, :less, :bc).denied()],
+      [
+        is_a(:obtuse),
+        sum_against_square(:bc, :ac, :less, :ab).denied(),
+        sum_against_square(:ac, :ab, :less, :bc).denied(),
+      ],
       obtuse,
     ),
     of_triangles("an acute triangle's angles are all acute", [is_a(:acute)], acute),
@@ -136,10 +140,18 @@ fn about_apexes() -> List<Rule> {
       [right_isosceles, perpendicular(:ab, :ac).denied(), perpendicular(:bc, :ac).denied()],
       same_length(:ab, :bc),
     ),
-    of_triangles(obtuse, [obtuse_isosceles, unequal_at_a, unequal_at_c], sum(:ab, :bc, :less, :ac)),
     of_triangles(
       obtuse,
-      [obtuse_isosceles, sum(:ab, :ac, :less, :bc).denied(), sum(:bc, :ac, :less, :ab).denied()],
+      [obtuse_isosceles, unequal_at_a, unequal_at_c],
+      sum_against_square(:ab, :bc, :less, :ac),
+    ),
+    of_triangles(
+      obtuse,
+      [
+        obtuse_isosceles,
+        sum_against_square(:ab, :ac, :less, :bc).denied(),
+        sum_against_square(:bc, :ac, :less, :ab).denied(),
+      ],
       same_length(:ab, :bc),
     ),
   ]
