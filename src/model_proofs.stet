@@ -160,7 +160,7 @@ fn deduce_from(
   proved require every measured in measurements { measured.fact is not :shape(_) }
   claim rests_on(result, known, ground_of(figure, textbook))
   claim result.has_all(measurements) and result.has_all(known)
-  claim result.obeys(figure.family(), textbook.rules) and result.has_weighed_values()
+  claim result.obeys(figure.family(), textbook.rules) and result.has_compared_values()
 
   proof every_figure_is_a_drawing(figure)
   textbook.deduce(copy measurements + known)

@@ -6,7 +6,9 @@ import ./proofs/measured_sides { suffice }
 import ./rules { Rule }
 import ./statements { Fact, Statement }
 import ./theorems { rules_of }
-import ./value_rules { has_added, has_added_roots, has_compared, has_weighed, name_no_shape }
+import ./value_rules {
+  has_added, has_added_roots, has_compared, has_compared_and_added, name_no_shape,
+}
 
 // The rules for one family. Gathering them takes longer than a deduction, so reuse a Textbook.
 // They aren't a constant, since the prover would go through a constant's items one by one.
@@ -32,7 +34,7 @@ pub fn Textbook.deduce(self, premises: [Statement]) -> Knowledge {
 
   // Nothing is left out: it has the premises, and all that a theorem leads to from what it has.
   claim result.has_all(premises) and result.obeys(@family, @rules)
-  claim result.has_weighed_values()
+  claim result.has_compared_values()
   claim result.family == @family and result.has_sources(premises, @rules)
 
   var knowledge = Knowledge { family: @family, sources: Map() }
@@ -71,7 +73,7 @@ pub spec fn Knowledge.obeys(self, family: Family, rules: [Rule]) -> Bool {
 }
 
 // Whether every two values that are known have been compared, and their sum with each third.
-pub spec fn Knowledge.has_weighed_values(self) -> Bool {
+pub spec fn Knowledge.has_compared_values(self) -> Bool {
   every one: Fact, other: Fact {
     if one != other and @has(Statement { fact: one }) and @has(Statement { fact: other }) {
       has_compared(self, one, other) and every total: Fact {
@@ -112,7 +114,7 @@ pub fn Knowledge.has_all(self, wanted: [Statement]) -> Bool {
 pub fn Knowledge.source(self, statement: Statement) -> Rule? { try @sources.get(statement) }
 
 fn Knowledge.ready_rules(self, theorems: [Rule]) -> List<Rule> {
-  claim if result.is_empty() { @obeys(@family, theorems) and @has_weighed_values() }
+  claim if result.is_empty() { @obeys(@family, theorems) and @has_compared_values() }
   claim every rule in result { rule.then.fact is not :shape(_) or theorems.has(rule) }
 
   values = @sources.filter_map((statement, _) => {
@@ -121,11 +123,11 @@ fn Knowledge.ready_rules(self, theorems: [Rule]) -> List<Rule> {
 
   worked = value_rules.rules_about(@family, values)
 
-  prove if @obeys(@family, worked) { @has_weighed_values() } by { all_weighed(self, values) }
+  prove if @obeys(@family, worked) { @has_compared_values() } by { all_compared(self, values) }
   worked.filter(rule => @can_use(rule))
     + theorems.filter(rule => @can_use(rule))
     + @ready_substitutions()
-    + value_rules.ruling_out(@family, values).filter(rule => @can_use(rule))
+    + value_rules.rules_against_right_angles(@family, values).filter(rule => @can_use(rule))
 }
 
 fn Knowledge.ready_substitutions(self) -> List<Rule> {
@@ -143,7 +145,9 @@ fn Knowledge.ready_substitutions(self) -> List<Rule> {
   for known, _ in @sources {
     if known.fact is not :sum_against_square(_, _, _, _) | :shorter(_, _) { continue }
     for link in links {
-      ready.append(value_rules.substituting(@family, known, link).filter(rule => @can_use(rule)))
+      ready.append(
+        value_rules.substitution_rules(@family, known, link).filter(rule => @can_use(rule))
+      )
     }
   }
 
@@ -151,16 +155,16 @@ fn Knowledge.ready_substitutions(self) -> List<Rule> {
 }
 
 // The order in which two values were found makes no difference.
-proof fn all_weighed(knowledge: Knowledge, values: [Fact]) {
+proof fn all_compared(knowledge: Knowledge, values: [Fact]) {
   require every fact: Fact {
     values.has(fact) == (fact.gives_value() and knowledge.has(Statement { fact }))
   }
 
   require every i in 0..values.size, j in i + 1..values.size {
-    has_weighed(knowledge, values[i], values[j], values)
+    has_compared_and_added(knowledge, values[i], values[j], values)
   }
 
-  claim knowledge.has_weighed_values()
+  claim knowledge.has_compared_values()
 
   prove every one: Fact, other: Fact, total: Fact {
     has_added(knowledge, one, other, total) == has_added(knowledge, other, one, total)
@@ -169,7 +173,7 @@ proof fn all_weighed(knowledge: Knowledge, values: [Fact]) {
   }
 
   prove every i in 0..values.size, j in 0..values.size {
-    i == j or has_weighed(knowledge, values[i], values[j], values)
+    i == j or has_compared_and_added(knowledge, values[i], values[j], values)
   }
 }
 

@@ -50,7 +50,12 @@ pub spec fn has_added_roots(knowledge: Knowledge, one: Fact, other: Fact, total:
   }
 }
 
-pub spec fn has_weighed(knowledge: Knowledge, one: Fact, other: Fact, values: [Fact]) -> Bool {
+pub spec fn has_compared_and_added(
+  knowledge: Knowledge,
+  one: Fact,
+  other: Fact,
+  values: [Fact],
+) -> Bool {
   has_compared(knowledge, one, other) and every total in values {
     has_added(knowledge, one, other, total) and has_added_roots(knowledge, one, other, total)
   }
@@ -66,7 +71,7 @@ pub fn rules_about(family: Family, values: [Fact]) -> List<Rule> {
   claim every knowledge: Knowledge {
     if applies(knowledge, family, result, values) {
       every i in 0..values.size, j in i + 1..values.size {
-        has_weighed(knowledge, values[i], values[j], values)
+        has_compared_and_added(knowledge, values[i], values[j], values)
       }
     }
   }
@@ -76,7 +81,7 @@ pub fn rules_about(family: Family, values: [Fact]) -> List<Rule> {
     invariant every knowledge: Knowledge {
       if applies(knowledge, family, rules, values) {
         every i in 0..at, j in i + 1..values.size {
-          has_weighed(knowledge, values[i], values[j], values)
+          has_compared_and_added(knowledge, values[i], values[j], values)
         }
       }
     }
@@ -93,40 +98,43 @@ fn rules_from(family: Family, values: [Fact], at: Size) -> List<Rule> {
   claim name_no_shape(result)
   claim every knowledge: Knowledge {
     if applies(knowledge, family, result, values) {
-      every j in at + 1..values.size { has_weighed(knowledge, values[at], values[j], values) }
+      every j in at + 1..values.size {
+        has_compared_and_added(knowledge, values[at], values[j], values)
+      }
     }
   }
 
   first = values[at]
-  var rules = family.segments().flat_map(segment => passing_on(family, first, segment))
-  rules.append(values.filter_map(length => weighing_total(family, first, length)))
-  if multiplying(family, first) is some(rule) { rules.push(rule) }
+  var rules = family.segments().flat_map(segment => shared_value_rules(family, first, segment))
+  rules.append(values.filter_map(length => sum_against_square_rule(family, first, length)))
+  if not_perpendicular_rule(family, first) is some(rule) { rules.push(rule) }
   for later in at + 1..values.size {
     invariant every knowledge: Knowledge {
       if applies(knowledge, family, rules, values) {
-        every j in at + 1..later { has_weighed(knowledge, first, values[j], values) }
+        every j in at + 1..later { has_compared_and_added(knowledge, first, values[j], values) }
       }
     }
 
-    rules.append(weighing(family, first, values[later], values))
+    rules.append(rules_about_pair(family, first, values[later], values))
   }
 
   rules
 }
 
-fn weighing(family: Family, one: Fact, other: Fact, values: [Fact]) -> List<Rule> {
+// The rules that compare two values with each other, and their sum with each of the values.
+fn rules_about_pair(family: Family, one: Fact, other: Fact, values: [Fact]) -> List<Rule> {
   claim name_no_shape(result)
   claim every knowledge: Knowledge {
     if applies(knowledge, family, result, values) and values.has(one) and values.has(other) {
-      has_weighed(knowledge, one, other, values)
+      has_compared_and_added(knowledge, one, other, values)
     }
   }
 
-  var rules = comparing(family, one, other)
+  var rules = comparison_rules(family, one, other)
   for at, total in values {
     invariant every knowledge: Knowledge {
       if applies(knowledge, family, rules, values) and values.has(one) and values.has(other) {
-        has_weighed(knowledge, one, other, values[..at])
+        has_compared_and_added(knowledge, one, other, values[..at])
       }
     }
 
@@ -138,7 +146,7 @@ fn weighing(family: Family, one: Fact, other: Fact, values: [Fact]) -> List<Rule
 }
 
 // A segment's value is also the value of another that's known to match it.
-fn passing_on(family: Family, value: Fact, other: Segment) -> List<Rule> {
+fn shared_value_rules(family: Family, value: Fact, other: Segment) -> List<Rule> {
   claim name_no_shape(result)
 
   link = match value {
@@ -154,7 +162,7 @@ fn passing_on(family: Family, value: Fact, other: Segment) -> List<Rule> {
     .with_contrapositives()
 }
 
-fn comparing(family: Family, one: Fact, other: Fact) -> List<Rule> {
+fn comparison_rules(family: Family, one: Fact, other: Fact) -> List<Rule> {
   claim name_no_shape(result)
   claim every knowledge: Knowledge {
     if applies(knowledge, family, result, [one, other]) { has_compared(knowledge, one, other) }
@@ -274,7 +282,8 @@ fn adding_roots(family: Family, one: Fact, other: Fact, total: Fact) -> Rule? {
   )
 }
 
-fn weighing_total(family: Family, total: Fact, length: Fact) -> Rule? {
+// The rule that compares a sum of two squared lengths with a third, from the values of both.
+fn sum_against_square_rule(family: Family, total: Fact, length: Fact) -> Rule? {
   :sum_of_squares(first, second, a) = total else return none
   :squared_length(third, c) = length else return none
   order = order_of(a, c)
@@ -282,7 +291,8 @@ fn weighing_total(family: Family, total: Fact, length: Fact) -> Rule? {
   Rule(family, "{a} {order.symbol} {c}", given, sum_against_square(first, second, order, third))
 }
 
-fn multiplying(family: Family, product: Fact) -> Rule? {
+// The rule that two segments aren't perpendicular if their slopes multiply to anything but -1.
+fn not_perpendicular_rule(family: Family, product: Fact) -> Rule? {
   :product(first, second, value) = product else return none
   if value.is_minus_one() { return none }
   proof drawings.multiplied_slopes(first, second, value)
@@ -296,7 +306,7 @@ fn multiplying(family: Family, product: Fact) -> Rule? {
 
 // Returns the rules that put one length of a comparison for another, given a fact that they're
 // equal.
-pub fn substituting(family: Family, known: Statement, link: Fact) -> List<Rule> {
+pub fn substitution_rules(family: Family, known: Statement, link: Fact) -> List<Rule> {
   claim name_no_shape(result)
 
   :related(:same_length, one, other) = link else return []
@@ -356,19 +366,26 @@ fn partner(segment: Segment, one: Segment, other: Segment) -> Segment? {
 }
 
 // Returns the rules by which a value that's denied, with these, rules out a right angle.
-pub fn ruling_out(family: Family, values: [Fact]) -> List<Rule> {
+pub fn rules_against_right_angles(family: Family, values: [Fact]) -> List<Rule> {
   claim name_no_shape(result)
 
   var rules = List<Rule>()
   for value in values {
-    for other in family.segments() { rules.append(needing(family, value, other, values)) }
+    for other in family.segments() {
+      rules.append(rules_denying_needed_value(family, value, other, values))
+    }
   }
 
   rules
 }
 
 // The rules for one value and another segment. Each has the value that would be needed, denied.
-fn needing(family: Family, value: Fact, other: Segment, values: [Fact]) -> List<Rule> {
+fn rules_denying_needed_value(
+  family: Family,
+  value: Fact,
+  other: Segment,
+  values: [Fact],
+) -> List<Rule> {
   claim name_no_shape(result)
 
   known = Statement { fact: value }

@@ -88,7 +88,7 @@ pub proof fn sides_settle(knowledge: Knowledge, figure: Figure, theorems: [Rule]
   require holds(goal, actual), can_be_asked(goal.fact, figure.family())
   require suffice(figure.family(), theorems), knowledge.obeys(figure.family(), theorems)
 
-  require knowledge.has_weighed_values()
+  require knowledge.has_compared_values()
   require every statement: Statement {
     if knowledge.has(statement) { holds(statement, actual) }
   }
@@ -124,7 +124,7 @@ pub proof fn sides_settle(knowledge: Knowledge, figure: Figure, theorems: [Rule]
 }
 
 proof fn added(knowledge: Knowledge, first: Segment, second: Segment, third: Segment) {
-  require knowledge.has_weighed_values(), first != second
+  require knowledge.has_compared_values(), first != second
   require every side in [first, second, third] { has_value(knowledge, :squared_length, side) }
   claim are_added(knowledge, first, second, third)
 }
