@@ -138,8 +138,7 @@ fn rules_about_pair(family: Family, one: Fact, other: Fact, values: [Fact]) -> L
       }
     }
 
-    if adding(family, one, other, total) is some(rule) { rules.push(rule) }
-    if adding_roots(family, one, other, total) is some(rule) { rules.push(rule) }
+    rules.append(addition_rules(family, one, other, total))
   }
 
   rules
@@ -238,48 +237,26 @@ table why_perpendicular(are_perpendicular: Bool, has_vertical: Bool) -> Str {
   false | false => "their slopes don't multiply to -1"
 }
 
-fn adding(family: Family, one: Fact, other: Fact, total: Fact) -> Rule? {
-  claim if result is some(rule) { rule.then.fact is not :shape(_) }
+// The rules that add two known lengths and compare them with a third: squared, and as they are.
+fn addition_rules(family: Family, one: Fact, other: Fact, total: Fact) -> List<Rule> {
+  claim name_no_shape(result)
   claim every knowledge: Knowledge {
-    if result is some(rule) {
-      not applies(knowledge, family, [rule], [one, other, total])
-        or has_added(knowledge, one, other, total)
-    } else {
-      has_added(knowledge, one, other, total)
+    if applies(knowledge, family, result, [one, other, total]) {
+      has_added(knowledge, one, other, total) and has_added_roots(knowledge, one, other, total)
     }
   }
 
-  :squared_length(first, a) = one else return none
-  :squared_length(second, b) = other else return none
-  :squared_length(third, c) = total else return none
+  :squared_length(first, a) = one else return []
+  :squared_length(second, b) = other else return []
+  :squared_length(third, c) = total else return []
+  given = [one, other, total].map(fact => Statement { fact })
   order = order_of(a.add(b), c)
-  given = [one, other, total].map(fact => Statement { fact })
-  added = in_order(first, "{a}", "+", second, "{b}")
-  Rule(family, "{added} {order.symbol} {c}", given, sum_against_square(first, second, order, third))
-}
-
-fn adding_roots(family: Family, one: Fact, other: Fact, total: Fact) -> Rule? {
-  claim if result is some(rule) { rule.then.fact is not :shape(_) }
-  claim every knowledge: Knowledge {
-    if result is some(rule) {
-      not applies(knowledge, family, [rule], [one, other, total])
-        or has_added_roots(knowledge, one, other, total)
-    } else {
-      has_added_roots(knowledge, one, other, total)
-    }
-  }
-
-  :squared_length(first, a) = one else return none
-  :squared_length(second, b) = other else return none
-  :squared_length(third, c) = total else return none
-  if not lengths_add_up(a, b, c) { return none }
-  given = [one, other, total].map(fact => Statement { fact })
-  Rule(
-    family,
-    "two of the lengths add up to the third",
-    given,
-    sum_of_lengths(first, second, third),
-  )
+  working = "{in_order(first, "{a}", "+", second, "{b}")} {order.symbol} {c}"
+  squares = Rule(family, working, given, sum_against_square(first, second, order, third))
+  if not lengths_add_up(a, b, c) { return [squares] }
+  reason = "two of the lengths add up to the third"
+  roots = Rule(family, reason, squares.given, sum_of_lengths(first, second, third))
+  [squares, roots]
 }
 
 // The rule that compares a sum of two squared lengths with a third, from the values of both.
@@ -310,59 +287,33 @@ pub fn substitution_rules(family: Family, known: Statement, link: Fact) -> List<
   claim name_no_shape(result)
 
   :related(:same_length, one, other) = link else return []
-  reason = "equal lengths have equal squares"
-  given: List<Statement> = [known, Statement { fact: link }]
+  restated: List<Statement> = match known.fact {
+    :shorter(short, long) => [
+      shorter(swapped(short, one, other), long),
+      shorter(short, swapped(long, one, other)),
+    ]
+    :sum_against_square(first, second, order, third) => [
+      sum_against_square(swapped(first, one, other), second, order, third),
+      sum_against_square(first, swapped(second, one, other), order, third),
+      sum_against_square(first, second, order, swapped(third, one, other)),
+    ]
+    else => return []
+  }
+
   var rules = List<Rule>()
-  if known.fact is :shorter(short, long) {
-    if partner(short, one, other) is some(equal) {
-      rules.push(Rule(family, reason, given, shorter(equal, long).only_if(known.is_so)))
-    }
-
-    if partner(long, one, other) is some(equal) {
-      rules.push(Rule(family, reason, given, shorter(short, equal).only_if(known.is_so)))
-    }
-  }
-
-  :sum_against_square(first, second, order, third) = known.fact else return rules
-  if partner(first, one, other) is some(equal) {
-    rules.push(
-      Rule(
-        family,
-        reason,
-        given,
-        sum_against_square(equal, second, order, third).only_if(known.is_so),
-      )
-    )
-  }
-
-  if partner(second, one, other) is some(equal) {
-    rules.push(
-      Rule(
-        family,
-        reason,
-        given,
-        sum_against_square(first, equal, order, third).only_if(known.is_so),
-      )
-    )
-  }
-
-  if partner(third, one, other) is some(equal) {
-    rules.push(
-      Rule(
-        family,
-        reason,
-        given,
-        sum_against_square(first, second, order, equal).only_if(known.is_so),
-      )
-    )
+  for statement in restated {
+    if statement.fact == known.fact { continue }
+    given: List<Statement> = [known, Statement { fact: link }]
+    then = statement.only_if(known.is_so)
+    rules.push(Rule(family, "equal lengths have equal squares", given, then))
   }
 
   rules
 }
 
-// If the segment is one of the two, returns the other.
-fn partner(segment: Segment, one: Segment, other: Segment) -> Segment? {
-  if segment == one { other } else if segment == other { one } else { none }
+// If the segment is one of the two, returns the other, and otherwise leaves it as it is.
+fn swapped(segment: Segment, one: Segment, other: Segment) -> Segment {
+  if segment == one { other } else if segment == other { one } else { segment }
 }
 
 // Returns the rules by which a value that's denied, with these, rules out a right angle.
