@@ -4,7 +4,7 @@ import ./geometry { area, sharpness, squared_distance }
 import ./meaning { drawing_of, fact_holds }
 import ./plane { turn }
 import ./proofs/euclid
-import ./scanning { Unreadable }
+import ./refusals { Refusal }
 import ./shapes { Shape }
 
 // Whether the corner at the second point is one that the shape has, with nothing more special.
@@ -43,7 +43,7 @@ pub fn completed(corners: Figure, shape: Shape) -> Figure {
 
   if not shape.is_kind_of(:parallelogram) { fail other_shape() }
   (a, b, c) = (corners.points[0], corners.points[1], corners.points[2])
-  if turn(a, b, c) == 0 { fail Unreadable("the three points are in a row") }
+  if turn(a, b, c) == 0 { fail Refusal("the three points are in a row") }
   var letters = corners.letters
   letters.push(next_free_letter(corners.letters, after: corners.letters[2]))
   d = a.moved_by(b.to(c))
@@ -51,12 +51,12 @@ pub fn completed(corners: Figure, shape: Shape) -> Figure {
   proof euclid.special_parallelograms(a.exact(), b.exact(), c.exact(), d.exact())
   figure = Figure { letters, points: [a, b, c, d] }
   kind = figure.kind() else panic("three points that aren't in a row make a parallelogram")
-  if kind != shape { fail Unreadable(why_not(shape, kind, figure)) }
+  if kind != shape { fail Refusal(why_not(shape, kind, figure)) }
   figure
 }
 
-pub fn other_shape() -> Unreadable {
-  Unreadable("--from makes only a parallelogram, a rectangle, a rhombus or a square")
+pub fn other_shape() -> Refusal {
+  Refusal("--from makes only a parallelogram, a rectangle, a rhombus or a square")
 }
 
 // Goes round from Z to A.

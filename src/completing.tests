@@ -26,7 +26,7 @@ test "every three points on small paper make just the shape that the school form
       if shape == kind and not is_row {
         expect "{completed(corners, shape)}" == "{corners} D({ax + cx - bx}, {ay + cy - by})"
       } else {
-        expect completed(corners, shape) fails Unreadable { .. }
+        expect completed(corners, shape) fails Refusal { .. }
       }
     }
   })

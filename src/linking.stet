@@ -10,7 +10,7 @@ import ./products { have_slopes, product_equal_to }
 import ./read_chains { Chain, Comparison, Ending, equals }
 import ./read_terms { Term }
 import ./read_working { misplaced_root }
-import ./scanning { Unreadable }
+import ./refusals { Refusal }
 import ./statements {
   Fact, Order, Statement, are_measurements, perpendicular, related, sum_against_square,
 }
@@ -28,13 +28,13 @@ fn as_length(term: Term) -> Term {
     :length(_) | :surd(_) => term
     :number(number) => :surd(Surd.equal_to(number))
     :measure(:squared_length, _) | :sum_of_squares(_, _) =>
-      fail Unreadable("a length can't be compared with a squared length, so square both or neither")
+      fail Refusal("a length can't be compared with a squared length, so square both or neither")
     else => fail different_kinds()
   }
 }
 
-fn different_kinds() -> Unreadable {
-  Unreadable("those are different kinds of thing, so they can't be compared")
+fn different_kinds() -> Refusal {
+  Refusal("those are different kinds of thing, so they can't be compared")
 }
 
 // Compares each term with the first that's about the figure. In a chain of equals signs, that says
@@ -101,8 +101,8 @@ pub fn subject_of(terms: [Term]) -> Size {
     else fail no_subject()
 }
 
-pub fn no_subject() -> Unreadable {
-  Unreadable("compare with a slope, a midpoint or a squared length")
+pub fn no_subject() -> Refusal {
+  Refusal("compare with a slope, a midpoint or a squared length")
 }
 
 pub fn linked(terms: [Term], at: Size, subject: Size, comparison: Comparison) -> Statement {
@@ -120,7 +120,7 @@ pub fn linked(terms: [Term], at: Size, subject: Size, comparison: Comparison) ->
   order = if at < subject { comparison.order } else { comparison.order.reversed() }
   fact = compared(terms[at], order, terms[subject])
   if fact is :shorter(_, _) and not comparison.is_so {
-    fail Unreadable("two lengths, or two squared lengths, are compared with =, !=, < or >")
+    fail Refusal("two lengths, or two squared lengths, are compared with =, !=, < or >")
   }
 
   Statement { fact, is_so: comparison.is_so }
@@ -150,8 +150,8 @@ fn compared(term: Term, order: Order, subject: Term) -> Fact {
             } else {
               :shorter(second, first)
             }
-      (_, :length(_)) => fail Unreadable("a length is compared with a value by = or !=")
-      else => fail Unreadable("< and > compare a sum of two squared lengths with a third")
+      (_, :length(_)) => fail Refusal("a length is compared with a value by = or !=")
+      else => fail Refusal("< and > compare a sum of two squared lengths with a third")
     }
   }
 
@@ -162,13 +162,12 @@ fn compared(term: Term, order: Order, subject: Term) -> Fact {
     (:measure(:squared_length, segment), :number(value)) => :squared_length(segment, whole(value))
     (:sum_of_squares(first, second), :number(value)) => :sum_of_squares(first, second, whole(value))
     (:sum_of_squares(_, _), _) =>
-      fail Unreadable("a sum is compared with a number or with one squared length")
+      fail Refusal("a sum is compared with a number or with one squared length")
     (:measure(quantity, first), :measure(other, second)) if quantity == other => {
       related(quantity.when_equal, first, second).fact
     }
     (:product_of_slopes(first, second), :number(value)) => product_equal_to(first, second, value)
-    (:product_of_slopes(_, _), _) =>
-      fail Unreadable("a product of slopes is compared with a number")
+    (:product_of_slopes(_, _), _) => fail Refusal("a product of slopes is compared with a number")
     (:length(first), :length(second)) => related(:same_length, first, second).fact
     (:length(segment), :surd(value)) if value.whole_square() is some(square) =>
       :squared_length(segment, square)
@@ -178,5 +177,5 @@ fn compared(term: Term, order: Order, subject: Term) -> Fact {
 }
 
 fn whole(squared_length: Fraction) -> Integer {
-  squared_length.to_integer() else fail Unreadable("a squared length here is always a whole number")
+  squared_length.to_integer() else fail Refusal("a squared length here is always a whole number")
 }

@@ -7,8 +7,8 @@ import ./generating
 import ./marking
 import ./proof_text
 import ./read_points
+import ./refusals { Refusal }
 import ./report
-import ./scanning { Unreadable }
 import ./shapes { Shape }
 import ./sheets
 
@@ -55,22 +55,22 @@ fn new_exercise(name: Str, options: NewOptions) -> u8 {
   if options.from is some(points) { return new_from_points(name, points, options) }
   shape = shapes.named(name) else {
     titles = Shape.all.filter(shape => shape != :equilateral).map(shape => "{shape.title}")
-    fail Unreadable("choose one of these shapes: {titles.join(", ")}")
+    fail Refusal("choose one of these shapes: {titles.join(", ")}")
   }
 
   seed = options.seed else u64(Random.below(fresh_seeds))
   sheet = generating.sheet_for(shape, seed, options.answer)
-    else fail Unreadable("no three whole-number points make an equilateral triangle")
+    else fail Refusal("no three whole-number points make an equilateral triangle")
   print(sheet)
   0
 }
 
 fn new_from_points(name: Str, points: Str, options: NewOptions) -> u8 {
-  if options.seed is not none { fail Unreadable("give --from or --seed, but not both") }
+  if options.seed is not none { fail Refusal("give --from or --seed, but not both") }
 
   // Without quotes, all but the first point end up in the shape's name.
   if name.has(',') {
-    fail Unreadable("put all three points after --from, in one pair of quotes")
+    fail Refusal("put all three points after --from, in one pair of quotes")
   }
 
   shape = shapes.named(name) else fail completing.other_shape()
@@ -92,8 +92,7 @@ fn main() -> u8 {
   command = cli.read<Command>("graphproof") catch e { return cli.report(e) }
   run(command) catch e {
     match e {
-      Unreadable(unreadable) =>
-        io.report(bad_input, "graphproof: {system.unquoted_line(unreadable.why)}")
+      Refusal(refusal) => io.report(bad_input, "graphproof: {system.unquoted_line(refusal.why)}")
       io.Error(error) => io.report(bad_input, "graphproof: {error}")
     }
   }

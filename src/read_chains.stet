@@ -4,7 +4,8 @@ import ./figures { Figure }
 import ./lengths { Rounded }
 import ./read_terms { Part, divided_by_zero, read_part }
 import ./read_working { read_working, refuse_root }
-import ./scanning { Unreadable, eat }
+import ./refusals { Refusal }
+import ./scanning { eat }
 import ./statements { Order }
 
 pub data Comparison { order: Order, is_so: Bool = true }
@@ -40,7 +41,7 @@ pub fn read_chain(line: Str, figure: Figure) -> Chain {
 
   check_over_zero(parts)
   if comparisons.size > 1 and comparisons.any(comparison => comparison != equals) {
-    fail Unreadable("only = can be chained, so give !=, < or > a line of its own")
+    fail Refusal("only = can be chained, so give !=, < or > a line of its own")
   }
 
   chain = Chain { parts, comparison: comparisons.first() else equals, ending }
@@ -76,7 +77,7 @@ fn read_links(
     comparisons.push(comparison)
     parts.push(part)
     if congruence is not none and parts.last_items(2).any(side => side.term is not :length(_)) {
-      fail Unreadable("only two segments can be congruent, so write = or != here")
+      fail Refusal("only two segments can be congruent, so write = or != here")
     }
   }
 
@@ -108,8 +109,8 @@ fn read_rounded(edit scanner: Scanner) -> Rounded {
   fail misplaced_rounding()
 }
 
-fn misplaced_rounding() -> Unreadable {
-  Unreadable(
+fn misplaced_rounding() -> Refusal {
+  Refusal(
     "≈ only goes after a length or its chain of =, with a whole number or decimal to end the line"
   )
 }
@@ -145,5 +146,5 @@ fn read_comparison(edit scanner: Scanner) -> Comparison {
     if scanner.eat_token(order.symbol) { return Comparison { order } }
   }
 
-  fail Unreadable("expected one claim that compares with =, !=, < or >")
+  fail Refusal("expected one claim that compares with =, !=, < or >")
 }

@@ -1,6 +1,6 @@
 // Reads a conclusion or a task, such as "ABCD is a parallelogram but not a rectangle".
 import ./figures { Figure, segment_between }
-import ./scanning { Unreadable }
+import ./refusals { Refusal }
 import ./shapes { Shape }
 import ./statements { Statement, can_be_asked, is_a, related }
 
@@ -23,7 +23,7 @@ pub fn read_conclusion(line: Str, figure: Figure) -> List<Statement> {
   var stated = List<Statement>()
   for clause in kinds.split_text(" but ") { stated.append(read_kinds(clause, figure)) }
 
-  if stated.is_empty() { fail Unreadable("expected the name of a shape") }
+  if stated.is_empty() { fail Refusal("expected the name of a shape") }
   stated
 }
 
@@ -43,7 +43,7 @@ fn read_kinds(clause: Str, figure: Figure) -> List<Statement> {
 
     statement = read_kind(part.trim(), figure)
     if statement.is_so and stated.last() is some(previous) and not previous.is_so {
-      fail Unreadable("it isn't clear how far the \"not\" reaches, so repeat it or write \"but\"")
+      fail Refusal("it isn't clear how far the \"not\" reaches, so repeat it or write \"but\"")
     }
 
     stated.push(statement)
@@ -70,10 +70,10 @@ fn read_kind(part: Str, figure: Figure) -> Statement {
   claim if succeeds { can_be_asked(result.fact, figure.family()) }
 
   name = part.trim_prefix("not ").trim()
-  shape = shapes.named(name) else fail Unreadable("\"{name}\" isn't a shape or a claim that I know")
+  shape = shapes.named(name) else fail Refusal("\"{name}\" isn't a shape or a claim that I know")
   family = figure.family().shape
   if not shape.is_kind_of(family) {
-    fail Unreadable(
+    fail Refusal(
       "{figure.letters} has {figure.points.size} points, so name a kind of {family.title}"
     )
   }
@@ -88,7 +88,7 @@ fn check_subject(subject: Str, figure: Figure) {
   symbol = if figure.family() is :triangles { subject.strip_prefix("△") } else { none }
   letters = subject.strip_prefix("the {noun} ") else symbol else name
   if not goes_round(letters.trim(), figure) {
-    fail Unreadable("the figure is {figure.letters}, not {name}")
+    fail Refusal("the figure is {figure.letters}, not {name}")
   }
 }
 
@@ -118,5 +118,5 @@ fn read_collinear(points: Str, figure: Figure) -> Statement {
     return Statement { ..related(:parallel, first, second), is_so: not is_denied }
   }
 
-  fail Unreadable("name three of the points, as in \"A, B and C are collinear\"")
+  fail Refusal("name three of the points, as in \"A, B and C are collinear\"")
 }

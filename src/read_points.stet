@@ -4,7 +4,8 @@ import scan { Scanner }
 import system
 import ./figures { Figure }
 import ./plane { Point }
-import ./scanning { Unreadable, capitals, digits }
+import ./refusals { Refusal }
+import ./scanning { capitals, digits }
 
 pub fn read_figure(line: Str, may_have_four: Bool = true) -> Figure {
   claim if succeeds and not may_have_four { result.points.size == 3 }
@@ -13,21 +14,19 @@ pub fn read_figure(line: Str, may_have_four: Bool = true) -> Figure {
   plain = scanning.normalized(line)
   var scanner = scan.new(plain), letters = "", points = List<Point>()
   while scanner.skip_to_token() is not none {
-    if points.size == most {
-      fail Unreadable("expected {expected} points, but there's more")
-    }
+    if points.size == most { fail Refusal("expected {expected} points, but there's more") }
 
     name = scanner.eat_word(capitals)
     if name.size > 1 {
-      fail Unreadable("a point's name is one capital letter, not {name}")
+      fail Refusal("a point's name is one capital letter, not {name}")
     }
 
     letter = name.get(0) else "ABCD"[points.size]
-    if letters.has(letter) { fail Unreadable("two points are named {Char(letter)}") }
+    if letters.has(letter) { fail Refusal("two points are named {Char(letter)}") }
     _ = scanner.eat_token("=")
     point = read_point(edit scanner)
     if points.find(point) is some(earlier) {
-      fail Unreadable("{Char(letters[earlier])} and {Char(letter)} are the same point")
+      fail Refusal("{Char(letters[earlier])} and {Char(letter)} are the same point")
     }
 
     letters.push(letter)
@@ -36,7 +35,7 @@ pub fn read_figure(line: Str, may_have_four: Bool = true) -> Figure {
   }
 
   if points.size < 3 {
-    fail Unreadable("expected {expected} points on one line, but found {points.size}")
+    fail Refusal("expected {expected} points on one line, but found {points.size}")
   }
 
   Figure { letters, points }
@@ -54,8 +53,8 @@ fn read_point(edit scanner: Scanner) -> Point {
 fn read_coordinate(edit scanner: Scanner) -> Integer {
   is_negative = scanner.eat_token("-")
   size = Integer.parse_decimal(scanner.eat_word(digits), system.no_limit) else fail not_a_point()
-  if scanner.peek_byte() is some('.' | '/') { fail Unreadable("coordinates must be whole numbers") }
+  if scanner.peek_byte() is some('.' | '/') { fail Refusal("coordinates must be whole numbers") }
   if is_negative { size.neg() } else { size }
 }
 
-fn not_a_point() -> Unreadable { Unreadable("expected a point such as A(3, -2)") }
+fn not_a_point() -> Refusal { Refusal("expected a point such as A(3, -2)") }

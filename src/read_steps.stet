@@ -6,7 +6,8 @@ import ./origins { Origins, origins_in }
 import ./products { presumed_by }
 import ./read_chains { read_chain }
 import ./read_terms { read_length, read_segment }
-import ./scanning { Unreadable, eat }
+import ./refusals { Refusal }
+import ./scanning { eat }
 import ./statements {
   Relation, Statement, sum_of_lengths, are_measurements, is_not_vertical, related,
 }
@@ -33,7 +34,7 @@ pub fn read_step(line: Str, figure: Figure) -> Step {
 
   var scanner = scan.new(line)
   if read_relation(edit scanner, figure) is some(statement) {
-    if scanner.skip_to_token() is not none { fail Unreadable("write one claim on each line") }
+    if scanner.skip_to_token() is not none { fail Refusal("write one claim on each line") }
     return Step { stated: [statement] }
   }
 

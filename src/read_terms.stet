@@ -8,7 +8,8 @@ import ./read_working {
   Working, eat_square, is_at_barred_square, is_at_root, misplaced_root, read_lone_root,
   read_working, refuse_root,
 }
-import ./scanning { Unreadable, capitals, eat }
+import ./refusals { Refusal }
+import ./scanning { capitals, eat }
 
 pub type Term =
   | measure(Quantity, Segment)
@@ -61,8 +62,8 @@ fn shown_if_worked<T: Shown>(pieces: [Working], value: T) -> Text? {
   if pieces.all(piece => piece.is_plain()) { none } else { "{value}" }
 }
 
-pub fn divided_by_zero() -> Unreadable {
-  Unreadable("nothing can be divided by 0: a vertical slope is written \"undefined\"")
+pub fn divided_by_zero() -> Refusal {
+  Refusal("nothing can be divided by 0: a vertical slope is written \"undefined\"")
 }
 
 // Reads a term that begins with a word or a segment, or returns none if it's of another form.
@@ -76,7 +77,7 @@ fn read_named_term(edit scanner: Scanner, figure: Figure) -> Term? {
     first = read_operand(edit scanner, figure)
     refuse_root(scanner)
     if not scanner.eat_token("*") { return :measure(:slope, first) }
-    if not eat_noun(edit scanner, "slope") { fail Unreadable("expected another slope after *") }
+    if not eat_noun(edit scanner, "slope") { fail Refusal("expected another slope after *") }
     return :product_of_slopes(first, read_operand(edit scanner, figure))
   }
 
@@ -95,11 +96,11 @@ fn read_named_term(edit scanner: Scanner, figure: Figure) -> Term? {
   none
 }
 
-fn other_sum(rest: Str, figure: Figure) -> Unreadable {
+fn other_sum(rest: Str, figure: Figure) -> Refusal {
   // It's the roots that are at fault in "AB + BC = √5 + √20 = AC".
   if rest.contains("√") or rest.contains("sqrt") { return misplaced_root() }
   example = "{figure.name_of(:ab)} + {figure.name_of(:bc)} = {figure.name_of(:ac)}"
-  Unreadable("lengths are only added to show that three points are in a row, as in {example}")
+  Refusal("lengths are only added to show that three points are in a row, as in {example}")
 }
 
 // Reads AB, |AB| or "the length of AB", or returns none if something else is next, such as AB^2.
@@ -122,7 +123,7 @@ pub fn read_length(edit scanner: Scanner, figure: Figure) -> Segment? {
   }
 
   if has_bars and not scanner.eat_token("|") {
-    fail Unreadable("a length needs a bar on each side, as in |{figure.letters[..2]}|")
+    fail Refusal("a length needs a bar on each side, as in |{figure.letters[..2]}|")
   }
 
   if scanner.eat_token("^") { fail not_a_square(figure) }
@@ -134,7 +135,7 @@ fn read_operand(edit scanner: Scanner, figure: Figure) -> Segment {
   _ = eat(edit scanner, "of")
   is_bracketed = scanner.eat_token("(")
   segment = read_segment(edit scanner, figure)
-  if is_bracketed and not scanner.eat_token(")") { fail Unreadable("a bracket isn't closed") }
+  if is_bracketed and not scanner.eat_token(")") { fail Refusal("a bracket isn't closed") }
   segment
 }
 
@@ -147,17 +148,17 @@ fn read_square(edit scanner: Scanner, figure: Figure) -> Segment {
   segment
 }
 
-fn not_a_square(figure: Figure) -> Unreadable {
-  Unreadable("write lengths squared, as in {figure.letters[..2]}^2 = 25")
+fn not_a_square(figure: Figure) -> Refusal {
+  Refusal("write lengths squared, as in {figure.letters[..2]}^2 = 25")
 }
 
 pub fn read_segment(edit scanner: Scanner, figure: Figure) -> Segment {
   [one, other] = scanner.eat_word(capitals).bytes
-    else fail Unreadable("expected a segment such as {figure.letters[..2]}")
+    else fail Refusal("expected a segment such as {figure.letters[..2]}")
 
-  from = figure.vertex_named(one) else fail Unreadable("there's no point {Char(one)}")
-  to = figure.vertex_named(other) else fail Unreadable("there's no point {Char(other)}")
-  segment_between(from, to) else fail Unreadable("a segment joins two different points")
+  from = figure.vertex_named(one) else fail Refusal("there's no point {Char(one)}")
+  to = figure.vertex_named(other) else fail Refusal("there's no point {Char(other)}")
+  segment_between(from, to) else fail Refusal("a segment joins two different points")
 }
 
 // Eats the bracket that opens "(1 + 1, 4)", or a slip such as "(2 4)", but not that of "(1 + 1)/2".
@@ -182,7 +183,7 @@ fn read_position(edit scanner: Scanner) -> Part {
     }
   }
 
-  fail Unreadable("only a midpoint goes in brackets, as in (3, -1/2)")
+  fail Refusal("only a midpoint goes in brackets, as in (3, -1/2)")
 }
 
 // Eats the word, and any "the" before it.

@@ -4,7 +4,8 @@ import scan { Scanner }
 import system
 import ./fractions { Fraction }
 import ./lengths { Rounded, Surd }
-import ./scanning { Unreadable, capitals, digits, small_letters }
+import ./refusals { Refusal }
+import ./scanning { capitals, digits, small_letters }
 
 // Brackets count too. With no square inside a square, this limits both how deep the working goes
 // and how much longer its value can be than its text.
@@ -106,7 +107,7 @@ fn read_base(edit scanner: Scanner, edit signs: Int) -> Working {
 fn read_to_bracket(edit scanner: Scanner, edit signs: Int) -> Working {
   inner = read_sum(edit scanner, edit signs)
   if not scanner.eat_token(")") {
-    fail Unreadable("a bracket isn't closed, or what's in it can't be read")
+    fail Refusal("a bracket isn't closed, or what's in it can't be read")
   }
 
   count_sign(edit signs)
@@ -125,7 +126,7 @@ fn read_root(edit scanner: Scanner, edit signs: Int) -> Root {
   count_sign(edit signs)
   under = read_under_root(edit scanner, needs_brackets, edit signs)
   if under.unreduced() is some(amount) and amount.numerator.negative {
-    fail Unreadable("a negative number has no square root")
+    fail Refusal("a negative number has no square root")
   }
 
   Root { multiplier, under }
@@ -135,7 +136,7 @@ fn read_under_root(edit scanner: Scanner, needs_brackets: Bool, edit signs: Int)
   is_bracketed = scanner.eat_token("(")
   refuse_root(scanner)
   if scanner.skip_to_token() is some('A'..='Z') or is_at_barred_square(scanner) {
-    fail Unreadable("only numbers go under a root")
+    fail Refusal("only numbers go under a root")
   }
 
   if is_bracketed {
@@ -143,7 +144,7 @@ fn read_under_root(edit scanner: Scanner, needs_brackets: Bool, edit signs: Int)
     return read_to_bracket(edit scanner, edit signs)
   }
 
-  if needs_brackets { fail Unreadable("sqrt needs brackets, as in sqrt(25)") }
+  if needs_brackets { fail Refusal("sqrt needs brackets, as in sqrt(25)") }
   if not scanner.eat_token("-") { return :decimal(read_decimal(edit scanner)) }
   count_sign(edit signs)
   :negated(:decimal(read_decimal(edit scanner)))
@@ -163,8 +164,8 @@ pub fn refuse_root(scanner: Scanner) {
   if is_at_root(ahead) { fail misplaced_root() }
 }
 
-pub fn misplaced_root() -> Unreadable {
-  Unreadable("a root must stand alone as a length, or be bracketed and squared")
+pub fn misplaced_root() -> Refusal {
+  Refusal("a root must stand alone as a length, or be bracketed and squared")
 }
 
 // A decimal means exactly what it says, so 0.333 isn't 1/3.
@@ -172,7 +173,7 @@ fn read_decimal(edit scanner: Scanner) -> Fraction {
   whole = scanner.eat_word(digits)
   places = if scanner.eat(".") { scanner.eat_while(digits) } else { "" }
   scaled = Integer.parse_decimal("{whole}{places}", system.no_limit)
-    else fail Unreadable("expected a slope, a midpoint, a squared length or a number")
+    else fail Refusal("expected a slope, a midpoint, a squared length or a number")
 
   Fraction { numerator: scaled, denominator: Integer.from_int(10).pow(places.size) }
 }
@@ -210,7 +211,7 @@ fn count_sign(edit signs: Int) {
   signs += 1
 }
 
-fn too_involved() -> Unreadable { Unreadable("that working is too involved to check") }
+fn too_involved() -> Refusal { Refusal("that working is too involved to check") }
 
 fn Working.has_square(self) -> Bool {
   match self {

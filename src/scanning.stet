@@ -5,11 +5,6 @@ pub const capitals = ascii_set_where(c => c is 'A'..='Z')
 pub const small_letters = ascii_set_where(c => c is 'a'..='z')
 pub const digits = ascii_set_where(c => c is '0'..='9')
 
-// Why a line couldn't be read, in words for the person who wrote it.
-pub data Unreadable { why: Text }
-
-pub fn Unreadable.new(take why: Text) -> Unreadable { Unreadable { why } }
-
 // Eats the word if it's next, but not if it only begins a longer one.
 pub fn eat(edit scanner: Scanner, word: Str) -> Bool { scanner.eat_keyword(word, small_letters) }
 

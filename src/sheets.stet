@@ -10,7 +10,8 @@ import ./read_conclusions { read_conclusion }
 import ./read_points { read_figure }
 import ./read_steps { Step, read_step }
 import ./reasoning { Textbook }
-import ./scanning { Unreadable, digits, normalized, small_letters }
+import ./refusals { Refusal }
+import ./scanning { digits, normalized, small_letters }
 import ./shapes { Shape }
 import ./statements { Statement, are_exact, are_measurements, is_not_vertical }
 import ./wording { all_worded_as_conclusions, worded, worded_as_conclusion }
@@ -82,12 +83,12 @@ data Line { number: Int, text: Str, plain: Text }
 // Fails if the exercise is at fault. A fault in the student's work is for the marker to point out.
 pub fn read_sheet(text: Str) -> Sheet {
   lines = content_lines(text)
-  first = lines.first() else fail Unreadable("the sheet is empty, and should begin with the points")
-  figure = read_figure(first.plain) catch e { fail Unreadable("line {first.number}: {e.why}") }
+  first = lines.first() else fail Refusal("the sheet is empty, and should begin with the points")
+  figure = read_figure(first.plain) catch e { fail Refusal("line {first.number}: {e.why}") }
   var asked: List<Statement>? = none, work = List<Written>()
   for at, line in lines[1..] {
     if at == 0 and task_in(line.plain) is some(task) {
-      asked = read_task(task, figure) catch e { fail Unreadable("line {line.number}: {e.why}") }
+      asked = read_task(task, figure) catch e { fail Refusal("line {line.number}: {e.why}") }
     } else {
       work.push(read_work(line, figure))
     }
@@ -120,13 +121,13 @@ fn read_task(task: Str, figure: Figure) -> List<Statement> {
 
   asked = read_conclusion(task.trim_prefix("that ").trim().trim_suffix("."), figure)
   if asked.first_where(statement => not is_true(statement, figure)) is some(untrue) {
-    fail Unreadable(
+    fail Refusal(
       "nobody can show that {worded_as_conclusion(untrue, figure)}, since {worded(naming_of(figure), figure)}"
     )
   }
 
   if Textbook(figure.family()).deduce(givens(figure)).has_all(asked) {
-    fail Unreadable(
+    fail Refusal(
       "it's given that {all_worded_as_conclusions(asked, figure)}, so ask for something more"
     )
   }
