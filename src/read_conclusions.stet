@@ -1,5 +1,5 @@
 // Reads a conclusion or a task, such as "ABCD is a parallelogram but not a rectangle".
-import ./figures { Figure, segment_between }
+import ./figures { Family, Figure, segment_between }
 import ./refusals { Refusal }
 import ./shapes { Shape }
 import ./statements { Statement, can_be_asked, is_a, related }
@@ -81,15 +81,30 @@ fn read_kind(part: Str, figure: Figure) -> Statement {
   Statement { ..is_a(shape), is_so: not part.starts_with("not ") }
 }
 
+// A subject is one of these by itself.
+table whole_subjects(family: Family) -> [Str] {
+  :triangles      => ["it", "the figure", "the triangle", "triangle it", "triangleit"]
+  :quadrilaterals => ["it", "the figure", "the quadrilateral", "quadrilateral it", "quadrilateralit"]
+}
+
+// Or it's one of these, perhaps a space, and then the figure's letters.
+table before_letters(family: Family) -> [Str] {
+  :triangles      => ["", "triangle", "the triangle ", "△"]
+  :quadrilaterals => ["", "quadrilateral", "the quadrilateral "]
+}
+
 fn check_subject(subject: Str, figure: Figure) {
-  noun = figure.family().shape.title
-  name = subject.trim_prefix(noun).trim()
-  if name == "it" or subject == "the figure" or subject == "the {noun}" { return }
-  symbol = if figure.family() is :triangles { subject.strip_prefix("△") } else { none }
-  letters = subject.strip_prefix("the {noun} ") else symbol else name
-  if not goes_round(letters.trim(), figure) {
-    fail Refusal("the figure is {figure.letters}, not {name}")
+  family = figure.family()
+  if whole_subjects(family).has(subject) { return }
+  for start in before_letters(family) {
+    if subject.strip_prefix(start) is some(letters) and goes_round(letters.trim(), figure) {
+      return
+    }
   }
+
+  // A noun that's right isn't repeated as part of the mistake.
+  mistake = subject.trim_prefix(family.shape.title).trim()
+  fail Refusal("the figure is {figure.letters}, not {mistake}")
 }
 
 // Another order of the same letters may be another outline, about which nothing is known.

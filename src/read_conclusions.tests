@@ -14,6 +14,14 @@ test "the figure may be named from any corner, or not at all" {
   expect stated_by(line) == [is_a(:kite)]
 }
 
+test "the noun may touch the letters, or come before the word it" {
+  subject = each("quadrilateralPQRS", "quadrilateral it", "quadrilateralit")
+  expect stated_by("{subject} is a kite") == [is_a(:kite)]
+  expect refusal("the quadrilateralPQRS is a kite")
+    == "the figure is PQRS, not the quadrilateralPQRS"
+  expect refusal("quadrilateral PRQS is a kite") == "the figure is PQRS, not PRQS"
+}
+
 test "a conclusion may have several parts, and deny some" {
   expect stated_by("PQRS is a parallelogram, but not a rectangle and not a rhombus")
     == [is_a(:parallelogram), is_a(:rectangle).denied(), is_a(:rhombus).denied()]
