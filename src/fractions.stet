@@ -150,7 +150,7 @@ pub fn Slope.turned(self) -> Slope {
 pub fn Slope.is_slope_of(self, along: Vector) -> Bool {
   claim if not along.exact().is_zero() { result == has_slope(along.exact(), self) }
 
-  along.is_parallel_to(@direction())
+  if self is :undefined { along.x.is_zero() } else { along.is_parallel_to(@direction()) }
 }
 
 pub Slope is Shown {

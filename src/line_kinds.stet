@@ -1,5 +1,6 @@
 // Says what kind a line of a student's work is, and so which reader it goes to. That reader may
 // still refuse it, and its reason is the one that the student sees.
+import scan
 import ./scanning { capitals, small_letters }
 
 pub type LineKind = step | arithmetic | conclusion
@@ -14,16 +15,19 @@ pub fn kind_of(line: Str) -> LineKind {
   }
 }
 
-// A word ends where the step reader would end it, as at the bracket in "slope(AB)".
-const word_breaks = ascii_set_where(c => c is not 'a'..='z')
-
-// Whether it has a sign or a word that no conclusion has.
+// Whether it has a sign or a word that no conclusion has. A word ends where the step reader would
+// end it, as at the bracket in "slope(AB)".
 fn has_notation(line: Str) -> Bool {
-  line.chars.any(char => char is '=' | '<' | '>' | '|' | '^' | '≅' | '√' | '≈')
-    or line.split_in(word_breaks).any(word => is_notation(word))
+  var scanner = scan.new(line)
+  loop {
+    word = scanner.eat_while(small_letters)
+    if not word.is_empty() and is_step_word(word) { return true }
+    next = scanner.next() else return false
+    if next is '=' | '<' | '>' | '|' | '^' | '≅' | '√' | '≈' { return true }
+  }
 }
 
-table is_notation(word: Str) -> Bool {
+table is_step_word(word: Str) -> Bool {
   "slope" or "midpoint" or "length" or "sqrt"  => true
   "parallel" or "perpendicular" or "congruent" => true
   "cross" or "crosses"                         => true
@@ -38,7 +42,9 @@ fn has_segment_beside_is(line: Str) -> Bool {
     and sides.any(side => side.skip(0, capitals) == 2)
 }
 
-// Whether it stands for = between numbers, as in "20 + 5 is 25".
+const word_breaks = ascii_set_where(c => c is not 'a'..='z')
+
+// Whether "is" stands for = between numbers, as in "20 + 5 is 25".
 fn has_no_word_but_is(line: Str) -> Bool {
   line.contains("is") and line.split_in(word_breaks).all(word => word is "" | "is" | "not")
 }

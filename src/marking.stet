@@ -255,7 +255,7 @@ pub fn true_steps(sheet: Sheet) -> List<Statement> {
   var steps = List<Statement>()
   for written in sheet.work {
     if written.entry is :step(step) and first_untrue(step.stated, sheet.exercise.figure) is none {
-      steps.append(step.reasons())
+      step.add_reasons(edit steps)
     }
   }
 

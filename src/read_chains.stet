@@ -58,6 +58,9 @@ fn read_links(
   edit comparisons: List<Comparison>,
   figure: Figure,
 ) -> Ending? {
+  claim parts.size - comparisons.size == (old parts).size - (old comparisons).size
+  claim if succeeds { not comparisons.is_empty() or result is some(:rounded(_)) }
+
   var ending: Ending? = none
   while comparisons.is_empty() or scanner.skip_to_token() is not none {
     // In "!= -1 ≈ -1", it's the ≈ that ends the line, and that the student is told about.

@@ -9,7 +9,7 @@ import ./read_terms { read_length, read_segment }
 import ./refusals { Refusal }
 import ./scanning { eat }
 import ./statements {
-  Relation, Statement, sum_of_lengths, are_measurements, is_not_vertical, related,
+  Relation, Statement, are_measurements, is_not_vertical, related, sum_of_lengths,
 }
 
 pub data Step {
@@ -20,9 +20,16 @@ pub data Step {
   is_about_lengths: Bool = false,
 }
 
-// What the step proves if it's true.
-pub fn Step.reasons(self) -> List<Statement> {
-  @stated.filter(statement => not @presumed.has(statement))
+// Adds what the step proves if it's true.
+pub fn Step.add_reasons(self, edit reasons: List<Statement>) {
+  claim every statement: Statement {
+    reasons.has(statement)
+      == ((old reasons).has(statement) or (@stated.has(statement) and not @presumed.has(statement)))
+  }
+
+  for statement in @stated {
+    if not @presumed.has(statement) { reasons.push(statement) }
+  }
 }
 
 // The line must already be normalized.

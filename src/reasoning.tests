@@ -11,7 +11,7 @@ import ./wording { all_worded }
 fn follows(points: Str, steps: Str, conclusion: Str) -> Bool {
   figure = read_figure(points)
   var premises: List<Statement> = [is_a(figure.family().shape)]
-  for step in steps.split(';') { premises.append(read_step(step, figure).reasons()) }
+  for step in steps.split(';') { read_step(step, figure).add_reasons(edit premises) }
   Textbook(figure.family()).deduce(premises).has_all(read_conclusion(conclusion, figure))
 }
 

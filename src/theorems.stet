@@ -11,8 +11,8 @@ import ./reasoning { Knowledge }
 import ./rules { Rule }
 import ./shapes { Shape }
 import ./statements {
-  Statement, sum_of_lengths, are_exact, is_a, parallel, perpendicular, related, same_length,
-  shorter, sum_against_square,
+  Statement, are_exact, is_a, parallel, perpendicular, related, same_length, shorter,
+  sum_against_square, sum_of_lengths,
 }
 
 // Where two rules reach the same statement as quickly, a proof cites the earlier one.

@@ -7,7 +7,7 @@ import ./proofs/drawings
 import ./reasoning { Knowledge }
 import ./rules { Rule }
 import ./statements {
-  Fact, Statement, sum_of_lengths, order_of, related, shorter, sum_against_square,
+  Fact, Statement, order_of, related, shorter, sum_against_square, sum_of_lengths,
 }
 
 pub spec fn name_no_shape(rules: [Rule]) -> Bool {
@@ -131,6 +131,7 @@ fn rules_about_pair(family: Family, one: Fact, other: Fact, values: [Fact]) -> L
   }
 
   var rules = comparison_rules(family, one, other)
+  if (one, other) is not (:squared_length(_, _), :squared_length(_, _)) { return rules }
   for at, total in values {
     invariant every knowledge: Knowledge {
       if applies(knowledge, family, rules, values) and values.has(one) and values.has(other) {
@@ -287,33 +288,38 @@ pub fn substitution_rules(family: Family, known: Statement, link: Fact) -> List<
   claim name_no_shape(result)
 
   :related(:same_length, one, other) = link else return []
-  restated: List<Statement> = match known.fact {
-    :shorter(short, long) => [
-      shorter(swapped(short, one, other), long),
-      shorter(short, swapped(long, one, other)),
-    ]
-    :sum_against_square(first, second, order, third) => [
-      sum_against_square(swapped(first, one, other), second, order, third),
-      sum_against_square(first, swapped(second, one, other), order, third),
-      sum_against_square(first, second, order, swapped(third, one, other)),
-    ]
-    else => return []
-  }
-
   var rules = List<Rule>()
-  for statement in restated {
-    if statement.fact == known.fact { continue }
+  for place in 0..3 {
+    restated = with_partner_at(place, known.fact, one, other) else continue
     given: List<Statement> = [known, Statement { fact: link }]
-    then = statement.only_if(known.is_so)
-    rules.push(Rule(family, "equal lengths have equal squares", given, then))
+    rules.push(
+      Rule(family, "equal lengths have equal squares", given, restated.only_if(known.is_so))
+    )
   }
 
   rules
 }
 
-// If the segment is one of the two, returns the other, and otherwise leaves it as it is.
-fn swapped(segment: Segment, one: Segment, other: Segment) -> Segment {
-  if segment == one { other } else if segment == other { one } else { segment }
+// If the comparison's first, second or third length is one of the two, puts the other in its place.
+fn with_partner_at(place: Int, comparison: Fact, one: Segment, other: Segment) -> Statement? {
+  match comparison {
+    :shorter(short, long) => match place {
+      0 => shorter(try partner(short, one, other), long)
+      1 => shorter(short, try partner(long, one, other))
+      else => none
+    }
+    :sum_against_square(first, second, order, third) => match place {
+      0 => sum_against_square(try partner(first, one, other), second, order, third)
+      1 => sum_against_square(first, try partner(second, one, other), order, third)
+      else => sum_against_square(first, second, order, try partner(third, one, other))
+    }
+    else => none
+  }
+}
+
+// If the segment is one of the two, returns the other.
+fn partner(segment: Segment, one: Segment, other: Segment) -> Segment? {
+  if segment == one { other } else if segment == other { one } else { none }
 }
 
 // Returns the rules by which a value that's denied, with these, rules out a right angle.
