@@ -1,6 +1,6 @@
 // The mark command's report and exit codes.
 import server/scenarios { CommandResult, run_command, write_file }
-import /src/main { refused, with_tool }
+import /src/main { before_model_proof, refused, with_tool }
 
 const sheet = """
   A(0, 0) B(4, 0) C(5, 2) D(1, 2)
@@ -96,6 +96,34 @@ test "steps, arithmetic and conclusions are told apart on one sheet" with scenar
       """
     write_file("sheet.txt", work)
     expect run_command("mark sheet.txt") == CommandResult { exit_code: 1, stdout: marked }
+  })
+}
+
+test "the first example in README.md runs as shown" with scenarios {
+  with_tool(() => {
+    work = run_command("new rhombus --seed 7").stdout + """
+      AC is perpendicular to BD
+      midpoint AC = (3/2, 5/2)
+      midpoint BD = (3/2, 2)
+      So ABCD is a rhombus.
+      """
+    marked = """
+      A(5, -1) B(4, 5) C(-2, 6) D(-1, 0)
+      Task: show that ABCD is a rhombus.
+      Given: ABCD is a quadrilateral, as no sides cross and no three points are in a row.
+
+      6  right     AC is perpendicular to BD
+      7  right     midpoint AC = (3/2, 5/2)
+      8  WRONG     midpoint BD = (3/2, 2)
+                     In fact midpoint BD = (3/2, 5/2).
+      9  UNPROVED  So ABCD is a rhombus.
+                     It's true that ABCD is a rhombus, but the usual theorems don't lead to it from the true steps.
+
+      Marks: 2 out of 4. The conclusion is right, but the true steps aren't enough to prove it.
+      The steps would be enough with midpoint BD = (3/2, 5/2).
+      """
+    expect before_model_proof(work) == CommandResult { exit_code: 1, stdout: marked }
+    expect run_command("mark", input: work.replace("(3/2, 2)", "(3/2, 5/2)")).exit_code == 0
   })
 }
 
